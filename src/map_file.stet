@@ -1,0 +1,120 @@
+// Reads a map, whose lines may come in any order:
+//
+//   corner LABEL EAST NORTH
+//   street NAME: LABEL LABEL...
+//   place NAME: LABEL
+//   sight NAME: LABEL
+import ./geometry { Coordinate, Point }
+import ./problem { Problem }
+import ./streets { Corner, CornerId, Move, Named, Place, PlaceId, Street, StreetId, StreetMap }
+import ./words
+
+type Mistake { message: Text }
+
+pub fn read(text: Str) -> StreetMap {
+  var map = StreetMap {}
+  for wants_corners in [true, false] {
+    for index, line in text.lines() {
+      parts = line.cut('#').0.trim().words_n(2)
+      keyword = parts.first() else continue
+      if (keyword == "corner") != wants_corners { continue }
+
+      read_line(edit map, keyword, parts.get(1) else "") catch mistake {
+        fail Problem { line: index + 1, message: mistake.message }
+      }
+    }
+  }
+
+  map
+}
+
+fn read_line(edit map: StreetMap, keyword: Str, rest: Str) {
+  match keyword {
+    "corner" => add_corner(edit map, rest)
+    "street" => add_street(edit map, rest)
+    "place" | "sight" => add_place(edit map, rest, is_sight: keyword == "sight")
+    else => fail Mistake { message: "a line begins with corner, street, place or sight" }
+  }
+}
+
+fn read_coordinate(text: Str) -> Coordinate? {
+  Coordinate.of(try (try text.to_float()).round().to_int())
+}
+
+fn add_corner(edit map: StreetMap, rest: Str) {
+  parts = rest.words().list()
+  [label, east, north] = parts[..]
+    else fail Mistake { message: "expected: corner LABEL EAST NORTH" }
+  if map.labels.has(label) { fail Mistake { message: "there's already a corner {label}" } }
+  (some(x), some(y)) = (read_coordinate(east), read_coordinate(north))
+    else fail Mistake { message: "a coordinate is a number of metres, within 100,000,000 of zero" }
+
+  map.corners.push(Corner { label, point: Point { east: x, north: y } })
+  map.labels[label] = CornerId.at(map.corners, map.corners.size - 1)
+}
+
+// Reads "NAME: LABEL...".
+fn read_entry(map: StreetMap, rest: Str) -> (Text, List<CornerId>) {
+  (name, some(labels)) = rest.cut_last(':')
+    else fail Mistake { message: "expected a colon after the name" }
+
+  if words.name_key(name).is_empty() { fail Mistake { message: "the name is missing" } }
+  if name.has('[') or name.has(']') {
+    fail Mistake { message: "a name can't have square brackets, which mark the notes in a walk" }
+  }
+
+  var corners = List<CornerId>()
+  for label in labels.words() {
+    corners.push(map.labels.get(label) else fail Mistake { message: "there's no corner {label}" })
+  }
+
+  (name.trim(), corners)
+}
+
+fn add_name(edit map: StreetMap, name: Str, named: Named) {
+  if map.find(name) is not none { fail Mistake { message: "the name {name} is already taken" } }
+  map.names[words.name_key(name)] = named
+}
+
+// A street that forks or has a gap takes several lines.
+fn add_street(edit map: StreetMap, rest: Str) {
+  (name, corners) = read_entry(map, rest)
+  if corners.size < 2 {
+    fail Mistake { message: "a street needs at least two corners" }
+  }
+
+  street = if map.find(name) is some(:street(known)) { known } else { new_street(edit map, name) }
+  for corner in corners { map.streets[street].corners.push_unique(corner) }
+  for at in 1..corners.size { add_block(edit map, street, corners[at - 1], corners[at]) }
+}
+
+fn new_street(edit map: StreetMap, name: Str) -> StreetId {
+  map.streets.push(Street { name })
+  street = StreetId.at(map.streets, map.streets.size - 1)
+  add_name(edit map, name, :street(street))
+  street
+}
+
+fn add_block(edit map: StreetMap, street: StreetId, from: CornerId, to: CornerId) {
+  pair = "{map.corners[from].label} and {map.corners[to].label}"
+  metres = u32(map.corners[from].point.heading_to(map.corners[to].point).metres())
+  if metres == 0 {
+    fail Mistake { message: "{pair} are at the same spot, to the nearest metre" }
+  }
+
+  // With two names for one block, closing either would leave a way through.
+  if map.corners[from].exits.first_where(exit => exit.to == to) is some(exit) {
+    fail Mistake { message: "{pair} are already joined by {map.streets[exit.street].name}" }
+  }
+
+  move = Move { from, to, street, metres }
+  map.corners[from].exits.push(move)
+  map.corners[to].exits.push(move.reversed())
+}
+
+fn add_place(edit map: StreetMap, rest: Str, is_sight: Bool) {
+  (name, corners) = read_entry(map, rest)
+  [corner] = corners[..] else fail Mistake { message: "a place or a sight stands at one corner" }
+  map.places.push(Place { name, corner, is_sight })
+  add_name(edit map, name, :place(PlaceId.at(map.places, map.places.size - 1)))
+}

@@ -1,0 +1,72 @@
+// The street map: corners, the blocks between them, and the names that a walk can use.
+import ./geometry { Heading, Point, Turn }
+import ./words
+
+pub type CornerId = index of StreetMap.corners
+pub type StreetId = index of StreetMap.streets
+pub type PlaceId = index of StreetMap.places
+
+// One block, walked in one direction. No two blocks join the same two corners.
+pub data Move { from: CornerId, to: CornerId, street: StreetId, metres: u32 }
+
+// A junction, a bend, or any other point on a street.
+pub data Corner { label: Text, point: Point, exits: List<Move> = [] }
+pub data Street { name: Text, corners: List<CornerId> = [] }
+pub data Place { name: Text, corner: CornerId, is_sight: Bool }
+pub type Named = street(StreetId) | place(PlaceId)
+
+pub data StreetMap {
+  corners: List<Corner> = [],
+  streets: List<Street> = [],
+  places: List<Place> = [],
+  labels: Map<Text, CornerId> = Map(),
+  names: Map<List<Text>, Named> = Map(),  // The keys come from words.name_key.
+}
+
+pub fn Move.reversed(self) -> Move { Move { ..self, from: @to, to: @from } }
+pub fn Move.undoes(self, other: Move) -> Bool { @from == other.to and @to == other.from }
+pub fn length(moves: [Move]) -> Int { moves.sum(move => Int(move.metres)) }
+
+pub fn StreetMap.find(self, name: Str) -> Named? { @names.get(words.name_key(name)) }
+
+pub fn StreetMap.name_of(self, named: Named) -> Str {
+  match named {
+    :street(street) => @streets[street].name
+    :place(place) => @places[place].name
+  }
+}
+
+pub fn StreetMap.heading(self, move: Move) -> Heading {
+  @corners[move.from].point.heading_to(@corners[move.to].point)
+}
+
+pub fn StreetMap.turn(self, arriving: Move, leaving: Move) -> Turn {
+  geometry.turn_between(@heading(arriving), @heading(leaving))
+}
+
+// Whether the corner is on this street, or is where this place stands.
+pub fn StreetMap.is_at(self, corner: CornerId, named: Named) -> Bool {
+  match named {
+    :street(street) => @corners[corner].exits.any(exit => exit.street == street)
+    :place(place) => @places[place].corner == corner
+  }
+}
+
+// The next block for someone who is following a street. Where it forks, that's the straightest.
+pub fn StreetMap.onward(self, move: Move) -> Move? {
+  @corners[move.to].exits
+    .filter(exit => exit.street == move.street and not exit.undoes(move))
+    .min_by(exit => @heading(move).angle_to(@heading(exit)))
+}
+
+// Names a corner as a visitor would know it.
+pub fn StreetMap.describe(self, corner: CornerId) -> Text {
+  if @places.first_where(place => place.corner == corner) is some(place) { return place.name }
+
+  var names = List<Text>()
+  for exit in @corners[corner].exits { names.push_unique(@streets[exit.street].name) }
+  match names[..] {
+    [first, second, ..] => "the corner of {first} and {second}"
+    else => "corner {@corners[corner].label}"
+  }
+}

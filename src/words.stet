@@ -1,0 +1,55 @@
+// Splits text into words, so that names match whatever their case and punctuation.
+import unicode
+
+// A range of bytes in a text.
+pub data Span { start: Int, end: Int }
+pub data Word { span: Span, key: Text }
+
+pub fn Span.of(self, text: Str) -> Str { text[@start..@end] }
+
+fn is_word_char(c: Char) -> Bool {
+  unicode.is_letter(c) or c.is_digit() or c is '\u{300}'..='\u{36f}'  // Combining accents.
+}
+
+// Whether the character at `at` is the point in "1.5" or the comma in "1,500".
+fn is_inside_number(text: Str, at: Int) -> Bool {
+  text[at] is '.' | ','
+    and at > 0
+    and text[at - 1].is_digit()
+    and at + 1 < text.size
+    and text[at + 1].is_digit()
+}
+
+// A number is a word of its own, even in "200m".
+pub fn split(text: Str) -> List<Word> {
+  var spans = List<Span>(), was_number = false
+  for (at, c) in unicode.char_indices(text) {
+    is_number = c.is_digit() or is_inside_number(text, at)
+    if not is_number and not is_word_char(c) { continue }
+
+    end = at + c.utf8_size()
+    if spans.last() is some(last) and last.end == at and is_number == was_number {
+      spans[spans.size - 1].end = end
+    } else {
+      spans.push(Span { start: at, end })
+    }
+
+    was_number = is_number
+  }
+
+  spans.map(span => Word { span, key: unicode.name_key(span.of(text)) })
+}
+
+// "the Old Mill" is also found as "Old Mill", but "The Green" needs its article, or every green
+// door would be a street.
+pub fn name_key(name: Str) -> List<Text> {
+  var keys = split(name).map(word => word.key)
+  if keys.size > 2 and keys[0] == "the" { _ = keys.remove(0) }
+  keys
+}
+
+expect split("Go 1,200m, to St. Anne’s.").map(word => word.key).join("|")
+  == "go|1,200|m|to|st|anne|s"
+
+expect name_key("the CAFÉ Royal") == name_key("Cafe\u{301}  royal")
+expect name_key("The Green") != name_key("Green")
