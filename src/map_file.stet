@@ -73,7 +73,9 @@ fn read_entry(map: StreetMap, rest: Str) -> (Text, List<CornerId>) {
 
 fn add_name(edit map: StreetMap, name: Str, named: Named) {
   if map.find(name) is not none { fail Mistake { message: "the name {name} is already taken" } }
-  map.names[words.name_key(name)] = named
+  key = words.name_key(name)
+  map.longest_name = max(map.longest_name, key.size)
+  map.names[key] = named
 }
 
 // A street that forks or has a gap takes several lines.

@@ -21,6 +21,7 @@ pub data StreetMap {
   places: List<Place> = [],
   labels: Map<Text, CornerId> = Map(),
   names: Map<List<Text>, Named> = Map(),  // The keys come from words.name_key.
+  longest_name: Int = 0,                  // In words.
 }
 
 pub fn Move.reversed(self) -> Move { Move { ..self, from: @to, to: @from } }
