@@ -1,0 +1,124 @@
+// The phrases that set a walker moving: "turn left", "head north", "follow" and so on.
+import ./geometry { Compass, Side }
+import ./sentences { Token }
+
+// `onward` doesn't say which way, as in "follow High Street".
+pub type Cue = side(Side) | compass(Compass) | onward
+
+pub data Phrase {
+  cue: Cue,
+  size: Int,           // In tokens.
+  count: Int? = none,  // This is 2 for "the second left".
+}
+
+// Whether the walker is told to leave the way that they were going.
+pub fn Cue.is_turn(self) -> Bool { self is :side(:left | :right | :behind) }
+
+const moving_verbs = "go continue keep carry walk head proceed stroll"
+pub const street_prepositions = "into onto along down up on through"
+
+fn has(tokens: [Token], at: Int, choices: Str) -> Bool {
+  tokens.get(at) is some(token) and token.is_one_of(choices)
+}
+
+// The position of the first token from `at` on that isn't one of these words.
+fn skip(tokens: [Token], at: Int, choices: Str) -> Int {
+  var next = at
+  while has(tokens, next, choices) { next += 1 }
+  next
+}
+
+fn is_street(tokens: [Token], at: Int) -> Bool {
+  tokens.get(skip(tokens, at, "the"))?.name() is some(:street(_))
+}
+
+fn side_at(tokens: [Token], at: Int) -> Side? {
+  if has(tokens, at, "left") { :left } else if has(tokens, at, "right") { :right } else { none }
+}
+
+table count_of(word: Str) -> Int? {
+  "first" or "next" => 1
+  "second"          => 2
+  "third"           => 3
+  "fourth"          => 4
+  else              => none
+}
+
+// "turn sharp left", "take the second street on the right", or just "left into Mill Lane".
+fn left_or_right(tokens: [Token]) -> Phrase? {
+  if side_at(tokens, 0) is some(side)
+      and has(tokens, 1, street_prepositions)
+      and is_street(tokens, 2) {
+    return Phrase { cue: :side(side), size: 1 }
+  }
+
+  degrees = "sharp sharply slight slightly half hard immediately first second third fourth next"
+  fillers = match tokens[0].word {
+    "turn" | "bear" | "veer" => "{degrees} to the your"
+    "take" | "make" => "{degrees} a the your turn turning street road lane on to"
+    "go" | "keep" | "head" | "fork" => degrees
+    else => return none
+  }
+
+  at = skip(tokens, 1, fillers)
+  Phrase {
+    cue: :side(try side_at(tokens, at)),
+    size: min(skip(tokens, at + 1, "hand fork turn turning again"), first_pause(tokens, at + 1)),
+    count: tokens[..at].filter_map(token => count_of(token.word)).first(),
+  }
+}
+
+// The first token from `at` on that comes after a comma.
+fn first_pause(tokens: [Token], at: Int) -> Int {
+  at + (tokens[at..].find_where(token => token.gap.has(',')) else tokens.size - at)
+}
+
+fn turning_back(tokens: [Token]) -> Phrase? {
+  if has(tokens, 0, "turn double") and has(tokens, 1, "back around round") {
+    return Phrase { cue: :side(:behind), size: 2 }
+  }
+
+  if not has(tokens, 0, "retrace") or not has(tokens, 2, "steps") { return none }
+  Phrase { cue: :side(:behind), size: 3 }
+}
+
+fn straight_on(tokens: [Token]) -> Phrase? {
+  at = skip(tokens, 1, "on going")
+  if not has(tokens, 0, moving_verbs) or not has(tokens, at, "straight ahead") { return none }
+  Phrase { cue: :side(:ahead), size: skip(tokens, at + 1, "on ahead") }
+}
+
+// "head north", "go due south" or "walk north-eastwards".
+fn by_compass(tokens: [Token]) -> Phrase? {
+  if not has(tokens, 0, "turn {moving_verbs}") { return none }
+  at = skip(tokens, 1, "due")
+  for size in reverse at + 1..min(at + 2, tokens.size) + 1 {
+    name = tokens[at..size].map(token => token.word).join("").trim_suffix("s").trim_suffix("ward")
+    if tokens[size - 1].meaning is :word and Compass.from_name(name) is some(compass) {
+      return Phrase { cue: :compass(compass), size }
+    }
+  }
+
+  none
+}
+
+// These verbs are common in stories too, so the next word has to suit a direction.
+fn onward(tokens: [Token]) -> Phrase? {
+  links = "{street_prepositions} it this the for to until as past back across over about another a"
+  has_link = has(tokens, 1, "{links} uphill downhill") or tokens.get(1)?.distance() is not none
+  goes_on = has_link and has(tokens, 0, "return stay {moving_verbs}")
+  takes_street = is_street(tokens, 1) and has(tokens, 0, "take join enter cross {moving_verbs}")
+  if not goes_on and not takes_street and not has(tokens, 0, "follow climb descend") { return none }
+  Phrase { cue: :onward, size: 1 }
+}
+
+// The phrase that these tokens begin with.
+pub fn phrase(tokens: [Token]) -> Phrase? {
+  require tokens.size > 0
+
+  left_or_right(tokens)
+    else turning_back(tokens)
+    else straight_on(tokens)
+    else by_compass(tokens)
+    else onward(tokens)
+}
