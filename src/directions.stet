@@ -1,0 +1,237 @@
+// Tells directions from stories, and reads what a direction says.
+import ./cues { Cue, Phrase }
+import ./distances { Distance }
+import ./sentences { Sentence, Token }
+import ./streets { Named, StreetId }
+import ./words { Span }
+
+pub data Direction {
+  cue: Cue,
+  phrase: Span,  // The words of the cue.
+  count: Int?,
+  street: StreetId? = none,
+  distance: Distance? = none,
+  destination: Named? = none,
+  landmarks: List<Named> = [],   // "At the Old Mill, turn left off High Street" has two.
+  approach: Distance? = none,    // "After 50 m, turn left" gives the length of the leg before.
+  unknown_street: Text? = none,  // This looks like a street's name, but isn't on the map.
+  is_plain: Bool,                // It has only stock words, so nothing is lost if it's replaced.
+}
+
+// "Turn left into Mill Lane, then right into Middle Row" has two clauses.
+pub data Clause { span: Span, direction: Direction }
+
+pub fn Direction.has_end(self) -> Bool { @distance is not none or @destination is not none }
+
+// Whether it names anything that can be traced.
+pub fn Direction.has_way(self) -> Bool { @street is not none or @has_end() }
+
+// Whether its words could be wrong for a walker who reaches its start by another way.
+pub fn Direction.depends_on_approach(self) -> Bool {
+  @count is not none or @approach is not none or @landmarks.any(named => named is :street(_))
+}
+
+// Whether `later` only says more about this leg, as "follow it for 50 m" does after a turn.
+pub fn Direction.is_continued_by(self, later: Direction) -> Bool {
+  if later.cue.is_turn() or later.approach is not none { return false }
+  same_street = @street is none or later.street is none or @street == later.street
+  not later.has_way() or (same_street and not @has_end())
+}
+
+// A sentence is only a direction if it begins with a cue or one of these.
+const lead_words = "at after when once from just by opposite outside here now then next finally "
+  + "leave leaving cross pass with start starting begin beginning on exit where you"
+
+const connectives = "and then now finally"
+
+const stock_words = "turn bear veer go keep head take follow continue walk carry on straight ahead "
+  + "left right sharp slightly back north south east west along into onto down up it for about "
+  + "another a further to until you reach as far the junction corner with of and then at after "
+  + "from off first second third next turning start finish"
+
+// Whether the cue at `at` is an order to the reader, and not part of a story.
+fn is_order(tokens: [Token], at: Int, phrase: Phrase) -> Bool {
+  if at == 0 { return true }
+  (before, gap) = (tokens[at - 1], tokens[at].gap)
+  if phrase.size == 1 and phrase.cue.is_turn() { return before.is_one_of(connectives) }
+  if [":", ";", "—", "–"].any(mark => gap.contains(mark)) { return true }
+
+  is_addressed = tokens[0].is_one_of(lead_words) or cues.phrase(tokens) is not none
+  if not is_addressed or tokens[..at].any(token => token.is_one_of("would could they")) {
+    return false
+  }
+
+  gap.has(',')
+    or before.is_one_of("{connectives} here")
+    or before.meaning is not :word
+    or (phrase.cue.is_turn() and not before.is_one_of("to not never t who that which can may"))
+}
+
+// The word that governs the token at `at`, such as "to" in "to the junction with Mill Lane".
+fn governor(tokens: [Token], at: Int) -> Str {
+  for before in reverse 0..at {
+    if tokens[before].is_one_of("the junction corner with of about roughly around") { continue }
+    follows = token_before(tokens, before)
+    if tokens[before].word == "to" and follows.is_one_of("home next close dedicated parallel") {
+      return ""
+    }
+
+    if tokens[before].word == "as" and follows.word != "far" { return "" }
+    if tokens[before].word == "at" and follows.is_one_of("finish end arrive") { return "to" }
+    return tokens[before].word
+  }
+
+  ""
+}
+
+fn token_before(tokens: [Token], at: Int) -> read Token { tokens[max(at - 1, 0)] }
+
+// Finds the leg's length, and not the height of a tower that it passes.
+fn leg_distance(tokens: [Token]) -> Distance? {
+  var found = List<(Bool, Distance)>()
+  for at, token in tokens {
+    distance = token.distance() else continue
+    is_size = tokens.get(at + 1) is some(next) and next.is_one_of("high tall wide deep away above")
+    if is_size or (at > 0 and tokens[at - 1].is_one_of("the a an its")) { continue }
+    is_announced = token.gap.has('(') or governor(tokens, at) is "for" | "after"
+    found.push((is_announced, distance))
+  }
+
+  found.min_by(((is_announced, distance)) => (not is_announced, not distance.is_exact))?.1
+}
+
+// The capitalized words after "into" or the like, if they aren't a name on the map.
+fn unknown_street(text: Str, tokens: [Token]) -> Text? {
+  for at, token in tokens {
+    if token.meaning is not :word or not token.is_capitalized(text) { continue }
+    if governor(tokens, at) is not "into" | "onto" | "along" | "down" | "up" | "follow" { continue }
+    size = tokens[at..].find_where(next => not next.is_capitalized(text)) else tokens.size - at
+    return text[token.span.start..tokens[at + size - 1].span.end]
+  }
+
+  none
+}
+
+// Reads one clause, whose cue is at `at`.
+fn read(text: Str, tokens: [Token], at: Int, phrase: Phrase) -> Direction {
+  var direction = Direction {
+    cue: phrase.cue,
+    phrase: Span { start: tokens[at].span.start, end: tokens[at + phrase.size - 1].span.end },
+    count: phrase.count,
+    distance: leg_distance(tokens[at..]),
+    landmarks: tokens[..at].filter_map(token => token.name()),
+    approach: leg_distance(tokens[..at]),
+    is_plain: tokens.all(token => token.meaning is not :word or token.is_one_of(stock_words)),
+  }
+
+  for position in at..tokens.size {
+    named = tokens[position].name() else continue
+    word = governor(tokens, position)
+    is_goal = word is "to" | "until" | "till" | "as" | "reach" | "meet" | "meets"
+    is_passed = word is "past" | "towards" | "toward" | "crossing"
+      or (word == "across" and not phrase.cue.is_turn())
+    if word is "at" | "off" | "from" and direction.street is none {
+      direction.landmarks.push(named)
+    } else if named is :street(street)
+        and direction.street is none
+        and not is_passed
+        and (not is_goal or phrase.cue.is_turn()) {
+      direction.street = street
+    } else if is_goal {
+      direction.destination = named
+    }
+  }
+
+  if direction.street is none {
+    direction.unknown_street = unknown_street(text, tokens[at..])
+  }
+
+  direction
+}
+
+// Where the clause with its cue at `at` begins: at "after" in "and after 50 m turn left", or else
+// at the cue. Returns where the clause before it ends too, which leaves out the connectives.
+fn boundary(tokens: [Token], earliest: Int, at: Int) -> (Int, Int) {
+  var start = at
+  for first in earliest + 1..at {
+    is_joined = tokens[first - 1].is_one_of(connectives) or tokens[first].gap.has(';')
+    if is_joined and tokens[first].is_one_of("at after when once just opposite") { start = first }
+  }
+
+  var end = start
+  while end > earliest and tokens[end - 1].is_one_of("{connectives} where before you") { end -= 1 }
+  (end, start)
+}
+
+// A clause as a range of tokens.
+type Draft { first: Int, end: Int, at: Int, phrase: Phrase }
+
+fn Draft.read(self, text: Str, tokens: [Token]) -> Direction {
+  read(text, tokens[@first..@end], @at - @first, @phrase)
+}
+
+// Cuts a sentence at each order.
+fn drafts(tokens: [Token]) -> List<Draft> {
+  var found = List<Draft>(), earliest = 0
+  for at in 0..tokens.size {
+    if at < earliest { continue }
+    phrase = cues.phrase(tokens[at..]) else continue
+    if not is_order(tokens, at, phrase) { continue }
+
+    (end, first) = if found.is_empty() { (0, 0) } else { boundary(tokens, earliest, at) }
+    if not found.is_empty() { found[found.size - 1].end = end }
+    found.push(Draft { first, end: tokens.size, at, phrase })
+    earliest = at + phrase.size
+  }
+
+  found
+}
+
+// "Go straight on" and "turn round to see the view" take the walker nowhere. A left or right turn
+// always counts, even if it can't be traced, so that it's never silently skipped.
+fn moves_walker(direction: Direction, draft: Draft, tokens: [Token]) -> Bool {
+  if tokens[draft.at].word == "cross" { return direction.has_end() }
+  direction.has_way()
+    or direction.cue is :side(:left | :right)
+    or (direction.cue.is_turn() and draft.at + draft.phrase.size == draft.end)
+    or (direction.unknown_street is not none
+      and tokens[draft.at..draft.end].any(token => token.is_one_of("along follow")))
+}
+
+// The clauses of a direction, or none for a story. Only connectives lie between them.
+pub fn clauses(text: Str, sentence: Sentence) -> List<Clause> {
+  tokens = sentence.tokens
+  var kept = List<Draft>()
+  for draft in drafts(tokens) {
+    direction = draft.read(text, tokens)
+    is_move = moves_walker(direction, draft, tokens)
+    if kept.last() is some(last) {
+      if is_move and not last.read(text, tokens).is_continued_by(direction) {
+        kept.push(draft)
+      } else {
+        kept[kept.size - 1].end = draft.end
+      }
+    } else if is_move {
+      kept.push(Draft { ..draft, first: 0 })
+    }
+  }
+
+  List.filled_by(kept.size, index => {
+    draft = kept[index]
+    start = if index == 0 { sentence.span.start } else { tokens[draft.first].span.start }
+    end = if kept.get(index + 1) is some(next) {
+      after_brackets(text, tokens[draft.end - 1].span.end, tokens[next.first].span.start)
+    } else {
+      sentence.span.end
+    }
+
+    var direction = draft.read(text, tokens)
+    if text[start..end].has('[') { direction.is_plain = false }
+    Clause { span: Span { start, end }, direction }
+  })
+}
+
+// Brackets that close between two clauses belong to the first.
+fn after_brackets(text: Str, start: Int, end: Int) -> Int {
+  start + (text[start..end].bytes.find_last_where(byte => byte is ')' | ']' | '*') else -1) + 1
+}
