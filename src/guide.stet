@@ -1,0 +1,224 @@
+// Reads a walk: its numbered steps, the legs that they describe, and all of the text around them.
+import ./directions { Direction }
+import ./problem { Problem }
+import ./sentences { Token }
+import ./streets { CornerId, Named, StreetMap }
+import ./words { Span }
+
+// A sentence, or one clause of a sentence that holds several directions.
+pub data Passage {
+  gap: Text,  // What comes before it: white space, or connectives such as ", then ".
+  text: Text,
+  line: Int,
+  offset: Int,  // The spans in `tokens` and `direction` have this where `text` has 0.
+  tokens: List<Token>,
+  direction: Direction?,  // This is none for a story.
+  leg: Int = 0,           // For a direction, its index in Guide.legs.
+}
+
+// The text around a step's number, as in "Step 3: ".
+pub data Marker { prefix: Text, number: Int, suffix: Text }
+pub data Step { gap: Text, marker: Marker, passages: List<Passage> }
+
+// One stretch of one street. It may take several passages, which `direction` sums up.
+pub data Leg { line: Int, step: Int, direction: Direction }
+
+// `in_direction` is how the first direction names the start, if no other sentence does.
+pub data Start { corner: CornerId, in_direction: Text? }
+
+pub data Guide {
+  opening: List<Passage>,
+  steps: List<Step>,
+  closing: List<Passage>,
+  last_gap: Text,
+  legs: List<Leg>,
+  start: Start,
+}
+
+pub fn Marker.text(self) -> Text { "{@prefix}{@number}{@suffix}" }
+pub fn Passage.is_clause(self) -> Bool { not @gap.is_blank() }
+
+const digits = ascii_set("0123456789")
+
+fn read_marker(line: Str) -> Marker? {
+  start = try line.find_in(digits)
+  end = line.skip(start, digits)
+  word = line[..start].trim_chars(ascii_set(" \t#*")).lower_ascii()
+  is_marked = line.get(end) is some('.' | ')') or (word == "step" and line.get(end) == ':')
+  if word is not "" | "step" or not is_marked { return none }
+
+  after = line.skip(end + 1, "*")
+  if line.get(after) is some(byte) and not byte.is_space() { return none }
+  Marker {
+    prefix: line[..start],
+    number: try line[start..end].to_int(),
+    suffix: line[end..line.skip(after, ascii_set(" \t"))],
+  }
+}
+
+// A wrapped line can begin with a number too, such as a year, but that's indented or out of order.
+fn is_next(marker: Marker, first: Marker?, last: Marker?) -> Bool {
+  (some(opening), some(previous)) = (first, last) else return marker.number <= 1
+  marker.prefix.size <= opening.prefix.size and 0 <= marker.number - previous.number < 10
+}
+
+// The text from one marker to the next. The first section comes before any marker.
+type Section { marker: Marker?, line: Int, text: Text }
+
+fn sections(text: Str) -> List<Section> {
+  var found: List<Section> = [Section { marker: none, line: 1, text: "" }]
+  for index, line in text.split_inclusive('\n') {
+    last = found[found.size - 1].marker
+    if read_marker(line) is some(marker) and is_next(marker, found.get(1)?.marker, last) {
+      rest = line[line.skip(marker.prefix.size, digits) + marker.suffix.size..]
+      found.push(Section { marker, line: index + 1, text: rest })
+    } else {
+      found[found.size - 1].text.add(line)
+    }
+  }
+
+  found
+}
+
+fn passages(map: StreetMap, section: Section) -> List<Passage> {
+  text = section.text
+  var found = List<Passage>(), end = 0, line = section.line
+  for sentence in sentences.split(map, text) {
+    var parts = List<(Span, Direction?)>()
+    if section.marker is not none {
+      for clause in directions.clauses(text, sentence) {
+        parts.push((clause.span, clause.direction))
+      }
+    }
+
+    if parts.is_empty() { parts.push((sentence.span, none)) }
+    for (span, direction) in parts {
+      gap = text[end..span.start]
+      line += gap.count("\n")
+      tokens = sentence.tokens.filter(token => span.start <= token.span.start < span.end)
+      found.push(Passage { gap, text: span.of(text), line, offset: span.start, tokens, direction })
+      line += span.of(text).count("\n")
+      end = span.end
+    }
+  }
+
+  found
+}
+
+// Whether `later`, in a sentence of its own, describes the rest of this leg.
+fn Leg.goes_on_with(self, later: Direction, step: Int) -> Bool {
+  (step == @step or not @direction.has_way())
+    and later.landmarks.is_empty()
+    and @direction.is_continued_by(later)
+}
+
+// Gathers the directions into legs, and tells each passage which leg it's in.
+fn gather_legs(edit steps: List<Step>) -> List<Leg> {
+  var legs = List<Leg>()
+  for edit step in steps {
+    for edit passage in step.passages {
+      direction = passage.direction else continue
+      if direction.unknown_street is some(name) {
+        fail Problem { line: passage.line, message: "{name} isn't a street on the map" }
+      }
+
+      if legs.last() is some(last) and last.goes_on_with(direction, step.marker.number) {
+        edit whole = legs[legs.size - 1].direction
+        whole.street = whole.street else direction.street
+        whole.distance = whole.distance else direction.distance
+        whole.destination = whole.destination else direction.destination
+      } else {
+        legs.push(Leg { line: passage.line, step: step.marker.number, direction })
+      }
+
+      passage.leg = legs.size - 1
+    }
+  }
+
+  if legs.first_where(leg => not leg.direction.has_way() and leg.direction.landmarks.is_empty())
+      is some(leg) {
+    message =
+      "this turn names no street on the map; if it isn't part of the route, put it in [brackets]"
+    fail Problem { line: leg.line, message }
+  }
+
+  legs
+}
+
+// The corner that a place or two streets stand for, and the words for it.
+fn named_corner(map: StreetMap, names: [Named]) -> (CornerId, Text)? {
+  if names is [:place(place), ..] { return (map.places[place].corner, map.places[place].name) }
+  [:street(street), :street(other), ..] = names else return none
+  shared_corners = map.streets[street].corners.filter(corner => map.is_at(corner, :street(other)))
+  [corner] = shared_corners[..] else return none
+  (corner, "the corner of {map.streets[street].name} and {map.streets[other].name}")
+}
+
+// `passages` end with the first direction. "Start at X" is the surest sign, then "the walk begins
+// at X", and then "From X, head north".
+fn find_start(map: StreetMap, passages: [Passage]) -> Start? {
+  var found = List<(Int, Start)>()
+  for passage in passages {
+    cue = passage.tokens.find_where(token => token.is_one_of("start starts begin begins meet"))
+    names = if passage.direction is some(direction) {
+      direction.landmarks
+    } else {
+      passage.tokens[(cue else continue)..].filter_map(token => token.name())
+    }
+
+    (corner, name) = named_corner(map, names) else continue
+    in_direction = passage.direction.map(_ => name)
+    found.push(
+      (if cue == 0 { 0 } else if cue is not none { 1 } else { 2 }, Start { corner, in_direction })
+    )
+  }
+
+  found.min_by(((rank, _)) => rank)?.1
+}
+
+// The closing words begin with an unindented paragraph after the last step's directions.
+fn split_closing(edit last: Step) -> List<Passage> {
+  after = (last.passages.find_last_where(passage => passage.direction is not none) else 0) + 1
+  for at in after..last.passages.size {
+    gap = last.passages[at].gap
+    if sentences.has_blank_line(gap) and gap.ends_with("\n") { return last.passages.split_off(at) }
+  }
+
+  []
+}
+
+// The text's lines end with LF.
+pub fn read(map: StreetMap, text: Str) -> Guide {
+  var opening = List<Passage>(), steps = List<Step>(), gap = ""
+  for section in sections(text) {
+    found = passages(map, section)
+    end = found.last().map(last => last.offset + last.text.size) else 0
+    if section.marker is some(marker) {
+      steps.push(Step { gap, marker, passages: found })
+    } else {
+      opening = found
+    }
+
+    gap = section.text[end..]
+  }
+
+  if steps.is_empty() {
+    fail Problem { line: none, message: "no line begins with a step number, such as 1." }
+  }
+
+  legs = gather_legs(edit steps)
+  closing = split_closing(edit steps[steps.size - 1])
+
+  passages = opening + steps.flat_map(step => step.passages)
+  first = passages.find_where(passage => passage.direction is not none) else fail Problem {
+    line: none,
+    message: "no step gives a direction, such as Turn left into Mill Lane",
+  }
+
+  start = find_start(map, passages[..first + 1]) else {
+    message = "before this, say where to start, as in Start at PLACE or Start at the corner of STREET and STREET"
+    fail Problem { line: passages[first].line, message }
+  }
+
+  Guide { opening, steps, closing, last_gap: gap, legs, start }
+}
