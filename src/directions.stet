@@ -9,6 +9,7 @@ pub data Direction {
   cue: Cue,
   phrase: Span,  // The words of the cue.
   count: Int?,
+  says_back: Bool,  // "Walk back along" may mean turning round, but "continue along" never does.
   street: StreetId? = none,
   distance: Distance? = none,
   destination: Named? = none,
@@ -118,6 +119,7 @@ fn read(text: Str, tokens: [Token], at: Int, phrase: Phrase) -> Direction {
     cue: phrase.cue,
     phrase: Span { start: tokens[at].span.start, end: tokens[at + phrase.size - 1].span.end },
     count: phrase.count,
+    says_back: tokens[at..].any(token => token.is_one_of("back return")),
     distance: leg_distance(tokens[at..]),
     landmarks: tokens[..at].filter_map(token => token.name()),
     approach: leg_distance(tokens[..at]),
@@ -130,12 +132,17 @@ fn read(text: Str, tokens: [Token], at: Int, phrase: Phrase) -> Direction {
     is_goal = word is "to" | "until" | "till" | "as" | "reach" | "meet" | "meets"
     is_passed = word is "past" | "towards" | "toward" | "crossing"
       or (word == "across" and not phrase.cue.is_turn())
+
+    // "Turn left on to Mill Lane" takes the street, but "walk on to Mill Lane" stops there.
+    is_turned_to = phrase.cue is :side(:left | :right)
+      and tokens[at + phrase.size..position].all(token => token.is_one_of("on in to the"))
+
     if word is "at" | "off" | "from" and direction.street is none {
       direction.landmarks.push(named)
     } else if named is :street(street)
         and direction.street is none
         and not is_passed
-        and (not is_goal or phrase.cue.is_turn()) {
+        and (not is_goal or is_turned_to) {
       direction.street = street
     } else if is_goal {
       direction.destination = named

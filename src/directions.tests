@@ -35,6 +35,7 @@ test "a direction gives a turn, a street, a distance and a destination" {
 
   expect says("Continue to the junction with Fish Street.") == "onward to Fish Street"
   expect says("Turn left on to Mill Lane.") == "left Mill Lane"
+  expect says("Turn left and walk on to Mill Lane.") == "left to Mill Lane"
   expect says("Walk 200 yards (183 m) down High Street.") == "onward High Street 183"
   expect says("Turn left into Mill Lane, home to the Old Mill and its 30 m chimney, for 100 m.")
     == "left Mill Lane 100"

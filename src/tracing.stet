@@ -1,0 +1,247 @@
+// Follows a guide's directions on the map. People round their distances and leave things out, so
+// every reading is carried forward with a penalty for how badly it fits, and the best one wins.
+import ./directions { Direction }
+import ./distances { Distance }
+import ./guide { Guide }
+import ./problem { Problem }
+import ./streets { CornerId, Move, StreetMap }
+
+// Leg k is moves[bounds[k]..bounds[k + 1]].
+pub data Trace { moves: List<Move>, bounds: List<Int> }
+
+pub fn Trace.leg(self, leg: Int) -> [Move] { @moves[@bounds[leg]..@bounds[leg + 1]] }
+
+// Penalties are on the scale of a metre's error in a distance.
+const wrong_landmark = 1000
+const wrong_count = 5
+
+// One way to walk the legs so far. It keeps its last leg, and links to a reading of those before.
+type Reading {
+  earlier: Int?,
+  first: Move,
+  last: Move,
+  size: Int,
+  penalty: Int,
+  ambiguous_leg: Int? = none,  // Another route fitted just as well up to the end of this leg.
+}
+
+// The blocks that someone walks who follows a street, until it ends or starts another lap.
+fn follow(map: StreetMap, first: Move) -> List<Move> {
+  var moves = Set.of([first]), last = first
+  while map.onward(last) is some(next) and not moves.has(next) {
+    moves.add(next)
+    last = next
+  }
+
+  moves.keys()
+}
+
+// The penalty for leaving by `exit`, or none if the direction rules that out.
+fn turn_penalty(map: StreetMap, direction: Direction, arrival: Move?, exit: Move) -> Int? {
+  if direction.street is some(street) and exit.street != street { return none }
+  heading = map.heading(exit)
+  if direction.cue is :compass(compass) {
+    if not compass.fits(heading) { return none }
+    return if heading.compass() == compass { 0 } else { 2 }
+  }
+
+  // At the start, nothing says which way the walker faces.
+  arriving = arrival else return 0
+  is_onward = map.onward(arriving) == exit
+  side = map.turn(arriving, exit).side
+  if direction.cue is :side(said) {
+    if side == said { return 0 }
+    fits = said.fits(map.heading(arriving), heading) or (said == :ahead and is_onward)
+    return if fits { 2 } else { none }
+  }
+
+  if exit.undoes(arriving) {
+    return if direction.says_back { 0 } else { none }
+  }
+
+  if is_onward {
+    return if direction.says_back { 1 } else { 0 }
+  }
+
+  if side == :ahead { 1 } else if direction.street is not none { 2 } else { none }
+}
+
+fn departures(
+  map: StreetMap,
+  direction: Direction,
+  corner: CornerId,
+  arrival: Move?,
+) -> List<(Move, Int)> {
+  misplaced = direction.landmarks.count(named => not map.is_at(corner, named))
+  map.corners[corner].exits.filter_map(exit => {
+    (exit, try turn_penalty(map, direction, arrival, exit) + misplaced * wrong_landmark)
+  })
+}
+
+// A leg's length can be given by the leg itself, or by the next, as in "After 50 m, turn left".
+pub fn stated_distance(guide: Guide, leg: Int) -> Distance? {
+  guide.legs[leg].direction.distance else guide.legs.get(leg + 1)?.direction.approach
+}
+
+// An author may be out by a fifth, or by 15 m.
+fn distance_penalty(stated: Int, walked: Int) -> Int? {
+  error = (stated - walked).abs()
+  if error <= 15 or 5 * error <= walked { error } else { none }
+}
+
+// Whether there's a turning here on the side that "take the second left" counts.
+fn is_counted(map: StreetMap, next: Direction, arrival: Move) -> Bool {
+  map.corners[arrival.to].exits.any(exit => {
+    map.onward(arrival) != exit and next.cue == :side(map.turn(arrival, exit).side)
+  })
+}
+
+// Each way that the leg could end, after beginning with `first`.
+fn endings(map: StreetMap, guide: Guide, leg: Int, first: Move) -> List<Reading> {
+  next = guide.legs.get(leg + 1)?.direction
+  var found = List<Reading>(), walked = 0, chances_passed = 0, turnings = 0
+  for at, last in follow(map, first) {
+    walked += last.metres
+    if next is some(direction) and is_counted(map, direction, last) { turnings += 1 }
+    if guide.legs[leg].direction.destination is some(named) and not map.is_at(last.to, named) {
+      continue
+    }
+
+    // With no distance to go by, a walker takes the first chance to go on.
+    var penalty = chances_passed
+    if stated_distance(guide, leg) is some(stated) {
+      penalty = distance_penalty(stated.metres, walked) else continue
+    }
+
+    if next?.count is some(count) { penalty += (turnings - count).abs() * wrong_count }
+    found.push(Reading { earlier: none, first, last, size: at + 1, penalty })
+    can_go_on = next.map(direction => not departures(map, direction, last.to, last).is_empty())
+    if can_go_on else true { chances_passed += 1 }
+  }
+
+  found
+}
+
+// `layers` has the readings of each leg before this reading's last.
+fn Reading.trace(self, map: StreetMap, layers: [List<Reading>]) -> Trace {
+  var chain: List<Reading> = [self]
+  for layer in reverse layers {
+    chain.push(layer[chain[chain.size - 1].earlier else panic("only a first leg has no link")])
+  }
+
+  var trace = Trace { moves: [], bounds: [0] }
+  for reading in reverse chain {
+    trace.moves.extend(follow(map, reading.first)[..reading.size])
+    trace.bounds.push(trace.moves.size)
+  }
+
+  trace
+}
+
+// Keeps the better of two readings, and records a tie between different routes.
+fn Reading.compete(edit self, other: Reading, map: StreetMap, layers: [List<Reading>]) {
+  if other.penalty < @penalty {
+    self = other
+  } else if other.penalty == @penalty {
+    differs = other.trace(map, layers).moves != @trace(map, layers).moves
+    @ambiguous_leg = @ambiguous_leg
+      else other.ambiguous_leg
+      else if differs { layers.size } else { none }
+  }
+}
+
+// Where the walker may be before a leg: each reading so far, or else the start.
+fn positions(guide: Guide, layers: [List<Reading>]) -> List<(CornerId, Reading?)> {
+  layer = layers.last() else return [(guide.start.corner, none)]
+  layer.map(reading => (reading.last.to, some(reading)))
+}
+
+// Extends the readings by one leg. Of those that arrive by the same block, only the best matters.
+fn next_layer(map: StreetMap, guide: Guide, layers: [List<Reading>]) -> List<Reading> {
+  leg = layers.size
+  var best = Map<Move, Reading>()
+  for index, (corner, before) in positions(guide, layers) {
+    for (first, penalty) in departures(map, guide.legs[leg].direction, corner, before?.last) {
+      for ending in endings(map, guide, leg, first) {
+        reading = Reading {
+          ..ending,
+          earlier: before.map(_ => index),
+          penalty: ending.penalty + penalty + (before?.penalty else 0),
+          ambiguous_leg: before?.ambiguous_leg,
+        }
+
+        if edit best.get(reading.last) is some(rival) {
+          rival.compete(reading, map, layers)
+        } else {
+          best[reading.last] = reading
+        }
+      }
+    }
+  }
+
+  best.values().sorted_by(reading => reading.penalty)
+}
+
+// Says why no reading survives the leg after `layers`.
+fn explain(map: StreetMap, guide: Guide, layers: [List<Reading>]) -> Text {
+  direction = guide.legs[layers.size].direction
+  places = positions(guide, layers)
+  for (corner, before) in places {
+    (first, _) = departures(map, direction, corner, before?.last).min_by(((_, penalty)) => penalty)
+      else continue
+    way = "from {map.describe(corner)}, {map.streets[first.street].name}"
+    if direction.destination is some(named) {
+      moves = follow(map, first)
+      at = moves.find_where(move => map.is_at(move.to, named))
+        else return "{way} doesn't lead to {map.name_of(named)} that way"
+
+      return "{way} reaches {map.name_of(named)} after {distances.show(streets.length(moves[..at + 1]))}"
+    }
+
+    return "{way} has no corner at about that distance"
+  }
+
+  for (corner, before) in places {
+    arriving = before?.last else continue
+    exits = map.corners[corner].exits.filter(exit => direction.street == exit.street)
+    exit = exits.min_by(exit => exit.undoes(arriving)) else continue
+    return "at {map.describe(corner)}, the walker would {map.turn(arriving, exit).phrase} "
+      + "for {map.streets[exit.street].name}"
+  }
+
+  way = direction.street.map(street => "along {map.streets[street].name}") else "on"
+  "there's no such way {way} from {map.describe(places[0].0)}"
+}
+
+fn problem(guide: Guide, leg: Int, reason: Str) -> Problem {
+  Problem {
+    line: guide.legs[leg].line,
+    message: "can't follow step {guide.legs[leg].step}: {reason}",
+  }
+}
+
+pub fn trace(map: StreetMap, guide: Guide) -> Trace {
+  last_leg = guide.legs.size - 1
+  var layers = List<List<Reading>>()
+  for leg in 0..guide.legs.size {
+    layer = next_layer(map, guide, layers)
+    if layer.is_empty() { fail problem(guide, leg, explain(map, guide, layers)) }
+    layers.push(layer)
+  }
+
+  if not guide.legs[last_leg].direction.has_end() {
+    fail problem(guide, last_leg, "the last direction needs a distance, or a place to stop at")
+  }
+
+  var best = copy layers[last_leg][0]
+  for other in layers[last_leg][1..] { best.compete(other, map, layers[..last_leg]) }
+  if best.ambiguous_leg is some(leg) {
+    fail problem(
+      guide,
+      leg,
+      "two routes fit the directions up to here; add a turn, a compass point or a distance",
+    )
+  }
+
+  best.trace(map, layers[..last_leg])
+}

@@ -1,0 +1,57 @@
+import ./map_file
+import ./town
+
+fn route_on(map: StreetMap, text: Str) -> Text {
+  found = trace(map, guide.read(map, text)) catch problem { return problem.message }
+  List.filled_by(found.bounds.size - 1, leg => town.labels(map, found.leg(leg))).join(", ")
+}
+
+fn route(steps: Str) -> Text { route_on(town.map(), "Start at Market Cross.\n1. {steps}") }
+
+test "a leg ends by its distance, its destination or the next street" {
+  first = each("Head east for 90 m.", "Follow High Street to Mill Lane.", "Take High Street.")
+  expect route("{first} Turn left into Mill Lane for 200 m.") == "a b, b m f j"
+  expect route("Follow High Street. After 200 m, turn left. Walk 100 m.") == "a b c, c g"
+  expect route("Follow High Street. Take the third left and walk to Castle.") == "a b c d, d h l"
+}
+
+test "a walk can carry on along a street, and turn back" {
+  expect route("Follow High Street for 100 m. Continue to the Quay. Return for 100 m.")
+    == "a b, b c d q, q d"
+
+  expect route("Follow High Street. At the Quay, turn back and walk to Fish Street.")
+    == "a b c d q, q d c"
+}
+
+test "a ring can be walked once round, and is left at the first chance" {
+  map = map_file.read("""
+    corner a 0 0
+    corner b 100 0
+    corner c 100 100
+    corner d 0 100
+    street Ring: a b c d a
+    street Cut: b d
+    place Home: a
+    """)
+
+  expect route_on(map, "Start at Home.\n1. Head east along Ring to Home.") == "a b c d a"
+  expect route_on(map, "Start at Home.\n1. Head east on Ring, then take Cut to Ring.") == "a b, b d"
+  expect route_on(map, "Start at Home.\n1. Follow Ring to Home.").contains("two routes fit")
+}
+
+test "directions that don't fit the map are refused, with what the map says" {
+  expect route("Follow High Street.\n2. Turn right into Mill Lane for 100 m.")
+    == "can't follow step 2: at the corner of High Street and Mill Lane, "
+      + "the walker would turn left for Mill Lane"
+
+  expect route("Follow High Street for 150 m.").ends_with("has no corner at about that distance")
+  expect route("Follow High Street for 200 m to the Quay.").ends_with("the Quay after 400 m")
+  expect route("Follow High Street to Castle.").ends_with("doesn't lead to Castle that way")
+  expect route("Head west along High Street for 100 m.")
+    .ends_with("there's no such way along High Street from Market Cross")
+
+  expect route("Follow High Street to the Quay. Continue along High Street for 100 m.")
+    .ends_with("the walker would turn back for High Street")
+
+  expect route("Follow High Street.").ends_with("needs a distance, or a place to stop at")
+}
