@@ -1,5 +1,6 @@
 // Follows a guide's directions on the map. People round their distances and leave things out, so
 // every reading is carried forward with a penalty for how badly it fits, and the best one wins.
+import unicode
 import ./directions { Direction }
 import ./distances { Distance }
 import ./guide { Guide }
@@ -244,4 +245,18 @@ pub fn trace(map: StreetMap, guide: Guide) -> Trace {
   }
 
   best.trace(map, layers[..last_leg])
+}
+
+// Shows the author how their directions were read, with a line for each leg.
+pub fn Trace.table(self, map: StreetMap, guide: Guide) -> Text {
+  var rows: List<List<Text>> = [["Step", "Street", "Metres", "To"]]
+  for index, leg in guide.legs {
+    moves = @leg(index)
+    street = map.streets[moves[0].street].name
+    end = map.describe(moves[moves.size - 1].to)
+    rows.push(["{leg.step}", street, "{streets.length(moves)}", end])
+  }
+
+  "From {map.describe(guide.start.corner)}, {distances.show(streets.length(@moves))} on the map:\n"
+    + unicode.format_table(rows, [:right, :left, :right, :left])
 }
