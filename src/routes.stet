@@ -1,0 +1,117 @@
+// Routes over the map, and the search for the shortest one that's open.
+import ./streets { CornerId, Move, StreetMap }
+
+// A set of blocks, whichever way they're walked.
+pub type Blocks { ends: Set<(CornerId, CornerId)> = Set() }
+
+pub fn Blocks.of(moves: [Move]) -> Blocks {
+  claim every move in moves { result.has(move) and result.has(move.reversed()) }
+
+  Blocks { ends: Set.of(moves.map(move => (move.from, move.to))) }
+}
+
+pub fn Blocks.has(self, move: Move) -> Bool {
+  @ends.has((move.from, move.to)) or @ends.has((move.to, move.from))
+}
+
+// The moves go from `start` to `finish` with no jumps.
+pub spec fn leads(moves: [Move], start: CornerId, finish: CornerId) -> Bool {
+  if moves.size == 0 { return start == finish }
+  moves[0].from == start
+    and moves[moves.size - 1].to == finish
+    and every at in 1..moves.size { moves[at - 1].to == moves[at].from }
+}
+
+pub spec fn avoids(moves: [Move], closed: Blocks) -> Bool {
+  every move in moves { not closed.has(move) }
+}
+
+pub fn reachable(map: StreetMap, closed: Blocks, start: CornerId) -> Set<CornerId> {
+  var reached = Set.of([start]), waiting: List<CornerId> = [start]
+  while waiting.pop() is some(corner) {
+    for exit in map.corners[corner].exits {
+      if closed.has(exit) or reached.has(exit.to) { continue }
+      reached.add(exit.to)
+      waiting.push(exit.to)
+    }
+  }
+
+  reached
+}
+
+data Cost { metres: Int = 0, repeated_metres: Int = 0, street_changes: Int = 0 }
+Cost is Ordered
+
+// The last move of a way that the search has found, with the index of the link before it.
+data Link { move: Move, earlier: Size? }
+
+spec fn is_linked(links: [Link], closed: Blocks, start: CornerId) -> Bool {
+  every at, link in links {
+    not closed.has(link.move) and match link.earlier {
+      some(earlier) => earlier < at and links[earlier].move.to == link.move.from
+      none => link.move.from == start
+    }
+  }
+}
+
+// Of the shortest ways, this is the one that repeats the least of `walked`, and then the one with
+// the fewest changes of street.
+pub fn shortest(
+  map: StreetMap,
+  closed: Blocks,
+  walked: Blocks,
+  start: CornerId,
+  finish: CornerId,
+) -> List<Move>? {
+  claim if result is some(way) { leads(way, start, finish) and avoids(way, closed) }
+
+  // What the next move costs depends on the last, so the search settles moves and not corners.
+  var links = List<Link>(), queue = Heap<(Cost, Size)>(), settled = Set<Move>()
+  var corner = start, arrival: Size? = none, cost = Cost {}
+  while corner != finish {
+    invariant is_linked(links, closed, start)
+    invariant if arrival is some(at) {
+      at < links.size and links[at].move.to == corner
+    } else {
+      corner == start
+    }
+
+    for exit in map.corners[corner].exits {
+      invariant is_linked(links, closed, start)
+      invariant if arrival is some(at) { at < links.size and links[at].move.to == corner }
+
+      if exit.from != corner { panic("an exit leaves from its own corner") }
+      if closed.has(exit) or settled.has(exit) { continue }
+      is_change = arrival is some(at) and links[at].move.street != exit.street
+      further = Cost {
+        metres: cost.metres + exit.metres,
+        repeated_metres: cost.repeated_metres + if walked.has(exit) { exit.metres } else { 0 },
+        street_changes: cost.street_changes + if is_change { 1 } else { 0 },
+      }
+
+      queue.push((further, links.size), (a, b) => a < b)
+      links.push(Link { move: exit, earlier: arrival })
+    }
+
+    var next = try queue.pop((a, b) => a < b)
+    while settled.has(links[next.1].move) { next = try queue.pop((a, b) => a < b) }
+    settled.add(links[next.1].move)
+    (cost, arrival, corner) = (next.0, next.1, links[next.1].move.to)
+  }
+
+  var way = List<Move>()
+  while arrival is some(at) {
+    invariant if arrival is some(last) {
+      last < links.size and links[last].move.to == corner
+    } else {
+      corner == start
+    }
+
+    invariant leads(way, corner, finish) and avoids(way, closed)
+
+    way.insert(0, links[at].move)
+    (arrival, corner) = (links[at].earlier, links[at].move.from)
+  }
+
+  way
+}
