@@ -2,7 +2,7 @@
 
 ## Open questions
 - SPEC.md gives no file formats. The map and the closures are plain text, as README.md describes, and the walk is ordinary English.
-- SPEC.md doesn't say how short a detour is. Here it's the shortest open way from one end of the blocked stretch to the other, so that as much as possible of the author's walk stays. Leaving the route earlier could sometimes give a shorter walk.
+- SPEC.md doesn't say how short a detour is. Here it's the shortest open way from one end of the blocked stretch to the other. It leaves earlier or rejoins later only where that shortens the walk and costs no sight. So the author's route comes first, and the result isn't always the shortest walk from start to finish.
 - SPEC.md doesn't say what happens if the start or the finish is cut off. Here the command refuses, since only the author can choose a new one.
 
 ## Rules that must always hold

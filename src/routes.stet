@@ -39,7 +39,7 @@ pub fn reachable(map: StreetMap, closed: Blocks, start: CornerId) -> Set<CornerI
   reached
 }
 
-data Cost { metres: Int = 0, repeated_metres: Int = 0, street_changes: Int = 0 }
+data Cost { half_metres: Int = 0, repeated_metres: Int = 0, street_changes: Int = 0 }
 Cost is Ordered
 
 // The last move of a way that the search has found, with the index of the link before it.
@@ -55,13 +55,14 @@ spec fn is_linked(links: [Link], closed: Blocks, start: CornerId) -> Bool {
 }
 
 // Of the shortest ways, this is the one that repeats the least of `walked`, and then the one with
-// the fewest changes of street.
+// the fewest changes of street. A block in `cheap` counts as half its length.
 pub fn shortest(
   map: StreetMap,
   closed: Blocks,
   walked: Blocks,
   start: CornerId,
   finish: CornerId,
+  cheap: Blocks = Blocks {},
 ) -> List<Move>? {
   claim if result is some(way) { leads(way, start, finish) and avoids(way, closed) }
 
@@ -84,7 +85,7 @@ pub fn shortest(
       if closed.has(exit) or settled.has(exit) { continue }
       is_change = arrival is some(at) and links[at].move.street != exit.street
       further = Cost {
-        metres: cost.metres + exit.metres,
+        half_metres: cost.half_metres + Int(exit.metres) * if cheap.has(exit) { 1 } else { 2 },
         repeated_metres: cost.repeated_metres + if walked.has(exit) { exit.metres } else { 0 },
         street_changes: cost.street_changes + if is_change { 1 } else { 0 },
       }
