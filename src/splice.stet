@@ -4,8 +4,14 @@
 import ./routes { Blocks, avoids, leads }
 import ./streets { CornerId, Move, StreetMap }
 
-// `originals[k]` is the index of moves[k] in the author's route, or none if it's part of a detour.
-pub data Spliced { moves: List<Move> = [], originals: List<Int?> = [] }
+// At its position `at`, the revised walk is where the author's was at `position`.
+pub data Pin { position: Int, at: Int }
+
+pub data Spliced {
+  moves: List<Move> = [],
+  originals: List<Int?> = [],  // Each move's index in the author's route, or none in a detour.
+  pins: List<Pin> = [Pin { position: 0, at: 0 }],  // In order, from the start to the finish.
+}
 
 pub type NoRoute = finish_cut_off | nothing_left
 
@@ -70,14 +76,17 @@ fn bridge_gaps(map: StreetMap, closed: Blocks, route: [Move], sights: Set<Corner
     if move.from == here and not closed.has(move) {
       spliced.moves.push(move)
       spliced.originals.push(index)
-      here = move.to
     } else if is_goal(route, closed, index + 1) and reachable.has(move.to) {
       spare = Spare.around(spliced.moves, route[index + 1..], closed, sights)
       way = detour(map, closed, walked, spare, here, move.to)
       spliced.moves.extend(way)
       spliced.originals.grow_by(way.size, none)
-      here = move.to
+    } else {
+      continue
     }
+
+    here = move.to
+    spliced.pins.push(Pin { position: index + 1, at: spliced.moves.size })
   }
 
   if here != route[route.size - 1].to { fail NoRoute.finish_cut_off }
@@ -94,7 +103,7 @@ fn without_dead_ends(
 ) -> Spliced {
   claim if is_open_walk(spliced.moves, route, closed) { is_open_walk(result.moves, route, closed) }
 
-  var kept = Spliced {}
+  var kept = Spliced { pins: spliced.pins.filter(pin => pin.at == 0) }, next_pin = kept.pins.size
   for index, move in spliced.moves {
     invariant if is_open_walk(spliced.moves, route, closed) {
       here = if index == 0 { route[0].from } else { spliced.moves[index - 1].to }
@@ -109,9 +118,15 @@ fn without_dead_ends(
         and not sights.has(move.from) {
       _ = kept.moves.pop()
       _ = kept.originals.pop()
+      while kept.pins.last() is some(pin) and pin.at > kept.moves.size { _ = kept.pins.pop() }
     } else {
       kept.moves.push(move)
       kept.originals.push(original)
+    }
+
+    while spliced.pins.get(next_pin) is some(pin) and pin.at == index + 1 {
+      kept.pins.push(Pin { ..pin, at: kept.moves.size })
+      next_pin += 1
     }
   }
 

@@ -58,3 +58,24 @@ pub fn labels(map: StreetMap, route: [Move]) -> Text {
   first = route.first() else return ""
   map.corners[first.from].label + route.map(move => " {map.corners[move.to].label}").join("")
 }
+
+// A route from Market Cross that each number extends by a block. It seldom turns back.
+pub fn wander(map: StreetMap, choices: [u8]) -> List<Move> {
+  var route = moves(map, "a b")
+  for choice in choices.first_items(24) {
+    last = route[route.size - 1]
+    exits = map.corners[last.to].exits.filter(exit => not exit.undoes(last))
+    turns_back = exits.is_empty() or choice % 11 == 10
+    route.push(if turns_back { last.reversed() } else { exits[Int(choice) % exits.size] })
+  }
+
+  route
+}
+
+// Up to five blocks, most of which are on the route.
+pub fn some_blocks(map: StreetMap, route: [Move], choices: [u8]) -> List<Move> {
+  all = map.corners.flat_map(corner => corner.exits)
+  choices.first_items(5).map(choice => {
+    if choice % 3 == 2 { all[Int(choice) % all.size] } else { route[Int(choice) % route.size] }
+  })
+}
