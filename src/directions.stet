@@ -15,6 +15,8 @@ pub data Direction {
   destination: Named? = none,
   landmarks: List<Named> = [],   // "At the Old Mill, turn left off High Street" has two.
   approach: Distance? = none,    // "After 50 m, turn left" gives the length of the leg before.
+  // The "After 50 m, ", if it can be cut out cleanly.
+  approach_words: Span? = none,  // The "After 50 m, ", if it can be cut out cleanly.
   unknown_street: Text? = none,  // This looks like a street's name, but isn't on the map.
   is_plain: Bool,                // It has only stock words, so nothing is lost if it's replaced.
 }
@@ -27,9 +29,9 @@ pub fn Direction.has_end(self) -> Bool { @distance is not none or @destination i
 // Whether it names anything that can be traced.
 pub fn Direction.has_way(self) -> Bool { @street is not none or @has_end() }
 
-// Whether its words could be wrong for a walker who reaches its start by another way.
-pub fn Direction.depends_on_approach(self) -> Bool {
-  @count is not none or @approach is not none or @landmarks.any(named => named is :street(_))
+// Whether changing its turn isn't enough for a walker who arrives along another street.
+pub fn Direction.needs_its_arrival(self) -> Bool {
+  @street is none or @landmarks.any(named => named is :street(_))
 }
 
 // Whether `later` only says more about this leg, as "follow it for 50 m" does after a turn.
@@ -124,6 +126,10 @@ fn read(text: Str, tokens: [Token], at: Int, phrase: Phrase) -> Direction {
     landmarks: tokens[..at].filter_map(token => token.name()),
     approach: leg_distance(tokens[..at]),
     is_plain: tokens.all(token => token.meaning is not :word or token.is_one_of(stock_words)),
+  }
+
+  if at > 0 and tokens[0].word == "after" and tokens[at - 1].distance() is not none {
+    direction.approach_words = Span { start: tokens[0].span.start, end: direction.phrase.start }
   }
 
   for position in at..tokens.size {

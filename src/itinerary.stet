@@ -1,0 +1,133 @@
+// Divides the revised route into legs, and gives each its turn and its distance.
+import ./geometry { Turn, points_to }
+import ./guide { Guide }
+import ./splice { Spliced }
+import ./streets { Move, StreetMap }
+import ./tracing { Trace }
+
+// A leg walks moves[first..end]. Only the first has no turn.
+pub data Course { first: Int, end: Int, turn: Turn? }
+
+// The courses take every move once, in order.
+spec fn covers(courses: [Course], size: Int) -> Bool {
+  if courses.size == 0 { return size == 0 }
+  courses[0].first == 0
+    and courses[courses.size - 1].end == size
+    and (every course in courses { 0 <= course.first < course.end <= size })
+    and (every at in 1..courses.size { courses[at - 1].end == courses[at].first })
+}
+
+// Cuts the moves before each one that `starts_leg` marks.
+fn divide(map: StreetMap, moves: [Move], starts_leg: [Bool]) -> List<Course> {
+  claim covers(result, moves.size)
+  claim every course in result { has_true_turn(map, moves, course) }
+
+  var courses = List<Course>()
+  for at, move in moves {
+    invariant covers(courses, at)
+    invariant every course in courses { has_true_turn(map, moves, course) }
+
+    if at == 0 {
+      courses.push(Course { first: 0, end: 1, turn: none })
+    } else if starts_leg[at] {
+      courses.push(Course { first: at, end: at + 1, turn: map.turn(moves[at - 1], move) })
+    } else {
+      courses[courses.size - 1].end = at + 1
+    }
+  }
+
+  courses
+}
+
+// The turn points along the leg's first block, for a walker who comes from the block before it.
+spec fn has_true_turn(map: StreetMap, moves: [Move], course: Course) -> Bool {
+  turn = course.turn else return course.first == 0
+  0 < course.first < moves.size
+    and points_to(turn.side, map.heading(moves[course.first - 1]), map.heading(moves[course.first]))
+}
+
+pub data Leg {
+  course: Course,
+  source: Int?,                // The author's leg that this is all or part of, or none in a detour.
+  arrives_anew: Bool = false,  // The walker doesn't get to its start as the author meant.
+  keeps_words: Bool = false,   // The author's direction still serves, once it's corrected.
+  metres: Int,                 // The distance to print.
+}
+
+pub type Itinerary { pub readonly legs: List<Leg>, pub readonly total: Int }
+  claim @total == @legs.sum(leg => leg.metres)
+
+// Whether this leg and the one before it both stay in the author's words, with nothing between.
+pub fn follows_on(legs: [Leg], index: Int) -> Bool {
+  (some(before), some(leg)) = (legs.get(index - 1), legs.get(index)) else return false
+  before.keeps_words and leg.keeps_words and before.source.map(source => source + 1) == leg.source
+}
+
+// For each move of the revised route, the author's leg that it's in.
+fn sources(trace: Trace, spliced: Spliced) -> List<Int?> {
+  spliced.originals.map(original => {
+    original.map(at => trace.bounds.partition_point(bound => bound <= at) - 1)
+  })
+}
+
+// Whether the move at `at` comes after the same move as it did in the author's route.
+fn arrives_as_before(spliced: Spliced, at: Int) -> Bool {
+  original = spliced.originals[at] else return false
+  if at == 0 { original == 0 } else { spliced.originals[at - 1] == original - 1 }
+}
+
+fn starts_leg(map: StreetMap, spliced: Spliced, sources: [Int?], at: Int) -> Bool {
+  if at == 0 or sources[at - 1] != sources[at] { return true }
+  if sources[at] is not none { return not arrives_as_before(spliced, at) }
+  map.onward(spliced.moves[at - 1]) != spliced.moves[at]
+}
+
+// `before` is the revised leg that leads to this one.
+fn can_keep_words(guide: Guide, trace: Trace, before: Leg?, leg: Leg) -> Bool {
+  source = leg.source else return false
+  direction = guide.legs[source].direction
+  if leg.course.end - leg.course.first < trace.leg(source).size { return false }
+  if leg.arrives_anew and (direction.needs_its_arrival() or before is none or source == 0) {
+    return false
+  }
+
+  has_same_approach = source == 0 or (before?.keeps_words == true and before?.source == source - 1)
+  has_same_approach or direction.approach is none or direction.approach_words is not none
+}
+
+pub fn plan(map: StreetMap, guide: Guide, trace: Trace, spliced: Spliced) -> Itinerary {
+  claim covers(result.legs.map(leg => leg.course), spliced.moves.size)
+  claim every leg in result.legs { has_true_turn(map, spliced.moves, leg.course) }
+
+  leg_of = sources(trace, spliced)
+  cuts = List.filled_by(spliced.moves.size, at => starts_leg(map, spliced, leg_of, at))
+  courses = divide(map, spliced.moves, cuts)
+  var legs = List<Leg>()
+  for index, course in courses {
+    invariant legs.map(leg => leg.course) == courses[..index]
+
+    leg = Leg {
+      course,
+      source: leg_of[course.first],
+      arrives_anew: not arrives_as_before(spliced, course.first),
+      metres: streets.length(spliced.moves[course.first..course.end]),
+    }
+
+    legs.push(Leg { ..leg, keeps_words: can_keep_words(guide, trace, legs.last(), leg) })
+  }
+
+  // Away from the detours, the author's round figures stay.
+  for index in 0..legs.size {
+    invariant legs.map(leg => leg.course) == courses
+
+    source = legs[index].source else continue
+    is_last = index == legs.size - 1 and source == guide.legs.size - 1
+    is_untouched = follows_on(legs, index + 1) or (is_last and legs[index].keeps_words)
+    if is_untouched and tracing.stated_distance(guide, source) is some(stated) and stated.is_exact {
+      legs[index].metres = stated.metres
+    }
+  }
+
+  total = legs.sum(leg => leg.metres)
+  Itinerary { legs, total }
+}
