@@ -7,7 +7,8 @@ import ./words { Span }
 
 pub data Direction {
   cue: Cue,
-  phrase: Span,  // The words of the cue.
+  phrase: Span,           // The words of the cue.
+  link_end: Int? = none,  // Where the street's name begins, if only "into" or the like comes first.
   count: Int?,
   says_back: Bool,  // "Walk back along" may mean turning round, but "continue along" never does.
   street: StreetId? = none,
@@ -139,9 +140,11 @@ fn read(text: Str, tokens: [Token], at: Int, phrase: Phrase) -> Direction {
     is_passed = word is "past" | "towards" | "toward" | "crossing"
       or (word == "across" and not phrase.cue.is_turn())
 
+    link = tokens[at + phrase.size..position]
+    is_linked = link.all(token => token.is_one_of("on in to into onto the"))
+
     // "Turn left on to Mill Lane" takes the street, but "walk on to Mill Lane" stops there.
-    is_turned_to = phrase.cue is :side(:left | :right)
-      and tokens[at + phrase.size..position].all(token => token.is_one_of("on in to the"))
+    is_turned_to = is_linked and phrase.cue is :side(:left | :right)
 
     if word is "at" | "off" | "from" and direction.street is none {
       direction.landmarks.push(named)
@@ -150,6 +153,10 @@ fn read(text: Str, tokens: [Token], at: Int, phrase: Phrase) -> Direction {
         and not is_passed
         and (not is_goal or is_turned_to) {
       direction.street = street
+      if is_linked {
+        direction.link_end =
+          (link.first_where(token => token.word == "the") else tokens[position]).span.start
+      }
     } else if is_goal {
       direction.destination = named
     }

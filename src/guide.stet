@@ -14,14 +14,15 @@ pub data Passage {
   tokens: List<Token>,
   direction: Direction?,  // This is none for a story.
   leg: Int = 0,           // For a direction, its index in Guide.legs.
+  leg_part: Int = 0,      // How many of that leg's passages come before it.
 }
 
 // The text around a step's number, as in "Step 3: ".
 pub data Marker { prefix: Text, number: Int, suffix: Text }
 pub data Step { gap: Text, marker: Marker, passages: List<Passage> }
 
-// One stretch of one street. It may take several passages, which `direction` sums up.
-pub data Leg { line: Int, step: Int, direction: Direction }
+// One stretch of one street. It takes `parts` passages, which `direction` sums up.
+pub data Leg { line: Int, step: Int, direction: Direction, parts: Int = 0 }
 
 // `in_direction` is how the first direction names the start, if no other sentence does.
 pub data Start { corner: CornerId, in_direction: Text? }
@@ -132,6 +133,8 @@ fn gather_legs(edit steps: List<Step>) -> List<Leg> {
       }
 
       passage.leg = legs.size - 1
+      passage.leg_part = legs[passage.leg].parts
+      legs[passage.leg].parts += 1
     }
   }
 

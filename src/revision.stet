@@ -1,0 +1,51 @@
+// Everything that's decided about a revised walk, before any of it is put into words.
+import ./guide { Guide }
+import ./itinerary { Itinerary, Leg }
+import ./routes { Blocks }
+import ./sights
+import ./splice { Change, Spliced, is_open_walk }
+import ./streets { CornerId, Move, PlaceId, StreetMap }
+import ./tracing { Trace }
+
+pub data Revision {
+  map: StreetMap,
+  guide: Guide,
+  trace: Trace,
+  closed: Blocks,
+  spliced: Spliced,
+  changes: List<Change>,
+  itinerary: Itinerary,
+  sights: Map<CornerId, List<PlaceId>>,
+  landings: List<Int?>,  // See sights.landings.
+}
+
+pub fn Revision.new(
+  take map: StreetMap,
+  take guide: Guide,
+  take trace: Trace,
+  take closed: Blocks,
+) -> Revision {
+  require trace.moves.size > 0
+  claim if succeeds {
+    is_open_walk(result.spliced.moves, (old trace).moves, old closed)
+  }
+
+  passed = sights.along(map, trace.moves)
+  corners = Set.of(passed.keys())
+  spliced = splice.splice(map, closed, trace.moves, corners)
+  Revision {
+    changes: spliced.changes(trace.moves),
+    itinerary: itinerary.plan(map, guide, trace, spliced),
+    landings: sights.landings(trace.moves, spliced, corners),
+    sights: passed,
+    spliced,
+    map,
+    guide,
+    trace,
+    closed,
+  }
+}
+
+pub fn Revision.moves_of(self, leg: Leg) -> [Move] {
+  @spliced.moves[leg.course.first..leg.course.end]
+}

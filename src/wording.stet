@@ -1,0 +1,142 @@
+// Words for the revised legs: new sentences, and corrections to the author's.
+import unicode
+import ./directions { Direction }
+import ./distances
+import ./geometry { Turn }
+import ./guide { Passage }
+import ./itinerary { follows_on }
+import ./revision { Revision }
+import ./tracing
+import ./words { Span }
+
+pub data Edit { span: Span, text: Text }
+
+// The edits are in order, and their spans have `offset` where the text has 0.
+pub fn apply(text: Str, edits: [Edit], offset: Int = 0) -> Text {
+  var edited = "", at = 0
+  for change in edits {
+    edited.add(text[at..change.span.start - offset] + change.text)
+    at = change.span.end - offset
+  }
+
+  edited + text[at..]
+}
+
+pub fn capitalized(text: Str) -> Text {
+  unicode.upper(text.first_chars(1)) + text[text.first_chars(1).size..]
+}
+
+// Gives `text` a capital if `model` has one.
+fn cased_like(model: Str, text: Str) -> Text {
+  if model.char_list().first() is some(first) and unicode.is_upper(first) {
+    capitalized(text)
+  } else {
+    text
+  }
+}
+
+pub fn list(names: [Text]) -> Text {
+  if names.size < 2 { return names.join("") }
+  "{names[..names.size - 1].join(", ")} and {names[names.size - 1]}"
+}
+
+// "Turn left into", or "turn back along" if the walker stays on one street.
+fn turn_onto(revision: Revision, index: Int, turn: Turn) -> Text {
+  (moves, first) = (revision.spliced.moves, revision.itinerary.legs[index].course.first)
+  "{turn.phrase} {if moves[first - 1].street == moves[first].street { "along" } else { "into" }}"
+}
+
+// Where the leg stops: at the next street to take, or else at a place.
+fn destination(revision: Revision, index: Int) -> Str? {
+  end = revision.itinerary.legs[index].course.end
+  last = revision.spliced.moves[end - 1]
+  if revision.spliced.moves.get(end) is some(next) and next.street != last.street {
+    return revision.map.streets[next.street].name
+  }
+
+  revision.map.places.first_where(place => place.corner == last.to)?.name
+}
+
+// A direction for the leg at `index`, in the program's own words.
+pub fn fresh(revision: Revision, index: Int) -> Text {
+  leg = revision.itinerary.legs[index]
+  first = revision.moves_of(leg)[0]
+  street = revision.map.streets[first.street].name
+  way = if leg.course.turn is some(turn) {
+    "{turn_onto(revision, index, turn)} {street} and follow it"
+  } else {
+    start = revision.guide.start.in_direction.map(name => "start at {name} and ") else ""
+    "{start}head {revision.map.heading(first).compass().word} along {street}"
+  }
+
+  end = destination(revision, index).map(name => " to {name}") else ""
+  capitalized("{way} for {distances.show(leg.metres)}{end}.")
+}
+
+// Replaces the author's turn, or puts one before "follow" or "head north".
+fn turn_edit(revision: Revision, index: Int, passage: Passage, direction: Direction) -> Edit? {
+  turn = try revision.itinerary.legs[index].course.turn
+  said =
+    passage.text[direction.phrase.start - passage.offset..direction.phrase.end - passage.offset]
+  if direction.cue is not :side(_) {
+    if turn == :straight { return none }
+    return Edit {
+      span: direction.phrase,
+      text: cased_like(said, "{turn.phrase} and {said.lower_ascii()}"),
+    }
+  }
+
+  end = direction.link_end
+    else return Edit { span: direction.phrase, text: cased_like(said, turn.phrase) }
+  Edit {
+    span: Span { ..direction.phrase, end },
+    text: cased_like(said, "{turn_onto(revision, index, turn)} "),
+  }
+}
+
+// Corrects how the leg begins, if the walker now comes to it by another way.
+fn opening_edits(
+  revision: Revision,
+  index: Int,
+  passage: Passage,
+  direction: Direction,
+) -> List<Edit> {
+  legs = revision.itinerary.legs
+  if index == 0 or follows_on(legs, index) { return [] }
+
+  var edits = List<Edit>()
+  if direction.approach_words is some(span) { edits.push(Edit { span, text: "" }) }
+  if legs[index].arrives_anew or direction.count is not none {
+    if turn_edit(revision, index, passage, direction) is some(change) { edits.push(change) }
+  }
+
+  edits
+}
+
+// Every leg shows its length in whole metres, so that a reader can add them up.
+fn distance_edit(revision: Revision, index: Int, passage: Passage, direction: Direction) -> Edit? {
+  leg = revision.itinerary.legs[index]
+  if direction.distance is some(stated) and stated.is_exact {
+    if stated.metres == leg.metres { return none }
+    return Edit { span: stated.number, text: stated.unit.number_for(leg.metres) }
+  }
+
+  is_given_by_next = direction.distance is none
+    and follows_on(revision.itinerary.legs, index + 1)
+    and tracing.stated_distance(revision.guide, passage.leg)?.is_exact == true
+
+  if is_given_by_next { return none }
+  end = passage.offset + passage.text.trim_end_chars(ascii_set(".!?,:;")).size
+  Edit { span: Span { start: end, end }, text: " ({distances.show(leg.metres)})" }
+}
+
+// One of the author's passages for the leg at `index`, with its turn and its distance corrected.
+pub fn corrected(revision: Revision, index: Int, passage: Passage, direction: Direction) -> Text {
+  var edits = List<Edit>()
+  if passage.leg_part == 0 { edits = opening_edits(revision, index, passage, direction) }
+  if passage.leg_part == revision.guide.legs[passage.leg].parts - 1 {
+    if distance_edit(revision, index, passage, direction) is some(change) { edits.push(change) }
+  }
+
+  cased_like(passage.text, apply(passage.text, edits, passage.offset))
+}

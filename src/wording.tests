@@ -1,0 +1,59 @@
+import ./town
+
+// The words for each revised leg.
+fn legs_of(steps: Str, closures: Str) -> List<Text> {
+  found = town.revised("1. {steps}", closures)
+  passages = found.guide.steps.flat_map(step => step.passages)
+  List.filled_by(found.itinerary.legs.size, index => {
+    leg = found.itinerary.legs[index]
+    if not leg.keeps_words { return fresh(found, index) }
+    own = passages.filter(passage => leg.source == passage.leg)
+    own.filter_map(passage => corrected(found, index, passage, try passage.direction)).join(" ")
+  })
+}
+
+const to_middle_row = "From Market Cross, follow High Street. Turn left into Mill Lane. "
+
+// The walker comes down from the north, so the author's right turn is now a left.
+fn from_the_north(direction: Str) -> Text {
+  closures = "Mill Lane between b and f\nMiddle Row between e and f\nFish Street\nEast Street"
+  legs = legs_of(to_middle_row + direction, closures)
+  legs[legs.size - 1]
+}
+
+test "a new leg gives its turn, its street, its length and its end" {
+  expect legs_of(
+    to_middle_row + "Turn right into Middle Row for 200 m.",
+    "High Street\nMiddle Row between f and g\nFish Street\nMill Lane",
+  )
+    == [
+      "Start at Market Cross and head north along West Street for 200 m to North Road.",
+      "Turn right into North Road and follow it for 300 m to East Street.",
+      "Turn right into East Street and follow it for 100 m to Middle Row.",
+      "Turn right into Middle Row and follow it for 100 m to St. Anne's Church.",
+      "Turn back along Middle Row and follow it for 100 m.",
+    ]
+}
+
+test "only the turn changes where the walk is rejoined" {
+  expect from_the_north("At the pump, bear right down shady Middle Row for 210 m.")
+    == "At the pump, turn left down shady Middle Row for 210 m."
+
+  expect from_the_north("Take the first right on to Middle Row for 200 m.")
+    == "Turn left into Middle Row for 200 m."
+
+  expect from_the_north("Follow Middle Row for 200 m.")
+    == "Turn left and follow Middle Row for 200 m."
+  expect from_the_north("After 100 m, turn right into Middle Row. Follow it for 200 m.")
+    == "Turn left into Middle Row. Follow it for 200 m."
+}
+
+test "each leg shows its metres once" {
+  expect legs_of(to_middle_row + "After 90 m, turn right into Middle Row for 200 yards!", "") == [
+    "From Market Cross, follow High Street (100 m).",
+    "Turn left into Mill Lane.",
+    "After 90 m, turn right into Middle Row for 200 yards (200 m)!",
+  ]
+}
+
+expect list(["a"]) == "a" and list(["a", "b", "c"]) == "a, b and c"
