@@ -2,15 +2,21 @@
 import cli
 import io
 import system
-import ./guide
+import ./closure_file
+import ./guide { Guide }
+import ./layout
 import ./map_file
+import ./printing
 import ./problem { Problem }
-import ./tracing
+import ./revision { Revision }
+import ./streets { StreetMap }
+import ./tracing { Trace }
 
 // Splices detours into hand-written walking directions.
 data Options { command: Command }
 
 type Command =
+  | revise(walk: cli.File, map: cli.File, closures: cli.File)  // print the walk with its detours
   | trace(walk: cli.File, map: cli.File)  // show how the walk's directions lie on the map
 
 Options is cli.Cli { command as "COMMAND" }
@@ -41,15 +47,41 @@ fn write(text: Str) {
   }
 }
 
-fn trace(walk_file: cli.File, map_source: cli.File) {
+fn load(walk_file: cli.File, map_source: cli.File) -> (StreetMap, Guide, Trace) {
   map = map_file.read(read(map_source)) catch Problem(e) { fail in_file(e, map_source, bad_input) }
   walk = guide.read(map, read(walk_file)) catch Problem(e) { fail in_file(e, walk_file, bad_input) }
   found = tracing.trace(map, walk) catch e { fail in_file(e, walk_file, no_route) }
+  (map, walk, found)
+}
+
+fn trace(walk_file: cli.File, map_source: cli.File) {
+  (map, walk, found) = load(walk_file, map_source)
   write(found.table(map, walk))
+}
+
+fn revise(walk_file: cli.File, map_source: cli.File, closures: cli.File) {
+  (map, walk, found) = load(walk_file, map_source)
+  closed = closure_file.read(map, read(closures)) catch Problem(e) {
+    fail in_file(e, closures, bad_input)
+  }
+
+  start = map.describe(walk.start.corner)
+  finish = map.describe(found.moves[found.moves.size - 1].to)
+  revised = Revision(map, walk, found, closed) catch reason {
+    message = match reason {
+      :finish_cut_off => "no open way leads from {start} to the finish at {finish}"
+      :nothing_left => "the closures leave none of the walk within reach of {start}"
+    }
+
+    fail Failure { exit_code: no_route, message }
+  }
+
+  write(printing.text(revised, layout.lay_out(revised)))
 }
 
 fn run(command: Command) {
   match command {
+    :revise(walk, map, closures) => revise(walk, map, closures)
     :trace(walk, map) => trace(walk, map)
   }
 }

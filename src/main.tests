@@ -49,3 +49,15 @@ test "a fault in a file is reported with the file's name and line" with scenario
     )
   })
 }
+
+test "revise prints nothing if it can't make a whole, open walk" with scenarios {
+  with_tool(() => {
+    write_file("shut", "Castle Hill\nFord Lane")
+    expect run_command("revise walk map shut")
+      == refusal(1, "no open way leads from Market Cross to the finish at Wexcombe Castle")
+
+    write_file("shut", "Mill Lane between High Street and Fish Street")
+    expect run_command("revise walk map shut")
+      == refusal(2, "shut:1: Mill Lane doesn't meet Fish Street")
+  })
+}

@@ -49,3 +49,17 @@ pub fn Revision.new(
 pub fn Revision.moves_of(self, leg: Leg) -> [Move] {
   @spliced.moves[leg.course.first..leg.course.end]
 }
+
+// The first revised leg that's all or part of this leg of the author's.
+pub fn Revision.first_part(self, source: Int) -> Int? {
+  @itinerary.legs.find_where(leg => leg.source == source)
+}
+
+// The position just after the walker has set out on the detour that replaces this move.
+pub fn Revision.detour_start(self, original: Int) -> Int {
+  change = @changes.first_where(change => change.from <= original < change.to)
+  (change else panic("the move has been replaced")).first + 1
+}
+
+// How far along the revised route to tell of this position on the author's.
+pub fn Revision.due(self, position: Int) -> Int { @landings[position] else @detour_start(position) }

@@ -1,0 +1,160 @@
+// Lays the revised legs and the author's passages out as numbered steps. It goes through the
+// passages in order, and slips each new leg in when the text needs the walker to have got past it.
+import ./directions { Direction }
+import ./guide { Marker, Passage, Step }
+import ./revision { Revision }
+import ./wording
+
+pub data NewStep { gap: Text, marker: Marker, text: Text }
+
+// What the last new step has room for. A leg in the program's words gets a step to itself.
+type Room = any_direction | authors_directions | stories_only
+
+pub type Layout {
+  pub readonly steps: List<NewStep> = [],
+  // The new number of each of the author's steps.
+  pub readonly numbers: Map<Int, Int> = Map(),
+  // The revised legs before `next_leg`, and the author's before `next_source`, have been written.
+  next_leg: Int = 0,
+  next_source: Int = 0,
+  // The next new step is spaced and marked like this.
+  next_gap: Text,
+  marker: Marker,
+  room: Room = :stories_only,
+  // Whether the text so far ends with the author's previous passage, and part way through a
+  // sentence.
+  is_verbatim: Bool = false,
+  is_mid_sentence: Bool = false,
+}
+
+fn Layout.append(edit self, text: Str) { @steps[@steps.size - 1].text.add(text) }
+fn Layout.number(self) -> Int { @steps[@steps.size - 1].marker.number }
+
+// Ends a sentence whose next clause has been replaced or moved.
+fn Layout.interrupt(edit self) {
+  if @is_mid_sentence { @append(".") }
+  (@is_mid_sentence, @is_verbatim) = (false, false)
+}
+
+fn Layout.open_step(edit self, revision: Revision) {
+  @interrupt()
+  marker = Marker { ..@marker, number: revision.guide.steps[0].marker.number + @steps.size }
+  @steps.push(NewStep { gap: @next_gap, marker, text: "" })
+  @next_gap = revision.guide.steps.get(1)?.gap else "\n"
+  @room = :any_direction
+}
+
+// Adds text on a line of its own. If `gap` breaks the line already, it's kept.
+fn Layout.add_line(edit self, revision: Revision, text: Str, gap: Str = "") {
+  if @steps.is_empty() { @open_step(revision) }
+  @interrupt()
+  label = @steps[@steps.size - 1].marker.text()
+  is_first_line = @steps[@steps.size - 1].text.is_empty() and label.trim_end() != label
+  if not is_first_line {
+    if gap.is_blank() and gap.has('\n') {
+      @append(gap)
+    } else {
+      @append("\n" + " ".repeat(label.size))
+    }
+  }
+
+  @append(text)
+}
+
+fn Layout.add_passage(edit self, revision: Revision, passage: Passage, text: Str) {
+  if @is_verbatim {
+    @append(passage.gap + text)
+  } else if passage.is_clause() {
+    @add_line(revision, wording.capitalized(text))
+  } else {
+    @add_line(revision, text, passage.gap)
+  }
+
+  @is_verbatim = true
+}
+
+fn Layout.add_fresh_leg(edit self, revision: Revision) {
+  if @room != :any_direction { @open_step(revision) }
+  @add_line(revision, wording.fresh(revision, @next_leg))
+  @room = :stories_only
+  @next_leg += 1
+}
+
+// Writes the legs that begin before this position of the revised route. It stops short of any leg
+// that belongs with a direction further on in the author's text.
+fn Layout.advance_to(edit self, revision: Revision, position: Int) {
+  while revision.itinerary.legs.get(@next_leg) is some(leg) and leg.course.first < position {
+    if leg.source is some(source) and source >= @next_source { return }
+    @add_fresh_leg(revision)
+  }
+}
+
+// A direction that no longer holds is dropped, unless the author put something of their own in it.
+fn Layout.retire(edit self, revision: Revision, passage: Passage, direction: Direction) {
+  @interrupt()
+  if direction.is_plain { return }
+  quoted = passage.text.replace("[", "(").replace("]", ")")
+  @add_line(revision, "[Before the detour, this read: {quoted}]")
+}
+
+fn Layout.add_direction(
+  edit self,
+  revision: Revision,
+  passage: Passage,
+  direction: Direction,
+  is_unfinished: Bool,
+) {
+  legs = revision.itinerary.legs
+  part = revision.first_part(passage.leg)
+  if passage.leg_part == 0 {
+    @advance_to(
+      revision,
+      if part is some(index) {
+        legs[index].course.first
+      } else {
+        revision.detour_start(revision.trace.bounds[passage.leg])
+      },
+    )
+
+    @next_source = passage.leg + 1
+  }
+
+  if part is some(index) and legs[index].keeps_words {
+    if @room == :stories_only { @open_step(revision) }
+    @add_passage(revision, passage, wording.corrected(revision, index, passage, direction))
+    (@next_leg, @room, @is_mid_sentence) = (index + 1, :authors_directions, is_unfinished)
+  } else {
+    if part == @next_leg and passage.leg_part == 0 { @add_fresh_leg(revision) }
+    @retire(revision, passage, direction)
+  }
+}
+
+fn Layout.add_step(edit self, revision: Revision, step: Step) {
+  (@next_gap, @marker, @room) = (step.gap, step.marker, :stories_only)
+
+  // A step that opens with a story is told where the last leg ends.
+  if step.passages.first()?.direction is none {
+    @advance_to(revision, revision.due(revision.trace.bounds[@next_source]))
+    @open_step(revision)
+    _ = @numbers.get_or_insert(step.marker.number, @number())
+  }
+
+  for at, passage in step.passages {
+    if passage.direction is some(direction) {
+      is_unfinished = step.passages.get(at + 1) is some(next) and next.is_clause()
+      @add_direction(revision, passage, direction, is_unfinished)
+    } else {
+      @add_passage(revision, passage, passage.text)
+    }
+
+    if not @steps.is_empty() { _ = @numbers.get_or_insert(step.marker.number, @number()) }
+  }
+}
+
+pub fn lay_out(revision: Revision) -> Layout {
+  first = revision.guide.steps[0]
+  var layout = Layout { next_gap: first.gap, marker: first.marker }
+  for step in revision.guide.steps { layout.add_step(revision, step) }
+  layout.advance_to(revision, revision.spliced.moves.size)
+  layout
+}

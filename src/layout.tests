@@ -1,0 +1,58 @@
+import ./printing
+import ./town
+
+fn revised(steps: Str, closures: Str) -> Text {
+  found = town.revised("Start at Market Cross.\n{steps}", closures)
+  printed = printing.text(found, lay_out(found)).trim_prefix("Start at Market Cross.\n")
+  printed.cut_text("\n\nTotal distance").0
+}
+
+test "with no closure on the route, the steps are as they were" {
+  steps = """
+    Step 1: Follow High Street for 100 m,  then turn left into Mill Lane. Lovely.
+      Follow it for 100 m.
+
+
+    Step 2:
+      Rest.
+    Step 3: Look up. Turn right into Middle Row for 100 m
+    """
+
+  expect revised(steps, "North Road") == steps
+}
+
+test "a leg that's cut gives way to its parts, and the later steps are renumbered" {
+  steps = """
+    1) Follow bustling High Street for 400 m. It has shops.
+
+    2) Turn back along High Street for 100 m.
+    """
+
+  expect revised(steps, "High Street between b and c") == """
+    1) Head east along High Street for 100 m to Mill Lane.
+       [Before the detour, this read: Follow bustling High Street for 400 m.]
+       It has shops.
+
+    2) Turn left into Mill Lane and follow it for 100 m to Middle Row.
+
+    3) Turn right into Middle Row and follow it for 100 m to Fish Street.
+
+    4) Turn right into Fish Street and follow it for 100 m to High Street.
+
+    5) Turn left into High Street and follow it for 200 m to the Quay.
+
+    6) Turn back along High Street for 100 m.
+    """
+}
+
+test "a sentence whose middle clause goes is closed and begun again" {
+  steps =
+    "1. Follow High Street, then left into Mill Lane, and turn left into Middle Row for 100 m."
+  expect revised(steps, "Mill Lane\nWest Street") == """
+    1. Follow High Street (100 m).
+    2. Go straight on along High Street and follow it for 100 m to Fish Street.
+    3. Turn left into Fish Street and follow it for 100 m to Middle Row.
+    4. Turn left into Middle Row and follow it for 100 m.
+    5. Go straight on along Middle Row for 100 m.
+    """
+}
