@@ -2,6 +2,7 @@
 // passages in order, and slips each new leg in when the text needs the walker to have got past it.
 import ./directions { Direction }
 import ./guide { Marker, Passage, Step }
+import ./notices
 import ./revision { Revision }
 import ./wording
 
@@ -17,6 +18,7 @@ pub type Layout {
   // The revised legs before `next_leg`, and the author's before `next_source`, have been written.
   next_leg: Int = 0,
   next_source: Int = 0,
+  next_change: Int = 0,
   // The next new step is spaced and marked like this.
   next_gap: Text,
   marker: Marker,
@@ -25,6 +27,9 @@ pub type Layout {
   // sentence.
   is_verbatim: Bool = false,
   is_mid_sentence: Bool = false,
+  // The flag that a story gets unless it names a sight, and the one that heads the current line.
+  flag: Text = "",
+  shown_flag: Text = "",
 }
 
 fn Layout.append(edit self, text: Str) { @steps[@steps.size - 1].text.add(text) }
@@ -33,7 +38,7 @@ fn Layout.number(self) -> Int { @steps[@steps.size - 1].marker.number }
 // Ends a sentence whose next clause has been replaced or moved.
 fn Layout.interrupt(edit self) {
   if @is_mid_sentence { @append(".") }
-  (@is_mid_sentence, @is_verbatim) = (false, false)
+  (@is_mid_sentence, @is_verbatim, @shown_flag) = (false, false, "")
 }
 
 fn Layout.open_step(edit self, revision: Revision) {
@@ -73,8 +78,17 @@ fn Layout.add_passage(edit self, revision: Revision, passage: Passage, text: Str
   @is_verbatim = true
 }
 
+// Gives notice of the changes that begin by this position of the revised route.
+fn Layout.announce(edit self, revision: Revision, position: Int) {
+  while revision.changes.get(@next_change) is some(change) and change.first <= position {
+    @add_line(revision, notices.for_change(revision, change))
+    @next_change += 1
+  }
+}
+
 fn Layout.add_fresh_leg(edit self, revision: Revision) {
   if @room != :any_direction { @open_step(revision) }
+  @announce(revision, revision.itinerary.legs[@next_leg].course.first)
   @add_line(revision, wording.fresh(revision, @next_leg))
   @room = :stories_only
   @next_leg += 1
@@ -117,10 +131,13 @@ fn Layout.add_direction(
     )
 
     @next_source = passage.leg + 1
+    @flag = if part is none { notices.off_route } else { "" }
   }
 
   if part is some(index) and legs[index].keeps_words {
     if @room == :stories_only { @open_step(revision) }
+    if not @shown_flag.is_empty() { @interrupt() }
+    @announce(revision, legs[index].course.first)
     @add_passage(revision, passage, wording.corrected(revision, index, passage, direction))
     (@next_leg, @room, @is_mid_sentence) = (index + 1, :authors_directions, is_unfinished)
   } else {
@@ -129,22 +146,42 @@ fn Layout.add_direction(
   }
 }
 
+// A story may be about the leg before it, or about anything up to the end of leg `last_source`.
+fn Layout.add_story(edit self, revision: Revision, story: Passage, last_source: Int) {
+  bounds = revision.trace.bounds
+  first = bounds[max(@next_source - 1, 0)]
+  if notices.for_story(revision, story, first, bounds[last_source + 1]) is some(placing) {
+    @advance_to(revision, placing.due)
+    @flag = placing.flag
+  }
+
+  if @flag != @shown_flag { @interrupt() }
+  needs_flag = @flag != @shown_flag
+  @add_passage(revision, story, if needs_flag { "{@flag} {story.text}" } else { story.text })
+  @shown_flag = @flag
+}
+
 fn Layout.add_step(edit self, revision: Revision, step: Step) {
   (@next_gap, @marker, @room) = (step.gap, step.marker, :stories_only)
 
   // A step that opens with a story is told where the last leg ends.
   if step.passages.first()?.direction is none {
-    @advance_to(revision, revision.due(revision.trace.bounds[@next_source]))
+    position = revision.trace.bounds[@next_source]
+    @advance_to(revision, revision.due(position))
+    @flag = if revision.landings[position] is none { notices.off_route } else { "" }
     @open_step(revision)
     _ = @numbers.get_or_insert(step.marker.number, @number())
   }
+
+  last_source = step.passages.last_where(passage => passage.direction is not none)?.leg
+    else min(@next_source, revision.guide.legs.size - 1)
 
   for at, passage in step.passages {
     if passage.direction is some(direction) {
       is_unfinished = step.passages.get(at + 1) is some(next) and next.is_clause()
       @add_direction(revision, passage, direction, is_unfinished)
     } else {
-      @add_passage(revision, passage, passage.text)
+      @add_story(revision, passage, last_source)
     }
 
     if not @steps.is_empty() { _ = @numbers.get_or_insert(step.marker.number, @number()) }
@@ -156,5 +193,6 @@ pub fn lay_out(revision: Revision) -> Layout {
   var layout = Layout { next_gap: first.gap, marker: first.marker }
   for step in revision.guide.steps { layout.add_step(revision, step) }
   layout.advance_to(revision, revision.spliced.moves.size)
+  layout.announce(revision, revision.spliced.moves.size)
   layout
 }

@@ -33,7 +33,8 @@ test "a leg that's cut gives way to its parts, and the later steps are renumbere
        [Before the detour, this read: Follow bustling High Street for 400 m.]
        It has shops.
 
-    2) Turn left into Mill Lane and follow it for 100 m to Middle Row.
+    2) [Detour: the way along High Street is closed.]
+       Turn left into Mill Lane and follow it for 100 m to Middle Row.
 
     3) Turn right into Middle Row and follow it for 100 m to Fish Street.
 
@@ -50,9 +51,57 @@ test "a sentence whose middle clause goes is closed and begun again" {
     "1. Follow High Street, then left into Mill Lane, and turn left into Middle Row for 100 m."
   expect revised(steps, "Mill Lane\nWest Street") == """
     1. Follow High Street (100 m).
-    2. Go straight on along High Street and follow it for 100 m to Fish Street.
+    2. [Detour: the way along Mill Lane is closed. Missed: the Old Mill.]
+       Go straight on along High Street and follow it for 100 m to Fish Street.
     3. Turn left into Fish Street and follow it for 100 m to Middle Row.
     4. Turn left into Middle Row and follow it for 100 m.
     5. Go straight on along Middle Row for 100 m.
+    """
+}
+
+test "each story goes where its sight now comes, and is flagged if that's missed" {
+  steps = """
+    1. Follow High Street for 100 m.
+    2. Turn left into Mill Lane for 100 m. It is cobbled. The Old Mill is old. It ground corn.
+    3. Turn right into Middle Row for 200 m. St Anne's Church is older.
+    4. Rest here.
+    """
+
+  expect revised(steps, "Mill Lane\nWest Street") == """
+    1. Follow High Street for 100 m.
+    2. [Detour: the way along Mill Lane is closed. Missed: the Old Mill.]
+       Go straight on along High Street and follow it for 100 m to Fish Street.
+       [No longer on the route.] It is cobbled.
+       [Missed: the Old Mill.] The Old Mill is old. It ground corn.
+    3. Turn left into Fish Street and follow it for 100 m to Middle Row.
+    4. Turn right into Middle Row and follow it for 100 m.
+       St Anne's Church is older.
+    5. Rest here.
+    """
+}
+
+test "a story moves to the far side of a closure with its sight" {
+  steps = "1. Follow West Street for 200 m.\n2. Turn right into North Road for 300 m. Flat. Castle!"
+  expect revised(steps, "North Road between j and k").ends_with("""
+       Flat.
+    3. [Detour: the way along North Road is closed.]
+       Turn right into Mill Lane and follow it for 100 m to Middle Row.
+    4. Turn left into Middle Row and follow it for 100 m to Fish Street.
+    5. Turn left into Fish Street and follow it for 100 m to North Road.
+    6. Turn right into North Road and follow it for 100 m to Castle.
+       Castle!
+    """)
+}
+
+test "a sight is flagged though no story names it, and no new leg is needed" {
+  steps = """
+    1. Follow High Street for 100 m.
+    2. Turn left into Mill Lane for 50 m.
+    3. Turn back along Mill Lane for 50 m.
+    """
+
+  expect revised(steps, "Mill Lane") == """
+    1. Follow High Street for 100 m.
+       [Detour: the way along Mill Lane is closed. Missed: the Old Mill.]
     """
 }
