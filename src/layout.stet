@@ -1,9 +1,11 @@
 // Lays the revised legs and the author's passages out as numbered steps. It goes through the
 // passages in order, and slips each new leg in when the text needs the walker to have got past it.
 import ./directions { Direction }
+import ./figures
 import ./guide { Marker, Passage, Step }
 import ./notices
 import ./revision { Revision }
+import ./streets
 import ./wording
 
 pub data NewStep { gap: Text, marker: Marker, text: Text }
@@ -157,7 +159,13 @@ fn Layout.add_story(edit self, revision: Revision, story: Passage, last_source: 
 
   if @flag != @shown_flag { @interrupt() }
   needs_flag = @flag != @shown_flag
-  @add_passage(revision, story, if needs_flag { "{@flag} {story.text}" } else { story.text })
+  text = if @next_source < revision.guide.legs.size {
+    story.text
+  } else {
+    figures.with_total(story, streets.length(revision.trace.moves), revision.itinerary.total)
+  }
+
+  @add_passage(revision, story, if needs_flag { "{@flag} {text}" } else { text })
   @shown_flag = @flag
 }
 

@@ -1,16 +1,41 @@
 // Puts the revised guide together.
-import ./guide { Passage }
+import ./distances
+import ./figures
+import ./guide { Guide, Passage }
 import ./layout { Layout }
 import ./revision { Revision }
+import ./streets
 
-fn prose(passages: [Passage]) -> Text {
-  passages.map(passage => passage.gap + passage.text).join("")
+// The total is looked for before the steps and after the last direction. Elsewhere, a story's
+// figures are never touched.
+pub fn stated_totals(guide: Guide, metres: Int) -> List<distances.Distance> {
+  passages = guide.steps.flat_map(step => step.passages)
+  last = passages.find_last_where(passage => passage.direction is not none)
+    else panic("a guide has legs")
+  (guide.opening + passages[last + 1..] + guide.closing).flat_map(
+    passage => figures.totals(passage, metres)
+  )
+}
+
+fn prose(revision: Revision, passages: [Passage]) -> Text {
+  old_metres = streets.length(revision.trace.moves)
+  passages
+    .map(passage => passage.gap + figures.with_total(passage, old_metres, revision.itinerary.total))
+    .join("")
 }
 
 pub fn text(revision: Revision, laid_out: Layout) -> Text {
-  steps = laid_out.steps.map(step => step.gap + step.marker.text() + step.text)
-  prose(revision.guide.opening)
-    + steps.join("")
-    + prose(revision.guide.closing)
-    + revision.guide.last_gap
+  (walk, numbers) = (revision.guide, laid_out.numbers)
+  var printed = figures.with_references(prose(revision, walk.opening), numbers)
+  for step in laid_out.steps {
+    printed.add(step.gap + step.marker.text() + figures.with_references(step.text, numbers))
+  }
+
+  printed.add(figures.with_references(prose(revision, walk.closing), numbers))
+  totals = stated_totals(walk, streets.length(revision.trace.moves))
+  if not totals.any(total => total.unit is :metre | :kilometre) {
+    printed.add("\n\nTotal distance: {distances.show(revision.itinerary.total)}.")
+  }
+
+  printed + walk.last_gap
 }
