@@ -8,6 +8,7 @@ import ./layout
 import ./map_file
 import ./printing
 import ./problem { Problem }
+import ./proofreading
 import ./revision { Revision }
 import ./streets { StreetMap }
 import ./tracing { Trace }
@@ -76,7 +77,15 @@ fn revise(walk_file: cli.File, map_source: cli.File, closures: cli.File) {
     fail Failure { exit_code: no_route, message }
   }
 
-  write(printing.text(revised, layout.lay_out(revised)))
+  text = printing.text(revised, layout.lay_out(revised))
+  if not proofreading.is_faithful(revised, text) {
+    message = "the revised steps could be read as another route, so they weren't printed; "
+      + "try plainer directions and exact distances near the closures"
+
+    fail Failure { exit_code: no_route, message }
+  }
+
+  write(text)
 }
 
 fn run(command: Command) {

@@ -1,0 +1,179 @@
+// Walks are made up in many styles, and revised. A visitor who shares no code with the program then
+// paces the result out on the town's grid, by its turns and distances alone.
+import ./layout
+import ./routes { Blocks }
+import ./streets { Move, StreetMap }
+import ./town
+
+test "a text with a wrong turn, distance or total isn't faithful" {
+  found = town.revised(
+    "1. From Market Cross, follow High Street for 200 m.",
+    "High Street between a and b",
+  )
+  text = printing.text(found, layout.lay_out(found))
+  expect is_faithful(found, text)
+  (right, wrong) =
+    each(("right", "left"), ("100 m to Middle", "99 m to Middle"), ("400", "401"), ("1.", ""))
+  expect text.contains(right) and not is_faithful(found, text.replace_first(right, wrong))
+}
+
+fn stride(map: StreetMap, move: Move) -> (Int, Int) {
+  (from, to) = (map.corners[move.from].point, map.corners[move.to].point)
+  ((to.east - from.east).sign(), (to.north - from.north).sign())
+}
+
+fn turned(facing: (Int, Int), word: Str) -> (Int, Int) {
+  match word {
+    "left" => (-facing.1, facing.0)
+    "right" => (facing.1, -facing.0)
+    "back" => (-facing.0, -facing.1)
+    "north" => (0, 1)
+    "south" => (0, -1)
+    "east" => (1, 0)
+    "west" => (-1, 0)
+    else => facing
+  }
+}
+
+// Returns the text of a walk along the route, and the stories in it.
+fn compose(map: StreetMap, route: [Move], styles: [u8]) -> (Text, List<Text>) {
+  var text = "A walk\nTotal distance: 5 km. Start at Market Cross.", stories = List<Text>()
+  var first = 0, step = 0, lead = "", is_open = false
+  while first < route.size {
+    style = if styles.is_empty() { 0 } else { Int(styles[first % styles.size]) }
+    var end = first + 1
+    while route.get(end) is some(next)
+        and stride(map, next) == stride(map, route[first])
+        and (style + end) % 7 > 0 {
+      end += 1
+    }
+
+    facing = stride(map, route[max(first - 1, 0)])
+    side = ["left", "right", "back"].first_where(
+      word => turned(facing, word) == stride(map, route[first])
+    )
+    turn = if first == 0 {
+      "head east"
+    } else {
+      side.map(word => "turn {word}")
+        else if style % 2 == 0 { "continue" } else { "go straight on" }
+    }
+
+    (street, metres) = (map.streets[route[first].street].name, streets.length(route[first..end]))
+    if is_open {
+      text.add(", then ")
+    } else if first == 0 or style % 3 > 0 {
+      step += 1
+      text.add("\n{step}. ")
+    } else {
+      text.add(" ")
+    }
+
+    opening = if lead.is_empty() { turn } else { "{lead}{turn}" }
+    text.add(if is_open { opening } else { opening[..1].upper_ascii() + opening[1..] })
+    lead = if style % 5 == 4 and end < route.size { "after {metres} m, " } else { "" }
+    text.add(match style % 5 {
+      0 => " along {street} for {metres} m"
+      1 => " along lovely {street} and walk {metres} m"
+      2 => " along {street}. Follow it for {metres} metres"
+      3 => " along {street} ({metres} m)"
+      else => if lead.is_empty() { " along {street} for {metres} m" } else { " along {street}" }
+    })
+
+    is_open = style % 4 == 3 and end < route.size
+    if not is_open {
+      text.add(".")
+      passed = map.places.filter(place => route[first..end].any(move => move.to == place.corner))
+      for topic in passed.map(place => place.name) + ["nothing"] {
+        if style % 11 == 1 {
+          step += 1
+          text.add("\n{step}.")
+        }
+
+        stories.push("Tale{stories.size} tells of {topic}.")
+        text.add(" {stories[stories.size - 1]}")
+      }
+    }
+
+    first = end
+  }
+
+  (text + "\n", stories)
+}
+
+// Returns each point that the visitor comes to, 50 m apart.
+fn pace_out(text: Str) -> List<(Int, Int)> {
+  outside_notes = text.split('[').map(part => part.cut(']').1 else part).join(" ")
+  words = outside_notes.cut_text("Market Cross.").1.map(rest => rest.split_in(ascii_set(" \n(),.")))
+    else panic("a start")
+  var points: List<(Int, Int)> = [(0, 0)], facing = (0, 0)
+  for at, word in words {
+    facing = turned(facing, word)
+    if word is not "m" | "metres" { continue }
+    for _ in 0..(words[at - 1].to_int() else panic("a distance")) / 50 {
+      last = points[points.size - 1]
+      points.push((last.0 + 50 * facing.0, last.1 + 50 * facing.1))
+    }
+  }
+
+  points
+}
+
+// The block that the point lies inside. The grid's blocks only meet at their ends.
+fn block_at(map: StreetMap, east: Int, north: Int) -> Move? {
+  map.corners.flat_map(corner => corner.exits).first_where(move => {
+    (from, to) = (map.corners[move.from].point, map.corners[move.to].point)
+    from.east <= east <= to.east and from.north <= north <= to.north
+  })
+}
+
+fn expect_good_revision(turns: [u8], styles: [u8], shut: [u8]) {
+  map = town.map()
+  route = town.wander(map, turns)
+  (source, stories) = compose(map, route, styles)
+  walk = guide.read(map, source)
+  trace = tracing.trace(map, walk)
+  expect trace.moves == route
+
+  closed = town.some_blocks(map, route, shut)
+  found = Revision(map, walk, trace, Blocks.of(closed)) catch _ { return }  // See sights.tests.
+  text = printing.text(found, layout.lay_out(found))
+  expect is_faithful(found, text)
+
+  points = pace_out(text)
+  finish = map.corners[route[route.size - 1].to].point
+  expect points.last() == (finish.east, finish.north)
+  for at in 1..points.size {
+    block =
+      block_at(map, (points[at - 1].0 + points[at].0) / 2, (points[at - 1].1 + points[at].1) / 2)
+    expect block is some(move) and not closed.has(move) and not closed.has(move.reversed())
+  }
+
+  total = text.cut_text("Total distance: ").1?.cut(' ').0.to_float()
+  expect total.map(km => (km * 1000.0).round()) == F64(50 * (points.size - 1))
+
+  numbers = text.lines().filter_map(line => line.cut('.').0.to_int())
+  expect numbers == List.filled_by(numbers.size, at => at + 1)
+
+  places = stories.map(story => text.find_bytes(story) else panic("{story} is lost"))
+  expect places.is_sorted() and text.count("Tale") == stories.size
+  expect text.count("lovely") == source.count("lovely")
+
+  flagged =
+    text.split_text("Missed: ")[1..].map(rest => rest.cut(']').0.cut_text("Passed at").0).join(" ")
+  for sight in map.places.filter(place => place.is_sight) {
+    point = map.corners[sight.corner].point
+    is_missed =
+      route.any(move => move.to == sight.corner) and not points.has((point.east, point.north))
+    expect flagged.contains(sight.name) == is_missed
+  }
+}
+
+test "a visitor can follow any revised walk, and loses no story" (
+  turns: List<u8>,
+  styles: List<u8>,
+  shut: List<u8>,
+) {
+  set_time_limit(120s)
+  expect_good_revision(turns, styles, shut)
+}
