@@ -4,6 +4,7 @@ import ./directions { Direction }
 import ./figures
 import ./guide { Marker, Passage, Step }
 import ./notices
+import ./report { Doubt }
 import ./revision { Revision }
 import ./streets
 import ./wording
@@ -17,6 +18,8 @@ pub type Layout {
   pub readonly steps: List<NewStep> = [],
   // The new number of each of the author's steps.
   pub readonly numbers: Map<Int, Int> = Map(),
+  // The new steps that the author should read over, and why.
+  pub readonly checks: Set<(Int, Doubt)> = Set(),
   // The revised legs before `next_leg`, and the author's before `next_source`, have been written.
   next_leg: Int = 0,
   next_source: Int = 0,
@@ -78,6 +81,10 @@ fn Layout.add_passage(edit self, revision: Revision, passage: Passage, text: Str
   }
 
   @is_verbatim = true
+  if @flag.is_empty() {
+    source = max(@next_source - 1, 0)
+    for doubt in report.doubts(revision, passage, source) { @checks.add((@number(), doubt)) }
+  }
 }
 
 // Gives notice of the changes that begin by this position of the revised route.
@@ -111,6 +118,7 @@ fn Layout.retire(edit self, revision: Revision, passage: Passage, direction: Dir
   if direction.is_plain { return }
   quoted = passage.text.replace("[", "(").replace("]", ")")
   @add_line(revision, "[Before the detour, this read: {quoted}]")
+  @checks.add((@number(), :quoted))
 }
 
 fn Layout.add_direction(

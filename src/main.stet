@@ -9,6 +9,7 @@ import ./map_file
 import ./printing
 import ./problem { Problem }
 import ./proofreading
+import ./report
 import ./revision { Revision }
 import ./streets { StreetMap }
 import ./tracing { Trace }
@@ -77,7 +78,8 @@ fn revise(walk_file: cli.File, map_source: cli.File, closures: cli.File) {
     fail Failure { exit_code: no_route, message }
   }
 
-  text = printing.text(revised, layout.lay_out(revised))
+  laid_out = layout.lay_out(revised)
+  text = printing.text(revised, laid_out)
   if not proofreading.is_faithful(revised, text) {
     message = "the revised steps could be read as another route, so they weren't printed; "
       + "try plainer directions and exact distances near the closures"
@@ -86,6 +88,7 @@ fn revise(walk_file: cli.File, map_source: cli.File, closures: cli.File) {
   }
 
   write(text)
+  io.print_error(report.text(revised, laid_out.checks))
 }
 
 fn run(command: Command) {

@@ -1,0 +1,2 @@
+# Gas main, until the end of March.
+Mill Lane

@@ -1,0 +1,73 @@
+// Tells the author what changed, and which steps to read over.
+import ./cues
+import ./distances { show }
+import ./guide { Passage }
+import ./notices
+import ./revision { Revision }
+import ./streets
+
+// Prose that the program can't judge, and so leaves as it is.
+pub table Doubt | advice: Str {
+  quoted        | "your old direction is quoted, since it had words of your own"
+  shortened     | "a story was written for a stretch that's now only partly walked"
+  sides         | "a left, right, ahead or behind was written for another way of arriving"
+  unread_turn   | "a sentence has a turn in it, but was taken for a story"
+}
+
+// Whether it says something like "on your left", apart from a direction's own turn.
+fn has_sides(passage: Passage) -> Bool {
+  for at, token in passage.tokens {
+    if passage.direction?.phrase is some(cue) and cue.start <= token.span.start < cue.end {
+      continue
+    }
+
+    is_noun = at > 0 and passage.tokens[at - 1].is_one_of("your the look")
+    if token.is_one_of("ahead behind") or (is_noun and token.is_one_of("left right")) {
+      return true
+    }
+  }
+
+  false
+}
+
+// The doubts about a passage that's kept. `source` is the author's leg that it goes with.
+pub fn doubts(revision: Revision, passage: Passage, source: Int) -> List<Doubt> {
+  var found = List<Doubt>()
+  leg = revision.first_part(source).map(index => revision.itinerary.legs[index])
+  if has_sides(passage) and (leg?.arrives_anew else true) { found.push(:sides) }
+  if passage.direction is not none { return found }
+
+  if leg is some(part) and revision.moves_of(part).size < revision.trace.leg(source).size {
+    found.push(:shortened)
+  }
+
+  for at in 0..passage.tokens.size {
+    if cues.phrase(passage.tokens[at..])?.cue is some(:side(:left | :right)) {
+      found.push_unique(:unread_turn)
+    }
+  }
+
+  found
+}
+
+pub fn text(revision: Revision, checks: Set<(Int, Doubt)>) -> Text {
+  var lines = List<Text>()
+  for change in revision.changes {
+    before = streets.length(revision.trace.moves[change.from..change.to])
+    after = streets.length(revision.spliced.moves[change.first..change.end])
+    lines.push(
+      "Closed: {notices.closed_streets(revision, change)}. A detour of {show(after)} replaces {show(before)}."
+    )
+  }
+
+  if lines.is_empty() { lines.push("No closure is on the route.") }
+  for _, places in revision.sights {
+    for sight in places.filter(sight => not notices.is_passed(revision, sight)) {
+      lines.push("Missed: {revision.map.places[sight].name}.")
+    }
+  }
+
+  for (step, doubt) in checks { lines.push("Check step {step}: {doubt.advice}.") }
+  lines.push("Total: {show(revision.itinerary.total)}.")
+  lines.join("\n")
+}

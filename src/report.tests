@@ -1,0 +1,28 @@
+import ./layout
+import ./town
+
+fn report_on(steps: Str, closures: Str) -> Text {
+  found = town.revised("Start at Market Cross.\n{steps}", closures)
+  text(found, layout.lay_out(found).checks)
+}
+
+test "the author is pointed to prose that may no longer be true" {
+  steps = """
+    1. Follow busy High Street for 200 m. It has shops.
+    2. Turn left into Fish Street for 100 m.
+    3. Turn right into Middle Row for 100 m. A pump is on your right.
+    4. Turn left into East Street for 100 m. Look ahead.
+    """
+
+  expect report_on(steps, "North Road") == "No closure is on the route.\nTotal: 500 m."
+  expect report_on(steps, "High Street between b and c") == """
+    Closed: High Street. A detour of 200 m replaces 200 m.
+    Check step 1: your old direction is quoted, since it had words of your own.
+    Check step 1: a story was written for a stretch that's now only partly walked.
+    Check step 4: a left, right, ahead or behind was written for another way of arriving.
+    Total: 500 m.
+    """
+}
+
+expect report_on("1. Follow High Street for 100 m. Most people turn left here.", "")
+  .contains("Check step 1: a sentence has a turn in it, but was taken for a story.")
