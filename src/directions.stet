@@ -14,12 +14,15 @@ pub data Direction {
   street: StreetId? = none,
   distance: Distance? = none,
   destination: Named? = none,
-  landmarks: List<Named> = [],   // "At the Old Mill, turn left off High Street" has two.
-  approach: Distance? = none,    // "After 50 m, turn left" gives the length of the leg before.
+  landmarks: List<Named> = [],      // "At the Old Mill, turn left off High Street" has two.
+  approach: Distance? = none,       // "After 50 m, turn left" gives the length of the leg before.
   // The "After 50 m, ", if it can be cut out cleanly.
-  approach_words: Span? = none,  // The "After 50 m, ", if it can be cut out cleanly.
-  unknown_street: Text? = none,  // This looks like a street's name, but isn't on the map.
-  is_plain: Bool,                // It has only stock words, so nothing is lost if it's replaced.
+  approach_words: Span? = none,     // The "After 50 m, ", if it can be cut out cleanly.
+  unknown_street: Text? = none,     // This looks like a street's name, but isn't on the map.
+  destination_words: Span? = none,  // The "to the Quay", if it follows a space.
+  describes_start: Bool = false,    // It has other words that may only be true of where it starts.
+  describes_end: Bool = false,      // And likewise of where it ends.
+  is_plain: Bool,                   // It has only stock words, so nothing is lost if it's replaced.
 }
 
 // "Turn left into Mill Lane, then right into Middle Row" has two clauses.
@@ -116,6 +119,28 @@ fn unknown_street(text: Str, tokens: [Token]) -> Text? {
   none
 }
 
+fn destination_words(tokens: [Token], name: Int) -> Span? {
+  before = try tokens[..name].last_where(token => token.word != "the")
+  if before.word != "to" or not before.gap.ends_with(" ") { return none }
+  Span { start: before.span.start, end: tokens[name].span.end }
+}
+
+// Looks for words that tie a direction to its ends, besides those that can be corrected.
+fn Direction.find_ties(edit self, tokens: [Token]) {
+  on_the_way = "past passing over across through under whole length"
+  at_start = "at by off from opposite after before beside {on_the_way}"
+  at_end = "to until till far reach end finish arrive {on_the_way}"
+  corrected = [some(@phrase), @approach_words, @destination_words].filter_map(span => span)
+  @describes_start = @cue is :compass(_)
+  for token in tokens {
+    if corrected.any(span => span.has(token.span)) { continue }
+    is_lead = token.span.start < @phrase.start
+    is_place = token.name() is some(:place(_))
+    if is_lead or is_place or token.is_one_of(at_start) { @describes_start = true }
+    if not is_lead and (is_place or token.is_one_of(at_end)) { @describes_end = true }
+  }
+}
+
 // Reads one clause, whose cue is at `at`.
 fn read(text: Str, tokens: [Token], at: Int, phrase: Phrase) -> Direction {
   var direction = Direction {
@@ -159,6 +184,7 @@ fn read(text: Str, tokens: [Token], at: Int, phrase: Phrase) -> Direction {
       }
     } else if is_goal {
       direction.destination = named
+      direction.destination_words = destination_words(tokens, position)
     }
   }
 
@@ -166,6 +192,7 @@ fn read(text: Str, tokens: [Token], at: Int, phrase: Phrase) -> Direction {
     direction.unknown_street = unknown_street(text, tokens[at..])
   }
 
+  direction.find_ties(tokens)
   direction
 }
 

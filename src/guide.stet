@@ -37,6 +37,7 @@ pub data Guide {
 }
 
 pub fn Marker.text(self) -> Text { "{@prefix}{@number}{@suffix}" }
+pub fn Passage.names(self) -> List<Named> { @tokens.filter_map(token => token.name()) }
 pub fn Passage.is_clause(self) -> Bool { not @gap.is_blank() }
 
 const digits = ascii_set("0123456789")

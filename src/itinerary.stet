@@ -49,6 +49,7 @@ spec fn has_true_turn(map: StreetMap, moves: [Move], course: Course) -> Bool {
 pub data Leg {
   course: Course,
   source: Int?,                // The author's leg that this is all or part of, or none in a detour.
+  is_whole: Bool,              // It's all of the author's leg.
   arrives_anew: Bool = false,  // The walker doesn't get to its start as the author meant.
   keeps_words: Bool = false,   // The author's direction still serves, once it's corrected.
   metres: Int,                 // The distance to print.
@@ -57,10 +58,11 @@ pub data Leg {
 pub type Itinerary { pub readonly legs: List<Leg>, pub readonly total: Int }
   claim @total == @legs.sum(leg => leg.metres)
 
-// Whether this leg and the one before it both stay in the author's words, with nothing between.
+// Whether this leg stays in the author's words, and so does the whole of the author's leg before
+// it.
 pub fn follows_on(legs: [Leg], index: Int) -> Bool {
   (some(before), some(leg)) = (legs.get(index - 1), legs.get(index)) else return false
-  before.keeps_words and leg.keeps_words and before.source.map(source => source + 1) == leg.source
+  before.is_whole and before.keeps_words and leg.keeps_words and not leg.arrives_anew
 }
 
 // For each move of the revised route, the author's leg that it's in.
@@ -82,16 +84,34 @@ fn starts_leg(map: StreetMap, spliced: Spliced, sources: [Int?], at: Int) -> Boo
   map.onward(spliced.moves[at - 1]) != spliced.moves[at]
 }
 
-// `before` is the revised leg that leads to this one.
-fn can_keep_words(guide: Guide, trace: Trace, before: Leg?, leg: Leg) -> Bool {
-  source = leg.source else return false
+// Whether a direction can be cut down to the moves from..to of the author's route. One that has
+// only stock words isn't worth the risk.
+fn can_shorten(guide: Guide, trace: Trace, source: Int, from: Int, to: Int) -> Bool {
   direction = guide.legs[source].direction
-  if leg.course.end - leg.course.first < trace.leg(source).size { return false }
-  if leg.arrives_anew and (direction.needs_its_arrival() or before is none or source == 0) {
+  if direction.is_plain or guide.legs[source].parts > 1 or direction.distance?.is_exact == false {
     return false
   }
 
-  has_same_approach = source == 0 or (before?.keeps_words == true and before?.source == source - 1)
+  (from == trace.bounds[source] or not direction.describes_start)
+    and (to == trace.bounds[source + 1] or not direction.describes_end)
+}
+
+// `earlier` has the revised legs before this one.
+fn can_keep_words(guide: Guide, trace: Trace, spliced: Spliced, earlier: [Leg], leg: Leg) -> Bool {
+  (some(source), some(from)) = (leg.source, spliced.originals[leg.course.first]) else return false
+  direction = guide.legs[source].direction
+  if not leg.is_whole {
+    is_first_part = earlier.last_where(other => other.source is not none)?.source != source
+    to = from + leg.course.end - leg.course.first
+    if not is_first_part or not can_shorten(guide, trace, source, from, to) { return false }
+  }
+
+  if leg.arrives_anew and (direction.needs_its_arrival() or earlier.is_empty() or source == 0) {
+    return false
+  }
+
+  has_same_approach = not leg.arrives_anew
+    and (earlier.last().map(before => before.is_whole and before.keeps_words) else true)
   has_same_approach or direction.approach is none or direction.approach_words is not none
 }
 
@@ -109,11 +129,13 @@ pub fn plan(map: StreetMap, guide: Guide, trace: Trace, spliced: Spliced) -> Iti
     leg = Leg {
       course,
       source: leg_of[course.first],
+      is_whole: leg_of[course.first] is some(source)
+        and trace.leg(source).size == course.end - course.first,
       arrives_anew: not arrives_as_before(spliced, course.first),
       metres: streets.length(spliced.moves[course.first..course.end]),
     }
 
-    legs.push(Leg { ..leg, keeps_words: can_keep_words(guide, trace, legs.last(), leg) })
+    legs.push(Leg { ..leg, keeps_words: can_keep_words(guide, trace, spliced, legs, leg) })
   }
 
   // Away from the detours, the author's round figures stay.
@@ -122,7 +144,8 @@ pub fn plan(map: StreetMap, guide: Guide, trace: Trace, spliced: Spliced) -> Iti
 
     source = legs[index].source else continue
     is_last = index == legs.size - 1 and source == guide.legs.size - 1
-    is_untouched = follows_on(legs, index + 1) or (is_last and legs[index].keeps_words)
+    is_untouched =
+      follows_on(legs, index + 1) or (is_last and legs[index].is_whole and legs[index].keeps_words)
     if is_untouched and tracing.stated_distance(guide, source) is some(stated) and stated.is_exact {
       legs[index].metres = stated.metres
     }

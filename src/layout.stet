@@ -6,7 +6,7 @@ import ./guide { Marker, Passage, Step }
 import ./notices
 import ./report { Doubt }
 import ./revision { Revision }
-import ./streets
+import ./streets { Named }
 import ./wording
 
 pub data NewStep { gap: Text, marker: Marker, text: Text }
@@ -156,11 +156,30 @@ fn Layout.add_direction(
   }
 }
 
+// What the story at `at` is about. If no story between two directions names a place, they're taken
+// to be about where the first one leads.
+fn topics(step: Step, at: Int) -> List<Named> {
+  if at > 0 and step.passages[at - 1].direction?.destination is some(destination) {
+    stories = step.passages[at..].split_where(passage => passage.direction is not none)[0]
+    if not stories.any(story => story.names().any(named => named is :place(_))) {
+      return [destination]
+    }
+  }
+
+  step.passages[at].names()
+}
+
 // A story may be about the leg before it, or about anything up to the end of leg `last_source`.
-fn Layout.add_story(edit self, revision: Revision, story: Passage, last_source: Int) {
+fn Layout.add_story(
+  edit self,
+  revision: Revision,
+  story: Passage,
+  about: [Named],
+  last_source: Int,
+) {
   bounds = revision.trace.bounds
   first = bounds[max(@next_source - 1, 0)]
-  if notices.for_story(revision, story, first, bounds[last_source + 1]) is some(placing) {
+  if notices.for_story(revision, about, first, bounds[last_source + 1]) is some(placing) {
     @advance_to(revision, placing.due)
     @flag = placing.flag
   }
@@ -197,7 +216,7 @@ fn Layout.add_step(edit self, revision: Revision, step: Step) {
       is_unfinished = step.passages.get(at + 1) is some(next) and next.is_clause()
       @add_direction(revision, passage, direction, is_unfinished)
     } else {
-      @add_story(revision, passage, last_source)
+      @add_story(revision, passage, topics(step, at), last_source)
     }
 
     if not @steps.is_empty() { _ = @numbers.get_or_insert(step.marker.number, @number()) }

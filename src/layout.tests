@@ -23,14 +23,14 @@ test "with no closure on the route, the steps are as they were" {
 
 test "a leg that's cut gives way to its parts, and the later steps are renumbered" {
   steps = """
-    1) Follow bustling High Street for 400 m. It has shops.
+    1) Follow High Street for 400 m, past the bank. It has shops.
 
     2) Turn back along High Street for 100 m.
     """
 
   expect revised(steps, "High Street between b and c") == """
     1) Head east along High Street for 100 m to Mill Lane.
-       [Before the detour, this read: Follow bustling High Street for 400 m.]
+       [Before the detour, this read: Follow High Street for 400 m, past the bank.]
        It has shops.
 
     2) [Detour: the way along High Street is closed.]
@@ -104,4 +104,9 @@ test "a sight is flagged though no story names it, and no new leg is needed" {
     1. Follow High Street for 100 m.
        [Detour: the way along Mill Lane is closed. Missed: the Old Mill.]
     """
+}
+
+test "a story that names no sight goes with its direction's destination" {
+  steps = "1. Follow West Street.\n2. Turn right into North Road to Castle. It has a moat."
+  expect revised(steps, "North Road between j and k").ends_with("to Castle.\n   It has a moat.")
 }

@@ -1,9 +1,8 @@
 // What the visitor is told about the closures, and about the sights that they'll miss.
-import ./guide { Passage }
 import ./revision { Revision }
 import ./sights { corner_at }
 import ./splice { Change }
-import ./streets { PlaceId }
+import ./streets { Named, PlaceId }
 import ./wording
 
 pub const off_route = "[No longer on the route.]"
@@ -54,12 +53,12 @@ pub fn for_change(revision: Revision, change: Change) -> Text {
 // `due` is how far along the revised route a story belongs. `flag` is empty if its sights are kept.
 pub data Placing { due: Int, flag: Text }
 
-// Places a story by the sights that it names, of those at positions first..=last of the author's
-// route. Returns none if it names none of them.
-pub fn for_story(revision: Revision, story: Passage, first: Int, last: Int) -> Placing? {
+// Places a story by the sights that it's about, of those at positions first..=last of the author's
+// route. Returns none if it's about none of them.
+pub fn for_story(revision: Revision, topics: [Named], first: Int, last: Int) -> Placing? {
   var dues = List<Int>(), lost = List<PlaceId>()
-  for token in story.tokens {
-    some(:place(place)) = token.name() else continue
+  for topic in topics {
+    :place(place) = topic else continue
     if not revision.map.places[place].is_sight { continue }
     visits = List.filled_by(last + 1 - first, at => first + at).filter(position => {
       corner_at(revision.trace.moves, position) == revision.map.places[place].corner

@@ -72,9 +72,11 @@ fn compose(map: StreetMap, route: [Move], styles: [u8]) -> (Text, List<Text>) {
     opening = if lead.is_empty() { turn } else { "{lead}{turn}" }
     text.add(if is_open { opening } else { opening[..1].upper_ascii() + opening[1..] })
     lead = if style % 5 == 4 and end < route.size { "after {metres} m, " } else { "" }
+    stop = map.places.first_where(place => place.corner == route[end - 1].to)
+    destination = stop.map(goal => " to {goal.name}") else ""
     text.add(match style % 5 {
       0 => " along {street} for {metres} m"
-      1 => " along lovely {street} and walk {metres} m"
+      1 => " along lovely {street} and walk {metres} m{destination}"
       2 => " along {street}. Follow it for {metres} metres"
       3 => " along {street} ({metres} m)"
       else => if lead.is_empty() { " along {street} for {metres} m" } else { " along {street}" }

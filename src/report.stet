@@ -9,7 +9,7 @@ import ./streets
 // Prose that the program can't judge, and so leaves as it is.
 pub table Doubt | advice: Str {
   quoted        | "your old direction is quoted, since it had words of your own"
-  shortened     | "a story was written for a stretch that's now only partly walked"
+  shortened     | "its words were written for a stretch that's now only partly walked"
   sides         | "a left, right, ahead or behind was written for another way of arriving"
   unread_turn   | "a sentence has a turn in it, but was taken for a story"
 }
@@ -17,9 +17,7 @@ pub table Doubt | advice: Str {
 // Whether it says something like "on your left", apart from a direction's own turn.
 fn has_sides(passage: Passage) -> Bool {
   for at, token in passage.tokens {
-    if passage.direction?.phrase is some(cue) and cue.start <= token.span.start < cue.end {
-      continue
-    }
+    if passage.direction?.phrase is some(cue) and cue.has(token.span) { continue }
 
     is_noun = at > 0 and passage.tokens[at - 1].is_one_of("your the look")
     if token.is_one_of("ahead behind") or (is_noun and token.is_one_of("left right")) {
@@ -35,11 +33,8 @@ pub fn doubts(revision: Revision, passage: Passage, source: Int) -> List<Doubt> 
   var found = List<Doubt>()
   leg = revision.first_part(source).map(index => revision.itinerary.legs[index])
   if has_sides(passage) and (leg?.arrives_anew else true) { found.push(:sides) }
+  if leg?.is_whole == false { found.push(:shortened) }
   if passage.direction is not none { return found }
-
-  if leg is some(part) and revision.moves_of(part).size < revision.trace.leg(source).size {
-    found.push(:shortened)
-  }
 
   for at in 0..passage.tokens.size {
     if cues.phrase(passage.tokens[at..])?.cue is some(:side(:left | :right)) {

@@ -8,7 +8,7 @@ fn report_on(steps: Str, closures: Str) -> Text {
 
 test "the author is pointed to prose that may no longer be true" {
   steps = """
-    1. Follow busy High Street for 200 m. It has shops.
+    1. Follow High Street for 200 m to the bank. It has shops.
     2. Turn left into Fish Street for 100 m.
     3. Turn right into Middle Row for 100 m. A pump is on your right.
     4. Turn left into East Street for 100 m. Look ahead.
@@ -18,7 +18,7 @@ test "the author is pointed to prose that may no longer be true" {
   expect report_on(steps, "High Street between b and c") == """
     Closed: High Street. A detour of 200 m replaces 200 m.
     Check step 1: your old direction is quoted, since it had words of your own.
-    Check step 1: a story was written for a stretch that's now only partly walked.
+    Check step 1: its words were written for a stretch that's now only partly walked.
     Check step 4: a left, right, ahead or behind was written for another way of arriving.
     Total: 500 m.
     """

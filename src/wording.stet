@@ -130,7 +130,16 @@ fn distance_edit(revision: Revision, index: Int, passage: Passage, direction: Di
   Edit { span: Span { start: end, end }, text: " ({distances.show(leg.metres)})" }
 }
 
-// One of the author's passages for the leg at `index`, with its turn and its distance corrected.
+// Replaces the destination if the leg now stops short of it.
+fn destination_edit(revision: Revision, index: Int, direction: Direction) -> Edit? {
+  span = try direction.destination_words
+  moves = revision.moves_of(revision.itinerary.legs[index])
+  if revision.map.is_at(moves[moves.size - 1].to, try direction.destination) { return none }
+  if destination(revision, index) is some(name) { return Edit { span, text: "to {name}" } }
+  Edit { span: Span { ..span, start: span.start - 1 }, text: "" }
+}
+
+// One of the author's passages for the leg at `index`, with its turn, distance and end corrected.
 pub fn corrected(revision: Revision, index: Int, passage: Passage, direction: Direction) -> Text {
   var edits = List<Edit>()
   if passage.leg_part == 0 { edits = opening_edits(revision, index, passage, direction) }
@@ -138,5 +147,7 @@ pub fn corrected(revision: Revision, index: Int, passage: Passage, direction: Di
     if distance_edit(revision, index, passage, direction) is some(change) { edits.push(change) }
   }
 
+  if destination_edit(revision, index, direction) is some(change) { edits.push(change) }
+  edits.sort_by(change => change.span.start)
   cased_like(passage.text, apply(passage.text, edits, passage.offset))
 }

@@ -48,6 +48,22 @@ test "only the turn changes where the walk is rejoined" {
     == "Turn left into Middle Row. Follow it for 200 m."
 }
 
+test "a description stays in a direction that's cut short, unless it may be about the lost part" {
+  expect legs_of(
+    "From Market Cross, follow busy High Street for 400 m to the Quay.",
+    "High Street between b and c",
+  )[0] == "From Market Cross, follow busy High Street for 100 m to Mill Lane."
+
+  ending = "From Market Cross, follow West Street. Turn right into North Road"
+  closures = "North Road between i and j\nMiddle Row between e and f\nWest Street between e and i"
+  expect legs_of("{ending}, once a moat, for 300 m to Castle.", closures).last()
+    == "Turn right into North Road, once a moat, for 200 m to Castle."
+
+  expect legs_of("{ending} {each("at the pump", "past the well")} for 300 m to Castle.", closures)
+      .last()
+    == "Turn right into North Road and follow it for 200 m to Castle."
+}
+
 test "each leg shows its metres once" {
   expect legs_of(to_middle_row + "After 90 m, turn right into Middle Row for 200 yards!", "") == [
     "From Market Cross, follow High Street (100 m).",

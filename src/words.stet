@@ -6,6 +6,7 @@ pub data Span { start: Int, end: Int }
 pub data Word { span: Span, key: Text }
 
 pub fn Span.of(self, text: Str) -> Str { text[@start..@end] }
+pub fn Span.has(self, inner: Span) -> Bool { @start <= inner.start and inner.end <= @end }
 
 fn is_word_char(c: Char) -> Bool {
   unicode.is_letter(c) or c.is_digit() or c is '\u{300}'..='\u{36f}'  // Combining accents.
