@@ -16,6 +16,9 @@ pub fn Trace.leg(self, leg: Int) -> [Move] { @moves[@bounds[leg]..@bounds[leg + 
 const wrong_landmark = 1000
 const wrong_count = 5
 
+// A leg's words allowed several ways out of a corner, and a reading took this one.
+type Guess { leg: Int, exit: Move }
+
 // One way to walk the legs so far. It keeps its last leg, and links to a reading of those before.
 type Reading {
   earlier: Int?,
@@ -23,6 +26,7 @@ type Reading {
   last: Move,
   size: Int,
   penalty: Int,
+  guesses: List<Guess> = [],
   ambiguous_leg: Int? = none,  // Another route fitted just as well up to the end of this leg.
 }
 
@@ -139,16 +143,33 @@ fn Reading.trace(self, map: StreetMap, layers: [List<Reading>]) -> Trace {
   trace
 }
 
+// The leg at which two readings part because its words don't say which way to go. A few metres in
+// a rounded distance are no reason to prefer either.
+fn Reading.parts_by_guess(self, other: Reading) -> Int? {
+  if (@penalty - other.penalty).abs() >= wrong_landmark / 2 { return none }
+  for at, mine in @guesses {
+    theirs = try other.guesses.get(at)
+    if mine == theirs { continue }
+    return if mine.leg == theirs.leg and mine.exit.from == theirs.exit.from {
+      mine.leg
+    } else {
+      none
+    }
+  }
+
+  none
+}
+
 // Keeps the better of two readings, and records a tie between different routes.
 fn Reading.compete(edit self, other: Reading, map: StreetMap, layers: [List<Reading>]) {
-  if other.penalty < @penalty {
-    self = other
-  } else if other.penalty == @penalty {
+  var tie = @parts_by_guess(other)
+  if other.penalty == @penalty {
     differs = other.trace(map, layers).moves != @trace(map, layers).moves
-    @ambiguous_leg = @ambiguous_leg
-      else other.ambiguous_leg
-      else if differs { layers.size } else { none }
+    tie = tie else other.ambiguous_leg else if differs { layers.size } else { none }
   }
+
+  if other.penalty < @penalty { self = other }
+  @ambiguous_leg = @ambiguous_leg else tie
 }
 
 // Where the walker may be before a leg: each reading so far, or else the start.
@@ -162,12 +183,19 @@ fn next_layer(map: StreetMap, guide: Guide, layers: [List<Reading>]) -> List<Rea
   leg = layers.size
   var best = Map<Move, Reading>()
   for index, (corner, before) in positions(guide, layers) {
-    for (first, penalty) in departures(map, guide.legs[leg].direction, corner, before?.last) {
+    exits = departures(map, guide.legs[leg].direction, corner, before?.last)
+    for (first, penalty) in exits {
+      var guesses: List<Guess> = before?.guesses else []
+      if exits.count(((_, other)) => other == penalty) > 1 {
+        guesses.push(Guess { leg, exit: first })
+      }
+
       for ending in endings(map, guide, leg, first) {
         reading = Reading {
           ..ending,
           earlier: before.map(_ => index),
           penalty: ending.penalty + penalty + (before?.penalty else 0),
+          guesses,
           ambiguous_leg: before?.ambiguous_leg,
         }
 

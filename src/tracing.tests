@@ -55,3 +55,16 @@ test "directions that don't fit the map are refused, with what the map says" {
 
   expect route("Follow High Street.").ends_with("needs a distance, or a place to stop at")
 }
+
+test "a few metres don't decide which way to go" {
+  map = map_file.read("""
+    corner a 0 0
+    corner east 100 0
+    corner west -110 0
+    street Long Lane: west a east
+    place Home: a
+    """)
+
+  expect route_on(map, "Start at Home.\n1. Follow Long Lane for 100 m.").contains("two routes fit")
+  expect route_on(map, "Start at Home.\n1. Go west on Long Lane for 100 m.") == "a west"
+}
