@@ -1,10 +1,10 @@
 // Reads a map, whose lines may come in any order:
 //
-//   corner LABEL EAST NORTH
+//   corner LABEL EAST NORTH, or corner LABEL 51.7520N 1.2577W
 //   street NAME: LABEL LABEL...
 //   place NAME: LABEL
 //   sight NAME: LABEL
-import ./geometry { Coordinate, Point }
+import ./coordinates { Grid }
 import ./problem { Problem }
 import ./streets { Corner, CornerId, Move, Named, Place, PlaceId, Street, StreetId, StreetMap }
 import ./words
@@ -12,14 +12,14 @@ import ./words
 type Mistake { message: Text }
 
 pub fn read(text: Str) -> StreetMap {
-  var map = StreetMap {}
+  var map = StreetMap {}, grid = Grid.undecided
   for wants_corners in [true, false] {
     for index, line in text.lines() {
       parts = line.cut('#').0.trim().words_n(2)
       keyword = parts.first() else continue
       if (keyword == "corner") != wants_corners { continue }
 
-      read_line(edit map, keyword, parts.get(1) else "") catch mistake {
+      read_line(edit map, edit grid, keyword, parts.get(1) else "") catch mistake {
         fail Problem { line: index + 1, message: mistake.message }
       }
     }
@@ -28,28 +28,22 @@ pub fn read(text: Str) -> StreetMap {
   map
 }
 
-fn read_line(edit map: StreetMap, keyword: Str, rest: Str) {
+fn read_line(edit map: StreetMap, edit grid: Grid, keyword: Str, rest: Str) {
   match keyword {
-    "corner" => add_corner(edit map, rest)
+    "corner" => add_corner(edit map, edit grid, rest)
     "street" => add_street(edit map, rest)
     "place" | "sight" => add_place(edit map, rest, is_sight: keyword == "sight")
     else => fail Mistake { message: "a line begins with corner, street, place or sight" }
   }
 }
 
-fn read_coordinate(text: Str) -> Coordinate? {
-  Coordinate.of(try (try text.to_float()).round().to_int())
-}
-
-fn add_corner(edit map: StreetMap, rest: Str) {
+fn add_corner(edit map: StreetMap, edit grid: Grid, rest: Str) {
   parts = rest.words().list()
-  [label, east, north] = parts[..]
+  [label, first, second] = parts[..]
     else fail Mistake { message: "expected: corner LABEL EAST NORTH" }
   if map.labels.has(label) { fail Mistake { message: "there's already a corner {label}" } }
-  (some(x), some(y)) = (read_coordinate(east), read_coordinate(north))
-    else fail Mistake { message: "a coordinate is a number of metres, within 100,000,000 of zero" }
-
-  map.corners.push(Corner { label, point: Point { east: x, north: y } })
+  point = grid.locate(first, second) catch e { fail Mistake { message: e.message } }
+  map.corners.push(Corner { label, point })
   map.labels[label] = CornerId.at(map.corners, map.corners.size - 1)
 }
 
