@@ -29,18 +29,19 @@ const no_route: u8 = 1
 const bad_input: u8 = 2
 const lost_output: u8 = 3
 
-fn in_file(problem: Problem, file: cli.File, exit_code: u8) -> Failure {
-  place = if problem.line is some(line) { "{file.text()}:{line}" } else { "{file.text()}" }
-  Failure { exit_code, message: "{place}: {problem.message}" }
-}
+// A file's text, without a byte-order mark and with LF at the ends of its lines.
+type Source { file: cli.File, text: Text, had_crlf: Bool }
 
-// Returns the text without a byte-order mark, and with LF at the ends of its lines.
-fn read(file: cli.File) -> Text {
+fn read(file: cli.File) -> Source {
   text = io.read_text(file.path()) catch e {
     fail Failure { exit_code: bad_input, message: e.unquoted() }
   }
 
-  text.trim_prefix("\u{feff}").replace("\r\n", "\n")
+  Source {
+    file,
+    text: text.trim_prefix("\u{feff}").replace("\r\n", "\n"),
+    had_crlf: text.contains("\r\n"),
+  }
 }
 
 fn write(text: Str) {
@@ -49,27 +50,29 @@ fn write(text: Str) {
   }
 }
 
-fn load(walk_file: cli.File, map_source: cli.File) -> (StreetMap, Guide, Trace) {
-  map = map_file.read(read(map_source)) catch Problem(e) { fail in_file(e, map_source, bad_input) }
-  walk = guide.read(map, read(walk_file)) catch Problem(e) { fail in_file(e, walk_file, bad_input) }
-  found = tracing.trace(map, walk) catch e { fail in_file(e, walk_file, no_route) }
-  (map, walk, found)
+fn Source.blame(self, problem: Problem, exit_code: u8) -> Failure {
+  line = problem.line.map(number => ":{number}") else ""
+  Failure { exit_code, message: "{@file.text()}{line}: {problem.message}" }
 }
 
-fn trace(walk_file: cli.File, map_source: cli.File) {
-  (map, walk, found) = load(walk_file, map_source)
-  write(found.table(map, walk))
+fn load(walk: Source, streets: Source) -> (StreetMap, Guide, Trace) {
+  map = map_file.read(streets.text) catch e { fail streets.blame(e, bad_input) }
+  written = guide.read(map, walk.text) catch e { fail walk.blame(e, bad_input) }
+  found = tracing.trace(map, written) catch e { fail walk.blame(e, no_route) }
+  (map, written, found)
 }
 
-fn revise(walk_file: cli.File, map_source: cli.File, closures: cli.File) {
-  (map, walk, found) = load(walk_file, map_source)
-  closed = closure_file.read(map, read(closures)) catch Problem(e) {
-    fail in_file(e, closures, bad_input)
-  }
+fn trace(walk: Source, streets: Source) {
+  (map, written, found) = load(walk, streets)
+  write(found.table(map, written))
+}
 
-  start = map.describe(walk.start.corner)
+fn plan(walk: Source, streets: Source, closures: Source) -> Revision {
+  (map, written, found) = load(walk, streets)
+  closed = closure_file.read(map, closures.text) catch e { fail closures.blame(e, bad_input) }
+  start = map.describe(written.start.corner)
   finish = map.describe(found.moves[found.moves.size - 1].to)
-  revised = Revision(map, walk, found, closed) catch reason {
+  Revision(map, written, found, closed) catch reason {
     message = match reason {
       :finish_cut_off => "no open way leads from {start} to the finish at {finish}"
       :nothing_left => "the closures leave none of the walk within reach of {start}"
@@ -77,7 +80,13 @@ fn revise(walk_file: cli.File, map_source: cli.File, closures: cli.File) {
 
     fail Failure { exit_code: no_route, message }
   }
+}
 
+fn revise(walk: Source, streets: Source, closures: Source) {
+  // Nothing is printed that hasn't been traced again.
+  claim before write(_) { proofreading.is_faithful returned true }
+
+  revised = plan(walk, streets, closures)
   laid_out = layout.lay_out(revised)
   text = printing.text(revised, laid_out)
   if not proofreading.is_faithful(revised, text) {
@@ -87,14 +96,14 @@ fn revise(walk_file: cli.File, map_source: cli.File, closures: cli.File) {
     fail Failure { exit_code: no_route, message }
   }
 
-  write(text)
+  write(if walk.had_crlf { text.replace("\n", "\r\n") } else { text })
   io.print_error(report.text(revised, laid_out.checks))
 }
 
 fn run(command: Command) {
   match command {
-    :revise(walk, map, closures) => revise(walk, map, closures)
-    :trace(walk, map) => trace(walk, map)
+    :revise(walk, map, closures) => revise(read(walk), read(map), read(closures))
+    :trace(walk, map) => trace(read(walk), read(map))
   }
 }
 

@@ -3,11 +3,14 @@ import server/scenarios { CommandResult, run_command, write_file }
 
 const example_walk: [u8] = embed "../examples/walk.txt"
 const example_map: [u8] = embed "../examples/old-town.map"
+const example_closures: [u8] = embed "../examples/closures.txt"
+const example_revised: [u8] = embed "../examples/revised.txt"
 
 fn with_tool(scene: fn()) {
   scenarios.run(main, autostart: false, () => {
     write_file("walk", example_walk)
     write_file("map", example_map)
+    write_file("closures", example_closures)
     scene()
   })
 }
@@ -59,5 +62,37 @@ test "revise prints nothing if it can't make a whole, open walk" with scenarios 
     write_file("shut", "Mill Lane between High Street and Fish Street")
     expect run_command("revise walk map shut")
       == refusal(2, "shut:1: Mill Lane doesn't meet Fish Street")
+  })
+}
+
+test "revise prints the walk, and reports to the author" with scenarios {
+  with_tool(() => {
+    expect run_command("revise walk map closures") == CommandResult {
+      stdout: example_revised.utf8_lossy(),
+      stderr: """
+        Closed: Mill Lane. A detour of 306 m replaces 316 m.
+        Missed: the Old Mill.
+        Check step 4: its words were written for a stretch that's now only partly walked.
+        Total: 1,144 m.
+
+        """,
+    }
+  })
+}
+
+test "a walk that needs no change comes out as it went in" with scenarios {
+  with_tool(() => {
+    walk = each(example_walk, example_revised).utf8_lossy().replace("\n", each("\n", "\r\n"))
+    write_file("walk", each("", "\u{feff}") + walk)
+    write_file("closures", "West Street\r\n")
+    expect run_command("revise walk map closures").stdout == walk
+  })
+}
+
+test "a walk with nothing in reach is refused" with scenarios {
+  with_tool(() => {
+    write_file("walk", "1. From the Old Mill, head north for 90 m. Turn back for 90 m.")
+    expect run_command("revise walk map closures")
+      == refusal(1, "the closures leave none of the walk within reach of the Old Mill")
   })
 }
