@@ -20,7 +20,7 @@ fn is_labeled(before: [Token]) -> Bool {
 // The figures in a passage that give the whole walk's length, which is about `metres`. Without a
 // label, the sentence has to be about the walk, and the figure has to be within a quarter of that.
 pub fn totals(passage: Passage, metres: Int) -> List<Distance> {
-  topics = "walk walked route tour trail circuit total distance length"
+  topics = "walk walked stroll ramble hike route tour trail circuit loop total distance length"
   is_on_topic = passage.tokens.any(token => token.is_one_of(topics))
   var found = List<Distance>()
   for at, token in passage.tokens {

@@ -12,6 +12,7 @@ expect retotaled("A Walk\nTotal distance: 3km (0.6 miles)")
 expect retotaled("Length: about 500 m. Total ascent: 40 m.")
   == "Length: about 1,234 m. Total ascent: 40 m."
 
+expect retotaled("*A 1.2 km stroll.*") == "*A 1.234 km stroll.*"
 expect retotaled("This 1 km walk climbs 40 m.") == "This 1.234 km walk climbs 40 m."
 expect retotaled("The wall has a length of 300 m. It's 1 km away.").count("234") == 0
 
