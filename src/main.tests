@@ -96,3 +96,54 @@ test "a walk with nothing in reach is refused" with scenarios {
       == refusal(1, "the closures leave none of the walk within reach of the Old Mill")
   })
 }
+
+table Fragment | text: Str {
+  turn_left    | " Turn left "
+  then_right   | ", then right into "
+  follow       | " and follow "
+  back         | " turn back "
+  street       | " Mill Lane "
+  to_street    | " to Dyers Row "
+  sight        | " the Old Mill "
+  after        | " After 90 m, "
+  figure       | " 90 m"
+  stop         | ". "
+  step         | "\n3. "
+  reference    | " step 2"
+  paragraph    | "\n\n"
+  opening      | "["
+  closing      | "]"
+  dash         | "—"
+  digits       | "99999999999999999999"
+}
+
+// Puts each fragment in at a place, in place of a few bytes.
+fn damaged(text: [u8], harms: [(u16, Fragment, u8)]) -> List<u8> {
+  var bytes = copy text
+  for (position, fragment, removed) in harms.first_items(3) {
+    at = Int(position) % bytes.size
+    bytes = concat([bytes[..at], fragment.text, bytes[min(at + Int(removed) % 16, bytes.size)..]])
+  }
+
+  bytes
+}
+
+test "a damaged file is revised or refused, and never crashes the program" (
+  walk_harms: List<(u16, Fragment, u8)>,
+  harms_map: Bool,
+  street: u8,
+) with scenarios {
+  set_time_limit(120s)
+  closures = ["Mill Lane", "High Street", "Bridge Street", "Dyers Row between Fish Street and quay"]
+  with_tool(() => {
+    write_file("closures", closures[Int(street) % closures.size])
+    if harms_map {
+      write_file("map", damaged(example_map, walk_harms))
+    } else {
+      write_file("walk", damaged(example_walk, walk_harms))
+    }
+
+    outcome = run_command("revise walk map closures")
+    expect outcome.exit_code <= 2 and outcome.stdout.is_empty() == (outcome.exit_code != 0)
+  })
+}

@@ -13,7 +13,7 @@ fn names(revision: Revision, places: [PlaceId]) -> Text {
 
 // Whether the revised walk passes the sight at all, in its turn or not.
 pub fn is_passed(revision: Revision, sight: PlaceId) -> Bool {
-  sights.corners(revision.spliced.moves).has(revision.map.places[sight].corner)
+  revision.passed.has(revision.map.places[sight].corner)
 }
 
 fn missing(revision: Revision, lost: [PlaceId]) -> List<Text> {

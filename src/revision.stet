@@ -13,6 +13,7 @@ pub data Revision {
   trace: Trace,
   closed: Blocks,
   spliced: Spliced,
+  passed: Set<CornerId>,  // The corners of the revised route.
   changes: List<Change>,
   itinerary: Itinerary,
   sights: Map<CornerId, List<PlaceId>>,
@@ -30,14 +31,15 @@ pub fn Revision.new(
     is_open_walk(result.spliced.moves, (old trace).moves, old closed)
   }
 
-  passed = sights.along(map, trace.moves)
-  corners = Set.of(passed.keys())
+  seen = sights.along(map, trace.moves)
+  corners = Set.of(seen.keys())
   spliced = splice.splice(map, closed, trace.moves, corners)
   Revision {
     changes: spliced.changes(trace.moves),
     itinerary: itinerary.plan(map, guide, trace, spliced),
     landings: sights.landings(trace.moves, spliced, corners),
-    sights: passed,
+    sights: seen,
+    passed: Set.of(sights.corners(spliced.moves)),
     spliced,
     map,
     guide,

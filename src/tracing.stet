@@ -127,6 +127,8 @@ fn endings(map: StreetMap, guide: Guide, leg: Int, first: Move) -> List<Reading>
   found
 }
 
+fn Reading.moves(self, map: StreetMap) -> List<Move> { follow(map, @first)[..@size] }
+
 // `layers` has the readings of each leg before this reading's last.
 fn Reading.trace(self, map: StreetMap, layers: [List<Reading>]) -> Trace {
   var chain: List<Reading> = [self]
@@ -136,11 +138,24 @@ fn Reading.trace(self, map: StreetMap, layers: [List<Reading>]) -> Trace {
 
   var trace = Trace { moves: [], bounds: [0] }
   for reading in reverse chain {
-    trace.moves.extend(follow(map, reading.first)[..reading.size])
+    trace.moves.extend(reading.moves(map))
     trace.bounds.push(trace.moves.size)
   }
 
   trace
+}
+
+// Two readings can divide one route into legs differently. This only looks back to where they part.
+fn Reading.has_same_route(self, other: Reading, map: StreetMap, layers: [List<Reading>]) -> Bool {
+  var mine = @moves(map), theirs = other.moves(map), links = (@earlier, other.earlier)
+  for layer in reverse layers {
+    (some(my_link), some(their_link)) = links else panic("only a first leg has no link")
+    if my_link == their_link { break }
+    (mine, theirs) = (layer[my_link].moves(map) + mine, layer[their_link].moves(map) + theirs)
+    links = (layer[my_link].earlier, layer[their_link].earlier)
+  }
+
+  mine == theirs
 }
 
 // The leg at which two readings part because its words don't say which way to go. A few metres in
@@ -164,7 +179,7 @@ fn Reading.parts_by_guess(self, other: Reading) -> Int? {
 fn Reading.compete(edit self, other: Reading, map: StreetMap, layers: [List<Reading>]) {
   var tie = @parts_by_guess(other)
   if other.penalty == @penalty {
-    differs = other.trace(map, layers).moves != @trace(map, layers).moves
+    differs = not @has_same_route(other, map, layers)
     tie = tie else other.ambiguous_leg else if differs { layers.size } else { none }
   }
 

@@ -23,6 +23,14 @@ examples=$(dirname "$0")/../examples
 expect_exit 0 "$PROGRAM" trace "$examples/walk.txt" "$examples/old-town.map"
 expect_text out 'From Market Cross, 1,152 m on the map'
 
+expect_exit 0 "$PROGRAM" revise "$examples/walk.txt" "$examples/old-town.map" "$examples/closures.txt"
+diff "$examples/revised.txt" out
+expect_text err 'Missed: the Old Mill.'
+
+printf 'Castle Hill\nFord Lane\n' > closures
+expect_exit 1 "$PROGRAM" revise "$examples/walk.txt" "$examples/old-town.map" closures
+expect_text err 'no open way'
+
 expect_exit 2 "$PROGRAM" trace missing "$examples/old-town.map"
 expect_text err 'no such file or folder'
 

@@ -1,0 +1,44 @@
+#!/bin/sh
+# Revises a walk far larger than any printed one: 1,980 steps that wind over a town of 10,000
+# corners, with 891 closures and a sight in each.
+set -eu
+
+awk 'BEGIN {
+  for (y = 0; y < 100; y++) for (x = 0; x < 100; x++) print "corner", x "_" y, 50 * x, 50 * y
+  for (n = 0; n < 100; n++) {
+    row = "street Row " n ":"
+    avenue = "street Avenue " n ":"
+    for (m = 0; m < 100; m++) { row = row " " m "_" n; avenue = avenue " " n "_" m }
+    print row
+    print avenue
+  }
+  print "place Home: 0_0"
+}' > map
+
+# Each row is walked in 19 steps, and then the walk moves up to the next.
+awk 'BEGIN {
+  print "Total distance: 1 km. Start at Home.\n"
+  for (y = 0; y < 99; y++) {
+    side = y % 2 ? "right" : "left"
+    for (n = 0; n < 19; n++) {
+      x = y % 2 ? 95 - 5 * n - 2 : 5 * n + 2
+      turn = n ? "Continue along" : y ? "Turn " (y % 2 ? "left" : "right") " into" : "Head east along"
+      printf "%d. %s leafy Row %d for 250 m.", ++step, turn, y
+      if ((n + y) % 2 == 0 && n > 0) {
+        print "sight Statue " step ": " x "_" y >> "map"
+        print "Row " y " between " (x - 1) "_" y " and " (x + 1) "_" y > "closures"
+        printf " Statue %d is a story.", step
+      }
+      print ""
+    }
+    printf "%d. Turn %s into Avenue %d for 50 m.\n", ++step, side, y % 2 ? 0 : 95
+  }
+}' > walk
+
+"$PROGRAM" revise walk map closures > out 2> err || { cat err; exit 1; }
+test "$(grep -c 'is a story' out)" = 891
+test "$(grep -c '^Closed: ' err)" = 891
+
+# The legs add up to the total.
+sum=$(sed 's/\[[^]]*\]//g' out | grep -o 'for [0-9,]* m' | tr -d , | awk '{ sum += $2 } END { print sum }')
+test "$sum" = "$(awk '/^Total distance/ { printf "%.0f", $3 * 1000 }' out)"
