@@ -24,10 +24,6 @@ pub fn read(map: StreetMap, text: Str) -> Blocks {
   Blocks.of(closed)
 }
 
-fn exits_along(map: StreetMap, street: StreetId) -> List<Move> {
-  map.streets[street].corners.flat_map(corner => map.corners[corner].exits)
-}
-
 fn read_entry(map: StreetMap, entry: Str) -> List<Move> {
   (name, section) = if map.find(entry) is none {
     entry.cut_text(" between ")
@@ -39,7 +35,7 @@ fn read_entry(map: StreetMap, entry: Str) -> List<Move> {
     message: "{name} isn't a street on the map; write STREET, or STREET between END and END",
   }
 
-  ends = section else return exits_along(map, street).filter(exit => exit.street == street)
+  ends = section else return map.blocks_of(street)
   (first, second) = split_ends(map, ends)
   (from, to) = (find_end(map, street, first), find_end(map, street, second))
   if from == to {
@@ -47,7 +43,7 @@ fn read_entry(map: StreetMap, entry: Str) -> List<Move> {
   }
 
   // On a ring, this closes the shorter way round.
-  side_streets = Blocks.of(exits_along(map, street).filter(exit => exit.street != street))
+  side_streets = Blocks.of(map.exits_along(street).filter(exit => exit.street != street))
   routes.shortest(map, side_streets, Blocks.of([]), from, to)
     else fail Mistake { message: "{name} doesn't run from {first} to {second}" }
 }

@@ -4,7 +4,7 @@ import ./distances { show }
 import ./guide { Passage }
 import ./notices
 import ./revision { Revision }
-import ./streets
+import ./streets { Named }
 
 // Prose that the program can't judge, and so leaves as it is.
 pub table Doubt | advice: Str {
@@ -12,6 +12,7 @@ pub table Doubt | advice: Str {
   shortened     | "its words were written for a stretch that's now only partly walked"
   sides         | "a left, right, ahead or behind was written for another way of arriving"
   unread_turn   | "a sentence has a turn in it, but was taken for a story"
+  closed_street | "a sentence names a closed street, but was taken for a story"
 }
 
 // Whether it says something like "on your left", apart from a direction's own turn.
@@ -28,6 +29,12 @@ fn has_sides(passage: Passage) -> Bool {
   false
 }
 
+// Whether it's a street of which any part is closed.
+fn is_closed(revision: Revision, named: Named) -> Bool {
+  :street(street) = named else return false
+  revision.map.blocks_of(street).any(move => revision.closed.has(move))
+}
+
 // The doubts about a passage that's kept. `source` is the author's leg that it goes with.
 pub fn doubts(revision: Revision, passage: Passage, source: Int) -> List<Doubt> {
   var found = List<Doubt>()
@@ -36,6 +43,8 @@ pub fn doubts(revision: Revision, passage: Passage, source: Int) -> List<Doubt> 
   if leg?.is_whole == false { found.push(:shortened) }
   if passage.direction is not none { return found }
 
+  // It may be a direction in words that weren't recognized.
+  if passage.names().any(named => is_closed(revision, named)) { found.push(:closed_street) }
   for at in 0..passage.tokens.size {
     if cues.phrase(passage.tokens[at..])?.cue is some(:side(:left | :right)) {
       found.push_unique(:unread_turn)

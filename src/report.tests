@@ -26,3 +26,6 @@ test "the author is pointed to prose that may no longer be true" {
 
 expect report_on("1. Follow High Street for 100 m. Most people turn left here.", "")
   .contains("Check step 1: a sentence has a turn in it, but was taken for a story.")
+
+expect report_on("1. Follow High Street for 100 m. Mill Lane will bring you home.", "Mill Lane")
+  .contains("Check step 1: a sentence names a closed street, but was taken for a story.")

@@ -45,6 +45,16 @@ pub fn StreetMap.turn(self, arriving: Move, leaving: Move) -> Turn {
   geometry.turn_between(@heading(arriving), @heading(leaving))
 }
 
+// Each of the street's blocks, in both directions.
+pub fn StreetMap.blocks_of(self, street: StreetId) -> List<Move> {
+  @exits_along(street).filter(exit => exit.street == street)
+}
+
+// Every way out of the street's corners, including those into other streets.
+pub fn StreetMap.exits_along(self, street: StreetId) -> List<Move> {
+  @streets[street].corners.flat_map(corner => @corners[corner].exits)
+}
+
 // Whether the corner is on this street, or is where this place stands.
 pub fn StreetMap.is_at(self, corner: CornerId, named: Named) -> Bool {
   match named {
