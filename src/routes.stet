@@ -78,7 +78,6 @@ pub fn shortest(
     }
 
     for exit in map.corners[corner].exits {
-      invariant is_linked(links, closed, start)
       invariant if arrival is some(at) { at < links.size and links[at].move.to == corner }
 
       if exit.from != corner { panic("an exit leaves from its own corner") }

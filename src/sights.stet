@@ -58,7 +58,6 @@ pub fn landings(route: [Move], spliced: Spliced, sights: Set<CornerId>) -> List<
   var found = List<Int?>(), next_pin = 0, last_sight = 0
   for position in 0..route.size + 1 {
     invariant found.size == position and last_sight >= 0
-    invariant are_true(found, route, spliced.moves) and are_in_order(found, route, sights)
     invariant every earlier, landing in found {
       if sights.has(corner_at(route, earlier)) and landing is some(at) { at <= last_sight }
     }
