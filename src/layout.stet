@@ -27,6 +27,7 @@ pub type Layout {
   // The next new step is spaced and marked like this.
   next_gap: Text,
   marker: Marker,
+  first_number: Int,
   room: Room = :stories_only,
   // Whether the text so far ends with the author's previous passage, and part way through a
   // sentence.
@@ -38,7 +39,9 @@ pub type Layout {
 }
 
 fn Layout.append(edit self, text: Str) { @steps[@steps.size - 1].text.add(text) }
-fn Layout.number(self) -> Int { @steps[@steps.size - 1].marker.number }
+
+// The last new step's number, or the one that the first will have.
+fn Layout.number(self) -> Int { @first_number + max(@steps.size - 1, 0) }
 
 // Ends a sentence whose next clause has been replaced or moved.
 fn Layout.interrupt(edit self) {
@@ -48,7 +51,7 @@ fn Layout.interrupt(edit self) {
 
 fn Layout.open_step(edit self, revision: Revision) {
   @interrupt()
-  marker = Marker { ..@marker, number: revision.guide.steps[0].marker.number + @steps.size }
+  marker = Marker { ..@marker, number: @first_number + @steps.size }
   @steps.push(NewStep { gap: @next_gap, marker, text: "" })
   @next_gap = revision.guide.steps.get(1)?.gap else "\n"
   @room = :any_direction
@@ -205,27 +208,36 @@ fn Layout.add_step(edit self, revision: Revision, step: Step) {
     @advance_to(revision, revision.due(position))
     @flag = if revision.landings[position] is none { notices.off_route } else { "" }
     @open_step(revision)
-    _ = @numbers.get_or_insert(step.marker.number, @number())
   }
 
   last_source = step.passages.last_where(passage => passage.direction is not none)?.leg
     else min(@next_source, revision.guide.legs.size - 1)
 
+  // A reference to this step leads to its first story, or else to its first direction.
+  var story_number: Int? = none, direction_number: Int? = none
   for at, passage in step.passages {
     if passage.direction is some(direction) {
       is_unfinished = step.passages.get(at + 1) is some(next) and next.is_clause()
       @add_direction(revision, passage, direction, is_unfinished)
     } else {
       @add_story(revision, passage, topics(step, at), last_source)
+      story_number = story_number else @number()
     }
 
-    if not @steps.is_empty() { _ = @numbers.get_or_insert(step.marker.number, @number()) }
+    direction_number = direction_number else @number()
   }
+
+  _ = @numbers.get_or_insert(step.marker.number, story_number else direction_number else @number())
 }
 
 pub fn lay_out(revision: Revision) -> Layout {
   first = revision.guide.steps[0]
-  var layout = Layout { next_gap: first.gap, marker: first.marker }
+  var layout = Layout {
+    next_gap: first.gap,
+    marker: first.marker,
+    first_number: first.marker.number,
+  }
+
   for step in revision.guide.steps { layout.add_step(revision, step) }
   layout.advance_to(revision, revision.spliced.moves.size)
   layout.announce(revision, revision.spliced.moves.size)

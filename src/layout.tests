@@ -110,3 +110,9 @@ test "a story that names no sight goes with its direction's destination" {
   steps = "1. Follow West Street.\n2. Turn right into North Road to Castle. It has a moat."
   expect revised(steps, "North Road between j and k").ends_with("to Castle.\n   It has a moat.")
 }
+
+test "a reference follows the step's story" {
+  steps = "1. Follow West Street. See step 2.\n2. Turn right into North Road to Castle. A moat!"
+  printed = revised(steps, "North Road between j and k")
+  expect printed.contains("See step 6.") and printed.contains("6. Turn right into North Road")
+}
