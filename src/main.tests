@@ -97,6 +97,132 @@ test "a walk with nothing in reach is refused" with scenarios {
   })
 }
 
+// Writes a walk from Market Cross, and what's closed.
+fn write_walk(steps: Str, closures: Str = "") {
+  write_file("walk", "Start at Market Cross.\n\n{steps}\n")
+  write_file("closures", closures)
+}
+
+fn expect_revised(steps: Str, closures: Str, revised: Str) {
+  with_tool(() => {
+    write_walk(steps, closures)
+    outcome = run_command("revise walk map closures")
+    expect (outcome.exit_code, outcome.stdout) == (0, "Start at Market Cross.\n\n{revised}\n")
+  })
+}
+
+test "a turn that ends a step is one leg with the distance in the next" with scenarios {
+  steps = """
+    1. Head east along High Street for 180 m, then turn left into Mill Lane.
+    2. Follow Mill Lane for 90 m. The walk ends by the wheel.
+    """
+
+  expect_revised(steps, "", "{steps}\n\nTotal distance: 270 m.")
+}
+
+test "a leg in two steps is replaced as a whole" with scenarios {
+  steps = """
+    1. Head east along High Street for 180 m, then turn left into Mill Lane.
+    2. Follow Mill Lane for 180 m to Dyers Row.
+    3. Turn right into Dyers Row and walk 260 m to the Town Quay.
+    """
+
+  expect_revised(
+    steps,
+    "Mill Lane",
+    """
+      1. Head east along High Street for 182 m.
+      2. [Detour: the way along Mill Lane is closed. Missed: the Old Mill.]
+         Go straight on along High Street and follow it for 120 m to Fish Street.
+      3. Turn left into Fish Street and follow it for 186 m to Dyers Row.
+      4. Turn right into Dyers Row and follow it for 126 m to the Town Quay.
+
+      Total distance: 614 m.
+      """,
+  )
+}
+
+test "each part of a leg is corrected in its own step" with scenarios {
+  steps = """
+    1. Head east along High Street for 300 m.
+    2. Turn left into Fish Street and walk 190 m.
+    3. Turn left into Dyers Row and walk 140 m.
+    4. Turn right into Bridge Street.
+    5. Follow Bridge Street for 70 m to the Packhorse Bridge.
+    """
+
+  expect_revised(
+    steps,
+    "Dyers Row between Mill Lane and Fish Street\nFish Street",
+    """
+      1. Head east along High Street for 182 m to Mill Lane.
+      2. [Detour: the way along Fish Street and Dyers Row is closed. Missed: St Anne's Church.]
+         Turn left into Mill Lane and follow it for 180 m to Bridge Street.
+      3. Go straight on into Bridge Street.
+      4. Follow Bridge Street for 70 m to the Packhorse Bridge.
+
+      Total distance: 432 m.
+      """,
+  )
+}
+
+test "trace lists a leg under the step where it begins" with scenarios {
+  with_tool(() => {
+    write_walk("""
+      1. Head east along High Street for 180 m.
+      2. Turn left into Mill Lane. It was once a cart track.
+      3. Follow it for 180 m.
+      4. Turn right into Dyers Row.
+      5. Walk 260 m to the Town Quay.
+      """)
+
+    expect run_command("trace walk map") == CommandResult {
+      stdout: """
+        From Market Cross, 624 m on the map:
+        Step  Street       Metres  To
+           1  High Street     182  the corner of High Street and Mill Lane
+           2  Mill Lane       180  the corner of Mill Lane and Dyers Row
+           4  Dyers Row       262  the Town Quay
+
+        """,
+    }
+  })
+}
+
+test "a direction that says where it begins is a leg of its own" with scenarios {
+  steps = """
+    1. Head east along High Street for 180 m.
+    2. Turn left into Mill Lane.
+    3. At the Old Mill, continue along Mill Lane for 90 m to Dyers Row.
+    """
+
+  expect_revised(
+    steps,
+    "",
+    """
+      1. Head east along High Street for 180 m.
+      2. Turn left into Mill Lane (90 m).
+      3. At the Old Mill, continue along Mill Lane for 90 m to Dyers Row.
+
+      Total distance: 360 m.
+      """,
+  )
+}
+
+test "a distance that doesn't fit when it's counted from the turn is refused" with scenarios {
+  with_tool(() => {
+    write_walk("""
+      1. Head east along High Street for 180 m.
+      2. Turn left into Mill Lane.
+      3. Follow it for 90 m to Dyers Row.
+      """)
+
+    reason = "from the corner of High Street and Mill Lane, Mill Lane reaches Dyers Row after 180 m"
+    expect run_command("revise walk map closures")
+      == refusal(1, "walk:4: can't follow step 2: {reason}")
+  })
+}
+
 table Fragment | text: Str {
   turn_left    | " Turn left "
   then_right   | ", then right into "
