@@ -74,10 +74,19 @@ fn compose(map: StreetMap, route: [Move], styles: [u8]) -> (Text, List<Text>) {
     lead = if style % 5 == 4 and end < route.size { "after {metres} m, " } else { "" }
     stop = map.places.first_where(place => place.corner == route[end - 1].to)
     destination = stop.map(goal => " to {goal.name}") else ""
+    if style % 5 == 2 {
+      text.add(" along {street}.")
+      if style / 5 % 2 == 1 {
+        stories.push("Tale{stories.size} tells of nothing.")
+        text.add(" {stories[stories.size - 1]}")
+      }
+    }
+
+    onward = ["Follow it", "Follow {street}", "Continue", "Go straight on"][style / 10 % 4]
     text.add(match style % 5 {
       0 => " along {street} for {metres} m"
       1 => " along lovely {street} and walk {metres} m{destination}"
-      2 => " along {street}. Follow it for {metres} metres"
+      2 => " {onward} for {metres} metres"
       3 => " along {street} ({metres} m)"
       else => if lead.is_empty() { " along {street} for {metres} m" } else { " along {street}" }
     })
@@ -101,6 +110,24 @@ fn compose(map: StreetMap, route: [Move], styles: [u8]) -> (Text, List<Text>) {
   }
 
   (text + "\n", stories)
+}
+
+// Numbers a composed walk afresh. Each sentence begins a step, unless `joins` says that it doesn't.
+fn renumbered(source: Str, joins: [Bool]) -> Text {
+  lines = source.lines()
+  steps = lines[2..].map(line => line.cut('.').1 else panic("a step number"))
+  parts = steps.join("").replace("St. ", "St ").split('.').filter(part => part != "")
+  var text = lines[..2].join("\n"), step = 0
+  for at, sentence in parts {
+    if at == 0 or joins.get(at) != true {
+      step += 1
+      text.add("\n{step}.")
+    }
+
+    text.add("{sentence}.")
+  }
+
+  text + "\n"
 }
 
 // Returns each point that the visitor comes to, 50 m apart.
@@ -129,10 +156,7 @@ fn block_at(map: StreetMap, east: Int, north: Int) -> Move? {
   })
 }
 
-fn expect_good_revision(turns: [u8], styles: [u8], shut: [u8]) {
-  map = town.map()
-  route = town.wander(map, turns)
-  (source, stories) = compose(map, route, styles)
+fn expect_good_revision(map: StreetMap, route: [Move], source: Str, stories: [Text], shut: [u8]) {
   walk = guide.read(map, source)
   trace = tracing.trace(map, walk)
   expect trace.moves == route
@@ -177,5 +201,21 @@ test "a visitor can follow any revised walk, and loses no story" (
   shut: List<u8>,
 ) {
   set_time_limit(120s)
-  expect_good_revision(turns, styles, shut)
+  map = town.map()
+  route = town.wander(map, turns)
+  (source, stories) = compose(map, route, styles)
+  expect_good_revision(map, route, source, stories, shut)
+}
+
+test "the route and the total are right wherever the step numbers fall" (
+  turns: List<u8>,
+  styles: List<u8>,
+  shut: List<u8>,
+  joins: List<Bool>,
+) {
+  set_time_limit(120s)
+  map = town.map()
+  route = town.wander(map, turns)
+  (source, stories) = compose(map, route, styles)
+  expect_good_revision(map, route, renumbered(source, joins), stories, shut)
 }
