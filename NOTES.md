@@ -12,6 +12,7 @@
 4. The total is what I get by adding up the legs.
 5. I come to the remaining sights in the author's order, and I'm told about each one that I'll miss.
 6. None of the author's stories is lost, reworded or put in another order.
+7. Putting a step number between a turn and the words that say how far to go never changes the route or the total.
 
 ## Other rules
 - An author's distance may be out by a fifth, or by 15 m. It stays as written unless the leg is cut or comes just before a change, where it's measured from the map. The total adds up the printed figures, so it can differ a little from the map's.
@@ -19,6 +20,8 @@
 - The total is a figure before the steps or after the last direction that's labeled as the distance, or that's within a quarter of the walk's length in a sentence about the walk. Walking times and distances so far aren't updated.
 - Up to about 22 degrees is "straight on", up to 45 is "bear", and over 135 is "sharp". The author's own "left" is accepted for any turn to that side.
 - With no distance to go by, the walker takes the first chance to do what the next direction says.
+- A spot that isn't on the map, as in "At the pump, continue for 90 m", begins a leg of its own only if the direction gives a distance. "From here" and "after the turn" never do.
+- "Head north" with no street carries on along the last one, unless that nowhere runs north, north-east or north-west. Likewise for the other points.
 - Nobody is sent up to a barrier and straight back, unless a sight is there, however far that is, or there'd be no walk left.
 - A sight inside a blocked stretch is missed, unless the detour happens to pass it in its turn, or the author's walk turns back there and it can be reached. One that's only passed out of its turn is flagged "Passed at another point".
 - A direction that no longer holds is dropped if it has only stock words. Otherwise it's corrected in place, or quoted in brackets where its words may describe a part that's gone.

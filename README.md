@@ -62,6 +62,17 @@ next street. The last leg needs one of the first two. Every other sentence is a 
 anything in [square brackets]. Directions that don't fit the map, or that could go either of two
 ways, are refused with their line number.
 
+If a direction has neither a distance nor a destination, and the next only carries on along the same
+street, the two are one leg, even with a step number or a story between them. The distance is counted
+from the turn, so this is 180 m of Mill Lane in all, and `trace` lists it under step 2:
+
+    2. Turn left into Mill Lane. It was once a cart track.
+    3. Follow it for 180 m.
+
+To have a distance counted from somewhere else, start a new sentence that says where, as in "At the
+Old Mill, continue for 90 m" or "After 90 m, continue for 90 m". That begins a leg of its own. Or
+give the first direction its own distance or destination.
+
 ## What's proved, and what's tested
 
 Proved, of the route and the legs that the program works out:
@@ -80,4 +91,4 @@ covers the turns that stay in the author's words.
 Only tested: reading the three files, tracing the author's directions, that detours follow real
 streets and are short, that distances are measured rightly, that every missed sight is flagged, that
 no story is lost or reordered, and the numbering. One test makes up walks and closures, and paces
-out the result by its printed turns and distances alone.
+out the result by its printed turns and distances alone, with the step numbers in any place.

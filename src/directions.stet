@@ -15,8 +15,8 @@ pub data Direction {
   distance: Distance? = none,
   destination: Named? = none,
   landmarks: List<Named> = [],      // "At the Old Mill, turn left off High Street" has two.
+  opens_with_spot: Bool = false,    // Such as "At the pump", which needn't be on the map.
   approach: Distance? = none,       // "After 50 m, turn left" gives the length of the leg before.
-  // The "After 50 m, ", if it can be cut out cleanly.
   approach_words: Span? = none,     // The "After 50 m, ", if it can be cut out cleanly.
   unknown_street: Text? = none,     // This looks like a street's name, but isn't on the map.
   destination_words: Span? = none,  // The "to the Quay", if it follows a space.
@@ -36,6 +36,11 @@ pub fn Direction.has_way(self) -> Bool { @street is not none or @has_end() }
 // Whether changing its turn isn't enough for a walker who arrives along another street.
 pub fn Direction.needs_its_arrival(self) -> Bool {
   @street is none or @landmarks.any(named => named is :street(_))
+}
+
+// Whether it names its own start. A spot that isn't on the map only matters to a distance.
+pub fn Direction.says_where_it_begins(self) -> Bool {
+  not @landmarks.is_empty() or (@opens_with_spot and @distance is not none)
 }
 
 // Whether `later` only says more about this leg, as "follow it for 50 m" does after a turn.
@@ -125,6 +130,16 @@ fn destination_words(tokens: [Token], name: Int) -> Span? {
   Span { start: before.span.start, end: tokens[name].span.end }
 }
 
+// `lead` has the words before the cue. "From here" and "after the turn" name no new spot.
+fn opens_with_spot(lead: [Token]) -> Bool {
+  [link, article, noun, ..] = lead.filter(
+    token => not token.is_one_of("{connectives} just when once you")
+  )[..] else return false
+  link.is_one_of("at after from by opposite outside reach")
+    and article.is_one_of("the a")
+    and not noun.is_one_of("turn turning")
+}
+
 // Looks for words that tie a direction to its ends, besides those that can be corrected.
 fn Direction.find_ties(edit self, tokens: [Token]) {
   on_the_way = "past passing over across through under whole length"
@@ -150,6 +165,7 @@ fn read(text: Str, tokens: [Token], at: Int, phrase: Phrase) -> Direction {
     says_back: tokens[at..].any(token => token.is_one_of("back return")),
     distance: leg_distance(tokens[at..]),
     landmarks: tokens[..at].filter_map(token => token.name()),
+    opens_with_spot: opens_with_spot(tokens[..at]),
     approach: leg_distance(tokens[..at]),
     is_plain: tokens.all(token => token.meaning is not :word or token.is_one_of(stock_words)),
   }

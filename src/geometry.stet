@@ -101,6 +101,9 @@ pub table Compass | word: Str    | heading: Heading {
 // Whether going along `heading` makes any progress in this direction.
 pub fn Compass.fits(self, heading: Heading) -> Bool { @heading.forward(heading) > 0 }
 
+// Whether `heading` is at this point of the compass or one next to it.
+pub fn Compass.is_near(self, heading: Heading) -> Bool { @fits(heading.compass().heading) }
+
 pub fn Heading.compass(self) -> Compass {
   Compass.all.min_by(compass => @angle_to(compass.heading)) else panic("there are eight points")
 }

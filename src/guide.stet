@@ -107,15 +107,18 @@ fn passages(map: StreetMap, section: Section) -> List<Passage> {
   found
 }
 
-// Whether `later`, in a sentence of its own, describes the rest of this leg.
-fn Leg.goes_on_with(self, later: Direction, step: Int) -> Bool {
-  (step == @step or not @direction.has_way())
-    and later.landmarks.is_empty()
-    and @direction.is_continued_by(later)
+// Whether `later`, in a sentence of its own, describes the rest of this leg, in whichever step.
+fn Leg.goes_on_with(self, map: StreetMap, later: Direction) -> Bool {
+  if later.says_where_it_begins() or not @direction.is_continued_by(later) { return false }
+
+  // "Head north" leaves a street that nowhere runs that way.
+  (some(street), none, :compass(compass)) =
+    (@direction.street, later.street, later.cue) else return true
+  map.blocks_of(street).any(move => compass.is_near(map.heading(move)))
 }
 
 // Gathers the directions into legs, and tells each passage which leg it's in.
-fn gather_legs(edit steps: List<Step>) -> List<Leg> {
+fn gather_legs(map: StreetMap, edit steps: List<Step>) -> List<Leg> {
   var legs = List<Leg>()
   for edit step in steps {
     for edit passage in step.passages {
@@ -124,7 +127,7 @@ fn gather_legs(edit steps: List<Step>) -> List<Leg> {
         fail Problem { line: passage.line, message: "{name} isn't a street on the map" }
       }
 
-      if legs.last() is some(last) and last.goes_on_with(direction, step.marker.number) {
+      if legs.last() is some(last) and last.goes_on_with(map, direction) {
         edit whole = legs[legs.size - 1].direction
         whole.street = whole.street else direction.street
         whole.distance = whole.distance else direction.distance
@@ -210,7 +213,7 @@ pub fn read(map: StreetMap, text: Str) -> Guide {
     fail Problem { line: none, message: "no line begins with a step number, such as 1." }
   }
 
-  legs = gather_legs(edit steps)
+  legs = gather_legs(map, edit steps)
   closing = split_closing(edit steps[steps.size - 1])
 
   passages = opening + steps.flat_map(step => step.passages)

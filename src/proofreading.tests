@@ -116,7 +116,7 @@ fn compose(map: StreetMap, route: [Move], styles: [u8]) -> (Text, List<Text>) {
 fn renumbered(source: Str, joins: [Bool]) -> Text {
   lines = source.lines()
   steps = lines[2..].map(line => line.cut('.').1 else panic("a step number"))
-  parts = steps.join("").replace("St. ", "St ").split('.').filter(part => part != "")
+  parts = steps.join("").replace("St. ", "St_ ").split('.').filter(part => part != "")
   var text = lines[..2].join("\n"), step = 0
   for at, sentence in parts {
     if at == 0 or joins.get(at) != true {
@@ -124,7 +124,7 @@ fn renumbered(source: Str, joins: [Bool]) -> Text {
       text.add("\n{step}.")
     }
 
-    text.add("{sentence}.")
+    text.add("{sentence.replace("St_ ", "St. ")}.")
   }
 
   text + "\n"

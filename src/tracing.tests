@@ -23,6 +23,20 @@ test "a walk can carry on along a street, and turn back" {
     == "a b c d q, q d c"
 }
 
+test "a direction that only carries on is measured from the turn" {
+  turn = "Follow High Street for 100 m. Turn left into Mill Lane.{each(" ", "\n2. ")}"
+  onward = each("Head north", "Head north-east", "From here, go on", "After the turn, follow it")
+  expect route("{turn}{onward} for 100 m.") == "a b, b m f"
+  expect route("{turn}At the pump, continue to Middle Row.") == "a b, b m f"
+}
+
+test "a direction that says where it begins, or leaves the street, is a leg of its own" {
+  first = "Follow High Street.{each(" ", "\n2. ")}"
+  start = each("At Mill Lane", "After 100 m", "At the crossroads", "When you reach the pump")
+  expect route("{first}{start}, continue for 200 m.") == "a b, b c d"
+  expect route("{first}Head north for 50 m.") == "a b, b m"
+}
+
 test "a ring can be walked once round, and is left at the first chance" {
   map = map_file.read("""
     corner a 0 0
