@@ -116,3 +116,38 @@ test "a reference follows the step's story" {
   printed = revised(steps, "North Road between j and k")
   expect printed.contains("See step 6.") and printed.contains("6. Turn right into North Road")
 }
+
+test "a story step in the middle of a leg that's gone is flagged under its detour" {
+  steps = """
+    1. Follow High Street for 100 m.
+    2. Turn left into Mill Lane.
+    3. It was a cart track.
+    4. Follow it for 100 m.
+    5. Turn left into Middle Row for 100 m. Turn back along Middle Row for 300 m.
+    """
+
+  expect revised(steps, "Mill Lane\nWest Street").contains("""
+       Go straight on along High Street and follow it for 100 m to Fish Street.
+    3. [No longer on the route.] It was a cart track.
+    4. Turn left into Fish Street
+    """)
+}
+
+test "a story about a later sight doesn't bring a detour into the middle of a leg" {
+  steps = """
+    1. Follow High Street for 100 m. Turn left into Mill Lane.
+    2. Castle is our goal. Follow it for 100 m. Turn right into Middle Row for 100 m.
+       Turn left into Fish Street for 100 m. Turn right into North Road for 100 m.
+    """
+
+  expect revised(steps, "Middle Row\nFish Street").starts_with("""
+    1. Follow High Street for 100 m. Turn left into Mill Lane.
+    2. Castle is our goal. Follow it for 100 m.
+    3. [Detour: the way along Middle Row and Fish Street is closed.
+    """)
+}
+
+test "a figure in the middle of the last leg isn't taken for the total" {
+  steps = "1. Follow High Street. The old walk was 350 m.{each(" ", "\n2. ")}Follow it for 400 m."
+  expect revised(steps, "") == steps
+}
