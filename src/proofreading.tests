@@ -77,7 +77,9 @@ fn compose(map: StreetMap, route: [Move], styles: [u8]) -> (Text, List<Text>) {
     if style % 5 == 2 {
       text.add(" along {street}.")
       if style / 5 % 2 == 1 {
-        stories.push("Tale{stories.size} tells of nothing.")
+        place = map.places.get((style + first) % 9)
+        topic = place?.name else "a walk of {streets.length(route)} yards"
+        stories.push("Tale{stories.size} tells of {topic}.")
         text.add(" {stories[stories.size - 1]}")
       }
     }
@@ -156,13 +158,22 @@ fn block_at(map: StreetMap, east: Int, north: Int) -> Move? {
   })
 }
 
-fn expect_good_revision(map: StreetMap, route: [Move], source: Str, stories: [Text], shut: [u8]) {
+// Returns the revised text, if the closures leave a walk.
+fn expect_good_revision(
+  map: StreetMap,
+  route: [Move],
+  source: Str,
+  stories: [Text],
+  shut: [u8],
+) -> Text? {
   walk = guide.read(map, source)
   trace = tracing.trace(map, walk)
   expect trace.moves == route
 
   closed = town.some_blocks(map, route, shut)
-  found = Revision(map, walk, trace, Blocks.of(closed)) catch _ { return }  // See sights.tests.
+
+  // See sights.tests.
+  found = Revision(map, walk, trace, Blocks.of(closed)) catch _ { return none }
   text = printing.text(found, layout.lay_out(found))
   expect is_faithful(found, text)
 
@@ -193,6 +204,8 @@ fn expect_good_revision(map: StreetMap, route: [Move], source: Str, stories: [Te
       route.any(move => move.to == sight.corner) and not points.has((point.east, point.north))
     expect flagged.contains(sight.name) == is_missed
   }
+
+  text
 }
 
 test "a visitor can follow any revised walk, and loses no story" (
@@ -204,7 +217,7 @@ test "a visitor can follow any revised walk, and loses no story" (
   map = town.map()
   route = town.wander(map, turns)
   (source, stories) = compose(map, route, styles)
-  expect_good_revision(map, route, source, stories, shut)
+  _ = expect_good_revision(map, route, source, stories, shut)
 }
 
 test "the route and the total are right wherever the step numbers fall" (
@@ -217,5 +230,12 @@ test "the route and the total are right wherever the step numbers fall" (
   map = town.map()
   route = town.wander(map, turns)
   (source, stories) = compose(map, route, styles)
-  expect_good_revision(map, route, renumbered(source, joins), stories, shut)
+  text = expect_good_revision(map, route, renumbered(source, joins), stories, shut) else return
+
+  // Nor do they decide whether a story between a turn and its distance is flagged.
+  as_composed = expect_good_revision(map, route, source, stories, shut) else panic("the same route")
+  for story in stories.filter(story => story.ends_with("yards.")) {
+    flagged = "[No longer on the route.] {story}"
+    expect text.contains(flagged) == as_composed.contains(flagged)
+  }
 }
