@@ -24,6 +24,8 @@ pub type Layout {
   next_leg: Int = 0,
   next_source: Int = 0,
   next_change: Int = 0,
+  // The author's leg before `next_source` has more directions to come, such as its distance.
+  is_mid_leg: Bool = false,
   // The next new step is spaced and marked like this.
   next_gap: Text,
   marker: Marker,
@@ -107,8 +109,15 @@ fn Layout.add_fresh_leg(edit self, revision: Revision) {
 }
 
 // Writes the legs that begin before this position of the revised route. It stops short of any leg
-// that belongs with a direction further on in the author's text.
+// that belongs with a direction further on in the author's text, and never parts a leg that stays
+// in the author's words.
 fn Layout.advance_to(edit self, revision: Revision, position: Int) {
+  if @is_mid_leg
+      and revision.first_part(@next_source - 1) is some(part)
+      and revision.itinerary.legs[part].keeps_words {
+    return
+  }
+
   while revision.itinerary.legs.get(@next_leg) is some(leg) and leg.course.first < position {
     if leg.source is some(source) and source >= @next_source { return }
     @add_fresh_leg(revision)
@@ -147,6 +156,7 @@ fn Layout.add_direction(
     @flag = if part is none { notices.off_route } else { "" }
   }
 
+  @is_mid_leg = passage.leg_part + 1 < revision.guide.legs[passage.leg].parts
   if part is some(index) and legs[index].keeps_words {
     if @room == :stories_only { @open_step(revision) }
     if not @shown_flag.is_empty() { @interrupt() }
@@ -189,7 +199,7 @@ fn Layout.add_story(
 
   if @flag != @shown_flag { @interrupt() }
   needs_flag = @flag != @shown_flag
-  text = if @next_source < revision.guide.legs.size {
+  text = if @is_mid_leg or @next_source < revision.guide.legs.size {
     story.text
   } else {
     figures.with_total(story, streets.length(revision.trace.moves), revision.itinerary.total)
@@ -202,16 +212,25 @@ fn Layout.add_story(
 fn Layout.add_step(edit self, revision: Revision, step: Step) {
   (@next_gap, @marker, @room) = (step.gap, step.marker, :stories_only)
 
-  // A step that opens with a story is told where the last leg ends.
+  // A step that opens with a story is told where the last leg ends, or with that leg if it goes on.
   if step.passages.first()?.direction is none {
-    position = revision.trace.bounds[@next_source]
-    @advance_to(revision, revision.due(position))
-    @flag = if revision.landings[position] is none { notices.off_route } else { "" }
+    if @is_mid_leg {
+      @flag = if revision.first_part(@next_source - 1) is none { notices.off_route } else { "" }
+    } else {
+      position = revision.trace.bounds[@next_source]
+      @advance_to(revision, revision.due(position))
+      @flag = if revision.landings[position] is none { notices.off_route } else { "" }
+    }
+
     @open_step(revision)
   }
 
   last_source = step.passages.last_where(passage => passage.direction is not none)?.leg
-    else min(@next_source, revision.guide.legs.size - 1)
+    else if @is_mid_leg {
+      @next_source - 1
+    } else {
+      min(@next_source, revision.guide.legs.size - 1)
+    }
 
   // A reference to this step leads to its first story, or else to its first direction.
   var story_number: Int? = none, direction_number: Int? = none
