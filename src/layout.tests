@@ -1,5 +1,9 @@
 import ./printing
+import ./map_file
+import ./routes { Blocks }
+import ./streets { Move, StreetMap }
 import ./town
+import ./tracing
 
 fn revised(steps: Str, closures: Str) -> Text {
   found = town.revised("Start at Market Cross.\n{steps}", closures)
@@ -150,4 +154,78 @@ test "a story about a later sight doesn't bring a detour into the middle of a le
 test "a figure in the middle of the last leg isn't taken for the total" {
   steps = "1. Follow High Street. The old walk was 350 m.{each(" ", "\n2. ")}Follow it for 400 m."
   expect revised(steps, "") == steps
+}
+
+// How a made-up leg is written.
+data Telling {
+  names_start: Bool,  // "At the Old Mill, head north"
+  named: List<u8>,    // The places that its direction mentions, on the leg or not.
+  has_destination: Bool,
+  story_has_own_step: Bool,
+  second_names_place: Bool,  // Its second story names Market Cross.
+}
+
+// A walk with two stories after each direction. Where they're about a sight by README.md's rule,
+// the first has that sight's name in braces.
+fn tell(map: StreetMap, route: [Move], tellings: [Telling]) -> Text {
+  var text = "Start at Market Cross.", step = 0, first = 0
+  while first < route.size {
+    telling = tellings[first % tellings.size]
+    var end = first + 1
+    while end < route.size and map.onward(route[end - 1]) == route[end] { end += 1 }
+    leg = route[first..end]
+
+    start = map.places.first_where(place => telling.names_start and place.corner == leg[0].from)
+    goal =
+      map.places.first_where(place => telling.has_destination and place.corner == route[end - 1].to)
+    named = telling.named.first_items(3).map(choice => map.places[Int(choice) % map.places.size])
+    passed = named.filter(place => {
+      place.is_sight and leg.any(move => move.from == place.corner or move.to == place.corner)
+    })
+
+    step += 1
+    text.add("\n{step}. " + (start.map(place => "At {place.name}, head") else "Head"))
+    text.add(" {map.heading(leg[0]).compass().word} along {map.streets[leg[0].street].name}")
+    text.add(" for {streets.length(leg)} m" + (goal.map(place => " to {place.name}") else ""))
+    text.add(named.map(place => ", seeing {place.name}").join("") + ".")
+    if telling.story_has_own_step {
+      step += 1
+      text.add("\n{step}.")
+    }
+
+    subject = if telling.second_names_place { none } else { goal?.name else passed.last()?.name }
+    text.add(" It is old" + (subject.map(name => " \{{name}}") else "") + ".")
+    text.add(if telling.second_names_place { " So is Market Cross." } else { " Very old." })
+    first = end
+  }
+
+  text
+}
+
+fn without_names(text: Str) -> Text {
+  text.split_text(" \{").map(part => part.cut('}').1 else part).join("")
+}
+
+fn revised_around(map: StreetMap, text: Str, closed: [Move]) -> Text? {
+  walk = guide.read(map, text)
+  trace = tracing.trace(map, walk)
+
+  // See sights.tests.
+  found = Revision(map, walk, trace, Blocks.of(closed)) catch _ { return none }
+  printing.text(found, lay_out(found))
+}
+
+test "stories are placed and flagged alike whether they or their direction name the sight" (
+  turns: List<u8>,
+  telling: Telling,
+  more: List<Telling>,
+  shut: List<u8>,
+) {
+  set_time_limit(120s)
+  map = map_file.read(town.map_text + "\nsight Pump: b\nsight Stocks: c\nsight Well: f")
+  route = town.wander(map, turns)
+  closed = town.some_blocks(map, route, shut)
+  text = tell(map, route, [telling] + more)
+  named = revised_around(map, text, closed) else return
+  expect revised_around(map, without_names(text), closed) == without_names(named)
 }
