@@ -13,6 +13,7 @@
 5. I come to the remaining sights in the author's order, and I'm told about each one that I'll miss.
 6. None of the author's stories is lost, reworded or put in another order.
 7. Putting a step number between a turn and the words that say how far to go never changes the route or the total.
+8. A missed sight's story gets the same flag whether it names the sight itself or, by README.md's rule, the direction before it does.
 
 ## Other rules
 - An author's distance may be out by a fifth, or by 15 m. It stays as written unless the leg is cut or comes just before a change, where it's measured from the map. The total adds up the printed figures, so it can differ a little from the map's.
@@ -27,6 +28,7 @@
 - A direction that no longer holds is dropped if it has only stock words. Otherwise it's corrected in place, or quoted in brackets where its words may describe a part that's gone.
 - Stories from a leg that's gone are kept under the detour's first step, with a flag. A story about a kept sight follows the leg that reaches it.
 - A story between a turn and its distance belongs to that leg, even in a step of its own. It isn't moved if the leg stays in the author's words.
+- The stories between two directions include any that open the following steps. But those in a direction's own step stay with its destination, even if a later step's story names another place.
 - "Step 3" and "steps 3 and 4" in the prose are renumbered. A reference to a step that's split or gone leads to the step that now has its first story, or else to the first that replaces it.
 - On a street that forms a ring, "between" closes the shorter way round.
 - Coordinates are rounded to whole metres. Two neighboring corners can't be at the same spot, and only one street may join them directly.

@@ -73,6 +73,16 @@ To have a distance counted from somewhere else, start a new sentence that says w
 Old Mill, continue for 90 m" or "After 90 m, continue for 90 m". That begins a leg of its own. Or
 give the first direction its own distance or destination.
 
+A story is placed and flagged by the sights that it names. If none of the stories between two
+directions names a place, the program guesses what they're about from the first direction:
+- It's the direction's destination, if that's a place.
+- Otherwise it's the last sight that the direction names on its leg, as in "passing the Corn
+  Exchange". A sight that only says where the leg begins, as in "At the Old Mill, turn back", doesn't
+  count.
+
+The stories are then treated as if the first of them named it. If the guess is wrong, name the right
+place in the story.
+
 ## What's proved, and what's tested
 
 Proved, of the route and the legs that the program works out:
@@ -92,3 +102,4 @@ Only tested: reading the three files, tracing the author's directions, that deto
 streets and are short, that distances are measured rightly, that every missed sight is flagged, that
 no story is lost or reordered, and the numbering. One test makes up walks and closures, and paces
 out the result by its printed turns and distances alone, with the step numbers in any place.
+Another checks that a story fares the same whether it or its direction names the sight.

@@ -96,6 +96,12 @@ fn governor(tokens: [Token], at: Int) -> Str {
   ""
 }
 
+// Whether the name at `at` of its tokens is worded as a place to set out from.
+pub fn Direction.is_from(self, tokens: [Token], at: Int) -> Bool {
+  tokens[at].span.start < @phrase.start
+    or "at by off from opposite outside after beside leaving".words().has(governor(tokens, at))
+}
+
 fn token_before(tokens: [Token], at: Int) -> read Token { tokens[max(at - 1, 0)] }
 
 // Finds the leg's length, and not the height of a tower that it passes.

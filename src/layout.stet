@@ -7,6 +7,7 @@ import ./notices
 import ./report { Doubt }
 import ./revision { Revision }
 import ./streets { Named }
+import ./subjects
 import ./wording
 
 pub data NewStep { gap: Text, marker: Marker, text: Text }
@@ -38,6 +39,8 @@ pub type Layout {
   // The flag that a story gets unless it names a sight, and the one that heads the current line.
   flag: Text = "",
   shown_flag: Text = "",
+  // What the next story is about, if only the direction before it says.
+  subject: Named? = none,
 }
 
 fn Layout.append(edit self, text: Str) { @steps[@steps.size - 1].text.add(text) }
@@ -169,27 +172,9 @@ fn Layout.add_direction(
   }
 }
 
-// What the story at `at` is about. If no story between two directions names a place, they're taken
-// to be about where the first one leads.
-fn topics(step: Step, at: Int) -> List<Named> {
-  if at > 0 and step.passages[at - 1].direction?.destination is some(destination) {
-    stories = step.passages[at..].split_where(passage => passage.direction is not none)[0]
-    if not stories.any(story => story.names().any(named => named is :place(_))) {
-      return [destination]
-    }
-  }
-
-  step.passages[at].names()
-}
-
 // A story may be about the leg before it, or about anything up to the end of leg `last_source`.
-fn Layout.add_story(
-  edit self,
-  revision: Revision,
-  story: Passage,
-  about: [Named],
-  last_source: Int,
-) {
+fn Layout.add_story(edit self, revision: Revision, story: Passage, last_source: Int) {
+  about: List<Named> = if @subject.take() is some(subject) { [subject] } else { story.names() }
   bounds = revision.trace.bounds
   first = bounds[max(@next_source - 1, 0)]
   if notices.for_story(revision, about, first, bounds[last_source + 1]) is some(placing) {
@@ -209,7 +194,7 @@ fn Layout.add_story(
   @shown_flag = @flag
 }
 
-fn Layout.add_step(edit self, revision: Revision, step: Step) {
+fn Layout.add_step(edit self, revision: Revision, step: Step, later: [Step]) {
   (@next_gap, @marker, @room) = (step.gap, step.marker, :stories_only)
 
   // A step that opens with a story is told where the last leg ends, or with that leg if it goes on.
@@ -238,8 +223,9 @@ fn Layout.add_step(edit self, revision: Revision, step: Step) {
     if passage.direction is some(direction) {
       is_unfinished = step.passages.get(at + 1) is some(next) and next.is_clause()
       @add_direction(revision, passage, direction, is_unfinished)
+      @subject = subjects.implied(revision, step, at, later)
     } else {
-      @add_story(revision, passage, topics(step, at), last_source)
+      @add_story(revision, passage, last_source)
       story_number = story_number else @number()
     }
 
@@ -250,14 +236,15 @@ fn Layout.add_step(edit self, revision: Revision, step: Step) {
 }
 
 pub fn lay_out(revision: Revision) -> Layout {
-  first = revision.guide.steps[0]
+  steps = revision.guide.steps
+  first = steps[0]
   var layout = Layout {
     next_gap: first.gap,
     marker: first.marker,
     first_number: first.marker.number,
   }
 
-  for step in revision.guide.steps { layout.add_step(revision, step) }
+  for at, step in steps { layout.add_step(revision, step, steps[at + 1..]) }
   layout.advance_to(revision, revision.spliced.moves.size)
   layout.announce(revision, revision.spliced.moves.size)
   layout
