@@ -267,6 +267,60 @@ test "a street as the destination doesn't hide the sight that's passed" with sce
   expect_revised(steps, "Mill Lane", revised)
 }
 
+const to_the_mill = """
+  1. Head east along High Street for 180 m.
+  2. Turn left into Mill Lane and walk 90 m to the Old Mill.
+  """
+
+const west_high_street = "High Street between Market Cross and Mill Lane"
+
+const to_the_mill_from_dyers_row = """
+  1. [Detour: the way along High Street is closed. Missed: the Corn Exchange.]
+     Head north along West Street for 190 m to Dyers Row.
+  2. Turn right into Dyers Row and follow it for 180 m to Mill Lane.
+  3. Turn right into Mill Lane and follow it for 90 m to the Old Mill.
+  """
+
+test "an order to go back is corrected when a detour arrives from the other side" with scenarios {
+  order = each("Turn back", "Walk back", "Go back", "Head back", "Return")
+  ending = "Turn left into High Street and walk 120 m."
+  expect_revised(
+    "{to_the_mill}\n3. {order} along Mill Lane for 90 m.\n4. {ending}",
+    west_high_street,
+    "{to_the_mill_from_dyers_row}\n4. Go straight on along Mill Lane for 90 m.\n5. {ending}"
+      + "\n\nTotal distance: 670 m.",
+  )
+}
+
+test "a way back that ends the walk is corrected, or else replaced" with scenarios {
+  fresh = "Go straight on along Mill Lane and follow it for 90 m."
+  (written, revised) = each(
+    (
+      "At the Old Mill, return along Mill Lane for 90 m.",
+      "At the Old Mill, go straight on along Mill Lane for 90 m.",
+    ),
+    (
+      "Walk back along Mill Lane for 90 m, past the back of the inn.",
+      "Go straight on along Mill Lane for 90 m, past the back of the inn.",
+    ),
+    ("Follow Mill Lane back to High Street.", fresh),
+    ("Turn round and walk back along Mill Lane for 90 m.", fresh),
+    ("At the Old Mill, turn back. Walk back along Mill Lane for 90 m.", fresh),
+  )
+
+  quote = if written.contains("round") {
+    "\n   [Before the detour, this read: {written}]"
+  } else {
+    ""
+  }
+
+  expect_revised(
+    "{to_the_mill}\n3. {written}",
+    west_high_street,
+    "{to_the_mill_from_dyers_row}\n4. {revised}{quote}\n\nTotal distance: 550 m.",
+  )
+}
+
 table Fragment | text: Str {
   turn_left    | " Turn left "
   then_right   | ", then right into "
