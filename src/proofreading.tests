@@ -26,7 +26,7 @@ fn turned(facing: (Int, Int), word: Str) -> (Int, Int) {
   match word {
     "left" => (-facing.1, facing.0)
     "right" => (facing.1, -facing.0)
-    "back" => (-facing.0, -facing.1)
+    "back" | "return" => (-facing.0, -facing.1)
     "north" => (0, 1)
     "south" => (0, -1)
     "east" => (1, 0)
@@ -35,8 +35,14 @@ fn turned(facing: (Int, Int), word: Str) -> (Int, Int) {
   }
 }
 
-// Returns the text of a walk along the route, and the stories in it.
-fn compose(map: StreetMap, route: [Move], styles: [u8]) -> (Text, List<Text>) {
+// Returns the text of a walk along the route, and the stories in it. `back` is its order for
+// turning round.
+fn compose(
+  map: StreetMap,
+  route: [Move],
+  styles: [u8],
+  back: Str = "turn back",
+) -> (Text, List<Text>) {
   var text = "A walk\nTotal distance: 5 km. Start at Market Cross.", stories = List<Text>()
   var first = 0, step = 0, lead = "", is_open = false
   while first < route.size {
@@ -55,7 +61,7 @@ fn compose(map: StreetMap, route: [Move], styles: [u8]) -> (Text, List<Text>) {
     turn = if first == 0 {
       "head east"
     } else {
-      side.map(word => "turn {word}")
+      side.map(word => if word == "back" { "{back}" } else { "turn {word}" })
         else if style % 2 == 0 { "continue" } else { "go straight on" }
     }
 
@@ -238,4 +244,29 @@ test "the route and the total are right wherever the step numbers fall" (
     flagged = "[No longer on the route.] {story}"
     expect text.contains(flagged) == as_composed.contains(flagged)
   }
+}
+
+table WayBack | order: Str {
+  walk_back   | "walk back"
+  go_back     | "go back"
+  head_back   | "head back"
+  returning   | "return"
+  stroll_back | "stroll back"
+  turn_first  | "turn round and walk back"
+}
+
+test "a visitor who turns round at every 'back' or 'return' stays on the revised walk" (
+  out: List<u8>,
+  onward: List<u8>,
+  styles: List<u8>,
+  shut: List<u8>,
+  back: WayBack,
+) {
+  set_time_limit(120s)
+  map = town.map()
+
+  // 10 turns back.
+  route = town.wander(map, concat([out.first_items(6), [10], onward.first_items(6)]))
+  (source, stories) = compose(map, route, styles, back.order)
+  _ = expect_good_revision(map, route, source, stories, shut)
 }
