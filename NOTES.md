@@ -14,6 +14,7 @@
 6. None of the author's stories is lost, reworded or put in another order.
 7. Putting a step number between a turn and the words that say how far to go never changes the route or the total.
 8. A missed sight's story gets the same flag whether it names the sight itself or, by README.md's rule, the direction before it does.
+9. Words that turned me round in the author's walk are never left to turn me round where the revised walk goes another way.
 
 ## Other rules
 - An author's distance may be out by a fifth, or by 15 m. It stays as written unless the leg is cut or comes just before a change, where it's measured from the map. The total adds up the printed figures, so it can differ a little from the map's.
@@ -26,6 +27,7 @@
 - Nobody is sent up to a barrier and straight back, unless a sight is there, however far that is, or there'd be no walk left.
 - A sight inside a blocked stretch is missed, unless the detour happens to pass it in its turn, or the author's walk turns back there and it can be reached. One that's only passed out of its turn is flagged "Passed at another point".
 - A direction that no longer holds is dropped if it has only stock words. Otherwise it's corrected in place, or quoted in brackets where its words may describe a part that's gone.
+- Where a detour brings the walker to a turning point by another way, "walk back", "go back", "head back" and "return" are corrected as "turn back" is. A direction that says it in further words, as in "Follow Mill Lane back" or "Turn round and walk back", is replaced as a whole.
 - Stories from a leg that's gone are kept under the detour's first step, with a flag. A story about a kept sight follows the leg that reaches it.
 - A story between a turn and its distance belongs to that leg, even in a step of its own. It isn't moved if the leg stays in the author's words.
 - The stories between two directions include any that open the following steps. But those in a direction's own step stay with its destination, even if a later step's story names another place.

@@ -2,8 +2,9 @@
 import ./geometry { Compass, Side }
 import ./sentences { Token }
 
-// `onward` doesn't say which way, as in "follow High Street".
-pub type Cue = side(Side) | compass(Compass) | onward
+// `onward` doesn't say which way, as in "follow High Street". `back` is "walk back" or "return",
+// which may mean turning round, or only going homeward.
+pub type Cue = side(Side) | compass(Compass) | back | onward
 
 pub data Phrase {
   cue: Cue,
@@ -109,7 +110,11 @@ fn onward(tokens: [Token]) -> Phrase? {
   goes_on = has_link and has(tokens, 0, "return stay {moving_verbs}")
   takes_street = is_street(tokens, 1) and has(tokens, 0, "take join enter cross {moving_verbs}")
   if not goes_on and not takes_street and not has(tokens, 0, "follow climb descend") { return none }
-  Phrase { cue: :onward, size: 1 }
+  if has(tokens, 0, "walk go head return") and has(tokens, 1, "back") {
+    return Phrase { cue: :back, size: 2 }
+  }
+
+  Phrase { cue: if has(tokens, 0, "return") { :back } else { :onward }, size: 1 }
 }
 
 // The phrase that these tokens begin with.

@@ -22,6 +22,7 @@ pub data Direction {
   destination_words: Span? = none,  // The "to the Quay", if it follows a space.
   describes_start: Bool = false,    // It has other words that may only be true of where it starts.
   describes_end: Bool = false,      // And likewise of where it ends.
+  describes_return: Bool = false,   // And likewise of coming back, as in "follow it back".
   is_plain: Bool,                   // It has only stock words, so nothing is lost if it's replaced.
 }
 
@@ -37,6 +38,9 @@ pub fn Direction.has_way(self) -> Bool { @street is not none or @has_end() }
 pub fn Direction.needs_its_arrival(self) -> Bool {
   @street is none or @landmarks.any(named => named is :street(_))
 }
+
+// For a direction that turned the walker round, whether it did so by its cue and no other words.
+pub fn Direction.turns_by_cue_alone(self) -> Bool { @cue != :onward and not @describes_return }
 
 // Whether it names its own start. A spot that isn't on the map only matters to a distance.
 pub fn Direction.says_where_it_begins(self) -> Bool {
@@ -146,6 +150,14 @@ fn opens_with_spot(lead: [Token]) -> Bool {
     and not noun.is_one_of("turn turning")
 }
 
+// Whether the word at `at` tells the walker to go back, unlike that in "the back of the inn".
+fn speaks_of_return(tokens: [Token], at: Int) -> Bool {
+  before = token_before(tokens, at)
+  if tokens[at].word == "came" { return before.word == "you" }
+  tokens[at].is_one_of("back return returning retrace retracing")
+    and not before.is_one_of("the a its your set date dates dating")
+}
+
 // Looks for words that tie a direction to its ends, besides those that can be corrected.
 fn Direction.find_ties(edit self, tokens: [Token]) {
   on_the_way = "past passing over across through under whole length"
@@ -153,12 +165,13 @@ fn Direction.find_ties(edit self, tokens: [Token]) {
   at_end = "to until till far reach end finish arrive {on_the_way}"
   corrected = [some(@phrase), @approach_words, @destination_words].filter_map(span => span)
   @describes_start = @cue is :compass(_)
-  for token in tokens {
+  for at, token in tokens {
     if corrected.any(span => span.has(token.span)) { continue }
     is_lead = token.span.start < @phrase.start
     is_place = token.name() is some(:place(_))
     if is_lead or is_place or token.is_one_of(at_start) { @describes_start = true }
     if not is_lead and (is_place or token.is_one_of(at_end)) { @describes_end = true }
+    if speaks_of_return(tokens, at) { @describes_return = true }
   }
 }
 

@@ -6,6 +6,7 @@ fn Direction.summary(self, map: StreetMap) -> Text {
     match @cue {
       :side(side) => side.name
       :compass(compass) => compass.name
+      :back => "back"
       :onward => "onward"
     },
   ]

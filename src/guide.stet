@@ -132,6 +132,7 @@ fn gather_legs(map: StreetMap, edit steps: List<Step>) -> List<Leg> {
         whole.street = whole.street else direction.street
         whole.distance = whole.distance else direction.distance
         whole.destination = whole.destination else direction.destination
+        if direction.cue == :back or direction.describes_return { whole.describes_return = true }
       } else {
         legs.push(Leg { line: passage.line, step: step.marker.number, direction })
       }

@@ -110,6 +110,11 @@ fn can_keep_words(guide: Guide, trace: Trace, spliced: Spliced, earlier: [Leg], 
     return false
   }
 
+  // Only the cue can be corrected, so any other "back" would still turn the walker round.
+  if leg.arrives_anew and trace.turns_round(source) and not direction.turns_by_cue_alone() {
+    return false
+  }
+
   has_same_approach = not leg.arrives_anew
     and (earlier.last().map(before => before.is_whole and before.keeps_words) else true)
   has_same_approach or direction.approach is none or direction.approach_words is not none

@@ -26,7 +26,7 @@ fn turned(facing: (Int, Int), word: Str) -> (Int, Int) {
   match word {
     "left" => (-facing.1, facing.0)
     "right" => (facing.1, -facing.0)
-    "back" | "return" => (-facing.0, -facing.1)
+    "back" | "return" | "Return" => (-facing.0, -facing.1)
     "north" => (0, 1)
     "south" => (0, -1)
     "east" => (1, 0)

@@ -12,6 +12,11 @@ pub data Trace { moves: List<Move>, bounds: List<Int> }
 
 pub fn Trace.leg(self, leg: Int) -> [Move] { @moves[@bounds[leg]..@bounds[leg + 1]] }
 
+// Whether the walker turns round to begin this leg.
+pub fn Trace.turns_round(self, leg: Int) -> Bool {
+  leg > 0 and @moves[@bounds[leg]].undoes(@moves[@bounds[leg] - 1])
+}
+
 // Penalties are on the scale of a metre's error in a distance.
 const wrong_landmark = 1000
 const wrong_count = 5

@@ -78,7 +78,9 @@ fn turn_edit(revision: Revision, index: Int, passage: Passage, direction: Direct
   turn = try revision.itinerary.legs[index].course.turn
   said =
     passage.text[direction.phrase.start - passage.offset..direction.phrase.end - passage.offset]
-  if direction.cue is not :side(_) {
+  is_turn = direction.cue is :side(_)
+    or (direction.cue == :back and revision.trace.turns_round(passage.leg))
+  if not is_turn {
     if turn == :straight { return none }
     return Edit {
       span: direction.phrase,
