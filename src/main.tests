@@ -321,6 +321,30 @@ test "a way back that ends the walk is corrected, or else replaced" with scenari
   )
 }
 
+fn expect_traced(steps: Str, legs: Str) {
+  with_tool(() => {
+    write_walk(steps)
+    expect run_command("trace walk map") == CommandResult { stdout: "{legs}\n" }
+  })
+}
+
+test "a rounded distance back doesn't move the turning point" with scenarios {
+  expect_traced(
+    """
+      1. Head east along High Street for 300 m.
+      2. Turn left into Fish Street. St Anne's Church has a Norman font.
+      3. Turn back along Fish Street for 100 m.
+      """,
+    """
+      From Market Cross, 484 m on the map:
+      Step  Street       Metres  To
+         1  High Street     302  the corner of High Street and Fish Street
+         2  Fish Street      91  St Anne's Church
+         3  Fish Street      91  the corner of High Street and Fish Street
+      """,
+  )
+}
+
 table Fragment | text: Str {
   turn_left    | " Turn left "
   then_right   | ", then right into "
