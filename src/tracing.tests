@@ -82,3 +82,59 @@ test "a few metres don't decide which way to go" {
   expect route_on(map, "Start at Home.\n1. Follow Long Lane for 100 m.").contains("two routes fit")
   expect route_on(map, "Start at Home.\n1. Go west on Long Lane for 100 m.") == "a west"
 }
+
+// Any of these may be written as 100 m.
+type AboutHundred = Int where 85 <= it <= 120
+
+// Long Lane runs east from Home through c1 to c4. From each, a street goes north to n1 to n4, and
+// those in `has_alley` have an alley going east from there.
+fn comb(blocks: [AboutHundred; 4], teeth: [AboutHundred; 4], has_alley: [Bool; 4]) -> StreetMap {
+  var text = "corner c0 0 0\n", east = 0
+  for at in 0..4 {
+    n = at + 1
+    east += blocks[at]
+    text.add("corner c{n} {east} 0\ncorner n{n} {east} {teeth[at]}\nstreet Tooth {n}: c{n} n{n}\n")
+    if has_alley[at] {
+      text.add("corner e{n} {east + 40} {teeth[at]}\nstreet Alley {n}: n{n} e{n}\n")
+    }
+  }
+
+  map_file.read(text + "street Long Lane: c0 c1 c2 c3 c4\nplace Home: c0")
+}
+
+test "a leg with no distance ends at the nearest corner from which the rest fits" (
+  blocks: [AboutHundred; 4],
+  teeth: [AboutHundred; 4],
+  has_alley: [Bool; 4],
+) {
+  map = comb(blocks, teeth, has_alley)
+  out = "Start at Home.\n1. Follow Long Lane."
+  expect route_on(map, "{out} Turn back for 100 m.") == "c0 c1, c1 c0"
+  expect route_on(map, "{out} Turn back for 200 m.") == "c0 c1 c2, c2 c1 c0"
+  expect route_on(map, "{out} Turn left for 100 m.") == "c0 c1, c1 n1"
+  expect route_on(map, "{out} Head north for 100 m.") == "c0 c1, c1 n1"
+  expect route_on(map, "{out} Take the second left for 100 m.") == "c0 c1 c2, c2 n2"
+
+  found = route_on(map, "{out} Turn left for 100 m.\n2. Turn right for 40 m.")
+  if has_alley.find(true) is some(at) {
+    expect found.ends_with("n{at + 1} e{at + 1}")
+  } else {
+    expect found.starts_with("can't follow step 2")
+  }
+}
+
+test "a slight bend in the street is no chance to turn, unless there's no other" {
+  map = map_file.read("""
+    corner a 0 0
+    corner b 100 0
+    corner c 200 10
+    corner d 200 110
+    street Long Lane: a b c
+    street Cut: c d
+    place Home: a
+    """)
+
+  out = "Start at Home.\n1. Follow Long Lane. {each("Turn left", "Head north")} for 100 m"
+  expect route_on(map, "{out}.") == "a b c, c d"
+  expect route_on(map, "{out}. Turn left into Cut for 100 m.") == "a b, b c, c d"
+}
