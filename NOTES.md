@@ -21,7 +21,7 @@
 - A leg with no distance in whole metres, such as one in yards, gets one in parentheses. A walk with no metric total gets a line at its end. Both happen even if nothing is closed.
 - The total is a figure before the steps or after the last direction that's labeled as the distance, or that's within a quarter of the walk's length in a sentence about the walk. Walking times and distances so far aren't updated.
 - Up to about 22 degrees is "straight on", up to 45 is "bear", and over 135 is "sharp". The author's own "left" is accepted for any turn to that side.
-- With no distance to go by, the walker takes the first chance to do what the next direction says.
+- With no distance to go by, the walker takes the first chance to do what the next direction says. That's the nearest corner from which the remaining directions fit, even if a farther one fits a figure more closely. A corner is passed over for a better one if it makes a landmark or a count of turnings wrong, or strains a turn, as when "left" would be a slight bend in the street.
 - A spot that isn't on the map, as in "At the pump, continue for 90 m", begins a leg of its own only if the direction gives a distance. "From here" and "after the turn" never do.
 - "Head north" with no street carries on along the last one, unless that nowhere runs north, north-east or north-west. Likewise for the other points.
 - Nobody is sent up to a barrier and straight back, unless a sight is there, however far that is, or there'd be no walk left.

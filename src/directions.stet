@@ -31,6 +31,11 @@ pub data Clause { span: Span, direction: Direction }
 
 pub fn Direction.has_end(self) -> Bool { @distance is not none or @destination is not none }
 
+// A leg's length can be given by the leg itself, or by the next, as in "After 50 m, turn left".
+pub fn Direction.distance_before(self, next: Direction?) -> Distance? {
+  @distance else next?.approach
+}
+
 // Whether it names anything that can be traced.
 pub fn Direction.has_way(self) -> Bool { @street is not none or @has_end() }
 

@@ -1,9 +1,11 @@
 // Follows a guide's directions on the map. People round their distances and leave things out, so
 // every reading is carried forward with a penalty for how badly it fits, and the best one wins.
+// But a leg with no distance ends at its first chance, however well a later one fits the figures.
 import unicode
 import ./directions { Direction }
 import ./distances { Distance }
 import ./guide { Guide }
+import ./outlook { Fork }
 import ./problem { Problem }
 import ./streets { CornerId, Move, StreetMap }
 
@@ -20,6 +22,7 @@ pub fn Trace.turns_round(self, leg: Int) -> Bool {
 // Penalties are on the scale of a metre's error in a distance.
 const wrong_landmark = 1000
 const wrong_count = 5
+const loose_turn = 2
 
 // A leg's words allowed several ways out of a corner, and a reading took this one.
 type Guess { leg: Int, exit: Move }
@@ -31,6 +34,7 @@ type Reading {
   last: Move,
   size: Int,
   penalty: Int,
+  count_penalty: Int,  // The part of that for the turnings counted along its last leg.
   guesses: List<Guess> = [],
   ambiguous_leg: Int? = none,  // Another route fitted just as well up to the end of this leg.
 }
@@ -52,7 +56,7 @@ fn turn_penalty(map: StreetMap, direction: Direction, arrival: Move?, exit: Move
   heading = map.heading(exit)
   if direction.cue is :compass(compass) {
     if not compass.fits(heading) { return none }
-    return if heading.compass() == compass { 0 } else { 2 }
+    return if heading.compass() == compass { 0 } else { loose_turn }
   }
 
   // At the start, nothing says which way the walker faces.
@@ -62,7 +66,7 @@ fn turn_penalty(map: StreetMap, direction: Direction, arrival: Move?, exit: Move
   if direction.cue is :side(said) {
     if side == said { return 0 }
     fits = said.fits(map.heading(arriving), heading) or (said == :ahead and is_onward)
-    return if fits { 2 } else { none }
+    return if fits { loose_turn } else { none }
   }
 
   if exit.undoes(arriving) {
@@ -76,21 +80,34 @@ fn turn_penalty(map: StreetMap, direction: Direction, arrival: Move?, exit: Move
   if side == :ahead { 1 } else if direction.street is not none { 2 } else { none }
 }
 
+fn landmark_penalty(map: StreetMap, direction: Direction, corner: CornerId) -> Int {
+  direction.landmarks.count(named => not map.is_at(corner, named)) * wrong_landmark
+}
+
+// Whether the cue allows `exit`, though nobody who was looking out for it would stop there.
+fn is_strained(map: StreetMap, direction: Direction, arrival: Move, exit: Move) -> Bool {
+  match direction.cue {
+    :compass(compass) => not compass.is_near(map.heading(exit))
+    :side(:left | :right) => map.turn(arrival, exit) == :straight and map.onward(arrival) == exit
+    :side(:behind) => not exit.undoes(arrival)
+    :side(:ahead) | :back | :onward => false
+  }
+}
+
 fn departures(
   map: StreetMap,
   direction: Direction,
   corner: CornerId,
   arrival: Move?,
 ) -> List<(Move, Int)> {
-  misplaced = direction.landmarks.count(named => not map.is_at(corner, named))
+  misplaced = landmark_penalty(map, direction, corner)
   map.corners[corner].exits.filter_map(exit => {
-    (exit, try turn_penalty(map, direction, arrival, exit) + misplaced * wrong_landmark)
+    (exit, try turn_penalty(map, direction, arrival, exit) + misplaced)
   })
 }
 
-// A leg's length can be given by the leg itself, or by the next, as in "After 50 m, turn left".
 pub fn stated_distance(guide: Guide, leg: Int) -> Distance? {
-  guide.legs[leg].direction.distance else guide.legs.get(leg + 1)?.direction.approach
+  guide.legs[leg].direction.distance_before(guide.legs.get(leg + 1)?.direction)
 }
 
 // An author may be out by a fifth, or by 15 m.
@@ -106,30 +123,56 @@ fn is_counted(map: StreetMap, next: Direction, arrival: Move) -> Bool {
   })
 }
 
-// Each way that the leg could end, after beginning with `first`.
-fn endings(map: StreetMap, guide: Guide, leg: Int, first: Move) -> List<Reading> {
-  next = guide.legs.get(leg + 1)?.direction
+// Each way that a leg could end, after beginning with `first`.
+fn endings(map: StreetMap, leg: Direction, next: Direction?, first: Move) -> List<Reading> {
   var found = List<Reading>(), walked = 0, chances_passed = 0, turnings = 0
   for at, last in follow(map, first) {
     walked += last.metres
     if next is some(direction) and is_counted(map, direction, last) { turnings += 1 }
-    if guide.legs[leg].direction.destination is some(named) and not map.is_at(last.to, named) {
-      continue
-    }
+    if leg.destination is some(named) and not map.is_at(last.to, named) { continue }
 
     // With no distance to go by, a walker takes the first chance to go on.
     var penalty = chances_passed
-    if stated_distance(guide, leg) is some(stated) {
+    if leg.distance_before(next) is some(stated) {
       penalty = distance_penalty(stated.metres, walked) else continue
     }
 
-    if next?.count is some(count) { penalty += (turnings - count).abs() * wrong_count }
-    found.push(Reading { earlier: none, first, last, size: at + 1, penalty })
+    count_penalty = next?.count.map(count => (turnings - count).abs() * wrong_count) else 0
+    penalty += count_penalty
+    found.push(Reading { earlier: none, first, last, size: at + 1, penalty, count_penalty })
     can_go_on = next.map(direction => not departures(map, direction, last.to, last).is_empty())
     if can_go_on else true { chances_passed += 1 }
   }
 
   found
+}
+
+// Each block by which a leg could end, with a penalty for words that only fit at a pinch. Any
+// distance within the allowance fits. `arrival` is none at the walk's `start`.
+fn ways(
+  map: StreetMap,
+  leg: Direction,
+  next: Direction?,
+  start: CornerId,
+  arrival: Move?,
+) -> List<(Move?, Int)> {
+  corner = arrival?.to else start
+  departures(map, leg, corner, arrival).flat_map(((first, _)) => {
+    var misfit = landmark_penalty(map, leg, corner)
+    if arrival is some(move) and is_strained(map, leg, move, first) { misfit += loose_turn }
+    endings(map, leg, next, first).map(ending => (some(ending.last), misfit + ending.count_penalty))
+  })
+}
+
+// How the rest of the walk would go, for each block by which the walker may arrive.
+type Prospects = Map<Move?, Fork<Move?>>
+
+// The nearest of a leg's endings from which the rest of the walk fits. If it fits from none, they
+// all stay, to explain why.
+fn first_chance(take found: List<Reading>, prospects: Prospects) -> List<Reading> {
+  outlooks = found.map(ending => prospects[some(ending.last)].outlook.after(ending.count_penalty))
+  nearest = outlooks.find_min_by(ahead => ahead)
+  if nearest is some(at) and outlooks[at].unreached == 0 { [found.remove(at)] } else { found }
 }
 
 fn Reading.moves(self, map: StreetMap) -> List<Move> { follow(map, @first)[..@size] }
@@ -199,18 +242,26 @@ fn positions(guide: Guide, layers: [List<Reading>]) -> List<(CornerId, Reading?)
 }
 
 // Extends the readings by one leg. Of those that arrive by the same block, only the best matters.
-fn next_layer(map: StreetMap, guide: Guide, layers: [List<Reading>]) -> List<Reading> {
+fn next_layer(
+  map: StreetMap,
+  guide: Guide,
+  layers: [List<Reading>],
+  prospects: [Prospects],
+) -> List<Reading> {
   leg = layers.size
+  (direction, next) = (guide.legs[leg].direction, guide.legs.get(leg + 1)?.direction)
   var best = Map<Move, Reading>()
   for index, (corner, before) in positions(guide, layers) {
-    exits = departures(map, guide.legs[leg].direction, corner, before?.last)
+    exits = departures(map, direction, corner, before?.last)
     for (first, penalty) in exits {
       var guesses: List<Guess> = before?.guesses else []
       if exits.count(((_, other)) => other == penalty) > 1 {
         guesses.push(Guess { leg, exit: first })
       }
 
-      for ending in endings(map, guide, leg, first) {
+      var found = endings(map, direction, next, first)
+      if stated_distance(guide, leg) is none { found = first_chance(found, prospects[leg + 1]) }
+      for ending in found {
         reading = Reading {
           ..ending,
           earlier: before.map(_ => index),
@@ -269,11 +320,22 @@ fn problem(guide: Guide, leg: Int, reason: Str) -> Problem {
   }
 }
 
+// The prospects before each leg, and after the last. Only a leg with no distance needs them.
+fn look_ahead(map: StreetMap, guide: Guide) -> List<Prospects> {
+  lengths = List.filled_by(guide.legs.size, leg => stated_distance(guide, leg))
+  if lengths.all(length => length is not none) { return [] }
+  outlook.survey<Move?>(none, guide.legs.size, (leg, arrival) => {
+    next = guide.legs.get(leg + 1)?.direction
+    ways(map, guide.legs[leg].direction, next, guide.start.corner, arrival)
+  })
+}
+
 pub fn trace(map: StreetMap, guide: Guide) -> Trace {
   last_leg = guide.legs.size - 1
+  prospects = look_ahead(map, guide)
   var layers = List<List<Reading>>()
   for leg in 0..guide.legs.size {
-    layer = next_layer(map, guide, layers)
+    layer = next_layer(map, guide, layers, prospects)
     if layer.is_empty() { fail problem(guide, leg, explain(map, guide, layers)) }
     layers.push(layer)
   }
