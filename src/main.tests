@@ -345,6 +345,75 @@ test "a rounded distance back doesn't move the turning point" with scenarios {
   )
 }
 
+const into_mill_lane = """
+  1. Head east along High Street for 180 m.
+  2. Turn left into Mill Lane. The Old Mill ground flour.
+  """
+
+test "a side trip with no distance out keeps its way back" with scenarios {
+  measured = into_mill_lane.replace("Lane.", "Lane (90 m).")
+  back = each("Walk back along Mill Lane for 90 m.", "Walk south for 90 m.")
+  expect_revised(
+    "{into_mill_lane}\n3. {back}",
+    "",
+    "{measured}\n3. {back}\n\nTotal distance: 360 m.",
+  )
+}
+
+test "a side trip needs no distance either way" with scenarios {
+  expect_revised(
+    "{into_mill_lane}\n3. Return to High Street.\n4. Turn left into High Street and walk 120 m.",
+    "",
+    """
+      1. Head east along High Street for 180 m.
+      2. Turn left into Mill Lane (90 m). The Old Mill ground flour.
+      3. Return to High Street (90 m).
+      4. Turn left into High Street and walk 120 m.
+
+      Total distance: 480 m.
+      """,
+  )
+}
+
+test "the opposite compass point, or a destination behind, turns the walker round" with scenarios {
+  (back, step) =
+    each((" Walk south for 90 m.", 2), ("\n3. Follow Mill Lane back to High Street.", 3))
+  expect_traced(
+    "{into_mill_lane}{back}\n{step + 1}. Turn left into High Street and walk 120 m.",
+    """
+      From Market Cross, 482 m on the map:
+      Step  Street       Metres  To
+         1  High Street     182  the corner of High Street and Mill Lane
+         2  Mill Lane        90  the Old Mill
+         {step}  Mill Lane        90  the corner of High Street and Mill Lane
+         {step + 1}  High Street     120  the corner of High Street and Fish Street
+      """,
+  )
+}
+
+test "back means homeward where the destination lies ahead" with scenarios {
+  expect_traced(
+    """
+      1. Head east along High Street for 180 m.
+      2. Turn left into Mill Lane and walk to Dyers Row.
+      3. Turn right into Dyers Row and walk 135 m.
+      4. Turn right into Fish Street.
+      5. Follow it back to High Street.
+      6. Turn right into High Street.
+      7. Walk back to the Corn Exchange.
+      """,
+    """
+      From Market Cross, 895 m on the map:
+      Step  Street       Metres  To
+         1  High Street     182  the corner of High Street and Mill Lane
+         2  Mill Lane       180  the corner of Mill Lane and Dyers Row
+         3  Dyers Row       136  the corner of Fish Street and Dyers Row
+         4  Fish Street     186  the corner of High Street and Fish Street
+         6  High Street     211  the Corn Exchange
+      """,
+  )
+}
+
 table Fragment | text: Str {
   turn_left    | " Turn left "
   then_right   | ", then right into "
