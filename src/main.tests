@@ -1,5 +1,6 @@
 // These tests run the real main on a simulated machine.
 import server/scenarios { CommandResult, run_command, write_file }
+import ./town
 
 const example_walk: [u8] = embed "../examples/walk.txt"
 const example_map: [u8] = embed "../examples/old-town.map"
@@ -412,6 +413,81 @@ test "back means homeward where the destination lies ahead" with scenarios {
          6  High Street     211  the Corn Exchange
       """,
   )
+}
+
+// Directions from Market Cross, a block at a time, and the last block, which is given no distance.
+fn way_out(map: StreetMap, turns: [u8]) -> (Text, streets.Move) {
+  var text = "1. Head east along High Street", last = town.moves(map, "market exchange")[0]
+  for choice in turns.first_items(8) {
+    exits = map.corners[last.to].exits.filter(exit => not exit.undoes(last))
+    next = exits[Int(choice) % exits.size]
+    turn = map.turn(last, next).phrase
+    text.add(" for {last.metres} m, then {turn} along {map.streets[next.street].name}")
+    last = next
+  }
+
+  (text, last)
+}
+
+table Pause | text: Str {
+  clause    | ", then "
+  sentence  | ". Now "
+  story     | ". It is very old. Now "
+  step      | ".\n2. Now "
+  own_step  | ".\n2. It is very old.\n3. Now "
+}
+
+table WayBack | text: Str {
+  walk_back   | "walk back along STREET for FAR"
+  go_back     | "go back for FAR"
+  head_back   | "head back along STREET. Follow it for FAR"
+  returning   | "return along STREET for FAR"
+  compass     | "walk POINT along STREET for FAR"
+  follow      | "follow STREET back to GOAL for FAR"
+}
+
+test "a side trip has the same route and total however its way back is worded" (
+  turns: List<u8>,
+  pause: Pause,
+  back: WayBack,
+  rounding: u8,
+  shut: u8,
+) with scenarios {
+  set_time_limit(120s)
+
+  // So that each corner has a name.
+  map_text = example_map.utf8_lossy() + "place the Old Ford: ford\n"
+  map = map_file.read(map_text)
+  (out, last) = way_out(map, turns)
+  street = map.streets[last.street].name
+  far = "{Int(last.metres) + Int(rounding) % 31 - 15} m"
+  crossing = map.corners[last.from].exits.first_where(exit => exit.street != last.street)
+  goal: Text = if crossing is some(exit) {
+    map.streets[exit.street].name
+  } else {
+    map.describe(last.from)
+  }
+
+  point = map.heading(last.reversed()).compass().word
+  worded = back.text
+    .replace("STREET", street)
+    .replace("FAR", far)
+    .replace("GOAL", goal)
+    .replace("POINT", point)
+  closures = ["", "Mill Lane", west_high_street, "Fish Street", "Bridge Street"][Int(shut) % 5]
+  with_tool(() => {
+    write_file("map", map_text)
+    var results = List<(Text, Text?)>()
+    for way in [worded, "turn back along {street} for {far}"] {
+      write_walk("{out}{pause.text}{way}.", closures)
+      traced = run_command("trace walk map").stdout
+      expect traced.ends_with(" {last.metres}  {map.describe(last.from)}\n")
+      revised = run_command("revise walk map closures").stdout
+      results.push((traced, revised.cut_text("Total distance").1))
+    }
+
+    expect results[0] == results[1]
+  })
 }
 
 table Fragment | text: Str {
