@@ -1,9 +1,7 @@
 # Notes
 
 ## Open questions
-- SPEC.md gives no file formats. The map and the closures are plain text, as README.md describes, and the walk is ordinary English.
-- SPEC.md doesn't say how short a detour is. Here it's the shortest open way from one end of the blocked stretch to the other. It leaves earlier or rejoins later only where that shortens the walk and costs no sight. So the author's route comes first, and the result isn't always the shortest walk from start to finish.
-- SPEC.md doesn't say what happens if the start or the finish is cut off. Here the command refuses, since only the author can choose a new one.
+- Is "Turn left into West Street and walk back 190 m" one direction or two? With only "and" after the street's name it's taken as one, whose order is the turn, so it turns the walker round only for a destination behind. After "then" or any other words, "walk back" is a direction of its own.
 
 ## Rules that must always hold
 1. I can follow the revised steps from the same start to the same finish, with no jumps.
@@ -15,13 +13,19 @@
 7. Putting a step number between a turn and the words that say how far to go never changes the route or the total.
 8. A missed sight's story gets the same flag whether it names the sight itself or, by README.md's rule, the direction before it does.
 9. Words that turned me round in the author's walk are never left to turn me round where the revised walk goes another way.
+10. A side trip has the same route and total whether its way back says "Turn back" or any other wording that README.md's rule takes as turning round.
 
 ## Other rules
+- A detour is the shortest open way from one end of the blocked stretch to the other. It leaves earlier or rejoins later only where that shortens the walk and costs no sight. So the author's route comes first, and the result isn't always the shortest walk from start to finish.
+- If the start or the finish is cut off, the command refuses, since only the author can choose a new one.
 - An author's distance may be out by a fifth, or by 15 m. It stays as written unless the leg is cut or comes just before a change, where it's measured from the map. The total adds up the printed figures, so it can differ a little from the map's.
 - A leg with no distance in whole metres, such as one in yards, gets one in parentheses. A walk with no metric total gets a line at its end. Both happen even if nothing is closed.
 - The total is a figure before the steps or after the last direction that's labeled as the distance, or that's within a quarter of the walk's length in a sentence about the walk. Walking times and distances so far aren't updated.
 - Up to about 22 degrees is "straight on", up to 45 is "bear", and over 135 is "sharp". The author's own "left" is accepted for any turn to that side.
 - With no distance to go by, the walker takes the first chance to do what the next direction says. That's the nearest corner from which the remaining directions fit, even if a farther one fits a figure more closely. A corner is passed over for a better one if it makes a landmark or a count of turnings wrong, or strains a turn, as when "left" would be a slight bend in the street.
+- Turning round "fits the map" if all of the remaining directions then fit, no worse than they do otherwise.
+- "Turn round and walk back" is one turn, even in two sentences, if the first part names no street, distance or destination.
+- Where the walker could have come either way, as in "Follow Dyers Row. Head west to West Street", a reading that needs no turning round comes first.
 - A spot that isn't on the map, as in "At the pump, continue for 90 m", begins a leg of its own only if the direction gives a distance. "From here" and "after the turn" never do.
 - "Head north" with no street carries on along the last one, unless that nowhere runs north, north-east or north-west. Likewise for the other points.
 - Nobody is sent up to a barrier and straight back, unless a sight is there, however far that is, or there'd be no walk left.

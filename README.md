@@ -73,6 +73,20 @@ To have a distance counted from somewhere else, start a new sentence that says w
 Old Mill, continue for 90 m" or "After 90 m, continue for 90 m". That begins a leg of its own. Or
 give the first direction its own distance or destination.
 
+"Back" can mean turning round, or only homeward. A direction along the street that the walker is on,
+named or not, turns the walker round and begins a leg, just as "Turn back" does, if any of these is
+true:
+- Its order is "return", "walk back", "go back" or "head back".
+- It says "back" elsewhere, and its destination lies behind, as in "Follow Mill Lane back to High
+  Street".
+- It follows a direction with neither distance nor destination, and its compass point is opposite to
+  the way the walker entered the street, or next to that opposite.
+
+But if its destination lies ahead on that street, or turning round doesn't fit the map, it's read like
+any other direction. So, coming from Dyers Row, "Turn left into West Street. Walk back to Market
+Cross." is one leg. Step numbers and stories between the two directions make no difference. With no
+distance out, the walker turns at the nearest corner from which the remaining directions fit.
+
 A story is placed and flagged by the sights that it names. If none of the stories between two
 directions names a place, the program guesses what they're about from the first direction:
 - It's the direction's destination, if that's a place.

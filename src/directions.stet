@@ -2,7 +2,7 @@
 import ./cues { Cue, Phrase }
 import ./distances { Distance }
 import ./sentences { Sentence, Token }
-import ./streets { Named, StreetId }
+import ./streets { Named, StreetId, StreetMap }
 import ./words { Span }
 
 pub data Direction {
@@ -11,6 +11,7 @@ pub data Direction {
   link_end: Int? = none,  // Where the street's name begins, if only "into" or the like comes first.
   count: Int?,
   says_back: Bool,  // "Walk back along" may mean turning round, but "continue along" never does.
+  turns_round: Bool = false,  // It was found to mean "turn back". See side_trips.stet.
   street: StreetId? = none,
   distance: Distance? = none,
   destination: Named? = none,
@@ -39,6 +40,18 @@ pub fn Direction.distance_before(self, next: Direction?) -> Distance? {
 // Whether it names anything that can be traced.
 pub fn Direction.has_way(self) -> Bool { @street is not none or @has_end() }
 
+// Whether it says enough to be a whole leg.
+pub fn Direction.can_be_traced(self) -> Bool { @has_way() or not @landmarks.is_empty() }
+
+// Whether it takes the map to tell if it means "turn back".
+pub fn Direction.may_turn_round(self) -> Bool {
+  not @cue.is_turn() and @unknown_street is none and (@says_back or @cue is :compass(_))
+}
+
+pub fn Direction.meant_cue(self) -> Cue {
+  if @turns_round { :side(:behind) } else { @cue }
+}
+
 // Whether changing its turn isn't enough for a walker who arrives along another street.
 pub fn Direction.needs_its_arrival(self) -> Bool {
   @street is none or @landmarks.any(named => named is :street(_))
@@ -54,9 +67,26 @@ pub fn Direction.says_where_it_begins(self) -> Bool {
 
 // Whether `later` only says more about this leg, as "follow it for 50 m" does after a turn.
 pub fn Direction.is_continued_by(self, later: Direction) -> Bool {
-  if later.cue.is_turn() or later.approach is not none { return false }
+  if later.meant_cue().is_turn() or later.approach is not none { return false }
   same_street = @street is none or later.street is none or @street == later.street
   not later.has_way() or (same_street and not @has_end())
+}
+
+// Whether `later`, in a sentence of its own, describes the rest of this leg, in whichever step.
+pub fn Direction.goes_on_with(self, map: StreetMap, later: Direction) -> Bool {
+  if later.says_where_it_begins() or not @is_continued_by(later) { return false }
+
+  // "Head north" leaves a street that nowhere runs that way.
+  (some(street), none, :compass(compass)) = (@street, later.street, later.cue) else return true
+  map.blocks_of(street).any(move => compass.is_near(map.heading(move)))
+}
+
+// Takes in what a later part of the same leg says.
+pub fn Direction.add(edit self, later: Direction) {
+  @street = @street else later.street
+  @distance = @distance else later.distance
+  @destination = @destination else later.destination
+  if later.cue == :back or later.describes_return { @describes_return = true }
 }
 
 // A sentence is only a direction if it begins with a cue or one of these.
@@ -251,10 +281,15 @@ fn boundary(tokens: [Token], earliest: Int, at: Int) -> (Int, Int) {
 }
 
 // A clause as a range of tokens.
-type Draft { first: Int, end: Int, at: Int, phrase: Phrase }
+type Draft { first: Int, end: Int, at: Int, phrase: Phrase, turns_round: Bool = false }
 
 fn Draft.read(self, text: Str, tokens: [Token]) -> Direction {
-  read(text, tokens[@first..@end], @at - @first, @phrase)
+  Direction { ..read(text, tokens[@first..@end], @at - @first, @phrase), turns_round: @turns_round }
+}
+
+// Whether only "and" parts its cue from a street's name, as in "into West Street and walk back".
+fn Draft.runs_on(self, tokens: [Token]) -> Bool {
+  tokens[..@at] is [.., name, link] and name.name() is some(:street(_)) and link.word == "and"
 }
 
 // Cuts a sentence at each order.
@@ -285,24 +320,38 @@ fn moves_walker(direction: Direction, draft: Draft, tokens: [Token]) -> Bool {
       and tokens[draft.at..draft.end].any(token => token.is_one_of("along follow")))
 }
 
-// The clauses of a direction, or none for a story. Only connectives lie between them.
-pub fn clauses(text: Str, sentence: Sentence) -> List<Clause> {
-  tokens = sentence.tokens
+// Joins each draft to the one before, unless it begins a leg.
+fn joined_drafts(text: Str, tokens: [Token], turns_round: fn(Direction) -> Bool) -> List<Draft> {
   var kept = List<Draft>()
-  for draft in drafts(tokens) {
+  for cut in drafts(tokens) {
+    var draft = cut
+    before = kept.last()?.read(text, tokens)
+
+    // "Turn left into West Street and walk back" is one order, which only says "back" elsewhere.
+    runs_on = draft.runs_on(tokens) and before?.is_continued_by(draft.read(text, tokens)) == true
+    if runs_on { draft.phrase.cue = :onward }
+    if not runs_on or before?.cue.is_turn() == true {
+      draft.turns_round = turns_round(draft.read(text, tokens))
+    }
+
     direction = draft.read(text, tokens)
-    is_move = moves_walker(direction, draft, tokens)
-    if kept.last() is some(last) {
-      if is_move and not last.read(text, tokens).is_continued_by(direction) {
-        kept.push(draft)
-      } else {
-        kept[kept.size - 1].end = draft.end
-      }
-    } else if is_move {
-      kept.push(Draft { ..draft, first: 0 })
+    if moves_walker(direction, draft, tokens) and before?.is_continued_by(direction) != true {
+      kept.push(if kept.is_empty() { Draft { ..draft, first: 0 } } else { draft })
+    } else if not kept.is_empty() {
+      edit last = kept[kept.size - 1]
+      last.end = draft.end
+      last.turns_round = turns_round(last.read(text, tokens))
     }
   }
 
+  kept
+}
+
+// The clauses of a direction, or none for a story. Only connectives lie between them.
+// `turns_round` picks out those that mean "turn back" in other words.
+pub fn clauses(text: Str, sentence: Sentence, turns_round: fn(Direction) -> Bool) -> List<Clause> {
+  tokens = sentence.tokens
+  kept = joined_drafts(text, tokens, turns_round)
   List.filled_by(kept.size, index => {
     draft = kept[index]
     start = if index == 0 { sentence.span.start } else { tokens[draft.first].span.start }

@@ -20,7 +20,9 @@ fn Direction.summary(self, map: StreetMap) -> Text {
   parts.join(" ")
 }
 
-fn clauses_of(text: Str) -> List<Clause> { clauses(text, sentences.split(town.map(), text)[0]) }
+fn clauses_of(text: Str) -> List<Clause> {
+  clauses(text, sentences.split(town.map(), text)[0], _ => false)
+}
 
 fn says(text: Str) -> Text {
   clauses_of(text).map(clause => clause.direction.summary(town.map())).join("; ")

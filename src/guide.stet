@@ -1,7 +1,8 @@
 // Reads a walk: its numbered steps, the legs that they describe, and all of the text around them.
 import ./directions { Direction }
 import ./problem { Problem }
-import ./sentences { Token }
+import ./sentences { Sentence, Token }
+import ./side_trips { Order }
 import ./streets { CornerId, Named, StreetMap }
 import ./words { Span }
 
@@ -65,9 +66,15 @@ fn is_next(marker: Marker, first: Marker?, last: Marker?) -> Bool {
 }
 
 // The text from one marker to the next. The first section comes before any marker.
-type Section { marker: Marker?, line: Int, text: Text }
+type Section {
+  marker: Marker?,
+  line: Int,
+  text: Text,
+  sentences: List<Sentence> = [],
+  ways_back: Set<Int> = Set(),  // Where the cues begin that were found to turn the walker round.
+}
 
-fn sections(text: Str) -> List<Section> {
+fn sections(map: StreetMap, text: Str) -> List<Section> {
   var found: List<Section> = [Section { marker: none, line: 1, text: "" }]
   for index, line in text.split_inclusive('\n') {
     last = found[found.size - 1].marker
@@ -79,18 +86,34 @@ fn sections(text: Str) -> List<Section> {
     }
   }
 
+  for edit section in found { section.sentences = sentences.split(map, section.text) }
   found
 }
 
-fn passages(map: StreetMap, section: Section) -> List<Passage> {
+// The steps' directions, with a clause of its own for each that may turn the walker round.
+fn orders(all: [Section]) -> List<Order> {
+  var found = List<Order>()
+  for section in 1..all.size {
+    for sentence in all[section].sentences {
+      clauses = directions.clauses(all[section].text, sentence, said => said.may_turn_round())
+      for at, clause in clauses {
+        direction = Direction { ..clause.direction, turns_round: false }
+        found.push(Order { direction, section, is_mid_sentence: at > 0 })
+      }
+    }
+  }
+
+  found
+}
+
+fn passages(section: Section) -> List<Passage> {
   text = section.text
   var found = List<Passage>(), end = 0, line = section.line
-  for sentence in sentences.split(map, text) {
+  for sentence in section.sentences {
     var parts = List<(Span, Direction?)>()
     if section.marker is not none {
-      for clause in directions.clauses(text, sentence) {
-        parts.push((clause.span, clause.direction))
-      }
+      clauses = directions.clauses(text, sentence, said => section.ways_back.has(said.phrase.start))
+      for clause in clauses { parts.push((clause.span, clause.direction)) }
     }
 
     if parts.is_empty() { parts.push((sentence.span, none)) }
@@ -107,16 +130,6 @@ fn passages(map: StreetMap, section: Section) -> List<Passage> {
   found
 }
 
-// Whether `later`, in a sentence of its own, describes the rest of this leg, in whichever step.
-fn Leg.goes_on_with(self, map: StreetMap, later: Direction) -> Bool {
-  if later.says_where_it_begins() or not @direction.is_continued_by(later) { return false }
-
-  // "Head north" leaves a street that nowhere runs that way.
-  (some(street), none, :compass(compass)) =
-    (@direction.street, later.street, later.cue) else return true
-  map.blocks_of(street).any(move => compass.is_near(map.heading(move)))
-}
-
 // Gathers the directions into legs, and tells each passage which leg it's in.
 fn gather_legs(map: StreetMap, edit steps: List<Step>) -> List<Leg> {
   var legs = List<Leg>()
@@ -127,12 +140,8 @@ fn gather_legs(map: StreetMap, edit steps: List<Step>) -> List<Leg> {
         fail Problem { line: passage.line, message: "{name} isn't a street on the map" }
       }
 
-      if legs.last() is some(last) and last.goes_on_with(map, direction) {
-        edit whole = legs[legs.size - 1].direction
-        whole.street = whole.street else direction.street
-        whole.distance = whole.distance else direction.distance
-        whole.destination = whole.destination else direction.destination
-        if direction.cue == :back or direction.describes_return { whole.describes_return = true }
+      if legs.last() is some(last) and last.direction.goes_on_with(map, direction) {
+        legs[legs.size - 1].direction.add(direction)
       } else {
         legs.push(Leg { line: passage.line, step: step.marker.number, direction })
       }
@@ -143,8 +152,7 @@ fn gather_legs(map: StreetMap, edit steps: List<Step>) -> List<Leg> {
     }
   }
 
-  if legs.first_where(leg => not leg.direction.has_way() and leg.direction.landmarks.is_empty())
-      is some(leg) {
+  if legs.first_where(leg => not leg.direction.can_be_traced()) is some(leg) {
     message =
       "this turn names no street on the map; if it isn't part of the route, put it in [brackets]"
     fail Problem { line: leg.line, message }
@@ -195,11 +203,10 @@ fn split_closing(edit last: Step) -> List<Passage> {
   []
 }
 
-// The text's lines end with LF.
-pub fn read(map: StreetMap, text: Str) -> Guide {
+fn assemble(map: StreetMap, all: [Section]) -> Guide {
   var opening = List<Passage>(), steps = List<Step>(), gap = ""
-  for section in sections(text) {
-    found = passages(map, section)
+  for section in all {
+    found = passages(section)
     end = found.last().map(last => last.offset + last.text.size) else 0
     if section.marker is some(marker) {
       steps.push(Step { gap, marker, passages: found })
@@ -229,4 +236,19 @@ pub fn read(map: StreetMap, text: Str) -> Guide {
   }
 
   Guide { opening, steps, closing, last_gap: gap, legs, start }
+}
+
+// The text's lines end with LF.
+pub fn read(map: StreetMap, text: Str) -> Guide {
+  var all = sections(map, text)
+  guide = assemble(map, all)
+
+  // The ways back from side trips can only be found once the start is known, and each begins a leg.
+  ways_back = side_trips.ways_back(map, guide.start.corner, orders(all))
+  if ways_back.is_empty() { return guide }
+  for order in ways_back {
+    all[order.section].ways_back.add(order.direction.phrase.start)
+  }
+
+  assemble(map, all)
 }

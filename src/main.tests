@@ -392,6 +392,14 @@ test "the opposite compass point, or a destination behind, turns the walker roun
   )
 }
 
+test "an order to go back turns round, even if going on fits the figure more closely"
+    with scenarios {
+  with_tool(() => {
+    write_walk("1. Head east for 300 m. Turn left into Fish Street for 90 m. Walk back for 100 m.")
+    expect run_command("trace walk map").stdout.ends_with("High Street and Fish Street\n")
+  })
+}
+
 test "back means homeward where the destination lies ahead" with scenarios {
   expect_traced(
     """

@@ -40,7 +40,7 @@ type Reading {
 }
 
 // The blocks that someone walks who follows a street, until it ends or starts another lap.
-fn follow(map: StreetMap, first: Move) -> List<Move> {
+pub fn follow(map: StreetMap, first: Move) -> List<Move> {
   var moves = Set.of([first]), last = first
   while map.onward(last) is some(next) and not moves.has(next) {
     moves.add(next)
@@ -54,7 +54,8 @@ fn follow(map: StreetMap, first: Move) -> List<Move> {
 fn turn_penalty(map: StreetMap, direction: Direction, arrival: Move?, exit: Move) -> Int? {
   if direction.street is some(street) and exit.street != street { return none }
   heading = map.heading(exit)
-  if direction.cue is :compass(compass) {
+  cue = direction.meant_cue()
+  if cue is :compass(compass) {
     if not compass.fits(heading) { return none }
     return if heading.compass() == compass { 0 } else { loose_turn }
   }
@@ -63,7 +64,7 @@ fn turn_penalty(map: StreetMap, direction: Direction, arrival: Move?, exit: Move
   arriving = arrival else return 0
   is_onward = map.onward(arriving) == exit
   side = map.turn(arriving, exit).side
-  if direction.cue is :side(said) {
+  if cue is :side(said) {
     if side == said { return 0 }
     fits = said.fits(map.heading(arriving), heading) or (said == :ahead and is_onward)
     return if fits { loose_turn } else { none }
@@ -86,7 +87,7 @@ fn landmark_penalty(map: StreetMap, direction: Direction, corner: CornerId) -> I
 
 // Whether the cue allows `exit`, though nobody who was looking out for it would stop there.
 fn is_strained(map: StreetMap, direction: Direction, arrival: Move, exit: Move) -> Bool {
-  match direction.cue {
+  match direction.meant_cue() {
     :compass(compass) => not compass.is_near(map.heading(exit))
     :side(:left | :right) => map.turn(arrival, exit) == :straight and map.onward(arrival) == exit
     :side(:behind) => not exit.undoes(arrival)
@@ -147,20 +148,24 @@ fn endings(map: StreetMap, leg: Direction, next: Direction?, first: Move) -> Lis
   found
 }
 
-// Each block by which a leg could end, with a penalty for words that only fit at a pinch. Any
-// distance within the allowance fits. `arrival` is none at the walk's `start`.
-fn ways(
+// A leg's first and last blocks, with a penalty for words that only fit at a pinch. Any distance
+// within the allowance fits.
+pub data Way { first: Move, last: Move, misfit: Int }
+
+// Each way to walk a leg. `arrival` is none at the walk's `start`.
+pub fn ways(
   map: StreetMap,
   leg: Direction,
   next: Direction?,
   start: CornerId,
   arrival: Move?,
-) -> List<(Move?, Int)> {
+) -> List<Way> {
   corner = arrival?.to else start
   departures(map, leg, corner, arrival).flat_map(((first, _)) => {
     var misfit = landmark_penalty(map, leg, corner)
     if arrival is some(move) and is_strained(map, leg, move, first) { misfit += loose_turn }
-    endings(map, leg, next, first).map(ending => (some(ending.last), misfit + ending.count_penalty))
+    endings(map, leg, next, first)
+      .map(ending => Way { first, last: ending.last, misfit: misfit + ending.count_penalty })
   })
 }
 
@@ -327,6 +332,7 @@ fn look_ahead(map: StreetMap, guide: Guide) -> List<Prospects> {
   outlook.survey<Move?>(none, guide.legs.size, (leg, arrival) => {
     next = guide.legs.get(leg + 1)?.direction
     ways(map, guide.legs[leg].direction, next, guide.start.corner, arrival)
+      .map(way => (some(way.last), way.misfit))
   })
 }
 

@@ -1,0 +1,118 @@
+// Decides which directions turn the walker round without saying "turn back". The words aren't
+// enough, since "back" can also mean homeward, so both readings are tried on the map.
+import ./directions { Direction }
+import ./outlook
+import ./streets { CornerId, Move, StreetMap }
+import ./tracing { Way }
+
+// One of a walk's directions, before they're gathered into legs.
+pub data Order { direction: Direction, section: Int, is_mid_sentence: Bool }
+
+// Whether it's more of this leg, if it doesn't turn the walker round.
+fn Order.joins(self, map: StreetMap, leg: Direction) -> Bool {
+  if @is_mid_sentence { leg.is_continued_by(@direction) } else { leg.goes_on_with(map, @direction) }
+}
+
+// The first of these directions, with what the next ones add to it.
+fn in_full(map: StreetMap, orders: [Order]) -> Direction {
+  var whole = copy orders[0].direction
+  for order in orders[1..] {
+    if not order.joins(map, whole) { break }
+    whole.add(order.direction)
+  }
+
+  whole
+}
+
+// README.md's rule, for a walker who has walked `leg` by `way`, and is now told `next`.
+fn turns_round(map: StreetMap, leg: Direction, way: Way, next: Direction) -> Bool {
+  if next.street is some(street) and street != way.last.street { return false }
+
+  // "Turn round and walk back" is only one turn.
+  if leg.meant_cue() == :side(:behind) and not leg.has_way() { return false }
+
+  if next.destination is some(goal) {
+    has_walked = leg.has_end() or next.approach is not none or next.says_where_it_begins()
+    ahead: Move? = if has_walked { map.onward(way.last) } else { way.first }
+    if ahead is some(first) and tracing.follow(map, first).any(move => map.is_at(move.to, goal)) {
+      return false
+    }
+
+    if next.says_back { return true }
+  }
+
+  :compass(compass) = next.cue else return next.cue == :back
+  not leg.has_end() and compass.is_near(map.heading(way.first.reversed()))
+}
+
+// A leg that's under way. It began with the order at `first`, when the walker had come by
+// `arrival`.
+type Stretch { first: Int, turns_round: Bool, arrival: Move? }
+
+// How the walk can go on after the order at `at`, and how badly each choice fits.
+fn choices(
+  map: StreetMap,
+  start: CornerId,
+  orders: [Order],
+  at: Int,
+  stretch: Stretch,
+) -> List<(Stretch, Int)> {
+  var leg = Direction { ..orders[stretch.first].direction, turns_round: stretch.turns_round }
+  for order in orders[stretch.first + 1..at + 1] { leg.add(order.direction) }
+  if at + 1 == orders.size {
+    return if leg.has_end() {
+      legs_after(at, tracing.ways(map, leg, none, start, stretch.arrival))
+    } else {
+      []
+    }
+  }
+
+  var next = in_full(map, orders[at + 1..]), usual = copy leg
+  joins = orders[at + 1].joins(map, leg)
+  if joins { usual.add(next) }
+  usual_ways = tracing.ways(map, usual, if joins { none } else { next }, start, stretch.arrival)
+  found: List<(Stretch, Int)> = if joins { [(stretch, 0)] } else { legs_after(at, usual_ways) }
+  if not next.may_turn_round() or not leg.can_be_traced() { return found }
+
+  // "Follow Dyers Row. Head west" could be taken as going east and coming back, but only at a
+  // pinch.
+  doubt = if usual_ways.all(way => turns_round(map, leg, way, next)) { 0 } else { 1 }
+  next.turns_round = true
+  ways = tracing.ways(map, leg, next, start, stretch.arrival)
+  found + ways.filter(way => turns_round(map, leg, way, next)).map(way => {
+    (Stretch { first: at + 1, turns_round: true, arrival: way.last }, way.misfit + doubt)
+  })
+}
+
+fn legs_after(at: Int, ways: [Way]) -> List<(Stretch, Int)> {
+  ways.map(way => (Stretch { first: at + 1, turns_round: false, arrival: way.last }, way.misfit))
+}
+
+// The orders that turn the walker round. Each does if the whole walk fits no worse for it.
+pub fn ways_back(map: StreetMap, start: CornerId, orders: [Order]) -> List<Order> {
+  var found = List<Order>()
+  is_in_question = List.filled_by(orders.size - 1, at => {
+    next = orders[at + 1].direction
+    next.may_turn_round() and (next.says_back or not orders[at].direction.has_end())
+  })
+
+  if not is_in_question.has(true) { return found }
+
+  opening = Stretch { first: 0, turns_round: false, arrival: none }
+  forks =
+    outlook.survey(opening, orders.size, (at, stretch) => choices(map, start, orders, at, stretch))
+  var stretches: List<Stretch> = [opening]
+  for at in 1..orders.size {
+    stretches =
+      Set.of(stretches.flat_map(stretch => forks[at - 1][stretch].ways.map(way => way.0))).keys()
+    turned = stretches.filter(stretch => {
+      stretch.first == at and stretch.turns_round and not forks[at][stretch].ways.is_empty()
+    })
+
+    if turned.is_empty() { continue }
+    stretches = turned
+    found.push(orders[at])
+  }
+
+  found
+}
