@@ -498,6 +498,18 @@ test "a side trip has the same route and total however its way back is worded" (
   })
 }
 
+test "a compass point that only says which way to follow a street is no turn" with scenarios {
+  with_tool(() => {
+    write_walk("""
+      1. Follow West Street, then turn right into Dyers Row.
+      2. Turn right for 210 m.
+      3. Follow High Street. Head west to Mill Lane.
+      """)
+
+    expect run_command("trace walk map").stdout.starts_with("From Market Cross, 812 m")
+  })
+}
+
 table Fragment | text: Str {
   turn_left    | " Turn left "
   then_right   | ", then right into "

@@ -74,12 +74,17 @@ fn choices(
   found: List<(Stretch, Int)> = if joins { [(stretch, 0)] } else { legs_after(at, usual_ways) }
   if not next.may_turn_round() or not leg.can_be_traced() { return found }
 
-  // "Follow Dyers Row. Head west" could be taken as going east and coming back, but only at a
-  // pinch.
-  doubt = if usual_ways.all(way => turns_round(map, leg, way, next)) { 0 } else { 1 }
   next.turns_round = true
   ways = tracing.ways(map, leg, next, start, stretch.arrival)
+
+  // "Follow Dyers Row. Head west" could mean going east and coming back. That comes second to a way
+  // of walking the leg that fits as well and needs no turn.
+  rival = (usual_ways + ways)
+    .filter(way => not turns_round(map, leg, way, next))
+    .map(way => way.misfit)
+    .min()
   found + ways.filter(way => turns_round(map, leg, way, next)).map(way => {
+    doubt = if rival == way.misfit { 1 } else { 0 }
     (Stretch { first: at + 1, turns_round: true, arrival: way.last }, way.misfit + doubt)
   })
 }
