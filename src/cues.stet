@@ -8,8 +8,9 @@ pub type Cue = side(Side) | compass(Compass) | back | onward
 
 pub data Phrase {
   cue: Cue,
-  size: Int,           // In tokens.
-  count: Int? = none,  // This is 2 for "the second left".
+  size: Int,                   // In tokens.
+  count: Int? = none,          // This is 2 for "the second left".
+  is_tentative: Bool = false,  // It's only taken for a direction if it turns the walker round.
 }
 
 // Whether the walker is told to leave the way that they were going.
@@ -90,8 +91,8 @@ fn straight_on(tokens: [Token]) -> Phrase? {
 }
 
 // "head north", "go due south" or "walk north-eastwards".
-fn by_compass(tokens: [Token]) -> Phrase? {
-  if not has(tokens, 0, "turn {moving_verbs}") { return none }
+fn by_compass(tokens: [Token], verbs: Str) -> Phrase? {
+  if not has(tokens, 0, verbs) { return none }
   at = skip(tokens, 1, "due")
   for size in reverse at + 1..min(at + 2, tokens.size) + 1 {
     name = tokens[at..size].map(token => token.word).join("").trim_suffix("s").trim_suffix("ward")
@@ -117,6 +118,16 @@ fn onward(tokens: [Token]) -> Phrase? {
   Phrase { cue: if has(tokens, 0, "return") { :back } else { :onward }, size: 1 }
 }
 
+// "Return south" or "return via Mill Lane" may only be advice on getting home after the walk.
+fn returning(tokens: [Token]) -> Phrase? {
+  if not has(tokens, 0, "return") { return none }
+  is_order = tokens.size == 1
+    or has(tokens, 1, "and then from toward towards")
+    or (has(tokens, 1, "by via") and is_street(tokens, 2))
+    or by_compass(tokens, "return") is not none
+  if is_order { Phrase { cue: :back, size: 1, is_tentative: true } } else { none }
+}
+
 // The phrase that these tokens begin with.
 pub fn phrase(tokens: [Token]) -> Phrase? {
   require tokens.size > 0
@@ -124,6 +135,7 @@ pub fn phrase(tokens: [Token]) -> Phrase? {
   left_or_right(tokens)
     else turning_back(tokens)
     else straight_on(tokens)
-    else by_compass(tokens)
+    else by_compass(tokens, "turn {moving_verbs}")
     else onward(tokens)
+    else returning(tokens)
 }

@@ -313,9 +313,10 @@ fn drafts(tokens: [Token]) -> List<Draft> {
 // always counts, even if it can't be traced, so that it's never silently skipped.
 fn moves_walker(direction: Direction, draft: Draft, tokens: [Token]) -> Bool {
   if tokens[draft.at].word == "cross" { return direction.has_end() }
+  if draft.phrase.is_tentative and not direction.turns_round { return false }
   direction.has_way()
     or direction.cue is :side(:left | :right)
-    or (direction.cue.is_turn() and draft.at + draft.phrase.size == draft.end)
+    or (direction.meant_cue().is_turn() and draft.at + draft.phrase.size == draft.end)
     or (direction.unknown_street is not none
       and tokens[draft.at..draft.end].any(token => token.is_one_of("along follow")))
 }

@@ -96,9 +96,11 @@ fn orders(all: [Section]) -> List<Order> {
   for section in 1..all.size {
     for sentence in all[section].sentences {
       clauses = directions.clauses(all[section].text, sentence, said => said.may_turn_round())
+      is_tentative = clauses.any(clause => clause.direction.turns_round)
+        and directions.clauses(all[section].text, sentence, _ => false).is_empty()
       for at, clause in clauses {
         direction = Direction { ..clause.direction, turns_round: false }
-        found.push(Order { direction, section, is_mid_sentence: at > 0 })
+        found.push(Order { direction, section, is_mid_sentence: at > 0, is_tentative })
       }
     }
   }

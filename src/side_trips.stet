@@ -6,7 +6,12 @@ import ./streets { CornerId, Move, StreetMap }
 import ./tracing { Way }
 
 // One of a walk's directions, before they're gathered into legs.
-pub data Order { direction: Direction, section: Int, is_mid_sentence: Bool }
+pub data Order {
+  direction: Direction,
+  section: Int,
+  is_mid_sentence: Bool,
+  is_tentative: Bool,  // Its sentence is a story, unless it turns the walker round.
+}
 
 // Whether it's more of this leg, if it doesn't turn the walker round.
 fn Order.joins(self, map: StreetMap, leg: Direction) -> Bool {
@@ -17,6 +22,7 @@ fn Order.joins(self, map: StreetMap, leg: Direction) -> Bool {
 fn in_full(map: StreetMap, orders: [Order]) -> Direction {
   var whole = copy orders[0].direction
   for order in orders[1..] {
+    if order.is_tentative { continue }
     if not order.joins(map, whole) { break }
     whole.add(order.direction)
   }
@@ -58,7 +64,10 @@ fn choices(
   stretch: Stretch,
 ) -> List<(Stretch, Int)> {
   var leg = Direction { ..orders[stretch.first].direction, turns_round: stretch.turns_round }
-  for order in orders[stretch.first + 1..at + 1] { leg.add(order.direction) }
+  for order in orders[stretch.first + 1..at + 1] {
+    if not order.is_tentative { leg.add(order.direction) }
+  }
+
   if at + 1 == orders.size {
     return if leg.has_end() {
       legs_after(at, tracing.ways(map, leg, none, start, stretch.arrival))
@@ -68,7 +77,7 @@ fn choices(
   }
 
   var next = in_full(map, orders[at + 1..]), usual = copy leg
-  joins = orders[at + 1].joins(map, leg)
+  joins = orders[at + 1].is_tentative or orders[at + 1].joins(map, leg)
   if joins { usual.add(next) }
   usual_ways = tracing.ways(map, usual, if joins { none } else { next }, start, stretch.arrival)
   found: List<(Stretch, Int)> = if joins { [(stretch, 0)] } else { legs_after(at, usual_ways) }

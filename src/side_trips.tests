@@ -17,6 +17,11 @@ test "each wording in the rule turns the walker round" {
     "go straight back to High Street",
     "follow Mill Lane back. Continue to High Street",
     "take Mill Lane and walk back to High Street",
+    "go back and walk 50 m",
+    "go back. Follow Mill Lane for 50 m",
+    "return south along Mill Lane for 50 m",
+    "return via Mill Lane to High Street",
+    "turn south and walk 50 m",
     "head south-west for 50 m",
     "go south-east along Mill Lane. Head south for 50 m",
   )
@@ -44,6 +49,13 @@ test "other wordings don't turn the walker round" {
   expect route("Turn left into Mill Lane. Follow it back for 100 m.") == "b m f"
   expect route("Turn left. Walk back along Mill Lane for 100 m.") == "b m f"
   expect route("Turn left for 100 m. Follow Middle Row. Head west to West Street.") == "b m f, f e"
+}
+
+test "words that are only a direction if they turn the walker round are otherwise a story" {
+  story =
+    each("Return via West Street to Market Cross.", "At the Old Mill, head north.", "Go back.")
+  expect route("Turn left for 100 m. {story} Turn right into Middle Row. Go back for 100 m.")
+    == "b m f, f g, g f"
 }
 
 test "a turn that runs on with 'and' is one direction, unless its destination is behind" {
