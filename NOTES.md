@@ -33,6 +33,7 @@
 - A sight inside a blocked stretch is missed, unless the detour happens to pass it in its turn, or the author's walk turns back there and it can be reached. One that's only passed out of its turn is flagged "Passed at another point".
 - A direction that no longer holds is dropped if it has only stock words. Otherwise it's corrected in place, or quoted in brackets where its words may describe a part that's gone.
 - Where a detour brings the walker to a turning point by another way, "walk back", "go back", "head back" and "return" are corrected as "turn back" is. A direction that says it in further words, as in "Follow Mill Lane back" or "Turn round and walk back", is replaced as a whole.
+- If the finished text would be read as another route, each compass point that turned the walker round, and each "back" that's reached by a new way, is replaced by a new direction before the walk is refused. That can happen even if nothing is closed.
 - Stories from a leg that's gone are kept under the detour's first step, with a flag. A story about a kept sight follows the leg that reaches it.
 - A story between a turn and its distance belongs to that leg, even in a step of its own. It isn't moved if the leg stays in the author's words.
 - The stories between two directions include any that open the following steps. But those in a direction's own step stay with its destination, even if a later step's story names another place.

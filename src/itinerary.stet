@@ -110,17 +110,35 @@ fn can_keep_words(guide: Guide, trace: Trace, spliced: Spliced, earlier: [Leg], 
     return false
   }
 
-  // Only the cue can be corrected, so any other "back" would still turn the walker round.
-  if leg.arrives_anew and trace.turns_round(source) and not direction.turns_by_cue_alone() {
-    return false
-  }
-
   has_same_approach = not leg.arrives_anew
     and (earlier.last().map(before => before.is_whole and before.keeps_words) else true)
   has_same_approach or direction.approach is none or direction.approach_words is not none
 }
 
-pub fn plan(map: StreetMap, guide: Guide, trace: Trace, spliced: Spliced) -> Itinerary {
+// Only the cue can be corrected, so any other "back" would still turn the walker round.
+fn turns_round_wrongly(guide: Guide, trace: Trace, leg: Leg) -> Bool {
+  source = leg.source else return false
+  leg.arrives_anew
+    and trace.turns_round(source)
+    and not guide.legs[source].direction.turns_by_cue_alone()
+}
+
+// What "back" means depends on how the walker arrives. And a compass point no longer means turning
+// round once the leg before it has been given a distance.
+fn may_be_misread(guide: Guide, leg: Leg) -> Bool {
+  direction = guide.legs[leg.source else return false].direction
+  (leg.arrives_anew and direction.says_back)
+    or (direction.turns_round and direction.cue is :compass(_))
+}
+
+// With `spells_out`, the legs that may be misread get new directions.
+pub fn plan(
+  map: StreetMap,
+  guide: Guide,
+  trace: Trace,
+  spliced: Spliced,
+  spells_out: Bool = false,
+) -> Itinerary {
   claim covers(result.legs.map(leg => leg.course), spliced.moves.size)
   claim every leg in result.legs { has_true_turn(map, spliced.moves, leg.course) }
 
@@ -153,6 +171,16 @@ pub fn plan(map: StreetMap, guide: Guide, trace: Trace, spliced: Spliced) -> Iti
       follows_on(legs, index + 1) or (is_last and legs[index].is_whole and legs[index].keeps_words)
     if is_untouched and tracing.stated_distance(guide, source) is some(stated) and stated.is_exact {
       legs[index].metres = stated.metres
+    }
+  }
+
+  // This comes after the figures are settled, so that a way back's wording can't change the total.
+  for index in 0..legs.size {
+    invariant legs.map(leg => leg.course) == courses
+
+    if turns_round_wrongly(guide, trace, legs[index])
+        or (spells_out and may_be_misread(guide, legs[index])) {
+      legs[index].keeps_words = false
     }
   }
 

@@ -84,20 +84,24 @@ fn plan(walk: Source, streets: Source, closures: Source) -> Revision {
 
 fn revise(walk: Source, streets: Source, closures: Source) {
   // Nothing is printed that hasn't been traced again.
-  claim before write(_) { proofreading.is_faithful returned true }
+  claim before write(_) { last proofreading.is_faithful returned true }
 
-  revised = plan(walk, streets, closures)
-  laid_out = layout.lay_out(revised)
-  text = printing.text(revised, laid_out)
-  if not proofreading.is_faithful(revised, text) {
-    message = "the revised steps could be read as another route, so they weren't printed; "
-      + "try plainer directions and exact distances near the closures"
+  var revised = plan(walk, streets, closures)
+  for is_retry in [false, true] {
+    if is_retry { revised.spell_out_ways_back() }
+    laid_out = layout.lay_out(revised)
+    text = printing.text(revised, laid_out)
+    if not proofreading.is_faithful(revised, text) { continue }
 
-    fail Failure { exit_code: no_route, message }
+    write(if walk.had_crlf { text.replace("\n", "\r\n") } else { text })
+    io.print_error(report.text(revised, laid_out.checks))
+    return
   }
 
-  write(if walk.had_crlf { text.replace("\n", "\r\n") } else { text })
-  io.print_error(report.text(revised, laid_out.checks))
+  message = "the revised steps could be read as another route, so they weren't printed; "
+    + "try plainer directions and exact distances near the closures"
+
+  fail Failure { exit_code: no_route, message }
 }
 
 fn run(command: Command) {

@@ -451,6 +451,7 @@ table WayBack | text: Str {
   head_back   | "head back along STREET. Follow it for FAR"
   returning   | "return along STREET for FAR"
   compass     | "walk POINT along STREET for FAR"
+  bare        | "turn POINT and walk FAR"
   follow      | "follow STREET back to GOAL for FAR"
 }
 
@@ -482,11 +483,12 @@ test "a side trip has the same route and total however its way back is worded" (
     .replace("FAR", far)
     .replace("GOAL", goal)
     .replace("POINT", point)
+  twin = "turn back{if back.text.contains("STREET") { " along {street}" } else { "" }} for {far}"
   closures = ["", "Mill Lane", west_high_street, "Fish Street", "Bridge Street"][Int(shut) % 5]
   with_tool(() => {
     write_file("map", map_text)
     var results = List<(Text, Text?)>()
-    for way in [worded, "turn back along {street} for {far}"] {
+    for way in [worded, twin] {
       write_walk("{out}{pause.text}{way}.", closures)
       traced = run_command("trace walk map").stdout
       expect traced.ends_with(" {last.metres}  {map.describe(last.from)}\n")
@@ -507,6 +509,37 @@ test "a compass point that only says which way to follow a street is no turn" wi
       """)
 
     expect run_command("trace walk map").stdout.starts_with("From Market Cross, 812 m")
+  })
+}
+
+test "a way back keeps the author's round figure, even if it's reworded" with scenarios {
+  order = each("Turn back along Mill Lane", "Follow Mill Lane back")
+  with_tool(() => {
+    write_walk("{to_the_mill}\n3. {order} to High Street for 100 m.", west_high_street)
+    expect run_command("revise walk map closures").stdout.ends_with("Total distance: 560 m.\n")
+  })
+}
+
+test "a way back that would be misread once it's printed is put in plain words" with scenarios {
+  (steps, closures, ending) = each(
+    // With a distance out, the compass point would lead along Dyers Row.
+    (
+      "1. Head east for 420 m.\n2. Turn left into Wall Walk.\n3. Walk south-west for 240 m.",
+      "",
+      "Turn back along Wall Walk and follow it for 240 m.\n\nTotal distance: 870 m.\n",
+    ),
+    // "Turn left to High Street" would be a turn into it.
+    (
+      "1. Head east for 180 m. Turn left for 180 m. Turn right for 136 m.\n"
+        + "2. Go back to Mill Lane along Dyers Row.",
+      "Mill Lane",
+      "Turn left into Dyers Row and follow it for 136 m.\n\nTotal distance: 624 m.\n",
+    ),
+  )
+
+  with_tool(() => {
+    write_walk(steps, closures)
+    expect run_command("revise walk map closures").stdout.ends_with(ending)
   })
 }
 

@@ -48,6 +48,11 @@ pub fn Revision.new(
   }
 }
 
+// Gives up the author's words for any way back that could be misread in the revised walk.
+pub fn Revision.spell_out_ways_back(edit self) {
+  @itinerary = itinerary.plan(@map, @guide, @trace, @spliced, spells_out: true)
+}
+
 pub fn Revision.moves_of(self, leg: Leg) -> [Move] {
   @spliced.moves[leg.course.first..leg.course.end]
 }
