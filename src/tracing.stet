@@ -240,6 +240,13 @@ fn Reading.compete(edit self, other: Reading, map: StreetMap, layers: [List<Read
   @ambiguous_leg = @ambiguous_leg else tie
 }
 
+// Whether the walk is known to fit, but not by this reading, so that it isn't worth carrying on.
+fn is_blind_alley(prospects: [Prospects], leg: Int, ending: Reading) -> Bool {
+  not prospects.is_empty()
+    and prospects[0][none].outlook.unreached == 0
+    and prospects[leg + 1][some(ending.last)].outlook.unreached > 0
+}
+
 // Where the walker may be before a leg: each reading so far, or else the start.
 fn positions(guide: Guide, layers: [List<Reading>]) -> List<(CornerId, Reading?)> {
   layer = layers.last() else return [(guide.start.corner, none)]
@@ -267,6 +274,7 @@ fn next_layer(
       var found = endings(map, direction, next, first)
       if stated_distance(guide, leg) is none { found = first_chance(found, prospects[leg + 1]) }
       for ending in found {
+        if is_blind_alley(prospects, leg, ending) { continue }
         reading = Reading {
           ..ending,
           earlier: before.map(_ => index),
