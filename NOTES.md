@@ -24,6 +24,7 @@
 - Up to about 22 degrees is "straight on", up to 45 is "bear", and over 135 is "sharp". The author's own "left" is accepted for any turn to that side.
 - With no distance to go by, the walker takes the first chance to do what the next direction says. That's the nearest corner from which the remaining directions fit, even if a farther one fits a figure more closely. A corner is passed over for a better one if it makes a landmark or a count of turnings wrong, or strains a turn, as when "left" would be a slight bend in the street.
 - Turning round "fits the map" if all of the remaining directions then fit, no worse than they do otherwise.
+- For a walker who has already turned round in a street, "the way the walker entered the street" is the way they set off from there.
 - A bare "Go back" or "Head south", and "Return south", "Return via Mill Lane" and the like, are directions only where they turn the walker round. Otherwise they're stories.
 - "Turn round and walk back" is one turn, even in two sentences, if the first part names no street, distance or destination.
 - Where the walker could have come either way, as in "Follow Dyers Row. Head west to West Street", a reading that needs no turning round comes first.

@@ -543,6 +543,18 @@ test "a way back that would be misread once it's printed is put in plain words" 
   })
 }
 
+test "a compass point is compared with the way into the street, even a leg earlier" with scenarios {
+  with_tool(() => {
+    write_walk("""
+      1. Follow West Street, then go straight on into Ford Lane for 100 m.
+      2. Continue along Ford Lane, which bends north-east.
+      3. Walk south-east for 110 m.
+      """)
+
+    expect run_command("trace walk map").stdout.ends_with("108  corner ford\n")
+  })
+}
+
 table Fragment | text: Str {
   turn_left    | " Turn left "
   then_right   | ", then right into "

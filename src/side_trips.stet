@@ -30,8 +30,35 @@ fn in_full(map: StreetMap, orders: [Order]) -> Direction {
   whole
 }
 
+// A leg that's under way.
+type Stretch {
+  first: Int,  // The order that began it.
+  turns_round: Bool = false,
+  arrival: Move? = none,  // The block before it.
+  entry: Move? = none,    // The block by which the walker entered the street of `arrival`.
+}
+
+// The block by which the walker entered this leg's street, or last turned round in it.
+fn Stretch.entry_by(self, way: Way) -> Move {
+  (some(arrival), some(entry)) = (@arrival, @entry) else return way.first
+  if arrival.street == way.first.street and not way.first.undoes(arrival) {
+    entry
+  } else {
+    way.first
+  }
+}
+
+// The next leg, if this one goes by `way` and ends with the order at `at`.
+fn Stretch.leg_after(self, at: Int, way: Way) -> Stretch {
+  Stretch { first: at + 1, arrival: way.last, entry: @entry_by(way) }
+}
+
+fn Stretch.legs_after(self, at: Int, ways: [Way]) -> List<(Stretch, Int)> {
+  ways.map(way => (@leg_after(at, way), way.misfit))
+}
+
 // README.md's rule, for a walker who has walked `leg` by `way`, and is now told `next`.
-fn turns_round(map: StreetMap, leg: Direction, way: Way, next: Direction) -> Bool {
+fn Stretch.is_turned_by(self, map: StreetMap, leg: Direction, way: Way, next: Direction) -> Bool {
   if next.street is some(street) and street != way.last.street { return false }
 
   // "Turn round and walk back" is only one turn.
@@ -48,12 +75,8 @@ fn turns_round(map: StreetMap, leg: Direction, way: Way, next: Direction) -> Boo
   }
 
   :compass(compass) = next.cue else return next.cue == :back
-  not leg.has_end() and compass.is_near(map.heading(way.first.reversed()))
+  not leg.has_end() and compass.is_near(map.heading(@entry_by(way).reversed()))
 }
-
-// A leg that's under way. It began with the order at `first`, when the walker had come by
-// `arrival`.
-type Stretch { first: Int, turns_round: Bool, arrival: Move? }
 
 // How the walk can go on after the order at `at`, and how badly each choice fits.
 fn choices(
@@ -70,7 +93,7 @@ fn choices(
 
   if at + 1 == orders.size {
     return if leg.has_end() {
-      legs_after(at, tracing.ways(map, leg, none, start, stretch.arrival))
+      stretch.legs_after(at, tracing.ways(map, leg, none, start, stretch.arrival))
     } else {
       []
     }
@@ -80,7 +103,12 @@ fn choices(
   joins = orders[at + 1].is_tentative or orders[at + 1].joins(map, leg)
   if joins { usual.add(next) }
   usual_ways = tracing.ways(map, usual, if joins { none } else { next }, start, stretch.arrival)
-  found: List<(Stretch, Int)> = if joins { [(stretch, 0)] } else { legs_after(at, usual_ways) }
+  found: List<(Stretch, Int)> = if joins {
+    [(stretch, 0)]
+  } else {
+    stretch.legs_after(at, usual_ways)
+  }
+
   if not next.may_turn_round() or not leg.can_be_traced() { return found }
 
   next.turns_round = true
@@ -89,17 +117,13 @@ fn choices(
   // "Follow Dyers Row. Head west" could mean going east and coming back. That comes second to a way
   // of walking the leg that fits as well and needs no turn.
   rival = (usual_ways + ways)
-    .filter(way => not turns_round(map, leg, way, next))
+    .filter(way => not stretch.is_turned_by(map, leg, way, next))
     .map(way => way.misfit)
     .min()
-  found + ways.filter(way => turns_round(map, leg, way, next)).map(way => {
+  found + ways.filter(way => stretch.is_turned_by(map, leg, way, next)).map(way => {
     doubt = if rival == way.misfit { 1 } else { 0 }
-    (Stretch { first: at + 1, turns_round: true, arrival: way.last }, way.misfit + doubt)
+    (Stretch { ..stretch.leg_after(at, way), turns_round: true }, way.misfit + doubt)
   })
-}
-
-fn legs_after(at: Int, ways: [Way]) -> List<(Stretch, Int)> {
-  ways.map(way => (Stretch { first: at + 1, turns_round: false, arrival: way.last }, way.misfit))
 }
 
 // The orders that turn the walker round. Each does if the whole walk fits no worse for it.
@@ -112,7 +136,7 @@ pub fn ways_back(map: StreetMap, start: CornerId, orders: [Order]) -> List<Order
 
   if not is_in_question.has(true) { return found }
 
-  opening = Stretch { first: 0, turns_round: false, arrival: none }
+  opening = Stretch { first: 0 }
   forks =
     outlook.survey(opening, orders.size, (at, stretch) => choices(map, start, orders, at, stretch))
   var stretches: List<Stretch> = [opening]
