@@ -65,9 +65,10 @@ pub fn StreetMap.is_at(self, corner: CornerId, named: Named) -> Bool {
 
 // The next block for someone who is following a street. Where it forks, that's the straightest.
 pub fn StreetMap.onward(self, move: Move) -> Move? {
-  @corners[move.to].exits
-    .filter(exit => exit.street == move.street and not exit.undoes(move))
-    .min_by(exit => @heading(move).angle_to(@heading(exit)))
+  exits =
+    @corners[move.to].exits.filter(exit => exit.street == move.street and not exit.undoes(move))
+  if exits.size == 1 { return exits[0] }  // Measuring angles is slow, and streets seldom fork.
+  exits.min_by(exit => @heading(move).angle_to(@heading(exit)))
 }
 
 // Names a corner as a visitor would know it.
