@@ -116,4 +116,6 @@ Only tested: reading the three files, tracing the author's directions, that deto
 streets and are short, that distances are measured rightly, that every missed sight is flagged, that
 no story is lost or reordered, and the numbering. One test makes up walks and closures, and paces
 out the result by its printed turns and distances alone, with the step numbers in any place.
-Another checks that a story fares the same whether it or its direction names the sight.
+Another checks that a story fares the same whether it or its direction names the sight. Others check
+that a side trip has the same route and total however its way back is worded, that no "back" is left
+to turn a visitor round after a detour, and that a leg with no distance ends at its first chance.

@@ -42,3 +42,18 @@ test "$(grep -c '^Closed: ' err)" = 891
 # The legs add up to the total.
 sum=$(sed 's/\[[^]]*\]//g' out | grep -o 'for [0-9,]* m' | tr -d , | awk '{ sum += $2 } END { print sum }')
 test "$sum" = "$(awk '/^Total distance/ { printf "%.0f", $3 * 1000 }' out)"
+
+# 2,000 steps up and down the first row, with 500 side trips whose turning points have to be found.
+awk 'BEGIN {
+  print "Start at Home.\n"
+  split("Walk south for 55 m.|Return to Row 0.|Go back for 55 m.", back, "|")
+  for (n = 0; n < 500; n++) {
+    print ++step ". Head east along Row 0 for 100 m."
+    print ++step ". Turn left into Avenue 2."
+    print ++step ". " back[n % 3 + 1]
+    print ++step ". Turn right into Row 0. Walk back to Home."
+  }
+}' > walk
+
+"$PROGRAM" revise walk map closures > out 2> err || { cat err; exit 1; }
+test "$(tail -n 1 out)" = "Total distance: 151,665 m."
