@@ -16,7 +16,7 @@ pub data Phrase {
 // Whether the walker is told to leave the way that they were going.
 pub fn Cue.is_turn(self) -> Bool { self is :side(:left | :right | :behind) }
 
-const moving_verbs = "go continue keep carry walk head proceed stroll"
+pub const moving_verbs = "go continue keep carry walk head proceed stroll"
 pub const street_prepositions = "into onto along down up on through"
 
 fn has(tokens: [Token], at: Int, choices: Str) -> Bool {
@@ -90,18 +90,29 @@ fn straight_on(tokens: [Token]) -> Phrase? {
   Phrase { cue: :side(:ahead), size: skip(tokens, at + 1, "on ahead") }
 }
 
-// "head north", "go due south" or "walk north-eastwards".
-fn by_compass(tokens: [Token], verbs: Str) -> Phrase? {
-  if not has(tokens, 0, verbs) { return none }
-  at = skip(tokens, 1, "due")
-  for size in reverse at + 1..min(at + 2, tokens.size) + 1 {
-    name = tokens[at..size].map(token => token.word).join("").trim_suffix("s").trim_suffix("ward")
-    if tokens[size - 1].meaning is :word and Compass.from_name(name) is some(compass) {
-      return Phrase { cue: :compass(compass), size }
+// The compass point that begins at `at`, such as "north-eastwards", and the position after it.
+pub fn compass_at(tokens: [Token], at: Int) -> (Compass, Int)? {
+  first = try tokens.get(at)
+  if not ["north", "south", "east", "west"].any(point => first.word.starts_with(point)) {
+    return none
+  }
+
+  for end in reverse at + 1..min(at + 2, tokens.size) + 1 {
+    word = tokens[at..end].map(token => token.word).join("")
+    name = word.trim_suffix("s").trim_suffix("ward").trim_suffix("bound").trim_suffix("erly")
+    if tokens[end - 1].meaning is :word and Compass.from_name(name) is some(compass) {
+      return (compass, skip(tokens, end, "direction"))
     }
   }
 
   none
+}
+
+// "head north", "go due south" or "walk north-eastwards".
+fn by_compass(tokens: [Token], verbs: Str) -> Phrase? {
+  if not has(tokens, 0, verbs) { return none }
+  (compass, size) = try compass_at(tokens, skip(tokens, 1, "due"))
+  Phrase { cue: :compass(compass), size }
 }
 
 // These verbs are common in stories too, so the next word has to suit a direction.

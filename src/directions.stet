@@ -1,6 +1,8 @@
 // Tells directions from stories, and reads what a direction says.
+import ./bearings
 import ./cues { Cue, Phrase }
 import ./distances { Distance }
+import ./geometry { Compass }
 import ./sentences { Sentence, Token }
 import ./streets { Named, StreetId, StreetMap }
 import ./words { Span }
@@ -12,7 +14,9 @@ pub data Direction {
   count: Int?,
   says_back: Bool,  // "Walk back along" may mean turning round, but "continue along" never does.
   turns_round: Bool = false,  // It was found to mean "turn back". See side_trips.stet.
+  bearings: List<Compass> = [],  // Each compass point that says which way the leg goes.
   street: StreetId? = none,
+  keeps_street: Bool = false,  // It calls the walker's street "it", as in "Follow it south".
   distance: Distance? = none,
   destination: Named? = none,
   landmarks: List<Named> = [],      // "At the Old Mill, turn left off High Street" has two.
@@ -77,6 +81,7 @@ pub fn Direction.goes_on_with(self, map: StreetMap, later: Direction) -> Bool {
   if later.says_where_it_begins() or not @is_continued_by(later) { return false }
 
   // "Head north" leaves a street that nowhere runs that way.
+  if later.keeps_street { return true }
   (some(street), none, :compass(compass)) = (@street, later.street, later.cue) else return true
   map.blocks_of(street).any(move => compass.is_near(map.heading(move)))
 }
@@ -210,8 +215,8 @@ fn Direction.find_ties(edit self, tokens: [Token]) {
   }
 }
 
-// Reads one clause, whose cue is at `at`.
-fn read(text: Str, tokens: [Token], at: Int, phrase: Phrase) -> Direction {
+// Reads one clause, whose cue is at `at`. One that runs on from another has no cue of its own.
+fn read(text: Str, tokens: [Token], at: Int, phrase: Phrase, is_run_on: Bool) -> Direction {
   var direction = Direction {
     cue: phrase.cue,
     phrase: Span { start: tokens[at].span.start, end: tokens[at + phrase.size - 1].span.end },
@@ -260,6 +265,17 @@ fn read(text: Str, tokens: [Token], at: Int, phrase: Phrase) -> Direction {
 
   if direction.street is none {
     direction.unknown_street = unknown_street(text, tokens[at..])
+    object = tokens[at + phrase.size..].first_where(token => token.word != "along")
+    direction.keeps_street = object?.word == "it"
+  }
+
+  direction.bearings = bearings.mentions(direction, tokens)
+    .filter(mention => mention.is_bearing)
+    .map(mention => mention.compass)
+
+  // "Follow Mill Lane south" is "Head south along Mill Lane".
+  if phrase.cue == :onward and not is_run_on and direction.bearings.first() is some(compass) {
+    direction.cue = :compass(compass)
   }
 
   direction.find_ties(tokens)
@@ -281,10 +297,18 @@ fn boundary(tokens: [Token], earliest: Int, at: Int) -> (Int, Int) {
 }
 
 // A clause as a range of tokens.
-type Draft { first: Int, end: Int, at: Int, phrase: Phrase, turns_round: Bool = false }
+type Draft {
+  first: Int,
+  end: Int,
+  at: Int,
+  phrase: Phrase,
+  is_run_on: Bool = false,
+  turns_round: Bool = false,
+}
 
 fn Draft.read(self, text: Str, tokens: [Token]) -> Direction {
-  Direction { ..read(text, tokens[@first..@end], @at - @first, @phrase), turns_round: @turns_round }
+  direction = read(text, tokens[@first..@end], @at - @first, @phrase, @is_run_on)
+  Direction { ..direction, turns_round: @turns_round }
 }
 
 // Whether only "and" parts its cue from a street's name, as in "into West Street and walk back".
@@ -330,7 +354,7 @@ fn joined_drafts(text: Str, tokens: [Token], turns_round: fn(Direction) -> Bool)
 
     // "Turn left into West Street and walk back" is one order, which only says "back" elsewhere.
     runs_on = draft.runs_on(tokens) and before?.is_continued_by(draft.read(text, tokens)) == true
-    if runs_on { draft.phrase.cue = :onward }
+    if runs_on { (draft.phrase.cue, draft.is_run_on) = (:onward, true) }
     if not runs_on or before?.cue.is_turn() == true {
       draft.turns_round = turns_round(draft.read(text, tokens))
     }

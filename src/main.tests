@@ -453,6 +453,12 @@ table WayBack | text: Str {
   compass     | "walk POINT along STREET for FAR"
   bare        | "turn POINT and walk FAR"
   follow      | "follow STREET back to GOAL for FAR"
+  after_name  | "follow STREET POINT for FAR"
+  after_it    | "follow it POINTwards for FAR"
+  after_far   | "walk FAR POINT"
+  heading     | "take STREET, heading POINT, for FAR"
+  turn_first  | "turn POINT and follow STREET for FAR"
+  both        | "walk back POINT along STREET for FAR"
 }
 
 test "a side trip has the same route and total however its way back is worded" (
@@ -552,6 +558,36 @@ test "a compass point is compared with the way into the street, even a leg earli
       """)
 
     expect run_command("trace walk map").stdout.ends_with("108  corner ford\n")
+  })
+}
+
+test "a compass point after the street's name never points into the closed block" with scenarios {
+  expect_revised(
+    "{to_the_mill}\n3. Follow Mill Lane south for 90 m.",
+    "Mill Lane between High Street and the Old Mill",
+    """
+      1. Head east along High Street for 182 m.
+      2. [Detour: the way along Mill Lane is closed.]
+         Go straight on along High Street and follow it for 120 m to Fish Street.
+      3. Turn left into Fish Street and follow it for 186 m to Dyers Row.
+      4. Turn left into Dyers Row and follow it for 136 m to Mill Lane.
+      5. Turn left into Mill Lane and follow it for 90 m to the Old Mill.
+      6. Turn back along Mill Lane and follow it for 90 m to Dyers Row.
+      7. Turn right into Dyers Row and follow it for 136 m to Fish Street.
+      8. Turn right into Fish Street and follow it for 186 m to High Street.
+      9. Turn right into High Street and follow it for 120 m.
+
+      Total distance: 1,246 m.
+      """,
+  )
+}
+
+test "a compass point that the street doesn't run towards is refused" with scenarios {
+  with_tool(() => {
+    write_walk("1. Follow High Street west for 180 m.")
+    reason = "there's no such way along High Street from Market Cross"
+    expect run_command("revise walk map closures")
+      == refusal(1, "walk:3: can't follow step 1: {reason}")
   })
 }
 

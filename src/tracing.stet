@@ -57,6 +57,10 @@ fn turn_penalty(map: StreetMap, direction: Direction, arrival: Move?, exit: Move
   cue = direction.meant_cue()
   if cue is :compass(compass) {
     if not compass.fits(heading) { return none }
+    if direction.keeps_street and arrival is some(last) and last.street != exit.street {
+      return none
+    }
+
     return if heading.compass() == compass { 0 } else { loose_turn }
   }
 

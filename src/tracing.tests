@@ -37,6 +37,12 @@ test "a direction that says where it begins, or leaves the street, is a leg of i
   expect route("{first}Head north for 50 m.") == "a b, b m"
 }
 
+test "a compass point after 'it' never leads into another street" {
+  expect route("Follow High Street for 100 m. Follow it west for 100 m.") == "a b, b a"
+  expect route("Follow High Street{each("", " for 100 m")}. Follow it north for 50 m.")
+    .starts_with("can't follow")
+}
+
 test "a ring can be walked once round, and is left at the first chance" {
   map = map_file.read("""
     corner a 0 0
