@@ -56,6 +56,11 @@ pub fn Direction.meant_cue(self) -> Cue {
   if @turns_round { :side(:behind) } else { @cue }
 }
 
+// The compass points that the cue doesn't stand for, as in "Turn left and walk north".
+pub fn Direction.further_bearings(self) -> List<Compass> {
+  @bearings.filter(compass => @cue != :compass(compass))
+}
+
 // Whether changing its turn isn't enough for a walker who arrives along another street.
 pub fn Direction.needs_its_arrival(self) -> Bool {
   @street is none or @landmarks.any(named => named is :street(_))
@@ -70,24 +75,27 @@ pub fn Direction.says_where_it_begins(self) -> Bool {
 }
 
 // Whether `later` only says more about this leg, as "follow it for 50 m" does after a turn.
-pub fn Direction.is_continued_by(self, later: Direction) -> Bool {
+pub fn Direction.is_continued_by(self, map: StreetMap, later: Direction) -> Bool {
   if later.meant_cue().is_turn() or later.approach is not none { return false }
   same_street = @street is none or later.street is none or @street == later.street
-  not later.has_way() or (same_street and not @has_end())
+  not later.has_way() or (same_street and not @has_end() and not @is_left_by(map, later))
+}
+
+// "Head north" leaves a street that nowhere runs that way.
+fn Direction.is_left_by(self, map: StreetMap, later: Direction) -> Bool {
+  (some(street), none, :compass(compass)) = (@street, later.street, later.cue) else return false
+  not later.keeps_street
+    and not map.blocks_of(street).any(move => compass.is_near(map.heading(move)))
 }
 
 // Whether `later`, in a sentence of its own, describes the rest of this leg, in whichever step.
 pub fn Direction.goes_on_with(self, map: StreetMap, later: Direction) -> Bool {
-  if later.says_where_it_begins() or not @is_continued_by(later) { return false }
-
-  // "Head north" leaves a street that nowhere runs that way.
-  if later.keeps_street { return true }
-  (some(street), none, :compass(compass)) = (@street, later.street, later.cue) else return true
-  map.blocks_of(street).any(move => compass.is_near(map.heading(move)))
+  not later.says_where_it_begins() and @is_continued_by(map, later)
 }
 
 // Takes in what a later part of the same leg says.
 pub fn Direction.add(edit self, later: Direction) {
+  @bearings.extend(later.bearings)
   @street = @street else later.street
   @distance = @distance else later.distance
   @destination = @destination else later.destination
@@ -346,21 +354,27 @@ fn moves_walker(direction: Direction, draft: Draft, tokens: [Token]) -> Bool {
 }
 
 // Joins each draft to the one before, unless it begins a leg.
-fn joined_drafts(text: Str, tokens: [Token], turns_round: fn(Direction) -> Bool) -> List<Draft> {
+fn joined_drafts(
+  map: StreetMap,
+  text: Str,
+  tokens: [Token],
+  turns_round: fn(Direction) -> Bool,
+) -> List<Draft> {
   var kept = List<Draft>()
   for cut in drafts(tokens) {
     var draft = cut
     before = kept.last()?.read(text, tokens)
 
     // "Turn left into West Street and walk back" is one order, which only says "back" elsewhere.
-    runs_on = draft.runs_on(tokens) and before?.is_continued_by(draft.read(text, tokens)) == true
+    runs_on =
+      draft.runs_on(tokens) and before?.is_continued_by(map, draft.read(text, tokens)) == true
     if runs_on { (draft.phrase.cue, draft.is_run_on) = (:onward, true) }
     if not runs_on or before?.cue.is_turn() == true {
       draft.turns_round = turns_round(draft.read(text, tokens))
     }
 
     direction = draft.read(text, tokens)
-    if moves_walker(direction, draft, tokens) and before?.is_continued_by(direction) != true {
+    if moves_walker(direction, draft, tokens) and before?.is_continued_by(map, direction) != true {
       kept.push(if kept.is_empty() { Draft { ..draft, first: 0 } } else { draft })
     } else if not kept.is_empty() {
       edit last = kept[kept.size - 1]
@@ -374,9 +388,14 @@ fn joined_drafts(text: Str, tokens: [Token], turns_round: fn(Direction) -> Bool)
 
 // The clauses of a direction, or none for a story. Only connectives lie between them.
 // `turns_round` picks out those that mean "turn back" in other words.
-pub fn clauses(text: Str, sentence: Sentence, turns_round: fn(Direction) -> Bool) -> List<Clause> {
+pub fn clauses(
+  map: StreetMap,
+  text: Str,
+  sentence: Sentence,
+  turns_round: fn(Direction) -> Bool,
+) -> List<Clause> {
   tokens = sentence.tokens
-  kept = joined_drafts(text, tokens, turns_round)
+  kept = joined_drafts(map, text, tokens, turns_round)
   List.filled_by(kept.size, index => {
     draft = kept[index]
     start = if index == 0 { sentence.span.start } else { tokens[draft.first].span.start }

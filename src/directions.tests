@@ -21,7 +21,7 @@ fn Direction.summary(self, map: StreetMap) -> Text {
 }
 
 fn clauses_of(text: Str) -> List<Clause> {
-  clauses(text, sentences.split(town.map(), text)[0], _ => false)
+  clauses(town.map(), text, sentences.split(town.map(), text)[0], _ => false)
 }
 
 fn says(text: Str) -> Text {

@@ -91,13 +91,13 @@ fn sections(map: StreetMap, text: Str) -> List<Section> {
 }
 
 // The steps' directions, with a clause of its own for each that may turn the walker round.
-fn orders(all: [Section]) -> List<Order> {
+fn orders(map: StreetMap, all: [Section]) -> List<Order> {
   var found = List<Order>()
   for section in 1..all.size {
     for sentence in all[section].sentences {
-      clauses = directions.clauses(all[section].text, sentence, said => said.may_turn_round())
+      clauses = directions.clauses(map, all[section].text, sentence, said => said.may_turn_round())
       is_tentative = clauses.any(clause => clause.direction.turns_round)
-        and directions.clauses(all[section].text, sentence, _ => false).is_empty()
+        and directions.clauses(map, all[section].text, sentence, _ => false).is_empty()
       for at, clause in clauses {
         direction = Direction { ..clause.direction, turns_round: false }
         found.push(Order { direction, section, is_mid_sentence: at > 0, is_tentative })
@@ -108,13 +108,14 @@ fn orders(all: [Section]) -> List<Order> {
   found
 }
 
-fn passages(section: Section) -> List<Passage> {
+fn passages(map: StreetMap, section: Section) -> List<Passage> {
   text = section.text
   var found = List<Passage>(), end = 0, line = section.line
   for sentence in section.sentences {
     var parts = List<(Span, Direction?)>()
     if section.marker is not none {
-      clauses = directions.clauses(text, sentence, said => section.ways_back.has(said.phrase.start))
+      clauses =
+        directions.clauses(map, text, sentence, said => section.ways_back.has(said.phrase.start))
       for clause in clauses { parts.push((clause.span, clause.direction)) }
     }
 
@@ -208,7 +209,7 @@ fn split_closing(edit last: Step) -> List<Passage> {
 fn assemble(map: StreetMap, all: [Section]) -> Guide {
   var opening = List<Passage>(), steps = List<Step>(), gap = ""
   for section in all {
-    found = passages(section)
+    found = passages(map, section)
     end = found.last().map(last => last.offset + last.text.size) else 0
     if section.marker is some(marker) {
       steps.push(Step { gap, marker, passages: found })
@@ -246,7 +247,7 @@ pub fn read(map: StreetMap, text: Str) -> Guide {
   guide = assemble(map, all)
 
   // The ways back from side trips can only be found once the start is known, and each begins a leg.
-  ways_back = side_trips.ways_back(map, guide.start.corner, orders(all))
+  ways_back = side_trips.ways_back(map, guide.start.corner, orders(map, all))
   if ways_back.is_empty() { return guide }
   for order in ways_back {
     all[order.section].ways_back.add(order.direction.phrase.start)

@@ -86,24 +86,40 @@ fn starts_leg(map: StreetMap, spliced: Spliced, sources: [Int?], at: Int) -> Boo
 
 // Whether a direction can be cut down to the moves from..to of the author's route. One that has
 // only stock words isn't worth the risk.
-fn can_shorten(guide: Guide, trace: Trace, source: Int, from: Int, to: Int) -> Bool {
+fn can_shorten(
+  map: StreetMap,
+  guide: Guide,
+  trace: Trace,
+  source: Int,
+  from: Int,
+  to: Int,
+) -> Bool {
   direction = guide.legs[source].direction
   if direction.is_plain or guide.legs[source].parts > 1 or direction.distance?.is_exact == false {
     return false
   }
 
-  (from == trace.bounds[source] or not direction.describes_start)
+  headings = trace.moves[from..to].map(move => map.heading(move))
+  direction.further_bearings().all(compass => headings.any(heading => compass.is_near(heading)))
+    and (from == trace.bounds[source] or not direction.describes_start)
     and (to == trace.bounds[source + 1] or not direction.describes_end)
 }
 
 // `earlier` has the revised legs before this one.
-fn can_keep_words(guide: Guide, trace: Trace, spliced: Spliced, earlier: [Leg], leg: Leg) -> Bool {
+fn can_keep_words(
+  map: StreetMap,
+  guide: Guide,
+  trace: Trace,
+  spliced: Spliced,
+  earlier: [Leg],
+  leg: Leg,
+) -> Bool {
   (some(source), some(from)) = (leg.source, spliced.originals[leg.course.first]) else return false
   direction = guide.legs[source].direction
   if not leg.is_whole {
     is_first_part = earlier.last_where(other => other.source is not none)?.source != source
     to = from + leg.course.end - leg.course.first
-    if not is_first_part or not can_shorten(guide, trace, source, from, to) { return false }
+    if not is_first_part or not can_shorten(map, guide, trace, source, from, to) { return false }
   }
 
   if leg.arrives_anew and (direction.needs_its_arrival() or earlier.is_empty() or source == 0) {
@@ -158,7 +174,7 @@ pub fn plan(
       metres: streets.length(spliced.moves[course.first..course.end]),
     }
 
-    legs.push(Leg { ..leg, keeps_words: can_keep_words(guide, trace, spliced, legs, leg) })
+    legs.push(Leg { ..leg, keeps_words: can_keep_words(map, guide, trace, spliced, legs, leg) })
   }
 
   // Away from the detours, the author's round figures stay.

@@ -591,6 +591,21 @@ test "a compass point that the street doesn't run towards is refused" with scena
   })
 }
 
+test "a compass point isn't left in a leg that's cut short of its bend" with scenarios {
+  bend = "Turn right into leafy Ford Lane and follow it east for 210 m."
+  with_tool(() => {
+    write_file("map", example_map.utf8_lossy() + "street Ford Path: ford bridge\n")
+    write_walk(
+      "1. Head east for 180 m. Turn left for 180 m. Turn left for 180 m.\n2. {bend}",
+      "Ford Lane between ford and castle\nBridge Street between Dyers Row and bridge",
+    )
+
+    printed = run_command("revise walk map closures").stdout
+    expect printed.contains("2. Turn right into Ford Lane and follow it for 100 m to Ford Path.")
+    expect printed.contains("[Before the detour, this read: {bend}]")
+  })
+}
+
 table Fragment | text: Str {
   turn_left    | " Turn left "
   then_right   | ", then right into "

@@ -15,7 +15,11 @@ pub data Order {
 
 // Whether it's more of this leg, if it doesn't turn the walker round.
 fn Order.joins(self, map: StreetMap, leg: Direction) -> Bool {
-  if @is_mid_sentence { leg.is_continued_by(@direction) } else { leg.goes_on_with(map, @direction) }
+  if @is_mid_sentence {
+    leg.is_continued_by(map, @direction)
+  } else {
+    leg.goes_on_with(map, @direction)
+  }
 }
 
 // The first of these directions, with what the next ones add to it.

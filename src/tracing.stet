@@ -131,9 +131,14 @@ fn is_counted(map: StreetMap, next: Direction, arrival: Move) -> Bool {
 // Each way that a leg could end, after beginning with `first`.
 fn endings(map: StreetMap, leg: Direction, next: Direction?, first: Move) -> List<Reading> {
   var found = List<Reading>(), walked = 0, chances_passed = 0, turnings = 0
+  var unmet = leg.further_bearings()
   for at, last in follow(map, first) {
     walked += last.metres
     if next is some(direction) and is_counted(map, direction, last) { turnings += 1 }
+
+    // A street may wind, so it's enough that the leg goes each of those ways somewhere.
+    unmet.retain(compass => not compass.fits(map.heading(last)))
+    if not unmet.is_empty() { continue }
     if leg.destination is some(named) and not map.is_at(last.to, named) { continue }
 
     // With no distance to go by, a walker takes the first chance to go on.
@@ -307,8 +312,17 @@ fn explain(map: StreetMap, guide: Guide, layers: [List<Reading>]) -> Text {
     (first, _) = departures(map, direction, corner, before?.last).min_by(((_, penalty)) => penalty)
       else continue
     way = "from {map.describe(corner)}, {map.streets[first.street].name}"
+    moves = follow(map, first)
+    next = guide.legs.get(layers.size + 1)?.direction
+    size = endings(map, Direction { ..direction, bearings: [] }, next, first).last()?.size
+      else moves.size
+    for compass in direction.further_bearings() {
+      if not moves[..size].any(move => compass.fits(map.heading(move))) {
+        return "{way} doesn't run {compass.word} that way"
+      }
+    }
+
     if direction.destination is some(named) {
-      moves = follow(map, first)
       at = moves.find_where(move => map.is_at(move.to, named))
         else return "{way} doesn't lead to {map.name_of(named)} that way"
 

@@ -43,6 +43,30 @@ test "a compass point after 'it' never leads into another street" {
     .starts_with("can't follow")
 }
 
+test "a compass point after a turn has to fit the leg" {
+  wording = each(
+    "Turn left into Mill Lane and walk POINT for 100 m.",
+    "Turn left into Mill Lane and follow it POINT for 100 m.",
+    "Turn left (POINT) into Mill Lane for 100 m.",
+    "Turn left and head POINT along Mill Lane to Middle Row.",
+    "Turn left.\n2. Follow Mill Lane POINT for 100 m.",
+  )
+
+  expect route("Head east for 100 m. {wording.replace("POINT", "north")}") == "a b, b m f"
+  expect route("Head east for 100 m. {wording.replace("POINT", "south")}")
+    .ends_with("Mill Lane doesn't run south that way")
+}
+
+test "a compass point decides which way to go, even in a later part of the leg" {
+  out = "Head east for 100 m. Turn left for 100 m. Take Middle Row{each(". Now", ", then", " and")}"
+  expect route("{out} walk west for 100 m.") == "a b, b m f, f e"
+  expect route("{out} walk east for 100 m.") == "a b, b m f, f g"
+}
+
+test "a compass point can leave a street in the middle of a sentence" {
+  expect route("Follow High Street, then head north for 100 m.") == "a b, b m f"
+}
+
 test "a ring can be walked once round, and is left at the first chance" {
   map = map_file.read("""
     corner a 0 0
