@@ -11,7 +11,7 @@ const sequels = "{cues.street_prepositions} for to until till as and then past p
 
 fn stands_alone(after: [Token]) -> Bool {
   next = after.first() else return true
-  next.gap.trim() is not "" | "-" or next.distance() is not none or next.is_one_of(sequels)
+  next.follows_pause() or next.distance() is not none or next.is_one_of(sequels)
 }
 
 // Drops the "due" of "due south", the "to the" of "to the south", and the like.

@@ -34,7 +34,7 @@ fn is_street(tokens: [Token], at: Int) -> Bool {
   tokens.get(skip(tokens, at, "the"))?.name() is some(:street(_))
 }
 
-fn side_at(tokens: [Token], at: Int) -> Side? {
+pub fn side_at(tokens: [Token], at: Int) -> Side? {
   if has(tokens, at, "left") { :left } else if has(tokens, at, "right") { :right } else { none }
 }
 

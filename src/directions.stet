@@ -2,7 +2,7 @@
 import ./bearings
 import ./cues { Cue, Phrase }
 import ./distances { Distance }
-import ./geometry { Compass }
+import ./geometry { Compass, Side }
 import ./sentences { Sentence, Token }
 import ./streets { Named, StreetId, StreetMap }
 import ./words { Span }
@@ -17,10 +17,12 @@ pub data Direction {
   bearings: List<Compass> = [],  // Each compass point that says which way the leg goes.
   street: StreetId? = none,
   keeps_street: Bool = false,  // It calls the walker's street "it", as in "Follow it south".
+  street_side: Side? = none,   // A turn that comes after the name, as in "Follow Dyers Row left".
   distance: Distance? = none,
   destination: Named? = none,
   landmarks: List<Named> = [],      // "At the Old Mill, turn left off High Street" has two.
   opens_with_spot: Bool = false,    // Such as "At the pump", which needn't be on the map.
+  opens_with_order: Bool = false,   // Such as "Go straight on and", which can't be corrected.
   approach: Distance? = none,       // "After 50 m, turn left" gives the length of the leg before.
   approach_words: Span? = none,     // The "After 50 m, ", if it can be cut out cleanly.
   unknown_street: Text? = none,     // This looks like a street's name, but isn't on the map.
@@ -63,7 +65,10 @@ pub fn Direction.further_bearings(self) -> List<Compass> {
 
 // Whether changing its turn isn't enough for a walker who arrives along another street.
 pub fn Direction.needs_its_arrival(self) -> Bool {
-  @street is none or @landmarks.any(named => named is :street(_))
+  @street is none
+    or @street_side is not none
+    or @opens_with_order
+    or @landmarks.any(named => named is :street(_))
 }
 
 // For a direction that turned the walker round, whether it did so by its cue and no other words.
@@ -198,6 +203,35 @@ fn opens_with_spot(lead: [Token]) -> Bool {
     and not noun.is_one_of("turn turning")
 }
 
+// Whether the words before the cue already say which way to go.
+fn opens_with_order(lead: [Token]) -> Bool {
+  for at in 0..lead.size {
+    if cues.phrase(lead[at..]) is some(phrase) and phrase.cue != :onward { return true }
+  }
+
+  false
+}
+
+// Reads "left" or "on your right" after a street's name, but not "right to the end".
+fn street_side(after: [Token]) -> Side? {
+  at = if after is [link, article, ..]
+      and link.is_one_of("to on")
+      and article.is_one_of("the your") {
+    2
+  } else {
+    0
+  }
+
+  side = try cues.side_at(after, at)
+  if after[0].gap.trim() is not "" | "," | "(" { return none }
+  next = after.get(at + 1) else return side
+  may_mean_all_the_way = side == :right and at == 0
+  is_turn = next.follows_pause()
+    or next.is_one_of("for and then")
+    or (next.is_one_of("to as until till past") and not may_mean_all_the_way)
+  if is_turn { side } else { none }
+}
+
 // Whether the word at `at` tells the walker to go back, unlike that in "the back of the inn".
 fn speaks_of_return(tokens: [Token], at: Int) -> Bool {
   before = token_before(tokens, at)
@@ -233,6 +267,7 @@ fn read(text: Str, tokens: [Token], at: Int, phrase: Phrase, is_run_on: Bool) ->
     distance: leg_distance(tokens[at..]),
     landmarks: tokens[..at].filter_map(token => token.name()),
     opens_with_spot: opens_with_spot(tokens[..at]),
+    opens_with_order: opens_with_order(tokens[..at]),
     approach: leg_distance(tokens[..at]),
     is_plain: tokens.all(token => token.meaning is not :word or token.is_one_of(stock_words)),
   }
@@ -261,6 +296,7 @@ fn read(text: Str, tokens: [Token], at: Int, phrase: Phrase, is_run_on: Bool) ->
         and not is_passed
         and (not is_goal or is_turned_to) {
       direction.street = street
+      if phrase.cue is not :side(_) { direction.street_side = street_side(tokens[position + 1..]) }
       if is_linked {
         direction.link_end =
           (link.first_where(token => token.word == "the") else tokens[position]).span.start

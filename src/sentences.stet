@@ -15,6 +15,9 @@ pub data Sentence { span: Span, tokens: List<Token> }
 
 pub fn Token.is_one_of(self, choices: Str) -> Bool { choices.words().has(@word) }
 
+// Whether there's punctuation before it, other than a hyphen.
+pub fn Token.follows_pause(self) -> Bool { not @gap.is_blank() and @gap != "-" }
+
 pub fn Token.name(self) -> Named? {
   if @meaning is :name(named) { named } else { none }
 }

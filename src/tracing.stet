@@ -82,6 +82,10 @@ fn turn_penalty(map: StreetMap, direction: Direction, arrival: Move?, exit: Move
     return if direction.says_back { 1 } else { 0 }
   }
 
+  if direction.street_side is some(said) and not said.fits(map.heading(arriving), heading) {
+    return none
+  }
+
   if side == :ahead { 1 } else if direction.street is not none { 2 } else { none }
 }
 

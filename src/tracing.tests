@@ -67,6 +67,24 @@ test "a compass point can leave a street in the middle of a sentence" {
   expect route("Follow High Street, then head north for 100 m.") == "a b, b m f"
 }
 
+test "a left or right after the street's name has to fit" {
+  out =
+    "Head east for 100 m. Turn left for 100 m. Follow Middle Row{each("", " to the", ", on your")}"
+  expect route("{out} left for 100 m.") == "a b, b m f, f e"
+  expect route("{out} right for 100 m.") == "a b, b m f, f g"
+  expect route("{out} left for 200 m.").starts_with("can't follow")
+}
+
+test "a right that's no turn is left alone" {
+  words = each(
+    " right to",
+    " right up to",
+    " on the right-hand pavement to",
+    "; on your right, a wall runs to",
+  )
+  expect route("Head east for 100 m. Follow Mill Lane{words} North Road.") == "a b, b m f j"
+}
+
 test "a ring can be walked once round, and is left at the first chance" {
   map = map_file.read("""
     corner a 0 0

@@ -48,6 +48,17 @@ test "only the turn changes where the walk is rejoined" {
     == "Turn left into Middle Row. Follow it for 200 m."
 }
 
+test "a direction is replaced if words besides its cue give the old turn" {
+  written = each(
+    "Follow Middle Row right",
+    "Take Middle Row, on your right,",
+    "Turn east and follow Middle Row",
+    "Go straight on and follow Middle Row",
+  )
+  expect from_the_north("{written} for 200 m.")
+    == "Turn left into Middle Row and follow it for 200 m."
+}
+
 test "a description stays in a direction that's cut short, unless it may be about the lost part" {
   expect legs_of(
     "From Market Cross, follow busy High Street for 400 m to the Quay.",
