@@ -1,5 +1,7 @@
 // Tells the author what changed, and which steps to read over.
+import ./bearings
 import ./cues
+import ./directions { Direction }
 import ./distances { show }
 import ./guide { Passage }
 import ./notices
@@ -13,6 +15,7 @@ pub table Doubt | advice: Str {
   sides         | "a left, right, ahead or behind was written for another way of arriving"
   unread_turn   | "a sentence has a turn in it, but was taken for a story"
   closed_street | "a sentence names a closed street, but was taken for a story"
+  unread_way    | "a direction has a street or a compass point that wasn't taken for the way to go"
 }
 
 // Whether it says something like "on your left", apart from a direction's own turn.
@@ -35,18 +38,37 @@ fn is_closed(revision: Revision, named: Named) -> Bool {
   revision.map.blocks_of(street).any(move => revision.closed.has(move))
 }
 
+// The proofreading skips the same words as the first reading did. So this looks for any that could
+// send a visitor off the leg: another street to go along, or a compass point that it doesn't take.
+fn has_unread_way(revision: Revision, passage: Passage, direction: Direction) -> Bool {
+  first = revision.trace.leg(passage.leg)[0]
+  for at, token in passage.tokens {
+    some(:street(street)) = token.name() else continue
+    if street == first.street or token.span.start < direction.phrase.start { continue }
+    link = passage.tokens[..at].last_where(before => before.word != "the")
+    if link?.is_one_of("into onto along down up via") == true { return true }
+  }
+
+  bearings.mentions(direction, passage.tokens).any(mention => {
+    not mention.is_bearing and not mention.compass.fits(revision.map.heading(first))
+  })
+}
+
 // The doubts about a passage that's kept. `source` is the author's leg that it goes with.
 pub fn doubts(revision: Revision, passage: Passage, source: Int) -> List<Doubt> {
   var found = List<Doubt>()
   leg = revision.first_part(source).map(index => revision.itinerary.legs[index])
   if has_sides(passage) and (leg?.arrives_anew else true) { found.push(:sides) }
   if leg?.is_whole == false { found.push(:shortened) }
-  if passage.direction is not none { return found }
+  if passage.direction is some(direction) {
+    if has_unread_way(revision, passage, direction) { found.push(:unread_way) }
+    return found
+  }
 
   // It may be a direction in words that weren't recognized.
   if passage.names().any(named => is_closed(revision, named)) { found.push(:closed_street) }
   for at in 0..passage.tokens.size {
-    if cues.phrase(passage.tokens[at..])?.cue is some(:side(:left | :right)) {
+    if cues.phrase(passage.tokens[at..])?.cue is some(:side(:left | :right) | :compass(_)) {
       found.push_unique(:unread_turn)
     }
   }

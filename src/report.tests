@@ -29,3 +29,22 @@ expect report_on("1. Follow High Street for 100 m. Most people turn left here.",
 
 expect report_on("1. Follow High Street for 100 m. Mill Lane will bring you home.", "Mill Lane")
   .contains("Check step 1: a sentence names a closed street, but was taken for a story.")
+
+test "the author is pointed to a way to go that wasn't read" {
+  words = each(
+    ", then north along Mill Lane",
+    ", turning left into Mill Lane",
+    ", making your way west",
+    ", then head north",
+  )
+  expect report_on("1. Follow High Street for 100 m{words}.", "Mill Lane")
+    .contains("Check step 1: a direction has a street or a compass point that wasn't taken")
+}
+
+test "words that agree with the leg raise no doubt" {
+  words = each(" east", " to Mill Lane", ", making your way east")
+  expect not report_on("1. Follow High Street for 100 m{words}.", "Mill Lane").contains("Check")
+}
+
+expect report_on("1. Follow High Street for 100 m. Turn west. Follow it for 100 m.", "")
+  .contains("Check step 1: a sentence has a turn in it, but was taken for a story.")
