@@ -34,6 +34,16 @@ fn is_street(tokens: [Token], at: Int) -> Bool {
   tokens.get(skip(tokens, at, "the"))?.name() is some(:street(_))
 }
 
+// "Take leafy Mill Lane", but not "Take in Mill Lane" or "Take care, Mill Lane is busy".
+fn takes_described_street(tokens: [Token]) -> Bool {
+  at = skip(tokens, 1, "the")
+  has(tokens, 0, "take join enter")
+    and not has(tokens, at, "in a an care note")
+    and tokens.get(at + 1) is some(name)
+    and name.name() is some(:street(_))
+    and not name.follows_pause()
+}
+
 pub fn side_at(tokens: [Token], at: Int) -> Side? {
   if has(tokens, at, "left") { :left } else if has(tokens, at, "right") { :right } else { none }
 }
@@ -120,7 +130,8 @@ fn onward(tokens: [Token]) -> Phrase? {
   links = "{street_prepositions} it this the for to until as past back across over about another a"
   has_link = has(tokens, 1, "{links} uphill downhill") or tokens.get(1)?.distance() is not none
   goes_on = has_link and has(tokens, 0, "return stay {moving_verbs}")
-  takes_street = is_street(tokens, 1) and has(tokens, 0, "take join enter cross {moving_verbs}")
+  takes_street = takes_described_street(tokens)
+    or (is_street(tokens, 1) and has(tokens, 0, "take join enter cross {moving_verbs}"))
   if not goes_on and not takes_street and not has(tokens, 0, "follow climb descend") { return none }
   if has(tokens, 0, "walk go head return") and has(tokens, 1, "back") {
     return Phrase { cue: :back, size: 2 }

@@ -21,3 +21,5 @@ expect read(each("Follow it", "Take North Road", "Walk 50 m", "Continue along"))
   == Phrase { cue: :onward, size: 1 }
 
 expect read(each("Take a moment", "Look left", "Keep an eye out", "Right down the middle")) is none
+expect read(each("Take leafy Mill Lane", "Join the busy High Street"))?.cue == :onward
+expect read(each("Take in Mill Lane", "Take heed, Mill Lane is busy")) is none
