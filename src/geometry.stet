@@ -14,8 +14,17 @@ pub fn Point.heading_to(self, other: Point) -> Heading {
   Heading { east: other.east - @east, north: other.north - @north }
 }
 
-// Rounds to the nearest metre.
-pub fn Heading.metres(self) -> Int { ((4 * (@east * @east + @north * @north)).isqrt() + 1) / 2 }
+// A straight line that goes this far east and north is within half a metre of `metres`.
+pub spec fn is_length(metres: Int, east: Int, north: Int) -> Bool {
+  (low, high) = (max(2 * metres - 1, 0), 2 * metres + 1)
+  metres >= 0 and low * low <= 4 * (east * east + north * north) < high * high
+}
+
+pub fn Heading.metres(self) -> Int {
+  claim is_length(result, @east, @north)
+
+  ((4 * (@east * @east + @north * @north)).isqrt() + 1) / 2
+}
 
 // How far `other` goes in this direction, scaled by this heading's length.
 fn Heading.forward(self, other: Heading) -> Int { @east * other.east + @north * other.north }

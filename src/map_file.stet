@@ -6,13 +6,13 @@
 //   sight NAME: LABEL
 import ./coordinates { Grid }
 import ./problem { Problem }
-import ./streets { Corner, CornerId, Move, Named, Place, PlaceId, Street, StreetId, StreetMap }
+import ./streets { CornerId, Named, Place, PlaceId, StreetId, StreetMap }
 import ./words
 
 type Mistake { message: Text }
 
 pub fn read(text: Str) -> StreetMap {
-  var map = StreetMap {}, grid = Grid.undecided
+  var map = StreetMap(), grid = Grid.undecided
   for wants_corners in [true, false] {
     for index, line in text.lines() {
       parts = line.cut('#').0.trim().words_n(2)
@@ -43,8 +43,7 @@ fn add_corner(edit map: StreetMap, edit grid: Grid, rest: Str) {
     else fail Mistake { message: "expected: corner LABEL EAST NORTH" }
   if map.labels.has(label) { fail Mistake { message: "there's already a corner {label}" } }
   point = grid.locate(first, second) catch e { fail Mistake { message: e.message } }
-  map.corners.push(Corner { label, point })
-  map.labels[label] = CornerId.at(map.corners, map.corners.size - 1)
+  map.add_corner(label, point)
 }
 
 // Reads "NAME: LABEL...".
@@ -80,21 +79,18 @@ fn add_street(edit map: StreetMap, rest: Str) {
   }
 
   street = if map.find(name) is some(:street(known)) { known } else { new_street(edit map, name) }
-  for corner in corners { map.streets[street].corners.push_unique(corner) }
   for at in 1..corners.size { add_block(edit map, street, corners[at - 1], corners[at]) }
 }
 
 fn new_street(edit map: StreetMap, name: Str) -> StreetId {
-  map.streets.push(Street { name })
-  street = StreetId.at(map.streets, map.streets.size - 1)
+  street = map.add_street(name)
   add_name(edit map, name, :street(street))
   street
 }
 
 fn add_block(edit map: StreetMap, street: StreetId, from: CornerId, to: CornerId) {
   pair = "{map.corners[from].label} and {map.corners[to].label}"
-  metres = u32(map.corners[from].point.heading_to(map.corners[to].point).metres())
-  if metres == 0 {
+  if map.corners[from].point == map.corners[to].point {
     fail Mistake { message: "{pair} are at the same spot, to the nearest metre" }
   }
 
@@ -103,9 +99,7 @@ fn add_block(edit map: StreetMap, street: StreetId, from: CornerId, to: CornerId
     fail Mistake { message: "{pair} are already joined by {map.streets[exit.street].name}" }
   }
 
-  move = Move { from, to, street, metres }
-  map.corners[from].exits.push(move)
-  map.corners[to].exits.push(move.reversed())
+  map.add_block(street, from, to)
 }
 
 fn add_place(edit map: StreetMap, rest: Str, is_sight: Bool) {

@@ -80,7 +80,6 @@ pub fn shortest(
     for exit in map.corners[corner].exits {
       invariant if arrival is some(at) { at < links.size and links[at].move.to == corner }
 
-      if exit.from != corner { panic("an exit leaves from its own corner") }
       if closed.has(exit) or settled.has(exit) { continue }
       is_change = arrival is some(at) and links[at].move.street != exit.street
       further = Cost {

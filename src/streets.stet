@@ -1,5 +1,5 @@
 // The street map: corners, the blocks between them, and the names that a walk can use.
-import ./geometry { Heading, Point, Turn }
+import ./geometry { Heading, Point, Turn, is_length }
 import ./words
 
 pub type CornerId = index of StreetMap.corners
@@ -15,13 +15,57 @@ pub data Street { name: Text, corners: List<CornerId> = [] }
 pub data Place { name: Text, corner: CornerId, is_sight: Bool }
 pub type Named = street(StreetId) | place(PlaceId)
 
-pub data StreetMap {
-  corners: List<Corner> = [],
-  streets: List<Street> = [],
-  places: List<Place> = [],
-  labels: Map<Text, CornerId> = Map(),
-  names: Map<List<Text>, Named> = Map(),  // The keys come from words.name_key.
-  longest_name: Int = 0,                  // In words.
+pub type StreetMap {
+  pub readonly corners: List<Corner> = [],
+  pub readonly streets: List<Street> = [],
+  pub places: List<Place> = [],
+  pub readonly labels: Map<Text, CornerId> = Map(),
+  pub names: Map<List<Text>, Named> = Map(),  // The keys come from words.name_key.
+  pub longest_name: Int = 0,                  // In words.
+}
+  // Each block leaves from the corner that lists it, and is as long as its ends are apart.
+  claim every at, corner in @corners {
+    every exit in corner.exits { Int(exit.from) == at and is_measured(@corners, exit) }
+  }
+  // A street knows of every corner that it leaves from.
+  claim every corner in @corners {
+    every exit in corner.exits {
+      Int(exit.street) < @streets.size and @streets[exit.street].corners.has(exit.from)
+    }
+  }
+
+spec fn is_measured(corners: [Corner], move: Move) -> Bool {
+  (some(from), some(to)) =
+    (corners.get(Int(move.from)), corners.get(Int(move.to))) else return false
+  is_length(move.metres, to.point.east - from.point.east, to.point.north - from.point.north)
+}
+
+// The move is one of the map's blocks, with that block's street and length.
+pub spec fn is_block(map: StreetMap, move: Move) -> Bool {
+  Int(move.from) < map.corners.size and map.corners[move.from].exits.has(move)
+}
+
+pub fn StreetMap.new() -> StreetMap { StreetMap {} }
+
+pub fn StreetMap.add_corner(edit self, label: Str, point: Point) {
+  @corners.push(Corner { label, point })
+  @labels[label] = CornerId.at(@corners, @corners.size - 1)
+}
+
+pub fn StreetMap.add_street(edit self, name: Str) -> StreetId {
+  @streets.push(Street { name })
+  StreetId.at(@streets, @streets.size - 1)
+}
+
+pub fn StreetMap.add_block(edit self, street: StreetId, one_end: CornerId, other_end: CornerId) {
+  @add_exit(street, one_end, other_end)
+  @add_exit(street, other_end, one_end)
+}
+
+fn StreetMap.add_exit(edit self, street: StreetId, from: CornerId, to: CornerId) {
+  metres = u32(@corners[from].point.heading_to(@corners[to].point).metres())
+  @streets[street].corners.push_unique(from)
+  @corners[from].exits.push(Move { from, to, street, metres })
 }
 
 pub fn Move.reversed(self) -> Move { Move { ..self, from: @to, to: @from } }
@@ -47,6 +91,10 @@ pub fn StreetMap.turn(self, arriving: Move, leaving: Move) -> Turn {
 
 // Each of the street's blocks, in both directions.
 pub fn StreetMap.blocks_of(self, street: StreetId) -> List<Move> {
+  claim every move: Move {
+    result.has(move) == (is_block(self, move) and move.street == street)
+  }
+
   @exits_along(street).filter(exit => exit.street == street)
 }
 
