@@ -4,7 +4,7 @@ import ./itinerary { Itinerary, Leg }
 import ./routes { Blocks }
 import ./sights
 import ./splice { Change, Spliced, is_open_walk }
-import ./streets { CornerId, Move, PlaceId, StreetMap }
+import ./streets { CornerId, Move, PlaceId, StreetMap, is_on_map }
 import ./tracing { Trace }
 
 pub data Revision {
@@ -27,8 +27,9 @@ pub fn Revision.new(
   take closed: Blocks,
 ) -> Revision {
   require trace.moves.size > 0
+  proved require is_on_map(map, trace.moves)
   claim if succeeds {
-    is_open_walk(result.spliced.moves, (old trace).moves, old closed)
+    is_open_walk(old map, result.spliced.moves, (old trace).moves, old closed)
   }
 
   seen = sights.along(map, trace.moves)

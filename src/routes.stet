@@ -1,5 +1,5 @@
 // Routes over the map, and the search for the shortest one that's open.
-import ./streets { CornerId, Move, StreetMap }
+import ./streets { CornerId, Move, StreetMap, is_block, is_on_map }
 
 // A set of blocks, whichever way they're walked.
 pub type Blocks { ends: Set<(CornerId, CornerId)> = Set() }
@@ -14,10 +14,11 @@ pub fn Blocks.has(self, move: Move) -> Bool {
   @ends.has((move.from, move.to)) or @ends.has((move.to, move.from))
 }
 
-// The moves go from `start` to `finish` with no jumps.
-pub spec fn leads(moves: [Move], start: CornerId, finish: CornerId) -> Bool {
+// The moves go from `start` to `finish` along the map's blocks, with no jumps.
+pub spec fn leads(map: StreetMap, moves: [Move], start: CornerId, finish: CornerId) -> Bool {
   if moves.size == 0 { return start == finish }
-  moves[0].from == start
+  is_on_map(map, moves)
+    and moves[0].from == start
     and moves[moves.size - 1].to == finish
     and every at in 1..moves.size { moves[at - 1].to == moves[at].from }
 }
@@ -45,9 +46,9 @@ Cost is Ordered
 // The last move of a way that the search has found, with the index of the link before it.
 data Link { move: Move, earlier: Size? }
 
-spec fn is_linked(links: [Link], closed: Blocks, start: CornerId) -> Bool {
+spec fn is_linked(map: StreetMap, links: [Link], closed: Blocks, start: CornerId) -> Bool {
   every at, link in links {
-    not closed.has(link.move) and match link.earlier {
+    is_block(map, link.move) and not closed.has(link.move) and match link.earlier {
       some(earlier) => earlier < at and links[earlier].move.to == link.move.from
       none => link.move.from == start
     }
@@ -64,13 +65,13 @@ pub fn shortest(
   finish: CornerId,
   cheap: Blocks = Blocks {},
 ) -> List<Move>? {
-  claim if result is some(way) { leads(way, start, finish) and avoids(way, closed) }
+  claim if result is some(way) { leads(map, way, start, finish) and avoids(way, closed) }
 
   // What the next move costs depends on the last, so the search settles moves and not corners.
   var links = List<Link>(), queue = Heap<(Cost, Size)>(), settled = Set<Move>()
   var corner = start, arrival: Size? = none, cost = Cost {}
   while corner != finish {
-    invariant is_linked(links, closed, start)
+    invariant is_linked(map, links, closed, start)
     invariant if arrival is some(at) {
       at < links.size and links[at].move.to == corner
     } else {
@@ -106,7 +107,7 @@ pub fn shortest(
       corner == start
     }
 
-    invariant leads(way, corner, finish) and avoids(way, closed)
+    invariant leads(map, way, corner, finish) and avoids(way, closed)
 
     way.insert(0, links[at].move)
     (arrival, corner) = (links[at].earlier, links[at].move.from)

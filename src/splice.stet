@@ -2,7 +2,7 @@
 //
 // A position counts the moves that have been walked, so a route of n moves has positions 0 to n.
 import ./routes { Blocks, avoids, leads }
-import ./streets { CornerId, Move, StreetMap }
+import ./streets { CornerId, Move, StreetMap, is_on_map }
 
 // At its position `at`, the revised walk is where the author's was at `position`.
 pub data Pin { position: Int, at: Int }
@@ -54,7 +54,7 @@ fn detour(
   from: CornerId,
   to: CornerId,
 ) -> List<Move> {
-  claim leads(result, from, to) and avoids(result, closed)
+  claim leads(map, result, from, to) and avoids(result, closed)
 
   cheap = Blocks.of(spare.before + spare.after)
   direct = routes.shortest(map, closed, walked, from, to) else panic("both are reachable")
@@ -65,13 +65,14 @@ fn detour(
 // Keeps every open block that can be reached, and joins them up with detours.
 fn bridge_gaps(map: StreetMap, closed: Blocks, route: [Move], sights: Set<CornerId>) -> Spliced {
   require route.size > 0
-  claim if succeeds { is_open_walk(result.moves, route, closed) }
+  proved require is_on_map(map, route)
+  claim if succeeds { is_open_walk(map, result.moves, route, closed) }
 
   start = route[0].from
   (reachable, walked) = (routes.reachable(map, closed, start), Blocks.of(route))
   var spliced = Spliced {}, here = start
   for index, move in route {
-    invariant leads(spliced.moves, start, here) and avoids(spliced.moves, closed)
+    invariant leads(map, spliced.moves, start, here) and avoids(spliced.moves, closed)
 
     if move.from == here and not closed.has(move) {
       spliced.moves.push(move)
@@ -96,18 +97,21 @@ fn bridge_gaps(map: StreetMap, closed: Blocks, route: [Move], sights: Set<Corner
 // Nobody should walk up to a barrier and straight back, unless there's a sight to see there. The
 // author's own turns back are left alone.
 fn without_dead_ends(
+  map: StreetMap,
   spliced: Spliced,
   sights: Set<CornerId>,
   route: [Move],
   closed: Blocks,
 ) -> Spliced {
-  claim if is_open_walk(spliced.moves, route, closed) { is_open_walk(result.moves, route, closed) }
+  claim if is_open_walk(map, spliced.moves, route, closed) {
+    is_open_walk(map, result.moves, route, closed)
+  }
 
   var kept = Spliced { pins: spliced.pins.filter(pin => pin.at == 0) }, next_pin = kept.pins.size
   for index, move in spliced.moves {
-    invariant if is_open_walk(spliced.moves, route, closed) {
+    invariant if is_open_walk(map, spliced.moves, route, closed) {
       here = if index == 0 { route[0].from } else { spliced.moves[index - 1].to }
-      leads(kept.moves, route[0].from, here) and avoids(kept.moves, closed)
+      leads(map, kept.moves, route[0].from, here) and avoids(kept.moves, closed)
     }
 
     original = spliced.originals[index]
@@ -134,22 +138,25 @@ fn without_dead_ends(
 }
 
 // The moves go from the route's start to its finish with no jumps, and use no closed block.
-pub spec fn is_open_walk(moves: [Move], route: [Move], closed: Blocks) -> Bool {
-  route.size > 0 and leads(moves, route[0].from, route[route.size - 1].to) and avoids(moves, closed)
+pub spec fn is_open_walk(map: StreetMap, moves: [Move], route: [Move], closed: Blocks) -> Bool {
+  route.size > 0
+    and leads(map, moves, route[0].from, route[route.size - 1].to)
+    and avoids(moves, closed)
 }
 
 // `sights` has the corners of the route where there's something to see.
 pub fn splice(map: StreetMap, closed: Blocks, route: [Move], sights: Set<CornerId>) -> Spliced {
   require route.size > 0
+  proved require is_on_map(map, route)
   claim if succeeds {
-    result.moves.size > 0 and is_open_walk(result.moves, route, closed)
+    result.moves.size > 0 and is_open_walk(map, result.moves, route, closed)
   }
 
   bridged = bridge_gaps(map, closed, route, sights)
   if bridged.moves.is_empty() { fail NoRoute.nothing_left }
 
   // A round trip may be nothing but a dead end, and that's better than no walk.
-  trimmed = without_dead_ends(bridged, sights, route, closed)
+  trimmed = without_dead_ends(map, bridged, sights, route, closed)
   if trimmed.moves.is_empty() { bridged } else { trimmed }
 }
 

@@ -45,6 +45,10 @@ pub spec fn is_block(map: StreetMap, move: Move) -> Bool {
   Int(move.from) < map.corners.size and map.corners[move.from].exits.has(move)
 }
 
+pub spec fn is_on_map(map: StreetMap, moves: [Move]) -> Bool {
+  every move in moves { is_block(map, move) }
+}
+
 pub fn StreetMap.new() -> StreetMap { StreetMap {} }
 
 pub fn StreetMap.add_corner(edit self, label: Str, point: Point) {
@@ -113,6 +117,10 @@ pub fn StreetMap.is_at(self, corner: CornerId, named: Named) -> Bool {
 
 // The next block for someone who is following a street. Where it forks, that's the straightest.
 pub fn StreetMap.onward(self, move: Move) -> Move? {
+  claim if result is some(next) {
+    is_block(self, next) and next.from == move.to and next.street == move.street
+  }
+
   exits =
     @corners[move.to].exits.filter(exit => exit.street == move.street and not exit.undoes(move))
   if exits.size == 1 { return exits[0] }  // Measuring angles is slow, and streets seldom fork.

@@ -7,7 +7,7 @@ import ./distances { Distance }
 import ./guide { Guide }
 import ./outlook { Fork }
 import ./problem { Problem }
-import ./streets { CornerId, Move, StreetMap }
+import ./streets { CornerId, Move, StreetMap, is_block, is_on_map }
 
 // Leg k is moves[bounds[k]..bounds[k + 1]].
 pub data Trace { moves: List<Move>, bounds: List<Int> }
@@ -39,8 +39,14 @@ type Reading {
   ambiguous_leg: Int? = none,  // Another route fitted just as well up to the end of this leg.
 }
 
+spec fn begin_on_map(map: StreetMap, readings: [Reading]) -> Bool {
+  every reading in readings { is_block(map, reading.first) }
+}
+
 // The blocks that someone walks who follows a street, until it ends or starts another lap.
 pub fn follow(map: StreetMap, first: Move) -> List<Move> {
+  claim if is_block(map, first) { is_on_map(map, result) }
+
   var moves = Set.of([first]), last = first
   while map.onward(last) is some(next) and not moves.has(next) {
     moves.add(next)
@@ -109,6 +115,8 @@ fn departures(
   corner: CornerId,
   arrival: Move?,
 ) -> List<(Move, Int)> {
+  claim every departure in result { is_block(map, departure.0) }
+
   misplaced = landmark_penalty(map, direction, corner)
   map.corners[corner].exits.filter_map(exit => {
     (exit, try turn_penalty(map, direction, arrival, exit) + misplaced)
@@ -134,6 +142,8 @@ fn is_counted(map: StreetMap, next: Direction, arrival: Move) -> Bool {
 
 // Each way that a leg could end, after beginning with `first`.
 fn endings(map: StreetMap, leg: Direction, next: Direction?, first: Move) -> List<Reading> {
+  claim every ending in result { ending.first == first }
+
   var found = List<Reading>(), walked = 0, chances_passed = 0, turnings = 0
   var unmet = leg.further_bearings()
   for at, last in follow(map, first) {
@@ -188,22 +198,35 @@ type Prospects = Map<Move?, Fork<Move?>>
 // The nearest of a leg's endings from which the rest of the walk fits. If it fits from none, they
 // all stay, to explain why.
 fn first_chance(take found: List<Reading>, prospects: Prospects) -> List<Reading> {
+  claim every ending in result { (old found).has(ending) }
+
   outlooks = found.map(ending => prospects[some(ending.last)].outlook.after(ending.count_penalty))
   nearest = outlooks.find_min_by(ahead => ahead)
   if nearest is some(at) and outlooks[at].unreached == 0 { [found.remove(at)] } else { found }
 }
 
-fn Reading.moves(self, map: StreetMap) -> List<Move> { follow(map, @first)[..@size] }
+fn Reading.moves(self, map: StreetMap) -> List<Move> {
+  claim if is_block(map, @first) { is_on_map(map, result) }
+
+  follow(map, @first)[..@size]
+}
 
 // `layers` has the readings of each leg before this reading's last.
 fn Reading.trace(self, map: StreetMap, layers: [List<Reading>]) -> Trace {
+  proved require is_block(map, @first) and every layer in layers { begin_on_map(map, layer) }
+  claim is_on_map(map, result.moves)
+
   var chain: List<Reading> = [self]
   for layer in reverse layers {
+    invariant begin_on_map(map, chain)
+
     chain.push(layer[chain[chain.size - 1].earlier else panic("only a first leg has no link")])
   }
 
   var trace = Trace { moves: [], bounds: [0] }
   for reading in reverse chain {
+    invariant is_on_map(map, trace.moves)
+
     trace.moves.extend(reading.moves(map))
     trace.bounds.push(trace.moves.size)
   }
@@ -243,6 +266,8 @@ fn Reading.parts_by_guess(self, other: Reading) -> Int? {
 
 // Keeps the better of two readings, and records a tie between different routes.
 fn Reading.compete(edit self, other: Reading, map: StreetMap, layers: [List<Reading>]) {
+  claim @first == old @first or @first == other.first
+
   var tie = @parts_by_guess(other)
   if other.penalty == @penalty {
     differs = not @has_same_route(other, map, layers)
@@ -273,12 +298,18 @@ fn next_layer(
   layers: [List<Reading>],
   prospects: [Prospects],
 ) -> List<Reading> {
+  claim begin_on_map(map, result)
+
   leg = layers.size
   (direction, next) = (guide.legs[leg].direction, guide.legs.get(leg + 1)?.direction)
   var best = Map<Move, Reading>()
   for index, (corner, before) in positions(guide, layers) {
+    invariant every _, reading in best { is_block(map, reading.first) }
+
     exits = departures(map, direction, corner, before?.last)
     for (first, penalty) in exits {
+      invariant every _, reading in best { is_block(map, reading.first) }
+
       var guesses: List<Guess> = before?.guesses else []
       if exits.count(((_, other)) => other == penalty) > 1 {
         guesses.push(Guess { leg, exit: first })
@@ -287,6 +318,8 @@ fn next_layer(
       var found = endings(map, direction, next, first)
       if stated_distance(guide, leg) is none { found = first_chance(found, prospects[leg + 1]) }
       for ending in found {
+        invariant every _, reading in best { is_block(map, reading.first) }
+
         if is_blind_alley(prospects, leg, ending) { continue }
         reading = Reading {
           ..ending,
@@ -367,6 +400,8 @@ fn look_ahead(map: StreetMap, guide: Guide) -> List<Prospects> {
 }
 
 pub fn trace(map: StreetMap, guide: Guide) -> Trace {
+  claim if succeeds { is_on_map(map, result.moves) }
+
   last_leg = guide.legs.size - 1
   prospects = look_ahead(map, guide)
   var layers = List<List<Reading>>()
