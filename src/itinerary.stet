@@ -2,7 +2,7 @@
 import ./geometry { Turn, points_to }
 import ./guide { Guide }
 import ./splice { Spliced }
-import ./streets { Move, StreetMap }
+import ./streets { Move, StreetMap, heading_of }
 import ./tracing { Trace }
 
 // A leg walks moves[first..end]. Only the first has no turn.
@@ -43,7 +43,9 @@ fn divide(map: StreetMap, moves: [Move], starts_leg: [Bool]) -> List<Course> {
 spec fn has_true_turn(map: StreetMap, moves: [Move], course: Course) -> Bool {
   turn = course.turn else return course.first == 0
   0 < course.first < moves.size
-    and points_to(turn.side, map.heading(moves[course.first - 1]), map.heading(moves[course.first]))
+    and heading_of(map, moves[course.first - 1]) is some(arriving)
+    and heading_of(map, moves[course.first]) is some(leaving)
+    and points_to(turn.side, arriving, leaving)
 }
 
 pub data Leg {
@@ -57,6 +59,32 @@ pub data Leg {
 
 pub type Itinerary { pub readonly legs: List<Leg>, pub readonly total: Int }
   claim @total == @legs.sum(leg => leg.metres)
+
+// A leg's distance is the length of its blocks. Only a whole leg of the author's can have the
+// author's figure instead, and that's out by no more than a fifth, or 15 m.
+spec fn has_true_metres(guide: Guide, moves: [Move], leg: Leg) -> Bool {
+  if not 0 <= leg.course.first <= leg.course.end <= moves.size { return false }
+  measured = moves[leg.course.first..leg.course.end].sum(move => Int(move.metres))
+  error = (leg.metres - measured).abs()
+  error == 0
+    or (leg.is_whole and has_authors_figure(guide, leg) and (error <= 15 or 5 * error <= measured))
+}
+
+spec fn has_authors_figure(guide: Guide, leg: Leg) -> Bool {
+  source = leg.source else return false
+  own = guide.legs.get(source) else return false
+  if own.direction.distance is some(stated) { return stated.metres == leg.metres }
+  guide.legs.get(source + 1) is some(next)
+    and next.direction.approach is some(stated)
+    and stated.metres == leg.metres
+}
+
+// The legs take every move once, in order, and each has the right turn and distance.
+pub spec fn describes(legs: [Leg], map: StreetMap, guide: Guide, moves: [Move]) -> Bool {
+  covers(legs.map(leg => leg.course), moves.size)
+    and (every leg in legs { has_true_turn(map, moves, leg.course) })
+    and (every leg in legs { has_true_metres(guide, moves, leg) })
+}
 
 // Whether this leg stays in the author's words, and so does the whole of the author's leg before
 // it.
@@ -147,6 +175,18 @@ fn may_be_misread(guide: Guide, leg: Leg) -> Bool {
     or (direction.turns_round and direction.cue is :compass(_))
 }
 
+// The author's distance for a leg, if it's in whole metres and near enough to the map's.
+fn authors_figure(guide: Guide, moves: [Move], leg: Leg) -> Int? {
+  claim if leg.is_whole and result is some(metres) {
+    has_true_metres(guide, moves, Leg { ..leg, metres })
+  }
+
+  stated = try tracing.stated_distance(guide, try leg.source)
+  measured = streets.length(moves[leg.course.first..leg.course.end])
+  is_near = tracing.distance_penalty(stated.metres, measured) is not none
+  if stated.is_exact and is_near { Int(stated.metres) } else { none }
+}
+
 // With `spells_out`, the legs that may be misread get new directions.
 pub fn plan(
   map: StreetMap,
@@ -155,8 +195,7 @@ pub fn plan(
   spliced: Spliced,
   spells_out: Bool = false,
 ) -> Itinerary {
-  claim covers(result.legs.map(leg => leg.course), spliced.moves.size)
-  claim every leg in result.legs { has_true_turn(map, spliced.moves, leg.course) }
+  claim describes(result.legs, map, guide, spliced.moves)
 
   leg_of = sources(trace, spliced)
   cuts = List.filled_by(spliced.moves.size, at => starts_leg(map, spliced, leg_of, at))
@@ -164,6 +203,7 @@ pub fn plan(
   var legs = List<Leg>()
   for index, course in courses {
     invariant legs.map(leg => leg.course) == courses[..index]
+    invariant every leg in legs { has_true_metres(guide, spliced.moves, leg) }
 
     leg = Leg {
       course,
@@ -180,19 +220,21 @@ pub fn plan(
   // Away from the detours, the author's round figures stay.
   for index in 0..legs.size {
     invariant legs.map(leg => leg.course) == courses
+    invariant every leg in legs { has_true_metres(guide, spliced.moves, leg) }
 
     source = legs[index].source else continue
     is_last = index == legs.size - 1 and source == guide.legs.size - 1
     is_untouched =
       follows_on(legs, index + 1) or (is_last and legs[index].is_whole and legs[index].keeps_words)
-    if is_untouched and tracing.stated_distance(guide, source) is some(stated) and stated.is_exact {
-      legs[index].metres = stated.metres
+    if is_untouched and authors_figure(guide, spliced.moves, legs[index]) is some(metres) {
+      legs[index].metres = metres
     }
   }
 
   // This comes after the figures are settled, so that a way back's wording can't change the total.
   for index in 0..legs.size {
     invariant legs.map(leg => leg.course) == courses
+    invariant every leg in legs { has_true_metres(guide, spliced.moves, leg) }
 
     if turns_round_wrongly(guide, trace, legs[index])
         or (spells_out and may_be_misread(guide, legs[index])) {

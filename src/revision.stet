@@ -1,24 +1,26 @@
 // Everything that's decided about a revised walk, before any of it is put into words.
 import ./guide { Guide }
-import ./itinerary { Itinerary, Leg }
+import ./itinerary { Itinerary, Leg, describes }
 import ./routes { Blocks }
 import ./sights
 import ./splice { Change, Spliced, is_open_walk }
 import ./streets { CornerId, Move, PlaceId, StreetMap, is_on_map }
 import ./tracing { Trace }
 
-pub data Revision {
-  map: StreetMap,
-  guide: Guide,
-  trace: Trace,
-  closed: Blocks,
-  spliced: Spliced,
-  passed: Set<CornerId>,  // The corners of the revised route.
-  changes: List<Change>,
-  itinerary: Itinerary,
-  sights: Map<CornerId, List<PlaceId>>,
-  landings: List<Int?>,  // See sights.landings.
+pub type Revision {
+  pub readonly map: StreetMap,
+  pub readonly guide: Guide,
+  pub readonly trace: Trace,
+  pub readonly closed: Blocks,
+  pub readonly spliced: Spliced,
+  pub readonly passed: Set<CornerId>,  // The corners of the revised route.
+  pub readonly changes: List<Change>,
+  pub readonly itinerary: Itinerary,
+  pub readonly sights: Map<CornerId, List<PlaceId>>,
+  pub readonly landings: List<Int?>,  // See sights.landings.
 }
+  claim is_open_walk(@map, @spliced.moves, @trace.moves, @closed)
+  claim describes(@itinerary.legs, @map, @guide, @spliced.moves)
 
 pub fn Revision.new(
   take map: StreetMap,
@@ -29,7 +31,10 @@ pub fn Revision.new(
   require trace.moves.size > 0
   proved require is_on_map(map, trace.moves)
   claim if succeeds {
-    is_open_walk(old map, result.spliced.moves, (old trace).moves, old closed)
+    identical(result.map, old map)
+      and identical(result.guide, old guide)
+      and identical(result.trace, old trace)
+      and identical(result.closed, old closed)
   }
 
   seen = sights.along(map, trace.moves)

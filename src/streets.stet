@@ -85,7 +85,14 @@ pub fn StreetMap.name_of(self, named: Named) -> Str {
   }
 }
 
+pub spec fn heading_of(map: StreetMap, move: Move) -> Heading? {
+  (from, to) = (try map.corners.get(Int(move.from)), try map.corners.get(Int(move.to)))
+  Heading { east: to.point.east - from.point.east, north: to.point.north - from.point.north }
+}
+
 pub fn StreetMap.heading(self, move: Move) -> Heading {
+  claim heading_of(self, move) == result
+
   @corners[move.from].point.heading_to(@corners[move.to].point)
 }
 

@@ -128,7 +128,7 @@ pub fn stated_distance(guide: Guide, leg: Int) -> Distance? {
 }
 
 // An author may be out by a fifth, or by 15 m.
-fn distance_penalty(stated: Int, walked: Int) -> Int? {
+pub fn distance_penalty(stated: Int, walked: Int) -> Int? {
   error = (stated - walked).abs()
   if error <= 15 or 5 * error <= walked { error } else { none }
 }
