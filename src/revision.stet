@@ -2,8 +2,8 @@
 import ./guide { Guide }
 import ./itinerary { Itinerary, Leg, describes }
 import ./routes { Blocks }
-import ./sights
-import ./splice { Change, Spliced, is_open_walk }
+import ./sights { are_in_order, are_true }
+import ./splice { Change, Spliced, is_open_walk, is_within_reach }
 import ./streets { CornerId, Move, PlaceId, StreetMap, is_on_map }
 import ./tracing { Trace }
 
@@ -21,6 +21,18 @@ pub type Revision {
 }
   claim is_open_walk(@map, @spliced.moves, @trace.moves, @closed)
   claim describes(@itinerary.legs, @map, @guide, @spliced.moves)
+  claim @spliced.moves.size > 0 and @landings.size == @trace.moves.size + 1
+  claim are_true(@landings, @trace.moves, @spliced.moves)
+  claim are_in_order(@landings, @trace.moves, Set.of(@sights.keys()))
+  // A sight is kept if it's within reach, or if the author's block that leads to it is still
+  // walked.
+  claim every index, move in @trace.moves {
+    if @sights.has(move.to)
+        and (is_within_reach(@map, @closed, @trace.moves, index)
+          or @spliced.originals.has(some(index))) {
+      @landings[index + 1] is not none
+    }
+  }
 
 pub fn Revision.new(
   take map: StreetMap,

@@ -27,14 +27,71 @@ pub spec fn avoids(moves: [Move], closed: Blocks) -> Bool {
   every move in moves { not closed.has(move) }
 }
 
+pub spec fn can_reach(map: StreetMap, closed: Blocks, start: CornerId, finish: CornerId) -> Bool {
+  opaque
+  any way: [Move] { leads(map, way, start, finish) and avoids(way, closed) }
+}
+
+// No open block leads from the corner to one outside `reached`.
+spec fn is_explored(
+  map: StreetMap,
+  closed: Blocks,
+  reached: Set<CornerId>,
+  corner: CornerId,
+) -> Bool {
+  here = map.corners.get(Int(corner)) else return true
+  every exit in here.exits { closed.has(exit) or reached.has(exit.to) }
+}
+
+proof fn stays_inside(
+  map: StreetMap,
+  closed: Blocks,
+  reached: Set<CornerId>,
+  way: [Move],
+  start: CornerId,
+  finish: CornerId,
+) {
+  require reached.has(start), every corner in reached { is_explored(map, closed, reached, corner) }
+  require leads(map, way, start, finish), avoids(way, closed)
+  claim reached.has(finish)
+
+  if way.size > 0 {
+    stays_inside(map, closed, reached, way[1..], way[0].to, finish)
+  }
+}
+
 pub fn reachable(map: StreetMap, closed: Blocks, start: CornerId) -> Set<CornerId> {
+  claim every corner: CornerId {
+    if can_reach(map, closed, start, corner) { result.has(corner) }
+  }
+
   var reached = Set.of([start]), waiting: List<CornerId> = [start]
   while waiting.pop() is some(corner) {
-    for exit in map.corners[corner].exits {
+    invariant reached.has(start)
+    invariant every other in reached {
+      waiting.has(other) or is_explored(map, closed, reached, other)
+    }
+
+    for at, exit in map.corners[corner].exits {
+      invariant reached.has(start)
+      invariant every other in reached {
+        other == corner or waiting.has(other) or is_explored(map, closed, reached, other)
+      }
+
+      invariant every earlier in map.corners[corner].exits[..at] {
+        closed.has(earlier) or reached.has(earlier.to)
+      }
+
       if closed.has(exit) or reached.has(exit.to) { continue }
       reached.add(exit.to)
       waiting.push(exit.to)
     }
+  }
+
+  prove every finish: CornerId, way: [Move] {
+    if leads(map, way, start, finish) and avoids(way, closed) { reached.has(finish) }
+  } by {
+    stays_inside(map, closed, reached, way, start, finish)
   }
 
   reached

@@ -1,6 +1,6 @@
 // Works out where the points of the author's route fall on the revised one, and so which sights
 // are missed.
-import ./splice { Spliced }
+import ./splice { Spliced, are_true_pins }
 import ./streets { CornerId, Move, PlaceId, StreetMap }
 
 // The corner that a walker has reached at this position.
@@ -26,7 +26,7 @@ pub fn along(map: StreetMap, route: [Move]) -> Map<CornerId, List<PlaceId>> {
 }
 
 // Each stop that's kept is at the same corner as before.
-spec fn are_true(landings: [Int?], route: [Move], moves: [Move]) -> Bool {
+pub spec fn are_true(landings: [Int?], route: [Move], moves: [Move]) -> Bool {
   every position, landing in landings {
     if landing is some(at) {
       0 <= at <= moves.size and corner_at(moves, at) == corner_at(route, position)
@@ -35,7 +35,7 @@ spec fn are_true(landings: [Int?], route: [Move], moves: [Move]) -> Bool {
 }
 
 // Of two sights that are kept, the author's first is never reached later.
-spec fn are_in_order(landings: [Int?], route: [Move], sights: Set<CornerId>) -> Bool {
+pub spec fn are_in_order(landings: [Int?], route: [Move], sights: Set<CornerId>) -> Bool {
   every later in 0..landings.size {
     every earlier in 0..later {
       if sights.has(corner_at(route, earlier))
@@ -52,12 +52,22 @@ spec fn are_in_order(landings: [Int?], route: [Move], sights: Set<CornerId>) -> 
 // none. A detour keeps a point that it replaces if it happens to pass it, but not out of order.
 pub fn landings(route: [Move], spliced: Spliced, sights: Set<CornerId>) -> List<Int?> {
   require route.size > 0 and spliced.moves.size > 0
+  proved require spliced.moves[0].from == route[0].from
+  proved require are_true_pins(spliced.pins, spliced.moves, route)
   claim result.size == route.size + 1
+  claim every pin in spliced.pins { result[pin.position] == some(pin.at) }
   claim are_true(result, route, spliced.moves) and are_in_order(result, route, sights)
 
   var found = List<Int?>(), next_pin = 0, last_sight = 0
   for position in 0..route.size + 1 {
     invariant found.size == position and last_sight >= 0
+    invariant 0 <= next_pin < spliced.pins.size and last_sight <= spliced.pins[next_pin].at
+    invariant position - 1 <= spliced.pins[next_pin].position
+    invariant next_pin == 0 or spliced.pins[next_pin - 1].position < position
+    invariant every pin in spliced.pins {
+      if pin.position < position { found[pin.position] == some(pin.at) }
+    }
+
     invariant every earlier, landing in found {
       if sights.has(corner_at(route, earlier)) and landing is some(at) { at <= last_sight }
     }
@@ -75,7 +85,13 @@ pub fn landings(route: [Move], spliced: Spliced, sights: Set<CornerId>) -> List<
 }
 
 fn find(moves: [Move], corner: CornerId, first: Int, last: Int) -> Int? {
-  claim if result is some(at) { first <= at <= moves.size and corner_at(moves, at) == corner }
+  claim if result is some(at) {
+    first <= at <= min(last, moves.size) and corner_at(moves, at) == corner
+  }
+
+  claim if result is none {
+    every at in first..=last { corner_at(moves, at) != corner }
+  }
 
   for at in first..=last {
     if corner_at(moves, at) == corner { return at }

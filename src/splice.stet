@@ -1,7 +1,7 @@
 // Replaces the blocked stretches of a route with detours.
 //
 // A position counts the moves that have been walked, so a route of n moves has positions 0 to n.
-import ./routes { Blocks, avoids, leads }
+import ./routes { Blocks, avoids, can_reach, leads }
 import ./streets { CornerId, Move, StreetMap, is_on_map }
 
 // At its position `at`, the revised walk is where the author's was at `position`.
@@ -11,6 +11,92 @@ pub data Spliced {
   moves: List<Move> = [],
   originals: List<Int?> = [],  // Each move's index in the author's route, or none in a detour.
   pins: List<Pin> = [Pin { position: 0, at: 0 }],  // In order, from the start to the finish.
+}
+
+// The pin joins two positions that are at the same corner.
+spec fn is_true_pin(pin: Pin, moves: [Move], route: [Move]) -> Bool {
+  if not (route.size > 0 and 0 <= pin.position <= route.size and 0 <= pin.at <= moves.size) {
+    return false
+  }
+
+  revised = if pin.at == 0 { route[0].from } else { moves[pin.at - 1].to }
+  revised == if pin.position == 0 { route[0].from } else { route[pin.position - 1].to }
+}
+
+pub spec fn are_true_pins(pins: [Pin], moves: [Move], route: [Move]) -> Bool {
+  pins.size > 0
+    and pins[0] == Pin { position: 0, at: 0 }
+    and (every pin in pins { is_true_pin(pin, moves, route) })
+    and every later in 0..pins.size {
+      every earlier in 0..later {
+        pins[earlier].position < pins[later].position and pins[earlier].at <= pins[later].at
+      }
+    }
+}
+
+pub spec fn has_pin(pins: [Pin], position: Int) -> Bool {
+  any pin in pins { pin.position == position }
+}
+
+// An open way leads to the end of the author's move at `index`. And from there the author's walk
+// goes on by an open block, or turns back, or is over.
+spec fn is_rejoined(map: StreetMap, closed: Blocks, route: [Move], index: Int) -> Bool {
+  move = route.get(index) else return false
+  if not can_reach(map, closed, route[0].from, move.to) { return false }
+  next = route.get(index + 1) else return true
+  not closed.has(next) or (next.from == move.to and next.to == move.from)
+}
+
+// Nothing stops a visitor from coming to the end of the author's move at `index` in its turn: the
+// walk can be rejoined there, or at the other end of that move's open block.
+pub spec fn is_within_reach(map: StreetMap, closed: Blocks, route: [Move], index: Int) -> Bool {
+  opaque
+  move = route.get(index) else return false
+  can_set_out =
+    index == 0 or (route[index - 1].to == move.from and is_rejoined(map, closed, route, index - 1))
+  is_rejoined(map, closed, route, index) or (can_set_out and not closed.has(move))
+}
+
+// There's a pin at each sight that's within reach, or that one of the remaining moves leads to.
+pub spec fn pins_sights(
+  map: StreetMap,
+  closed: Blocks,
+  route: [Move],
+  sights: Set<CornerId>,
+  spliced: Spliced,
+) -> Bool {
+  every index, move in route {
+    if sights.has(move.to)
+        and (is_within_reach(map, closed, route, index) or spliced.originals.has(some(index))) {
+      has_pin(spliced.pins, index + 1)
+    }
+  }
+}
+
+// Notes that the walker is now where the author's was at `position`.
+fn Spliced.pin(edit self, position: Int) {
+  claim @moves == old @moves and @originals == old @originals
+  claim @pins == old @pins + [Pin { position, at: @moves.size }]
+  claim has_pin(@pins, position)
+  claim every other: Int {
+    if has_pin(old @pins, other) { has_pin(@pins, other) }
+  }
+
+  @pins.push(Pin { position, at: @moves.size })
+}
+
+// Takes back the last move, and the pins at its end.
+fn Spliced.retract(edit self) {
+  require @moves.size > 0
+  claim @moves == (old @moves)[..(old @moves).size - 1]
+  claim every original in @originals { (old @originals).has(original) }
+  claim @pins.size <= (old @pins).size and @pins == (old @pins)[..@pins.size]
+  claim @pins.size == 0 or @pins[@pins.size - 1].at <= @moves.size
+  claim every at in @pins.size..(old @pins).size { (old @pins)[at].at > @moves.size }
+
+  _ = @moves.pop()
+  _ = @originals.pop()
+  while @pins.last() is some(pin) and pin.at > @moves.size { _ = @pins.pop() }
 }
 
 pub type NoRoute = finish_cut_off | nothing_left
@@ -67,12 +153,28 @@ fn bridge_gaps(map: StreetMap, closed: Blocks, route: [Move], sights: Set<Corner
   require route.size > 0
   proved require is_on_map(map, route)
   claim if succeeds { is_open_walk(map, result.moves, route, closed) }
+  claim if succeeds { are_true_pins(result.pins, result.moves, route) }
+  claim if succeeds { pins_sights(map, closed, route, sights, result) }
+
+  // The walk is only refused if its finish really is cut off.
+  claim if can_reach(map, closed, route[0].from, route[route.size - 1].to) { succeeds }
 
   start = route[0].from
   (reachable, walked) = (routes.reachable(map, closed, start), Blocks.of(route))
   var spliced = Spliced {}, here = start
   for index, move in route {
     invariant leads(map, spliced.moves, start, here) and avoids(spliced.moves, closed)
+    invariant are_true_pins(spliced.pins, spliced.moves, route)
+    invariant every pin in spliced.pins { pin.position <= index }
+    invariant index > 0 or here == start
+    invariant if is_rejoined(map, closed, route, index - 1) { here == route[index - 1].to }
+    invariant every earlier in 0..index {
+      if is_within_reach(map, closed, route, earlier) { has_pin(spliced.pins, earlier + 1) }
+    }
+
+    invariant every original in spliced.originals {
+      if original is some(earlier) { 0 <= earlier < index and has_pin(spliced.pins, earlier + 1) }
+    }
 
     if move.from == here and not closed.has(move) {
       spliced.moves.push(move)
@@ -87,11 +189,29 @@ fn bridge_gaps(map: StreetMap, closed: Blocks, route: [Move], sights: Set<Corner
     }
 
     here = move.to
-    spliced.pins.push(Pin { position: index + 1, at: spliced.moves.size })
+    spliced.pin(index + 1)
   }
 
   if here != route[route.size - 1].to { fail NoRoute.finish_cut_off }
   spliced
+}
+
+// `kept` goes no further than the first `count` of `pins`, and has each of those that's at a sight.
+spec fn keeps_sights(
+  kept: [Pin],
+  pins: [Pin],
+  count: Int,
+  route: [Move],
+  sights: Set<CornerId>,
+) -> Bool {
+  0 < count <= pins.size
+    and (every pin in kept { pin.position <= pins[count - 1].position })
+    and every at in 0..count {
+      position = pins[at].position
+      if 0 < position <= route.size and sights.has(route[position - 1].to) {
+        has_pin(kept, position)
+      }
+    }
 }
 
 // Nobody should walk up to a barrier and straight back, unless there's a sight to see there. The
@@ -103,16 +223,28 @@ fn without_dead_ends(
   route: [Move],
   closed: Blocks,
 ) -> Spliced {
-  claim if is_open_walk(map, spliced.moves, route, closed) {
-    is_open_walk(map, result.moves, route, closed)
-  }
+  proved require is_open_walk(map, spliced.moves, route, closed)
+  proved require are_true_pins(spliced.pins, spliced.moves, route)
+  claim is_open_walk(map, result.moves, route, closed)
+  claim are_true_pins(result.pins, result.moves, route)
+  claim keeps_sights(result.pins, spliced.pins, spliced.pins.size, route, sights)
+  claim every original in result.originals { spliced.originals.has(original) }
 
-  var kept = Spliced { pins: spliced.pins.filter(pin => pin.at == 0) }, next_pin = kept.pins.size
+  var next_pin = spliced.pins.find_where(pin => pin.at > 0) else spliced.pins.size
+  var kept = Spliced { pins: spliced.pins[..next_pin] }
   for index, move in spliced.moves {
-    invariant if is_open_walk(map, spliced.moves, route, closed) {
-      here = if index == 0 { route[0].from } else { spliced.moves[index - 1].to }
-      leads(map, kept.moves, route[0].from, here) and avoids(kept.moves, closed)
-    }
+    invariant leads(
+      map,
+      kept.moves,
+      route[0].from,
+      if index == 0 { route[0].from } else { spliced.moves[index - 1].to },
+    )
+    invariant avoids(kept.moves, closed)
+    invariant every original in kept.originals { spliced.originals.has(original) }
+    invariant 0 < next_pin <= spliced.pins.size
+    invariant next_pin == spliced.pins.size or spliced.pins[next_pin].at > index
+    invariant are_true_pins(kept.pins, kept.moves, route)
+    invariant keeps_sights(kept.pins, spliced.pins, next_pin, route, sights)
 
     original = spliced.originals[index]
     is_authors = original is some(at) and kept.originals.last() == some(some(at - 1))
@@ -120,16 +252,19 @@ fn without_dead_ends(
         and move.undoes(last)
         and not is_authors
         and not sights.has(move.from) {
-      _ = kept.moves.pop()
-      _ = kept.originals.pop()
-      while kept.pins.last() is some(pin) and pin.at > kept.moves.size { _ = kept.pins.pop() }
+      kept.retract()
     } else {
       kept.moves.push(move)
       kept.originals.push(original)
     }
 
     while spliced.pins.get(next_pin) is some(pin) and pin.at == index + 1 {
-      kept.pins.push(Pin { ..pin, at: kept.moves.size })
+      invariant 0 < next_pin <= spliced.pins.size
+      invariant next_pin == spliced.pins.size or spliced.pins[next_pin].at > index
+      invariant are_true_pins(kept.pins, kept.moves, route)
+      invariant keeps_sights(kept.pins, spliced.pins, next_pin, route, sights)
+
+      kept.pin(pin.position)
       next_pin += 1
     }
   }
@@ -151,6 +286,9 @@ pub fn splice(map: StreetMap, closed: Blocks, route: [Move], sights: Set<CornerI
   claim if succeeds {
     result.moves.size > 0 and is_open_walk(map, result.moves, route, closed)
   }
+
+  claim if succeeds { are_true_pins(result.pins, result.moves, route) }
+  claim if succeeds { pins_sights(map, closed, route, sights, result) }
 
   bridged = bridge_gaps(map, closed, route, sights)
   if bridged.moves.is_empty() { fail NoRoute.nothing_left }
