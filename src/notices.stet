@@ -1,6 +1,6 @@
 // What the visitor is told about the closures, and about the sights that they'll miss.
 import ./revision { Revision }
-import ./sights { corner_at }
+import ./sights { corner_at, is_sight_at, passes }
 import ./splice { Change }
 import ./streets { Named, PlaceId }
 import ./wording
@@ -13,16 +13,67 @@ fn names(revision: Revision, places: [PlaceId]) -> Text {
 
 // Whether the revised walk passes the sight at all, in its turn or not.
 pub fn is_passed(revision: Revision, sight: PlaceId) -> Bool {
+  claim result == passes(revision.spliced.moves, revision.map.places[sight].corner)
+
   revision.passed.has(revision.map.places[sight].corner)
 }
 
-fn missing(revision: Revision, lost: [PlaceId]) -> List<Text> {
-  missed = lost.filter(sight => not is_passed(revision, sight))
-  moved = lost.filter(sight => is_passed(revision, sight))
+// Sights that aren't reached in their turn. The revised walk passes those in `moved` at another
+// point.
+pub data Losses { missed: List<PlaceId> = [], moved: List<PlaceId> = [] }
+
+// The sight is in the list that's true of it.
+spec fn tells_of(losses: Losses, revision: Revision, sight: PlaceId) -> Bool {
+  place = revision.map.places.get(Int(sight)) else return false
+  if passes(revision.spliced.moves, place.corner) {
+    losses.moved.has(sight)
+  } else {
+    losses.missed.has(sight)
+  }
+}
+
+// The author's walk is at the sight at this position.
+spec fn is_visit(revision: Revision, sight: PlaceId, position: Int) -> Bool {
+  route = revision.trace.moves
+  if route.size == 0 or not 0 <= position <= route.size { return false }
+  is_sight_at(
+    revision.map,
+    sight,
+    if position == 0 { route[0].from } else { route[position - 1].to },
+  )
+}
+
+spec fn is_lost(revision: Revision, sight: PlaceId, position: Int) -> Bool {
+  is_visit(revision, sight, position) and revision.landings.get(position) is some(none)
+}
+
+// The author's walk comes to the sight, and the revised one never does.
+spec fn is_missed(revision: Revision, sight: PlaceId) -> Bool {
+  place = revision.map.places.get(Int(sight)) else return false
+  place.is_sight
+    and passes(revision.trace.moves, place.corner)
+    and not passes(revision.spliced.moves, place.corner)
+}
+
+fn Losses.add(edit self, revision: Revision, lost: [PlaceId]) {
+  claim every sight: PlaceId {
+    if lost.has(sight) or tells_of(old self, revision, sight) { tells_of(self, revision, sight) }
+  }
+
+  claim every sight in @missed {
+    (old @missed).has(sight) or (lost.has(sight) and not is_passed(revision, sight))
+  }
+
+  for sight in lost {
+    if is_passed(revision, sight) { @moved.push_unique(sight) } else { @missed.push_unique(sight) }
+  }
+}
+
+fn Losses.sentences(self, revision: Revision) -> List<Text> {
   var sentences = List<Text>()
-  if not missed.is_empty() { sentences.push("Missed: {names(revision, missed)}.") }
-  if not moved.is_empty() {
-    sentences.push("Passed at another point: {names(revision, moved)}.")
+  if not @missed.is_empty() { sentences.push("Missed: {names(revision, @missed)}.") }
+  if not @moved.is_empty() {
+    sentences.push("Passed at another point: {names(revision, @moved)}.")
   }
 
   sentences
@@ -37,17 +88,77 @@ pub fn closed_streets(revision: Revision, change: Change) -> Text {
   wording.list(streets)
 }
 
-// Heads a detour. It names every sight that's lost, whether or not a story does.
-pub fn for_change(revision: Revision, change: Change) -> Text {
-  var lost = List<PlaceId>()
-  for position in change.from..=change.to {
-    if revision.landings[position] is not none { continue }
-    here = revision.sights.get(corner_at(revision.trace.moves, position)) else continue
-    for sight in here { lost.push_unique(sight) }
+fn lost_in(revision: Revision, change: Change) -> Losses {
+  claim every position in change.from..change.to + 1 {
+    every sight: PlaceId {
+      if is_lost(revision, sight, position) { tells_of(result, revision, sight) }
+    }
   }
 
+  claim every sight in result.missed { is_missed(revision, sight) }
+
+  var lost = Losses {}
+  for position in change.from..change.to + 1 {
+    invariant every earlier in change.from..position {
+      every sight: PlaceId {
+        if is_lost(revision, sight, earlier) { tells_of(lost, revision, sight) }
+      }
+    }
+
+    invariant every sight in lost.missed { is_missed(revision, sight) }
+
+    if revision.landings[position] is not none { continue }
+    here = revision.sights.get(corner_at(revision.trace.moves, position)) else continue
+    prove every sight: PlaceId { is_visit(revision, sight, position) == here.has(sight) }
+    lost.add(revision, here)
+  }
+
+  lost
+}
+
+proof fn is_lost_in_a_change(revision: Revision, sight: PlaceId, position: Int) {
+  require is_lost(revision, sight, position)
+  claim any change in revision.changes { change.from < position <= change.to }
+
+  prove position > 0
+  prove revision.sights.has(revision.trace.moves[position - 1].to)
+  prove not revision.spliced.originals.has(some(position - 1))
+  prove splice.is_accounted_for(revision.spliced, revision.changes, position - 1)
+}
+
+// What each detour's notice has to say of the sights.
+pub fn losses(revision: Revision) -> List<Losses> {
+  // A sight is called missed if the visitor really misses it, and not otherwise.
+  claim every sight: PlaceId {
+    is_missed(revision, sight) == any lost in result { lost.missed.has(sight) }
+  }
+
+  // So is each that isn't kept in its turn, unless it's said to be passed at another point.
+  claim every sight: PlaceId, position: Int {
+    if is_lost(revision, sight, position) {
+      any lost in result { tells_of(lost, revision, sight) }
+    }
+  }
+
+  found = revision.changes.map(change => lost_in(revision, change))
+  prove every sight: PlaceId, position: Int {
+    if is_lost(revision, sight, position) {
+      any lost in found { tells_of(lost, revision, sight) }
+    }
+  } by {
+    is_lost_in_a_change(revision, sight, position)
+    prove every at, change in revision.changes {
+      if change.from < position <= change.to { tells_of(found[at], revision, sight) }
+    }
+  }
+
+  found
+}
+
+// Heads a detour. It names every sight that's lost, whether or not a story does.
+pub fn for_change(revision: Revision, change: Change) -> Text {
   reason = "Detour: the way along {closed_streets(revision, change)} is closed."
-  "[{([reason] + missing(revision, lost)).join(" ")}]"
+  "[{([reason] + lost_in(revision, change).sentences(revision)).join(" ")}]"
 }
 
 // `due` is how far along the revised route a story belongs. `flag` is empty if its sights are kept.
@@ -56,7 +167,7 @@ pub data Placing { due: Int, flag: Text }
 // Places a story by the sights that it's about, of those at positions first..=last of the author's
 // route. Returns none if it's about none of them.
 pub fn for_story(revision: Revision, topics: [Named], first: Int, last: Int) -> Placing? {
-  var dues = List<Int>(), lost = List<PlaceId>()
+  var dues = List<Int>(), lost = Losses {}
   for topic in topics {
     :place(place) = topic else continue
     if not revision.map.places[place].is_sight { continue }
@@ -66,9 +177,9 @@ pub fn for_story(revision: Revision, topics: [Named], first: Int, last: Int) -> 
 
     visit = visits.min_by(position => revision.landings[position] is none) else continue
     dues.push(revision.due(visit))
-    if revision.landings[visit] is none { lost.push_unique(place) }
+    if revision.landings[visit] is none { lost.add(revision, [place]) }
   }
 
-  flag = if lost.is_empty() { "" } else { "[{missing(revision, lost).join(" ")}]" }
+  flag = if lost == (Losses {}) { "" } else { "[{lost.sentences(revision).join(" ")}]" }
   Placing { due: try dues.min(), flag }
 }

@@ -1,11 +1,33 @@
 // The author's sentences are edited in place, and English has many ways for that to go wrong. So
 // the finished text is read and traced again from scratch, as a visitor would, before it's printed.
 import ./guide
+import ./notices { Losses }
 import ./printing
 import ./revision { Revision }
 import ./tracing
 
-// Whether the text leads along the revised route and no other, with legs that add up to its total.
+// Whether a note, without its brackets, heads a detour and tells of these sights.
+fn is_notice_of(revision: Revision, lost: Losses, note: Str) -> Bool {
+  (opening, moved) = note.cut_text("Passed at another point: ")
+  missed = opening.cut_text("Missed: ").1
+  note.starts_with("Detour: ")
+    and lost.missed.all(sight => missed?.contains(revision.map.places[sight].name) == true)
+    and lost.moved.all(sight => moved?.contains(revision.map.places[sight].name) == true)
+}
+
+// Whether each detour has its notice, in order. The author may have notes between them.
+fn has_notices(revision: Revision, text: Str) -> Bool {
+  due = notices.losses(revision)
+  var found = 0
+  for part in text.split('[') {
+    if due.get(found) is some(lost) and is_notice_of(revision, lost, part.cut(']').0) { found += 1 }
+  }
+
+  found == due.size
+}
+
+// Whether the text leads along the revised route and no other, with legs that add up to its total,
+// and tells of each sight that's lost.
 pub fn is_faithful(revision: Revision, text: Str) -> Bool {
   reread = guide.read(revision.map, text) catch _ { return false }
   trace = tracing.trace(revision.map, reread) catch _ { return false }
@@ -20,4 +42,5 @@ pub fn is_faithful(revision: Revision, text: Str) -> Bool {
   trace.moves == revision.spliced.moves
     and sum == revision.itinerary.total
     and totals.any(total => total.is_exact and total.metres == sum)
+    and has_notices(revision, text)
 }

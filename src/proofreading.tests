@@ -17,6 +17,23 @@ test "a text with a wrong turn, distance or total isn't faithful" {
   expect text.contains(right) and not is_faithful(found, text.replace_first(right, wrong))
 }
 
+test "a text that doesn't tell of a detour or a lost sight isn't faithful" {
+  found = town.revised(
+    "1. From Market Cross, head east for 100 m. Turn left for 100 m. Turn right for 200 m. "
+      + "Turn left to Castle. Turn left for 100 m. Turn left for 100 m.",
+    "Mill Lane between b and f\nMiddle Row between f and h",
+  )
+  text = printing.text(found, layout.lay_out(found))
+  expect is_faithful(found, text)
+  (right, wrong) = each(
+    ("[Detour:", "[Note:"),
+    ("Missed:", "See:"),
+    ("the Old Mill", "Castle"),
+    ("Passed at another point:", "And"),
+  )
+  expect text.contains(right) and not is_faithful(found, text.replace_first(right, wrong))
+}
+
 fn stride(map: StreetMap, move: Move) -> (Int, Int) {
   (from, to) = (map.corners[move.from].point, map.corners[move.to].point)
   ((to.east - from.east).sign(), (to.north - from.north).sign())

@@ -2,8 +2,8 @@
 import ./guide { Guide }
 import ./itinerary { Itinerary, Leg, describes }
 import ./routes { Blocks }
-import ./sights { are_in_order, are_true }
-import ./splice { Change, Spliced, is_open_walk, is_within_reach }
+import ./sights { are_in_order, are_true, lists_sights, passes }
+import ./splice { Change, Spliced, is_accounted_for, is_open_walk, is_within_reach }
 import ./streets { CornerId, Move, PlaceId, StreetMap, is_on_map }
 import ./tracing { Trace }
 
@@ -21,7 +21,12 @@ pub type Revision {
 }
   claim is_open_walk(@map, @spliced.moves, @trace.moves, @closed)
   claim describes(@itinerary.legs, @map, @guide, @spliced.moves)
-  claim @spliced.moves.size > 0 and @landings.size == @trace.moves.size + 1
+  claim every index in 0..@trace.moves.size { is_accounted_for(@spliced, @changes, index) }
+  claim every corner: CornerId { @passed.has(corner) == passes(@spliced.moves, corner) }
+  claim lists_sights(@sights, @map, @trace.moves)
+  claim @spliced.moves.size > 0
+    and @landings.size == @trace.moves.size + 1
+    and @landings[0] == some(0)
   claim are_true(@landings, @trace.moves, @spliced.moves)
   claim are_in_order(@landings, @trace.moves, Set.of(@sights.keys()))
   // A sight is kept if it's within reach, or if the author's block that leads to it is still
@@ -57,7 +62,7 @@ pub fn Revision.new(
     itinerary: itinerary.plan(map, guide, trace, spliced),
     landings: sights.landings(trace.moves, spliced, corners),
     sights: seen,
-    passed: Set.of(sights.corners(spliced.moves)),
+    passed: sights.corners(spliced.moves),
     spliced,
     map,
     guide,

@@ -8,15 +8,47 @@ pub fn corner_at(moves: [Move], position: Int) -> CornerId {
   if position == 0 { moves[0].from } else { moves[position - 1].to }
 }
 
-pub fn corners(moves: [Move]) -> List<CornerId> {
-  List.filled_by(moves.size + 1, position => corner_at(moves, position))
+pub spec fn passes(moves: [Move], corner: CornerId) -> Bool {
+  moves.size > 0 and (moves[0].from == corner or any move in moves { move.to == corner })
+}
+
+pub fn corners(moves: [Move]) -> Set<CornerId> {
+  claim every corner: CornerId { result.has(corner) == passes(moves, corner) }
+
+  Set.of([moves[0].from] + moves.map(move => move.to))
+}
+
+// `found` has every sight on the route under its corner, and no other place.
+pub spec fn lists_sights(
+  found: Map<CornerId, List<PlaceId>>,
+  map: StreetMap,
+  route: [Move],
+) -> Bool {
+  every corner: CornerId, id: PlaceId {
+    is_listed(found, corner, id) == (is_sight_at(map, id, corner) and passes(route, corner))
+  }
+}
+
+spec fn is_listed(found: Map<CornerId, List<PlaceId>>, corner: CornerId, id: PlaceId) -> Bool {
+  found.get(corner) is some(here) and here.has(id)
+}
+
+pub spec fn is_sight_at(map: StreetMap, id: PlaceId, corner: CornerId) -> Bool {
+  map.places.get(Int(id)) is some(place) and place.is_sight and place.corner == corner
 }
 
 // The sights at each corner of a route that has any.
 pub fn along(map: StreetMap, route: [Move]) -> Map<CornerId, List<PlaceId>> {
-  passed = Set.of(corners(route))
+  claim lists_sights(result, map, route)
+
+  passed = corners(route)
   var found = Map<CornerId, List<PlaceId>>()
   for id: PlaceId, place in map.places {
+    invariant every corner: CornerId, other: PlaceId {
+      is_listed(found, corner, other)
+        == (Int(other) < Int(id) and is_sight_at(map, other, corner) and passed.has(corner))
+    }
+
     if place.is_sight and passed.has(place.corner) {
       found.get_or_insert(place.corner, []).push(id)
     }

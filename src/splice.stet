@@ -302,9 +302,23 @@ pub fn splice(map: StreetMap, closed: Blocks, route: [Move], sights: Set<CornerI
 // none.
 pub data Change { from: Int, to: Int, first: Int, end: Int }
 
+// The author's move at `index` is still walked, or else it's part of a change.
+pub spec fn is_accounted_for(spliced: Spliced, changes: [Change], index: Int) -> Bool {
+  (any original in spliced.originals { original is some(kept) and kept == index })
+    or any change in changes { change.from <= index < change.to }
+}
+
 pub fn Spliced.changes(self, route: [Move]) -> List<Change> {
+  claim every index in 0..route.size { is_accounted_for(self, result, index) }
+
   var changes = List<Change>(), from = 0, first = 0
   for end, original in @originals + [some(route.size)] {
+    invariant every index in 0..from {
+      is_accounted_for(self, changes, index) or index == route.size
+    }
+
+    invariant end <= @originals.size or from == route.size + 1
+
     to = original else continue
     if from < to or first < end { changes.push(Change { from, to, first, end }) }
     (from, first) = (to + 1, end + 1)
