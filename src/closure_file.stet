@@ -6,7 +6,7 @@
 // An end is a street that meets it, a place on it, or the label of one of its corners.
 import ./problem { Problem }
 import ./routes { Blocks }
-import ./streets { CornerId, Move, StreetId, StreetMap }
+import ./streets { CornerId, Move, StreetId, StreetMap, is_block }
 
 type Mistake { message: Text }
 
@@ -25,6 +25,13 @@ pub fn read(map: StreetMap, text: Str) -> Blocks {
 }
 
 fn read_entry(map: StreetMap, entry: Str) -> List<Move> {
+  // A street's name alone closes all of its blocks, and no others.
+  claim if map.find(entry) is some(:street(street)) {
+    succeeds and every move: Move {
+      result.has(move) == (is_block(map, move) and move.street == street)
+    }
+  }
+
   (name, section) = if map.find(entry) is none {
     entry.cut_text(" between ")
   } else {

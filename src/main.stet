@@ -44,8 +44,9 @@ fn read(file: cli.File) -> Source {
   }
 }
 
-fn write(text: Str) {
-  io.with_stdout(add => add(text)) catch e {
+fn write(text: Str, with_crlf: Bool = false) {
+  lines: Text = if with_crlf { text.replace("\n", "\r\n") } else { text }
+  io.with_stdout(add => add(lines)) catch e {
     fail Failure { exit_code: lost_output, message: "the output is incomplete: {e.unquoted()}" }
   }
 }
@@ -83,8 +84,9 @@ fn plan(walk: Source, streets: Source, closures: Source) -> Revision {
 }
 
 fn revise(walk: Source, streets: Source, closures: Source) {
-  // Nothing is printed that hasn't been traced again.
-  claim before write(_) { last proofreading.is_faithful returned true }
+  // Nothing is printed but the very text that has been proofread.
+  claim before write(printed, _) { last proofreading.is_faithful(_, printed) returned true }
+  claim never uses Stdout except [write]
 
   var revised = plan(walk, streets, closures)
   for is_retry in [false, true] {
@@ -93,7 +95,7 @@ fn revise(walk: Source, streets: Source, closures: Source) {
     text = printing.text(revised, laid_out)
     if not proofreading.is_faithful(revised, text) { continue }
 
-    write(if walk.had_crlf { text.replace("\n", "\r\n") } else { text })
+    write(text, walk.had_crlf)
     io.print_error(report.text(revised, laid_out.checks))
     return
   }
