@@ -39,3 +39,10 @@ test "a line that isn't understood is never skipped" {
   expect closes("High Street between a and x") == "1: High Street doesn't run from a to x"
   expect closes("High Street between a and Crescent").contains("meets Crescent more than once")
 }
+
+test "on a ring, the shorter way round is closed, and no short cut" {
+  map = map_file.read(town.map_text + "\ncorner x 0 -50\ncorner y 0 900\nstreet Ring: a x c y a")
+  closed = read(map, "Ring between {each("a and c", "c and a")}")
+  expect town.moves(map, "a x c").all(move => closed.has(move))
+  expect not town.moves(map, "a y c b a").any(move => closed.has(move))
+}

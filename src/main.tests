@@ -606,6 +606,30 @@ test "a compass point isn't left in a leg that's cut short of its bend" with sce
   })
 }
 
+test "a text that fails its proofreading isn't printed" with scenarios {
+  with_tool(() => {
+    // Both arms of the crescent are on the left, and are equally long.
+    write_file(
+      "map",
+      """
+        corner a 0 0
+        corner b 100 0
+        corner c 200 0
+        corner near 140 50
+        corner far 160 50
+        street High Street: a b c
+        street Twin Crescent: b near c far b
+        place Market Cross: a
+        """,
+    )
+
+    write_walk("1. Follow High Street for 200 m.", "High Street between b and c")
+    outcome = run_command("revise walk map closures")
+    expect (outcome.exit_code, outcome.stdout) == (1, "")
+    expect outcome.stderr.starts_with("detour: the revised steps could be read as another route")
+  })
+}
+
 table Fragment | text: Str {
   turn_left    | " Turn left "
   then_right   | ", then right into "

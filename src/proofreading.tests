@@ -17,6 +17,13 @@ test "a text with a wrong turn, distance or total isn't faithful" {
   expect text.contains(right) and not is_faithful(found, text.replace_first(right, wrong))
 }
 
+test "a text isn't faithful unless each leg is in whole metres" {
+  found = town.revised("1. From Market Cross, follow High Street to Mill Lane.", "")
+  text = "Total distance: 100 m.\n1. From Market Cross, follow High Street to Mill Lane"
+  expect is_faithful(found, "{text} (100 m).")
+  expect not is_faithful(found, "{text}{each("", " (109 yards)")}.")
+}
+
 test "a text that doesn't tell of a detour or a lost sight isn't faithful" {
   found = town.revised(
     "1. From Market Cross, head east for 100 m. Turn left for 100 m. Turn right for 200 m. "

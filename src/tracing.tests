@@ -118,6 +118,14 @@ test "directions that don't fit the map are refused, with what the map says" {
   expect route("Follow High Street.").ends_with("needs a distance, or a place to stop at")
 }
 
+test "a distance may be out by a fifth, or by 15 m, and no more" {
+  for metres in 30..130 {
+    found = route("Head east for 100 m. Turn left into Mill Lane for {metres} m.")
+    expect (found == "a b, b m") == (35 <= metres <= 65)
+    expect (found == "a b, b m f") == (80 <= metres <= 120)
+  }
+}
+
 test "a few metres don't decide which way to go" {
   map = map_file.read("""
     corner a 0 0

@@ -34,5 +34,13 @@ expect_text err 'no open way'
 expect_exit 2 "$PROGRAM" trace missing "$examples/old-town.map"
 expect_text err 'no such file or folder'
 
+if [ -w /dev/full ]; then
+  to_full_disk() { "$@" > /dev/full; }
+  expect_exit 3 to_full_disk "$PROGRAM" trace "$examples/walk.txt" "$examples/old-town.map"
+  expect_text err 'the output is incomplete'
+fi
+
+expect_exit 2 "$PROGRAM" revise
+
 expect_exit 0 "$PROGRAM" --help
 expect_text out usage
