@@ -24,9 +24,6 @@ fn divide(map: StreetMap, moves: [Move], starts_leg: [Bool]) -> List<Course> {
 
   var courses = List<Course>()
   for at, move in moves {
-    invariant covers(courses, at)
-    invariant every course in courses { has_true_turn(map, moves, course) }
-
     if at == 0 {
       courses.push(Course { first: 0, end: 1, turn: none })
     } else if starts_leg[at] {

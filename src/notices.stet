@@ -120,10 +120,10 @@ proof fn is_lost_in_a_change(revision: Revision, sight: PlaceId, position: Int) 
   require is_lost(revision, sight, position)
   claim any change in revision.changes { change.from < position <= change.to }
 
-  prove position > 0
+  // The sight would be kept if the move that leads to it were still walked, so a change has that
+  // move.
   prove revision.sights.has(revision.trace.moves[position - 1].to)
-  prove not revision.spliced.originals.has(some(position - 1))
-  prove splice.is_accounted_for(revision.spliced, revision.changes, position - 1)
+    and not revision.spliced.originals.has(some(position - 1))
 }
 
 // What each detour's notice has to say of the sights.
@@ -133,7 +133,7 @@ pub fn losses(revision: Revision) -> List<Losses> {
     is_missed(revision, sight) == any lost in result { lost.missed.has(sight) }
   }
 
-  // So is each that isn't kept in its turn, unless it's said to be passed at another point.
+  // Each sight that isn't kept in its turn is told of, as missed or as passed at another point.
   claim every sight: PlaceId, position: Int {
     if is_lost(revision, sight, position) {
       any lost in result { tells_of(lost, revision, sight) }
@@ -147,9 +147,6 @@ pub fn losses(revision: Revision) -> List<Losses> {
     }
   } by {
     is_lost_in_a_change(revision, sight, position)
-    prove every at, change in revision.changes {
-      if change.from < position <= change.to { tells_of(found[at], revision, sight) }
-    }
   }
 
   found

@@ -96,9 +96,6 @@ pub fn landings(route: [Move], spliced: Spliced, sights: Set<CornerId>) -> List<
     invariant 0 <= next_pin < spliced.pins.size and last_sight <= spliced.pins[next_pin].at
     invariant position - 1 <= spliced.pins[next_pin].position
     invariant next_pin == 0 or spliced.pins[next_pin - 1].position < position
-    invariant every pin in spliced.pins {
-      if pin.position < position { found[pin.position] == some(pin.at) }
-    }
 
     invariant every earlier, landing in found {
       if sights.has(corner_at(route, earlier)) and landing is some(at) { at <= last_sight }

@@ -239,9 +239,6 @@ fn without_dead_ends(
       route[0].from,
       if index == 0 { route[0].from } else { spliced.moves[index - 1].to },
     )
-    invariant avoids(kept.moves, closed)
-    invariant every original in kept.originals { spliced.originals.has(original) }
-    invariant 0 < next_pin <= spliced.pins.size
     invariant next_pin == spliced.pins.size or spliced.pins[next_pin].at > index
     invariant are_true_pins(kept.pins, kept.moves, route)
     invariant keeps_sights(kept.pins, spliced.pins, next_pin, route, sights)
@@ -259,8 +256,6 @@ fn without_dead_ends(
     }
 
     while spliced.pins.get(next_pin) is some(pin) and pin.at == index + 1 {
-      invariant 0 < next_pin <= spliced.pins.size
-      invariant next_pin == spliced.pins.size or spliced.pins[next_pin].at > index
       invariant are_true_pins(kept.pins, kept.moves, route)
       invariant keeps_sights(kept.pins, spliced.pins, next_pin, route, sights)
 
@@ -316,8 +311,6 @@ pub fn Spliced.changes(self, route: [Move]) -> List<Change> {
     invariant every index in 0..from {
       is_accounted_for(self, changes, index) or index == route.size
     }
-
-    invariant end <= @originals.size or from == route.size + 1
 
     to = original else continue
     if from < to or first < end { changes.push(Change { from, to, first, end }) }

@@ -225,8 +225,6 @@ fn Reading.trace(self, map: StreetMap, layers: [List<Reading>]) -> Trace {
 
   var trace = Trace { moves: [], bounds: [0] }
   for reading in reverse chain {
-    invariant is_on_map(map, trace.moves)
-
     trace.moves.extend(reading.moves(map))
     trace.bounds.push(trace.moves.size)
   }
@@ -308,8 +306,6 @@ fn next_layer(
 
     exits = departures(map, direction, corner, before?.last)
     for (first, penalty) in exits {
-      invariant every _, reading in best { is_block(map, reading.first) }
-
       var guesses: List<Guess> = before?.guesses else []
       if exits.count(((_, other)) => other == penalty) > 1 {
         guesses.push(Guess { leg, exit: first })
@@ -318,8 +314,6 @@ fn next_layer(
       var found = endings(map, direction, next, first)
       if stated_distance(guide, leg) is none { found = first_chance(found, prospects[leg + 1]) }
       for ending in found {
-        invariant every _, reading in best { is_block(map, reading.first) }
-
         if is_blind_alley(prospects, leg, ending) { continue }
         reading = Reading {
           ..ending,
