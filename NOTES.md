@@ -1,7 +1,8 @@
 # Notes
 
 ## Open questions
-- Is "Turn left into West Street and walk back 190 m" one direction or two? With only "and" after the street's name it's taken as one, whose order is the turn, so it turns the walker round only for a destination behind. After "then" or any other words, "walk back" is a direction of its own.
+- Is "Turn left into West Street and walk back 190 m" one direction or two? With only "and" after the street's name it's taken as one, whose order is the turn, so it turns the walker round only for a destination behind. After "then" or any other words, "walk back" is a direction of its own. For the same reason, "Turn left into Mill Lane and walk south" is refused if that left turn goes north.
+- Should a direction with a way to go that isn't read, as in "for 180 m, then north along Mill Lane" or "turning right into Dyers Row", be refused? It's printed, with a warning in the report, since such words can be mere description ("with a view down Mill Lane"). If the author ignores the warning, rules 1 to 3 can be false of those words.
 
 ## Rules that must always hold
 1. I can follow the revised steps from the same start to the same finish, with no jumps.
@@ -30,6 +31,12 @@
 - Where the walker could have come either way, as in "Follow Dyers Row. Head west to West Street", a reading that needs no turning round comes first.
 - A spot that isn't on the map, as in "At the pump, continue for 90 m", begins a leg of its own only if the direction gives a distance. "From here" and "after the turn" never do.
 - "Head north" with no street carries on along the last one, unless that nowhere runs north, north-east or north-west. Likewise for the other points.
+- A compass point that comes with a turn or a "back", or in a later sentence of a leg, fits if any block of the leg makes progress that way. If the leg is cut so that it no longer runs that way, its direction is replaced.
+- "Follow it south" stays on the walker's street. A last bare order, as in "for 90 m, then head south", isn't about the leg before it.
+- "Right" after a street's name is no turn in "right to the end" and the like. A left or right there is also ignored where the walker only carries on along the same street.
+- Where a detour arrives by another way, a direction that gives its turn in further words, as in "Follow Dyers Row right" or "Go straight on and follow Bridge Street", is replaced as a whole.
+- "Take", "join" and "enter" make a direction with up to one word before the street's name, as in "Take leafy Mill Lane".
+- The report points to a kept direction that says "into", "along" or the like of another street, or that has an unread compass point which its leg doesn't set off towards. It also points to a story with an order such as "head south".
 - Nobody is sent up to a barrier and straight back, unless a sight is there, however far that is, or there'd be no walk left.
 - A sight inside a blocked stretch is missed, unless the detour happens to pass it in its turn, or the author's walk turns back there and it can be reached. One that's only passed out of its turn is flagged "Passed at another point".
 - A direction that no longer holds is dropped if it has only stock words. Otherwise it's corrected in place, or quoted in brackets where its words may describe a part that's gone.

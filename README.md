@@ -62,6 +62,11 @@ next street. The last leg needs one of the first two. Every other sentence is a 
 anything in [square brackets]. Directions that don't fit the map, or that could go either of two
 ways, are refused with their line number.
 
+A compass point needn't come first. "Follow Mill Lane south", "Walk 90 m south along Mill Lane" and
+"Take Mill Lane, heading south" all mean "Head south along Mill Lane". One that comes with a turn, as
+in "Turn left and follow Mill Lane north", has to fit the leg too, and so does the side in "Follow
+Dyers Row left". One that describes something else, as in "on the south side", is only prose.
+
 If a direction has neither a distance nor a destination, and the next only carries on along the same
 street, the two are one leg, even with a step number or a story between them. The distance is counted
 from the turn, so this is 180 m of Mill Lane in all, and `trace` lists it under step 2:
@@ -99,23 +104,39 @@ place in the story.
 
 ## What's proved, and what's tested
 
-Proved, of the route and the legs that the program works out:
-- The revised route runs from the traced walk's start to its finish with no jumps, and uses no block
-  that was read as closed. (That a block starts at the corner it's listed under is checked as the
-  search runs.)
+Proved, of what the program works out from the map, the traced walk and the closures as it read them:
+- A block's length is the distance between its corners, to the nearest metre.
+- The revised route runs from the traced walk's start to its finish along the map's blocks, with no
+  jumps, and uses no block that was read as closed. A closure that's just a street's name is read as
+  all of that street's blocks. Gathering the file's lines, and "between", are only tested.
 - The legs take each block of that route once, in order. Each turn is on the side where the next
   block really lies, for a walker coming from the block before.
-- The total is the sum of the legs' distances.
+- A leg's distance is the sum of its blocks, or else it's the author's own figure and is within a
+  fifth, or 15 m, of that sum. The total is the sum of the legs' distances.
 - A sight that's counted as kept is on the revised route, and the kept sights are in their old order.
+- A sight is kept if an open way leads to it from the start, and the author's walk goes on from it by
+  an open block, turns back or ends there. It's also kept if the author's walk comes to it by one
+  open block from such a point, or from the start.
+- Each sight that the author's route passes and the revised one doesn't is on some detour's list of
+  missed sights, and no other is. One that's passed but isn't kept is listed as passed at another
+  point.
 
-Checked on every run: before it's printed, the finished text is read and traced again. It has to give
-exactly that route, with turns that fit and distances that add up to its stated total. This also
-covers the turns that stay in the author's words.
+The proofs stop before any of that is put into words, and they don't rule out a crash.
 
-Only tested: reading the three files, tracing the author's directions, that detours follow real
-streets and are short, that distances are measured rightly, that every missed sight is flagged, that
-no story is lost or reordered, and the numbering. One test makes up walks and closures, and paces
-out the result by its printed turns and distances alone, with the step numbers in any place.
-Another checks that a story fares the same whether it or its direction names the sight. Others check
-that a side trip has the same route and total however its way back is worded, that no "back" is left
-to turn a visitor round after a detour, and that a leg with no distance ends at its first chance.
+Checked on every run: the finished text is read and traced again. It has to give exactly that route,
+with turns that fit and distances that add up to its stated total, and each detour has to have a
+notice that names the sights on its lists. It's proved that `revise` prints no walk but the text that
+passed. This check uses the same reader as the first tracing, so it can't see a word that the reader
+skips, as in "..., then north along Mill Lane". The report points to a skipped street or compass
+point that may lead off the route, but the walk is still printed. So read the report, and `trace`.
+
+Only tested: reading the three files, that the traced route is the one the author meant, that
+detours are short, that a leg keeps to one street, "bear" and "sharp", the flags on stories, that no
+story is lost or reordered, the numbering and the report.
+
+Two kinds of test make up walks and closures, and follow the result with a visitor who has none of
+the program's reader. One paces it out by its turns and distances alone, with the step numbers in any
+place. The other heeds every turn and compass point, in 21 wordings, in a town whose corners are out
+of true. Others check that a story fares the same whether it or its direction names the sight, that
+a side trip has the same route and total however its way back is worded, that no "back" is left to
+turn a visitor round after a detour, and that a leg with no distance ends at its first chance.
