@@ -680,3 +680,100 @@ test "a damaged file is revised or refused, and never crashes the program" (
     expect outcome.exit_code <= 2 and outcome.stdout.is_empty() == (outcome.exit_code != 0)
   })
 }
+
+const to_dyers_row = """
+  1. Head east along High Street for 180 m.
+  2. Turn left into Mill Lane and walk 180 m to Dyers Row.
+  """
+
+fn not_understood(line: Int, sentence: Str) -> CommandResult {
+  advice = "reword it as a plain order or, if it's a story, put it in [square brackets]"
+  refusal(1, "walk:{line}: \"{sentence}\" looks like a direction, but wasn't understood; {advice}")
+}
+
+// Both commands refuse the walk, whatever is closed. Its steps begin on line 3.
+fn expect_not_understood(steps: Str, line: Int, sentence: Str, total: Str = "") {
+  with_tool(() => {
+    write_file("walk", "{total}Start at Market Cross.\n\n{steps}\n")
+    expect run_command("trace walk map") == not_understood(line, sentence)
+    for closures in ["Ford Lane", "Mill Lane", "Dyers Row"] {
+      write_file("closures", closures)
+      expect run_command("revise walk map closures") == not_understood(line, sentence)
+    }
+  })
+}
+
+test "a last direction that isn't understood stops the walk" with scenarios {
+  last = each(
+    "Make your way along Dyers Row for 260 m to the Town Quay.",
+    "Turning right, follow Dyers Row for 260 m to the Town Quay.",
+    "Wander along Dyers Row to the Town Quay.",
+  )
+  expect_not_understood("{to_dyers_row}\n3. {last}", 5, last, "Total distance: 620 m. ")
+}
+
+test "the unread end of a direction stops the walk" with scenarios {
+  expect_not_understood(
+    "1. Head east along High Street for 180 m,\n   then north along Mill Lane for 180 m.",
+    3,
+    "Head east along High Street for 180 m, then north along Mill Lane for 180 m.",
+  )
+}
+
+test "a side trip that isn't understood stops the walk" with scenarios {
+  trip = "Wander up Mill Lane for 90 m to the Old Mill, and come back the same way."
+  expect_not_understood(
+    "1. Head east along High Street for 180 m.\n2. {trip}\n3. Continue along High Street for 120 m.",
+    4,
+    trip,
+    "Total distance: 480 m. ",
+  )
+}
+
+test "views, stories and notes don't stop the walk" with scenarios {
+  steps = """
+    1. Head east along High Street for 180 m, with a view down Mill Lane.
+       Carts once rolled up Mill Lane to the Old Mill.
+    2. Turn left into Mill Lane and walk 180 m to Dyers Row.
+    3. Turn right into Dyers Row and walk 260 m to the Town Quay. Dyers Row is 440 m long.
+       Wool came along Dyers Row to the Town Quay. [The tea room is 50 m along Wall Walk.]
+
+    Total distance: 620 m.
+    """
+
+  expect_revised(steps, "Ford Lane", steps)
+}
+
+test "a plain last direction is corrected after a detour" with scenarios {
+  expect_revised(
+    "{to_dyers_row}\n3. Turn right into Dyers Row and follow it for 260 m to the Town Quay.",
+    "Mill Lane",
+    """
+      1. Head east along High Street for 182 m.
+      2. [Detour: the way along Mill Lane is closed. Missed: the Old Mill.]
+         Go straight on along High Street and follow it for 120 m to Fish Street.
+      3. Turn left into Fish Street and follow it for 186 m to Dyers Row.
+      4. Turn right into Dyers Row and follow it for 126 m to the Town Quay.
+
+      Total distance: 614 m.
+      """,
+  )
+}
+
+test "a turn and 'walk back' are one direction" with scenarios {
+  expect_traced(
+    """
+      {to_dyers_row}
+      3. Turn left into Dyers Row and walk 180 m.
+      4. Turn left into West Street and walk back 190 m.
+      """,
+    """
+      From Market Cross, 732 m on the map:
+      Step  Street       Metres  To
+         1  High Street     182  the corner of High Street and Mill Lane
+         2  Mill Lane       180  the corner of Mill Lane and Dyers Row
+         3  Dyers Row       180  the corner of Dyers Row and West Street
+         4  West Street     190  Market Cross
+      """,
+  )
+}
