@@ -777,3 +777,74 @@ test "a turn and 'walk back' are one direction" with scenarios {
       """,
   )
 }
+
+// Ways to word a leg. The reader knows the first two, and must never pass over the others.
+table Phrasing | text: Str {
+  plain        | "TURN along STREET for FAR"
+  with_a_view  | "TURN along STREET for FAR, with a view down North Road"
+  make_way     | "make your way LINK STREET for FAR"
+  far_first    | "wander FAR LINK the STREET"
+  point        | "POINT LINK STREET for FAR"
+  facing       | "facing POINT, follow STREET for FAR"
+  now          | "now amble LINK STREET for FAR"
+  yards        | "it's YARDS LINK **STREET**"
+}
+
+table Link | word: Str {
+  along    | "along"
+  up       | "up"
+  down     | "down"
+  into     | "into"
+  onto     | "onto"
+}
+
+table Joint | text: Str {
+  step      | ".\nSTEP. "
+  sentence  | ". "
+  story     | ". It is very old.\nSTEP. "
+  clause    | ", then "
+}
+
+data Manner { phrasing: Phrasing?, link: Link, joint: Joint }
+
+// A walk in the test town with a leg for each block. It begins with a plain order.
+fn in_manners(map: StreetMap, route: [streets.Move], manners: [Manner]) -> Text {
+  var text = "1. Head east along High Street for 100 m", step = 1
+  for at in 1..route.size {
+    (manner, move) = (manners[at - 1], route[at])
+    if manner.joint.text.contains("STEP") { step += 1 }
+    leg = (manner.phrasing else :plain).text
+      .replace("TURN", map.turn(route[at - 1], move).phrase)
+      .replace("POINT", map.heading(move).compass().word)
+      .replace("LINK", manner.link.word)
+      .replace("STREET", map.streets[move.street].name)
+      .replace("FAR", "{move.metres} m")
+      .replace("YARDS", "{move.metres * 11 / 10} yards")
+    text.add(manner.joint.text.replace("STEP", "{step}"))
+    text.add(if manner.joint == :clause { leg } else { leg[..1].upper_ascii() + leg[1..] })
+  }
+
+  text + "."
+}
+
+test "a walk is printed with every leg that its author wrote, or not at all" (
+  turns: List<u8>,
+  manners: [Manner; 3],
+) with scenarios {
+  set_time_limit(120s)
+  map = town.map()
+  route = town.wander(map, turns.first_items(3))
+  is_plain = manners[..route.size - 1].all(manner => manner.phrasing is none | some(:plain))
+  with_tool(() => {
+    write_file("map", town.map_text)
+    write_walk(in_manners(map, route, manners))
+    (traced, revised) = (run_command("trace walk map"), run_command("revise walk map closures"))
+    if is_plain or traced.exit_code == 0 or revised.exit_code == 0 {
+      expect traced.stdout.starts_with("From Market Cross, {streets.length(route)} m on the map")
+      expect traced.stdout.ends_with("{map.describe(route[route.size - 1].to)}\n")
+      expect revised.stdout.ends_with("Total distance: {streets.length(route)} m.\n")
+    } else {
+      expect (traced.exit_code, traced.stdout) == (1, "") and revised == traced
+    }
+  })
+}
