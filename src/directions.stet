@@ -162,7 +162,7 @@ pub fn Direction.is_from(self, tokens: [Token], at: Int) -> Bool {
 fn token_before(tokens: [Token], at: Int) -> read Token { tokens[max(at - 1, 0)] }
 
 // Finds the leg's length, and not the height of a tower that it passes.
-fn leg_distance(tokens: [Token]) -> Distance? {
+pub fn leg_distance(tokens: [Token]) -> Distance? {
   var found = List<(Bool, Distance)>()
   for at, token in tokens {
     distance = token.distance() else continue

@@ -17,6 +17,21 @@ fn is_labeled(before: [Token]) -> Bool {
   }
 }
 
+pub fn labeled_totals(passage: Passage) -> List<Distance> {
+  var found = List<Distance>()
+  for at, token in passage.tokens {
+    if token.distance() is some(distance) and is_labeled(passage.tokens[..at]) {
+      found.push(distance)
+    }
+  }
+
+  found
+}
+
+pub fn is_about(distance: Distance, metres: Int) -> Bool {
+  4 * (distance.metres - metres).abs() <= metres
+}
+
 // The figures in a passage that give the whole walk's length, which is about `metres`. Without a
 // label, the sentence has to be about the walk, and the figure has to be within a quarter of that.
 pub fn totals(passage: Passage, metres: Int) -> List<Distance> {
@@ -25,7 +40,7 @@ pub fn totals(passage: Passage, metres: Int) -> List<Distance> {
   var found = List<Distance>()
   for at, token in passage.tokens {
     distance = token.distance() else continue
-    is_near = 4 * (distance.metres - metres).abs() <= metres
+    is_near = is_about(distance, metres)
     if is_labeled(passage.tokens[..at]) or (is_on_topic and is_near) { found.push(distance) }
   }
 

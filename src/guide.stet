@@ -11,6 +11,7 @@ pub data Passage {
   gap: Text,  // What comes before it: white space, or connectives such as ", then ".
   text: Text,
   line: Int,
+  opens_sentence: Bool,
   offset: Int,  // The spans in `tokens` and `direction` have this where `text` has 0.
   tokens: List<Token>,
   direction: Direction?,  // This is none for a story.
@@ -40,6 +41,10 @@ pub data Guide {
 pub fn Marker.text(self) -> Text { "{@prefix}{@number}{@suffix}" }
 pub fn Passage.names(self) -> List<Named> { @tokens.filter_map(token => token.name()) }
 pub fn Passage.is_clause(self) -> Bool { not @gap.is_blank() }
+
+pub fn Guide.passages(self) -> List<Passage> {
+  @opening + @steps.flat_map(step => step.passages) + @closing
+}
 
 const digits = ascii_set("0123456789")
 
@@ -120,11 +125,20 @@ fn passages(map: StreetMap, section: Section) -> List<Passage> {
     }
 
     if parts.is_empty() { parts.push((sentence.span, none)) }
-    for (span, direction) in parts {
+    for at, (span, direction) in parts {
       gap = text[end..span.start]
       line += gap.count("\n")
       tokens = sentence.tokens.filter(token => span.start <= token.span.start < span.end)
-      found.push(Passage { gap, text: span.of(text), line, offset: span.start, tokens, direction })
+      found.push(Passage {
+        gap,
+        text: span.of(text),
+        line,
+        opens_sentence: at == 0,
+        offset: span.start,
+        tokens,
+        direction,
+      })
+
       line += span.of(text).count("\n")
       end = span.end
     }

@@ -13,6 +13,7 @@ import ./report
 import ./revision { Revision }
 import ./streets { StreetMap }
 import ./tracing { Trace }
+import ./unread
 
 // Splices detours into hand-written walking directions.
 data Options { command: Command }
@@ -60,6 +61,10 @@ fn load(walk: Source, streets: Source) -> (StreetMap, Guide, Trace) {
   map = map_file.read(streets.text) catch e { fail streets.blame(e, bad_input) }
   written = guide.read(map, walk.text) catch e { fail walk.blame(e, bad_input) }
   found = tracing.trace(map, written) catch e { fail walk.blame(e, no_route) }
+  if unread.find(map, written.passages(), found.moves) is some(problem) {
+    fail walk.blame(problem, no_route)
+  }
+
   (map, written, found)
 }
 

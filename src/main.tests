@@ -848,3 +848,20 @@ test "a walk is printed with every leg that its author wrote, or not at all" (
     }
   })
 }
+
+test "a story that a detour leaves after the last direction doesn't stop the walk" with scenarios {
+  expect_revised(
+    """
+      1. Head east along High Street for 300 m. Pilgrims came up Fish Street to St Anne's Church.
+      2. Turn left into Fish Street for 90 m.
+      3. Turn back along Fish Street for 90 m.
+      """,
+    "Fish Street",
+    """
+      1. Head east along High Street for 302 m. Pilgrims came up Fish Street to St Anne's Church.
+         [Detour: the way along Fish Street is closed. Missed: St Anne's Church.]
+
+      Total distance: 302 m.
+      """,
+  )
+}

@@ -1,0 +1,88 @@
+// Looks for a sentence that may be a direction, but wasn't read as one. README.md gives the rule.
+// It's only for the author's own text: a detour can move a harmless story after the last direction.
+import ./directions { Direction }
+import ./distances { Distance }
+import ./figures
+import ./guide { Passage }
+import ./loose_ends { Sign }
+import ./problem { Problem }
+import ./streets { CornerId, Move, StreetMap }
+
+// What a sentence is judged by. `first` and `last` are the positions of those directions.
+type Walk { passages: [Passage], first: Int, last: Int, metres: Int, finish: CornerId }
+
+// Whether a figure in the passage at `at` is the whole walk's length.
+fn Walk.is_total(self, at: Int, figure: Distance) -> Bool {
+  passage = @passages[at]
+  if passage.direction is not none or not figures.totals(passage, @metres).has(figure) {
+    return false
+  }
+
+  outside = @passages[..@first] + @passages[@last + 1..]
+  if at < @last {
+    return outside.any(other => {
+      figures.totals(other, @metres).any(total => total.metres == figure.metres)
+    })
+  }
+
+  // A last leg that wasn't read can be as long as the rest, so a labeled total has the last word.
+  labeled = outside.flat_map(other => figures.labeled_totals(other)).first() else return true
+  figures.is_about(figure, labeled.metres)
+}
+
+// Whether a sign in the passage at `at` says how far to go, or where to stop.
+fn Walk.is_end(self, map: StreetMap, at: Int, sign: Sign) -> Bool {
+  match sign {
+    :along(_) => false
+    :figure(figure) => not @is_total(at, figure)
+    :goal(place) => at >= @last and map.places[place].corner != @finish
+  }
+}
+
+fn problem(sentence: [Passage]) -> Problem {
+  text = sentence[0].text + sentence[1..].map(clause => clause.gap + clause.text).join("")
+  Problem {
+    line: sentence[0].line,
+    message: "\"{text.words().list().join(" ")}\" looks like a direction, but wasn't understood; "
+      + "reword it as a plain order or, if it's a story, put it in [square brackets]",
+  }
+}
+
+// The first such sentence in a walk that was traced along `route`.
+pub fn find(map: StreetMap, passages: [Passage], route: [Move]) -> Problem? {
+  first = try passages.find_where(passage => passage.direction is not none)
+  last = try passages.find_last_where(passage => passage.direction is not none)
+  walk = Walk {
+    passages,
+    first,
+    last,
+    metres: streets.length(route),
+    finish: route[route.size - 1].to,
+  }
+
+  var opening = first, signs = List<(Int, Sign)>(), leg: Direction? = none
+  for at in first..passages.size {
+    passage = passages[at]
+    if passage.direction is some(direction) {
+      signs.extend(loose_ends.in_direction(direction, passage.tokens, leg).map(sign => (at, sign)))
+      if edit leg is some(open) and open.goes_on_with(map, direction) {
+        open.add(direction)
+      } else {
+        leg = direction
+      }
+    } else {
+      signs.extend(loose_ends.in_story(passage.tokens).map(sign => (at, sign)))
+    }
+
+    if passages.get(at + 1)?.opens_sentence == false { continue }
+    if signs.any(((_, sign)) => sign is :along(_))
+        and signs.any(((position, sign)) => walk.is_end(map, position, sign)) {
+      return problem(passages[opening..at + 1])
+    }
+
+    opening = at + 1
+    signs.clear()
+  }
+
+  none
+}
