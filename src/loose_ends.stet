@@ -90,13 +90,23 @@ pub fn in_direction(direction: Direction, tokens: [Token], before: Direction?) -
   cue = tokens.find_where(token => direction.phrase.has(token.span)) else panic("it has a cue")
   var found = in_lead(direction, tokens[..cue + 1], before), has_street = false, has_end = false
   for phrase in phrases(tokens[cue..]) {
-    // The leg's street is another way to go in "for 90 m, then back down Mill Lane".
+    // The reader may give the leg the figure in "then north along Mill Lane for 90 m", but that's
+    // the length of another.
+    said = signs(phrase)
+    is_next_leg = phrase[0].word == "then"
+      and said.any(sign => sign is :along(street) and (has_end or direction.street != street))
+
+    // The leg's street is another way to go in "for 90 m and back down Mill Lane".
     is_spent = has_street and has_end
-    found.extend(signs(phrase).filter(sign => match sign {
-      :along(street) => direction.street != street or is_spent
-      :figure(figure) => not stands_for(figure, direction.distance, phrase)
-      :goal(place) => direction.destination != :place(place)
-    }))
+    found.extend(
+      said.filter(
+        sign => is_next_leg or match sign {
+          :along(street) => direction.street != street or is_spent
+          :figure(figure) => not stands_for(figure, direction.distance, phrase)
+          :goal(place) => direction.destination != :place(place)
+        }
+      )
+    )
 
     for named in phrase.filter_map(token => token.name()) {
       if named is :street(street) and direction.street == street { has_street = true }

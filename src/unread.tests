@@ -112,6 +112,24 @@ test "the words at either end of a direction count if no leg uses them" {
   expect refused_line("{first_leg}\n2. {direction}") == 3
 }
 
+test "a leg can't borrow its figure from a way that follows 'then'" {
+  direction = each(
+    "Turn left into Mill Lane, then east along Middle Row for 100 m.",
+    "Turn left into Mill Lane as far as Middle Row and then 100 m along Middle Row.",
+    "Turn left into Mill Lane and walk to the Old Mill, then back down Mill Lane for 50 m.",
+    "Turn left to the Old Mill, then back down Mill Lane for 50 m.",
+  )
+  expect refused_line("{first_leg}\n2. {direction}") == 3
+}
+
+test "a leg keeps a figure that only comes after another street's name" {
+  direction = each(
+    "Continue along High Street past the turning into Fish Street for 200 m.",
+    "Continue along High Street, past shops and then a turning into Fish Street, for 200 m.",
+  )
+  expect refused_line("{first_leg}\n2. {direction}") is none
+}
+
 test "the first sentence is quoted whole, from the line where it begins" {
   map = town.map()
   walk = guide.read(map, """
