@@ -113,14 +113,13 @@ fn orders(map: StreetMap, all: [Section]) -> List<Order> {
   found
 }
 
-fn passages(map: StreetMap, section: Section) -> List<Passage> {
+fn passages(map: StreetMap, section: Section, turns_round: fn(Direction) -> Bool) -> List<Passage> {
   text = section.text
   var found = List<Passage>(), end = 0, line = section.line
   for sentence in section.sentences {
     var parts = List<(Span, Direction?)>()
     if section.marker is not none {
-      clauses =
-        directions.clauses(map, text, sentence, said => section.ways_back.has(said.phrase.start))
+      clauses = directions.clauses(map, text, sentence, turns_round)
       for clause in clauses { parts.push((clause.span, clause.direction)) }
     }
 
@@ -223,7 +222,7 @@ fn split_closing(edit last: Step) -> List<Passage> {
 fn assemble(map: StreetMap, all: [Section]) -> Guide {
   var opening = List<Passage>(), steps = List<Step>(), gap = ""
   for section in all {
-    found = passages(map, section)
+    found = passages(map, section, said => section.ways_back.has(said.phrase.start))
     end = found.last().map(last => last.offset + last.text.size) else 0
     if section.marker is some(marker) {
       steps.push(Step { gap, marker, passages: found })
@@ -268,4 +267,10 @@ pub fn read(map: StreetMap, text: Str) -> Guide {
   }
 
   assemble(map, all)
+}
+
+// The passages of a walk that can't be followed. The map can't say which words turn the walker
+// round, so all that might are taken for directions.
+pub fn skim(map: StreetMap, text: Str) -> List<Passage> {
+  sections(map, text).flat_map(section => passages(map, section, said => said.may_turn_round()))
 }

@@ -57,10 +57,25 @@ fn Source.blame(self, problem: Problem, exit_code: u8) -> Failure {
   Failure { exit_code, message: "{@file.text()}{line}: {problem.message}" }
 }
 
+// A direction that wasn't understood is often why a walk can't be followed, so it's blamed first.
+fn Source.blame_walk(self, map: StreetMap, problem: Problem, exit_code: u8) -> Failure {
+  cause = unread.find(map, guide.skim(map, @text), none) else return @blame(problem, exit_code)
+  @blame(cause, no_route)
+}
+
 fn load(walk: Source, streets: Source) -> (StreetMap, Guide, Trace) {
   map = map_file.read(streets.text) catch e { fail streets.blame(e, bad_input) }
-  written = guide.read(map, walk.text) catch e { fail walk.blame(e, bad_input) }
-  found = tracing.trace(map, written) catch e { fail walk.blame(e, no_route) }
+  written = guide.read(map, walk.text) catch e { fail walk.blame_walk(map, e, bad_input) }
+  found = tracing.trace(map, written) catch e {
+    // Up to the step that doesn't fit, it's known which words turn the walker round.
+    if unread.find(map, written.passages(), none) is some(cause)
+        and (cause.line else 0) <= (e.line else 0) {
+      fail walk.blame(cause, no_route)
+    }
+
+    fail walk.blame_walk(map, e, no_route)
+  }
+
   if unread.find(map, written.passages(), found.moves) is some(problem) {
     fail walk.blame(problem, no_route)
   }

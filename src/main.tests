@@ -845,6 +845,7 @@ test "a walk is printed with every leg that its author wrote, or not at all" (
       expect revised.stdout.ends_with("Total distance: {streets.length(route)} m.\n")
     } else {
       expect (traced.exit_code, traced.stdout) == (1, "") and revised == traced
+      expect traced.stderr.contains("wasn't understood")
     }
   })
 }
@@ -864,4 +865,40 @@ test "a story that a detour leaves after the last direction doesn't stop the wal
       Total distance: 302 m.
       """,
   )
+}
+
+test "a direction that isn't understood is blamed for the steps that then don't fit"
+    with scenarios {
+  onward = "Turn right into Dyers Row for 260 m."
+  (before, sentence, after) = each(
+    ("", "Make your way up Mill Lane for 180 m.", onward),
+    ("", "Return north along Mill Lane for 180 m.", onward),
+    ("Turn left. ", "Make your way up Mill Lane for 180 m.", onward),
+    ("Turn left into Mill Lane. ", "Wander along Dyers Row for 260 m.", "Have tea."),
+    ("Turn left into Mill Lane. ", "Wander along Dyers Row to the Town Quay.", "Have tea."),
+    ("", "Turn left and walk 180 m, then east along Dyers Row for 260 m.", "Have tea."),
+    ("", "Turn left into Mill Lane for 180 m, then along Dyers Row to the Town Quay.", "Have tea."),
+  )
+  steps = "1. Head east along High Street for 180 m.\n2. {before}{sentence}\n3. {after}"
+  expect_not_understood(steps, 4, sentence)
+}
+
+test "a walk with another fault is still refused for that fault" with scenarios {
+  ending = each(
+    "Return south along Mill Lane for 90 m.",
+    "Carts rolled up Mill Lane to the Old Mill.",
+    "This 270 m walk has led you up Mill Lane.",
+  )
+  no_way = "can't follow step 1: there's no such way along High Street from Market Cross"
+  (right, wrong, expected) = each(
+    ("east", "west", refusal(1, "walk:3: {no_way}")),
+    ("High", "Hihg", refusal(2, "walk:3: Hihg Street isn't a street on the map")),
+  )
+
+  with_tool(() => {
+    write_walk("{to_the_mill}\n3. {ending}")
+    expect run_command("trace walk map").exit_code == 0
+    write_walk("{to_the_mill.replace(right, wrong)}\n3. {ending}")
+    expect run_command("trace walk map") == expected
+  })
 }

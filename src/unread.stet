@@ -9,19 +9,20 @@ import ./problem { Problem }
 import ./streets { CornerId, Move, StreetMap }
 
 // What a sentence is judged by. `first` and `last` are the positions of those directions.
-type Walk { passages: [Passage], first: Int, last: Int, metres: Int, finish: CornerId }
+// `metres` and `finish` are none if the walk couldn't be traced.
+type Walk { passages: [Passage], first: Int, last: Int, metres: Int?, finish: CornerId? }
 
 // Whether a figure in the passage at `at` is the whole walk's length.
 fn Walk.is_total(self, at: Int, figure: Distance) -> Bool {
-  passage = @passages[at]
-  if passage.direction is not none or not figures.totals(passage, @metres).has(figure) {
+  (passage, metres) = (@passages[at], @metres else Int(figure.metres))
+  if passage.direction is not none or not figures.totals(passage, metres).has(figure) {
     return false
   }
 
   outside = @passages[..@first] + @passages[@last + 1..]
   if at < @last {
     return outside.any(other => {
-      figures.totals(other, @metres).any(total => total.metres == figure.metres)
+      figures.totals(other, metres).any(total => total.metres == figure.metres)
     })
   }
 
@@ -30,12 +31,20 @@ fn Walk.is_total(self, at: Int, figure: Distance) -> Bool {
   figures.is_about(figure, labeled.metres)
 }
 
+// Whether a place that the passage at `at` leads to lies beyond the legs. With no trace to go by, a
+// story's place may be the finish, unless the last direction stops nowhere.
+fn Walk.goes_on_to(self, at: Int, corner: CornerId) -> Bool {
+  if at < @last { return false }
+  if @finish is some(finish) { return corner != finish }
+  at == @last or @passages[@last].direction?.has_end() == false
+}
+
 // Whether a sign in the passage at `at` says how far to go, or where to stop.
 fn Walk.is_end(self, map: StreetMap, at: Int, sign: Sign) -> Bool {
   match sign {
     :along(_) => false
     :figure(figure) => not @is_total(at, figure)
-    :goal(place) => at >= @last and map.places[place].corner != @finish
+    :goal(place) => @goes_on_to(at, map.places[place].corner)
   }
 }
 
@@ -48,16 +57,16 @@ fn problem(sentence: [Passage]) -> Problem {
   }
 }
 
-// The first such sentence in a walk that was traced along `route`.
-pub fn find(map: StreetMap, passages: [Passage], route: [Move]) -> Problem? {
+// The first such sentence in a walk. `route` is its trace, if it has one.
+pub fn find(map: StreetMap, passages: [Passage], route: [Move]?) -> Problem? {
   first = try passages.find_where(passage => passage.direction is not none)
   last = try passages.find_last_where(passage => passage.direction is not none)
   walk = Walk {
     passages,
     first,
     last,
-    metres: streets.length(route),
-    finish: route[route.size - 1].to,
+    metres: route.map(moves => streets.length(moves)),
+    finish: route?.last()?.to,
   }
 
   var opening = first, signs = List<(Int, Sign)>(), leg: Direction? = none
