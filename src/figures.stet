@@ -33,14 +33,15 @@ pub fn is_about(distance: Distance, metres: Int) -> Bool {
 }
 
 // The figures in a passage that give the whole walk's length, which is about `metres`. Without a
-// label, the sentence has to be about the walk, and the figure has to be within a quarter of that.
-pub fn totals(passage: Passage, metres: Int) -> List<Distance> {
+// label, the sentence has to be about the walk, and the figure has to be within a quarter of that,
+// if it's known.
+pub fn totals(passage: Passage, metres: Int?) -> List<Distance> {
   topics = "walk walked stroll ramble hike route tour trail circuit loop total distance length"
   is_on_topic = passage.tokens.any(token => token.is_one_of(topics))
   var found = List<Distance>()
   for at, token in passage.tokens {
     distance = token.distance() else continue
-    is_near = is_about(distance, metres)
+    is_near = metres.map(length => is_about(distance, length)) else true
     if is_labeled(passage.tokens[..at]) or (is_on_topic and is_near) { found.push(distance) }
   }
 

@@ -98,15 +98,15 @@ pub fn in_direction(direction: Direction, tokens: [Token], before: Direction?) -
 
     // The leg's street is another way to go in "for 90 m and back down Mill Lane".
     is_spent = has_street and has_end
-    found.extend(
-      said.filter(
-        sign => is_next_leg or match sign {
-          :along(street) => direction.street != street or is_spent
-          :figure(figure) => not stands_for(figure, direction.distance, phrase)
-          :goal(place) => direction.destination != :place(place)
-        }
-      )
-    )
+    for sign in said {
+      is_used = match sign {
+        :along(street) => direction.street == street and not is_spent
+        :figure(figure) => stands_for(figure, direction.distance, phrase)
+        :goal(place) => direction.destination == :place(place)
+      }
+
+      if is_next_leg or not is_used { found.push(sign) }
+    }
 
     for named in phrase.filter_map(token => token.name()) {
       if named is :street(street) and direction.street == street { has_street = true }

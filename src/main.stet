@@ -65,7 +65,9 @@ fn Source.blame_walk(self, map: StreetMap, problem: Problem, exit_code: u8) -> F
 
 fn load(walk: Source, streets: Source) -> (StreetMap, Guide, Trace) {
   // The search for a direction that wasn't understood covered all of this walk, and found none.
-  claim if succeeds { unread.find(result.0, result.1.passages(), result.2.moves) is none }
+  claim if succeeds {
+    unread.find(result.0, result.1.passages(), result.2.moves) is none
+  }
 
   map = map_file.read(streets.text) catch e { fail streets.blame(e, bad_input) }
   written = guide.read(map, walk.text) catch e { fail walk.blame_walk(map, e, bad_input) }

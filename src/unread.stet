@@ -10,25 +10,45 @@ import ./streets { CornerId, Move, StreetMap }
 
 // What a sentence is judged by. `first` and `last` are the positions of those directions.
 // `metres` and `finish` are none if the walk couldn't be traced.
-type Walk { passages: [Passage], first: Int, last: Int, metres: Int?, finish: CornerId? }
+type Walk {
+  passages: [Passage],
+  first: Int,
+  last: Int,
+  metres: Int?,
+  finish: CornerId?,
+  totals: Set<u32>,  // The totals that are stated before or after the directions, in metres.
+  labeled_total: Distance?,
+}
+
+// Returns none if there's no direction.
+fn Walk.of(passages: [Passage], route: [Move]?) -> Walk? {
+  first = try passages.find_where(passage => passage.direction is not none)
+  last = try passages.find_last_where(passage => passage.direction is not none)
+  metres = route.map(moves => streets.length(moves))
+  outside = passages[..first] + passages[last + 1..]
+  totals = outside.flat_map(passage => figures.totals(passage, metres))
+  Walk {
+    passages,
+    first,
+    last,
+    metres,
+    finish: route?.last()?.to,
+    totals: Set.of(totals.map(total => total.metres)),
+    labeled_total: outside.flat_map(passage => figures.labeled_totals(passage)).first(),
+  }
+}
 
 // Whether a figure in the passage at `at` is the whole walk's length.
 fn Walk.is_total(self, at: Int, figure: Distance) -> Bool {
-  (passage, metres) = (@passages[at], @metres else Int(figure.metres))
-  if passage.direction is not none or not figures.totals(passage, metres).has(figure) {
+  passage = @passages[at]
+  if passage.direction is not none or not figures.totals(passage, @metres).has(figure) {
     return false
   }
 
-  outside = @passages[..@first] + @passages[@last + 1..]
-  if at < @last {
-    return outside.any(other => {
-      figures.totals(other, metres).any(total => total.metres == figure.metres)
-    })
-  }
+  if at < @last { return @totals.has(figure.metres) }
 
   // A last leg that wasn't read can be as long as the rest, so a labeled total has the last word.
-  labeled = outside.flat_map(other => figures.labeled_totals(other)).first() else return true
-  figures.is_about(figure, labeled.metres)
+  @labeled_total.map(total => figures.is_about(figure, total.metres)) else true
 }
 
 // Whether a place that the passage at `at` leads to lies beyond the legs. With no trace to go by, a
@@ -59,18 +79,9 @@ fn problem(sentence: [Passage]) -> Problem {
 
 // The first such sentence in a walk. `route` is its trace, if it has one.
 pub fn find(map: StreetMap, passages: [Passage], route: [Move]?) -> Problem? {
-  first = try passages.find_where(passage => passage.direction is not none)
-  last = try passages.find_last_where(passage => passage.direction is not none)
-  walk = Walk {
-    passages,
-    first,
-    last,
-    metres: route.map(moves => streets.length(moves)),
-    finish: route?.last()?.to,
-  }
-
-  var opening = first, signs = List<(Int, Sign)>(), leg: Direction? = none
-  for at in first..passages.size {
+  walk = try Walk.of(passages, route)
+  var opening = walk.first, signs = List<(Int, Sign)>(), leg: Direction? = none
+  for at in walk.first..passages.size {
     passage = passages[at]
     if passage.direction is some(direction) {
       signs.extend(loose_ends.in_direction(direction, passage.tokens, leg).map(sign => (at, sign)))

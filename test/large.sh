@@ -57,3 +57,16 @@ awk 'BEGIN {
 
 "$PROGRAM" revise walk map closures > out 2> err || { cat err; exit 1; }
 test "$(tail -n 1 out)" = "Total distance: 151,665 m."
+
+# 5,000 stories that only give the total, and then a direction that isn't understood.
+awk 'BEGIN {
+  print "Total distance: 100 m. Start at Home.\n1. Head east along Row 0 for 100 m."
+  for (n = 0; n < 5000; n++) print "This 100 m walk has led you along Row 0."
+  print "2. Wander up Avenue 2 for 50 m."
+}' > walk
+
+code=0
+"$PROGRAM" revise walk map closures > out 2> err || code=$?
+test "$code" = 1
+test ! -s out
+grep -qF 'walk:5003: "Wander up Avenue 2 for 50 m."' err
