@@ -1,8 +1,7 @@
 # Notes
 
 ## Open questions
-- Is "Turn left into West Street and walk back 190 m" one direction or two? With only "and" after the street's name it's taken as one, whose order is the turn, so it turns the walker round only for a destination behind. After "then" or any other words, "walk back" is a direction of its own. For the same reason, "Turn left into Mill Lane and walk south" is refused if that left turn goes north.
-- Should a direction with a way to go that isn't read, as in "for 180 m, then north along Mill Lane" or "turning right into Dyers Row", be refused? It's printed, with a warning in the report, since such words can be mere description ("with a view down Mill Lane"). If the author ignores the warning, rules 1 to 3 can be false of those words.
+- In a walk with no labeled total, should a last "The route goes up Mill Lane for 180 m" be refused, if the legs before it come to about 180 m? The figure is taken for the total, as it is in "This 180 m walk has led you up Mill Lane", so the walk is printed without that leg.
 
 ## Rules that must always hold
 1. I can follow the revised steps from the same start to the same finish, with no jumps.
@@ -15,6 +14,8 @@
 8. A missed sight's story gets the same flag whether it names the sight itself or, by README.md's rule, the direction before it does.
 9. Words that turned me round in the author's walk are never left to turn me round where the revised walk goes another way.
 10. A side trip has the same route and total whether its way back says "Turn back" or any other wording that README.md's rule takes as turning round.
+11. A walk with a sentence that README.md's rule finds to be a direction that isn't understood is never printed. Unread words that the rule misses can still make rules 1 to 4 false.
+12. That rule never changes the answer for a walk that was written without such a sentence, wherever a detour moves its stories.
 
 ## Other rules
 - A detour is the shortest open way from one end of the blocked stretch to the other. It leaves earlier or rejoins later only where that shortens the walk and costs no sight. So the author's route comes first, and the result isn't always the shortest walk from start to finish.
@@ -27,6 +28,7 @@
 - Turning round "fits the map" if all of the remaining directions then fit, no worse than they do otherwise.
 - For a walker who has already turned round in a street, "the way the walker entered the street" is the way they set off from there.
 - A bare "Go back" or "Head south", and "Return south", "Return via Mill Lane" and the like, are directions only where they turn the walker round. Otherwise they're stories.
+- "Turn left into West Street and walk back 190 m" is one direction, whose order is the turn, so it turns the walker round only for a destination behind. After "then" or any other words, "walk back" is a direction of its own. Likewise, "Turn left into Mill Lane and walk south" is refused if that left turn goes north.
 - "Turn round and walk back" is one turn, even in two sentences, if the first part names no street, distance or destination.
 - Where the walker could have come either way, as in "Follow Dyers Row. Head west to West Street", a reading that needs no turning round comes first.
 - A spot that isn't on the map, as in "At the pump, continue for 90 m", begins a leg of its own only if the direction gives a distance. "From here" and "after the turn" never do.
@@ -36,6 +38,10 @@
 - "Right" after a street's name is no turn in "right to the end" and the like. A left or right there is also ignored where the walker only carries on along the same street.
 - Where a detour arrives by another way, a direction that gives its turn in further words, as in "Follow Dyers Row right" or "Go straight on and follow Bridge Street", is replaced as a whole.
 - "Take", "join" and "enter" make a direction with up to one word before the street's name, as in "Take leafy Mill Lane".
+- In the rule for directions that aren't understood, a word isn't "just before" a name if a comma, colon, semicolon or dash parts them. The text of a Markdown link isn't in square brackets.
+- A leg uses its figure again in another unit, as in "180 m (200 yards)", and its street's name until its distance or destination has been given. It uses "After 180 m along Mill Lane" if that gives or repeats the length of the leg before.
+- For that rule, a figure in a story between directions is the total only if the story is about the walk and repeats the stated total exactly. A spare figure in a direction never is.
+- A direction that isn't understood is reported ahead of any other fault in the walk. If the walk can't be traced, a story's "to" a place counts only if the last direction has no distance or destination.
 - The report points to a kept direction that says "into", "along" or the like of another street, or that has an unread compass point which its leg doesn't set off towards. It also points to a story with an order such as "head south".
 - Nobody is sent up to a barrier and straight back, unless a sight is there, however far that is, or there'd be no walk left.
 - A sight inside a blocked stretch is missed, unless the detour happens to pass it in its turn, or the author's walk turns back there and it can be reached. One that's only passed out of its turn is flagged "Passed at another point".

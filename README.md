@@ -24,8 +24,8 @@ To see how a new walk is understood, leg by leg:
 
     tmp/main trace examples/walk.txt examples/old-town.map
 
-The exit code is 1 if the directions don't fit the map or no open walk can be given, 2 if a file or
-the command line can't be read, and 3 if the output couldn't be written.
+The exit code is 1 if a direction isn't understood, the directions don't fit the map or no open walk
+can be given, 2 if a file or the command line can't be read, and 3 if the output couldn't be written.
 
 ## The map
 
@@ -102,6 +102,38 @@ directions names a place, the program guesses what they're about from the first 
 The stories are then treated as if the first of them named it. If the guess is wrong, name the right
 place in the story.
 
+## Directions that aren't understood
+
+"Make your way along Dyers Row for 260 m" isn't an order that the program knows, and it can't always
+tell such words from a story. So from the first direction on, outside square brackets, it refuses a
+sentence in which words that no leg uses have both:
+- "along", "up", "down", "into", "onto" or "follow" just before a street's name, with or without
+  "the";
+- a distance other than the total or, if no direction comes later, "to" just before a place on the
+  map other than where the traced walk ends.
+
+That includes the unread end of a direction, as in "..., then north along Mill Lane for 180 m". Both
+`revise` and `trace` then exit with 1 and print no walk, whatever is closed. The message quotes the
+first such sentence, with the line where it begins. Reword it as a plain order, such as "Turn right
+into Dyers Row and walk 260 m", or if it's a story, put it in [square brackets].
+
+The rule has limits:
+- It refuses some true stories, such as "The tea room is 50 m along Wall Walk".
+- It misses a direction that has only one of the two, as in "Wander along Dyers Row", "Wander along it
+  for 260 m" or "Wander along leafy Dyers Row for 260 m". It also misses one that comes before the
+  first direction, has its halves in two sentences, or only goes "to" a place in the middle of the
+  walk. Those are taken for stories.
+- It misses a figure that a leg takes for its own, as in "Follow High Street, and north along Mill
+  Lane for 180 m". Only after "then" is the figure known to be another leg's.
+- After the last direction, a figure near the traced length, in a story about the walk, is taken for
+  the total, as in "The route goes up Mill Lane for 180 m". Label your total, as in "Total distance:
+  360 m", and only a figure within a quarter of that is.
+- It's applied to the walk that you wrote, and not to the revised one, where a detour may leave a
+  story after the last direction.
+
+Other unread words, such as "with a view down Mill Lane", don't stop the walk. The report warns of
+some, but not all. So read the report, and check with `trace` that every leg is there.
+
 ## What's proved, and what's tested
 
 Proved, of what the program works out from the map, the traced walk and the closures as it read them:
@@ -127,8 +159,11 @@ Checked on every run: the finished text is read and traced again. It has to give
 with turns that fit and distances that add up to its stated total, and each detour has to have a
 notice that names the sights on its lists. It's proved that `revise` prints no walk but the text that
 passed. This check uses the same reader as the first tracing, so it can't see a word that the reader
-skips, as in "..., then north along Mill Lane". The report points to a skipped street or compass
-point that may lead off the route, but the walk is still printed. So read the report, and `trace`.
+skips.
+
+Also checked on every run: the author's walk is searched for a direction that isn't understood. It's
+proved that neither command prints a walk unless that search found none. That the search follows the
+rule above is only tested.
 
 Only tested: reading the three files, that the traced route is the one the author meant, that
 detours are short, that a leg keeps to one street, "bear" and "sharp", the flags on stories, that no
@@ -139,4 +174,6 @@ the program's reader. One paces it out by its turns and distances alone, with th
 place. The other heeds every turn and compass point, in 21 wordings, in a town whose corners are out
 of true. Others check that a story fares the same whether it or its direction names the sight, that
 a side trip has the same route and total however its way back is worded, that no "back" is left to
-turn a visitor round after a detour, and that a leg with no distance ends at its first chance.
+turn a visitor round after a detour, and that a leg with no distance ends at its first chance. One
+mixes plain orders with wordings that the program doesn't know, and checks that the walk is printed
+with every leg or not at all.
