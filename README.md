@@ -125,6 +125,8 @@ The rule has limits:
   walk. Those are taken for stories.
 - It misses a figure that a leg takes for its own, as in "Follow High Street, and north along Mill
   Lane for 180 m". Only after "then" is the figure known to be another leg's.
+- It misses a skipped turn or compass point if the leg uses the street and the distance, as in
+  "..., then facing south, follow Mill Lane for 90 m".
 - After the last direction, a figure near the traced length, in a story about the walk, is taken for
   the total, as in "The route goes up Mill Lane for 180 m". Label your total, as in "Total distance:
   360 m", and only a figure within a quarter of that is.

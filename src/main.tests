@@ -835,18 +835,38 @@ test "a walk is printed with every leg that its author wrote, or not at all" (
   map = town.map()
   route = town.wander(map, turns.first_items(3))
   is_plain = manners[..route.size - 1].all(manner => manner.phrasing is none | some(:plain))
+  steps = in_manners(map, route, manners)
+
+  // After "then", the "follow" is read as an order, and only the compass point is skipped.
+  skips_point = steps.contains("then facing")
   with_tool(() => {
     write_file("map", town.map_text)
-    write_walk(in_manners(map, route, manners))
+    write_walk(steps)
     (traced, revised) = (run_command("trace walk map"), run_command("revise walk map closures"))
     if is_plain or traced.exit_code == 0 or revised.exit_code == 0 {
       expect traced.stdout.starts_with("From Market Cross, {streets.length(route)} m on the map")
       expect traced.stdout.ends_with("{map.describe(route[route.size - 1].to)}\n")
+        or (skips_point and revised.stderr.contains("a compass point that wasn't taken"))
       expect revised.stdout.ends_with("Total distance: {streets.length(route)} m.\n")
     } else {
       expect (traced.exit_code, traced.stdout) == (1, "") and revised == traced
       expect traced.stderr.contains("wasn't understood")
+        or (skips_point and traced.stderr.contains("can't follow step"))
     }
+  })
+}
+
+test "a leg that only skips a compass point is warned of, or refused for its route" with scenarios {
+  with_tool(() => {
+    write_walk("{to_the_mill.trim_suffix(".")}, then facing south, follow Mill Lane for 90 m.")
+    outcome = run_command("revise walk map closures")
+    expect outcome.exit_code == 0 and outcome.stderr.contains("a compass point that wasn't taken")
+
+    write_file("map", town.map_text)
+    write_walk(
+      "1. Head east for 100 m. Turn left for 100 m, then facing east, follow Middle Row for 100 m."
+    )
+    expect run_command("trace walk map").stderr.contains("two routes fit the directions")
   })
 }
 
