@@ -922,3 +922,20 @@ test "a walk with another fault is still refused for that fault" with scenarios 
     expect run_command("trace walk map") == expected
   })
 }
+
+test "an order isn't taken for the end of a street's name" with scenarios {
+  lead = each("Note the plaque on the wall. Walk", "At the wall, walk")
+  with_tool(() => {
+    write_walk("{to_the_mill}\n3. {lead} 90 m to Dyers Row.")
+    expect run_command("trace walk map").stdout.starts_with("From Market Cross, 362 m")
+  })
+}
+
+test "a year that ends a sentence isn't a distance" with scenarios {
+  steps = """
+    1. Head east along High Street, laid out in 1820. Feet have worn it smooth.
+    2. Turn left into Mill Lane for 90 m.
+    """
+
+  expect_revised(steps, "", "{steps.replace("1820", "1820 (182 m)")}\n\nTotal distance: 272 m.")
+}
