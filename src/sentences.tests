@@ -1,3 +1,4 @@
+import ./map_file
 import ./town
 
 fn texts(text: Str) -> Text {
@@ -53,4 +54,36 @@ test "only white space is left out" (pieces: List<Piece>) {
   }
 
   expect text[end..].is_blank()
+}
+
+fn meanings(map: StreetMap, text: Str) -> List<Meaning> {
+  split(map, text).flat_map(sentence => sentence.tokens.map(token => token.meaning))
+}
+
+test "two sentences say the same together as apart" {
+  map = map_file.read(town.map_text + "\nsight Wall Walk: b\nsight Castle Hill: c")
+  last = each("wall", "Wall", "market", "Market", "Castle", "mill", "old", "1820")
+  first = each("Walk", "Cross", "Hill", "Lane", "Mill", "Feet", "Miles")
+  (one, other) = ("See the {last}", "{first} on.")
+  joint = each(". ", ".\n", "! ", ".” ", "\n\n")
+  expect meanings(map, one + joint + other) == meanings(map, one) + meanings(map, other)
+}
+
+test "an order or a unit after a pause is a word of its own" {
+  (last, first) = each(("market", "cross"), ("Market", "cross"), ("1820", "yards"))
+  text = "At the {last}{each(", ", "; ", ": ", " — ", " - ", " (")}{first} on."
+  expect meanings(town.map(), text).all(meaning => meaning is :word)
+}
+
+test "a name or a distance can have punctuation of its own" {
+  (name, written) = each(
+    ("St Cross", "St. Cross"),
+    ("Gen Gordon", "Gen. Gordon"),
+    ("Mary's Redcliffe", "Mary's, Redcliffe"),
+    ("the Westward Ho! Walk", "Westward Ho! Walk"),
+    ("Wall Walk", "Wall\nWalk"),
+    ("Wall Walk", "wall-walk"),
+  )
+  expect meanings(map_file.read("{town.map_text}\nsight {name}: b"), written) is [:name(_)]
+  expect meanings(town.map(), "90{each("-", "\n   ", "\u{a0}", "** ")}metre") is [:distance(_)]
 }
