@@ -1,4 +1,5 @@
 // Distances as an author writes them, such as "200 m", "1.2 km" or "150 yards".
+import unicode
 import ./words { Span, Word }
 
 pub table Unit | metres: F64 | spellings: Str {
@@ -23,8 +24,14 @@ fn read_number(text: Str) -> F64? {
   text.replace(",", if has_thousands { "" } else { "." }).to_float()
 }
 
-pub fn read(number: Word, unit_word: Word) -> Distance? {
+// Whether a number and a unit can be one figure, unlike those of "in 1820, yards from the river".
+fn is_joined(gap: Str) -> Bool {
+  gap == "-" or (unicode.trim(gap.trim_chars(ascii_set(" *_"))).is_empty() and gap.count("\n") < 2)
+}
+
+pub fn read(text: Str, number: Word, unit_word: Word) -> Distance? {
   value = try read_number(number.key)
+  if not is_joined(number.gap_before(unit_word, text)) { return none }
   unit = try Unit.all.first_where(unit => unit.spellings.words().has(unit_word.key))
   metres = value * unit.metres
   Distance {
@@ -49,7 +56,7 @@ pub fn show(metres: Int) -> Text { "{metres.with_commas()} m" }
 
 fn metres_in(text: Str) -> (u32, Bool)? {
   [number, unit] = words.split(text)[..] else return none
-  read(number, unit).map(distance => (distance.metres, distance.is_exact))
+  read(text, number, unit).map(distance => (distance.metres, distance.is_exact))
 }
 
 expect metres_in(each("1,200 m", "1200m", "1.2 km", "1,2 Kilometers")) == (1200, true)

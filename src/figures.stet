@@ -68,7 +68,7 @@ pub fn with_references(text: Str, numbers: Map<Int, Int>) -> Text {
       label == "steps" and gap is "" | "," | "-" | "–"
     }
 
-    is_distance = found.get(at + 1) is some(unit) and distances.read(word, unit) is not none
+    is_distance = found.get(at + 1) is some(unit) and distances.read(text, word, unit) is not none
     if is_linked
         and not is_distance
         and word.key.to_int() is some(number)

@@ -1,5 +1,4 @@
 // Splits prose into sentences, and finds the map's names and the distances in them.
-import unicode
 import ./distances { Distance }
 import ./streets { Named, StreetMap }
 import ./words { Span, Word }
@@ -26,9 +25,7 @@ pub fn Token.distance(self) -> Distance? {
   if @meaning is :distance(distance) { distance } else { none }
 }
 
-pub fn Token.is_capitalized(self, text: Str) -> Bool {
-  @span.of(text).char_list().first() is some(first) and unicode.is_upper(first)
-}
+pub fn Token.is_capitalized(self, text: Str) -> Bool { words.is_capitalized(@span.of(text)) }
 
 pub fn has_blank_line(gap: Str) -> Bool {
   lines = gap.split('\n').list()
@@ -48,15 +45,52 @@ fn without_notes(text: Str) -> Text {
   bytes.into_text() else panic("whole characters were replaced")
 }
 
+const abbreviations = "st mr mrs ms dr rev mt no approx ca vs"
+const orders = "turn bear take head follow continue walk go keep cross"
+
+// With a capital, these begin a sentence even after an abbreviation or an unpunctuated heading.
+const openers = "the it this here at after when from start begin total distance length {orders}"
+
+// Whether a sentence or an order begins at `next`, as in "the wall. Walk" or "the wall, walk".
+fn begins_anew(text: Str, last: Word, next: Word) -> Bool {
+  gap = last.gap_before(next, text)
+  if has_blank_line(gap) { return true }
+  if gap == "-" or not ".!?,;:(-–—".char_list().any(mark => gap.char_list().has(mark)) {
+    return false
+  }
+
+  if last.key.size == 1 or abbreviations.words().has(last.key) { return false }
+  if orders.words().has(next.key) { return true }
+
+  may_be_shortened = last.key.size <= 4 and words.is_capitalized(last.span.of(text))
+  gap.find_in(ascii_set(".!?")) is not none
+    and words.is_capitalized(next.span.of(text))
+    and not may_be_shortened
+}
+
+// Whether words that match a name are really the end of one thing and the start of another. They
+// aren't where the map has the same break.
+fn is_parted(text: Str, found: [Word], name: Str) -> Bool {
+  for at in 1..found.size {
+    if not begins_anew(text, found[at - 1], found[at]) { continue }
+    spelled = words.split(name)
+    own = spelled.last_items(found.size)
+    if own[at - 1].gap_before(own[at], name).is_blank() { return true }
+  }
+
+  false
+}
+
 // Returns what the words begin with, and how many of them it takes. The longest name wins.
-fn first_meaning(map: StreetMap, found: [Word]) -> (Meaning, Int) {
+fn first_meaning(map: StreetMap, text: Str, found: [Word]) -> (Meaning, Int) {
   for size in reverse 1..min(map.longest_name, found.size) + 1 {
-    if map.names.get(found[..size].map(word => word.key)) is some(named) {
+    if map.names.get(found[..size].map(word => word.key)) is some(named)
+        and not is_parted(text, found[..size], map.name_of(named)) {
       return (:name(named), size)
     }
   }
 
-  if found is [number, unit, ..] and distances.read(number, unit) is some(distance) {
+  if found is [number, unit, ..] and distances.read(text, number, unit) is some(distance) {
     return (:distance(distance), 2)
   }
 
@@ -67,7 +101,7 @@ fn tokenize(map: StreetMap, text: Str) -> List<Token> {
   found = words.split(text)
   var tokens = List<Token>(), at = 0
   while at < found.size {
-    (meaning, size) = first_meaning(map, found[at..])
+    (meaning, size) = first_meaning(map, text, found[at..])
     span = Span { start: found[at].span.start, end: found[at + size - 1].span.end }
     gap = text[tokens.last()?.span.end else 0..span.start]
     tokens.push(Token {
@@ -82,12 +116,6 @@ fn tokenize(map: StreetMap, text: Str) -> List<Token> {
 
   tokens
 }
-
-const abbreviations = "st mr mrs ms dr rev mt no approx ca vs"
-
-// With a capital, these begin a sentence even after an abbreviation or an unpunctuated heading.
-const openers = "the it this here at after when from start begin total distance length "
-  + "turn bear take head follow continue walk go keep cross"
 
 // Returns how much of the gap before `next` belongs to the earlier sentence, if one ends there.
 fn sentence_end(text: Str, last: Token, next: Token) -> Int? {

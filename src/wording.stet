@@ -28,11 +28,7 @@ pub fn capitalized(text: Str) -> Text {
 
 // Gives `text` a capital if `model` has one.
 fn cased_like(model: Str, text: Str) -> Text {
-  if model.char_list().first() is some(first) and unicode.is_upper(first) {
-    capitalized(text)
-  } else {
-    text
-  }
+  if words.is_capitalized(model) { capitalized(text) } else { text }
 }
 
 pub fn list(names: [Text]) -> Text {

@@ -8,6 +8,13 @@ pub data Word { span: Span, key: Text }
 pub fn Span.of(self, text: Str) -> Str { text[@start..@end] }
 pub fn Span.has(self, inner: Span) -> Bool { @start <= inner.start and inner.end <= @end }
 
+// The space and punctuation between two words of a text.
+pub fn Word.gap_before(self, next: Word, text: Str) -> Str { text[@span.end..next.span.start] }
+
+pub fn is_capitalized(text: Str) -> Bool {
+  text.char_list().first() is some(first) and unicode.is_upper(first)
+}
+
 fn is_word_char(c: Char) -> Bool {
   unicode.is_letter(c) or c.is_digit() or c is '\u{300}'..='\u{36f}'  // Combining accents.
 }
