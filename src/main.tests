@@ -939,3 +939,35 @@ test "a year that ends a sentence isn't a distance" with scenarios {
 
   expect_revised(steps, "", "{steps.replace("1820", "1820 (182 m)")}\n\nTotal distance: 272 m.")
 }
+
+test "what a direction describes doesn't decide where its leg ends" with scenarios {
+  step = each(
+    "Walk 180 m east along High Street, passing the Corn Exchange after 90 m.",
+    "Head east along High Street, cobbled for 90 m, for 180 m.",
+    "Head east along High Street to Mill Lane, which is similar to the Corn Exchange.",
+    "Head east for 90 m. Continue for 90 m, with a view up Mill Lane.",
+  )
+  with_tool(() => {
+    write_walk("1. {step}")
+    expect run_command("trace walk map").stdout.starts_with("From Market Cross, 182 m")
+  })
+}
+
+test "the size of a building isn't changed to the length of the leg" with scenarios {
+  hall = "whose hall is 80 m long"
+  with_tool(() => {
+    write_walk(
+      "1. Head east along High Street to the Corn Exchange, {hall}.\n2. Continue for 90 m.",
+      "High Street between the Corn Exchange and Mill Lane",
+    )
+
+    expect run_command("revise walk map closures").stdout.contains(hall)
+  })
+}
+
+test "a street that's crossed isn't walked along" with scenarios {
+  with_tool(() => {
+    write_walk("{to_dyers_row}\n3. Continue over Dyers Row for 140 m.")
+    expect run_command("trace walk map").stdout.ends_with("Bridge Street and Castle Hill\n")
+  })
+}
