@@ -79,3 +79,44 @@ expect says("Turn left into Mil Lane for 50 m.") == "left Mil Lane? 50"
 expect says("Continue along the Hihg Street.") == "onward Hihg Street?"
 expect clauses_of("Turn left into Mill Lane and follow it for 50 m.")[0].direction.is_plain
 expect not clauses_of("Turn left into {each("leafy", "[sic]")} Mill Lane.")[0].direction.is_plain
+
+table Description | text: Str {
+  passing         | "passing the Old Mill after 50 m"
+  past            | "past the Old Mill after 50 m"
+  turning         | "passing the turning into Fish Street"
+  ignored         | "ignoring Fish Street"
+  view            | "with a view down Fish Street to Castle"
+  beside          | "with Fish Street on your left"
+  likened         | "which is similar to Castle"
+  paved           | "cobbled for 50 m"
+  history         | "where carts queued for 50 m and horses pulled up to Castle"
+  hall            | "whose hall is 50 m long and whose dome is 20 m across"
+  size            | "a street 12 m in width"
+}
+
+test "a description changes nothing that a direction says of its leg" {
+  (opening, ending) = each(
+    ("Turn left into Mill Lane", "and walk 100 m to Middle Row"),
+    ("Turn left", "into Mill Lane as far as Middle Row"),
+    ("Walk 100 m along Mill Lane", "to Middle Row"),
+    ("Go straight on", "to Middle Row"),
+    ("Head north", "for 100 m to Middle Row"),
+  )
+  (aside, plain) = (each(Description.all).text, says("{opening} {ending}."))
+  expect says("{opening}, {aside}, {ending}.") == plain
+  expect says("{opening} ({aside}) {ending}.") == plain
+  expect says("{opening} {ending}, {aside}.") == plain
+}
+
+test "a description gives what the direction leaves out" {
+  expect says("Take the first left, which is Mill Lane.") == "left Mill Lane"
+  expect says("Follow Mill Lane, which runs for 100 m to Middle Row.")
+    == "onward Mill Lane 100 to Middle Row"
+
+  expect says("Follow Mill Lane passing the Old Mill for 100 m.") == "onward Mill Lane 100"
+  expect says("Follow Mill Lane to the Old Mill, where you continue to Middle Row.")
+    == "onward Mill Lane to Middle Row"
+}
+
+expect says("Follow Mill Lane, passing the Old Mill after 50 m.") == "onward Mill Lane"
+expect says("Follow Mill Lane, reaching the Old Mill after 50 m.") == "onward Mill Lane 50"
