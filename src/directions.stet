@@ -1,4 +1,5 @@
 // Tells directions from stories, and reads what a direction says.
+import ./asides { Role }
 import ./bearings
 import ./cues { Cue, Phrase }
 import ./distances { Distance }
@@ -20,6 +21,7 @@ pub data Direction {
   street_side: Side? = none,   // A turn that comes after the name, as in "Follow Dyers Row left".
   distance: Distance? = none,
   destination: Named? = none,
+  infers_end: Bool = false,         // Any distance or destination comes from a description.
   landmarks: List<Named> = [],      // "At the Old Mill, turn left off High Street" has two.
   opens_with_spot: Bool = false,    // Such as "At the pump", which needn't be on the map.
   opens_with_order: Bool = false,   // Such as "Go straight on and", which can't be corrected.
@@ -162,12 +164,13 @@ pub fn Direction.is_from(self, tokens: [Token], at: Int) -> Bool {
 fn token_before(tokens: [Token], at: Int) -> read Token { tokens[max(at - 1, 0)] }
 
 // Finds the leg's length, and not the height of a tower that it passes.
-pub fn leg_distance(tokens: [Token]) -> Distance? {
+pub fn leg_distance(tokens: [Token]) -> Distance? { distance_among(tokens, _ => true) }
+
+fn distance_among(tokens: [Token], counts: fn(Int) -> Bool) -> Distance? {
   var found = List<(Bool, Distance)>()
   for at, token in tokens {
     distance = token.distance() else continue
-    is_size = tokens.get(at + 1) is some(next) and next.is_one_of("high tall wide deep away above")
-    if is_size or (at > 0 and tokens[at - 1].is_one_of("the a an its")) { continue }
+    if asides.is_size(tokens, at) or not counts(at) { continue }
     is_announced = token.gap.has('(') or governor(tokens, at) is "for" | "after"
     found.push((is_announced, distance))
   }
@@ -257,32 +260,35 @@ fn Direction.find_ties(edit self, tokens: [Token]) {
   }
 }
 
-// Reads one clause, whose cue is at `at`. One that runs on from another has no cue of its own.
-fn read(text: Str, tokens: [Token], at: Int, phrase: Phrase, is_run_on: Bool) -> Direction {
-  var direction = Direction {
-    cue: phrase.cue,
-    phrase: Span { start: tokens[at].span.start, end: tokens[at + phrase.size - 1].span.end },
-    count: phrase.count,
-    says_back: tokens[at..].any(token => token.is_one_of("back return")),
-    distance: leg_distance(tokens[at..]),
-    landmarks: tokens[..at].filter_map(token => token.name()),
-    opens_with_spot: opens_with_spot(tokens[..at]),
-    opens_with_order: opens_with_order(tokens[..at]),
-    approach: leg_distance(tokens[..at]),
-    is_plain: tokens.all(token => token.meaning is not :word or token.is_one_of(stock_words)),
-  }
+// Whether the street at `at` is only passed or crossed.
+fn is_passed(tokens: [Token], at: Int, role: Role, cue: Cue) -> Bool {
+  word = governor(tokens, at)
+  role == :beside
+    or word is "past" | "passing" | "towards" | "toward" | "crossing"
+    or (not cue.is_turn() and (role == :passing or word is "across" | "over"))
+}
 
-  if at > 0 and tokens[0].word == "after" and tokens[at - 1].distance() is not none {
-    direction.approach_words = Span { start: tokens[0].span.start, end: direction.phrase.start }
-  }
+// Adds the street, the distance and the destination that come after the cue at `at`.
+fn Direction.with_way(
+  self,
+  tokens: [Token],
+  at: Int,
+  phrase: Phrase,
+  heeds_descriptions: Bool,
+) -> Direction {
+  var direction = copy self
+  roles = asides.roles(tokens, at)
+  direction.distance = distance_among(tokens, position => {
+    position >= at
+      and (heeds_descriptions or not roles[position].describes())
+      and not (roles[position] == :passing and governor(tokens, position) == "after")
+  })
 
   for position in at..tokens.size {
     named = tokens[position].name() else continue
+    if roles[position].describes() and not heeds_descriptions { continue }
     word = governor(tokens, position)
     is_goal = word is "to" | "until" | "till" | "as" | "reach" | "meet" | "meets"
-    is_passed = word is "past" | "towards" | "toward" | "crossing"
-      or (word == "across" and not phrase.cue.is_turn())
-
     link = tokens[at + phrase.size..position]
     is_linked = link.all(token => token.is_one_of("on in to into onto the"))
 
@@ -293,7 +299,8 @@ fn read(text: Str, tokens: [Token], at: Int, phrase: Phrase, is_run_on: Bool) ->
       direction.landmarks.push(named)
     } else if named is :street(street)
         and direction.street is none
-        and not is_passed
+        and (heeds_descriptions or roles[position] == :order)
+        and not is_passed(tokens, position, roles[position], phrase.cue)
         and (not is_goal or is_turned_to) {
       direction.street = street
       if phrase.cue is not :side(_) { direction.street_side = street_side(tokens[position + 1..]) }
@@ -305,6 +312,39 @@ fn read(text: Str, tokens: [Token], at: Int, phrase: Phrase, is_run_on: Bool) ->
       direction.destination = named
       direction.destination_words = destination_words(tokens, position)
     }
+  }
+
+  direction
+}
+
+// Reads one clause, whose cue is at `at`. One that runs on from another has no cue of its own.
+fn read(text: Str, tokens: [Token], at: Int, phrase: Phrase, is_run_on: Bool) -> Direction {
+  var direction = Direction {
+    cue: phrase.cue,
+    phrase: Span { start: tokens[at].span.start, end: tokens[at + phrase.size - 1].span.end },
+    count: phrase.count,
+    says_back: tokens[at..].any(token => token.is_one_of("back return")),
+    landmarks: tokens[..at].filter_map(token => token.name()),
+    opens_with_spot: opens_with_spot(tokens[..at]),
+    opens_with_order: opens_with_order(tokens[..at]),
+    approach: leg_distance(tokens[..at]),
+    is_plain: tokens.all(token => token.meaning is not :word or token.is_one_of(stock_words)),
+  }
+
+  if at > 0 and tokens[0].word == "after" and tokens[at - 1].distance() is not none {
+    direction.approach_words = Span { start: tokens[0].span.start, end: direction.phrase.start }
+  }
+
+  // A description only gives a street or an end if the order has none.
+  described = direction.with_way(tokens, at, phrase, heeds_descriptions: true)
+  direction = direction.with_way(tokens, at, phrase, heeds_descriptions: false)
+  if direction.street is none {
+    (direction.street, direction.street_side) = (described.street, described.street_side)
+  }
+
+  if not direction.has_end() {
+    (direction.distance, direction.destination) = (described.distance, described.destination)
+    (direction.destination_words, direction.infers_end) = (described.destination_words, true)
   }
 
   if direction.street is none {
@@ -399,7 +439,12 @@ fn joined_drafts(
   var kept = List<Draft>()
   for cut in drafts(tokens) {
     var draft = cut
-    before = kept.last()?.read(text, tokens)
+    var before = kept.last()?.read(text, tokens)
+
+    // "Into Mill Lane, cobbled for 50 m, and walk 100 m" is one leg.
+    if edit before is some(leg) and leg.infers_end and tokens[draft.at - 1].word == "and" {
+      (leg.distance, leg.destination) = (none, none)
+    }
 
     // "Turn left into West Street and walk back" is one order, which only says "back" elsewhere.
     runs_on =

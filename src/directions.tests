@@ -109,7 +109,8 @@ test "a description changes nothing that a direction says of its leg" {
 }
 
 test "a description gives what the direction leaves out" {
-  expect says("Take the first left, which is Mill Lane.") == "left Mill Lane"
+  expect says("Take the first left, {each("which is", "past the pump into")} Mill Lane.")
+    == "left Mill Lane"
   expect says("Follow Mill Lane, which runs for 100 m to Middle Row.")
     == "onward Mill Lane 100 to Middle Row"
 

@@ -17,6 +17,11 @@ pub fn Token.is_one_of(self, choices: Str) -> Bool { choices.words().has(@word) 
 // Whether there's punctuation before it, other than a hyphen.
 pub fn Token.follows_pause(self) -> Bool { not @gap.is_blank() and @gap != "-" }
 
+// Whether there's a comma, a dash, a parenthesis or the like before it.
+pub fn Token.opens_phrase(self) -> Bool {
+  [",", ";", ":", "(", ")", "—", "–"].any(mark => @gap.contains(mark))
+}
+
 pub fn Token.name(self) -> Named? {
   if @meaning is :name(named) { named } else { none }
 }
