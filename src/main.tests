@@ -971,3 +971,15 @@ test "a street that's crossed isn't walked along" with scenarios {
     expect run_command("trace walk map").stdout.ends_with("Bridge Street and Castle Hill\n")
   })
 }
+
+test "'turn left after 180 m' gives the length of the leg before" with scenarios {
+  expect_traced(
+    "1. Head east along High Street for 180 m.\n2. Turn left after 180 m into Mill Lane and walk 90 m.",
+    """
+      From Market Cross, 272 m on the map:
+      Step  Street       Metres  To
+         1  High Street     182  the corner of High Street and Mill Lane
+         2  Mill Lane        90  the Old Mill
+      """,
+  )
+}
