@@ -294,3 +294,42 @@ test "a visitor who turns round at every 'back' or 'return' stays on the revised
   (source, stories) = compose(map, route, styles, back.order)
   _ = expect_good_revision(map, route, source, stories, shut)
 }
+
+test "a walk is the same whether 'after 100 m' comes before its turn or follows it" (
+  turns: List<u8>,
+  shut: List<u8>,
+) {
+  set_time_limit(120s)
+  map = town.map()
+  route = town.wander(map, turns.first_items(8))
+  later = each(
+    "Turn SIDE after FAR into STREET",
+    "Turn SIDE into STREET after FAR",
+    "Turn SIDE, after about FAR, into STREET",
+  )
+  var text = "Total distance: 5 km. Start at Market Cross.\n1. Head east along High Street"
+  for at in 1..route.size {
+    (turn, far) = (map.turn(route[at - 1], route[at]), "{route[at - 1].metres} m")
+    worded = if turn.side is :left | :right {
+      later
+    } else {
+      "After FAR, {turn.phrase} along STREET"
+    }
+
+    street = map.streets[route[at].street].name
+    text.add(".\n{at + 1}. ")
+    text.add(worded.replace("SIDE", turn.side.name).replace("FAR", far).replace("STREET", street))
+  }
+
+  walk = guide.read(map, "{text} and walk {route[route.size - 1].metres} m.")
+  trace = tracing.trace(map, walk)
+  expect trace.moves == route
+  for leg, move in route {
+    expect tracing.stated_distance(walk, leg)?.metres == move.metres
+  }
+
+  // See sights.tests.
+  closed = Blocks.of(town.some_blocks(map, route, shut))
+  found = Revision(map, walk, trace, closed) catch _ { return }
+  expect is_faithful(found, printing.text(found, layout.lay_out(found)))
+}
