@@ -260,6 +260,25 @@ fn Direction.find_ties(edit self, tokens: [Token]) {
   }
 }
 
+// Where the figure is in "turn left after 50 m" or "turn left into Mill Lane after 50 m". In "turn
+// left, and after 50 m you reach the mill", it's counted from the turn.
+fn late_approach(tokens: [Token], at: Int, phrase: Phrase) -> Int? {
+  if phrase.cue is not :side(:left | :right) { return none }
+  first = at + phrase.size
+  figure = first + try tokens[first..].find_where(token => token.distance() is not none)
+  if governor(tokens, figure) != "after" { return none }
+
+  has_break = tokens[first..figure].any(token => {
+    token.opens_phrase()
+      or token.is_one_of("and then to reaching past passing")
+      or token.name() is some(:place(_))
+  })
+
+  comes_before_street = tokens[first].word == "after"
+    and tokens.get(figure + 1)?.is_one_of(cues.street_prepositions) == true
+  if comes_before_street or not has_break { figure } else { none }
+}
+
 // Whether the street at `at` is only passed or crossed.
 fn is_passed(tokens: [Token], at: Int, role: Role, cue: Cue) -> Bool {
   word = governor(tokens, at)
@@ -277,9 +296,14 @@ fn Direction.with_way(
   heeds_descriptions: Bool,
 ) -> Direction {
   var direction = copy self
-  roles = asides.roles(tokens, at)
+  (roles, late) = (asides.roles(tokens, at), late_approach(tokens, at, phrase))
+  if late is some(figure) {
+    direction.approach = @approach else tokens[figure].distance()
+  }
+
   direction.distance = distance_among(tokens, position => {
     position >= at
+      and late != position
       and (heeds_descriptions or not roles[position].describes())
       and not (roles[position] == :passing and governor(tokens, position) == "after")
   })

@@ -121,3 +121,6 @@ test "a description gives what the direction leaves out" {
 
 expect says("Follow Mill Lane, passing the Old Mill after 50 m.") == "onward Mill Lane"
 expect says("Follow Mill Lane, reaching the Old Mill after 50 m.") == "onward Mill Lane 50"
+
+expect says("Turn left into Mill Lane{each(", and", ";", " and")} after 50 m you will see a mill.")
+  == "left Mill Lane 50"

@@ -101,7 +101,8 @@ pub fn in_direction(direction: Direction, tokens: [Token], before: Direction?) -
     for sign in said {
       is_used = match sign {
         :along(street) => direction.street == street and not is_spent
-        :figure(figure) => stands_for(figure, direction.distance, phrase)
+        :figure(figure) =>
+          [direction.distance, direction.approach].any(taken => stands_for(figure, taken, phrase))
         :goal(place) => direction.destination == :place(place)
       }
 
@@ -113,7 +114,9 @@ pub fn in_direction(direction: Direction, tokens: [Token], before: Direction?) -
       if direction.destination == named { has_end = true }
     }
 
-    if directions.leg_distance(phrase) is not none { has_end = true }
+    if directions.leg_distance(phrase) is some(figure) and direction.approach != figure {
+      has_end = true
+    }
   }
 
   found
