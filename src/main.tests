@@ -983,3 +983,18 @@ test "'turn left after 180 m' gives the length of the leg before" with scenarios
       """,
   )
 }
+
+test "no word of the old turn is left where a detour arrives by another way" with scenarios {
+  step = each(
+    "Continue along Dyers Row, turning right, for 260 m.",
+    "At the junction, turning right, follow Dyers Row east for 260 m.",
+    "On your right, take Dyers Row for 260 m.",
+  )
+  with_tool(() => {
+    write_walk("{to_dyers_row}\n3. {step}", "Mill Lane\nFish Street")
+    expect run_command("revise walk map closures").stdout.contains("""
+      5. Go straight on along Dyers Row and follow it for 262 m to the Town Quay.
+         [Before the detour, this read: {step}]
+      """)
+  })
+}

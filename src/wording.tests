@@ -84,3 +84,6 @@ test "each leg shows its metres once" {
 }
 
 expect list(["a"]) == "a" and list(["a", "b", "c"]) == "a, b and c"
+
+expect from_the_north("Take the right-hand road, Middle Row, for 200 m.")
+  == "Turn left into Middle Row, for 200 m."
