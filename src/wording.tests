@@ -87,3 +87,28 @@ expect list(["a"]) == "a" and list(["a", "b", "c"]) == "a, b and c"
 
 expect from_the_north("Take the right-hand road, Middle Row, for 200 m.")
   == "Turn left into Middle Row, for 200 m."
+
+test "wherever a direction gives its turn, the old one is gone from a walk that arrives anew" {
+  lead = each("", "Here, turning right, ", "On your right, ", "At the pump, to the right, ")
+  order = each("follow", "turn right into", "take the right-hand road,", "head east along")
+  name = each("Middle Row", "Middle Row on your right", "Middle Row (a right turn)")
+  tail = each("", ", bearing right,", ", to your right,", ", going right,")
+  written = "{if lead.is_empty() { "Now " } else { lead }}{order} {name}{tail} for 200 m."
+  revised = from_the_north(written).lower_ascii()
+  expect revised.contains("left") and not revised.contains("right")
+}
+
+test "a way straight on is gone from a walk that now has to turn" {
+  written = each("Mill Lane straight on", "Mill Lane, straight ahead,", "Mill Lane, dead ahead,")
+  legs = legs_of(
+    "{to_middle_row}Follow it for 100 m. Take {written} for 100 m.",
+    "Mill Lane between b and f\nWest Street between e and i\nFish Street\nEast Street",
+  )
+  expect legs.last() == "Turn left into Mill Lane and follow it for 100 m."
+}
+
+test "a side that only says where something stands is kept" {
+  words = each("with a pump on your right", "past the inn to the left", "right by the wall")
+  expect from_the_north("Turn right into Middle Row, {words}, for 200 m.")
+    == "Turn left into Middle Row, {words}, for 200 m."
+}
