@@ -64,6 +64,9 @@ fn left_or_right(tokens: [Token]) -> Phrase? {
     return Phrase { cue: :side(side), size: 1 }
   }
 
+  // The "turn" of "(a sharp turn), on your right" is no order.
+  if tokens.get(1)?.gap.has(')') == true { return none }
+
   degrees = "sharp sharply slight slightly half hard immediately first second third fourth next"
   fillers = match tokens[0].word {
     "turn" | "bear" | "veer" => "{degrees} to the your"
@@ -75,7 +78,10 @@ fn left_or_right(tokens: [Token]) -> Phrase? {
   at = skip(tokens, 1, fillers)
   Phrase {
     cue: :side(try side_at(tokens, at)),
-    size: min(skip(tokens, at + 1, "hand fork turn turning again"), first_pause(tokens, at + 1)),
+    size: min(
+      skip(tokens, at + 1, "hand fork turn turning road street lane again"),
+      first_pause(tokens, at + 1),
+    ),
     count: tokens[..at].filter_map(token => count_of(token.word)).first(),
   }
 }

@@ -24,6 +24,7 @@ pub data Direction {
   infers_end: Bool = false,         // Any distance or destination comes from a description.
   landmarks: List<Named> = [],      // "At the Old Mill, turn left off High Street" has two.
   opens_with_spot: Bool = false,    // Such as "At the pump", which needn't be on the map.
+  repeats_turn: Bool = false,       // Such as ", turning right,", which can't be corrected.
   opens_with_order: Bool = false,   // Such as "Go straight on and", which can't be corrected.
   approach: Distance? = none,       // "After 50 m, turn left" gives the length of the leg before.
   approach_words: Span? = none,     // The "After 50 m, ", if it can be cut out cleanly.
@@ -70,6 +71,7 @@ pub fn Direction.needs_its_arrival(self) -> Bool {
   @street is none
     or @street_side is not none
     or @opens_with_order
+    or @repeats_turn
     or @landmarks.any(named => named is :street(_))
 }
 
@@ -243,6 +245,26 @@ fn speaks_of_return(tokens: [Token], at: Int) -> Bool {
     and not before.is_one_of("the a its your set date dates dating")
 }
 
+// Whether the word at `at` may say which way to turn. Any "left" or "right" may, except as in "the
+// inn on your left" and "right by the wall".
+fn Direction.may_give_turn(self, tokens: [Token], at: Int) -> Bool {
+  (token, next) = (tokens[at], tokens.get(at + 1))
+  if token.word == "ahead" or (token.word == "straight" and next?.word == "on") {
+    return not @cue.is_turn()
+  }
+
+  if cues.side_at(tokens, at) is none { return false }
+  if tokens[..at] is [.., thing, link, article]
+      and link.is_one_of("on to")
+      and article.is_one_of("the your") {
+    return link.opens_phrase() or (thing.name() is some(:street(street)) and @street == street)
+  }
+
+  token.word == "left"
+    or token_before(tokens, at).is_one_of("a turning bearing veering forking going heading")
+    or next?.is_one_of("to by at beside next past through across under") != true
+}
+
 // Looks for words that tie a direction to its ends, besides those that can be corrected.
 fn Direction.find_ties(edit self, tokens: [Token]) {
   on_the_way = "past passing over across through under whole length"
@@ -257,6 +279,7 @@ fn Direction.find_ties(edit self, tokens: [Token]) {
     if is_lead or is_place or token.is_one_of(at_start) { @describes_start = true }
     if not is_lead and (is_place or token.is_one_of(at_end)) { @describes_end = true }
     if speaks_of_return(tokens, at) { @describes_return = true }
+    if @may_give_turn(tokens, at) { @repeats_turn = true }
   }
 }
 

@@ -992,9 +992,9 @@ test "no word of the old turn is left where a detour arrives by another way" wit
   )
   with_tool(() => {
     write_walk("{to_dyers_row}\n3. {step}", "Mill Lane\nFish Street")
-    expect run_command("revise walk map closures").stdout.contains("""
-      5. Go straight on along Dyers Row and follow it for 262 m to the Town Quay.
-         [Before the detour, this read: {step}]
-      """)
+    fresh = "5. Go straight on along Dyers Row and follow it for 262 m to the Town Quay."
+    quote = if step.contains("your") { "\n   [Before the detour, this read: {step}]" } else { "" }
+    expect run_command("revise walk map closures").stdout
+      .ends_with("{fresh}{quote}\n\nTotal distance: 814 m.\n")
   })
 }
