@@ -998,3 +998,14 @@ test "no word of the old turn is left where a detour arrives by another way" wit
       .ends_with("{fresh}{quote}\n\nTotal distance: 814 m.\n")
   })
 }
+
+test "a leg that's cut short doesn't keep its old length in yards" with scenarios {
+  with_tool(() => {
+    write_walk(
+      "{to_dyers_row}\n3. Turn right into leafy Dyers Row for 285 yards (260 m).",
+      "Mill Lane",
+    )
+    expect run_command("revise walk map closures").stdout
+      .contains("4. Turn right into Dyers Row and follow it for 126 m to the Town Quay.")
+  })
+}
