@@ -1,3 +1,4 @@
+import ./sentences
 import ./town
 
 // The words for each revised leg.
@@ -111,4 +112,20 @@ test "a side that only says where something stands is kept" {
   words = each("with a pump on your right", "past the inn to the left", "right by the wall")
   expect from_the_north("Turn right into Middle Row, {words}, for 200 m.")
     == "Turn left into Middle Row, {words}, for 200 m."
+}
+
+test "every figure in a leg that's cut short is its new length" {
+  far = each(
+    "400 m",
+    "0.4 km",
+    "440 yards",
+    "400 m (440 yards)",
+    "440 yards (400 m)",
+    "400 m, or 0.25 miles",
+    "400 m, the last 150 m of it cobbled",
+  )
+  legs =
+    legs_of("From Market Cross, follow busy High Street for {far}.", "High Street between b and c")
+  figures = sentences.split(town.map(), legs[0])[0].tokens.filter_map(token => token.distance())
+  expect figures.map(figure => figure.metres) == [100]
 }
