@@ -278,6 +278,10 @@ fn Direction.find_ties(edit self, tokens: [Token]) {
     is_place = token.name() is some(:place(_))
     if is_lead or is_place or token.is_one_of(at_start) { @describes_start = true }
     if not is_lead and (is_place or token.is_one_of(at_end)) { @describes_end = true }
+    if token.distance() is some(figure) and @distance != figure and @approach != figure {
+      (@describes_start, @describes_end) = (true, true)
+    }
+
     if speaks_of_return(tokens, at) { @describes_return = true }
     if @may_give_turn(tokens, at) { @repeats_turn = true }
   }
