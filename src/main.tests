@@ -1009,3 +1009,12 @@ test "a leg that's cut short doesn't keep its old length in yards" with scenario
       .contains("4. Turn right into Dyers Row and follow it for 126 m to the Town Quay.")
   })
 }
+
+test "a distance goes inside a sentence that ends with a quotation mark or in bold" with scenarios {
+  (step, measured) = each(
+    ("**Turn left into Mill Lane.**", "**Turn left into Mill Lane (180 m).**"),
+    ("Turn left into “Mill Lane.”", "Turn left into “Mill Lane (180 m).”"),
+  )
+  steps = "1. Head east for 180 m.\n2. {step}\n3. Turn right into Dyers Row for 260 m."
+  expect_revised(steps, "", "{steps.replace(step, measured)}\n\nTotal distance: 620 m.")
+}

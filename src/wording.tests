@@ -129,3 +129,6 @@ test "every figure in a leg that's cut short is its new length" {
   figures = sentences.split(town.map(), legs[0])[0].tokens.filter_map(token => token.distance())
   expect figures.map(figure => figure.metres) == [100]
 }
+
+expect from_the_north("**Turn right** [by the pump] into **Middle Row** for 200 m.")
+  == "**Turn left** [by the pump] into **Middle Row** for 200 m."
