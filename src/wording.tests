@@ -132,3 +132,16 @@ test "every figure in a leg that's cut short is its new length" {
 
 expect from_the_north("**Turn right** [by the pump] into **Middle Row** for 200 m.")
   == "**Turn left** [by the pump] into **Middle Row** for 200 m."
+
+test "a direction is corrected alike whichever of its words are marked" {
+  (opening, closing) = each(("**", "**"), ("_", "_"), ("“", "”"), ("\"", "\""), ("[sic] ", ""))
+  var parts: List<Text> = ["turn right", "on to", "Middle Row", "as far as", "East Street."]
+  plain = from_the_north("Now {parts.join(" ")}")
+  first = each(0..parts.size)
+  last = each(first..parts.size)
+  parts[first] = opening + parts[first]
+  parts[last].add(closing)
+  revised = from_the_north("Now {parts.join(" ")}")
+  expect revised.replace_first(opening, "").replace_first(closing, "") == plain
+  expect revised.size == plain.size + opening.size + closing.size
+}
