@@ -10,8 +10,8 @@ import ./words { Span }
 
 pub data Direction {
   cue: Cue,
-  phrase: Span,           // The words of the cue.
-  link_end: Int? = none,  // Where the street's name begins, if only "into" or the like comes first.
+  phrase: Span,        // The words of the cue.
+  link: Span? = none,  // The "into" or the like, if no other words part the cue from the street.
   count: Int?,
   says_back: Bool,  // "Walk back along" may mean turning round, but "continue along" never does.
   turns_round: Bool = false,  // It was found to mean "turn back". See side_trips.stet.
@@ -314,6 +314,17 @@ fn is_passed(tokens: [Token], at: Int, role: Role, cue: Cue) -> Bool {
     or (not cue.is_turn() and (role == :passing or word is "across" | "over"))
 }
 
+// `tokens` run from the cue to the street's name. With no word to link them, this is the place for
+// one: the end of the cue, and any comma there.
+fn link_span(tokens: [Token], cue: Span) -> Span {
+  size = tokens.find_where(token => token.word is "the" | "") else panic("they end with a name")
+  if size > 0 {
+    return Span { start: tokens[0].span.start, end: tokens[size - 1].span.end }
+  }
+
+  Span { start: cue.end, end: cue.end + if tokens[0].gap.starts_with(",") { 1 } else { 0 } }
+}
+
 // Adds the street, the distance and the destination that come after the cue at `at`.
 fn Direction.with_way(
   self,
@@ -356,8 +367,7 @@ fn Direction.with_way(
       direction.street = street
       if phrase.cue is not :side(_) { direction.street_side = street_side(tokens[position + 1..]) }
       if is_linked {
-        direction.link_end =
-          (link.first_where(token => token.word == "the") else tokens[position]).span.start
+        direction.link = link_span(tokens[at + phrase.size..=position], @phrase)
       }
     } else if is_goal {
       direction.destination = named

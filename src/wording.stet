@@ -2,7 +2,6 @@
 import unicode
 import ./directions { Direction }
 import ./distances
-import ./geometry { Turn }
 import ./guide { Passage }
 import ./itinerary { follows_on }
 import ./revision { Revision }
@@ -36,10 +35,10 @@ pub fn list(names: [Text]) -> Text {
   "{names[..names.size - 1].join(", ")} and {names[names.size - 1]}"
 }
 
-// "Turn left into", or "turn back along" if the walker stays on one street.
-fn turn_onto(revision: Revision, index: Int, turn: Turn) -> Text {
+// "Into", or "along" if the walker stays on one street.
+fn link(revision: Revision, index: Int) -> Str {
   (moves, first) = (revision.spliced.moves, revision.itinerary.legs[index].course.first)
-  "{turn.phrase} {if moves[first - 1].street == moves[first].street { "along" } else { "into" }}"
+  if moves[first - 1].street == moves[first].street { "along" } else { "into" }
 }
 
 // Where the leg stops: at the next street to take, or else at a place.
@@ -59,7 +58,7 @@ pub fn fresh(revision: Revision, index: Int) -> Text {
   first = revision.moves_of(leg)[0]
   street = revision.map.streets[first.street].name
   way = if leg.course.turn is some(turn) {
-    "{turn_onto(revision, index, turn)} {street} and follow it"
+    "{turn.phrase} {link(revision, index)} {street} and follow it"
   } else {
     start = revision.guide.start.in_direction.map(name => "start at {name} and ") else ""
     "{start}head {revision.map.heading(first).compass().word} along {street}"
@@ -70,26 +69,27 @@ pub fn fresh(revision: Revision, index: Int) -> Text {
 }
 
 // Replaces the author's turn, or puts one before "follow" or "head north".
-fn turn_edit(revision: Revision, index: Int, passage: Passage, direction: Direction) -> Edit? {
-  turn = try revision.itinerary.legs[index].course.turn
+fn turn_edits(
+  revision: Revision,
+  index: Int,
+  passage: Passage,
+  direction: Direction,
+) -> List<Edit> {
+  turn = revision.itinerary.legs[index].course.turn else return []
   said =
     passage.text[direction.phrase.start - passage.offset..direction.phrase.end - passage.offset]
   is_turn = direction.cue is :side(_)
     or (direction.cue == :back and revision.trace.turns_round(passage.leg))
-  if not is_turn {
-    if turn == :straight { return none }
-    return Edit {
-      span: direction.phrase,
-      text: cased_like(said, "{turn.phrase} and {said.lower_ascii()}"),
-    }
+  if not is_turn and turn == :straight { return [] }
+
+  order: Text = if is_turn { turn.phrase } else { "{turn.phrase} and {said.lower_ascii()}" }
+  var edits: List<Edit> = [Edit { span: direction.phrase, text: cased_like(said, order) }]
+  if is_turn and direction.link is some(span) {
+    space = if span.start == direction.phrase.end { " " } else { "" }
+    edits.push(Edit { span, text: space + link(revision, index) })
   }
 
-  end = direction.link_end
-    else return Edit { span: direction.phrase, text: cased_like(said, turn.phrase) }
-  Edit {
-    span: Span { ..direction.phrase, end },
-    text: cased_like(said, "{turn_onto(revision, index, turn)} "),
-  }
+  edits
 }
 
 // Corrects how the leg begins, if the walker now comes to it by another way.
@@ -105,10 +105,24 @@ fn opening_edits(
   var edits = List<Edit>()
   if direction.approach_words is some(span) { edits.push(Edit { span, text: "" }) }
   if legs[index].arrives_anew or direction.count is not none {
-    if turn_edit(revision, index, passage, direction) is some(change) { edits.push(change) }
+    edits.append(turn_edits(revision, index, passage, direction))
   }
 
   edits
+}
+
+// Where a sentence's last punctuation begins, even inside a quotation mark, a parenthesis or bold.
+fn before_stop(text: Str) -> Int {
+  var end = text.size
+  for (at, c) in reverse unicode.char_indices(text).list() {
+    if c is '.' | '!' | '?' | ',' | ':' | ';' {
+      end = at
+    } else if c is not ')' | '*' | '_' | '"' | '\'' | '”' | '’' {
+      break
+    }
+  }
+
+  end
 }
 
 // Every leg shows its length in whole metres, so that a reader can add them up.
@@ -124,7 +138,7 @@ fn distance_edit(revision: Revision, index: Int, passage: Passage, direction: Di
     and tracing.stated_distance(revision.guide, passage.leg)?.is_exact == true
 
   if is_given_by_next { return none }
-  end = passage.offset + passage.text.trim_end_chars(ascii_set(".!?,:;")).size
+  end = passage.offset + before_stop(passage.text)
   Edit { span: Span { start: end, end }, text: " ({distances.show(leg.metres)})" }
 }
 
