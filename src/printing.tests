@@ -22,3 +22,9 @@ test "a total in metres is added if there's none" {
   expect revised("{each("", "Distance: 220 yards\n")}{steps}\n")
     .ends_with("m.\n\nTotal distance: 400 m.\n")
 }
+
+test "a total with a fraction or a space in it is replaced as a whole" {
+  (written, wanted) =
+    each(("1½ miles", "0.25 miles"), ("1/8 mile", "0.25 mile"), ("1 060 m", "400 m"))
+  expect revised("Distance: {written}.\n{steps}").starts_with("Distance: {wanted}.\n")
+}
