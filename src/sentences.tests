@@ -87,3 +87,25 @@ test "a name or a distance can have punctuation of its own" {
   expect meanings(map_file.read("{town.map_text}\nsight {name}: b"), written) is [:name(_)]
   expect meanings(town.map(), "90{each("-", "\n   ", "\u{a0}", "** ")}metre") is [:distance(_)]
 }
+
+test "a distance is read whole, however its number is written" (whole: u8, quarters: u8) {
+  (km, part) = (Int(whole) + 1, Int(quarters) % 3 + 1)
+  (sign, digits, metres) = (["¼", "½", "¾"][part - 1], 250 * part, 1000 * km + 250 * part)
+  (number, unit, wanted) = each(
+    ("{km}.{digits}", "km", metres),
+    ("{km}{sign}", "km", metres),
+    ("{km} {sign}", "km", metres),
+    ("{km} {part}/4", "km", metres),
+    ("{km},{digits}", "m", metres),
+    ("{km} {digits}", "m", metres),
+    ("{km}\u{202f}{digits}", "m", metres),
+    ("{metres - 50}-{metres + 50}", "m", metres),
+    ("{sign}", "km", digits),
+    ("{part}/4", "km", digits),
+    (".{digits}", "km", digits),
+  )
+  text = "Go {number} {unit} on."
+  [sentence] = split(town.map(), text)[..] else panic("one sentence")
+  found = sentence.tokens.filter_map(token => token.distance())
+  expect found.map(figure => (figure.number.of(text), Int(figure.metres))) == [(number[..], wanted)]
+}
