@@ -18,10 +18,44 @@ pub data Distance {
 }
 
 // A comma separates thousands in "1,200", and is a decimal point in "1,2".
-fn read_number(text: Str) -> F64? {
-  if not text[0].is_digit() { return none }
+fn read_decimal(text: Str) -> F64? {
+  if text.is_empty() or not text.bytes.all(byte => byte.is_digit() or byte is '.' | ',') {
+    return none
+  }
+
   has_thousands = text.cut('.').0.cut_last(',').1?.size == 3
-  text.replace(",", if has_thousands { "" } else { "." }).to_float()
+  "0{text.replace(",", if has_thousands { "" } else { "." })}".to_float()
+}
+
+// "3/4", but not "90/100".
+fn read_fraction(text: Str) -> F64? {
+  (top, some(bottom)) = text.cut('/') else return none
+  (parts, whole) = (try top.parse_digits(10), try bottom.parse_digits(10))
+  if parts < whole <= 16 { F64(parts) / F64(whole) } else { none }
+}
+
+// Reads "1.5", "1½", "1 1/2" and "1 500".
+fn read_number(text: Str) -> F64? {
+  var plain = text.replace("\u{a0}", " ").replace("\u{2009}", " ").replace("\u{202f}", " ")
+  for (sign, fraction) in words.fractions { plain = plain.replace("{sign}", " {fraction}") }
+  match plain.words().list()[..] {
+    [only] => read_decimal(only) else read_fraction(only)
+    [first, second] => {
+      whole = F64(try first.parse_digits(10))
+      if read_fraction(second) is some(part) { return whole + part }
+      if first.size > 3 or second.size != 3 or plain.has('\n') { return none }
+      1000.0 * whole + F64(try second.parse_digits(10))
+    }
+    else => none
+  }
+}
+
+// The middle of "150-200".
+fn read_range(text: Str) -> F64? {
+  plain = text.replace("–", "-")
+  (first, some(second)) = plain.cut('-') else return none
+  (low, high) = (try read_decimal(first), try read_decimal(second))
+  if low < high { (low + high) / 2.0 } else { none }
 }
 
 // Whether a number and a unit can be one figure, unlike those of "in 1820, yards from the river".
@@ -29,18 +63,26 @@ fn is_joined(gap: Str) -> Bool {
   gap == "-" or (unicode.trim(gap.trim_chars(ascii_set(" *_"))).is_empty() and gap.count("\n") < 2)
 }
 
-pub fn read(text: Str, number: Word, unit_word: Word) -> Distance? {
-  value = try read_number(number.key)
-  if not is_joined(number.gap_before(unit_word, text)) { return none }
-  unit = try Unit.all.first_where(unit => unit.spellings.words().has(unit_word.key))
-  metres = value * unit.metres
-  Distance {
-    number: number.span,
+// The distance that these words of a text begin with, and how many of them it takes.
+pub fn read(text: Str, found: [Word]) -> (Distance, Int)? {
+  size = try found.first_items(4).find_where(word => not word.is_number(text))
+  if size == 0 or not is_joined(found[size - 1].gap_before(found[size], text)) { return none }
+  unit = try Unit.all.first_where(unit => unit.spellings.words().has(found[size].key))
+  number = Span { start: found[0].span.start, end: found[size - 1].span.end }
+  value = read_number(number.of(text))
+  metres = unit.metres * try (value else read_range(number.of(text)))
+  is_whole = value is not none and (metres - metres.round()).abs() < 0.000_001
+  distance = Distance {
+    number,
     unit,
     metres: try u32.of(try metres.round().to_int()),
-    is_exact: unit is :metre | :kilometre and (metres - metres.round()).abs() < 0.000_001,
+    is_exact: unit.is_metric() and is_whole,
   }
+
+  (distance, size + 1)
 }
+
+pub fn Unit.is_metric(self) -> Bool { self is :metre | :kilometre }
 
 // The number to print before this unit. It's exact for metres and kilometres.
 pub fn Unit.number_for(self, metres: Int) -> Text {
@@ -55,12 +97,14 @@ pub fn Unit.number_for(self, metres: Int) -> Text {
 pub fn show(metres: Int) -> Text { "{metres.with_commas()} m" }
 
 fn metres_in(text: Str) -> (u32, Bool)? {
-  [number, unit] = words.split(text)[..] else return none
-  read(text, number, unit).map(distance => (distance.metres, distance.is_exact))
+  read(text, words.split(text)).map(((distance, _)) => (distance.metres, distance.is_exact))
 }
 
 expect metres_in(each("1,200 m", "1200m", "1.2 km", "1,2 Kilometers")) == (1200, true)
 expect metres_in("200 yards") == (183, false) and metres_in("12.5 m") == (13, false)
-expect metres_in(each("3 minutes", "nan m", "1.2.3 m", "99999999999 km")) is none
+
+expect metres_in(each("3 minutes", "nan m", "1.2.3 m", "99999999999 km", "1820 300 m", "3/0 m"))
+  is none
+
 expect Unit.kilometre.number_for(1050) == "1.05" and Unit.kilometre.number_for(10_000) == "10"
 expect Unit.mile.number_for(1200) == "0.75" and Unit.yard.number_for(1200) == "1,312"

@@ -49,9 +49,11 @@ pub fn totals(passage: Passage, metres: Int?) -> List<Distance> {
 }
 
 pub fn with_total(passage: Passage, old_metres: Int, new_metres: Int) -> Text {
-  edits = totals(passage, old_metres).filter(stated => stated.metres != new_metres).map(stated => {
-    Edit { span: stated.number, text: stated.unit.number_for(new_metres) }
-  })
+  edits = totals(passage, old_metres)
+    .filter(
+      stated => stated.metres != new_metres or (stated.unit.is_metric() and not stated.is_exact)
+    )
+    .map(stated => Edit { span: stated.number, text: stated.unit.number_for(new_metres) })
 
   wording.apply(passage.text, edits, passage.offset)
 }
@@ -68,7 +70,7 @@ pub fn with_references(text: Str, numbers: Map<Int, Int>) -> Text {
       label == "steps" and gap is "" | "," | "-" | "–"
     }
 
-    is_distance = found.get(at + 1) is some(unit) and distances.read(text, word, unit) is not none
+    is_distance = distances.read(text, found[at..]) is not none
     if is_linked
         and not is_distance
         and word.key.to_int() is some(number)

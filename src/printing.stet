@@ -33,7 +33,7 @@ pub fn text(revision: Revision, laid_out: Layout) -> Text {
 
   printed.add(figures.with_references(prose(revision, walk.closing), numbers))
   totals = stated_totals(walk, streets.length(revision.trace.moves))
-  if not totals.any(total => total.unit is :metre | :kilometre) {
+  if not totals.any(total => total.unit.is_metric()) {
     printed.add("\n\nTotal distance: {distances.show(revision.itinerary.total)}.")
   }
 

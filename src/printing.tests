@@ -28,3 +28,5 @@ test "a total with a fraction or a space in it is replaced as a whole" {
     each(("1½ miles", "0.25 miles"), ("1/8 mile", "0.25 mile"), ("1 060 m", "400 m"))
   expect revised("Distance: {written}.\n{steps}").starts_with("Distance: {wanted}.\n")
 }
+
+expect revised("Distance: 350-450 m.\n{steps}").starts_with("Distance: 400 m.\n")

@@ -95,9 +95,7 @@ fn first_meaning(map: StreetMap, text: Str, found: [Word]) -> (Meaning, Int) {
     }
   }
 
-  if found is [number, unit, ..] and distances.read(text, number, unit) is some(distance) {
-    return (:distance(distance), 2)
-  }
+  if distances.read(text, found) is some((distance, size)) { return (:distance(distance), size) }
 
   (:word, 1)
 }

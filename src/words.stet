@@ -19,20 +19,35 @@ fn is_word_char(c: Char) -> Bool {
   unicode.is_letter(c) or c.is_digit() or c is '\u{300}'..='\u{36f}'  // Combining accents.
 }
 
-// Whether the character at `at` is the point in "1.5" or the comma in "1,500".
-fn is_inside_number(text: Str, at: Int) -> Bool {
-  text[at] is '.' | ','
-    and at > 0
-    and text[at - 1].is_digit()
-    and at + 1 < text.size
-    and text[at + 1].is_digit()
+pub const fractions: List<(Char, Text)> = [
+  ('¼', "1/4"),
+  ('½', "1/2"),
+  ('¾', "3/4"),
+  ('⅓', "1/3"),
+  ('⅔', "2/3"),
+  ('⅛', "1/8"),
+]
+
+// Whether `c`, which is at `at`, is a digit, a fraction, the point in "1.5" or ".5", or the comma
+// in "1,500".
+fn is_in_number(text: Str, at: Int, c: Char) -> Bool {
+  if c is not '.' | ',' {
+    return c.is_digit() or fractions.any(((sign, _)) => sign == c)
+  }
+
+  (some(before), some(after)) = (text.get(at - 1), text.get(at + 1)) else return false
+  after.is_digit() and (before.is_digit() or (c == '.' and before == ' '))
+}
+
+pub fn Word.is_number(self, text: Str) -> Bool {
+  is_in_number(text, @span.start, @span.of(text).char_list()[0])
 }
 
 // A number is a word of its own, even in "200m".
 pub fn split(text: Str) -> List<Word> {
   var spans = List<Span>(), was_number = false
   for (at, c) in unicode.char_indices(text) {
-    is_number = c.is_digit() or is_inside_number(text, at)
+    is_number = is_in_number(text, at, c)
     if not is_number and not is_word_char(c) { continue }
 
     end = at + c.utf8_size()
