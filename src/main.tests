@@ -1018,3 +1018,18 @@ test "a distance goes inside a sentence that ends with a quotation mark or in bo
   steps = "1. Head east for 180 m.\n2. {step}\n3. Turn right into Dyers Row for 260 m."
   expect_revised(steps, "", "{steps.replace(step, measured)}\n\nTotal distance: 620 m.")
 }
+
+test "a story's figure isn't changed to the walk's total" with scenarios {
+  story = each(
+    "The station is a 400 m walk from here.",
+    "Barges took a route of 300 m to the sea lock.",
+    "The quay wall has a total length of 90 m.",
+  )
+  steps = "{to_dyers_row} {story}\n\nTotal distance: 360 m."
+  expect_revised(steps, "", steps)
+}
+
+test "a last leg that's told as a story isn't taken for the total" with scenarios {
+  last = "The route goes up Mill Lane for 180 m."
+  expect_not_understood("1. Head east along High Street for 180 m.\n2. {last}", 4, last)
+}
