@@ -25,3 +25,41 @@ expect renumbered("steps 2, 3 and 4 or steps 2–4") == "steps 5, 6 and 10 or st
 
 expect renumbered("Climb the steps, 2 by 2, step 3 m back, and skip step 9 and steps to 4 doors.")
   == "Climb the steps, 2 by 2, step 3 m back, and skip step 9 and steps to 4 doors."
+
+test "the length of anything else stays, however near it is to the walk's" (metres: u16) {
+  story = each(
+    "The station is a FAR walk from here.",
+    "The castle lies a FAR stroll from the Quay.",
+    "It's a FAR walk back to Market Cross.",
+    "A FAR trail to the beach begins here.",
+    "Lunch is FAR away, at the end of the walk.",
+    "Barges took a route of FAR to the sea lock.",
+    "The wall has a total length of FAR.",
+    "The total length of the wall is FAR.",
+    "The walk follows a wall that ran for FAR.",
+    "The wall (length FAR) is on our route.",
+    "Archers could hit a distance of FAR.",
+  ).replace("FAR", "{600 + Int(metres) % 800} m")
+  expect retotaled(story) == story
+}
+
+test "the walk's own length is updated, however it's given" {
+  words = each(
+    "Total walking distance: FAR",
+    "Time: 1 hour | Total distance: FAR",
+    "Time: 1 hour, distance: FAR",
+    "The total length is about FAR.",
+    "The walk has a total length of FAR.",
+    "The total length of the walk is FAR.",
+    "Old Town Walk (FAR)",
+    "This walk is just over FAR long.",
+    "The route covers FAR from Market Cross to the Quay.",
+    "A FAR circular walk from Market Cross",
+    "This is a FAR walk to whet the appetite.",
+    "Enjoy our gentle FAR stroll.",
+    "You have now walked FAR.",
+    "You will cover a distance of FAR.",
+    "That makes FAR in total.",
+  )
+  expect retotaled(words.replace("FAR", "900 m")) == words.replace("FAR", "1,234 m")
+}
