@@ -5,16 +5,73 @@ import ./sentences { Token }
 import ./wording { Edit }
 import ./words
 
+const walks = "walk stroll ramble hike route tour trail circuit loop"
+const measures = "total distance length"
+
+// Drops the "is about" of "the walk is about", and the like.
+fn without_fillers(before: [Token]) -> [Token] {
+  fillers = "of is or covers measures totals about roughly approx approximately around just only "
+    + "over under nearly almost some"
+  before[..(before.find_last_where(token => not token.is_one_of(fillers)) else -1) + 1]
+}
+
+fn speaks_of_walk(tokens: [Token]) -> Bool {
+  tokens.any(token => token.is_one_of(walks) or token.is_one_of("you we"))
+}
+
 // "Total distance: 2 km", or a sentence that begins "Distance", "Length" or "Total" and the figure.
+// "The wall has a total length of" is no label.
 fn is_labeled(before: [Token]) -> Bool {
-  end = before.find_last_where(
-    token => not token.is_one_of("of is about roughly approx approximately")
-  )
-  match before[..(end else return false) + 1] {
-    [only] => only.is_one_of("total distance length")
-    [.., first, second] => first.word == "total" and second.is_one_of("distance length")
-    else => false
+  lead = without_fillers(before)
+  if lead is [only] { return only.is_one_of(measures) }
+  if lead.last()?.is_one_of("distance length") != true { return false }
+  end = lead.size - if lead[lead.size - 2].word == "walking" { 2 } else { 1 }
+  [.., total] = lead[..end] else return false
+  subject = lead[..end - 1]
+  total.word == "total"
+    and (total.follows_pause()
+      or subject.all(token => token.word == "the")
+      or subject.any(token => token.is_one_of(walks)))
+}
+
+// Whether the words at `at` go on to make a length that of some other way, as "back to the car" and
+// "from here" do.
+fn leads_elsewhere(tokens: [Token], at: Int) -> Bool {
+  link = tokens.get(at) else return false
+  if link.is_one_of("away back further") { return true }
+  if not link.is_one_of("to from") or tokens[0].word == "this" { return false }
+  tokens[0].word == "it"
+    or tokens[at + 1..].first_where(token => token.word != "the")?.name() is none
+}
+
+// Where the noun is in "a 2 km circular walk", if the figure is at `at`.
+fn walk_after(tokens: [Token], at: Int) -> Int? {
+  for offset, token in tokens[at + 1..].first_items(3) {
+    if token.is_one_of(walks) { return at + 1 + offset }
+    if token.is_one_of("of from to along on away the") { break }
   }
+
+  none
+}
+
+// Whether the words on either side of the figure at `at` make it the length of this walk.
+fn measures_walk(tokens: [Token], at: Int) -> Bool {
+  lead = without_fillers(tokens[..at])
+  if tokens[at + 1..] is [link, noun, ..] and link.word == "in" and noun.is_one_of("total all") {
+    return true
+  }
+
+  if lead.last() is some(last) {
+    if last.is_one_of(measures) { return tokens[at].gap.has(':') or speaks_of_walk(lead) }
+    if last.is_one_of(walks) or (last.is_one_of("walked cover covered") and speaks_of_walk(lead)) {
+      return not leads_elsewhere(tokens, at + 1)
+    }
+  }
+
+  noun = walk_after(tokens, at) else return false
+  verb = tokens[..at].find_where(token => token.is_one_of("is are s was lies lie stands"))
+  has_other_subject = verb is some(size) and (size != 1 or not tokens[0].is_one_of("this it here"))
+  not has_other_subject and not leads_elsewhere(tokens, noun + 1)
 }
 
 pub fn labeled_totals(passage: Passage) -> List<Distance> {
@@ -33,16 +90,21 @@ pub fn is_about(distance: Distance, metres: Int) -> Bool {
 }
 
 // The figures in a passage that give the whole walk's length, which is about `metres`. Without a
-// label, the sentence has to be about the walk, and the figure has to be within a quarter of that,
-// if it's known.
+// label, the words have to say so, and the figure has to be within a quarter of that, if it's
+// known.
 pub fn totals(passage: Passage, metres: Int?) -> List<Distance> {
-  topics = "walk walked stroll ramble hike route tour trail circuit loop total distance length"
-  is_on_topic = passage.tokens.any(token => token.is_one_of(topics))
+  tokens = passage.tokens
   var found = List<Distance>()
-  for at, token in passage.tokens {
+  for at, token in tokens {
     distance = token.distance() else continue
     is_near = metres.map(length => is_about(distance, length)) else true
-    if is_labeled(passage.tokens[..at]) or (is_on_topic and is_near) { found.push(distance) }
+
+    // As in "2 km (1.2 miles)".
+    is_repeat =
+      found.last() is some(last) and without_fillers(tokens[..at]).last()?.distance() == last
+    if is_labeled(tokens[..at]) or (is_near and (is_repeat or measures_walk(tokens, at))) {
+      found.push(distance)
+    }
   }
 
   found

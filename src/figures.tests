@@ -30,6 +30,7 @@ test "the length of anything else stays, however near it is to the walk's" (metr
   story = each(
     "The station is a FAR walk from here.",
     "The castle lies a FAR stroll from the Quay.",
+    "This castle is a FAR walk from here.",
     "It's a FAR walk back to Market Cross.",
     "A FAR trail to the beach begins here.",
     "Lunch is FAR away, at the end of the walk.",
