@@ -1033,3 +1033,44 @@ test "a last leg that's told as a story isn't taken for the total" with scenario
   last = "The route goes up Mill Lane for 180 m."
   expect_not_understood("1. Head east along High Street for 180 m.\n2. {last}", 4, last)
 }
+
+test "a number that begins a line of a story isn't renumbered" with scenarios {
+  steps = """
+    1. Head east along High Street for 180 m. The brewer lived at number
+    7. His door is green.
+    2. Turn left into Mill Lane for 90 m.
+
+    Notes
+
+    1. The mill is shut on Mondays.
+    2. Dogs are welcome.
+    3. So are cats.
+
+    Total distance: 270 m.
+    """
+
+  expect_revised(steps, "", steps)
+}
+
+test "a numbered list before the steps doesn't take their numbers" with scenarios {
+  tips = "1. Wear boots.\n2. Bring water.\n3. Read step 3.\n\nThe walk\n\n"
+  with_tool(() => {
+    write_walk("{tips}{to_dyers_row}\n3. Turn right into Dyers Row for 260 m.", "Mill Lane")
+    printed = run_command("revise walk map closures").stdout
+    expect printed.contains("{tips.replace("step 3", "step 4")}1. Head east along High Street")
+    expect printed.contains(" m.\n2. [Detour: ")
+  })
+}
+
+test "a step in square brackets isn't walked" with scenarios {
+  steps = "{to_dyers_row}\n[Summer only:\n3. Turn right into Dyers Row for 260 m.]"
+  expect_revised(steps, "", "{steps}\n\nTotal distance: 360 m.")
+}
+
+test "a direction whose number is out of order is refused, and not left with it" with scenarios {
+  with_tool(() => {
+    write_walk("{to_dyers_row}\n\nPart two\n\n1. Turn right into Dyers Row for 260 m.", "Mill Lane")
+    expect run_command("revise walk map closures")
+      == refusal(2, "walk:8: step 1 comes after step 2; number the steps in one sequence")
+  })
+}
