@@ -61,3 +61,42 @@ test "what can't be read is reported with its line" {
   expect complaint("1. Hi.\nTurn left into Mil Lane.") == "2: Mil Lane isn't a street on the map"
   expect complaint("1. Turn left for tea.").starts_with("1: this turn names no street")
 }
+
+table Numbered | text: Str {
+  list         | "\n\nLook for:\n1. A pump.\n2. A well.\n3. A trough.\n4. A cat.\n"
+  short_list   | "\n\n1. A pump.\n2. A well.\n"
+  house        | " He lived at number\nN. It is green."
+  reference    | " See step\nN. It says more."
+  note         | " [In summer:\nN. Turn back along High Street for 100 m.]"
+}
+
+test "other numbered lines never change which lines are the steps" (size: u8, at: u8, n: u8) {
+  steps = Int(size) % 6 + 2
+  (place, other) = (Int(at) % (steps + 1), each(Numbered.all))
+  var text = "Start at Market Cross."
+  for step in 0..=steps {
+    if step > 0 {
+      text.add("\n{step}. Head {if step % 2 == 1 { "east" } else { "west" }} for 100 m.")
+    }
+
+    // A last line with the next number could as well be a step.
+    number = Int(n) % 9 + 1
+    if step == place and (other != :house or number != steps + 1) {
+      text.add(other.text.replace("N.", "{number}."))
+    }
+  }
+
+  guide = read(town.map(), text)
+  expect guide.steps.map(step => step.marker.number) == List.filled_by(steps, index => index + 1)
+  expect guide.steps.all(step => step.passages[0].direction is not none)
+  expect guide.legs.size == steps
+}
+
+test "steps may skip or repeat a number, lack a full stop, or only tell a story" {
+  numbers = each([1, 2, 3, 4], [1, 1, 1, 1], [1, 2, 2, 3], [0, 1, 5, 9], [1, 2, 13, 14])
+  texts = ["Look round", "Head east for 100 m", "Head east for 100 m", "Rest"]
+  var text = "Start at Market Cross"
+  stop = each("", ".")
+  for at, number in numbers { text.add("{stop}\n{number}. {texts[at]}") }
+  expect read(town.map(), text).steps.map(step => step.marker.number) == numbers[..]
+}
