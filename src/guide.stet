@@ -1,5 +1,6 @@
 // Reads a walk: its numbered steps, the legs that they describe, and all of the text around them.
 import ./directions { Direction }
+import ./numbering { Marker }
 import ./problem { Problem }
 import ./sentences { Sentence, Token }
 import ./side_trips { Order }
@@ -19,8 +20,6 @@ pub data Passage {
   leg_part: Int = 0,      // How many of that leg's passages come before it.
 }
 
-// The text around a step's number, as in "Step 3: ".
-pub data Marker { prefix: Text, number: Int, suffix: Text }
 pub data Step { gap: Text, marker: Marker, passages: List<Passage> }
 
 // One stretch of one street. It takes `parts` passages, which `direction` sums up.
@@ -38,36 +37,11 @@ pub data Guide {
   start: Start,
 }
 
-pub fn Marker.text(self) -> Text { "{@prefix}{@number}{@suffix}" }
 pub fn Passage.names(self) -> List<Named> { @tokens.filter_map(token => token.name()) }
 pub fn Passage.is_clause(self) -> Bool { not @gap.is_blank() }
 
 pub fn Guide.passages(self) -> List<Passage> {
   @opening + @steps.flat_map(step => step.passages) + @closing
-}
-
-const digits = ascii_set("0123456789")
-
-fn read_marker(line: Str) -> Marker? {
-  start = try line.find_in(digits)
-  end = line.skip(start, digits)
-  word = line[..start].trim_chars(ascii_set(" \t#*")).lower_ascii()
-  is_marked = line.get(end) is some('.' | ')') or (word == "step" and line.get(end) == ':')
-  if word is not "" | "step" or not is_marked { return none }
-
-  after = line.skip(end + 1, "*")
-  if line.get(after) is some(byte) and not byte.is_space() { return none }
-  Marker {
-    prefix: line[..start],
-    number: try line[start..end].to_int(),
-    suffix: line[end..line.skip(after, ascii_set(" \t"))],
-  }
-}
-
-// A wrapped line can begin with a number too, such as a year, but that's indented or out of order.
-fn is_next(marker: Marker, first: Marker?, last: Marker?) -> Bool {
-  (some(opening), some(previous)) = (first, last) else return marker.number <= 1
-  marker.prefix.size <= opening.prefix.size and 0 <= marker.number - previous.number < 10
 }
 
 // The text from one marker to the next. The first section comes before any marker.
@@ -80,15 +54,12 @@ type Section {
 }
 
 fn sections(map: StreetMap, text: Str) -> List<Section> {
-  var found: List<Section> = [Section { marker: none, line: 1, text: "" }]
-  for index, line in text.split_inclusive('\n') {
-    last = found[found.size - 1].marker
-    if read_marker(line) is some(marker) and is_next(marker, found.get(1)?.marker, last) {
-      rest = line[line.skip(marker.prefix.size, digits) + marker.suffix.size..]
-      found.push(Section { marker, line: index + 1, text: rest })
-    } else {
-      found[found.size - 1].text.add(line)
-    }
+  steps = numbering.steps(map, text)
+  opening = text[..steps.first()?.start else text.size]
+  var found: List<Section> = [Section { marker: none, line: 1, text: opening }]
+  for at, step in steps {
+    end = steps.get(at + 1)?.start else text.size
+    found.push(Section { marker: step.marker, line: step.line, text: text[step.body..end] })
   }
 
   for edit section in found { section.sentences = sentences.split(map, section.text) }
@@ -225,6 +196,11 @@ fn assemble(map: StreetMap, all: [Section]) -> Guide {
     found = passages(map, section, said => section.ways_back.has(said.phrase.start))
     end = found.last().map(last => last.offset + last.text.size) else 0
     if section.marker is some(marker) {
+      if steps.last()?.marker.number is some(last) and marker.number < last {
+        message = "step {marker.number} comes after step {last}; number the steps in one sequence"
+        fail Problem { line: section.line, message }
+      }
+
       steps.push(Step { gap, marker, passages: found })
     } else {
       opening = found

@@ -44,10 +44,6 @@ test "the text is divided into steps and legs, and none of it is lost" {
   expect joined(guide.opening) + steps.join("") + joined(guide.closing) + guide.last_gap == sample
 }
 
-expect read_marker("## Step 12: Go") == Marker { prefix: "## Step ", number: 12, suffix: ": " }
-expect read_marker("**3.** Go") == Marker { prefix: "**", number: 3, suffix: ".** " }
-expect read_marker(each("1.5 km", "In 3. Go", "10: Go", "99999999999999999999. Go")) is none
-
 test "the start is a place or a junction" {
   expect start_of("The walk begins at the Quay.\n1. Follow High Street.") == "q"
   expect start_of("Mass begins at Castle.\n1. Start at the Quay and follow High Street.") == "q"
@@ -100,3 +96,8 @@ test "steps may skip or repeat a number, lack a full stop, or only tell a story"
   for at, number in numbers { text.add("{stop}\n{number}. {texts[at]}") }
   expect read(town.map(), text).steps.map(step => step.marker.number) == numbers[..]
 }
+
+expect read(
+  town.map(),
+  "A walk\n1. Start at Market Cross. Head east for 100 m.\n1. Go on for 100 m.",
+).legs.size == 2

@@ -2,8 +2,9 @@
 // passages in order, and slips each new leg in when the text needs the walker to have got past it.
 import ./directions { Direction }
 import ./figures
-import ./guide { Marker, Passage, Step }
+import ./guide { Passage, Step }
 import ./notices
+import ./numbering { Marker }
 import ./report { Doubt }
 import ./revision { Revision }
 import ./streets { Named }

@@ -38,7 +38,7 @@ pub fn has_blank_line(gap: Str) -> Bool {
 }
 
 // Replaces each note with as many spaces. The text of a Markdown link isn't a note.
-fn without_notes(text: Str) -> Text {
+pub fn without_notes(text: Str) -> Text {
   var bytes = copy text.bytes, openings = List<Int>()
   for at, byte in text.bytes {
     if byte == '[' { openings.push(at) }
