@@ -64,3 +64,5 @@ test "the walk's own length is updated, however it's given" {
   )
   expect retotaled(words.replace("FAR", "900 m")) == words.replace("FAR", "1,234 m")
 }
+
+expect renumbered("See step 2 or 3.") == "See step 5 or 6."
