@@ -66,3 +66,12 @@ test "the walk's own length is updated, however it's given" {
 }
 
 expect renumbered("See step 2 or 3.") == "See step 5 or 6."
+
+test "every number of a reference is renumbered, however they're joined" {
+  label = each("step ", "steps ", "Steps #", "step no. ", "steps **")
+  link = each(" or ", " and ", " to ", " through ", ", and ", "-", "–", "—", " & ", "/", "** or **")
+  ending = each("", ".", ") on", " above", " for more")
+  expect renumbered("See {label}2{link}3{ending}") == "See {label}5{link}6{ending}"
+}
+
+expect renumbered("See step 2 and 3 other mills.") == "See step 5 and 3 other mills."
