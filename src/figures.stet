@@ -3,7 +3,7 @@ import ./distances { Distance }
 import ./guide { Passage }
 import ./sentences { Token }
 import ./wording { Edit }
-import ./words
+import ./words { Word }
 
 const walks = "walk stroll ramble hike route tour trail circuit loop"
 const measures = "total distance length"
@@ -120,28 +120,41 @@ pub fn with_total(passage: Passage, old_metres: Int, new_metres: Int) -> Text {
   wording.apply(passage.text, edits, passage.offset)
 }
 
+// What lies before the word at `at`, without its spaces and emphasis.
+fn mark_before(text: Str, found: [Word], at: Int) -> Str {
+  found[at - 1].gap_before(found[at], text).trim_chars(ascii_set(" \t\n*_#"))
+}
+
+// Where the next number would be in a reference that has one at `at`.
+fn next_in_list(text: Str, found: [Word], at: Int, is_plural: Bool) -> Int? {
+  has_word = (try found.get(at + 1)).key is "and" | "or" | "to" | "through"
+  mark = mark_before(text, found, at + 1)
+  if mark is not "" | "," | "-" | "–" | "—" | "&" | "/" { return none }
+
+  // The 3 of "step 2 and 3 other mills" is no step.
+  next = at + if has_word { 2 } else { 1 }
+  is_whole = found.get(next + 1).map(after => {
+    mark_before(text, found, next + 1) != ""
+      or after.key is "and" | "or" | "above" | "below" | "for"
+  }) else true
+
+  if is_plural or (is_whole and (has_word or mark is not "" | ",")) { next } else { none }
+}
+
 // Updates "see step 3", "steps 3, 4 and 6" and "steps 3-5".
 pub fn with_references(text: Str, numbers: Map<Int, Int>) -> Text {
   found = words.split(text)
-  var edits = List<Edit>(), label = "", is_first = false
-  for at, word in found {
-    gap = if at == 0 { "" } else { text[found[at - 1].span.end..word.span.start].trim() }
-    is_linked = if is_first {
-      label != "" and gap == ""
-    } else {
-      label == "steps" and gap is "" | "," | "-" | "–"
-    }
+  var edits = List<Edit>()
+  for label, word in found {
+    if word.key is not "step" | "steps" or label + 1 == found.size { continue }
+    if mark_before(text, found, label + 1) != "" { continue }
 
-    is_distance = distances.read(text, found[at..]) is not none
-    if is_linked
-        and not is_distance
-        and word.key.to_int() is some(number)
-        and numbers.get(number) is some(now) {
-      if now != number { edits.push(Edit { span: word.span, text: "{now}" }) }
-      is_first = false
-    } else if is_first or not is_linked or word.key is not "and" | "or" | "to" {
-      label = if word.key is "step" | "steps" { word.key } else { "" }
-      is_first = true
+    var next: Int? = label + if found[label + 1].key == "no" { 2 } else { 1 }
+    while next is some(at) and found.get(at)?.key.to_int() is some(number) {
+      now = numbers.get(number) else break
+      if distances.read(text, found[at..]) is not none { break }
+      if now != number { edits.push(Edit { span: found[at].span, text: "{now}" }) }
+      next = next_in_list(text, found, at, word.key == "steps")
     }
   }
 
