@@ -8,13 +8,15 @@ import ./streets
 
 // The total is looked for before the steps and after the last direction. Elsewhere, a story's
 // figures are never touched.
-pub fn stated_totals(guide: Guide, metres: Int) -> List<distances.Distance> {
+pub fn outside_legs(guide: Guide) -> List<Passage> {
   passages = guide.steps.flat_map(step => step.passages)
   last = passages.find_last_where(passage => passage.direction is not none)
     else panic("a guide has legs")
-  (guide.opening + passages[last + 1..] + guide.closing).flat_map(
-    passage => figures.totals(passage, metres)
-  )
+  guide.opening + passages[last + 1..] + guide.closing
+}
+
+pub fn stated_totals(guide: Guide, metres: Int) -> List<distances.Distance> {
+  outside_legs(guide).flat_map(passage => figures.totals(passage, metres))
 }
 
 fn prose(revision: Revision, passages: [Passage]) -> Text {

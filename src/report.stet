@@ -1,10 +1,13 @@
 // Tells the author what changed, and which steps to read over.
+import ./asides
 import ./bearings
 import ./cues
 import ./directions { Direction }
 import ./distances { show }
+import ./figures
 import ./guide { Passage }
 import ./notices
+import ./printing
 import ./revision { Revision }
 import ./streets { Named }
 
@@ -16,6 +19,7 @@ pub table Doubt | advice: Str {
   unread_turn   | "a sentence has a turn in it, but was taken for a story"
   closed_street | "a sentence names a closed street, but was taken for a story"
   unread_way    | "a direction has a street or a compass point that wasn't taken for the way to go"
+  unread_figure | "a distance isn't part of any leg, so it isn't in the total"
 }
 
 // Whether it says something like "on your left", apart from a direction's own turn.
@@ -54,12 +58,30 @@ fn has_unread_way(revision: Revision, passage: Passage, direction: Direction) ->
   })
 }
 
+// Whether it has a distance to walk that no leg uses, as in "then another 90 m" or "wander along it
+// for 90 m".
+pub fn has_unread_figure(passage: Passage) -> Bool {
+  tokens = passage.tokens
+  cue = tokens.find_where(token => passage.direction?.phrase.has(token.span) == true)
+  for at, token in tokens {
+    figure = token.distance() else continue
+    link = tokens[..at].last_where(word => not word.is_one_of("about roughly around some"))
+    is_led = link?.is_one_of("for another further then") == true
+    is_used = passage.direction?.distance == figure or passage.direction?.approach == figure
+    if is_used or not is_led or asides.is_size(tokens, at) { continue }
+    if asides.roles(tokens, cue else 0)[at] == :order { return true }
+  }
+
+  false
+}
+
 // The doubts about a passage that's kept. `source` is the author's leg that it goes with.
 pub fn doubts(revision: Revision, passage: Passage, source: Int) -> List<Doubt> {
   var found = List<Doubt>()
   leg = revision.first_part(source).map(index => revision.itinerary.legs[index])
   if has_sides(passage) and (leg?.arrives_anew else true) { found.push(:sides) }
   if leg?.is_whole == false { found.push(:shortened) }
+  if has_unread_figure(passage) { found.push(:unread_figure) }
   if passage.direction is some(direction) {
     if has_unread_way(revision, passage, direction) { found.push(:unread_way) }
     return found
@@ -74,6 +96,36 @@ pub fn doubts(revision: Revision, passage: Passage, source: Int) -> List<Doubt> 
   }
 
   found
+}
+
+// Points to a total that may count a leg which wasn't read, and to each guess about a figure.
+fn total_doubts(revision: Revision) -> List<Text> {
+  metres = streets.length(revision.trace.moves)
+  var lines = List<Text>()
+  for passage in printing.outside_legs(revision.guide) {
+    (totals, labeled) = (figures.totals(passage, metres), figures.labeled_totals(passage))
+    quote = "\"{passage.text.words().list().join(" ")}\""
+    if labeled.any(total => 10 * (total.metres - metres).abs() > metres) {
+      lines.push("Check for a missing leg: {quote} is far from the {show(metres)} that was traced.")
+    }
+
+    is_guessed = labeled.is_empty()
+      and figures.with_total(passage, metres, revision.itinerary.total) != passage.text
+    may_be_stale = totals.is_empty()
+      and not revision.changes.is_empty()
+      and passage.tokens
+        .filter_map(token => token.distance())
+        .any(figure => figures.is_about(figure, metres))
+    if is_guessed {
+      lines.push("Check {quote}: it was taken for the walk's length, and changed.")
+    }
+
+    if may_be_stale {
+      lines.push("Check {quote}: it wasn't taken for the walk's length, so it stays.")
+    }
+  }
+
+  lines
 }
 
 pub fn text(revision: Revision, checks: Set<(Int, Doubt)>) -> Text {
@@ -94,6 +146,7 @@ pub fn text(revision: Revision, checks: Set<(Int, Doubt)>) -> Text {
   }
 
   for (step, doubt) in checks { lines.push("Check step {step}: {doubt.advice}.") }
+  lines.append(total_doubts(revision))
   lines.push("Total: {show(revision.itinerary.total)}.")
   lines.join("\n")
 }

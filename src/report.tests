@@ -48,3 +48,36 @@ test "words that agree with the leg raise no doubt" {
 
 expect report_on("1. Follow High Street for 100 m. Turn west. Follow it for 100 m.", "")
   .contains("Check step 1: a sentence has a turn in it, but was taken for a story.")
+
+test "the author is pointed to a distance that no leg walks" {
+  words = each(
+    ", then another 100 m",
+    ". Wander along it for 100 m",
+    ". Wander up leafy Mill Lane for about 50 m",
+  )
+  expect report_on("1. Follow High Street for 100 m{words}.", "")
+    .contains("Check step 1: a distance isn't part of any leg")
+}
+
+expect report_on(
+  "1. Follow High Street for 100 m, then another 100 m.",
+  "High Street between a and b",
+).contains("Check step 1: your old direction is quoted")
+
+test "a figure that only describes raises no doubt" {
+  words = each(" (110 yards)", ", cobbled for 50 m", ", past a 30 m spire", ". It is 400 m long")
+  expect not report_on("1. Follow High Street for 100 m{words}.", "").contains("Check")
+}
+
+test "the author is told of a total that's far out, and of each guess about a figure" {
+  (words, advice) = each(
+    ("Distance: 300 m.", "for a missing leg: WORDS is far from the 200 m that was traced"),
+    ("You have walked 200 m.", "WORDS: it was taken for the walk's length, and changed"),
+    ("It comes to 200 m.", "WORDS: it wasn't taken for the walk's length, so it stays"),
+  )
+  steps = "1. Follow High Street for 200 m.\n\n"
+  expect report_on(steps + words, "High Street between a and b")
+    .ends_with("Check {advice.replace("WORDS", "\"{words}\"")}.\nTotal: 400 m.")
+
+  expect not report_on("{steps}Distance: 210 m. It comes to 200 m.", "").contains("Check")
+}
