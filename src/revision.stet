@@ -54,6 +54,8 @@ pub fn Revision.new(
       and identical(result.closed, old closed)
   }
 
+  claim if splice.has_way_through(old map, old closed, (old trace).moves) { succeeds }
+
   seen = sights.along(map, trace.moves)
   corners = Set.of(seen.keys())
   spliced = splice.splice(map, closed, trace.moves, corners)

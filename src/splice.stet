@@ -274,6 +274,12 @@ pub spec fn is_open_walk(map: StreetMap, moves: [Move], route: [Move], closed: B
     and avoids(moves, closed)
 }
 
+// The route ends somewhere other than its start, and an open way leads there.
+pub spec fn has_way_through(map: StreetMap, closed: Blocks, route: [Move]) -> Bool {
+  (some(first), some(last)) = (route.first(), route.last()) else return false
+  first.from != last.to and can_reach(map, closed, first.from, last.to)
+}
+
 // `sights` has the corners of the route where there's something to see.
 pub fn splice(map: StreetMap, closed: Blocks, route: [Move], sights: Set<CornerId>) -> Spliced {
   require route.size > 0
@@ -284,6 +290,7 @@ pub fn splice(map: StreetMap, closed: Blocks, route: [Move], sights: Set<CornerI
 
   claim if succeeds { are_true_pins(result.pins, result.moves, route) }
   claim if succeeds { pins_sights(map, closed, route, sights, result) }
+  claim if has_way_through(map, closed, route) { succeeds }
 
   bridged = bridge_gaps(map, closed, route, sights)
   if bridged.moves.is_empty() { fail NoRoute.nothing_left }
