@@ -1,7 +1,11 @@
 # Notes
 
 ## Open questions
-- In a walk with no labeled total, should a last "The route goes up Mill Lane for 180 m" be refused, if the legs before it come to about 180 m? The figure is taken for the total, as it is in "This 180 m walk has led you up Mill Lane", so the walk is printed without that leg.
+- Should the rule for directions that aren't understood go further? "Wander along it for 260 m", "Wander along leafy Dyers Row for 260 m", "..., then another 90 m", "Follow High Street, and north along Mill Lane for 180 m", and an unread leg before the first direction are all printed without that leg, even if it's closed. "..., then facing south, follow Mill Lane for 90 m" can be traced the wrong way. The report warns of each of these in a step, but the exit code is 0. The alternative is to refuse a walk with those warnings, or one whose labeled total is far from the traced length, which would stop some good walks too.
+- In a walk with no labeled total, should a last "A 180 m stroll up Mill Lane ends the day" be refused, if the legs before it come to about 180 m? The figure is taken for the total, as it is in "This 180 m walk has led you up Mill Lane", so the walk is printed without that leg.
+- Where a street has two ways between the ends of a closure, as a circus does, should the closure be refused? Only the shorter is closed, or either one in a tie, so a visitor can be sent along the one that was meant.
+- Should a direction be refused if it begins at a place where the walker isn't? "At the Corn Exchange, turn left into Mill Lane" is accepted with no warning, and "Tours start at Market Cross on Sundays" wins over a first "From the Corn Exchange, head east". A refusal would also stop "After passing the Corn Exchange, turn left".
+- Should steps be allowed to start again at 1 for a second part, or be numbered "2a"? The first is refused, since "see step 1" could mean either. The second, like a step that's indented further than the first, is read as more of the step before, so its old number is left in the text after a detour.
 
 ## Rules that must always hold
 1. I can follow the revised steps from the same start to the same finish, with no jumps.
@@ -22,7 +26,9 @@
 - If the start or the finish is cut off, the command refuses, since only the author can choose a new one.
 - An author's distance may be out by a fifth, or by 15 m. It stays as written unless the leg is cut or comes just before a change, where it's measured from the map. The total adds up the printed figures, so it can differ a little from the map's.
 - A leg with no distance in whole metres, such as one in yards, gets one in parentheses. A walk with no metric total gets a line at its end. Both happen even if nothing is closed.
-- The total is a figure before the steps or after the last direction that's labeled as the distance, or that's within a quarter of the walk's length in a sentence about the walk. Walking times and distances so far aren't updated.
+- The total is a figure before the steps or after the last direction that's labeled as the distance, or that's within a quarter of the walk's length and worded as that, as in "this 2 km walk" or "you have walked 2 km". "The station is a 2 km walk from here" isn't. Walking times and distances so far aren't updated.
+- A distance may be written "1½ miles", "1 1/2 miles" or "1 200 m". A range, such as "150-200 m", counts as its middle, and gets the map's figure in parentheses.
+- A name doesn't run across the end of a sentence, or across a comma before an order, unless the map has that punctuation or it follows a short form such as "St". So "the wall. Walk on" isn't Wall Walk.
 - Up to about 22 degrees is "straight on", up to 45 is "bear", and over 135 is "sharp". The author's own "left" is accepted for any turn to that side.
 - With no distance to go by, the walker takes the first chance to do what the next direction says. That's the nearest corner from which the remaining directions fit, even if a farther one fits a figure more closely. A corner is passed over for a better one if it makes a landmark or a count of turnings wrong, or strains a turn, as when "left" would be a slight bend in the street.
 - Turning round "fits the map" if all of the remaining directions then fit, no worse than they do otherwise.
@@ -36,13 +42,16 @@
 - A compass point that comes with a turn or a "back", or in a later sentence of a leg, fits if any block of the leg makes progress that way. If the leg is cut so that it no longer runs that way, its direction is replaced.
 - "Follow it south" stays on the walker's street. A last bare order, as in "for 90 m, then head south", isn't about the leg before it.
 - "Right" after a street's name is no turn in "right to the end" and the like. A left or right there is also ignored where the walker only carries on along the same street.
-- Where a detour arrives by another way, a direction that gives its turn in further words, as in "Follow Dyers Row right" or "Go straight on and follow Bridge Street", is replaced as a whole.
+- Where a detour arrives by another way, a direction that gives its turn in further words, as in "Follow Dyers Row right" or "Go straight on and follow Bridge Street", is replaced as a whole. Any other "left" or "right" in it counts, except as in "the inn on your left" and "right by the wall".
+- A leg that's cut short gets a new direction if the old one has a second figure, as in "260 m (285 yards)".
+- A street that's named after "over" or "across" is crossed and not followed, unless the order is a turn. One in "with a view down Mill Lane" is never the leg's.
 - "Take", "join" and "enter" make a direction with up to one word before the street's name, as in "Take leafy Mill Lane".
 - In the rule for directions that aren't understood, a word isn't "just before" a name if a comma, colon, semicolon or dash parts them. The text of a Markdown link isn't in square brackets.
 - A leg uses its figure again in another unit, as in "180 m (200 yards)", and its street's name until its distance or destination has been given. It uses "After 180 m along Mill Lane" if that gives or repeats the length of the leg before.
 - For that rule, a figure in a story between directions is the total only if the story is about the walk and repeats the stated total exactly. A spare figure in a direction never is.
 - A direction that isn't understood is reported ahead of any other fault in the walk. If the walk can't be traced, a story's "to" a place counts only if the last direction has no distance or destination.
-- The report points to a kept direction that says "into", "along" or the like of another street, or that has an unread compass point which its leg doesn't set off towards. It also points to a story with an order such as "head south".
+- The report points to a kept direction that says "into", "along" or the like of another street, or that has an unread compass point which its leg doesn't set off towards. It also points to a story with an order such as "head south", and to a distance after "for", "another", "further" or "then" that no leg uses.
+- After a detour, the report points to a figure before or after the directions that's near the walk's old length, but wasn't taken for the total.
 - Nobody is sent up to a barrier and straight back, unless a sight is there, however far that is, or there'd be no walk left.
 - A sight inside a blocked stretch is missed, unless the detour happens to pass it in its turn, or the author's walk turns back there and it can be reached. One that's only passed out of its turn is flagged "Passed at another point".
 - A direction that no longer holds is dropped if it has only stock words. Otherwise it's corrected in place, or quoted in brackets where its words may describe a part that's gone.
@@ -52,5 +61,4 @@
 - A story between a turn and its distance belongs to that leg, even in a step of its own. It isn't moved if the leg stays in the author's words.
 - The stories between two directions include any that open the following steps. But those in a direction's own step stay with its destination, even if a later step's story names another place.
 - "Step 3" and "steps 3 and 4" in the prose are renumbered. A reference to a step that's split or gone leads to the step that now has its first story, or else to the first that replaces it.
-- On a street that forms a ring, "between" closes the shorter way round.
 - Coordinates are rounded to whole metres. Two neighboring corners can't be at the same spot, and only one street may join them directly.

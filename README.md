@@ -45,6 +45,8 @@ that forks or has a gap takes several lines. Names match whatever their case and
     Dyers Row between Fish Street and the Town Quay
 
 Each end is a street, a place, a sight or a corner's label. A closed street can still be crossed.
+Where a street has two ways between the ends, as a ring does, only the shorter is closed, and only
+one if they're equal. To close the other, name a corner on it.
 
 ## The walk
 
@@ -61,6 +63,17 @@ A leg ends at one of the map's corners, which is found from its distance, its de
 next street. The last leg needs one of the first two. Every other sentence is a story, and so is
 anything in [square brackets]. Directions that don't fit the map, or that could go either of two
 ways, are refused with their line number.
+
+The steps are numbered in one sequence. Another numbered list, such as tips or notes, stays as it is.
+
+"Turn left after 180 m", like "After 180 m, turn left", gives the length of the leg before the turn.
+A description, such as "which leads to the Town Quay" or "cobbled for 50 m", says where a leg ends
+only if the rest of its direction doesn't. "Passing the Old Mill after 90 m" and "80 m long" never
+do.
+
+Give the total in figures, before or after the steps, as in "Total distance: 1.2 km" or "This ¾ mile
+walk". "Half a mile" isn't read, and "1 km 60 m" is read as 1 km. The report quotes each unlabeled
+figure that it changes.
 
 A compass point needn't come first. "Follow Mill Lane south", "Walk 90 m south along Mill Lane" and
 "Take Mill Lane, heading south" all mean "Head south along Mill Lane". One that comes with a turn, as
@@ -127,14 +140,16 @@ The rule has limits:
   Lane for 180 m". Only after "then" is the figure known to be another leg's.
 - It misses a skipped turn or compass point if the leg uses the street and the distance, as in
   "..., then facing south, follow Mill Lane for 90 m".
-- After the last direction, a figure near the traced length, in a story about the walk, is taken for
-  the total, as in "The route goes up Mill Lane for 180 m". Label your total, as in "Total distance:
+- After the last direction, a figure near the traced length is taken for the total if it's worded as
+  one, as in "A 180 m stroll up Mill Lane ends the day". Label your total, as in "Total distance:
   360 m", and only a figure within a quarter of that is.
 - It's applied to the walk that you wrote, and not to the revised one, where a detour may leave a
   story after the last direction.
 
 Other unread words, such as "with a view down Mill Lane", don't stop the walk. The report warns of
-some, but not all. So read the report, and check with `trace` that every leg is there.
+some, but not all. It also warns if a labeled total is more than a tenth away from the traced
+length, which often means that a leg was missed. So read the report, and check with `trace` that
+every leg is there.
 
 ## What's proved, and what's tested
 
@@ -143,6 +158,8 @@ Proved, of what the program works out from the map, the traced walk and the clos
 - The revised route runs from the traced walk's start to its finish along the map's blocks, with no
   jumps, and uses no block that was read as closed. A closure that's just a street's name is read as
   all of that street's blocks. Gathering the file's lines, and "between", are only tested.
+- Such a route is always found if an open way leads to the finish. For a walk that ends where it
+  starts, that's only tested.
 - The legs take each block of that route once, in order. Each turn is on the side where the next
   block really lies, for a walker coming from the block before.
 - A leg's distance is the sum of its blocks, or else it's the author's own figure and is within a
@@ -155,13 +172,14 @@ Proved, of what the program works out from the map, the traced walk and the clos
   missed sights, and no other is. One that's passed but isn't kept is listed as passed at another
   point.
 
-The proofs stop before any of that is put into words, and they don't rule out a crash.
+The proofs stop before any of that is put into words, and they don't rule out a crash. Nor do they
+say that a route which is found gets printed, since it still has to pass the check below.
 
 Checked on every run: the finished text is read and traced again. It has to give exactly that route,
-with turns that fit and distances that add up to its stated total, and each detour has to have a
-notice that names the sights on its lists. It's proved that `revise` prints no walk but the text that
-passed. This check uses the same reader as the first tracing, so it can't see a word that the reader
-skips.
+with turns that fit and distances that add up to a total that it states, and each detour has to have
+a notice that names the sights on its lists. It's proved that `revise` prints no walk but the text
+that passed. This check uses the same reader as the first tracing, so it can't see a word that the
+reader skips.
 
 Also checked on every run: the author's walk is searched for a direction that isn't understood. It's
 proved that neither command prints a walk unless that search found none. That the search follows the
@@ -169,7 +187,7 @@ rule above is only tested.
 
 Only tested: reading the three files, that the traced route is the one the author meant, that
 detours are short, that a leg keeps to one street, "bear" and "sharp", the flags on stories, that no
-story is lost or reordered, the numbering and the report.
+story is lost, reworded or reordered, which figures are the total, the numbering and the report.
 
 Two kinds of test make up walks and closures, and follow the result with a visitor who has none of
 the program's reader. One paces it out by its turns and distances alone, with the step numbers in any
