@@ -158,8 +158,7 @@ Proved, of what the program works out from the map, the traced walk and the clos
 - The revised route runs from the traced walk's start to its finish along the map's blocks, with no
   jumps, and uses no block that was read as closed. A closure that's just a street's name is read as
   all of that street's blocks. Gathering the file's lines, and "between", are only tested.
-- Such a route is always found if an open way leads to the finish. For a walk that ends where it
-  starts, that's only tested.
+- Such a route is always found if the finish isn't the start, and an open way leads to it.
 - The legs take each block of that route once, in order. Each turn is on the side where the next
   block really lies, for a walker coming from the block before.
 - A leg's distance is the sum of its blocks, or else it's the author's own figure and is within a
