@@ -1074,3 +1074,71 @@ test "a direction whose number is out of order is refused, and not left with it"
       == refusal(2, "walk:8: step 1 comes after step 2; number the steps in one sequence")
   })
 }
+
+const circus_map = """
+  corner station 0 0
+  corner west 100 0
+  corner nw 100 100
+  corner north 200 100
+  corner ne 300 100
+  corner east 300 0
+  corner se 300 -100
+  corner south 200 -100
+  corner sw 100 -100
+  corner museum 400 0
+  street West Road: station west
+  street The Circus: west nw north ne east se south sw west
+  street East Road: east museum
+  place the Station: station
+  place the Museum: museum
+  place the Statue: south
+  """
+
+const round_the_circus = """
+  Total distance: 600 m. Start at the Station.
+
+  1. Head east along West Road for 100 m.
+  2. Turn right into The Circus and follow it for 400 m to East Road.
+  3. Turn right into East Road and follow it for 100 m to the Museum.
+
+  """
+
+fn revise_at_circus(walk: Str, closures: Str) -> CommandResult {
+  write_file("map", circus_map)
+  write_file("walk", walk)
+  write_file("closures", closures)
+  run_command("revise walk map closures")
+}
+
+test "a closure that could mean either side of a ring is refused, wherever the walk goes"
+    with scenarios {
+  with_tool(() => {
+    walk = each(
+      round_the_circus,
+      round_the_circus.replace("right", "left"),
+      "1. From the Station, head east for 100 m.",
+    )
+    expect revise_at_circus(walk, "# Gas main.\nThe Circus between West Road and East Road")
+      == refusal(
+        2,
+        "closures:2: The Circus has two ways between West Road and East Road; "
+          + "close it in parts, by naming a corner on the side that you mean",
+      )
+  })
+}
+
+test "a corner on one side of a ring says which side is closed" with scenarios {
+  with_tool(() => {
+    outcome = revise_at_circus(round_the_circus, "The Circus between West Road and the Statue")
+    expect outcome.exit_code == 0
+    expect outcome.stdout == """
+      Total distance: 600 m. Start at the Station.
+
+      1. Head east along West Road for 100 m.
+      2. [Detour: the way along The Circus is closed.]
+         Turn left into The Circus and follow it for 400 m to East Road.
+      3. Turn left into East Road and follow it for 100 m to the Museum.
+
+      """
+  })
+}
