@@ -1,3 +1,4 @@
+import random
 import ./map_file
 import ./town
 
@@ -45,4 +46,73 @@ test "on a ring, the shorter way round is closed, and no short cut" {
   closed = read(map, "Ring between {each("a and c", "c and a")}")
   expect town.moves(map, "a x c").all(move => closed.has(move))
   expect not town.moves(map, "a y c b a").any(move => closed.has(move))
+}
+
+// A slow model: every way along the street that begins with `so_far` and passes no corner twice.
+fn all_ways(map: StreetMap, so_far: [Move], from: CornerId, to: CornerId) -> List<List<Move>> {
+  if from == to { return [copy so_far] }
+  var ways = List<List<Move>>()
+  for exit in map.corners[from].exits {
+    if map.streets[exit.street].name == "Maze" and so_far.all(move => move.from != exit.to) {
+      ways.append(all_ways(map, so_far + [exit], exit.to, to))
+    }
+  }
+
+  ways
+}
+
+// The one way that a closure can mean, if there is one.
+fn meant(ways: [List<Move>]) -> List<Move>? {
+  if ways.first_where(way => way.size == 1) is some(block) { return block }
+  least = try ways.map(way => streets.length(way)).min()
+  [only] = ways.filter(way => streets.length(way) <= 2 * least)[..] else return none
+  only
+}
+
+// Seven corners, of which any two may be joined by the Maze or by a lane. They're so close that
+// lengths often tie, and that rounding can make a way round shorter than a block.
+fn maze(seed: u64) -> StreetMap {
+  var rng = random.new(seed), text = "street Maze: c0 c1"
+  for corner in 0..7 {
+    text.add("\ncorner c{corner} {corner} {rng.below(6)}")
+    for other in max(corner + 1, 2)..7 {
+      name = ["Maze", "Maze", "Lane"].get(rng.below(6)) else continue
+      text.add("\nstreet {name}: c{corner} c{other}")
+    }
+  }
+
+  map_file.read(text)
+}
+
+test "a closure closes the one way that it can mean, or else it's refused" (seed: u64) {
+  map = maze(seed)
+  blocks = map.corners.flat_map(corner => corner.exits)
+  for from: CornerId, first in map.corners {
+    for to: CornerId, second in map.corners {
+      if from == to { continue }
+      ways = all_ways(map, [], from, to)
+      closed = read(map, "Maze between {first.label} and {second.label}") catch problem {
+        expect meant(ways) is none
+        expect problem.message.contains("two ways") == (ways.size > 1)
+        continue
+      }
+
+      expect meant(ways) is some(way)
+        and blocks.all(move => closed.has(move) == (way.has(move) or way.has(move.reversed())))
+    }
+  }
+}
+
+test "another way makes a closure unclear up to exactly twice the length" {
+  (north, is_unclear) = each((99, true), (100, true), (101, false))
+  ring = "corner a 0 0\ncorner b 100 0\ncorner c 200 0\ncorner x 0 {north}\ncorner y 200 {north}\n"
+  map = map_file.read(ring + "street Ring: a b c y x a")
+  message = {
+    _ = read(map, "Ring between a and c")
+    ""
+  } catch problem {
+    problem.message
+  }
+
+  expect message.contains("two ways") == is_unclear
 }
