@@ -3,7 +3,6 @@
 ## Open questions
 - Should the rule for directions that aren't understood go further? "Wander along it for 260 m", "Wander along leafy Dyers Row for 260 m", "..., then another 90 m", "Follow High Street, and north along Mill Lane for 180 m", and an unread leg before the first direction are all printed without that leg, even if it's closed. "..., then facing south, follow Mill Lane for 90 m" can be traced the wrong way. The report warns of each of these in a step, but the exit code is 0. The alternative is to refuse a walk with those warnings, or one whose labeled total is far from the traced length, which would stop some good walks too.
 - In a walk with no labeled total, should a last "A 180 m stroll up Mill Lane ends the day" be refused, if the legs before it come to about 180 m? The figure is taken for the total, as it is in "This 180 m walk has led you up Mill Lane", so the walk is printed without that leg.
-- Where a street has two ways between the ends of a closure, as a circus does, should the closure be refused? Only the shorter is closed, or either one in a tie, so a visitor can be sent along the one that was meant.
 - Should a direction be refused if it begins at a place where the walker isn't? "At the Corn Exchange, turn left into Mill Lane" is accepted with no warning, and "Tours start at Market Cross on Sundays" wins over a first "From the Corn Exchange, head east". A refusal would also stop "After passing the Corn Exchange, turn left".
 - Should steps be allowed to start again at 1 for a second part, or be numbered "2a"? The first is refused, since "see step 1" could mean either. The second, like a step that's indented further than the first, is read as more of the step before, so its old number is left in the text after a detour.
 
@@ -20,6 +19,7 @@
 10. A side trip has the same route and total whether its way back says "Turn back" or any other wording that README.md's rule takes as turning round.
 11. A walk with a sentence that README.md's rule finds to be a direction that isn't understood is never printed. Unread words that the rule misses can still make rules 1 to 4 false.
 12. That rule never changes the answer for a walk that was written without such a sentence, wherever a detour moves its stories.
+13. A closure that README.md's rule finds to have two ways never gives a printed walk.
 
 ## Other rules
 - A detour is the shortest open way from one end of the blocked stretch to the other. It leaves earlier or rejoins later only where that shortens the walk and costs no sight. So the author's route comes first, and the result isn't always the shortest walk from start to finish.

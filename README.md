@@ -45,8 +45,14 @@ that forks or has a gap takes several lines. Names match whatever their case and
     Dyers Row between Fish Street and the Town Quay
 
 Each end is a street, a place, a sight or a corner's label. A closed street can still be crossed.
-Where a street has two ways between the ends, as a ring does, only the shorter is closed, and only
-one if they're equal. To close the other, name a corner on it.
+
+Ends that are neighboring corners on the street mean the block between them. Otherwise the shortest
+way along the street is closed. But if it has another way between the ends, as a ring does, that's no
+more than twice as long and passes no corner twice, the closure is refused with exit code 2, wherever
+the walk goes. Close it in parts, by naming a corner on the side that you mean:
+
+    The Circus between West Road and the Statue
+    The Circus between the Statue and East Road
 
 ## The walk
 
@@ -183,6 +189,9 @@ reader skips.
 Also checked on every run: the author's walk is searched for a direction that isn't understood. It's
 proved that neither command prints a walk unless that search found none. That the search follows the
 rule above is only tested.
+
+It's proved that `revise` prints no walk if a closure was refused. Which closures are unclear is only
+tested, against a list of every way along made-up streets.
 
 Only tested: reading the three files, that the traced route is the one the author meant, that
 detours are short, that a leg keeps to one street, "bear" and "sharp", the flags on stories, that no

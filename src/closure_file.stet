@@ -49,10 +49,36 @@ fn read_entry(map: StreetMap, entry: Str) -> List<Move> {
     fail Mistake { message: "{first} and {second} are the same corner" }
   }
 
-  // On a ring, this closes the shorter way round.
-  side_streets = Blocks.of(map.exits_along(street).filter(exit => exit.street != street))
-  routes.shortest(map, side_streets, Blocks.of([]), from, to)
+  if map.corners[from].exits.first_where(exit => exit.to == to and exit.street == street)
+      is some(block) {
+    return [block]
+  }
+
+  side_streets = map.exits_along(street).filter(exit => exit.street != street)
+  way = routes.shortest(map, Blocks.of(side_streets), Blocks.of([]), from, to)
     else fail Mistake { message: "{name} doesn't run from {first} to {second}" }
+  if has_rival(map, way, side_streets) {
+    fail Mistake {
+      message: "{name} has two ways between {first} and {second}; "
+        + "close it in parts, by naming a corner on the side that you mean",
+    }
+  }
+
+  way
+}
+
+// Whether the street has another way between the ends of its shortest, at most twice as long. Any
+// other way parts from this one at a fork, and so does without the block that comes next.
+fn has_rival(map: StreetMap, way: [Move], side_streets: [Move]) -> Bool {
+  (from, to) = (way[0].from, way[way.size - 1].to)
+  way.any(block => {
+    ways_out = map.corners[block.from].exits.count(exit => exit.street == block.street)
+    is_fork = ways_out > if block.from == from { 1 } else { 2 }
+    is_fork
+      and routes.shortest(map, Blocks.of(side_streets + [block]), Blocks.of([]), from, to)
+        is some(other)
+      and streets.length(other) <= 2 * streets.length(way)
+  })
 }
 
 // An end may have "and" in its own name.

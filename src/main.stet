@@ -111,6 +111,9 @@ fn plan(walk: Source, streets: Source, closures: Source) -> Revision {
 fn revise(walk: Source, streets: Source, closures: Source) {
   // Nothing is printed but the very text that has been proofread.
   claim before write(printed, _) { last proofreading.is_faithful(_, printed) returned true }
+
+  // Nor is anything printed if a closure was refused.
+  claim before write(_, _) { closure_file.read returned _ }
   claim never uses Stdout except [write]
 
   var revised = plan(walk, streets, closures)
