@@ -1142,3 +1142,32 @@ test "a corner on one side of a ring says which side is closed" with scenarios {
       """
   })
 }
+
+fn stray_number(line: Int, number: Str) -> CommandResult {
+  advice = "line the steps up and number them in one sequence"
+  refusal(2, "walk:{line}: the direction numbered \"{number}\" isn't one of the steps; {advice}")
+}
+
+// Both commands refuse the walk, whatever is closed. Its steps begin on line 3.
+fn expect_stray_number(steps: Str, line: Int, number: Str) {
+  with_tool(() => {
+    for closures in ["", "Ford Lane", "Mill Lane"] {
+      write_walk(steps, closures)
+      expect run_command("revise walk map closures") == stray_number(line, number)
+    }
+
+    expect run_command("trace walk map") == stray_number(line, number)
+  })
+}
+
+test "a direction whose number has a letter is refused" with scenarios {
+  number = each("3a.", "3a)", "Step 3a:")
+  onward = each("Continue for 125 m to the Town Quay.", "Walk along Dyers Row for 125 m.")
+  steps = "{to_dyers_row}\n3. Turn right into Dyers Row and walk 135 m to Fish Street."
+  expect_stray_number("{steps}\n{number} {onward}", 6, number)
+}
+
+test "a direction whose number is indented is refused" with scenarios {
+  steps = "{to_dyers_row}\n 3. Turn right into Dyers Row and walk 260 m to the Town Quay."
+  expect_stray_number(steps, 5, "3.")
+}
