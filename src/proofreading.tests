@@ -24,6 +24,13 @@ test "a text isn't faithful unless each leg is in whole metres" {
   expect not is_faithful(found, "{text}{each("", " (109 yards)")}.")
 }
 
+test "a text with a stray step number isn't faithful" {
+  found = town.revised("1. From Market Cross, head east for 100 m. Turn left for 50 m.", "")
+  text = "Total distance: 150 m.\n1. From Market Cross, head east for 100 m.\nN Turn left for 50 m."
+  expect is_faithful(found, text.replace("N", "2."))
+  expect not is_faithful(found, text.replace("N", each(" 2.", "1a.")))
+}
+
 test "a text that doesn't tell of a detour or a lost sight isn't faithful" {
   found = town.revised(
     "1. From Market Cross, head east for 100 m. Turn left for 100 m. Turn right for 200 m. "
