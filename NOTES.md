@@ -4,7 +4,7 @@
 - Should the rule for directions that aren't understood go further? "Wander along it for 260 m", "Wander along leafy Dyers Row for 260 m", "..., then another 90 m", "Follow High Street, and north along Mill Lane for 180 m", and an unread leg before the first direction are all printed without that leg, even if it's closed. "..., then facing south, follow Mill Lane for 90 m" can be traced the wrong way. The report warns of each of these in a step, but the exit code is 0. The alternative is to refuse a walk with those warnings, or one whose labeled total is far from the traced length, which would stop some good walks too.
 - In a walk with no labeled total, should a last "A 180 m stroll up Mill Lane ends the day" be refused, if the legs before it come to about 180 m? The figure is taken for the total, as it is in "This 180 m walk has led you up Mill Lane", so the walk is printed without that leg.
 - Should a direction be refused if it begins at a place where the walker isn't? "At the Corn Exchange, turn left into Mill Lane" is accepted with no warning, and "Tours start at Market Cross on Sundays" wins over a first "From the Corn Exchange, head east". A refusal would also stop "After passing the Corn Exchange, turn left".
-- Should steps be allowed to start again at 1 for a second part, or be numbered "2a"? The first is refused, since "see step 1" could mean either. The second, like a step that's indented further than the first, is read as more of the step before, so its old number is left in the text after a detour.
+- Is "Step 3:" or "**3.**" indented further than a first step's plain "1."? Its number stands further in, and would be left stray after a detour, so it's refused. The alternative is to read it as a step.
 
 ## Rules that must always hold
 1. I can follow the revised steps from the same start to the same finish, with no jumps.
@@ -20,6 +20,7 @@
 11. A walk with a sentence that README.md's rule finds to be a direction that isn't understood is never printed. Unread words that the rule misses can still make rules 1 to 4 false.
 12. That rule never changes the answer for a walk that was written without such a sentence, wherever a detour moves its stories.
 13. A closure that README.md's rule finds to have two ways never gives a printed walk.
+14. A printed walk never has a step number that README.md's rule refuses.
 
 ## Other rules
 - A detour is the shortest open way from one end of the blocked stretch to the other. It leaves earlier or rejoins later only where that shortens the walk and costs no sight. So the author's route comes first, and the result isn't always the shortest walk from start to finish.
@@ -49,7 +50,7 @@
 - In the rule for directions that aren't understood, a word isn't "just before" a name if a comma, colon, semicolon or dash parts them. The text of a Markdown link isn't in square brackets.
 - A leg uses its figure again in another unit, as in "180 m (200 yards)", and its street's name until its distance or destination has been given. It uses "After 180 m along Mill Lane" if that gives or repeats the length of the leg before.
 - For that rule, a figure in a story between directions is the total only if the story is about the walk and repeats the stated total exactly. A spare figure in a direction never is.
-- A direction that isn't understood is reported ahead of any other fault in the walk. If the walk can't be traced, a story's "to" a place counts only if the last direction has no distance or destination.
+- A stray step number is reported first, and then a direction that isn't understood, ahead of any other fault in the walk. If the walk can't be traced, a story's "to" a place counts only if the last direction has no distance or destination.
 - The report points to a kept direction that says "into", "along" or the like of another street, or that has an unread compass point which its leg doesn't set off towards. It also points to a story with an order such as "head south", and to a distance after "for", "another", "further" or "then" that no leg uses.
 - After a detour, the report points to a figure before or after the directions that's near the walk's old length, but wasn't taken for the total.
 - Nobody is sent up to a barrier and straight back, unless a sight is there, however far that is, or there'd be no walk left.
@@ -61,4 +62,6 @@
 - A story between a turn and its distance belongs to that leg, even in a step of its own. It isn't moved if the leg stays in the author's words.
 - The stories between two directions include any that open the following steps. But those in a direction's own step stay with its destination, even if a later step's story names another place.
 - "Step 3" and "steps 3 and 4" in the prose are renumbered. A reference to a step that's split or gone leads to the step that now has its first story, or else to the first that replaces it.
+- Steps that start again at 1 are refused, since "see step 1" could mean either.
+- A lettered or indented number ends the sentence before it if that has no full stop yet, and stops at a word such as "number", "step" or "in". After other words it does too, unless a step with that number is due there, the line ends with a name on the map or a distance, or it's a 1 after a colon or the like. "90m." is a distance, and a tab indents as much as one space.
 - Coordinates are rounded to whole metres. Two neighboring corners can't be at the same spot, and only one street may join them directly.

@@ -72,6 +72,13 @@ ways, are refused with their line number.
 
 The steps are numbered in one sequence. Another numbered list, such as tips or notes, stays as it is.
 
+After the first step, a line is refused if its number has a letter, as in `3a.`, `3a)` or `Step 3a:`,
+or is indented further than the first step's, and the first sentence after that number is a
+direction. Both commands then exit with 2, whatever is closed. Line the steps up, and number them in
+one sequence. A number that only ends a sentence from the line before stays prose, and so do lists
+with no directions, and anything in square brackets. A number in the middle of a line, or one like
+`3.1` or `3(a)`, is prose too, and is never renumbered.
+
 "Turn left after 180 m", like "After 180 m, turn left", gives the length of the leg before the turn.
 A description, such as "which leads to the Town Quay" or "cobbled for 50 m", says where a leg ends
 only if the rest of its direction doesn't. "Passing the Old Mill after 90 m" and "80 m long" never
@@ -189,6 +196,10 @@ reader skips.
 Also checked on every run: the author's walk is searched for a direction that isn't understood. It's
 proved that neither command prints a walk unless that search found none. That the search follows the
 rule above is only tested.
+
+The author's walk and the finished text are both searched for a stray step number on every run. It's
+proved that no walk is printed if either search found one. That the search follows the rule above is
+only tested.
 
 It's proved that `revise` prints no walk if a closure was refused. Which closures are unclear is only
 tested, against a list of every way along made-up streets.

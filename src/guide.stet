@@ -1,6 +1,6 @@
 // Reads a walk: its numbered steps, the legs that they describe, and all of the text around them.
 import ./directions { Direction }
-import ./numbering { Marker }
+import ./numbering { Item, Marker }
 import ./problem { Problem }
 import ./sentences { Sentence, Token }
 import ./side_trips { Order }
@@ -53,8 +53,7 @@ type Section {
   ways_back: Set<Int> = Set(),  // Where the cues begin that were found to turn the walker round.
 }
 
-fn sections(map: StreetMap, text: Str) -> List<Section> {
-  steps = numbering.steps(map, text)
+fn sections(map: StreetMap, text: Str, steps: [Item]) -> List<Section> {
   opening = text[..steps.first()?.start else text.size]
   var found: List<Section> = [Section { marker: none, line: 1, text: opening }]
   for at, step in steps {
@@ -232,7 +231,12 @@ fn assemble(map: StreetMap, all: [Section]) -> Guide {
 
 // The text's lines end with LF.
 pub fn read(map: StreetMap, text: Str) -> Guide {
-  var all = sections(map, text)
+  read_steps(map, text, numbering.steps(map, text))
+}
+
+// Reads a walk whose steps begin at these items.
+pub fn read_steps(map: StreetMap, text: Str, steps: [Item]) -> Guide {
+  var all = sections(map, text, steps)
   guide = assemble(map, all)
 
   // The ways back from side trips can only be found once the start is known, and each begins a leg.
@@ -248,5 +252,6 @@ pub fn read(map: StreetMap, text: Str) -> Guide {
 // The passages of a walk that can't be followed. The map can't say which words turn the walker
 // round, so all that might are taken for directions.
 pub fn skim(map: StreetMap, text: Str) -> List<Passage> {
-  sections(map, text).flat_map(section => passages(map, section, said => said.may_turn_round()))
+  sections(map, text, numbering.steps(map, text))
+    .flat_map(section => passages(map, section, said => said.may_turn_round()))
 }

@@ -11,6 +11,7 @@ import ./problem { Problem }
 import ./proofreading
 import ./report
 import ./revision { Revision }
+import ./strays
 import ./streets { StreetMap }
 import ./tracing { Trace }
 import ./unread
@@ -69,7 +70,11 @@ fn load(walk: Source, streets: Source) -> (StreetMap, Guide, Trace) {
     unread.find(result.0, result.1.passages(), result.2.moves) is none
   }
 
+  // And so did the search for a stray step number.
+  claim if succeeds { strays.find(result.0, walk.text) is none }
+
   map = map_file.read(streets.text) catch e { fail streets.blame(e, bad_input) }
+  if strays.find(map, walk.text) is some(problem) { fail walk.blame(problem, bad_input) }
   written = guide.read(map, walk.text) catch e { fail walk.blame_walk(map, e, bad_input) }
   found = tracing.trace(map, written) catch e {
     // Up to the step that doesn't fit, it's known which words turn the walker round.

@@ -1,6 +1,7 @@
 // Finds the lines that begin a walk's steps. Others begin with a number too: a line that wraps
 // before a year, say, or a list of tips.
-import ./directions
+import ./directions { Direction }
+import ./distances
 import ./sentences
 import ./streets { StreetMap }
 import ./words
@@ -9,6 +10,7 @@ import ./words
 pub data Marker { prefix: Text, number: Int, suffix: Text }
 
 pub fn Marker.text(self) -> Text { "{@prefix}{@number}{@suffix}" }
+pub fn Marker.has_letter(self) -> Bool { @suffix[0].is_letter() }
 
 // A line that begins with a marker, and the text from there to the next one.
 pub data Item {
@@ -21,20 +23,24 @@ pub data Item {
 }
 
 const digits = ascii_set("0123456789")
+const letters = ascii_set_where(byte => byte.is_letter())
 
+// The "a" of "3a." goes in the suffix. "90m." is a distance, and no marker.
 fn read_marker(line: Str) -> Marker? {
   start = try line.find_in(digits)
-  end = line.skip(start, digits)
-  word = line[..start].trim_chars(ascii_set(" \t#*")).lower_ascii()
+  digits_end = line.skip(start, digits)
+  end = line.skip(digits_end, letters)
+  word = line[..start].replace("\u{a0}", " ").trim_chars(ascii_set(" \t#*")).lower_ascii()
   is_marked = line.get(end) is some('.' | ')') or (word == "step" and line.get(end) == ':')
   if word is not "" | "step" or not is_marked { return none }
 
   after = line.skip(end + 1, "*")
   if line.get(after) is some(byte) and not byte.is_space() { return none }
+  if distances.read(line[start..end], words.split(line[start..end])) is not none { return none }
   Marker {
     prefix: line[..start],
-    number: try line[start..end].to_int(),
-    suffix: line[end..line.skip(after, ascii_set(" \t"))],
+    number: try line[start..digits_end].to_int(),
+    suffix: line[digits_end..line.skip(after, ascii_set(" \t"))],
   }
 }
 
@@ -46,11 +52,13 @@ fn open_end(lines: Str) -> Text? {
 }
 
 // Leaves out those in square brackets.
-fn items(text: Str) -> List<Item> {
+pub fn items(text: Str, allows_letters: Bool = false) -> List<Item> {
   masked = sentences.without_notes(text)
   var found = List<Item>(), start = 0, before: Str = ""
   for index, line in text.split_inclusive('\n') {
-    if read_marker(line) is some(marker) and masked[start + marker.prefix.size].is_digit() {
+    if read_marker(line) is some(marker)
+        and (allows_letters or not marker.has_letter())
+        and masked[start + marker.prefix.size].is_digit() {
       if not found.is_empty() { found[found.size - 1].end = start }
       body = start + line.skip(marker.prefix.size, digits) + marker.suffix.size
       found.push(Item {
@@ -69,6 +77,19 @@ fn items(text: Str) -> List<Item> {
   found
 }
 
+// Which of its sentences is its first direction. `turns_round` is as for directions.clauses.
+pub fn Item.first_direction(
+  self,
+  map: StreetMap,
+  text: Str,
+  turns_round: fn(Direction) -> Bool,
+) -> Int? {
+  body = text[@body..@end]
+  sentences.split(map, body)
+    .filter(sentence => not sentence.tokens.is_empty())
+    .find_where(sentence => not directions.clauses(map, body, sentence, turns_round).is_empty())
+}
+
 // The steps so far. The last `doubtful` of them may only be the end of another list, which has
 // got as far as `listed`.
 type Reader {
@@ -79,12 +100,8 @@ type Reader {
   doubtful: Int = 0,
 }
 
-// Which of the item's sentences is its first direction.
 fn Reader.first_direction(self, item: Item) -> Int? {
-  body = @text[item.body..item.end]
-  sentences.split(@map, body)
-    .filter(sentence => not sentence.tokens.is_empty())
-    .find_where(sentence => not directions.clauses(@map, body, sentence, _ => false).is_empty())
+  item.first_direction(@map, @text, _ => false)
 }
 
 fn Reader.close_list(edit self) {
@@ -174,4 +191,7 @@ pub fn steps(map: StreetMap, text: Str) -> List<Item> {
 
 expect read_marker("## Step 12: Go") == Marker { prefix: "## Step ", number: 12, suffix: ": " }
 expect read_marker("**3.** Go") == Marker { prefix: "**", number: 3, suffix: ".** " }
-expect read_marker(each("1.5 km", "In 3. Go", "10: Go", "99999999999999999999. Go")) is none
+expect read_marker(" 3a) Go") == Marker { prefix: " ", number: 3, suffix: "a) " }
+
+expect read_marker(each("1.5 km", "In 3. Go", "10: Go", "90m. Go", "99999999999999999999. Go"))
+  is none

@@ -4,6 +4,7 @@ import ./guide
 import ./notices { Losses }
 import ./printing
 import ./revision { Revision }
+import ./strays
 import ./tracing
 
 // Whether a note, without its brackets, heads a detour and tells of these sights.
@@ -27,8 +28,11 @@ fn has_notices(revision: Revision, text: Str) -> Bool {
 }
 
 // Whether the text leads along the revised route and no other, with legs that add up to its total,
-// and tells of each sight that's lost.
+// tells of each sight that's lost, and has no stray step number.
 pub fn is_faithful(revision: Revision, text: Str) -> Bool {
+  claim if result { strays.find(revision.map, text) is none }
+
+  if strays.find(revision.map, text) is not none { return false }
   reread = guide.read(revision.map, text) catch _ { return false }
   trace = tracing.trace(revision.map, reread) catch _ { return false }
   var sum = 0
