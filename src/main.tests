@@ -1282,3 +1282,48 @@ test "a year, a reference or a distance that ends a sentence isn't a step's numb
   steps = "1. Head east along High Street {first} Turn left into Mill Lane for 90 m."
   expect_revised(steps, "", "{steps}\n\nTotal distance: 270 m.")
 }
+
+const out_and_back = """
+  1. Head east along High Street for 180 m.
+  2. Turn left into Mill Lane and walk 180 m to Dyers Row.
+  3. Turn right into Dyers Row and follow it for 260 m to the Town Quay.
+  4. Turn back along Dyers Row for 440 m.
+  """
+
+test "a total in two units stays as written if it's still right" with scenarios {
+  walk = """
+    Total distance: 1 km 60 m. Start at Market Cross.
+
+    1. Head east along High Street for 180 m. The miller lived at number
+       7. Turn left into Mill Lane and walk 180 m to Dyers Row.
+    2. Turn right into Dyers Row and walk 260 m to the Town Quay. Look for:
+       1. A crane.
+       2. A capstan.
+    3. Turn back along Dyers Row for 440 m.
+
+    """
+
+  with_tool(() => {
+    write_file("walk", walk)
+    write_file("closures", each("", "Ford Lane"))
+    expect run_command("revise walk map closures")
+      == CommandResult { stdout: walk, stderr: "No closure is on the route.\nTotal: 1,060 m.\n" }
+  })
+}
+
+test "a total in two units is replaced as a whole" with scenarios {
+  revised = """
+    1. Head east along High Street for 182 m.
+    2. [Detour: the way along Mill Lane is closed. Missed: the Old Mill.]
+       Go straight on along High Street and follow it for 120 m to Fish Street.
+    3. Turn left into Fish Street and follow it for 186 m to Dyers Row.
+    4. Turn right into Dyers Row and follow it for 126 m to the Town Quay.
+    5. Turn back along Dyers Row for 440 m.
+    """
+
+  expect_revised(
+    "Total distance: 1 km 60 m.\n{out_and_back}",
+    "Mill Lane",
+    "Total distance: 1.054 km.\n{revised}",
+  )
+}
