@@ -109,3 +109,17 @@ test "a distance is read whole, however its number is written" (whole: u8, quart
   found = sentence.tokens.filter_map(token => token.distance())
   expect found.map(figure => (figure.number.of(text), Int(figure.metres))) == [(number[..], wanted)]
 }
+
+test "other figures that follow one another are two distances" {
+  text = each(
+    "1.5 km 60 m",
+    "1-2 km 60 m",
+    "1 km, 60 m",
+    "1 km (60 m)",
+    "1 km\n\n60 m",
+    "1 km 60 yards",
+    "1 mile 60 m",
+    "60 m 1 km",
+  )
+  expect meanings(town.map(), text) is [:distance(_), :distance(_)]
+}
