@@ -21,6 +21,7 @@
 12. That rule never changes the answer for a walk that was written without such a sentence, wherever a detour moves its stories.
 13. A closure that README.md's rule finds to have two ways never gives a printed walk.
 14. A printed walk never has a step number that README.md's rule refuses.
+15. Writing a distance in two units never changes the route or its length.
 
 ## Other rules
 - A detour is the shortest open way from one end of the blocked stretch to the other. It leaves earlier or rejoins later only where that shortens the walk and costs no sight. So the author's route comes first, and the result isn't always the shortest walk from start to finish.
@@ -29,6 +30,7 @@
 - A leg with no distance in whole metres, such as one in yards, gets one in parentheses. A walk with no metric total gets a line at its end. Both happen even if nothing is closed.
 - The total is a figure before the steps or after the last direction that's labeled as the distance, or that's within a quarter of the walk's length and worded as that, as in "this 2 km walk" or "you have walked 2 km". "The station is a 2 km walk from here" isn't. Walking times and distances so far aren't updated.
 - A distance may be written "1½ miles", "1 1/2 miles" or "1 200 m". A range, such as "150-200 m", counts as its middle, and gets the map's figure in parentheses.
+- The two units of "1 km 60 m" may be parted by a line break or a note in square brackets, but not by a blank line. Where they become one figure, the first unit keeps its spelling, as in "1.12 mile".
 - A name doesn't run across the end of a sentence, or across a comma before an order, unless the map has that punctuation or it follows a short form such as "St". So "the wall. Walk on" isn't Wall Walk.
 - Up to about 22 degrees is "straight on", up to 45 is "bear", and over 135 is "sharp". The author's own "left" is accepted for any turn to that side.
 - With no distance to go by, the walker takes the first chance to do what the next direction says. That's the nearest corner from which the remaining directions fit, even if a farther one fits a figure more closely. A corner is passed over for a better one if it makes a landmark or a count of turnings wrong, or strains a turn, as when "left" would be a slight bend in the street.

@@ -85,8 +85,12 @@ only if the rest of its direction doesn't. "Passing the Old Mill after 90 m" and
 do.
 
 Give the total in figures, before or after the steps, as in "Total distance: 1.2 km" or "This ¾ mile
-walk". "Half a mile" isn't read, and "1 km 60 m" is read as 1 km. The report quotes each unlabeled
-figure that it changes.
+walk". "Half a mile" isn't read. The report quotes each unlabeled figure that it changes.
+
+In a total or a leg, whole kilometres and then metres are one distance if only white space parts
+them, as in "1 km 60 m", and so are whole miles and then yards. One that's still right stays as
+written, and one that changes becomes one figure in its first unit, such as "1.054 km". "1 km, 60 m"
+and "1 km and 60 m" are read as two distances, so only the "1 km" would be updated.
 
 A compass point needn't come first. "Follow Mill Lane south", "Walk 90 m south along Mill Lane" and
 "Take Mill Lane, heading south" all mean "Head south along Mill Lane". One that comes with a turn, as

@@ -12,6 +12,7 @@ pub table Unit | metres: F64 | spellings: Str {
 
 pub data Distance {
   number: Span,
+  rest: Span?,  // The "60 m" of "1 km 60 m", whose `number` and `unit` are those of the "1 km".
   unit: Unit,
   metres: u32,
   is_exact: Bool,  // It's a whole number of metres as written, so it can be added up.
@@ -58,28 +59,56 @@ fn read_range(text: Str) -> F64? {
   if low < high { (low + high) / 2.0 } else { none }
 }
 
-// Whether a number and a unit can be one figure, unlike those of "in 1820, yards from the river".
-fn is_joined(gap: Str) -> Bool {
-  gap == "-" or (unicode.trim(gap.trim_chars(ascii_set(" *_"))).is_empty() and gap.count("\n") < 2)
-}
+// White space that doesn't end a paragraph.
+fn is_space(gap: Str) -> Bool { unicode.trim(gap).is_empty() and gap.count("\n") < 2 }
 
-// The distance that these words of a text begin with, and how many of them it takes.
-pub fn read(text: Str, found: [Word]) -> (Distance, Int)? {
+// Whether a number and a unit can be one figure, unlike those of "in 1820, yards from the river".
+fn is_joined(gap: Str) -> Bool { gap == "-" or is_space(gap.trim_chars(ascii_set(" *_"))) }
+
+// A number and its unit, which take `size` words.
+type Amount { number: Span, value: F64, is_range: Bool, unit: Unit, size: Int }
+
+fn read_amount(text: Str, found: [Word]) -> Amount? {
   size = try found.first_items(4).find_where(word => not word.is_number(text))
   if size == 0 or not is_joined(found[size - 1].gap_before(found[size], text)) { return none }
   unit = try Unit.all.first_where(unit => unit.spellings.words().has(found[size].key))
   number = Span { start: found[0].span.start, end: found[size - 1].span.end }
-  value = read_number(number.of(text))
-  metres = unit.metres * try (value else read_range(number.of(text)))
-  is_whole = value is not none and (metres - metres.round()).abs() < 0.000_001
+  exact = read_number(number.of(text))
+  value = try (exact else read_range(number.of(text)))
+  Amount { number, value, is_range: exact is none, unit, size: size + 1 }
+}
+
+// The metres that follow whole kilometres, or the yards that follow whole miles.
+fn read_rest(text: Str, found: [Word], first: Amount) -> Amount? {
+  rest = try read_amount(text, found[first.size..])
+  is_whole = not first.is_range and first.value == first.value.floor()
+  goes_on = (first.unit, rest.unit) is (:kilometre, :metre) | (:mile, :yard)
+  gap = found[first.size - 1].gap_before(found[first.size], text)
+  if is_whole and goes_on and is_space(gap) { rest } else { none }
+}
+
+// The distance that these words of a text begin with, and how many of them it takes.
+pub fn read(text: Str, found: [Word]) -> (Distance, Int)? {
+  first = try read_amount(text, found)
+  rest = read_rest(text, found, first)
+  size = first.size + (rest?.size else 0)
+
+  // It's added up in the smaller unit, so that it's rounded just as one figure would be.
+  least = rest?.unit else first.unit
+  count = (first.unit.metres / least.metres).round() * first.value + (rest?.value else 0.0)
+  metres = least.metres * count
+  is_range = first.is_range or rest?.is_range == true
   distance = Distance {
-    number,
-    unit,
+    number: first.number,
+    rest: rest.map(more => Span { start: more.number.start, end: found[size - 1].span.end }),
+    unit: first.unit,
     metres: try u32.of(try metres.round().to_int()),
-    is_exact: unit.is_metric() and is_whole,
+    is_exact: first.unit.is_metric()
+      and not is_range
+      and (metres - metres.round()).abs() < 0.000_001,
   }
 
-  (distance, size + 1)
+  (distance, size)
 }
 
 pub fn Unit.is_metric(self) -> Bool { self is :metre | :kilometre }
@@ -101,6 +130,8 @@ fn metres_in(text: Str) -> (u32, Bool)? {
 }
 
 expect metres_in(each("1,200 m", "1200m", "1.2 km", "1,2 Kilometers")) == (1200, true)
+expect metres_in("1 km 60 m") == (1060, true) and metres_in("1 km 50-70 m") == (1060, false)
+expect metres_in("1 mile 115 yd") == metres_in("1,875 yd")  // 1,714.5 m
 expect metres_in("200 yards") == (183, false) and metres_in("12.5 m") == (13, false)
 
 expect metres_in(each("3 minutes", "nan m", "1.2.3 m", "99999999999 km", "1820 300 m", "3/0 m"))

@@ -115,7 +115,7 @@ pub fn with_total(passage: Passage, old_metres: Int, new_metres: Int) -> Text {
     .filter(
       stated => stated.metres != new_metres or (stated.unit.is_metric() and not stated.is_exact)
     )
-    .map(stated => Edit { span: stated.number, text: stated.unit.number_for(new_metres) })
+    .flat_map(stated => wording.restated(passage, stated, new_metres))
 
   wording.apply(passage.text, edits, passage.offset)
 }

@@ -1,7 +1,7 @@
 // Words for the revised legs: new sentences, and corrections to the author's.
 import unicode
 import ./directions { Direction }
-import ./distances
+import ./distances { Distance }
 import ./guide { Passage }
 import ./itinerary { follows_on }
 import ./revision { Revision }
@@ -19,6 +19,15 @@ pub fn apply(text: Str, edits: [Edit], offset: Int = 0) -> Text {
   }
 
   edited + text[at..]
+}
+
+// Makes a distance in the passage one figure in its first unit. A note between its units stays.
+pub fn restated(passage: Passage, stated: Distance, metres: Int) -> List<Edit> {
+  number = Edit { span: stated.number, text: stated.unit.number_for(metres) }
+  rest = stated.rest else return [number]
+  before = passage.text[..rest.start - passage.offset]
+  (_, space) = unicode.split_suffix_where(before, c => c.is_space())
+  [number, Edit { span: Span { ..rest, start: rest.start - space.size }, text: "" }]
 }
 
 pub fn capitalized(text: Str) -> Text {
@@ -126,20 +135,25 @@ fn before_stop(text: Str) -> Int {
 }
 
 // Every leg shows its length in whole metres, so that a reader can add them up.
-fn distance_edit(revision: Revision, index: Int, passage: Passage, direction: Direction) -> Edit? {
+fn distance_edits(
+  revision: Revision,
+  index: Int,
+  passage: Passage,
+  direction: Direction,
+) -> List<Edit> {
   leg = revision.itinerary.legs[index]
   if direction.distance is some(stated) and stated.is_exact {
-    if stated.metres == leg.metres { return none }
-    return Edit { span: stated.number, text: stated.unit.number_for(leg.metres) }
+    if stated.metres == leg.metres { return [] }
+    return restated(passage, stated, leg.metres)
   }
 
   is_given_by_next = direction.distance is none
     and follows_on(revision.itinerary.legs, index + 1)
     and tracing.stated_distance(revision.guide, passage.leg)?.is_exact == true
 
-  if is_given_by_next { return none }
+  if is_given_by_next { return [] }
   end = passage.offset + before_stop(passage.text)
-  Edit { span: Span { start: end, end }, text: " ({distances.show(leg.metres)})" }
+  [Edit { span: Span { start: end, end }, text: " ({distances.show(leg.metres)})" }]
 }
 
 // Replaces the destination if the leg now stops short of it.
@@ -156,7 +170,7 @@ pub fn corrected(revision: Revision, index: Int, passage: Passage, direction: Di
   var edits = List<Edit>()
   if passage.leg_part == 0 { edits = opening_edits(revision, index, passage, direction) }
   if passage.leg_part == revision.guide.legs[passage.leg].parts - 1 {
-    if distance_edit(revision, index, passage, direction) is some(change) { edits.push(change) }
+    edits.append(distance_edits(revision, index, passage, direction))
   }
 
   if destination_edit(revision, index, direction) is some(change) { edits.push(change) }
