@@ -1327,3 +1327,32 @@ test "a total in two units is replaced as a whole" with scenarios {
     "Total distance: 1.054 km.\n{revised}",
   )
 }
+
+test "a total in words is left as it is, and the report says so" with scenarios {
+  with_tool(() => {
+    steps = out_and_back.cut_text("\n4.").0
+    write_file("walk", "Total distance: a third of a mile. Start at Market Cross.\n\n{steps}\n")
+    write_file("closures", "Mill Lane")
+    expect run_command("revise walk map closures") == CommandResult {
+      stdout: """
+        Total distance: a third of a mile. Start at Market Cross.
+
+        1. Head east along High Street for 182 m.
+        2. [Detour: the way along Mill Lane is closed. Missed: the Old Mill.]
+           Go straight on along High Street and follow it for 120 m to Fish Street.
+        3. Turn left into Fish Street and follow it for 186 m to Dyers Row.
+        4. Turn right into Dyers Row and follow it for 126 m to the Town Quay.
+
+        Total distance: 614 m.
+
+        """,
+      stderr: """
+        Closed: Mill Lane. A detour of 306 m replaces 316 m.
+        Missed: the Old Mill.
+        Check "Total distance: a third of a mile.": no total was read in it, so it wasn't updated.
+        Total: 614 m.
+
+        """,
+    }
+  })
+}
