@@ -81,3 +81,51 @@ test "the author is told of a total that's far out, and of each guess about a fi
 
   expect not report_on("{steps}Distance: 210 m. It comes to 200 m.", "").contains("Check")
 }
+
+const one_step = "1. Follow High Street for 200 m."
+
+test "after a detour, a labeled total is either updated or quoted" {
+  label = each(
+    "Total distance: ",
+    "Total walking distance ",
+    "The total length is about ",
+    "The walk has a total length of ",
+    "Time: 1 hour | Total distance:\n",
+    "Distance: ",
+    "Length is ",
+    "Total — ",
+  )
+  (amount, is_read) = each(
+    ("200 m", true),
+    ("half a mile", false),
+    ("two hundred metres", false),
+    ("1 furlong", false),
+    ("a furlong, with a 5 m climb", false),
+  )
+  sentence = "{label}{amount}."
+  walk = each("{sentence}\n{one_step}", "{one_step} {sentence}", "{one_step}\n\n{sentence}")
+  warning =
+    "Check \"{sentence.replace("\n", " ")}\": no total was read in it, so it wasn't updated."
+  expect report_on(walk, "High Street between a and b").contains(warning) != is_read
+  expect not report_on(walk, "Mill Lane").contains("Check")
+}
+
+test "a label in looser words is quoted too" {
+  words = each(
+    "The total distance of the walk is half a mile.",
+    "Total distance walked: not far.",
+    "Walking distance: half a mile.",
+  )
+  expect report_on("{words}\n{one_step}", "High Street between a and b").contains("\"{words}\"")
+}
+
+test "a sentence that isn't labeled as the total isn't quoted" {
+  words = each(
+    "Distance lends enchantment to the view.",
+    "Look into the distance: a castle.",
+    "Total ascent: forty metres.",
+    "The wall has a total length of half a mile.",
+    "The total length of the wall is half a mile.",
+  )
+  expect not report_on("{words}\n{one_step}", "High Street between a and b").contains("Check \"")
+}
