@@ -55,6 +55,7 @@
 - A stray step number is reported first, and then a direction that isn't understood, ahead of any other fault in the walk. If the walk can't be traced, a story's "to" a place counts only if the last direction has no distance or destination.
 - The report points to a kept direction that says "into", "along" or the like of another street, or that has an unread compass point which its leg doesn't set off towards. It also points to a story with an order such as "head south", and to a distance after "for", "another", "further" or "then" that no leg uses.
 - After a detour, the report points to a figure before or after the directions that's near the walk's old length, but wasn't taken for the total.
+- For the report of a total that wasn't updated, a label is "total distance" or "total length", unless it's of something else; a first "Distance", "Length" or "Total" before an amount, a colon or a dash; or one of those words with a colon and a unit after it. It's only looked for before the steps and after the last direction.
 - Nobody is sent up to a barrier and straight back, unless a sight is there, however far that is, or there'd be no walk left.
 - A sight inside a blocked stretch is missed, unless the detour happens to pass it in its turn, or the author's walk turns back there and it can be reached. One that's only passed out of its turn is flagged "Passed at another point".
 - A direction that no longer holds is dropped if it has only stock words. Otherwise it's corrected in place, or quoted in brackets where its words may describe a part that's gone.

@@ -85,7 +85,9 @@ only if the rest of its direction doesn't. "Passing the Old Mill after 90 m" and
 do.
 
 Give the total in figures, before or after the steps, as in "Total distance: 1.2 km" or "This ¾ mile
-walk". "Half a mile" isn't read. The report quotes each unlabeled figure that it changes.
+walk". The report quotes each unlabeled figure that it changes. A total in words, such as "half a
+mile", is printed as it is. If it's labeled as the total, then after a detour the report quotes it,
+and says that it wasn't updated.
 
 In a total or a leg, whole kilometres and then metres are one distance if only white space parts
 them, as in "1 km 60 m", and so are whole miles and then yards. One that's still right stays as

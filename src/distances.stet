@@ -10,6 +10,10 @@ pub table Unit | metres: F64 | spellings: Str {
   mile         | 1609.344    | "mile miles"
 }
 
+pub fn Unit.spelled(word: Str) -> Unit? {
+  Unit.all.first_where(unit => unit.spellings.words().has(word))
+}
+
 pub data Distance {
   number: Span,
   rest: Span?,  // The "60 m" of "1 km 60 m", whose `number` and `unit` are those of the "1 km".
@@ -71,7 +75,7 @@ type Amount { number: Span, value: F64, is_range: Bool, unit: Unit, size: Int }
 fn read_amount(text: Str, found: [Word]) -> Amount? {
   size = try found.first_items(4).find_where(word => not word.is_number(text))
   if size == 0 or not is_joined(found[size - 1].gap_before(found[size], text)) { return none }
-  unit = try Unit.all.first_where(unit => unit.spellings.words().has(found[size].key))
+  unit = try Unit.spelled(found[size].key)
   number = Span { start: found[0].span.start, end: found[size - 1].span.end }
   exact = read_number(number.of(text))
   value = try (exact else read_range(number.of(text)))

@@ -1,5 +1,5 @@
 // The numbers in the author's prose that a detour changes: the total, and references to steps.
-import ./distances { Distance }
+import ./distances { Distance, Unit }
 import ./guide { Passage }
 import ./sentences { Token }
 import ./wording { Edit }
@@ -8,10 +8,11 @@ import ./words { Word }
 const walks = "walk stroll ramble hike route tour trail circuit loop"
 const measures = "total distance length"
 
+const fillers = "of is or covers measures totals about roughly approx approximately around just "
+  + "only over under nearly almost some"
+
 // Drops the "is about" of "the walk is about", and the like.
 fn without_fillers(before: [Token]) -> [Token] {
-  fillers = "of is or covers measures totals about roughly approx approximately around just only "
-    + "over under nearly almost some"
   before[..(before.find_last_where(token => not token.is_one_of(fillers)) else -1) + 1]
 }
 
@@ -83,6 +84,37 @@ pub fn labeled_totals(passage: Passage) -> List<Distance> {
   }
 
   found
+}
+
+// Whether these words begin with how much, as "about half a mile" does.
+fn opens_with_amount(tokens: [Token]) -> Bool {
+  first = tokens.first_where(token => not token.is_one_of(fillers)) else return false
+  first.is_one_of("a an half one two three four five six seven eight nine ten")
+    or first.word.get(0)?.is_digit() == true
+}
+
+// Whether a label ends at `at`. With no figure to go by, the words after it have to tell "Distance:
+// half a mile" from "Distance lends enchantment".
+fn ends_label(tokens: [Token], at: Int) -> Bool {
+  if not tokens[at].is_one_of(measures) { return false }
+  rest = tokens[at + 1..]
+  has_colon = rest.first()?.gap.has(':') == true
+  if not is_labeled(tokens[..=at]) {
+    return has_colon and rest.any(token => Unit.spelled(token.word) is not none)
+  }
+
+  next = rest.first() else return true
+  if opens_with_amount(rest) or (next.follows_pause() and not next.gap.has(',')) { return true }
+  at > 0 and (next.word != "of" or speaks_of_walk(rest))
+}
+
+// Whether it's labeled as the total, whether or not a figure follows.
+pub fn has_label(passage: Passage) -> Bool {
+  for at in 0..passage.tokens.size {
+    if ends_label(passage.tokens, at) { return true }
+  }
+
+  false
 }
 
 pub fn is_about(distance: Distance, metres: Int) -> Bool {

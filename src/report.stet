@@ -98,7 +98,8 @@ pub fn doubts(revision: Revision, passage: Passage, source: Int) -> List<Doubt> 
   found
 }
 
-// Points to a total that may count a leg which wasn't read, and to each guess about a figure.
+// Points to a total that may count a leg which wasn't read, to one that wasn't updated, and to each
+// guess about a figure.
 fn total_doubts(revision: Revision) -> List<Text> {
   metres = streets.length(revision.trace.moves)
   var lines = List<Text>()
@@ -111,17 +112,16 @@ fn total_doubts(revision: Revision) -> List<Text> {
 
     is_guessed = labeled.is_empty()
       and figures.with_total(passage, metres, revision.itinerary.total) != passage.text
-    may_be_stale = totals.is_empty()
-      and not revision.changes.is_empty()
-      and passage.tokens
-        .filter_map(token => token.distance())
-        .any(figure => figures.is_about(figure, metres))
     if is_guessed {
       lines.push("Check {quote}: it was taken for the walk's length, and changed.")
     }
 
-    if may_be_stale {
+    if revision.changes.is_empty() or not totals.is_empty() { continue }
+    others = passage.tokens.filter_map(token => token.distance())
+    if others.any(figure => figures.is_about(figure, metres)) {
       lines.push("Check {quote}: it wasn't taken for the walk's length, so it stays.")
+    } else if figures.has_label(passage) {
+      lines.push("Check {quote}: no total was read in it, so it wasn't updated.")
     }
   }
 
