@@ -1356,3 +1356,27 @@ test "a total in words is left as it is, and the report says so" with scenarios 
     }
   })
 }
+
+test "a direction from a place where the walker isn't is printed, and reported" with scenarios {
+  walk = """
+    Total distance: 360 m. Start at Market Cross.
+
+    1. Head east along High Street for 180 m.
+    2. At Wexcombe Castle, turn left into Mill Lane and walk 180 m.
+
+    """
+
+  with_tool(() => {
+    write_file("walk", walk)
+    write_file("closures", "Ford Lane")
+    expect run_command("revise walk map closures") == CommandResult {
+      stdout: walk,
+      stderr: """
+        No closure is on the route.
+        Check line 4 of your walk: the direction opens with Wexcombe Castle, but its leg begins at the corner of High Street and Mill Lane.
+        Total: 360 m.
+
+        """,
+    }
+  })
+}
