@@ -1,5 +1,7 @@
 import ./layout
+import ./routes { Blocks }
 import ./town
+import ./tracing
 
 fn report_on(steps: Str, closures: Str) -> Text {
   found = town.revised("Start at Market Cross.\n{steps}", closures)
@@ -129,3 +131,57 @@ test "a sentence that isn't labeled as the total isn't quoted" {
   )
   expect not report_on("{words}\n{one_step}", "High Street between a and b").contains("Check \"")
 }
+
+test "a direction's opening place is reported exactly when its leg begins elsewhere" (
+  turns: List<u8>,
+  places: [u8; 8],
+  shut: List<u8>,
+) {
+  set_time_limit(120s)
+  map = town.map()
+  route = town.wander(map, turns.first_items(7))
+  var steps = "", wanted = List<Text>()
+  for at, move in route {
+    // Each leg is one block, on a line of its own. Half of them name a place where there's one.
+    choice = Int(places[at])
+    here = map.places.first_where(place => place.corner == move.from and choice % 2 == 0)
+    place = here else map.places[choice % map.places.size]
+    lead = if at == 0 {
+      "1. From"
+    } else {
+      [".\n{at + 1}. At", ".\n{at + 1}. From", ".\n   Then, at", ",\n   and at"][choice / 10 % 4]
+    }
+
+    (point, street) = (map.heading(move).compass().word, map.streets[move.street].name)
+    steps.add("{lead} {place.name}, head {point} along {street} for {move.metres} m")
+    if place.corner != move.from {
+      wanted.push("Check line {at + 2} of your walk: the direction opens with {place.name}")
+    }
+  }
+
+  walk = guide.read(map, "Start at Market Cross.\n{steps}.")
+  trace = tracing.trace(map, walk)
+  expect trace.moves == route
+
+  // See sights.tests.
+  closed = Blocks.of(town.some_blocks(map, route, shut))
+  found = Revision(map, walk, trace, closed) catch _ { return }
+  lines = text(found, layout.lay_out(found).checks).lines()
+  expect lines.filter(line => line.starts_with("Check line")).map(line => copy line.cut(',').0)
+    == wanted
+}
+
+test "a place that doesn't open a direction raises no doubt" {
+  words = each(
+    "At Castle, there is a view. Turn left",
+    "[At Castle, rest.] Turn left",
+    "After passing Castle, turn left",
+    "At the pump, with Castle in view, turn left",
+  )
+  expect not report_on("{one_step}\n2. {words} into Fish Street for 100 m.", "").contains("Check")
+}
+
+expect report_on("Tours start at Market Cross.\n1. From the Quay, head east for 100 m.", "")
+  .contains(
+    "Check line 3 of your walk: the direction opens with the Quay, but its leg begins at Market Cross."
+  )
