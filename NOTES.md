@@ -3,7 +3,6 @@
 ## Open questions
 - Should the rule for directions that aren't understood go further? "Wander along it for 260 m", "Wander along leafy Dyers Row for 260 m", "..., then another 90 m", "Follow High Street, and north along Mill Lane for 180 m", and an unread leg before the first direction are all printed without that leg, even if it's closed. "..., then facing south, follow Mill Lane for 90 m" can be traced the wrong way. The report warns of each of these in a step, but the exit code is 0. The alternative is to refuse a walk with those warnings, or one whose labeled total is far from the traced length, which would stop some good walks too.
 - In a walk with no labeled total, should a last "A 180 m stroll up Mill Lane ends the day" be refused, if the legs before it come to about 180 m? The figure is taken for the total, as it is in "This 180 m walk has led you up Mill Lane", so the walk is printed without that leg.
-- Should a direction be refused if it begins at a place where the walker isn't? "At the Corn Exchange, turn left into Mill Lane" is accepted with no warning, and "Tours start at Market Cross on Sundays" wins over a first "From the Corn Exchange, head east". A refusal would also stop "After passing the Corn Exchange, turn left".
 - Is "Step 3:" or "**3.**" indented further than a first step's plain "1."? Its number stands further in, and would be left stray after a detour, so it's refused. The alternative is to read it as a step.
 
 ## Rules that must always hold
@@ -54,6 +53,7 @@
 - For that rule, a figure in a story between directions is the total only if the story is about the walk and repeats the stated total exactly. A spare figure in a direction never is.
 - A stray step number is reported first, and then a direction that isn't understood, ahead of any other fault in the walk. If the walk can't be traced, a story's "to" a place counts only if the last direction has no distance or destination.
 - The report points to a kept direction that says "into", "along" or the like of another street, or that has an unread compass point which its leg doesn't set off towards. It also points to a story with an order such as "head south", and to a distance after "for", "another", "further" or "then" that no leg uses.
+- A direction also opens with "At" or "From" after "then", "now", "and" or "finally", even in the middle of a sentence. Only `revise` reports a place where its leg doesn't begin, since `trace` has no report.
 - After a detour, the report points to a figure before or after the directions that's near the walk's old length, but wasn't taken for the total.
 - For the report of a total that wasn't updated, a label is "total distance" or "total length", unless it's of something else; a first "Distance", "Length" or "Total" before an amount, a colon or a dash; or one of those words with a colon and a unit after it. It's only looked for before the steps and after the last direction.
 - Nobody is sent up to a barrier and straight back, unless a sight is there, however far that is, or there'd be no walk left.

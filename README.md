@@ -70,6 +70,10 @@ next street. The last leg needs one of the first two. Every other sentence is a 
 anything in [square brackets]. Directions that don't fit the map, or that could go either of two
 ways, are refused with their line number.
 
+If a direction opens with "At" or "From" and a place on the map, and its leg in your walk doesn't
+begin there, the report names the place and gives the line, whatever is closed. It isn't refused,
+since a landmark can be seen from along the road.
+
 The steps are numbered in one sequence. Another numbered list, such as tips or notes, stays as it is.
 
 After the first step, a line is refused if its number has a letter, as in `3a.`, `3a)` or `Step 3a:`,

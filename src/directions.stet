@@ -115,7 +115,7 @@ pub fn Direction.add(edit self, later: Direction) {
 const lead_words = "at after when once from just by opposite outside here now then next finally "
   + "leave leaving cross pass with start starting begin beginning on exit where you"
 
-const connectives = "and then now finally"
+pub const connectives = "and then now finally"
 
 const stock_words = "turn bear veer go keep head take follow continue walk carry on straight ahead "
   + "left right sharp slightly back north south east west along into onto down up it for about "

@@ -2,14 +2,14 @@
 import ./asides
 import ./bearings
 import ./cues
-import ./directions { Direction }
+import ./directions { Direction, connectives }
 import ./distances { show }
 import ./figures
 import ./guide { Passage }
 import ./notices
 import ./printing
 import ./revision { Revision }
-import ./streets { Named }
+import ./streets { Named, PlaceId }
 
 // Prose that the program can't judge, and so leaves as it is.
 pub table Doubt | advice: Str {
@@ -128,6 +128,32 @@ fn total_doubts(revision: Revision) -> List<Text> {
   lines
 }
 
+// The place in "At the Old Mill, turn left" or "Then from the Quay, head west".
+fn opening_place(passage: Passage) -> PlaceId? {
+  said = passage.tokens.filter(token => not token.is_one_of("{connectives} the"))
+  [link, name, ..] = said[..] else return none
+  if link.is_one_of("at from") and name.name() is some(:place(place)) { place } else { none }
+}
+
+// Points to each direction that opens with a place where the author's leg doesn't begin.
+fn place_doubts(revision: Revision) -> List<Text> {
+  var lines = List<Text>()
+  for step in revision.guide.steps {
+    for passage in step.passages {
+      if passage.direction is none { continue }
+      place = revision.map.places[opening_place(passage) else continue]
+      start = revision.trace.leg(passage.leg)[0].from
+      if start == place.corner { continue }
+      lines.push(
+        "Check line {passage.line} of your walk: the direction opens with {place.name}, "
+          + "but its leg begins at {revision.map.describe(start)}."
+      )
+    }
+  }
+
+  lines
+}
+
 pub fn text(revision: Revision, checks: Set<(Int, Doubt)>) -> Text {
   var lines = List<Text>()
   for change in revision.changes {
@@ -146,6 +172,7 @@ pub fn text(revision: Revision, checks: Set<(Int, Doubt)>) -> Text {
   }
 
   for (step, doubt) in checks { lines.push("Check step {step}: {doubt.advice}.") }
+  lines.append(place_doubts(revision))
   lines.append(total_doubts(revision))
   lines.push("Total: {show(revision.itinerary.total)}.")
   lines.join("\n")
