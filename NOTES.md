@@ -66,5 +66,5 @@
 - The stories between two directions include any that open the following steps. But those in a direction's own step stay with its destination, even if a later step's story names another place.
 - "Step 3" and "steps 3 and 4" in the prose are renumbered. A reference to a step that's split or gone leads to the step that now has its first story, or else to the first that replaces it.
 - Steps that start again at 1 are refused, since "see step 1" could mean either.
-- A lettered or indented number ends the sentence before it if that has no full stop yet, and stops at a word such as "number", "step" or "in". After other words it does too, unless a step with that number is due there, the line ends with a name on the map or a distance, or it's a 1 after a colon or the like. "90m." is a distance, and a tab indents as much as one space.
+- A lettered or indented number ends the sentence before it if that has no full stop yet, and stops at a word such as "number", "step" or "in". After other words it does too, unless a step or a list item with that number is due there, the line ends with a name on the map or a distance, or it's a 1 after a colon or the like. "90m." is a distance, and a tab indents as much as one space.
 - Coordinates are rounded to whole metres. Two neighboring corners can't be at the same spot, and only one street may join them directly.

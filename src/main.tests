@@ -1236,6 +1236,11 @@ test "a number that's due is no part of a heading, or of a story with no full st
   expect_stray_number(steps, 5 + before.count("\n"), number.trim())
 }
 
+test "a direction in an indented list with no full stops is refused" with scenarios {
+  list = "Look for:\n   1. A crane\n   2. Turn right into Dyers Row for 260 m"
+  expect_stray_number("{to_dyers_row} {list}", 6, "2.")
+}
+
 test "a way back with a stray number is refused only if it turns the walker round" with scenarios {
   number = each("2a)", "   1.")
   expect_stray_number("{to_dyers_row}\n{number} Return via Mill Lane for 90 m.", 5, number.trim())

@@ -44,7 +44,8 @@ fn ends_sentence(map: StreetMap, text: Str, before: Item, item: Item, steps: [It
     return last.meaning is :word
   }
 
-  not is_due(item, steps)
+  is_next_in_list = Marker { ..item.marker, number: item.marker.number - 1 } == before.marker
+  not is_next_in_list and not is_due(item, steps)
 }
 
 // The first of the suspects that would open with a direction if it were a step. It takes the whole
