@@ -1,9 +1,8 @@
 # Notes
 
 ## Open questions
-- Should the rule for directions that aren't understood go further? "Wander along it for 260 m", "Wander along leafy Dyers Row for 260 m", "..., then another 90 m", "Follow High Street, and north along Mill Lane for 180 m", and an unread leg before the first direction are all printed without that leg, even if it's closed. "..., then facing south, follow Mill Lane for 90 m" can be traced the wrong way. The report warns of each of these in a step, but the exit code is 0. The alternative is to refuse a walk with those warnings, or one whose labeled total is far from the traced length, which would stop some good walks too.
-- In a walk with no labeled total, should a last "A 180 m stroll up Mill Lane ends the day" be refused, if the legs before it come to about 180 m? The figure is taken for the total, as it is in "This 180 m walk has led you up Mill Lane", so the walk is printed without that leg.
 - Is "Step 3:" or "**3.**" indented further than a first step's plain "1."? Its number stands further in, and would be left stray after a detour, so it's refused. The alternative is to read it as a step.
+- Should "1 km, 60 m" and "1 km and 60 m" be one distance too? Only white space joins two units, so such a total is printed as "1.06 km and 60 m", with no warning if it's within a tenth of the traced length.
 
 ## Rules that must always hold
 1. I can follow the revised steps from the same start to the same finish, with no jumps.
@@ -51,6 +50,7 @@
 - In the rule for directions that aren't understood, a word isn't "just before" a name if a comma, colon, semicolon or dash parts them. The text of a Markdown link isn't in square brackets.
 - A leg uses its figure again in another unit, as in "180 m (200 yards)", and its street's name until its distance or destination has been given. It uses "After 180 m along Mill Lane" if that gives or repeats the length of the leg before.
 - For that rule, a figure in a story between directions is the total only if the story is about the walk and repeats the stated total exactly. A spare figure in a direction never is.
+- The report's warnings never stop a walk, not even one about a labeled total that's far from the traced length.
 - A stray step number is reported first, and then a direction that isn't understood, ahead of any other fault in the walk. If the walk can't be traced, a story's "to" a place counts only if the last direction has no distance or destination.
 - The report points to a kept direction that says "into", "along" or the like of another street, or that has an unread compass point which its leg doesn't set off towards. It also points to a story with an order such as "head south", and to a distance after "for", "another", "further" or "then" that no leg uses.
 - A direction also opens with "At" or "From" after "then", "now", "and" or "finally", even in the middle of a sentence. Only `revise` reports a place where its leg doesn't begin, since `trace` has no report.

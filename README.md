@@ -207,16 +207,17 @@ Also checked on every run: the author's walk is searched for a direction that is
 proved that neither command prints a walk unless that search found none. That the search follows the
 rule above is only tested.
 
-The author's walk and the finished text are both searched for a stray step number on every run. It's
-proved that no walk is printed if either search found one. That the search follows the rule above is
-only tested.
+The author's walk is searched for a lettered or indented step number on every run, and so is the
+text that `revise` is about to print. It's proved that no walk is printed if either search found one.
+That the search follows the rule above is only tested.
 
-It's proved that `revise` prints no walk if a closure was refused. Which closures are unclear is only
-tested, against a list of every way along made-up streets.
+It's proved that `revise` prints no walk unless the file of closures was accepted. That an unclear
+closure makes it refuse the file is only tested, against a list of every way along made-up streets.
 
 Only tested: reading the three files, that the traced route is the one the author meant, that
 detours are short, that a leg keeps to one street, "bear" and "sharp", the flags on stories, that no
-story is lost, reworded or reordered, which figures are the total, the numbering and the report.
+story is lost, reworded or reordered, which figures are the total, that a distance in two units gives
+the same walk as in one, the numbering and the report.
 
 Two kinds of test make up walks and closures, and follow the result with a visitor who has none of
 the program's reader. One paces it out by its turns and distances alone, with the step numbers in any

@@ -117,7 +117,7 @@ fn revise(walk: Source, streets: Source, closures: Source) {
   // Nothing is printed but the very text that has been proofread.
   claim before write(printed, _) { last proofreading.is_faithful(_, printed) returned true }
 
-  // Nor is anything printed if a closure was refused.
+  // Nor is anything printed unless the file of closures was accepted.
   claim before write(_, _) { closure_file.read returned _ }
   claim never uses Stdout except [write]
 
