@@ -70,3 +70,22 @@ code=0
 test "$code" = 1
 test ! -s out
 grep -qF 'walk:5003: "Wander up Avenue 2 for 50 m."' err
+
+# One street in the shape of a ladder, which has more ways along it than could ever be listed.
+awk 'BEGIN {
+  for (n = 0; n < 2000; n++) {
+    print "corner top" n, 50 * n, 0
+    print "corner foot" n, 50 * n, -50
+    print "street Row 0: top" n " foot" n
+    if (n) print "street Row 0: top" (n - 1) " top" n "\nstreet Row 0: foot" (n - 1) " foot" n
+  }
+  print "place Home: top0"
+}' > map
+
+printf 'Start at Home.\n1. Head east along Row 0 for 100 m.\n' > walk
+echo 'Row 0 between top0 and top1999' > closures
+code=0
+"$PROGRAM" revise walk map closures > out 2> err || code=$?
+test "$code" = 2
+test ! -s out
+grep -qF 'closures:1: Row 0 has two ways' err
