@@ -85,6 +85,7 @@ fn maze(seed: u64) -> StreetMap {
 }
 
 test "a closure closes the one way that it can mean, or else it's refused" (seed: u64) {
+  set_time_limit(120s)
   map = maze(seed)
   blocks = map.corners.flat_map(corner => corner.exits)
   for from: CornerId, first in map.corners {

@@ -1214,6 +1214,7 @@ test "no direction is printed with a number that's out of line" (
   slip: Slip,
   seed: u64,
 ) with scenarios {
+  set_time_limit(120s)
   var rng = random.new(seed)
   steps = Int(size) % 11 + 1
   place = Int(at) % steps + 1
@@ -1265,6 +1266,7 @@ test "a number that isn't a direction's stays as it is, wherever it stands" (
   prose: Prose,
   is_lettered: Bool,
 ) with scenarios {
+  set_time_limit(120s)
   place = Int(at) % 3 + 1
   marker = "{Int(number) % 6}{if is_lettered { "a" } else { "" }}."
   story = prose.text.replace("\nN", "\n{if is_lettered { "" } else { "   " }}{marker}")

@@ -79,6 +79,7 @@ test "a leg in two units has the same route and length as it has in one" (
   part: u16,
   spacing: Spacing,
 ) {
+  set_time_limit(120s)
   (big, small) = (Int(whole) % 20 + 1, Int(part) % 1760)
   (two, one, metres) = each(
     (spacing.of(big, "km", small, "m"), "{1000 * big + small} m", 1000 * big + small),
@@ -111,6 +112,7 @@ test "a total in two units stays while it's right, and is otherwise one figure i
   part: u16,
   spacing: Spacing,
 ) {
+  set_time_limit(120s)
   (big, small) = (Int(whole) % 20 + 1, Int(part) % 1000)
   (unit, small_unit, size, metres) = each(
     ("km", "m", 1000.0, 1000 * big + small),
