@@ -1,8 +1,7 @@
 # Notes
 
 ## Open questions
-- Is "Step 3:" or "**3.**" indented further than a first step's plain "1."? Its number stands further in, and would be left stray after a detour, so it's refused. The alternative is to read it as a step.
-- Should "1 km, 60 m" and "1 km and 60 m" be one distance too? Only white space joins two units, so such a total is printed as "1.06 km and 60 m", with no warning if it's within a tenth of the traced length.
+- Does "Take the second left" still describe the leg before it, if that leg has its own distance or destination? A slip leaves the visitor at that very turning, and counting from there would send them wrong. So such a step is skipped whenever the step before it is, though not the other way round. The alternative is to leave it unskipped.
 
 ## Rules that must always hold
 1. I can follow the revised steps from the same start to the same finish, with no jumps.
@@ -20,6 +19,8 @@
 13. A closure that README.md's rule finds to have two ways never gives a printed walk.
 14. A printed walk never has a step number that README.md's rule refuses.
 15. Writing a distance in two units never changes the route or its length.
+16. With the old leaflet and the slip, I walk exactly `revise`'s route, and every turn on either is right as I arrive.
+17. The slip's total is the sum of the legs that I follow, and it tells of every sight that I miss.
 
 ## Other rules
 - A detour is the shortest open way from one end of the blocked stretch to the other. It leaves earlier or rejoins later only where that shortens the walk and costs no sight. So the author's route comes first, and the result isn't always the shortest walk from start to finish.
@@ -68,3 +69,9 @@
 - Steps that start again at 1 are refused, since "see step 1" could mean either.
 - A lettered or indented number ends the sentence before it if that has no full stop yet, and stops at a word such as "number", "step" or "in". After other words it does too, unless a step or a list item with that number is due there, the line ends with a name on the map or a distance, or it's a 1 after a colon or the like. "90m." is a distance, and a tab indents as much as one space.
 - Coordinates are rounded to whole metres. Two neighboring corners can't be at the same spot, and only one street may join them directly.
+- A labeled total that ends its sentence with "1 km and 60 m" or "1 km, 60 m" is one distance, and likewise in miles and yards. Elsewhere those are two.
+- A slip skips each step that directs a leg which is partly or wholly lost, or is reached another way. A step and the next with a direction are skipped together if the first's last leg has neither distance nor destination, or is still described in the second. Skipped steps in a row, with any story-only steps between them, make one section.
+- A section has the notice of each of its detours once, the leaflet's own numbers, and its whole route as a detour would give it. Under each direction are the sights that it reaches, once per section, each with the first of the section's steps that names it.
+- A slip's title is the leaflet's first line, if a blank line follows it and it has no start, step number or distance.
+- A slip's total adds its own figures to the legs that aren't skipped, counted as `revise` counts them with nothing closed.
+- `slip` refuses what `revise` does, and then a step number that's used twice. Otherwise, with no closure on the route, it prints nothing. Its report keeps the warnings of a misreading, with the leaflet's numbers.
