@@ -30,6 +30,7 @@
 - The total is a figure before the steps or after the last direction that's labeled as the distance, or that's within a quarter of the walk's length and worded as that, as in "this 2 km walk" or "you have walked 2 km". "The station is a 2 km walk from here" isn't. Walking times and distances so far aren't updated.
 - A distance may be written "1½ miles", "1 1/2 miles" or "1 200 m". A range, such as "150-200 m", counts as its middle, and gets the map's figure in parentheses.
 - The two units of "1 km 60 m" may be parted by a line break or a note in square brackets, but not by a blank line. Where they become one figure, the first unit keeps its spelling, as in "1.12 mile".
+- A labeled total of "1 km and 60 m" also ends its sentence with no full stop, if the next line begins with a capital. "1 km, and 60 m" is two distances.
 - A name doesn't run across the end of a sentence, or across a comma before an order, unless the map has that punctuation or it follows a short form such as "St". So "the wall. Walk on" isn't Wall Walk.
 - Up to about 22 degrees is "straight on", up to 45 is "bear", and over 135 is "sharp". The author's own "left" is accepted for any turn to that side.
 - With no distance to go by, the walker takes the first chance to do what the next direction says. That's the nearest corner from which the remaining directions fit, even if a farther one fits a figure more closely. A corner is passed over for a better one if it makes a landmark or a count of turnings wrong, or strains a turn, as when "left" would be a slight bend in the street.
@@ -69,7 +70,6 @@
 - Steps that start again at 1 are refused, since "see step 1" could mean either.
 - A lettered or indented number ends the sentence before it if that has no full stop yet, and stops at a word such as "number", "step" or "in". After other words it does too, unless a step or a list item with that number is due there, the line ends with a name on the map or a distance, or it's a 1 after a colon or the like. "90m." is a distance, and a tab indents as much as one space.
 - Coordinates are rounded to whole metres. Two neighboring corners can't be at the same spot, and only one street may join them directly.
-- A labeled total that ends its sentence with "1 km and 60 m" or "1 km, 60 m" is one distance, and likewise in miles and yards. Elsewhere those are two.
 - A slip skips each step that directs a leg which is partly or wholly lost, or is reached another way. A step and the next with a direction are skipped together if the first's last leg has neither distance nor destination, or is still described in the second. Skipped steps in a row, with any story-only steps between them, make one section.
 - A section has the notice of each of its detours once, the leaflet's own numbers, and its whole route as a detour would give it. Under each direction are the sights that it reaches, once per section, each with the first of the section's steps that names it.
 - A slip's title is the leaflet's first line, if a blank line follows it and it has no start, step number or distance.

@@ -17,6 +17,7 @@ pub fn Unit.spelled(word: Str) -> Unit? {
 pub data Distance {
   number: Span,
   rest: Span?,  // The "60 m" of "1 km 60 m", whose `number` and `unit` are those of the "1 km".
+  joint: Span? = none,  // The "and" or the comma before the rest, which only a total can have.
   unit: Unit,
   metres: u32,
   is_exact: Bool,  // It's a whole number of metres as written, so it can be added up.
@@ -69,50 +70,65 @@ fn is_space(gap: Str) -> Bool { unicode.trim(gap).is_empty() and gap.count("\n")
 // Whether a number and a unit can be one figure, unlike those of "in 1820, yards from the river".
 fn is_joined(gap: Str) -> Bool { gap == "-" or is_space(gap.trim_chars(ascii_set(" *_"))) }
 
-// A number and its unit, which take `size` words.
-type Amount { number: Span, value: F64, is_range: Bool, unit: Unit, size: Int }
+// A number and its unit.
+type Amount { number: Span, value: F64, is_range: Bool, unit: Unit }
 
-fn read_amount(text: Str, found: [Word]) -> Amount? {
-  size = try found.first_items(4).find_where(word => not word.is_number(text))
-  if size == 0 or not is_joined(found[size - 1].gap_before(found[size], text)) { return none }
-  unit = try Unit.spelled(found[size].key)
-  number = Span { start: found[0].span.start, end: found[size - 1].span.end }
+fn Amount.of(text: Str, number: Span, unit: Unit) -> Amount? {
   exact = read_number(number.of(text))
   value = try (exact else read_range(number.of(text)))
-  Amount { number, value, is_range: exact is none, unit, size: size + 1 }
+  Amount { number, value, is_range: exact is none, unit }
 }
 
-// The metres that follow whole kilometres, or the yards that follow whole miles.
-fn read_rest(text: Str, found: [Word], first: Amount) -> Amount? {
-  rest = try read_amount(text, found[first.size..])
-  is_whole = not first.is_range and first.value == first.value.floor()
-  goes_on = (first.unit, rest.unit) is (:kilometre, :metre) | (:mile, :yard)
-  gap = found[first.size - 1].gap_before(found[first.size], text)
-  if is_whole and goes_on and is_space(gap) { rest } else { none }
+// The amount that these words begin with, and how many of them it takes.
+fn read_amount(text: Str, found: [Word]) -> (Amount, Int)? {
+  size = try found.first_items(4).find_where(word => not word.is_number(text))
+  if size == 0 or not is_joined(found[size - 1].gap_before(found[size], text)) { return none }
+  number = Span { start: found[0].span.start, end: found[size - 1].span.end }
+  (try Amount.of(text, number, try Unit.spelled(found[size].key)), size + 1)
 }
 
-// The distance that these words of a text begin with, and how many of them it takes.
-pub fn read(text: Str, found: [Word]) -> (Distance, Int)? {
-  first = try read_amount(text, found)
-  rest = read_rest(text, found, first)
-  size = first.size + (rest?.size else 0)
+// Metres can follow whole kilometres, and yards can follow whole miles.
+fn Amount.goes_on_with(self, rest: Amount) -> Bool {
+  is_whole = not @is_range and @value == @value.floor()
+  is_whole and (@unit, rest.unit) is (:kilometre, :metre) | (:mile, :yard)
+}
 
+// The distance of one amount or two, whose last unit stops at `end`.
+fn added_up(first: Amount, rest: Amount?, end: Int) -> Distance? {
   // It's added up in the smaller unit, so that it's rounded just as one figure would be.
   least = rest?.unit else first.unit
   count = (first.unit.metres / least.metres).round() * first.value + (rest?.value else 0.0)
   metres = least.metres * count
   is_range = first.is_range or rest?.is_range == true
-  distance = Distance {
+  Distance {
     number: first.number,
-    rest: rest.map(more => Span { start: more.number.start, end: found[size - 1].span.end }),
+    rest: rest.map(more => Span { start: more.number.start, end }),
     unit: first.unit,
     metres: try u32.of(try metres.round().to_int()),
     is_exact: first.unit.is_metric()
       and not is_range
       and (metres - metres.round()).abs() < 0.000_001,
   }
+}
 
-  (distance, size)
+// The distance that these words of a text begin with, and how many of them it takes.
+pub fn read(text: Str, found: [Word]) -> (Distance, Int)? {
+  (first, size) = try read_amount(text, found)
+  if read_amount(text, found[size..]) is some((rest, more))
+      and first.goes_on_with(rest)
+      and is_space(found[size - 1].gap_before(found[size], text)) {
+    return (try added_up(first, rest, found[size + more - 1].span.end), size + more)
+  }
+
+  (try added_up(first, none, found[size - 1].span.end), size)
+}
+
+// Makes one distance of the two in "1 km and 60 m", if their units allow. They stop at `end`.
+pub fn Distance.joined(self, text: Str, joint: Span, later: Distance, end: Int) -> Distance? {
+  first = try Amount.of(text, @number, @unit)
+  rest = try Amount.of(text, later.number, later.unit)
+  if @rest is not none or not first.goes_on_with(rest) { return none }
+  Distance { ..try added_up(first, rest, end), joint }
 }
 
 pub fn Unit.is_metric(self) -> Bool { self is :metre | :kilometre }

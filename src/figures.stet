@@ -1,9 +1,10 @@
 // The numbers in the author's prose that a detour changes: the total, and references to steps.
+import unicode
 import ./distances { Distance, Unit }
 import ./guide { Passage }
 import ./sentences { Token }
 import ./wording { Edit }
-import ./words { Word }
+import ./words { Span, Word }
 
 const walks = "walk stroll ramble hike route tour trail circuit loop"
 const measures = "total distance length"
@@ -33,6 +34,49 @@ fn is_labeled(before: [Token]) -> Bool {
     and (total.follows_pause()
       or subject.all(token => token.word == "the")
       or subject.any(token => token.is_one_of(walks)))
+}
+
+// The "and" or the comma that comes straight after the first of these tokens, and the position of
+// the token after that.
+fn joint_after(tokens: [Token]) -> (Span, Int)? {
+  next = try tokens.get(1)
+  if unicode.trim(next.gap) == "," {
+    start = tokens[0].span.end + try next.gap.find(',')
+    return (Span { start, end: start + 1 }, 1)
+  }
+
+  gaps = next.gap + (try tokens.get(2)).gap
+  if next.word == "and" and unicode.trim(gaps).is_empty() { (next.span, 2) } else { none }
+}
+
+// Reads "1 km and 60 m" or "1 km, 60 m" as one token, if it ends its sentence. Returns how many
+// tokens it replaces. A heading has no full stop, so a new line with a capital ends it too.
+fn joined_figure(text: Str, tokens: [Token]) -> (Token, Int)? {
+  first = try tokens[0].distance()
+  (joint, at) = try joint_after(tokens)
+  if tokens.get(at + 1) is some(next) and not (next.gap.has('\n') and next.is_capitalized(text)) {
+    return none
+  }
+
+  span = Span { ..tokens[0].span, end: tokens[at].span.end }
+  whole = try first.joined(text, joint, try tokens[at].distance(), span.end)
+  (Token { ..tokens[0], span, meaning: :distance(whole) }, at + 1)
+}
+
+// A story's tokens, with one distance for a labeled total that ends it with two figures.
+pub fn with_joined_totals(text: Str, tokens: [Token]) -> List<Token> {
+  var found = List<Token>(), at = 0
+  while at < tokens.size {
+    if joined_figure(text, tokens[at..]) is some((token, size)) and is_labeled(found) {
+      found.push(token)
+      at += size
+    } else {
+      found.push(tokens[at])
+      at += 1
+    }
+  }
+
+  found
 }
 
 // Whether the words at `at` go on to make a length that of some other way, as "back to the car" and

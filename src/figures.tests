@@ -75,3 +75,42 @@ test "every number of a reference is renumbered, however they're joined" {
 }
 
 expect renumbered("See step 2 and 3 other mills.") == "See step 5 and 3 other mills."
+
+test "a labeled total that ends its sentence with two joined figures is replaced as a whole" {
+  words = each(
+    "Total distance: FAR",
+    "Total distance: FAR. Allow an hour.",
+    "**Length is about FAR.**",
+    "Time: 1 hour | Total distance: FAR!",
+    "- Distance: FAR\n- Time: 1 hour",
+  )
+  joint = each(" and ", ", ", ",", " and\n  ", "\nand ", ",\n", "\u{a0}and\u{a0}")
+  (written, wanted) = each(("1 km{joint}60 m", "1.234 km"), ("2 miles{joint}9 yd", "0.77 miles"))
+  expect retotaled(words.replace("FAR", written)) == words.replace("FAR", wanted)
+
+  right = words.replace("FAR", "1 km{joint}234 m")
+  expect retotaled(right) == right
+}
+
+expect retotaled("Distance: 1 km [flat] and [about] 60 m.") == "Distance: 1.234 km [flat] [about]."
+
+test "other joined figures stay two distances" {
+  words = each(
+    "Total distance: FAR km, 60 m of it uphill.",
+    "Total distance: FAR km and 60 m\nof climbing.",
+    "Total distance: FAR km, and 60 m.",
+    "Total distance: FAR km or 60 m.",
+    "Total distance: FAR km and 60 yards.",
+    "Total distance: FAR km and",
+    "This walk covers FAR km and 60 m.",
+  )
+  expect retotaled(words.replace("FAR", "1")) == words.replace("FAR", "1.234")
+}
+
+expect retotaled("Distance: {each("1.5 km", "1 km 5 m")} and 60 m.")
+  == "Distance: 1.234 km and 60 m."
+
+test "joined figures in a direction are two distances, whatever comes before them" {
+  step = "1. From Market Cross, follow High Street, total distance 1 km{each(" and", ",")} 60 m."
+  expect guide.read(town.map(), step).legs[0].direction.distance?.metres == 1000
+}

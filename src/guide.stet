@@ -1,5 +1,6 @@
 // Reads a walk: its numbered steps, the legs that they describe, and all of the text around them.
 import ./directions { Direction }
+import ./figures
 import ./numbering { Item, Marker }
 import ./problem { Problem }
 import ./sentences { Sentence, Token }
@@ -104,7 +105,7 @@ fn passages(map: StreetMap, section: Section, turns_round: fn(Direction) -> Bool
         line,
         opens_sentence: at == 0,
         offset: span.start,
-        tokens,
+        tokens: if direction is none { figures.with_joined_totals(text, tokens) } else { tokens },
         direction,
       })
 

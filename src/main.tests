@@ -1335,6 +1335,16 @@ test "a total in two units is replaced as a whole" with scenarios {
   )
 }
 
+test "a labeled total that's joined by 'and' or a comma is replaced as a whole" with scenarios {
+  with_tool(() => {
+    total = each("1 km and 150 m", "1 km, 150 m")
+    write_file("walk", example_walk.utf8_lossy().replace("1.15 km", total))
+    outcome = run_command("revise walk map closures")
+    expect (outcome.exit_code, outcome.stdout) == (0, example_revised.utf8_lossy())
+    expect not outcome.stderr.contains("missing leg")
+  })
+}
+
 test "a total in words is left as it is, and the report says so" with scenarios {
   with_tool(() => {
     steps = out_and_back.cut_text("\n4.").0

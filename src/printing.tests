@@ -118,8 +118,13 @@ test "a total in two units stays while it's right, and is otherwise one figure i
     ("km", "m", 1000.0, 1000 * big + small),
     ("miles", "yards", 1609.344, ((1760 * big + small) * 9144 + 5000) / 10_000),
   )
-  words = each("Total distance: FAR.", "**This FAR walk is flat.**")
-  written = words.replace("FAR", spacing.of(big, unit, small, small_unit))
+  (words, joint) = each(
+    ("Total distance: FAR.", ""),
+    ("**This FAR walk is flat.**", ""),
+    ("Total distance: FAR.", " and"),
+    ("Total distance: FAR.", ","),
+  )
+  written = words.replace("FAR", spacing.of(big, "{unit}{joint}", small, small_unit))
   walk = "{written}\n1. Head east to Hill.\n2. Turn left to Inn."
   expect printed(long_walk(metres - 100, walk, "")).contains("\n{written}\n1. ")
 

@@ -23,11 +23,14 @@ pub fn apply(text: Str, edits: [Edit], offset: Int = 0) -> Text {
 
 // Makes a distance in the passage one figure in its first unit. A note between its units stays.
 pub fn restated(passage: Passage, stated: Distance, metres: Int) -> List<Edit> {
-  number = Edit { span: stated.number, text: stated.unit.number_for(metres) }
-  rest = stated.rest else return [number]
-  before = passage.text[..rest.start - passage.offset]
-  (_, space) = unicode.split_suffix_where(before, c => c.is_space())
-  [number, Edit { span: Span { ..rest, start: rest.start - space.size }, text: "" }]
+  var edits: List<Edit> = [Edit { span: stated.number, text: stated.unit.number_for(metres) }]
+  for spare in [stated.joint, stated.rest].filter_map(span => span) {
+    before = passage.text[..spare.start - passage.offset]
+    (_, space) = unicode.split_suffix_where(before, c => c.is_space())
+    edits.push(Edit { span: Span { ..spare, start: spare.start - space.size }, text: "" })
+  }
+
+  edits
 }
 
 pub fn capitalized(text: Str) -> Text {
