@@ -242,3 +242,37 @@ pub fn plan(
   total = legs.sum(leg => leg.metres)
   Itinerary { legs, total }
 }
+
+// The legs for a visitor who has the old leaflet and a slip. Those of the author's that aren't
+// skipped have to be whole, and count as they do with nothing closed. The rest of the route is
+// divided and measured as a detour is.
+pub fn with_slip(
+  map: StreetMap,
+  guide: Guide,
+  trace: Trace,
+  spliced: Spliced,
+  is_skipped: [Bool],
+) -> Itinerary {
+  claim describes(result.legs, map, guide, spliced.moves)
+
+  leg_of = sources(trace, spliced).map(source => if is_skipped[try source] { none } else { source })
+  cuts = List.filled_by(spliced.moves.size, at => starts_leg(map, spliced, leg_of, at))
+  legs = divide(map, spliced.moves, cuts).map(course => {
+    source = leg_of[course.first]
+    leg = Leg {
+      course,
+      source,
+      is_whole: source is some(own) and trace.leg(own).size == course.end - course.first,
+      metres: streets.length(spliced.moves[course.first..course.end]),
+    }
+
+    if leg.is_whole and authors_figure(guide, spliced.moves, leg) is some(metres) {
+      Leg { ..leg, metres }
+    } else {
+      leg
+    }
+  })
+
+  total = legs.sum(leg => leg.metres)
+  Itinerary { legs, total }
+}
