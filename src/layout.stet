@@ -99,15 +99,16 @@ fn Layout.add_passage(edit self, revision: Revision, passage: Passage, text: Str
 // Gives notice of the changes that begin by this position of the revised route.
 fn Layout.announce(edit self, revision: Revision, position: Int) {
   while revision.changes.get(@next_change) is some(change) and change.first <= position {
-    @add_line(revision, notices.for_change(revision, change))
+    @add_line(revision, "[{notices.for_change(revision, change)}]")
     @next_change += 1
   }
 }
 
 fn Layout.add_fresh_leg(edit self, revision: Revision) {
   if @room != :any_direction { @open_step(revision) }
-  @announce(revision, revision.itinerary.legs[@next_leg].course.first)
-  @add_line(revision, wording.fresh(revision, @next_leg))
+  leg = revision.itinerary.legs[@next_leg]
+  @announce(revision, leg.course.first)
+  @add_line(revision, wording.fresh(revision, leg))
   @room = :stories_only
   @next_leg += 1
 }

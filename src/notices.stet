@@ -155,7 +155,7 @@ pub fn losses(revision: Revision) -> List<Losses> {
 // Heads a detour. It names every sight that's lost, whether or not a story does.
 pub fn for_change(revision: Revision, change: Change) -> Text {
   reason = "Detour: the way along {closed_streets(revision, change)} is closed."
-  "[{([reason] + lost_in(revision, change).sentences(revision)).join(" ")}]"
+  ([reason] + lost_in(revision, change).sentences(revision)).join(" ")
 }
 
 // `due` is how far along the revised route a story belongs. `flag` is empty if its sights are kept.

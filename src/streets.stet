@@ -134,14 +134,16 @@ pub fn StreetMap.onward(self, move: Move) -> Move? {
   exits.min_by(exit => @heading(move).angle_to(@heading(exit)))
 }
 
-// Names a corner as a visitor would know it.
-pub fn StreetMap.describe(self, corner: CornerId) -> Text {
+// Names a corner as a visitor would know it. Returns none if it has only a label.
+pub fn StreetMap.corner_name(self, corner: CornerId) -> Text? {
   if @places.first_where(place => place.corner == corner) is some(place) { return place.name }
 
   var names = List<Text>()
   for exit in @corners[corner].exits { names.push_unique(@streets[exit.street].name) }
-  match names[..] {
-    [first, second, ..] => "the corner of {first} and {second}"
-    else => "corner {@corners[corner].label}"
-  }
+  [first, second, ..] = names[..] else return none
+  "the corner of {first} and {second}"
+}
+
+pub fn StreetMap.describe(self, corner: CornerId) -> Text {
+  @corner_name(corner) else "corner {@corners[corner].label}"
 }

@@ -3,7 +3,7 @@ import unicode
 import ./directions { Direction }
 import ./distances { Distance }
 import ./guide { Passage }
-import ./itinerary { follows_on }
+import ./itinerary { Leg, follows_on }
 import ./revision { Revision }
 import ./tracing
 import ./words { Span }
@@ -48,14 +48,14 @@ pub fn list(names: [Text]) -> Text {
 }
 
 // "Into", or "along" if the walker stays on one street.
-fn link(revision: Revision, index: Int) -> Str {
-  (moves, first) = (revision.spliced.moves, revision.itinerary.legs[index].course.first)
+fn link(revision: Revision, leg: Leg) -> Str {
+  (moves, first) = (revision.spliced.moves, leg.course.first)
   if moves[first - 1].street == moves[first].street { "along" } else { "into" }
 }
 
 // Where the leg stops: at the next street to take, or else at a place.
-fn destination(revision: Revision, index: Int) -> Str? {
-  end = revision.itinerary.legs[index].course.end
+fn destination(revision: Revision, leg: Leg) -> Str? {
+  end = leg.course.end
   last = revision.spliced.moves[end - 1]
   if revision.spliced.moves.get(end) is some(next) and next.street != last.street {
     return revision.map.streets[next.street].name
@@ -64,19 +64,18 @@ fn destination(revision: Revision, index: Int) -> Str? {
   revision.map.places.first_where(place => place.corner == last.to)?.name
 }
 
-// A direction for the leg at `index`, in the program's own words.
-pub fn fresh(revision: Revision, index: Int) -> Text {
-  leg = revision.itinerary.legs[index]
+// A direction for a leg of the revised route, in the program's own words.
+pub fn fresh(revision: Revision, leg: Leg) -> Text {
   first = revision.moves_of(leg)[0]
   street = revision.map.streets[first.street].name
   way = if leg.course.turn is some(turn) {
-    "{turn.phrase} {link(revision, index)} {street} and follow it"
+    "{turn.phrase} {link(revision, leg)} {street} and follow it"
   } else {
     start = revision.guide.start.in_direction.map(name => "start at {name} and ") else ""
     "{start}head {revision.map.heading(first).compass().word} along {street}"
   }
 
-  end = destination(revision, index).map(name => " to {name}") else ""
+  end = destination(revision, leg).map(name => " to {name}") else ""
   capitalized("{way} for {distances.show(leg.metres)}{end}.")
 }
 
@@ -98,7 +97,7 @@ fn turn_edits(
   var edits: List<Edit> = [Edit { span: direction.phrase, text: cased_like(said, order) }]
   if is_turn and direction.link is some(span) {
     space = if span.start == direction.phrase.end { " " } else { "" }
-    edits.push(Edit { span, text: space + link(revision, index) })
+    edits.push(Edit { span, text: space + link(revision, revision.itinerary.legs[index]) })
   }
 
   edits
@@ -162,9 +161,10 @@ fn distance_edits(
 // Replaces the destination if the leg now stops short of it.
 fn destination_edit(revision: Revision, index: Int, direction: Direction) -> Edit? {
   span = try direction.destination_words
-  moves = revision.moves_of(revision.itinerary.legs[index])
+  leg = revision.itinerary.legs[index]
+  moves = revision.moves_of(leg)
   if revision.map.is_at(moves[moves.size - 1].to, try direction.destination) { return none }
-  if destination(revision, index) is some(name) { return Edit { span, text: "to {name}" } }
+  if destination(revision, leg) is some(name) { return Edit { span, text: "to {name}" } }
   Edit { span: Span { ..span, start: span.start - 1 }, text: "" }
 }
 

@@ -7,7 +7,7 @@ fn legs_of(steps: Str, closures: Str) -> List<Text> {
   passages = found.guide.steps.flat_map(step => step.passages)
   List.filled_by(found.itinerary.legs.size, index => {
     leg = found.itinerary.legs[index]
-    if not leg.keeps_words { return fresh(found, index) }
+    if not leg.keeps_words { return fresh(found, leg) }
     own = passages.filter(passage => leg.source == passage.leg)
     own.filter_map(passage => corrected(found, index, passage, try passage.direction)).join(" ")
   })
