@@ -22,7 +22,13 @@ fn section_lines(revision: Revision, slip: Slip, section: Section) -> List<Text>
     lines.push("From {revision.map.corner_name(revision.moves_of(leg)[0].from) else "there"}:")
   }
 
-  for leg in legs { lines.push("- {wording.fresh(revision, leg)}") }
+  for at, leg in legs {
+    lines.push("- {wording.fresh(revision, leg)}")
+    for visit in section.visits[at] {
+      step = visit.step.map(number => " (step {number})") else ""
+      lines.push("  See {revision.map.places[visit.sight].name}{step}.")
+    }
+  }
 
   next = steps.get(section.run.end_step)
   lines.push(

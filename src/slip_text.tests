@@ -85,3 +85,35 @@ test "a section with nothing to walk has no 'From'" {
 
     """
 }
+
+// The slip's sights, with a dash for each direction. Middle Row has three more than usual.
+fn sights_on(steps: Str, closures: Str) -> Text {
+  map_text = "{town.map_text}\nsight Well: f\nsight Trough: f\nsight Stocks: e"
+  slip_on(map_text, "Start at Market Cross.\n{steps}", closures)
+    .lines()
+    .filter(line => line.starts_with("- ") or line.starts_with("  "))
+    .map(line => line.strip_prefix("  See ") else "-")
+    .join(" ")
+}
+
+test "each sight comes under the direction that reaches it, with the first step that names it" {
+  steps = """
+    1. Head north along West Street for 100 m. Trough is round the corner.
+    2. Turn right into Middle Row, passing Well.
+    3. Well is deep, and St. Anne's Church is old. [Trough is dry.]
+    4. Turn left into East Street to Castle.
+    5. Trough was moved in 1900.
+    """
+
+  // The section sets out from Stocks, so it doesn't reach them.
+  expect sights_on(steps, "East Street")
+    == "- Well (step 2). Trough. St. Anne's Church (step 3). - - Castle (step 4)."
+}
+
+test "a sight is named once in a section, but again in the next" {
+  out = "1. Head east for 100 m. Turn left for 100 m."
+  back = "Turn back for 100 m. Turn left for 100 m. Turn left for 100 m."
+  closures = "High Street between a and b\nHigh Street between b and c"
+  expect sights_on("{out} Turn right for 100 m. {back}", closures).count("Well") == 1
+  expect sights_on("{out}\n2. Turn right for 100 m.\n3. {back}", closures).count("Well") == 2
+}

@@ -1,12 +1,24 @@
 // Everything that's decided about a slip, before any of it is put into words.
-import ./itinerary { Itinerary, describes }
+import ./guide { Step }
+import ./itinerary { Itinerary, Leg, describes }
 import ./revision { Revision }
+import ./sights
 import ./skips { Run }
 import ./splice { Change }
+import ./streets { CornerId, Named, PlaceId }
+
+// `step` is the number of the section's first step that names the sight.
+pub data Visit { sight: PlaceId, step: Int? }
 
 // The skipped steps give way to the legs first..end of the slip's itinerary. There are none if the
 // walk now ends where those steps begin.
-pub data Section { run: Run, changes: List<Change>, first: Int, end: Int }
+pub data Section {
+  run: Run,
+  changes: List<Change>,
+  first: Int,
+  end: Int,
+  visits: List<List<Visit>>,  // For each of those legs, the sights that it's the first to reach.
+}
 
 // The itinerary has all that the visitor walks. A leg with a source is followed in the leaflet, and
 // any other on the slip.
@@ -15,6 +27,42 @@ pub data Slip { itinerary: Itinerary, sections: List<Section> }
 // How many of the changes begin before this leg of the author's does.
 fn changes_before(revision: Revision, leg: Int) -> Int {
   revision.changes.partition_point(change => change.from < revision.trace.bounds[leg])
+}
+
+// The number of the first of these steps that has each name.
+fn first_mentions(steps: [Step]) -> Map<Named, Int> {
+  var numbers = Map<Named, Int>()
+  for step in steps {
+    for named in step.passages.flat_map(passage => passage.names()) {
+      _ = numbers.get_or_insert(named, step.marker.number)
+    }
+  }
+
+  numbers
+}
+
+// `on_route` has the sights at each corner of the revised route.
+fn visits(
+  revision: Revision,
+  on_route: Map<CornerId, List<PlaceId>>,
+  run: Run,
+  legs: [Leg],
+) -> List<List<Visit>> {
+  numbers = first_mentions(revision.guide.steps[run.first_step..run.end_step])
+  var found = List<List<Visit>>(), reached = Set<CornerId>()
+  for leg in legs {
+    var seen = List<Visit>()
+    for move in revision.moves_of(leg) {
+      here = on_route.get(move.to) else continue
+      if reached.has(move.to) { continue }
+      reached.add(move.to)
+      for sight in here { seen.push(Visit { sight, step: numbers.get(:place(sight)) }) }
+    }
+
+    found.push(seen)
+  }
+
+  found
 }
 
 pub fn plan(revision: Revision) -> Slip {
@@ -28,6 +76,7 @@ pub fn plan(revision: Revision) -> Slip {
 
   walked =
     itinerary.with_slip(revision.map, revision.guide, revision.trace, revision.spliced, is_skipped)
+  on_route = sights.along(revision.map, revision.spliced.moves)
   var sections = List<Section>(), end = 0, next_leg = 0
   for run in runs {
     // Each leg that isn't skipped is one leg of the itinerary.
@@ -37,7 +86,13 @@ pub fn plan(revision: Revision) -> Slip {
     next_leg = run.end_leg
 
     (from, to) = (changes_before(revision, run.first_leg), changes_before(revision, run.end_leg))
-    sections.push(Section { run, changes: revision.changes[from..to], first, end })
+    sections.push(Section {
+      run,
+      changes: revision.changes[from..to],
+      first,
+      end,
+      visits: visits(revision, on_route, run, walked.legs[first..end]),
+    })
   }
 
   Slip { itinerary: walked, sections }
