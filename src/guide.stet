@@ -159,7 +159,7 @@ fn named_corner(map: StreetMap, names: [Named]) -> (CornerId, Text)? {
 
 // `passages` end with the first direction. "Start at X" is the surest sign, then "the walk begins
 // at X", and then "From X, head north".
-fn find_start(map: StreetMap, passages: [Passage]) -> Start? {
+pub fn find_start(map: StreetMap, passages: [Passage]) -> Start? {
   var found = List<(Int, Start)>()
   for passage in passages {
     cue = passage.tokens.find_where(token => token.is_one_of("start starts begin begins meet"))

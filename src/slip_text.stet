@@ -1,9 +1,30 @@
 // Words the slip that's handed out with an unchanged leaflet.
 import ./distances
+import ./figures
+import ./guide { Guide }
 import ./notices
 import ./revision { Revision }
+import ./sentences
 import ./slips { Section, Slip }
+import ./streets { StreetMap }
 import ./wording
+
+// Even one in square brackets would be out of date.
+fn has_distance(map: StreetMap, line: Str) -> Bool {
+  sentences.split(map, line.replace("[", "("))
+    .any(sentence => sentence.tokens.any(token => token.distance() is not none))
+}
+
+// The leaflet's first line, if it stands alone before the steps and has no start or distance.
+fn title(map: StreetMap, walk: Guide) -> Text? {
+  opening = walk.opening.map(passage => passage.gap + passage.text).join("") + walk.steps[0].gap
+  [line, next, ..] = opening.lines()[..] else return none
+  if line.is_blank() or not next.is_blank() { return none }
+
+  passages = walk.opening.filter(passage => passage.line == 1)
+  has_total = has_distance(map, line) or passages.any(passage => figures.has_label(passage))
+  if has_total or guide.find_start(map, passages) is not none { none } else { line }
+}
 
 fn section_lines(revision: Revision, slip: Slip, section: Section) -> List<Text> {
   var lines = Set.of(section.changes.map(change => notices.for_change(revision, change))).keys()
@@ -40,6 +61,7 @@ fn section_lines(revision: Revision, slip: Slip, section: Section) -> List<Text>
 
 pub fn text(revision: Revision, slip: Slip) -> Text {
   var parts = slip.sections.map(section => section_lines(revision, slip, section).join("\n"))
+  if title(revision.map, revision.guide) is some(line) { parts.insert(0, line) }
   parts.push("Total distance: {distances.show(slip.itinerary.total)}.\n")
   parts.join("\n\n")
 }

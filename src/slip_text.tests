@@ -117,3 +117,36 @@ test "a sight is named once in a section, but again in the next" {
   expect sights_on("{out} Turn right for 100 m. {back}", closures).count("Well") == 1
   expect sights_on("{out}\n2. Turn right for 100 m.\n3. {back}", closures).count("Well") == 2
 }
+
+// What comes before the slip's first section.
+fn heading(opening: Str) -> Text {
+  walk = "{opening}1. From Market Cross, head east for 100 m.\n\n2. Turn left for 100 m."
+  slip_on(town.map_text, walk, "Mill Lane").cut_text("Detour: ").0
+}
+
+test "a first line that stands alone is the title, as it was typed" {
+  line = each(
+    "A Walk",
+    "  # From Market Cross to the Old Mill. [Draft]",
+    "Where it all begins: 1066",
+    "3. The Mill Walk",
+  )
+  rest = each("\n\n", "\n \t\n\n", "\n\nDistance: 200 m. Start at Market Cross.\n")
+  expect heading(line + rest) == "{line}\n\n"
+}
+
+test "there's no title if the first line runs on, or has a start, a step or a distance" {
+  opening = each(
+    "",
+    "\n\n",
+    "A Walk\n",
+    "A Walk\nby a Local\n\n",
+    "Start at Market Cross.\n\n",
+    "A Walk. We meet at Market Cross.\n\n",
+    "0. Before you set out\n\n",
+    "A 200 m Walk\n\n",
+    "A Walk [¼ mile]\n\n",
+    "Total distance: half a mile\n\n",
+  )
+  expect heading(opening) == ""
+}
