@@ -9,6 +9,7 @@ import ./guide { Passage }
 import ./notices
 import ./printing
 import ./revision { Revision }
+import ./slips { Slip }
 import ./streets { Named, PlaceId }
 
 // Prose that the program can't judge, and so leaves as it is.
@@ -75,12 +76,9 @@ pub fn has_unread_figure(passage: Passage) -> Bool {
   false
 }
 
-// The doubts about a passage that's kept. `source` is the author's leg that it goes with.
-pub fn doubts(revision: Revision, passage: Passage, source: Int) -> List<Doubt> {
+// The signs that a passage of a step wasn't read as the author meant.
+fn misreadings(revision: Revision, passage: Passage) -> List<Doubt> {
   var found = List<Doubt>()
-  leg = revision.first_part(source).map(index => revision.itinerary.legs[index])
-  if has_sides(passage) and (leg?.arrives_anew else true) { found.push(:sides) }
-  if leg?.is_whole == false { found.push(:shortened) }
   if has_unread_figure(passage) { found.push(:unread_figure) }
   if passage.direction is some(direction) {
     if has_unread_way(revision, passage, direction) { found.push(:unread_way) }
@@ -98,6 +96,24 @@ pub fn doubts(revision: Revision, passage: Passage, source: Int) -> List<Doubt> 
   found
 }
 
+// The doubts about a passage that's kept. `source` is the author's leg that it goes with.
+pub fn doubts(revision: Revision, passage: Passage, source: Int) -> List<Doubt> {
+  var found = List<Doubt>()
+  leg = revision.first_part(source).map(index => revision.itinerary.legs[index])
+  if has_sides(passage) and (leg?.arrives_anew else true) { found.push(:sides) }
+  if leg?.is_whole == false { found.push(:shortened) }
+  found + misreadings(revision, passage)
+}
+
+fn quoted(passage: Passage) -> Text { "\"{passage.text.words().list().join(" ")}\"" }
+
+// Points to a labeled total that's far from the traced length, which is `metres`.
+fn missing_leg(passage: Passage, metres: Int) -> Text? {
+  totals = figures.labeled_totals(passage)
+  if totals.all(total => 10 * (total.metres - metres).abs() <= metres) { return none }
+  "Check for a missing leg: {quoted(passage)} is far from the {show(metres)} that was traced."
+}
+
 // Points to a total that may count a leg which wasn't read, to one that wasn't updated, and to each
 // guess about a figure.
 fn total_doubts(revision: Revision) -> List<Text> {
@@ -105,10 +121,8 @@ fn total_doubts(revision: Revision) -> List<Text> {
   var lines = List<Text>()
   for passage in printing.outside_legs(revision.guide) {
     (totals, labeled) = (figures.totals(passage, metres), figures.labeled_totals(passage))
-    quote = "\"{passage.text.words().list().join(" ")}\""
-    if labeled.any(total => 10 * (total.metres - metres).abs() > metres) {
-      lines.push("Check for a missing leg: {quote} is far from the {show(metres)} that was traced.")
-    }
+    quote = quoted(passage)
+    if missing_leg(passage, metres) is some(line) { lines.push(line) }
 
     is_guessed = labeled.is_empty()
       and figures.with_total(passage, metres, revision.itinerary.total) != passage.text
@@ -154,7 +168,8 @@ fn place_doubts(revision: Revision) -> List<Text> {
   lines
 }
 
-pub fn text(revision: Revision, checks: Set<(Int, Doubt)>) -> Text {
+// The detours, the missed sights, and the steps and lines to read over.
+fn findings(revision: Revision, checks: Set<(Int, Doubt)>) -> List<Text> {
   var lines = List<Text>()
   for change in revision.changes {
     before = streets.length(revision.trace.moves[change.from..change.to])
@@ -172,8 +187,28 @@ pub fn text(revision: Revision, checks: Set<(Int, Doubt)>) -> Text {
   }
 
   for (step, doubt) in checks { lines.push("Check step {step}: {doubt.advice}.") }
-  lines.append(place_doubts(revision))
-  lines.append(total_doubts(revision))
+  lines + place_doubts(revision)
+}
+
+pub fn text(revision: Revision, checks: Set<(Int, Doubt)>) -> Text {
+  var lines = findings(revision, checks) + total_doubts(revision)
   lines.push("Total: {show(revision.itinerary.total)}.")
+  lines.join("\n")
+}
+
+// The leaflet stays as it is, so this only warns of what may have been misread, in any of its
+// steps.
+pub fn for_slip(revision: Revision, slip: Slip) -> Text {
+  var checks = Set<(Int, Doubt)>()
+  for step in revision.guide.steps {
+    for doubt in step.passages.flat_map(passage => misreadings(revision, passage)) {
+      checks.add((step.marker.number, doubt))
+    }
+  }
+
+  metres = streets.length(revision.trace.moves)
+  var lines = findings(revision, checks)
+    + printing.outside_legs(revision.guide).filter_map(passage => missing_leg(passage, metres))
+  lines.push("Total: {show(slip.itinerary.total)}.")
   lines.join("\n")
 }

@@ -185,3 +185,37 @@ expect report_on("Tours start at Market Cross.\n1. From the Quay, head east for 
   .contains(
     "Check line 3 of your walk: the direction opens with the Quay, but its leg begins at Market Cross."
   )
+
+fn slip_report_on(steps: Str, closures: Str) -> Text {
+  found = town.revised("Start at Market Cross.\n{steps}", closures)
+  for_slip(found, slips.plan(found))
+}
+
+test "a slip's report warns of each misreading, by the leaflet's numbers, and of nothing else" {
+  steps = """
+    1. Follow High Street for 95 m to the bank, then another 20 m.
+    3. Turn left into leafy Mill Lane for 100 m. Mill Lane is steep. Most people turn left here.
+    5. Turn right into Middle Row for 200 m, making your way west. A pump is on your right.
+    7. At the Quay, turn left into East Street for 100 m.
+
+    Distance: 900 m. You have walked 500 m. It comes to 500 m. Total length: not far.
+    """
+
+  expect slip_report_on(steps, "Mill Lane") == """
+    Closed: Mill Lane. A detour of 200 m replaces 200 m.
+    Missed: the Old Mill.
+    Check step 1: a distance isn't part of any leg, so it isn't in the total.
+    Check step 3: a sentence names a closed street, but was taken for a story.
+    Check step 3: a sentence has a turn in it, but was taken for a story.
+    Check step 5: a direction has a street or a compass point that wasn't taken for the way to go.
+    Check line 5 of your walk: the direction opens with the Quay, but its leg begins at the corner of Middle Row and East Street.
+    Check for a missing leg: "Distance: 900 m." is far from the 500 m that was traced.
+    Total: 495 m.
+    """
+}
+
+expect slip_report_on("{one_step} Most people turn left here.", "Mill Lane") == """
+  No closure is on the route.
+  Check step 1: a sentence has a turn in it, but was taken for a story.
+  Total: 200 m.
+  """
