@@ -21,7 +21,7 @@ pub data Passage {
   leg_part: Int = 0,      // How many of that leg's passages come before it.
 }
 
-pub data Step { gap: Text, marker: Marker, passages: List<Passage> }
+pub data Step { gap: Text, marker: Marker, line: Int, passages: List<Passage> }
 
 // One stretch of one street. It takes `parts` passages, which `direction` sums up.
 pub data Leg { line: Int, step: Int, direction: Direction, parts: Int = 0 }
@@ -201,7 +201,7 @@ fn assemble(map: StreetMap, all: [Section]) -> Guide {
         fail Problem { line: section.line, message }
       }
 
-      steps.push(Step { gap, marker, passages: found })
+      steps.push(Step { gap, marker, line: section.line, passages: found })
     } else {
       opening = found
     }

@@ -4,13 +4,15 @@ import io
 import system
 import ./closure_file
 import ./guide { Guide }
-import ./layout
+import ./layout { Layout }
 import ./map_file
 import ./printing
 import ./problem { Problem }
 import ./proofreading
 import ./report
 import ./revision { Revision }
+import ./slip_text
+import ./slips
 import ./strays
 import ./streets { StreetMap }
 import ./tracing { Trace }
@@ -21,6 +23,7 @@ data Options { command: Command }
 
 type Command =
   | revise(walk: cli.File, map: cli.File, closures: cli.File)  // print the walk with its detours
+  | slip(walk: cli.File, map: cli.File, closures: cli.File)  // print a note for the old leaflet
   | trace(walk: cli.File, map: cli.File)  // show how the walk's directions lie on the map
 
 Options is cli.Cli { command as "COMMAND" }
@@ -113,6 +116,21 @@ fn plan(walk: Source, streets: Source, closures: Source) -> Revision {
   }
 }
 
+// Puts the revised walk into words that can only be read as its route, or else refuses it.
+fn proofread(edit revised: Revision) -> (Text, Layout) {
+  for is_retry in [false, true] {
+    if is_retry { revised.spell_out_ways_back() }
+    laid_out = layout.lay_out(revised)
+    text = printing.text(revised, laid_out)
+    if proofreading.is_faithful(revised, text) { return (text, laid_out) }
+  }
+
+  message = "the revised steps could be read as another route, so they weren't printed; "
+    + "try plainer directions and exact distances near the closures"
+
+  fail Failure { exit_code: no_route, message }
+}
+
 fn revise(walk: Source, streets: Source, closures: Source) {
   // Nothing is printed but the very text that has been proofread.
   claim before write(printed, _) { last proofreading.is_faithful(_, printed) returned true }
@@ -122,21 +140,28 @@ fn revise(walk: Source, streets: Source, closures: Source) {
   claim never uses Stdout except [write]
 
   var revised = plan(walk, streets, closures)
-  for is_retry in [false, true] {
-    if is_retry { revised.spell_out_ways_back() }
-    laid_out = layout.lay_out(revised)
-    text = printing.text(revised, laid_out)
-    if not proofreading.is_faithful(revised, text) { continue }
+  (text, laid_out) = proofread(edit revised)
+  write(text, walk.had_crlf)
+  io.print_error(report.text(revised, laid_out.checks))
+}
 
-    write(text, walk.had_crlf)
-    io.print_error(report.text(revised, laid_out.checks))
-    return
+fn print_slip(walk: Source, streets: Source, closures: Source) {
+  // No slip is printed unless the closures were accepted, the walk that `revise` would print has
+  // been proofread, and no step number is repeated.
+  claim before write(_, _) { closure_file.read returned _ }
+  claim before write(_, _) { last proofreading.is_faithful returned true }
+  claim before write(_, _) { slips.repeated_number returned none }
+  claim never uses Stdout except [write]
+
+  var revised = plan(walk, streets, closures)
+  _ = proofread(edit revised)
+  if slips.repeated_number(revised.guide.steps) is some(problem) {
+    fail walk.blame(problem, bad_input)
   }
 
-  message = "the revised steps could be read as another route, so they weren't printed; "
-    + "try plainer directions and exact distances near the closures"
-
-  fail Failure { exit_code: no_route, message }
+  planned = slips.plan(revised)
+  if not revised.changes.is_empty() { write(slip_text.text(revised, planned), walk.had_crlf) }
+  io.print_error(report.for_slip(revised, planned))
 }
 
 fn run(command: Command) {
@@ -146,6 +171,7 @@ fn run(command: Command) {
 
   match command {
     :revise(walk, map, closures) => revise(read(walk), read(map), read(closures))
+    :slip(walk, map, closures) => print_slip(read(walk), read(map), read(closures))
     :trace(walk, map) => trace(read(walk), read(map))
   }
 }

@@ -1,6 +1,7 @@
 // Everything that's decided about a slip, before any of it is put into words.
 import ./guide { Step }
 import ./itinerary { Itinerary, Leg, describes }
+import ./problem { Problem }
 import ./revision { Revision }
 import ./sights
 import ./skips { Run }
@@ -23,6 +24,26 @@ pub data Section {
 // The itinerary has all that the visitor walks. A leg with a source is followed in the leaflet, and
 // any other on the slip.
 pub data Slip { itinerary: Itinerary, sections: List<Section> }
+
+// A slip points to steps by their numbers, so no two may have the same.
+pub fn repeated_number(steps: [Step]) -> Problem? {
+  claim (result is none) == every later in 0..steps.size {
+    every earlier in 0..later { steps[earlier].marker.number != steps[later].marker.number }
+  }
+
+  var used = Set<Int>()
+  for step in steps {
+    number = step.marker.number
+    if used.has(number) {
+      message = "the step number {number} is used twice, so a slip can't say which step it means"
+      return Problem { line: step.line, message }
+    }
+
+    used.add(number)
+  }
+
+  none
+}
 
 // How many of the changes begin before this leg of the author's does.
 fn changes_before(revision: Revision, leg: Int) -> Int {

@@ -27,6 +27,9 @@ expect_exit 0 "$PROGRAM" revise "$examples/walk.txt" "$examples/old-town.map" "$
 diff "$examples/revised.txt" out
 expect_text err 'Missed: the Old Mill.'
 
+expect_exit 0 "$PROGRAM" slip "$examples/walk.txt" "$examples/old-town.map" "$examples/closures.txt"
+diff "$examples/slip.txt" out
+
 printf 'Castle Hill\nFord Lane\n' > closures
 expect_exit 1 "$PROGRAM" revise "$examples/walk.txt" "$examples/old-town.map" closures
 expect_text err 'no open way'
