@@ -160,6 +160,13 @@ fn print_slip(walk: Source, streets: Source, closures: Source) {
   }
 
   planned = slips.plan(revised)
+  if proofreading.unclear_turn(revised, planned) is some(move) {
+    message = "the slip's direction along {revised.map.streets[move.street].name} from "
+      + "{revised.map.describe(move.from)} could lead two ways, so it wasn't printed; use revise"
+
+    fail Failure { exit_code: no_route, message }
+  }
+
   if not revised.changes.is_empty() { write(slip_text.text(revised, planned), walk.had_crlf) }
   io.print_error(report.for_slip(revised, planned))
 }

@@ -629,6 +629,7 @@ test "a text that fails its proofreading isn't printed" with scenarios {
     outcome = run_command("revise walk map closures")
     expect (outcome.exit_code, outcome.stdout) == (1, "")
     expect outcome.stderr.starts_with("detour: the revised steps could be read as another route")
+    expect run_command("slip walk map closures") == outcome
   })
 }
 
@@ -1679,5 +1680,49 @@ test "slip refuses what revise does, ahead of a number that's used twice" with s
     write_walk(numbered_twice + more, closures)
     refused = run_command("revise walk map closures")
     expect refused.exit_code != 0 and run_command("slip walk map closures") == refused
+  })
+}
+
+test "a slip isn't printed if it would lose the words that tell two turnings apart" with scenarios {
+  // Both arms of the crescent are on the left, and lead to Top Road. Unless the far end is moved,
+  // they're equally long.
+  (moved, is_refused) = each((0, true), (60, false))
+  crescent = """
+    corner a 0 0
+    corner b 100 0
+    corner near 70 100
+    corner far 130 {100 + moved}
+    corner east 230 100
+    corner south 150 50
+    street High Street: a b
+    street Twin Crescent: near b far
+    street Top Road: near far east
+    street Back Lane: near south east
+    place Market Cross: a
+    place the Pump: near
+    place the Gate: east
+    """
+
+  steps = """
+    1. Head east along High Street for 100 m.
+    2. Turn left into Twin Crescent and walk to the Pump. Turn right into Back Lane to the Gate.
+    """
+
+  with_tool(() => {
+    write_file("map", crescent)
+    write_walk(steps, "Back Lane")
+    expect run_command("revise walk map closures").exit_code == 0
+    outcome = run_command("slip walk map closures")
+    if is_refused {
+      expect outcome == refusal(
+        1,
+        "the slip's direction along Twin Crescent from the corner of High Street and Twin Crescent "
+          + "could lead two ways, so it wasn't printed; use revise",
+      )
+    } else {
+      expect outcome.stdout.contains(
+        "- Turn left into Twin Crescent and follow it for 104 m to Top"
+      )
+    }
   })
 }

@@ -1,11 +1,17 @@
 // The author's sentences are edited in place, and English has many ways for that to go wrong. So
 // the finished text is read and traced again from scratch, as a visitor would, before it's printed.
+import ./directions
 import ./guide
+import ./itinerary { Leg }
 import ./notices { Losses }
 import ./printing
 import ./revision { Revision }
+import ./sentences
+import ./slips { Slip }
 import ./strays
+import ./streets { Move }
 import ./tracing
+import ./wording
 
 // Whether a note, without its brackets, heads a detour and tells of these sights.
 fn is_notice_of(revision: Revision, lost: Losses, note: Str) -> Bool {
@@ -47,4 +53,34 @@ pub fn is_faithful(revision: Revision, text: Str) -> Bool {
     and sum == revision.itinerary.total
     and totals.any(total => total.is_exact and total.metres == sum)
     and has_notices(revision, text)
+}
+
+// Whether a new direction for this leg also fits a way that leaves its corner by another block.
+fn has_twin(revision: Revision, leg: Leg) -> Bool {
+  (map, own) = (revision.map, revision.moves_of(leg)[0])
+  arrival: Move? = revision.spliced.moves.get(leg.course.first - 1)
+  twins = map.corners[own.from].exits.filter(exit => {
+    if exit == own or exit.street != own.street { return false }
+    last = arrival else return map.heading(exit).compass() == map.heading(own).compass()
+    map.turn(last, exit) == leg.course.turn
+  })
+
+  if twins.is_empty() { return false }
+  text = wording.fresh(revision, leg)
+  sentences.split(map, text)
+    .flat_map(sentence => directions.clauses(map, text, sentence, _ => false))
+    .flat_map(clause => tracing.ways(map, clause.direction, none, own.from, arrival))
+    .any(way => twins.has(way.first))
+}
+
+// The first block of a slip's direction that could lead two ways. The detours have been proofread
+// in the revised walk, but a slip rewords the author's legs too, whose words may have told which.
+pub fn unclear_turn(revision: Revision, slip: Slip) -> Move? {
+  leg = try slip.itinerary.legs.first_where(leg => {
+    leg.source is none
+      and revision.spliced.originals[leg.course.first] is not none
+      and has_twin(revision, leg)
+  })
+
+  revision.moves_of(leg)[0]
 }
