@@ -1,7 +1,9 @@
 // Walks are made up in many styles, and revised. A visitor who shares no code with the program then
 // paces the result out on the town's grid, by its turns and distances alone.
 import ./layout
+import ./leaflet
 import ./routes { Blocks }
+import ./slip_text
 import ./streets { Move, StreetMap }
 import ./town
 
@@ -226,6 +228,11 @@ fn expect_good_revision(
   total = text.cut_text("Total distance: ").1?.cut(' ').0.to_float()
   expect total.map(km => (km * 1000.0).round()) == F64(50 * (points.size - 1))
 
+  // The old leaflet and a slip lead the same way.
+  slip = slip_text.text(found, slips.plan(found))
+  expect pace_out(leaflet.read_with(source, slip)) == points
+  expect slip.ends_with("Total distance: {(50 * (points.size - 1)).with_commas()} m.\n")
+
   numbers = text.lines().filter_map(line => line.cut('.').0.to_int())
   expect numbers == List.filled_by(numbers.size, at => at + 1)
 
@@ -240,6 +247,7 @@ fn expect_good_revision(
     is_missed =
       route.any(move => move.to == sight.corner) and not points.has((point.east, point.north))
     expect flagged.contains(sight.name) == is_missed
+    expect leaflet.missed(slip).contains(sight.name) == is_missed
   }
 
   text

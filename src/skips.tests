@@ -1,4 +1,7 @@
+import ./routes { Blocks }
 import ./town
+import ./tracing
+import ./streets
 
 // The first and last number of each run of skipped steps.
 fn skipped(steps: Str, closures: Str) -> Text {
@@ -74,4 +77,100 @@ test "a tie carries on from step to step" {
     """
 
   expect skipped(steps, "North Road between k and l") == "2-5"
+}
+
+// Where a leg's length is given: in its direction, in a sentence of its own, in the next direction,
+// in both of those directions, or nowhere.
+type Length = stated | followed | after | twice | unsaid
+
+// A step begins before each of a leg's sentences that `breaks` marks, after a story if `has_story`.
+data Style { length: Length, breaks: [Bool; 2], has_story: Bool }
+
+// Writes one leg for each block, and notes the steps that each leg's sentences fall in.
+type Draft {
+  text: Text = "Start at Market Cross.",
+  steps: Int = 0,
+  steps_of: List<List<Int>> = [],
+  ties: List<(Int, Int)> = [],
+}
+
+fn Draft.write(edit self, sentence: Str, style: Style, part: Int, is_tied: Bool) {
+  before = @steps
+  if @steps == 0 or style.breaks[part] {
+    if style.has_story {
+      @steps += 1
+      @text.add("\n{@steps}. It is a fine street.")
+    }
+
+    @steps += 1
+    @text.add("\n{@steps}.")
+  }
+
+  @text.add(" {sentence}.")
+  @steps_of[@steps_of.size - 1].push(@steps)
+  if is_tied { @ties.push((before, @steps)) }
+}
+
+fn Draft.of(map: streets.StreetMap, route: [streets.Move], styles: [Style]) -> Draft {
+  var draft = Draft {}, before = Length.stated
+  for at, move in route {
+    // A leg can only do without a length if the next one leaves its street.
+    is_left = route.get(at + 1) is some(next) and next.street != move.street
+    length = if is_left or styles[at].length == :followed { styles[at].length } else { :stated }
+    lead = if before is :after | :twice { "After {route[at - 1].metres} m, " } else { "Now " }
+    turn = if at == 0 { "head east" } else { map.turn(route[at - 1], move).phrase }
+    far = if length is :stated | :twice { " for {move.metres} m" } else { "" }
+
+    draft.steps_of.push([])
+    sentence = "{lead}{turn} along {map.streets[move.street].name}{far}"
+    draft.write(sentence, styles[at], 0, before is :after | :twice | :unsaid)
+    if length == :followed {
+      draft.write("Follow it for {move.metres} m", styles[at], 1, true)
+    }
+
+    before = length
+  }
+
+  draft
+}
+
+// The steps with a direction that the rule skips. `originals` is as in Spliced.
+fn Draft.skipped(self, originals: [Int?]) -> Set<Int> {
+  var steps = Set<Int>()
+  for leg, own in @steps_of {
+    is_as_before = originals.find(some(leg)) is some(at)
+      and if leg == 0 { at == 0 } else { originals.get(at - 1) == some(some(leg - 1)) }
+    if not is_as_before { steps.extend(own) }
+  }
+
+  for _ in @ties {
+    for (first, second) in @ties {
+      if steps.has(first) or steps.has(second) { steps.extend([first, second]) }
+    }
+  }
+
+  steps
+}
+
+test "just the steps that the rule names are skipped, in as few runs as can be" (
+  turns: [u8; 9],
+  styles: [Style; 10],
+  shut: [u8; 2],
+) {
+  set_time_limit(120s)
+  map = town.map()
+  route = town.wander(map, turns)
+  draft = Draft.of(map, route, styles)
+  walk = guide.read(map, draft.text)
+  trace = tracing.trace(map, walk)
+  expect trace.moves == route and walk.legs.size == route.size
+
+  // See sights.tests.
+  closed = Blocks.of(town.some_blocks(map, route, shut))
+  found = Revision(map, walk, trace, closed) catch _ { return }
+  wanted = draft.skipped(found.spliced.originals)
+  directed = Set.of(draft.steps_of.flat_map(own => own)).keys()
+  runs = directed.split_where(step => not wanted.has(step)).filter(run => not run.is_empty())
+  expect find(found).map(run => (run.first_step + 1, run.end_step))
+    == runs.map(run => (run[0], run[run.size - 1]))
 }

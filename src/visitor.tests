@@ -3,11 +3,14 @@
 // every turn and compass point, so a word that the program skips can't get past.
 import ./guide
 import ./layout
+import ./leaflet
 import ./map_file
 import ./printing
 import ./proofreading
 import ./revision { Revision }
 import ./routes { Blocks }
+import ./slip_text
+import ./slips
 import ./streets { Move, StreetMap }
 import ./town
 import ./tracing
@@ -186,6 +189,23 @@ fn expect_sights_told(map: StreetMap, route: [Move], walked: [Move], text: Str) 
   }
 }
 
+// The leaflet and its slip lead along `revised`, which is the route of the revised steps.
+fn expect_slip_followed(found: Revision, source: Str, route: [Move], revised: [Move]) {
+  (map, planned) = (found.map, slips.plan(found))
+  expect proofreading.unclear_turn(found, planned) is none
+
+  slip = slip_text.text(found, planned)
+  expect walk(map, leaflet.read_with(source, slip)) == revised
+  expect slip.ends_with(
+    "Total distance: {revised.sum(move => paces(map, move)).with_commas()} m.\n"
+  )
+  for sight in map.places.filter(place => place.is_sight) {
+    is_missed =
+      route.any(move => move.to == sight.corner) and revised.all(move => move.to != sight.corner)
+    expect leaflet.missed(slip).contains(sight.name) == is_missed
+  }
+}
+
 fn expect_followed(map: StreetMap, route: [Move], styles: [Style], closed: [Move]) {
   source = compose(map, route, styles)
   written = guide.read(map, source)
@@ -207,6 +227,7 @@ fn expect_followed(map: StreetMap, route: [Move], styles: [Style], closed: [Move
   tales = text.split_text("Tale ")[1..].map(rest => rest.cut('.').0.to_int())
   expect tales == List.filled_by(source.count("Tale "), at => some(at + 1))
   expect_sights_told(map, route, walked, text)
+  expect_slip_followed(found, source, route, walked)
 }
 
 test "a visitor who heeds every word can follow any revised walk" (
