@@ -32,7 +32,11 @@ pub fn repeated_number(steps: [Step]) -> Problem? {
   }
 
   var used = Set<Int>()
-  for step in steps {
+  for at, step in steps {
+    invariant every seen in used {
+      any earlier in 0..at { steps[earlier].marker.number == seen }
+    }
+
     number = step.marker.number
     if used.has(number) {
       message = "the step number {number} is used twice, so a slip can't say which step it means"
