@@ -685,10 +685,10 @@ test "a damaged file is revised or refused, and never crashes the program" (
     note = run_command("slip walk map closures")
     if outcome.exit_code != 0 {
       expect note == outcome
-    } else if note.stderr.contains("twice") {
-      expect note.exit_code == 2 and note.stdout.is_empty()
     } else {
-      expect note.exit_code == 0 and note.stdout.is_empty() == outcome.stderr.contains("No closure")
+      has_repeat = note.stderr.contains("is used twice")
+      expect note.exit_code == if has_repeat { 2 } else { 0 }
+      expect note.stdout.is_empty() == (has_repeat or outcome.stderr.contains("No closure"))
     }
   })
 }

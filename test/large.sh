@@ -43,6 +43,11 @@ test "$(grep -c '^Closed: ' err)" = 891
 sum=$(sed 's/\[[^]]*\]//g' out | grep -o 'for [0-9,]* m' | tr -d , | awk '{ sum += $2 } END { print sum }')
 test "$sum" = "$(awk '/^Total distance/ { printf "%.0f", $3 * 1000 }' out)"
 
+# Its slip tells of every sight that's missed. The walk's figures are exact, so the totals agree.
+"$PROGRAM" slip walk map closures > slip 2> err || { cat err; exit 1; }
+test "$(grep -c '^Detour: .* Missed: Statue' slip)" = 891
+test "$(tail -n 1 slip | tr -d ,)" = "Total distance: $sum m."
+
 # 2,000 steps up and down the first row, with 500 side trips whose turning points have to be found.
 awk 'BEGIN {
   print "Start at Home.\n"
