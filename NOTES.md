@@ -2,6 +2,7 @@
 
 ## Open questions
 - Does "Take the second left" still describe the leg before it, if that leg has its own distance or destination? A slip leaves the visitor at that very turning, and counting from there would send them wrong. So such a step is skipped whenever the step before it is, though not the other way round. The alternative is to leave it unskipped.
+- Should a slip be refused where its plain words for one of the author's legs fit two arms of one street, with the same turn, about the same distance and the same destination? The ticket lists no such failure, but rule 16 would be broken, so it exits with 1. The alternative is to let the slip add words that tell the arms apart.
 
 ## Rules that must always hold
 1. I can follow the revised steps from the same start to the same finish, with no jumps.
@@ -55,7 +56,7 @@
 - The report's warnings never stop a walk, not even one about a labeled total that's far from the traced length.
 - A stray step number is reported first, and then a direction that isn't understood, ahead of any other fault in the walk. If the walk can't be traced, a story's "to" a place counts only if the last direction has no distance or destination.
 - The report points to a kept direction that says "into", "along" or the like of another street, or that has an unread compass point which its leg doesn't set off towards. It also points to a story with an order such as "head south", and to a distance after "for", "another", "further" or "then" that no leg uses.
-- A direction also opens with "At" or "From" after "then", "now", "and" or "finally", even in the middle of a sentence. Only `revise` reports a place where its leg doesn't begin, since `trace` has no report.
+- A direction also opens with "At" or "From" after "then", "now", "and" or "finally", even in the middle of a sentence. Only `revise` and `slip` report a place where its leg doesn't begin, since `trace` has no report.
 - After a detour, the report points to a figure before or after the directions that's near the walk's old length, but wasn't taken for the total.
 - For the report of a total that wasn't updated, a label is "total distance" or "total length", unless it's of something else; a first "Distance", "Length" or "Total" before an amount, a colon or a dash; or one of those words with a colon and a unit after it. It's only looked for before the steps and after the last direction.
 - Nobody is sent up to a barrier and straight back, unless a sight is there, however far that is, or there'd be no walk left.
@@ -70,8 +71,7 @@
 - Steps that start again at 1 are refused, since "see step 1" could mean either.
 - A lettered or indented number ends the sentence before it if that has no full stop yet, and stops at a word such as "number", "step" or "in". After other words it does too, unless a step or a list item with that number is due there, the line ends with a name on the map or a distance, or it's a 1 after a colon or the like. "90m." is a distance, and a tab indents as much as one space.
 - Coordinates are rounded to whole metres. Two neighboring corners can't be at the same spot, and only one street may join them directly.
-- A slip skips each step that directs a leg which is partly or wholly lost, or is reached another way. A step and the next with a direction are skipped together if the first's last leg has neither distance nor destination, or is still described in the second. Skipped steps in a row, with any story-only steps between them, make one section.
-- A section has the notice of each of its detours once, the leaflet's own numbers, and its whole route as a detour would give it. Under each direction are the sights that it reaches, once per section, each with the first of the section's steps that names it.
-- A slip's title is the leaflet's first line, if a blank line follows it and it has no start, step number or distance.
-- A slip's total adds its own figures to the legs that aren't skipped, counted as `revise` counts them with nothing closed.
-- `slip` refuses what `revise` does, and then a step number that's used twice. Otherwise, with no closure on the route, it prints nothing. Its report keeps the warnings of a misreading, with the leaflet's numbers.
+- On a slip, each sight has a "See" line of its own. A sight where a section begins is named only if the section comes back to it. A name in square brackets doesn't count as a step's naming it.
+- A first line isn't a slip's title if it has a distance in square brackets, or is labeled as the total in words. One like "3. The Mill Walk" can be, if its number isn't a step's. A walk that begins with a blank line has no title.
+- If only its first direction gives a walk's start, a slip's first direction says "Start at" too, as a detour's does.
+- A slip's report warns of a possible misreading in any step, even a skipped one. It leaves out the warnings about words and totals that `revise` would change or leave out of date.

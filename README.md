@@ -20,12 +20,18 @@ A report goes to standard error. It lists the detours, the missed sights, and th
 before printing, such as one whose "on your left" was written for another way of arriving. The
 command never writes a file, so keep the original walk, and revise that each time.
 
+If the leaflets are already printed, make a [slip](#a-slip-for-printed-leaflets) to hand out with
+them:
+
+    tmp/main slip examples/walk.txt examples/old-town.map examples/closures.txt
+
 To see how a new walk is understood, leg by leg:
 
     tmp/main trace examples/walk.txt examples/old-town.map
 
 The exit code is 1 if a direction isn't understood, the directions don't fit the map or no open walk
-can be given, 2 if a file or the command line can't be read, and 3 if the output couldn't be written.
+can be given, 2 if a file or the command line can't be read or a slip's walk uses a step number
+twice, and 3 if the output couldn't be written.
 
 ## The map
 
@@ -78,7 +84,7 @@ The steps are numbered in one sequence. Another numbered list, such as tips or n
 
 After the first step, a line is refused if its number has a letter, as in `3a.`, `3a)` or `Step 3a:`,
 or is indented further than the first step's, and the first sentence after that number is a
-direction. Both commands then exit with 2, whatever is closed. Line the steps up, and number them in
+direction. Every command then exits with 2, whatever is closed. Line the steps up, and number them in
 one sequence. A number that only ends a sentence from the line before stays prose, and so do lists
 with no directions, and anything in square brackets. A number in the middle of a line, or one like
 `3.1` or `3(a)`, is prose too, and is never renumbered.
@@ -149,8 +155,8 @@ sentence in which words that no leg uses have both:
 - a distance other than the total or, if no direction comes later, "to" just before a place on the
   map other than where the traced walk ends.
 
-That includes the unread end of a direction, as in "..., then north along Mill Lane for 180 m". Both
-`revise` and `trace` then exit with 1 and print no walk, whatever is closed. The message quotes the
+That includes the unread end of a direction, as in "..., then north along Mill Lane for 180 m". Every
+command then exits with 1 and prints no walk, whatever is closed. The message quotes the
 first such sentence, with the line where it begins. Reword it as a plain order, such as "Turn right
 into Dyers Row and walk 260 m", or if it's a story, put it in [square brackets].
 
@@ -175,6 +181,43 @@ some, but not all. It also warns if a labeled total is more than a tenth away fr
 length, which often means that a leg was missed. So read the report, and check with `trace` that
 every leg is there.
 
+## A slip for printed leaflets
+
+`slip` takes the same files as `revise`. Its note leads a visitor who has the unchanged leaflet along
+the same route, as in [examples/slip.txt](examples/slip.txt):
+
+    Detour: the way along Mill Lane is closed. Missed: the Old Mill.
+    Skip the directions in steps 2 to 3.
+    From the corner of High Street and Mill Lane:
+    - Go straight on along High Street and follow it for 120 m to Fish Street.
+    - Turn left into Fish Street and follow it for 186 m to Dyers Row.
+      See St Anne's Church.
+    - Turn right into Dyers Row and follow it for 126 m to the Town Quay.
+      See the Town Quay (step 3).
+    Then go on from step 4.
+
+A step is skipped if it directs a leg that's partly or wholly lost, or is now reached another way. A
+step and the next with a direction are skipped together if the first's last leg has neither distance
+nor destination, or is still described in the second, as in "Follow it for 180 m" or "After 140 m". A
+step that opens with "Take the second left" or the like is also skipped if the one before it is,
+since the slip ends at that very turning.
+
+Skipped steps in a row, with any stories between them, make one section, which uses the leaflet's
+numbers. It has the notice of each of its detours, without repeats, and its whole route is divided,
+worded and measured as a detour is. It starts "From there" at a corner that has only a label, and has
+no "From" if there's nothing to walk. Each sight is named once in a section, under the direction that
+reaches it, with the first of the section's steps that names it.
+
+The title is the leaflet's first line, if a blank line follows it and it has no start, step number or
+distance. The total adds the slip's figures to the legs that aren't skipped, counted as `revise`
+counts them with nothing closed. So it can differ a little from the revised walk's.
+
+`slip` refuses whatever `revise` does. After that, it exits with 2 if two steps share a number. It
+exits with 1 if its plain words for one of your legs would fit two arms of a street, which only your
+own words told apart. Otherwise, if no closure is on the route, it prints nothing and exits with 0.
+Its report lists the detours and the missed sights, and warns of what may have been misread, by the
+leaflet's numbers.
+
 ## What's proved, and what's tested
 
 Proved, of what the program works out from the map, the traced walk and the closures as it read them:
@@ -194,6 +237,8 @@ Proved, of what the program works out from the map, the traced walk and the clos
 - Each sight that the author's route passes and the revised one doesn't is on some detour's list of
   missed sights, and no other is. One that's passed but isn't kept is listed as passed at another
   point.
+- The legs that are planned for a leaflet and its slip also take each block of the revised route
+  once, in order, with turns and distances as above, and the slip's total is their sum.
 
 The proofs stop before any of that is put into words, and they don't rule out a crash. Nor do they
 say that a route which is found gets printed, since it still has to pass the check below.
@@ -205,7 +250,7 @@ that passed. This check uses the same reader as the first tracing, so it can't s
 reader skips.
 
 Also checked on every run: the author's walk is searched for a direction that isn't understood. It's
-proved that neither command prints a walk unless that search found none. That the search follows the
+proved that no command prints anything unless that search found none. That the search follows the
 rule above is only tested.
 
 The author's walk is searched for a lettered or indented step number on every run, and so is the
@@ -215,16 +260,24 @@ That the search follows the rule above is only tested.
 It's proved that `revise` prints no walk unless the file of closures was accepted. That an unclear
 closure makes it refuse the file is only tested, against a list of every way along made-up streets.
 
+It's proved that `slip` prints nothing unless the closures were accepted, the text that `revise` would
+print passed its check, and the search for a repeated step number found none. That search is proved
+to find one whenever two steps share a number, and not otherwise. The slip's own text isn't traced
+again. Which steps it skips, that its sections fit between the leaflet's other steps, its words, its
+sights, its notices and its title are only tested.
+
 Only tested: reading the three files, that the traced route is the one the author meant, that
 detours are short, that a leg keeps to one street, "bear" and "sharp", the flags on stories, that no
 story is lost, reworded or reordered, which figures are the total, that a distance in two units gives
 the same walk as in one, the numbering and the report.
 
 Two kinds of test make up walks and closures, and follow the result with a visitor who has none of
-the program's reader. One paces it out by its turns and distances alone, with the step numbers in any
-place. The other heeds every turn and compass point, in 21 wordings, in a town whose corners are out
-of true. Others check that a story fares the same whether it or its direction names the sight, that
-a side trip has the same route and total however its way back is worded, that no "back" is left to
-turn a visitor round after a detour, and that a leg with no distance ends at its first chance. One
-mixes plain orders with wordings that the program doesn't know, and checks that the walk is printed
-with every leg or not at all.
+the program's reader. One paces it out by its turns and distances alone, with the step numbers in
+any place. The other heeds every turn and compass point, in 21 wordings, in a town whose corners are
+out of true. Both also follow the old walk with its slip, and check the route, the total and the
+missed sights. The steps to skip are compared with a plain model of the rule. Others check that a
+story fares the same whether it or its direction names the sight, that a side trip has the same
+route and total however its way back is worded, that no "back" is left to turn a visitor round after
+a detour, and that a leg with no distance ends at its first chance. One mixes plain orders with
+wordings that the program doesn't know, and checks that the walk is printed with every leg or not at
+all.
