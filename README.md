@@ -250,7 +250,7 @@ that passed. This check uses the same reader as the first tracing, so it can't s
 reader skips.
 
 Also checked on every run: the author's walk is searched for a direction that isn't understood. It's
-proved that no command prints anything unless that search found none. That the search follows the
+proved that no walk or slip is printed unless that search found none. That the search follows the
 rule above is only tested.
 
 The author's walk is searched for a lettered or indented step number on every run, and so is the
@@ -260,7 +260,7 @@ That the search follows the rule above is only tested.
 It's proved that `revise` prints no walk unless the file of closures was accepted. That an unclear
 closure makes it refuse the file is only tested, against a list of every way along made-up streets.
 
-It's proved that `slip` prints nothing unless the closures were accepted, the text that `revise` would
+It's proved that no slip is printed unless the closures were accepted, the text that `revise` would
 print passed its check, and the search for a repeated step number found none. That search is proved
 to find one whenever two steps share a number, and not otherwise. The slip's own text isn't traced
 again. Which steps it skips, that its sections fit between the leaflet's other steps, its words, its
