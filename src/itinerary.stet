@@ -1,6 +1,7 @@
 // Divides the revised route into legs, and gives each its turn and its distance.
 import ./geometry { Turn, points_to }
 import ./guide { Guide }
+import ./rounding { Rounding, is_rounded, nearest }
 import ./splice { Spliced }
 import ./streets { Move, StreetMap, heading_of }
 import ./tracing { Trace }
@@ -57,13 +58,14 @@ pub data Leg {
 pub type Itinerary { pub readonly legs: List<Leg>, pub readonly total: Int }
   claim @total == @legs.sum(leg => leg.metres)
 
-// A leg's distance is the length of its blocks. Only a whole leg of the author's can have the
-// author's figure instead, and that's out by no more than a fifth, or 15 m.
-spec fn has_true_metres(guide: Guide, moves: [Move], leg: Leg) -> Bool {
+// A leg's distance is the length of its blocks, exact or rounded. Only a whole leg of the author's
+// can have the author's figure instead, and that's out by no more than a fifth, or 15 m.
+spec fn has_true_metres(guide: Guide, moves: [Move], rounding: Rounding, leg: Leg) -> Bool {
   if not 0 <= leg.course.first <= leg.course.end <= moves.size { return false }
   measured = moves[leg.course.first..leg.course.end].sum(move => Int(move.metres))
   error = (leg.metres - measured).abs()
   error == 0
+    or is_rounded(leg.metres, measured, rounding)
     or (leg.is_whole and has_authors_figure(guide, leg) and (error <= 15 or 5 * error <= measured))
 }
 
@@ -77,10 +79,16 @@ spec fn has_authors_figure(guide: Guide, leg: Leg) -> Bool {
 }
 
 // The legs take every move once, in order, and each has the right turn and distance.
-pub spec fn describes(legs: [Leg], map: StreetMap, guide: Guide, moves: [Move]) -> Bool {
+pub spec fn describes(
+  legs: [Leg],
+  map: StreetMap,
+  guide: Guide,
+  moves: [Move],
+  rounding: Rounding,
+) -> Bool {
   covers(legs.map(leg => leg.course), moves.size)
     and (every leg in legs { has_true_turn(map, moves, leg.course) })
-    and (every leg in legs { has_true_metres(guide, moves, leg) })
+    and (every leg in legs { has_true_metres(guide, moves, rounding, leg) })
 }
 
 // Whether this leg stays in the author's words, and so does the whole of the author's leg before
@@ -175,7 +183,7 @@ fn may_be_misread(guide: Guide, leg: Leg) -> Bool {
 // The author's distance for a leg, if it's in whole metres and near enough to the map's.
 fn authors_figure(guide: Guide, moves: [Move], leg: Leg) -> Int? {
   claim if leg.is_whole and result is some(metres) {
-    has_true_metres(guide, moves, Leg { ..leg, metres })
+    has_true_metres(guide, moves, 1, Leg { ..leg, metres })
   }
 
   stated = try tracing.stated_distance(guide, try leg.source)
@@ -190,9 +198,10 @@ pub fn plan(
   guide: Guide,
   trace: Trace,
   spliced: Spliced,
+  rounding: Rounding = 1,
   spells_out: Bool = false,
 ) -> Itinerary {
-  claim describes(result.legs, map, guide, spliced.moves)
+  claim describes(result.legs, map, guide, spliced.moves, rounding)
 
   leg_of = sources(trace, spliced)
   cuts = List.filled_by(spliced.moves.size, at => starts_leg(map, spliced, leg_of, at))
@@ -200,7 +209,7 @@ pub fn plan(
   var legs = List<Leg>()
   for index, course in courses {
     invariant legs.map(leg => leg.course) == courses[..index]
-    invariant every leg in legs { has_true_metres(guide, spliced.moves, leg) }
+    invariant every leg in legs { has_true_metres(guide, spliced.moves, rounding, leg) }
 
     leg = Leg {
       course,
@@ -214,24 +223,25 @@ pub fn plan(
     legs.push(Leg { ..leg, keeps_words: can_keep_words(map, guide, trace, spliced, legs, leg) })
   }
 
-  // Away from the detours, the author's round figures stay.
+  // Away from the detours, the author's own figures stay. The rest are rounded.
   for index in 0..legs.size {
     invariant legs.map(leg => leg.course) == courses
-    invariant every leg in legs { has_true_metres(guide, spliced.moves, leg) }
+    invariant every leg in legs { has_true_metres(guide, spliced.moves, rounding, leg) }
 
-    source = legs[index].source else continue
-    is_last = index == legs.size - 1 and source == guide.legs.size - 1
+    is_last = index == legs.size - 1 and legs[index].source == guide.legs.size - 1
     is_untouched =
       follows_on(legs, index + 1) or (is_last and legs[index].is_whole and legs[index].keeps_words)
     if is_untouched and authors_figure(guide, spliced.moves, legs[index]) is some(metres) {
       legs[index].metres = metres
+    } else {
+      legs[index].metres = nearest(legs[index].metres, rounding)
     }
   }
 
   // This comes after the figures are settled, so that a way back's wording can't change the total.
   for index in 0..legs.size {
     invariant legs.map(leg => leg.course) == courses
-    invariant every leg in legs { has_true_metres(guide, spliced.moves, leg) }
+    invariant every leg in legs { has_true_metres(guide, spliced.moves, rounding, leg) }
 
     if turns_round_wrongly(guide, trace, legs[index])
         or (spells_out and may_be_misread(guide, legs[index])) {
@@ -253,7 +263,7 @@ pub fn with_slip(
   spliced: Spliced,
   is_skipped: [Bool],
 ) -> Itinerary {
-  claim describes(result.legs, map, guide, spliced.moves)
+  claim describes(result.legs, map, guide, spliced.moves, 1)
 
   leg_of = sources(trace, spliced).map(source => if is_skipped[try source] { none } else { source })
   cuts = List.filled_by(spliced.moves.size, at => starts_leg(map, spliced, leg_of, at))

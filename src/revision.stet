@@ -1,6 +1,7 @@
 // Everything that's decided about a revised walk, before any of it is put into words.
 import ./guide { Guide }
 import ./itinerary { Itinerary, Leg, describes }
+import ./rounding { Rounding }
 import ./routes { Blocks }
 import ./sights { are_in_order, are_true, lists_sights, passes }
 import ./splice { Change, Spliced, is_accounted_for, is_open_walk, is_within_reach }
@@ -12,6 +13,7 @@ pub type Revision {
   pub readonly guide: Guide,
   pub readonly trace: Trace,
   pub readonly closed: Blocks,
+  pub readonly rounding: Rounding,
   pub readonly spliced: Spliced,
   pub readonly passed: Set<CornerId>,  // The corners of the revised route.
   pub readonly changes: List<Change>,
@@ -20,7 +22,7 @@ pub type Revision {
   pub readonly landings: List<Int?>,  // See sights.landings.
 }
   claim is_open_walk(@map, @spliced.moves, @trace.moves, @closed)
-  claim describes(@itinerary.legs, @map, @guide, @spliced.moves)
+  claim describes(@itinerary.legs, @map, @guide, @spliced.moves, @rounding)
   claim every index in 0..@trace.moves.size { is_accounted_for(@spliced, @changes, index) }
   claim every corner: CornerId { @passed.has(corner) == passes(@spliced.moves, corner) }
   claim lists_sights(@sights, @map, @trace.moves)
@@ -44,6 +46,7 @@ pub fn Revision.new(
   take guide: Guide,
   take trace: Trace,
   take closed: Blocks,
+  rounding: Rounding = 1,
 ) -> Revision {
   require trace.moves.size > 0
   proved require is_on_map(map, trace.moves)
@@ -52,6 +55,7 @@ pub fn Revision.new(
       and identical(result.guide, old guide)
       and identical(result.trace, old trace)
       and identical(result.closed, old closed)
+      and result.rounding == rounding
   }
 
   claim if splice.has_way_through(old map, old closed, (old trace).moves) { succeeds }
@@ -61,7 +65,7 @@ pub fn Revision.new(
   spliced = splice.splice(map, closed, trace.moves, corners)
   Revision {
     changes: spliced.changes(trace.moves),
-    itinerary: itinerary.plan(map, guide, trace, spliced),
+    itinerary: itinerary.plan(map, guide, trace, spliced, rounding),
     landings: sights.landings(trace.moves, spliced, corners),
     sights: seen,
     passed: sights.corners(spliced.moves),
@@ -70,12 +74,13 @@ pub fn Revision.new(
     guide,
     trace,
     closed,
+    rounding,
   }
 }
 
 // Gives up the author's words for any way back that could be misread in the revised walk.
 pub fn Revision.spell_out_ways_back(edit self) {
-  @itinerary = itinerary.plan(@map, @guide, @trace, @spliced, spells_out: true)
+  @itinerary = itinerary.plan(@map, @guide, @trace, @spliced, @rounding, spells_out: true)
 }
 
 pub fn Revision.moves_of(self, leg: Leg) -> [Move] {

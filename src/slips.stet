@@ -91,7 +91,7 @@ fn visits(
 }
 
 pub fn plan(revision: Revision) -> Slip {
-  claim describes(result.itinerary.legs, revision.map, revision.guide, revision.spliced.moves)
+  claim describes(result.itinerary.legs, revision.map, revision.guide, revision.spliced.moves, 1)
 
   runs = skips.find(revision)
   var is_skipped = List.filled(revision.guide.legs.size, false)
