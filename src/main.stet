@@ -11,6 +11,7 @@ import ./problem { Problem }
 import ./proofreading
 import ./report
 import ./revision { Revision }
+import ./rounding { Rounding }
 import ./slip_text
 import ./slips
 import ./strays
@@ -22,11 +23,19 @@ import ./unread
 data Options { command: Command }
 
 type Command =
-  | revise(walk: cli.File, map: cli.File, closures: cli.File)  // print the walk with its detours
-  | slip(walk: cli.File, map: cli.File, closures: cli.File)  // print a note for the old leaflet
-  | trace(walk: cli.File, map: cli.File)  // show how the walk's directions lie on the map
+  // print the walk with its detours
+  | revise(walk: cli.File, map: cli.File, closures: cli.File, Figures)
+  // print a note for the old leaflet
+  | slip(walk: cli.File, map: cli.File, closures: cli.File)
+  // show how the walk's directions lie on the map
+  | trace(walk: cli.File, map: cli.File)
+
+data Figures {
+  round: Rounding = 1,  // round each measured leg to a multiple of this, from 1 to 100
+}
 
 Options is cli.Cli { command as "COMMAND" }
+Figures is cli.Cli { round as "--round METRES" }
 
 type Failure { exit_code: u8, message: Text }
 
@@ -101,12 +110,12 @@ fn trace(walk: Source, streets: Source) {
   write(found.table(map, written))
 }
 
-fn plan(walk: Source, streets: Source, closures: Source) -> Revision {
+fn plan(walk: Source, streets: Source, closures: Source, rounding: Rounding) -> Revision {
   (map, written, found) = load(walk, streets)
   closed = closure_file.read(map, closures.text) catch e { fail closures.blame(e, bad_input) }
   start = map.describe(written.start.corner)
   finish = map.describe(found.moves[found.moves.size - 1].to)
-  Revision(map, written, found, closed) catch reason {
+  Revision(map, written, found, closed, rounding) catch reason {
     message = match reason {
       :finish_cut_off => "no open way leads from {start} to the finish at {finish}"
       :nothing_left => "the closures leave none of the walk within reach of {start}"
@@ -131,7 +140,7 @@ fn proofread(edit revised: Revision) -> (Text, Layout) {
   fail Failure { exit_code: no_route, message }
 }
 
-fn revise(walk: Source, streets: Source, closures: Source) {
+fn revise(walk: Source, streets: Source, closures: Source, rounding: Rounding) {
   // Nothing is printed but the very text that has been proofread.
   claim before write(printed, _) { last proofreading.is_faithful(_, printed) returned true }
 
@@ -139,7 +148,7 @@ fn revise(walk: Source, streets: Source, closures: Source) {
   claim before write(_, _) { closure_file.read returned _ }
   claim never uses Stdout except [write]
 
-  var revised = plan(walk, streets, closures)
+  var revised = plan(walk, streets, closures, rounding)
   (text, laid_out) = proofread(edit revised)
   write(text, walk.had_crlf)
   io.print_error(report.text(revised, laid_out.checks))
@@ -153,7 +162,7 @@ fn print_slip(walk: Source, streets: Source, closures: Source) {
   claim before write(_, _) { slips.repeated_number returned none }
   claim never uses Stdout except [write]
 
-  var revised = plan(walk, streets, closures)
+  var revised = plan(walk, streets, closures, 1)
   _ = proofread(edit revised)
   if slips.repeated_number(revised.guide.steps) is some(problem) {
     fail walk.blame(problem, bad_input)
@@ -177,7 +186,8 @@ fn run(command: Command) {
   claim never uses Stdout except [write]
 
   match command {
-    :revise(walk, map, closures) => revise(read(walk), read(map), read(closures))
+    :revise(walk, map, closures, figures) =>
+      revise(read(walk), read(map), read(closures), figures.round)
     :slip(walk, map, closures) => print_slip(read(walk), read(map), read(closures))
     :trace(walk, map) => trace(read(walk), read(map))
   }

@@ -1726,3 +1726,148 @@ test "a slip isn't printed if it would lose the words that tell two turnings apa
     }
   })
 }
+
+const to_the_quay = """
+  To the Quay
+
+  Total distance: 0.62 km. Start at Market Cross.
+
+  1. Head east along High Street for 300 m.
+  2. Turn left into Fish Street and follow it for 190 m. St Anne's Church has a ship on its spire.
+  3. Turn right into Dyers Row and walk 130 m to the Town Quay.
+  """
+
+const by_the_quay = "Dyers Row between Fish Street and the Town Quay"
+
+// Returns the report.
+fn expect_rounded(command: Str, metres: Int, walk: Str, closures: Str, wanted: Str) -> Text {
+  write_file("walk", "{walk}\n")
+  write_file("closures", closures)
+  outcome = run_command("{command} walk map closures --round {metres}")
+  expect (outcome.exit_code, outcome.stdout) == (0, "{wanted}\n")
+  outcome.stderr
+}
+
+test "a detour's figures are rounded, but not the report's lengths" with scenarios {
+  wanted = """
+    To the Quay
+
+    Total distance: 0.63 km. Start at Market Cross.
+
+    1. Head east along High Street for 180 m to Mill Lane.
+    2. [Detour: the way along Fish Street is closed. Missed: St Anne's Church.]
+       Turn left into Mill Lane and follow it for 180 m to Dyers Row.
+       [Missed: St Anne's Church.] St Anne's Church has a ship on its spire.
+    3. Turn right into Dyers Row and follow it for 140 m.
+    4. Go straight on along Dyers Row and walk 130 m to the Town Quay.
+    """
+
+  with_tool(() => {
+    expect expect_rounded("revise", 10, to_the_quay, "Fish Street", wanted) == """
+      Closed: Fish Street. A detour of 316 m replaces 306 m.
+      Missed: St Anne's Church.
+      Total: 630 m.
+
+      """
+  })
+}
+
+test "a leg that's cut short is rounded, and so is the way back from it" with scenarios {
+  wanted = """
+    To the Quay
+
+    Total distance: 0.81 km. Start at Market Cross.
+
+    1. Head east along High Street for 300 m.
+    2. Turn left into Fish Street and follow it for 90 m to St Anne's Church.
+       St Anne's Church has a ship on its spire.
+    3. [Detour: the way along Dyers Row is closed.]
+       Turn back along Fish Street and follow it for 90 m to High Street.
+    4. Turn left into High Street and follow it for 120 m to Wall Walk.
+    5. Turn left into Wall Walk and follow it for 210 m to the Town Quay.
+    """
+
+  with_tool(() => {
+    expect expect_rounded("revise", 10, to_the_quay, by_the_quay, wanted)
+      .ends_with("Total: 810 m.\n")
+  })
+}
+
+test "the metres in parentheses are rounded, and the author's own figures aren't" with scenarios {
+  walk = """
+    Start at Market Cross.
+
+    1. Head east along High Street for 200 yards.
+    2. Turn left into Mill Lane and follow it for 175 m.
+    3. Turn right into Dyers Row and walk to the Town Quay.
+    4. Turn back along Dyers Row for 125 m.
+    """
+
+  wanted = walk.replace("yards", "yards (180 m)").replace("Quay", "Quay (260 m)")
+  with_tool(() => {
+    _ = expect_rounded("revise", 10, walk, "", "{wanted}\n\nTotal distance: 740 m.")
+  })
+}
+
+test "figures can be rounded to an odd number of metres" with scenarios {
+  walk = """
+    Start at Market Cross.
+
+    1. Head east along High Street to Mill Lane.
+    2. Turn left into Mill Lane and walk to Dyers Row.
+    """
+
+  wanted = walk.replace("Lane.", "Lane (175 m).").replace("Row.", "Row (175 m).")
+  with_tool(() => {
+    _ = expect_rounded("revise", 25, walk, "", "{wanted}\n\nTotal distance: 350 m.")
+  })
+}
+
+test "a leg of 190 m goes up to 200 m" with scenarios {
+  walk = """
+    Total distance: 500 m. Start at Market Cross.
+
+    1. Head east along High Street for 180 m.
+    2. Turn left into Mill Lane and follow it for 180 m.
+    3. Continue along Bridge Street for 140 m.
+    """
+
+  wanted = """
+    Total distance: 520 m. Start at Market Cross.
+
+    1. [Detour: the way along High Street and Mill Lane is closed. Missed: the Corn Exchange and the Old Mill.]
+       Head north along West Street for 200 m to Dyers Row.
+    2. Turn right into Dyers Row and follow it for 180 m to Bridge Street.
+    3. Turn left and continue along Bridge Street for 140 m.
+    """
+
+  with_tool(() => {
+    _ = expect_rounded("revise", 20, walk, "High Street\nMill Lane", wanted)
+  })
+}
+
+test "a figure that's measured afresh reads as it did, if it rounds to the same" with scenarios {
+  (figure, now) = each(("180 m", "180 m"), ("0.180 km", "0.180 km"), ("182 m", "180 m"))
+  with_tool(() => {
+    write_file("walk", example_walk.utf8_lossy().replace_first("180 m", figure))
+    outcome = run_command("revise walk map closures --round 10")
+    expect outcome.stdout.contains("1. Head east along High Street for {now}. The Corn")
+  })
+}
+
+test "rounding to 1 m changes nothing" with scenarios {
+  command = "revise walk map closures"
+  with_tool(() => {
+    expect run_command("{command} --round 1") == run_command(command)
+  })
+}
+
+test "--round only takes whole metres from 1 to 100, and trace doesn't take it" with scenarios {
+  value = each("0", "101", "-10", "2.5", "10m", "ten", "99999999999999999999", "")
+  command = each("revise walk map closures --round {value}", "trace walk map --round 10")
+  with_tool(() => {
+    outcome = run_command(command.trim())
+    expect (outcome.exit_code, outcome.stdout) == (2, "")
+    expect outcome.stderr.lines()[0].contains("--round")
+  })
+}
