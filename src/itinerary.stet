@@ -1,10 +1,12 @@
 // Divides the revised route into legs, and gives each its turn and its distance.
+import ./directions { Direction }
 import ./geometry { Turn, points_to }
 import ./guide { Guide }
 import ./rounding { Rounding, is_rounded, nearest }
 import ./splice { Spliced }
-import ./streets { Move, StreetMap, heading_of }
+import ./streets { Move, Named, PlaceId, StreetMap, heading_of }
 import ./tracing { Trace }
+import ./words { Span }
 
 // A leg walks moves[first..end]. Only the first has no turn.
 pub data Course { first: Int, end: Int, turn: Turn? }
@@ -53,6 +55,7 @@ pub data Leg {
   arrives_anew: Bool = false,  // The walker doesn't get to its start as the author meant.
   keeps_words: Bool = false,   // The author's direction still serves, once it's corrected.
   metres: Int,                 // The distance to print.
+  stays_exact: Bool = false,   // It isn't rounded, since that could send the walker wrong.
 }
 
 pub type Itinerary { pub readonly legs: List<Leg>, pub readonly total: Int }
@@ -192,6 +195,73 @@ fn authors_figure(guide: Guide, moves: [Move], leg: Leg) -> Int? {
   if stated.is_exact and is_near { Int(stated.metres) } else { none }
 }
 
+// Where a course stops: at the next street to take, or else at a place.
+pub fn destination(map: StreetMap, moves: [Move], course: Course) -> Named? {
+  last = moves[course.end - 1]
+  if moves.get(course.end) is some(next) and next.street != last.street {
+    return :street(next.street)
+  }
+
+  :place(PlaceId.at(map.places, try map.places.find_where(place => place.corner == last.to)))
+}
+
+// What the words for a leg will tell the walker, apart from how far to go.
+fn as_told(map: StreetMap, guide: Guide, moves: [Move], leg: Leg) -> Direction {
+  first = moves[leg.course.first]
+  fresh = Direction {
+    cue: if leg.course.turn is some(turn) {
+      :side(turn.side)
+    } else {
+      :compass(map.heading(first).compass())
+    },
+    phrase: Span { start: 0, end: 0 },
+    count: none,
+    says_back: false,
+    street: first.street,
+    destination: destination(map, moves, leg.course),
+    is_plain: true,
+  }
+
+  (some(source), true) = (leg.source, leg.keeps_words) else return fresh
+  var own = copy guide.legs[source].direction
+  if leg.arrives_anew { (own.cue, own.turns_round) = (fresh.cue, false) }
+  if own.destination is some(named) and not map.is_at(moves[leg.course.end - 1].to, named) {
+    own.destination = fresh.destination
+  }
+
+  own
+}
+
+// Gives a leg its round figure, unless that's 0 m or `misleads`. Getting there comes first.
+fn Leg.rounded(self, rounding: Rounding, misleads: fn(Int) -> Bool) -> Leg {
+  figure = nearest(@metres, rounding)
+  if figure != @metres and (figure == 0 or misleads(figure)) {
+    Leg { ..self, stays_exact: true }
+  } else {
+    Leg { ..self, metres: figure }
+  }
+}
+
+// Whether this figure could send the walker wrong, with the words for this leg and the next.
+fn misleads(
+  map: StreetMap,
+  guide: Guide,
+  moves: [Move],
+  legs: [Leg],
+  index: Int,
+  figure: Int,
+) -> Bool {
+  course = legs[index].course
+  tracing.could_mislead(
+    map,
+    as_told(map, guide, moves, legs[index]),
+    legs.get(index + 1).map(next => as_told(map, guide, moves, next)),
+    moves.get(course.first - 1),
+    moves[course.first..course.end],
+    figure,
+  )
+}
+
 // With `spells_out`, the legs that may be misread get new directions.
 pub fn plan(
   map: StreetMap,
@@ -234,7 +304,10 @@ pub fn plan(
     if is_untouched and authors_figure(guide, spliced.moves, legs[index]) is some(metres) {
       legs[index].metres = metres
     } else {
-      legs[index].metres = nearest(legs[index].metres, rounding)
+      legs[index] = legs[index].rounded(
+        rounding,
+        figure => misleads(map, guide, spliced.moves, legs, index, figure),
+      )
     }
   }
 

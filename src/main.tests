@@ -1871,3 +1871,27 @@ test "--round only takes whole metres from 1 to 100, and trace doesn't take it" 
     expect outcome.stderr.lines()[0].contains("--round")
   })
 }
+
+test "a leg that would be rounded to the wrong corner stays exact, and is reported" with scenarios {
+  walk = """
+    Start at Market Cross.
+
+    1. Head east along High Street to Mill Lane.
+    2. Turn left into Mill Lane for 200 yards.
+    """
+
+  wanted = walk.replace("Lane.", "Lane (175 m).").replace("yards", "yards (180 m)")
+  with_tool(() => {
+    write_file(
+      "map",
+      example_map.utf8_lossy().replace("mill mill-foot", "mill gate mill-foot")
+        + "corner gate 170 193\n",
+    )
+    expect expect_rounded("revise", 25, walk, "", "{wanted}\n\nTotal distance: 355 m.") == """
+      No closure is on the route.
+      Not rounded: the 180 m along Mill Lane from the corner of High Street and Mill Lane, since 175 m could send a visitor wrong.
+      Total: 355 m.
+
+      """
+  })
+}

@@ -6,9 +6,11 @@ import ./directions { Direction, connectives }
 import ./distances { show }
 import ./figures
 import ./guide { Passage }
+import ./itinerary { Leg }
 import ./notices
 import ./printing
 import ./revision { Revision }
+import ./rounding
 import ./slips { Slip }
 import ./streets { Named, PlaceId }
 
@@ -190,8 +192,19 @@ fn findings(revision: Revision, checks: Set<(Int, Doubt)>) -> List<Text> {
   lines + place_doubts(revision)
 }
 
+// Says why each of these legs that was to be rounded wasn't.
+fn exact_legs(revision: Revision, legs: [Leg]) -> List<Text> {
+  legs.filter(leg => leg.stays_exact).map(leg => {
+    (map, first) = (revision.map, revision.moves_of(leg)[0])
+    "Not rounded: the {show(leg.metres)} along {map.streets[first.street].name} from "
+      + "{map.describe(first.from)}, since {show(rounding.nearest(leg.metres, revision.rounding))} could send a visitor wrong."
+  })
+}
+
 pub fn text(revision: Revision, checks: Set<(Int, Doubt)>) -> Text {
-  var lines = findings(revision, checks) + total_doubts(revision)
+  var lines = findings(revision, checks)
+    + total_doubts(revision)
+    + exact_legs(revision, revision.itinerary.legs)
   lines.push("Total: {show(revision.itinerary.total)}.")
   lines.join("\n")
 }

@@ -192,6 +192,50 @@ pub fn ways(
   })
 }
 
+// The penalty for setting out on the next leg after this block, or none if that can't be done.
+fn onward_penalty(map: StreetMap, next: Direction?, last: Move) -> Int? {
+  departures(map, next else return 0, last.to, last).map(((_, penalty)) => penalty).min()
+}
+
+// Whether this figure for the leg along `moves` could lead a walker to another corner, from which
+// the next direction can be followed too. That's one as near to the figure, or one that fits it on
+// another arm of the street. The walker can't look further ahead than that.
+pub fn could_mislead(
+  map: StreetMap,
+  leg: Direction,
+  next: Direction?,
+  arrival: Move?,
+  moves: [Move],
+  figure: Int,
+) -> Bool {
+  (own_first, own_last) = (moves[0], moves[moves.size - 1])
+  error = (figure - streets.length(moves)).abs()
+  exits = departures(map, leg, own_first.from, arrival)
+  (_, own_penalty) = exits.first_where(((exit, _)) => exit == own_first) else return true
+  own_onward = onward_penalty(map, next, own_last) else return true
+  for (first, penalty) in exits {
+    if penalty > own_penalty { continue }
+    var walked = 0
+    for last in follow(map, first) {
+      walked += last.metres
+      is_rival = if first == own_first {
+        last != own_last and (figure - walked).abs() <= error
+      } else {
+        distance_penalty(figure, walked) is not none
+      }
+
+      if not is_rival or (leg.destination is some(named) and not map.is_at(last.to, named)) {
+        continue
+      }
+
+      onward = onward_penalty(map, next, last) else continue
+      if onward - own_onward < wrong_landmark / 2 { return true }
+    }
+  }
+
+  false
+}
+
 // How the rest of the walk would go, for each block by which the walker may arrive.
 type Prospects = Map<Move?, Fork<Move?>>
 

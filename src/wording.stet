@@ -53,15 +53,8 @@ fn link(revision: Revision, leg: Leg) -> Str {
   if moves[first - 1].street == moves[first].street { "along" } else { "into" }
 }
 
-// Where the leg stops: at the next street to take, or else at a place.
 fn destination(revision: Revision, leg: Leg) -> Str? {
-  end = leg.course.end
-  last = revision.spliced.moves[end - 1]
-  if revision.spliced.moves.get(end) is some(next) and next.street != last.street {
-    return revision.map.streets[next.street].name
-  }
-
-  revision.map.places.first_where(place => place.corner == last.to)?.name
+  revision.map.name_of(try itinerary.destination(revision.map, revision.spliced.moves, leg.course))
 }
 
 // A direction for a leg of the revised route, in the program's own words.
