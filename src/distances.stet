@@ -1,5 +1,6 @@
 // Distances as an author writes them, such as "200 m", "1.2 km" or "150 yards".
 import unicode
+import ./rounding { Rounding }
 import ./words { Span, Word }
 
 pub table Unit | metres: F64 | spellings: Str {
@@ -20,7 +21,8 @@ pub data Distance {
   joint: Span? = none,  // The "and" or the comma before the rest, which only a total can have.
   unit: Unit,
   metres: u32,
-  is_exact: Bool,  // It's a whole number of metres as written, so it can be added up.
+  is_exact: Bool,          // It's a whole number of metres as written, so it can be added up.
+  rounding: Rounding = 1,  // It may stand for any length that's rounded to it like this.
 }
 
 // A comma separates thousands in "1,200", and is a decimal point in "1,2".

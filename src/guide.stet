@@ -3,6 +3,7 @@ import ./directions { Direction }
 import ./figures
 import ./numbering { Item, Marker }
 import ./problem { Problem }
+import ./rounding { Rounding }
 import ./sentences { Sentence, Token }
 import ./side_trips { Order }
 import ./streets { CornerId, Named, StreetMap }
@@ -54,7 +55,7 @@ type Section {
   ways_back: Set<Int> = Set(),  // Where the cues begin that were found to turn the walker round.
 }
 
-fn sections(map: StreetMap, text: Str, steps: [Item]) -> List<Section> {
+fn sections(map: StreetMap, text: Str, steps: [Item], rounding: Rounding = 1) -> List<Section> {
   opening = text[..steps.first()?.start else text.size]
   var found: List<Section> = [Section { marker: none, line: 1, text: opening }]
   for at, step in steps {
@@ -62,7 +63,10 @@ fn sections(map: StreetMap, text: Str, steps: [Item]) -> List<Section> {
     found.push(Section { marker: step.marker, line: step.line, text: text[step.body..end] })
   }
 
-  for edit section in found { section.sentences = sentences.split(map, section.text) }
+  for edit section in found {
+    section.sentences = sentences.split(map, section.text, rounding)
+  }
+
   found
 }
 
@@ -230,14 +234,14 @@ fn assemble(map: StreetMap, all: [Section]) -> Guide {
   Guide { opening, steps, closing, last_gap: gap, legs, start }
 }
 
-// The text's lines end with LF.
-pub fn read(map: StreetMap, text: Str) -> Guide {
-  read_steps(map, text, numbering.steps(map, text))
+// The text's lines end with LF. `rounding` is for a text whose figures the program has rounded.
+pub fn read(map: StreetMap, text: Str, rounding: Rounding = 1) -> Guide {
+  read_steps(map, text, numbering.steps(map, text), rounding)
 }
 
 // Reads a walk whose steps begin at these items.
-pub fn read_steps(map: StreetMap, text: Str, steps: [Item]) -> Guide {
-  var all = sections(map, text, steps)
+pub fn read_steps(map: StreetMap, text: Str, steps: [Item], rounding: Rounding = 1) -> Guide {
+  var all = sections(map, text, steps, rounding)
   guide = assemble(map, all)
 
   // The ways back from side trips can only be found once the start is known, and each begins a leg.

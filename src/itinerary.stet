@@ -2,7 +2,7 @@
 import ./directions { Direction }
 import ./geometry { Turn, points_to }
 import ./guide { Guide }
-import ./rounding { Rounding, is_rounded, nearest }
+import ./rounding { Rounding, is_rounded, round_off }
 import ./splice { Spliced }
 import ./streets { Move, Named, PlaceId, StreetMap, heading_of }
 import ./tracing { Trace }
@@ -233,23 +233,23 @@ fn as_told(map: StreetMap, guide: Guide, moves: [Move], leg: Leg) -> Direction {
 }
 
 // Gives a leg its round figure, unless that's 0 m or `misleads`. Getting there comes first.
-fn Leg.rounded(self, rounding: Rounding, misleads: fn(Int) -> Bool) -> Leg {
-  figure = nearest(@metres, rounding)
-  if figure != @metres and (figure == 0 or misleads(figure)) {
+fn Leg.rounded(self, rounding: Rounding, misleads: fn() -> Bool) -> Leg {
+  figure = round_off(@metres, rounding)
+  if figure != @metres and (figure == 0 or misleads()) {
     Leg { ..self, stays_exact: true }
   } else {
     Leg { ..self, metres: figure }
   }
 }
 
-// Whether this figure could send the walker wrong, with the words for this leg and the next.
+// Whether rounding this leg could send the walker wrong, with its words and the next leg's.
 fn misleads(
   map: StreetMap,
   guide: Guide,
   moves: [Move],
   legs: [Leg],
   index: Int,
-  figure: Int,
+  rounding: Rounding,
 ) -> Bool {
   course = legs[index].course
   tracing.could_mislead(
@@ -258,7 +258,7 @@ fn misleads(
     legs.get(index + 1).map(next => as_told(map, guide, moves, next)),
     moves.get(course.first - 1),
     moves[course.first..course.end],
-    figure,
+    rounding,
   )
 }
 
@@ -306,7 +306,7 @@ pub fn plan(
     } else {
       legs[index] = legs[index].rounded(
         rounding,
-        figure => misleads(map, guide, spliced.moves, legs, index, figure),
+        () => misleads(map, guide, spliced.moves, legs, index, rounding),
       )
     }
   }

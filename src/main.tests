@@ -1895,3 +1895,35 @@ test "a leg that would be rounded to the wrong corner stays exact, and is report
       """
   })
 }
+
+test "a round figure may be further out than an author's may" with scenarios {
+  walk = """
+    Start at Market Cross.
+
+    1. Head east along High Street to Mill Lane.
+    2. Turn left into Mill Lane and walk to Dyers Row.
+    3. Turn right into Dyers Row and walk to Fish Street.
+    4. Walk back to Mill Lane.
+    """
+
+  // Dyers Row is 136 m each way, and it takes the map to tell that step 4 turns round.
+  wanted = """
+    Start at Market Cross.
+
+    1. Head east along High Street to Mill Lane (200 m).
+    2. Turn left into Mill Lane and walk to Dyers Row (200 m).
+    3. Turn right into Dyers Row and walk to Fish Street (100 m).
+    4. Walk back to Mill Lane (100 m).
+
+    Total distance: 600 m.
+    """
+
+  with_tool(() => {
+    _ = expect_rounded("revise", 100, walk, "", wanted)
+
+    // The option gives the author's own figures no more room.
+    write_file("walk", wanted)
+    outcome = run_command("revise walk map closures --round 100")
+    expect outcome.exit_code == 1 and outcome == run_command("revise walk map closures")
+  })
+}

@@ -39,7 +39,7 @@ pub fn is_faithful(revision: Revision, text: Str) -> Bool {
   claim if result { strays.find(revision.map, text) is none }
 
   if strays.find(revision.map, text) is not none { return false }
-  reread = guide.read(revision.map, text) catch _ { return false }
+  reread = guide.read(revision.map, text, revision.rounding) catch _ { return false }
   trace = tracing.trace(revision.map, reread) catch _ { return false }
   var sum = 0
   for leg in 0..reread.legs.size {
@@ -67,7 +67,7 @@ fn has_twin(revision: Revision, leg: Leg) -> Bool {
 
   if twins.is_empty() { return false }
   text = wording.fresh(revision, leg)
-  sentences.split(map, text)
+  sentences.split(map, text, revision.rounding)
     .flat_map(sentence => directions.clauses(map, text, sentence, _ => false))
     .flat_map(clause => tracing.ways(map, clause.direction, none, own.from, arrival))
     .any(way => twins.has(way.first))

@@ -26,6 +26,17 @@ test "a text isn't faithful unless each leg is in whole metres" {
   expect not is_faithful(found, "{text}{each("", " (109 yards)")}.")
 }
 
+test "a rounded text is only faithful if each figure is what its leg rounds to" {
+  map = town.map()
+  steps = "1. From Market Cross, head east to Mill Lane (A m). Turn left for B m."
+  walk = guide.read(map, steps.replace(" (A m)", "").replace("B m", "109 yards"))
+  found = Revision(map, walk, tracing.trace(map, walk), Blocks.of([]), 65)
+  text = "Total distance: 260 m.\n{steps}"
+  expect is_faithful(found, text.replace("A", "130").replace("B", "130"))
+  (first, second) = each(("135", "125"), ("65", "195"))
+  expect not is_faithful(found, text.replace("A", first).replace("B", second))
+}
+
 test "a text with a stray step number isn't faithful" {
   found = town.revised("1. From Market Cross, head east for 100 m. Turn left for 50 m.", "")
   text = "Total distance: 150 m.\n1. From Market Cross, head east for 100 m.\nN Turn left for 50 m."

@@ -197,7 +197,7 @@ fn exact_legs(revision: Revision, legs: [Leg]) -> List<Text> {
   legs.filter(leg => leg.stays_exact).map(leg => {
     (map, first) = (revision.map, revision.moves_of(leg)[0])
     "Not rounded: the {show(leg.metres)} along {map.streets[first.street].name} from "
-      + "{map.describe(first.from)}, since {show(rounding.nearest(leg.metres, revision.rounding))} could send a visitor wrong."
+      + "{map.describe(first.from)}, since {show(rounding.round_off(leg.metres, revision.rounding))} could send a visitor wrong."
   })
 }
 

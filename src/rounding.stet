@@ -8,12 +8,12 @@ pub spec fn is_rounded(figure: Int, metres: Int, rounding: Rounding) -> Bool {
   figure % rounding == 0 and -rounding < 2 * (figure - metres) <= rounding
 }
 
-pub fn nearest(metres: Int, rounding: Rounding) -> Int {
+pub fn round_off(metres: Int, rounding: Rounding) -> Int {
   claim is_rounded(result, metres, rounding)
   claim if rounding == 1 { result == metres }
 
   (metres + rounding / 2).floor_div(rounding) * rounding
 }
 
-expect nearest(each(175, 180, 184), 10) == 180 and nearest(185, 10) == 190
-expect nearest(187, 25) == 175 and nearest(188, 25) == 200
+expect round_off(each(175, 180, 184), 10) == 180 and round_off(185, 10) == 190
+expect round_off(187, 25) == 175 and round_off(188, 25) == 200

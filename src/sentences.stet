@@ -1,5 +1,6 @@
 // Splits prose into sentences, and finds the map's names and the distances in them.
 import ./distances { Distance }
+import ./rounding { Rounding }
 import ./streets { Named, StreetMap }
 import ./words { Span, Word }
 
@@ -87,7 +88,7 @@ fn is_parted(text: Str, found: [Word], name: Str) -> Bool {
 }
 
 // Returns what the words begin with, and how many of them it takes. The longest name wins.
-fn first_meaning(map: StreetMap, text: Str, found: [Word]) -> (Meaning, Int) {
+fn first_meaning(map: StreetMap, text: Str, found: [Word], rounding: Rounding) -> (Meaning, Int) {
   for size in reverse 1..min(map.longest_name, found.size) + 1 {
     if map.names.get(found[..size].map(word => word.key)) is some(named)
         and not is_parted(text, found[..size], map.name_of(named)) {
@@ -95,16 +96,18 @@ fn first_meaning(map: StreetMap, text: Str, found: [Word]) -> (Meaning, Int) {
     }
   }
 
-  if distances.read(text, found) is some((distance, size)) { return (:distance(distance), size) }
+  if distances.read(text, found) is some((distance, size)) {
+    return (:distance(Distance { ..distance, rounding }), size)
+  }
 
   (:word, 1)
 }
 
-fn tokenize(map: StreetMap, text: Str) -> List<Token> {
+fn tokenize(map: StreetMap, text: Str, rounding: Rounding) -> List<Token> {
   found = words.split(text)
   var tokens = List<Token>(), at = 0
   while at < found.size {
-    (meaning, size) = first_meaning(map, text, found[at..])
+    (meaning, size) = first_meaning(map, text, found[at..], rounding)
     span = Span { start: found[at].span.start, end: found[at + size - 1].span.end }
     gap = text[tokens.last()?.span.end else 0..span.start]
     tokens.push(Token {
@@ -144,9 +147,9 @@ fn trimmed(text: Str, span: Span) -> Span {
 }
 
 // The sentences are in order, and only white space lies between them.
-pub fn split(map: StreetMap, text: Str) -> List<Sentence> {
+pub fn split(map: StreetMap, text: Str, rounding: Rounding = 1) -> List<Sentence> {
   masked = without_notes(text)
-  tokens = tokenize(map, masked)
+  tokens = tokenize(map, masked, rounding)
   var sentences = List<Sentence>(), start = 0, first = 0
   for next in min(1, tokens.size)..=tokens.size {
     end = if next == tokens.size {

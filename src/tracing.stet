@@ -7,6 +7,7 @@ import ./distances { Distance }
 import ./guide { Guide }
 import ./outlook { Fork }
 import ./problem { Problem }
+import ./rounding { Rounding, round_off }
 import ./streets { CornerId, Move, StreetMap, is_block, is_on_map }
 
 // Leg k is moves[bounds[k]..bounds[k + 1]].
@@ -133,6 +134,15 @@ pub fn distance_penalty(stated: Int, walked: Int) -> Int? {
   if error <= 15 or 5 * error <= walked { error } else { none }
 }
 
+// A figure that was rounded may be further out, if it's what the length rounds to.
+fn figure_penalty(figure: Int, rounding: Rounding, walked: Int) -> Int? {
+  if round_off(walked, rounding) == figure {
+    (figure - walked).abs()
+  } else {
+    distance_penalty(figure, walked)
+  }
+}
+
 // Whether there's a turning here on the side that "take the second left" counts.
 fn is_counted(map: StreetMap, next: Direction, arrival: Move) -> Bool {
   map.corners[arrival.to].exits.any(exit => {
@@ -158,7 +168,7 @@ fn endings(map: StreetMap, leg: Direction, next: Direction?, first: Move) -> Lis
     // With no distance to go by, a walker takes the first chance to go on.
     var penalty = chances_passed
     if leg.distance_before(next) is some(stated) {
-      penalty = distance_penalty(stated.metres, walked) else continue
+      penalty = figure_penalty(stated.metres, stated.rounding, walked) else continue
     }
 
     count_penalty = next?.count.map(count => (turnings - count).abs() * wrong_count) else 0
@@ -197,7 +207,7 @@ fn onward_penalty(map: StreetMap, next: Direction?, last: Move) -> Int? {
   departures(map, next else return 0, last.to, last).map(((_, penalty)) => penalty).min()
 }
 
-// Whether this figure for the leg along `moves` could lead a walker to another corner, from which
+// Whether rounding the leg along `moves` could lead a walker to another corner, from which
 // the next direction can be followed too. That's one as near to the figure, or one that fits it on
 // another arm of the street. The walker can't look further ahead than that.
 pub fn could_mislead(
@@ -206,9 +216,10 @@ pub fn could_mislead(
   next: Direction?,
   arrival: Move?,
   moves: [Move],
-  figure: Int,
+  rounding: Rounding,
 ) -> Bool {
   (own_first, own_last) = (moves[0], moves[moves.size - 1])
+  figure = round_off(streets.length(moves), rounding)
   error = (figure - streets.length(moves)).abs()
   exits = departures(map, leg, own_first.from, arrival)
   (_, own_penalty) = exits.first_where(((exit, _)) => exit == own_first) else return true
@@ -221,7 +232,7 @@ pub fn could_mislead(
       is_rival = if first == own_first {
         last != own_last and (figure - walked).abs() <= error
       } else {
-        distance_penalty(figure, walked) is not none
+        figure_penalty(figure, rounding, walked) is not none
       }
 
       if not is_rival or (leg.destination is some(named) and not map.is_at(last.to, named)) {
