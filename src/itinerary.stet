@@ -262,6 +262,24 @@ fn misleads(
   )
 }
 
+// The same for one of the author's legs, with nothing closed.
+fn misleads_as_written(
+  map: StreetMap,
+  guide: Guide,
+  trace: Trace,
+  source: Int,
+  rounding: Rounding,
+) -> Bool {
+  tracing.could_mislead(
+    map,
+    guide.legs[source].direction,
+    guide.legs.get(source + 1)?.direction,
+    trace.moves.get(trace.bounds[source] - 1),
+    trace.leg(source),
+    rounding,
+  )
+}
+
 // With `spells_out`, the legs that may be misread get new directions.
 pub fn plan(
   map: StreetMap,
@@ -335,24 +353,31 @@ pub fn with_slip(
   trace: Trace,
   spliced: Spliced,
   is_skipped: [Bool],
+  rounding: Rounding,
 ) -> Itinerary {
-  claim describes(result.legs, map, guide, spliced.moves, 1)
+  claim describes(result.legs, map, guide, spliced.moves, rounding)
 
   leg_of = sources(trace, spliced).map(source => if is_skipped[try source] { none } else { source })
   cuts = List.filled_by(spliced.moves.size, at => starts_leg(map, spliced, leg_of, at))
-  legs = divide(map, spliced.moves, cuts).map(course => {
+  exact = divide(map, spliced.moves, cuts).map(course => {
     source = leg_of[course.first]
-    leg = Leg {
+    Leg {
       course,
       source,
       is_whole: source is some(own) and trace.leg(own).size == course.end - course.first,
+      keeps_words: source is not none,
       metres: streets.length(spliced.moves[course.first..course.end]),
     }
+  })
 
+  legs = List.filled_by(exact.size, index => {
+    leg = exact[index]
     if leg.is_whole and authors_figure(guide, spliced.moves, leg) is some(metres) {
       Leg { ..leg, metres }
+    } else if leg.source is some(source) {
+      leg.rounded(rounding, () => misleads_as_written(map, guide, trace, source, rounding))
     } else {
-      leg
+      leg.rounded(rounding, () => misleads(map, guide, spliced.moves, exact, index, rounding))
     }
   })
 

@@ -26,7 +26,7 @@ type Command =
   // print the walk with its detours
   | revise(walk: cli.File, map: cli.File, closures: cli.File, Figures)
   // print a note for the old leaflet
-  | slip(walk: cli.File, map: cli.File, closures: cli.File)
+  | slip(walk: cli.File, map: cli.File, closures: cli.File, Figures)
   // show how the walk's directions lie on the map
   | trace(walk: cli.File, map: cli.File)
 
@@ -154,7 +154,7 @@ fn revise(walk: Source, streets: Source, closures: Source, rounding: Rounding) {
   io.print_error(report.text(revised, laid_out.checks))
 }
 
-fn print_slip(walk: Source, streets: Source, closures: Source) {
+fn print_slip(walk: Source, streets: Source, closures: Source, rounding: Rounding) {
   // No slip is printed unless the closures were accepted, the walk that `revise` would print has
   // been proofread, and no step number is repeated.
   claim before write(_, _) { closure_file.read returned _ }
@@ -162,7 +162,7 @@ fn print_slip(walk: Source, streets: Source, closures: Source) {
   claim before write(_, _) { slips.repeated_number returned none }
   claim never uses Stdout except [write]
 
-  var revised = plan(walk, streets, closures, 1)
+  var revised = plan(walk, streets, closures, rounding)
   _ = proofread(edit revised)
   if slips.repeated_number(revised.guide.steps) is some(problem) {
     fail walk.blame(problem, bad_input)
@@ -188,7 +188,8 @@ fn run(command: Command) {
   match command {
     :revise(walk, map, closures, figures) =>
       revise(read(walk), read(map), read(closures), figures.round)
-    :slip(walk, map, closures) => print_slip(read(walk), read(map), read(closures))
+    :slip(walk, map, closures, figures) =>
+      print_slip(read(walk), read(map), read(closures), figures.round)
     :trace(walk, map) => trace(read(walk), read(map))
   }
 }

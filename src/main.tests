@@ -1713,6 +1713,8 @@ test "a slip isn't printed if it would lose the words that tell two turnings apa
     write_walk(steps, "Back Lane")
     expect run_command("revise walk map closures").exit_code == 0
     outcome = run_command("slip walk map closures")
+    expect run_command("slip walk map closures --round {each(10, 100)}").exit_code
+      == outcome.exit_code
     if is_refused {
       expect outcome == refusal(
         1,
@@ -1856,7 +1858,7 @@ test "a figure that's measured afresh reads as it did, if it rounds to the same"
 }
 
 test "rounding to 1 m changes nothing" with scenarios {
-  command = "revise walk map closures"
+  command = "{each("revise", "slip")} walk map closures"
   with_tool(() => {
     expect run_command("{command} --round 1") == run_command(command)
   })
@@ -1864,7 +1866,11 @@ test "rounding to 1 m changes nothing" with scenarios {
 
 test "--round only takes whole metres from 1 to 100, and trace doesn't take it" with scenarios {
   value = each("0", "101", "-10", "2.5", "10m", "ten", "99999999999999999999", "")
-  command = each("revise walk map closures --round {value}", "trace walk map --round 10")
+  command = each(
+    "revise walk map closures --round {value}",
+    "slip walk map closures --round {value}",
+    "trace walk map --round 10",
+  )
   with_tool(() => {
     outcome = run_command(command.trim())
     expect (outcome.exit_code, outcome.stdout) == (2, "")
@@ -1925,5 +1931,41 @@ test "a round figure may be further out than an author's may" with scenarios {
     write_file("walk", wanted)
     outcome = run_command("revise walk map closures --round 100")
     expect outcome.exit_code == 1 and outcome == run_command("revise walk map closures")
+  })
+}
+
+test "a slip's figures are rounded, but not its report's lengths" with scenarios {
+  wanted = """
+    To the Quay
+
+    Detour: the way along Dyers Row is closed.
+    Skip the directions in steps 2 to 3.
+    From the corner of High Street and Fish Street:
+    - Turn left into Fish Street and follow it for 90 m to St Anne's Church.
+      See St Anne's Church (step 2).
+    - Turn back along Fish Street and follow it for 90 m to High Street.
+    - Turn left into High Street and follow it for 120 m to Wall Walk.
+    - Turn left into Wall Walk and follow it for 210 m to the Town Quay.
+      See the Town Quay (step 3).
+    That's the end of the walk.
+
+    Total distance: 810 m.
+    """
+
+  with_tool(() => {
+    report_text = expect_rounded("slip", 10, to_the_quay, by_the_quay, wanted)
+    expect report_text.contains("A detour of 421 m") and report_text.ends_with("Total: 810 m.\n")
+  })
+}
+
+test "a slip's leg that would be rounded to nothing stays exact, and is reported" with scenarios {
+  with_tool(() => {
+    write_file(
+      "map",
+      example_map.utf8_lossy().replace("corner fish-top  300", "corner fish-top  220"),
+    )
+    outcome = run_command("slip walk map closures --round 100")
+    expect outcome.stdout.contains("- Go straight on along High Street and follow it for 41 m to")
+    expect outcome.stderr.contains("Not rounded: the 41 m along High Street from the corner of")
   })
 }

@@ -222,6 +222,7 @@ pub fn for_slip(revision: Revision, slip: Slip) -> Text {
   metres = streets.length(revision.trace.moves)
   var lines = findings(revision, checks)
     + printing.outside_legs(revision.guide).filter_map(passage => missing_leg(passage, metres))
+  lines.append(exact_legs(revision, slip.itinerary.legs.filter(leg => leg.source is none)))
   lines.push("Total: {show(slip.itinerary.total)}.")
   lines.join("\n")
 }

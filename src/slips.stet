@@ -91,7 +91,9 @@ fn visits(
 }
 
 pub fn plan(revision: Revision) -> Slip {
-  claim describes(result.itinerary.legs, revision.map, revision.guide, revision.spliced.moves, 1)
+  claim describes(
+    result.itinerary.legs, revision.map, revision.guide, revision.spliced.moves, revision.rounding,
+  )
 
   runs = skips.find(revision)
   var is_skipped = List.filled(revision.guide.legs.size, false)
@@ -99,8 +101,9 @@ pub fn plan(revision: Revision) -> Slip {
     for leg in run.first_leg..run.end_leg { is_skipped[leg] = true }
   }
 
-  walked =
-    itinerary.with_slip(revision.map, revision.guide, revision.trace, revision.spliced, is_skipped)
+  walked = itinerary.with_slip(
+    revision.map, revision.guide, revision.trace, revision.spliced, is_skipped, revision.rounding,
+  )
   on_route = sights.along(revision.map, revision.spliced.moves)
   var sections = List<Section>(), end = 0, next_leg = 0
   for run in runs {

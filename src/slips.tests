@@ -1,8 +1,9 @@
+import ./rounding { Rounding }
 import ./town
 
 // Each leg's corners and metres. Those on the slip are in brackets, a section at a time.
-fn walked(steps: Str, closures: Str) -> Text {
-  found = town.revised("Start at Market Cross.\n{steps}", closures)
+fn walked(steps: Str, closures: Str, rounding: Rounding = 1) -> Text {
+  found = town.revised("Start at Market Cross.\n{steps}", closures, rounding)
   slip = plan(found)
   var legs =
     slip.itinerary.legs.map(leg => { "{town.labels(found.map, found.moves_of(leg))} {leg.metres}" })
@@ -53,4 +54,22 @@ test "old and new blocks along one street are one leg, measured on the map" {
 test "a section has no legs if the walk now ends where it begins" {
   steps = "1. Head east for 95 m.\n2. Turn left to the Old Mill.\n3. Turn back for 50 m."
   expect walked(steps, "Mill Lane") == "a b 95, [] = 95"
+}
+
+test "a slip's legs are rounded, and so are the leaflet's that have no metres" {
+  expect walked(rounded, "Mill Lane between b and f", 30)
+    == "a b 95, [b c 90, c g 90, g h 90], h l 90, l k 90, k j 105 = 650"
+}
+
+test "a leg that isn't skipped is rounded as it is with nothing closed" {
+  // 70 m would do before the slip's right turn, but the leaflet's step 3 could begin at the mill.
+  steps = """
+    1. Head east for 100 m.
+    2. Turn left for 109 yards.
+    3. Continue for 100 m.
+    """
+
+  expect town.revised("Start at Market Cross.\n{steps}", "", 70).itinerary.legs[1].metres == 100
+  expect walked(steps, "Mill Lane between f and j\nWest Street", 70)
+    == "a b 100, b m f 100, [f g 70, g k 70, k j 70] = 410"
 }

@@ -11,6 +11,7 @@ import ./closure_file
 import ./guide
 import ./map_file
 import ./revision { Revision }
+import ./rounding { Rounding }
 import ./streets { CornerId, Move, StreetMap }
 import ./tracing
 
@@ -84,8 +85,8 @@ pub fn some_blocks(map: StreetMap, route: [Move], choices: [u8]) -> List<Move> {
   })
 }
 
-pub fn revised(text: Str, closures: Str) -> Revision {
+pub fn revised(text: Str, closures: Str, rounding: Rounding = 1) -> Revision {
   town = map()
   walk = guide.read(town, text)
-  Revision(town, walk, tracing.trace(town, walk), closure_file.read(town, closures))
+  Revision(town, walk, tracing.trace(town, walk), closure_file.read(town, closures), rounding)
 }
