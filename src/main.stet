@@ -134,8 +134,9 @@ fn proofread(edit revised: Revision) -> (Text, Layout) {
     if proofreading.is_faithful(revised, text) { return (text, laid_out) }
   }
 
+  finer = if revised.rounding > 1 { "a smaller --round, or " } else { "" }
   message = "the revised steps could be read as another route, so they weren't printed; "
-    + "try plainer directions and exact distances near the closures"
+    + "try {finer}plainer directions and exact distances near the closures"
 
   fail Failure { exit_code: no_route, message }
 }

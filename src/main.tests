@@ -1969,3 +1969,28 @@ test "a slip's leg that would be rounded to nothing stays exact, and is reported
     expect outcome.stderr.contains("Not rounded: the 41 m along High Street from the corner of")
   })
 }
+
+test "round figures that add up to another route aren't printed" with scenarios {
+  // The walk goes 125 m out and back. Each "100 m" is nearest to its own corner, but together they
+  // fit a walk that turns at the pump and ends at the inn better.
+  street = """
+    corner inn -40 0
+    corner a 0 0
+    corner pump 60 0
+    corner gate 125 0
+    street High Street: inn a pump gate
+    place Market Cross: a
+    """
+
+  with_tool(() => {
+    write_file("map", street)
+    write_walk("1. Head east for 137 yards.\n2. Turn back for 137 yards.")
+    command = "{each("revise", "slip")} walk map closures"
+    expect run_command("{command} --round 10").exit_code == 0
+    outcome = run_command("{command} --round 100")
+    expect (outcome.exit_code, outcome.stdout) == (1, "")
+    expect outcome.stderr.contains(
+      "could be read as another route, so they weren't printed; try a smaller --round"
+    )
+  })
+}
