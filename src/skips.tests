@@ -1,4 +1,6 @@
+import ./rounding { Rounding }
 import ./routes { Blocks }
+import ./slips
 import ./town
 import ./tracing
 import ./streets
@@ -156,6 +158,7 @@ test "just the steps that the rule names are skipped, in as few runs as can be" 
   turns: [u8; 9],
   styles: [Style; 10],
   shut: [u8; 2],
+  rounding: Rounding,
 ) {
   set_time_limit(120s)
   map = town.map()
@@ -173,4 +176,29 @@ test "just the steps that the rule names are skipped, in as few runs as can be" 
   runs = directed.split_where(step => not wanted.has(step)).filter(run => not run.is_empty())
   expect find(found).map(run => (run.first_step + 1, run.end_step))
     == runs.map(run => (run[0], run[run.size - 1]))
+  expect find(Revision(map, walk, trace, closed, rounding)) == find(found)
+}
+
+test "a slip counts the legs that aren't skipped as the walk does with nothing closed" (
+  turns: [u8; 9],
+  styles: [Style; 10],
+  shut: [u8; 2],
+  rounding: Rounding,
+) {
+  set_time_limit(120s)
+  map = town.map()
+  route = town.wander(map, turns)
+
+  // Legs in yards are measured, even if they're not skipped.
+  text = Draft.of(map, route, styles).text.replace("for 100 m", "for 110 yards")
+  walk = guide.read(map, text)
+  trace = tracing.trace(map, walk)
+  open = Revision(map, walk, trace, Blocks.of([]), rounding)
+
+  // See sights.tests.
+  closed = Blocks.of(town.some_blocks(map, route, shut))
+  found = Revision(map, walk, trace, closed, rounding) catch _ { return }
+  for leg in slips.plan(found).itinerary.legs {
+    expect leg.metres == open.itinerary.legs[leg.source else continue].metres
+  }
 }

@@ -8,6 +8,7 @@ import ./map_file
 import ./printing
 import ./proofreading
 import ./revision { Revision }
+import ./rounding { Rounding }
 import ./routes { Blocks }
 import ./slip_text
 import ./slips
@@ -130,40 +131,92 @@ fn compose(map: StreetMap, route: [Move], styles: [Style], wrong: Int? = none) -
   text
 }
 
-// Walks one leg along the first street that it names. Its words have to leave just one way to go.
-fn walk_leg(map: StreetMap, edit route: List<Move>, leg: Str) {
+fn words_of(leg: Str) -> List<Str> { leg.split_in(ascii_set(" \n(),")) }
+
+fn figure_of(leg: Str) -> Int {
+  words = words_of(leg)
+  words[(words.find("m") else panic("a unit")) - 1].to_int() else panic("a distance")
+}
+
+// The ways to set out on a leg, along the first street that it names.
+fn ways_out(map: StreetMap, arrival: Move?, leg: Str) -> List<Move> {
   street = map.streets.min_by(street => leg.find_bytes(street.name) else leg.size)
     else panic("it has streets")
-  words = leg.split_in(ascii_set(" \n(),"))
-  arrival: Move? = route.last()
-  exits = map.corners[arrival?.to else town.corner(map, "a")].exits.filter(exit => {
+  words = words_of(leg)
+  map.corners[arrival?.to else town.corner(map, "a")].exits.filter(exit => {
     map.streets[exit.street].name == street.name
       and words.all(word => allows(map, word, arrival, exit))
   })
+}
 
-  [first] = exits[..] else panic("{exits.size} ways fit: {leg}")
-  var left = words[(words.find("m") else panic("a unit")) - 1].to_int() else panic("a distance")
-  var move = first
+// The blocks from where a leg begins to the end of its street. Its words have to leave just one way
+// to go.
+fn street_ahead(map: StreetMap, arrival: Move?, leg: Str) -> List<Move> {
+  var ahead = ways_out(map, arrival, leg)
+  if ahead.size != 1 { panic("{ahead.size} ways fit: {leg}") }
   loop {
-    route.push(move)
-    left -= paces(map, move)
-    if left <= 0 { break }
-    move = map.corners[move.to].exits.first_where(
-      exit => exit.street == move.street and exit.to != move.from
-    ) else panic("the street ends too soon: {leg}")
+    last = ahead[ahead.size - 1]
+    ahead.push(
+      map.corners[last.to].exits.first_where(
+        exit => exit.street == last.street and exit.to != last.from
+      ) else return ahead
+    )
+  }
+}
+
+fn legs_of(steps: Str) -> List<Text> {
+  outside_notes = steps.split('[').map(part => part.cut(']').1 else part).join(" ")
+  var legs = List<Text>(), leg = ""
+  for sentence in outside_notes.split('.') {
+    leg.add(sentence)
+    if sentence.split_in(ascii_set(" ),")).has("m") { legs.push(replace(edit leg, "")) }
   }
 
-  expect left == 0
+  legs
 }
 
 fn walk(map: StreetMap, steps: Str) -> List<Move> {
-  outside_notes = steps.split('[').map(part => part.cut(']').1 else part).join(" ")
-  var route = List<Move>(), leg = ""
-  for sentence in outside_notes.split('.') {
-    leg.add(sentence)
-    if sentence.split_in(ascii_set(" ),")).has("m") {
-      walk_leg(map, edit route, replace(edit leg, ""))
+  var route = List<Move>()
+  for leg in legs_of(steps) {
+    var left = figure_of(leg)
+    for move in street_ahead(map, route.last(), leg) {
+      route.push(move)
+      left -= paces(map, move)
+      if left <= 0 { break }
     }
+
+    expect left == 0
+  }
+
+  route
+}
+
+// Follows round figures. Each leg stops at any destination that it names, and where the next can
+// begin. Of those corners, one has to be the nearest to the figure, which is exact or a multiple.
+fn walk_roughly(map: StreetMap, steps: Str, rounding: Int) -> List<Move> {
+  var route = List<Move>()
+  legs = legs_of(steps)
+  for at, leg in legs {
+    (ahead, figure) = (street_ahead(map, route.last(), leg), figure_of(leg))
+    goal = leg.cut_text(" m to ").1.map(name => {
+      // The text is cut at each full stop, even that of "St. Anne's Church".
+      map.names.values().first_where(named => map.name_of(named).cut('.').0 == name)
+        else panic("{name} is on the map")
+    })
+
+    var stops = List<(Int, Int)>(), walked = 0
+    for size, move in ahead {
+      walked += paces(map, move)
+      if goal is some(named) and not map.is_at(move.to, named) { continue }
+      if legs.get(at + 1) is some(next) and ways_out(map, move, next).is_empty() { continue }
+      stops.push(((figure - walked).abs(), size + 1))
+    }
+
+    stops.sort()
+    (error, size) = stops[0]
+    expect figure > 0 and stops.get(1)?.0 != error
+    expect error == 0 or (figure % rounding == 0 and 2 * error <= rounding)
+    route.extend(ahead[..size])
   }
 
   route
@@ -240,6 +293,40 @@ test "a visitor who heeds every word can follow any revised walk" (
   map = crooked_town(shifts)
   route = town.wander(map, turns)
   expect_followed(map, route, styles, town.some_blocks(map, route, shut))
+}
+
+fn expect_followed_roughly(map: StreetMap, text: Str, rounding: Int, route: [Move], total: Str) {
+  expect walk_roughly(map, text, rounding) == route
+  expect total == "{legs_of(text).sum(leg => figure_of(leg)).with_commas()} m."
+}
+
+test "round figures lead along the same route, and a slip skips the same steps" (
+  shifts: [(Shift, Shift); 14],
+  turns: List<u8>,
+  styles: [Style; 7],
+  shut: List<u8>,
+  rounding: Rounding,
+) {
+  set_time_limit(120s)
+  map = crooked_town(shifts)
+  route = town.wander(map, turns)
+  source = compose(map, route, styles)
+  written = guide.read(map, source)
+  (trace, closed) = (tracing.trace(map, written), Blocks.of(town.some_blocks(map, route, shut)))
+
+  // See sights.tests.
+  exact = Revision(map, written, trace, closed) catch _ { return }
+  found = Revision(map, written, trace, closed, rounding)
+  text = printing.text(found, layout.lay_out(found))
+  (steps, some(total)) = text.cut_text("Total distance: ") else panic("it has a total")
+  expect_followed_roughly(map, steps, rounding, exact.spliced.moves, total)
+
+  planned = slips.plan(found)
+  expect planned.sections == slips.plan(exact).sections
+  (note, some(slip_total)) =
+    slip_text.text(found, planned).cut_text("Total distance: ") else panic("it has a total")
+  both = leaflet.read_with(source, note)
+  expect_followed_roughly(map, both, rounding, exact.spliced.moves, slip_total.trim())
 }
 
 test "each wording can be followed, whichever block is closed" {
