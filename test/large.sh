@@ -40,13 +40,29 @@ test "$(grep -c 'is a story' out)" = 891
 test "$(grep -c '^Closed: ' err)" = 891
 
 # The legs add up to the total.
-sum=$(sed 's/\[[^]]*\]//g' out | grep -o 'for [0-9,]* m' | tr -d , | awk '{ sum += $2 } END { print sum }')
-test "$sum" = "$(awk '/^Total distance/ { printf "%.0f", $3 * 1000 }' out)"
+add_up() {
+  sum=$(sed 's/\[[^]]*\]//g' out | grep -o 'for [0-9,]* m' | tr -d , | awk '{ sum += $2 } END { print sum }')
+  test "$sum" = "$(awk '/^Total distance/ { printf "%.0f", $3 * 1000 }' out)"
+}
+
+add_up
 
 # Its slip tells of every sight that's missed. The walk's figures are exact, so the totals agree.
 "$PROGRAM" slip walk map closures > slip 2> err || { cat err; exit 1; }
 test "$(grep -c '^Detour: .* Missed: Statue' slip)" = 891
 test "$(tail -n 1 slip | tr -d ,)" = "Total distance: $sum m."
+
+# With round figures, nothing else changes in either.
+without_figures() { sed 's/[0-9][0-9,.]* k*m\b//g' "$1"; }
+without_figures out > exact_out
+without_figures slip > exact_slip
+for metres in 30 100; do
+  "$PROGRAM" revise walk map closures --round "$metres" > out 2> err || { cat err; exit 1; }
+  add_up
+  without_figures out | cmp - exact_out
+  "$PROGRAM" slip walk map closures --round "$metres" > slip 2> err || { cat err; exit 1; }
+  without_figures slip | cmp - exact_slip
+done
 
 # 2,000 steps up and down the first row, with 500 side trips whose turning points have to be found.
 awk 'BEGIN {
