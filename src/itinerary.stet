@@ -61,15 +61,23 @@ pub data Leg {
 pub type Itinerary { pub readonly legs: List<Leg>, pub readonly total: Int }
   claim @total == @legs.sum(leg => leg.metres)
 
-// A leg's distance is the length of its blocks, exact or rounded. Only a whole leg of the author's
-// can have the author's figure instead, and that's out by no more than a fifth, or 15 m.
+// A leg's distance is the length of its blocks, rounded unless it's marked as exact, and never to
+// nothing. Only a whole leg of the author's can have the author's figure instead, and that's out by
+// no more than a fifth, or 15 m.
 spec fn has_true_metres(guide: Guide, moves: [Move], rounding: Rounding, leg: Leg) -> Bool {
   if not 0 <= leg.course.first <= leg.course.end <= moves.size { return false }
   measured = moves[leg.course.first..leg.course.end].sum(move => Int(move.metres))
   error = (leg.metres - measured).abs()
-  error == 0
-    or is_rounded(leg.metres, measured, rounding)
+  if leg.stays_exact { return error == 0 }
+  (is_rounded(leg.metres, measured, rounding) and (leg.metres != 0 or measured == 0))
     or (leg.is_whole and has_authors_figure(guide, leg) and (error <= 15 or 5 * error <= measured))
+}
+
+// The leg has the length of its blocks, and its figure is still to be settled.
+spec fn is_measured(moves: [Move], leg: Leg) -> Bool {
+  0 <= leg.course.first <= leg.course.end <= moves.size
+    and leg.metres == moves[leg.course.first..leg.course.end].sum(move => Int(move.metres))
+    and not leg.stays_exact
 }
 
 spec fn has_authors_figure(guide: Guide, leg: Leg) -> Bool {
@@ -185,8 +193,10 @@ fn may_be_misread(guide: Guide, leg: Leg) -> Bool {
 
 // The author's distance for a leg, if it's in whole metres and near enough to the map's.
 fn authors_figure(guide: Guide, moves: [Move], leg: Leg) -> Int? {
-  claim if leg.is_whole and result is some(metres) {
-    has_true_metres(guide, moves, 1, Leg { ..leg, metres })
+  claim if leg.is_whole and not leg.stays_exact and result is some(metres) {
+    every rounding: Rounding {
+      has_true_metres(guide, moves, rounding, Leg { ..leg, metres })
+    }
   }
 
   stated = try tracing.stated_distance(guide, try leg.source)
@@ -234,6 +244,12 @@ fn as_told(map: StreetMap, guide: Guide, moves: [Move], leg: Leg) -> Direction {
 
 // Gives a leg its round figure, unless that's 0 m or `misleads`. Getting there comes first.
 fn Leg.rounded(self, rounding: Rounding, misleads: fn() -> Bool) -> Leg {
+  claim result == Leg { ..self, stays_exact: true }
+    or (result == Leg { ..self, metres: result.metres }
+      and is_rounded(result.metres, @metres, rounding)
+      and (result.metres != 0 or @metres == 0))
+  claim if rounding == 1 { result == self }
+
   figure = round_off(@metres, rounding)
   if figure != @metres and (figure == 0 or misleads()) {
     Leg { ..self, stays_exact: true }
@@ -294,10 +310,10 @@ pub fn plan(
   leg_of = sources(trace, spliced)
   cuts = List.filled_by(spliced.moves.size, at => starts_leg(map, spliced, leg_of, at))
   courses = divide(map, spliced.moves, cuts)
-  var legs = List<Leg>()
+  var exact = List<Leg>()
   for index, course in courses {
-    invariant legs.map(leg => leg.course) == courses[..index]
-    invariant every leg in legs { has_true_metres(guide, spliced.moves, rounding, leg) }
+    invariant exact.map(leg => leg.course) == courses[..index]
+    invariant every leg in exact { is_measured(spliced.moves, leg) }
 
     leg = Leg {
       course,
@@ -308,23 +324,22 @@ pub fn plan(
       metres: streets.length(spliced.moves[course.first..course.end]),
     }
 
-    legs.push(Leg { ..leg, keeps_words: can_keep_words(map, guide, trace, spliced, legs, leg) })
+    exact.push(Leg { ..leg, keeps_words: can_keep_words(map, guide, trace, spliced, exact, leg) })
   }
 
   // Away from the detours, the author's own figures stay. The rest are rounded.
-  for index in 0..legs.size {
-    invariant legs.map(leg => leg.course) == courses
-    invariant every leg in legs { has_true_metres(guide, spliced.moves, rounding, leg) }
+  var legs = List<Leg>()
+  for index, leg in exact {
+    invariant legs.map(done => done.course) == courses[..index]
+    invariant every done in legs { has_true_metres(guide, spliced.moves, rounding, done) }
 
-    is_last = index == legs.size - 1 and legs[index].source == guide.legs.size - 1
-    is_untouched =
-      follows_on(legs, index + 1) or (is_last and legs[index].is_whole and legs[index].keeps_words)
-    if is_untouched and authors_figure(guide, spliced.moves, legs[index]) is some(metres) {
-      legs[index].metres = metres
+    is_last = index == exact.size - 1 and leg.source == guide.legs.size - 1
+    is_untouched = follows_on(exact, index + 1) or (is_last and leg.is_whole and leg.keeps_words)
+    if is_untouched and authors_figure(guide, spliced.moves, leg) is some(metres) {
+      legs.push(Leg { ..leg, metres })
     } else {
-      legs[index] = legs[index].rounded(
-        rounding,
-        () => misleads(map, guide, spliced.moves, legs, index, rounding),
+      legs.push(
+        leg.rounded(rounding, () => misleads(map, guide, spliced.moves, exact, index, rounding))
       )
     }
   }
