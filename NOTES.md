@@ -22,14 +22,14 @@
 15. Writing a distance in two units never changes the route or its length.
 16. With the old leaflet and the slip, I walk exactly `revise`'s route, and every turn on either is right as I arrive.
 17. The slip's total is the sum of the legs that I follow, and it tells of every sight that I miss.
-18. Without `--round`, or with `--round 1`, no figure is rounded.
+18. Without `--round`, no figure is rounded, and `--round 1` gives the very same answer.
 19. Rounding never changes which way a detour goes, or which steps a slip skips.
 
 ## Other rules
 - A detour is the shortest open way from one end of the blocked stretch to the other. It leaves earlier or rejoins later only where that shortens the walk and costs no sight. So the author's route comes first, and the result isn't always the shortest walk from start to finish.
 - If the start or the finish is cut off, the command refuses, since only the author can choose a new one.
 - An author's distance may be out by a fifth, or by 15 m. It stays as written unless the leg is cut or comes just before a change, where it's measured from the map. The total adds up the printed figures, so it can differ a little from the map's.
-- With `--round`, the total is the sum of the legs as they're printed, and isn't rounded again. A round figure may be out by more than an author's may, so `trace` may not accept a walk that was rounded to more than 30 m.
+- With `--round`, a figure may be out by more than an author's may, so `trace` may not accept a walk that was rounded to more than 30 m.
 - A leg with no distance in whole metres, such as one in yards, gets one in parentheses. A walk with no metric total gets a line at its end. Both happen even if nothing is closed.
 - The total is a figure before the steps or after the last direction that's labeled as the distance, or that's within a quarter of the walk's length and worded as that, as in "this 2 km walk" or "you have walked 2 km". "The station is a 2 km walk from here" isn't. Walking times and distances so far aren't updated.
 - A distance may be written "1½ miles", "1 1/2 miles" or "1 200 m". A range, such as "150-200 m", counts as its middle, and gets the map's figure in parentheses.
@@ -77,4 +77,5 @@
 - On a slip, each sight has a "See" line of its own. A sight where a section begins is named only if the section comes back to it. A name in square brackets doesn't count as a step's naming it.
 - A first line isn't a slip's title if it has a distance in square brackets, or is labeled as the total in words. One like "3. The Mill Walk" can be, if its number isn't a step's. A walk that begins with a blank line has no title.
 - If only its first direction gives a walk's start, a slip's first direction says "Start at" too, as a detour's does.
+- A slip's report names only its own legs as not rounded, though one that isn't skipped may count as exact too.
 - A slip's report warns of a possible misreading in any step, even a skipped one. It leaves out the warnings about words and totals that `revise` would change or leave out of date.

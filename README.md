@@ -25,6 +25,8 @@ them:
 
     tmp/main slip examples/walk.txt examples/old-town.map examples/closures.txt
 
+Either command can give [round figures](#round-figures), with an option such as `--round 10`.
+
 To see how a new walk is understood, leg by leg:
 
     tmp/main trace examples/walk.txt examples/old-town.map
@@ -218,6 +220,26 @@ own words told apart. Otherwise, if no closure is on the route, it prints nothin
 Its report lists the detours and the missed sights, and warns of what may have been misread, by the
 leaflet's numbers.
 
+## Round figures
+
+    tmp/main revise examples/walk.txt examples/old-town.map examples/closures.txt --round 10
+
+`revise` and `slip` take whole metres from 1 to 100, and exit with 2 for anything else. Each leg
+that's measured from the map is rounded as a whole, to the nearest multiple, and a half goes up.
+That covers a detour's directions, a slip's, a leg of yours that's cut short or comes just before a
+change, and the metres that are added in parentheses. Your other figures stay as you typed them.
+
+The total is the sum of the legs as they're printed, in its old place and unit. The report gives
+that total, but its other lengths are exact. The route is the same as without the option, and so are
+the steps that a slip skips.
+
+A leg keeps its exact metres, and the report names it, if its round figure would be 0 m or could
+lead to another corner. That's a corner that fits the rest of the direction, from which the next
+direction can be followed too, and which is as near to the figure, or fits it on another arm of the
+street. If several round figures together could still be read as another route, the command exits
+with 1, and suggests a smaller number. Both are rare unless the number is large for the town's
+blocks.
+
 ## What's proved, and what's tested
 
 Proved, of what the program works out from the map, the traced walk and the closures as it read them:
@@ -229,7 +251,9 @@ Proved, of what the program works out from the map, the traced walk and the clos
 - The legs take each block of that route once, in order. Each turn is on the side where the next
   block really lies, for a walker coming from the block before.
 - A leg's distance is the sum of its blocks, or else it's the author's own figure and is within a
-  fifth, or 15 m, of that sum. The total is the sum of the legs' distances.
+  fifth, or 15 m, of that sum. With `--round`, the sum is rounded to the nearest multiple, with a
+  half going up and never to 0, unless the leg is marked to stay exact. Which legs are marked, and
+  which keep the author's figure, is only tested. The total is the sum of the legs' distances.
 - A sight that's counted as kept is on the revised route, and the kept sights are in their old order.
 - A sight is kept if an open way leads to it from the start, and the author's walk goes on from it by
   an open block, turns back or ends there. It's also kept if the author's walk comes to it by one
@@ -245,9 +269,9 @@ say that a route which is found gets printed, since it still has to pass the che
 
 Checked on every run: the finished text is read and traced again. It has to give exactly that route,
 with turns that fit and distances that add up to a total that it states, and each detour has to have
-a notice that names the sights on its lists. It's proved that `revise` prints no walk but the text
-that passed. This check uses the same reader as the first tracing, so it can't see a word that the
-reader skips.
+a notice that names the sights on its lists. With `--round`, a figure also fits any length that
+rounds to it. It's proved that `revise` prints no walk but the text that passed. This check uses the
+same reader as the first tracing, so it can't see a word that the reader skips.
 
 Also checked on every run: the author's walk is searched for a direction that isn't understood. It's
 proved that no walk or slip is printed unless that search found none. That the search follows the
@@ -268,16 +292,18 @@ sights, its notices and its title are only tested.
 
 Only tested: reading the three files, that the traced route is the one the author meant, that
 detours are short, that a leg keeps to one street, "bear" and "sharp", the flags on stories, that no
-story is lost, reworded or reordered, which figures are the total, that a distance in two units gives
-the same walk as in one, the numbering and the report.
+story is lost, reworded or reordered, which figures are the total, that a distance in two units
+gives the same walk as in one, that rounding changes neither the route nor the steps to skip, the
+numbering and the report.
 
 Two kinds of test make up walks and closures, and follow the result with a visitor who has none of
 the program's reader. One paces it out by its turns and distances alone, with the step numbers in
 any place. The other heeds every turn and compass point, in 21 wordings, in a town whose corners are
 out of true. Both also follow the old walk with its slip, and check the route, the total and the
-missed sights. The steps to skip are compared with a plain model of the rule. Others check that a
-story fares the same whether it or its direction names the sight, that a side trip has the same
-route and total however its way back is worded, that no "back" is left to turn a visitor round after
-a detour, and that a leg with no distance ends at its first chance. One mixes plain orders with
-wordings that the program doesn't know, and checks that the walk is printed with every leg or not at
-all.
+missed sights. The second also follows walks and slips by their round figures, looking no further
+than the next direction. The steps to skip are compared with a plain model of the rule. Others check
+that a story fares the same whether it or its direction names the sight, that a side trip has the
+same route and total however its way back is worded, that no "back" is left to turn a visitor round
+after a detour, and that a leg with no distance ends at its first chance. One mixes plain orders
+with wordings that the program doesn't know, and checks that the walk is printed with every leg or
+not at all.
