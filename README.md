@@ -242,59 +242,57 @@ blocks.
 
 ## What's proved, and what's tested
 
-Proved, of what the program works out from the map, the traced walk and the closures as it read them:
-- A block's length is the distance between its corners, to the nearest metre.
-- The revised route runs from the traced walk's start to its finish along the map's blocks, with no
-  jumps, and uses no block that was read as closed. A closure that's just a street's name is read as
-  all of that street's blocks. Gathering the file's lines, and "between", are only tested.
-- Such a route is always found if the finish isn't the start, and an open way leads to it.
-- The legs take each block of that route once, in order. Each turn is on the side where the next
-  block really lies, for a walker coming from the block before.
-- A leg's distance is the sum of its blocks, or else it's the author's own figure and is within a
-  fifth, or 15 m, of that sum. With `--round`, the sum is rounded to the nearest multiple, with a
-  half going up and never to 0, unless the leg is marked to stay exact. Which legs are marked, and
-  which keep the author's figure, is only tested. The total is the sum of the legs' distances.
-- A sight that's counted as kept is on the revised route, and the kept sights are in their old order.
-- A sight is kept if an open way leads to it from the start, and the author's walk goes on from it by
-  an open block, turns back or ends there. It's also kept if the author's walk comes to it by one
-  open block from such a point, or from the start.
-- Each sight that the author's route passes and the revised one doesn't is on some detour's list of
-  missed sights, and no other is. One that's passed but isn't kept is listed as passed at another
-  point.
-- The legs that are planned for a leaflet and its slip also take each block of the revised route
-  once, in order, with turns and distances as above, and the slip's total is their sum.
+The program reads your three files, plans a route and its legs, and puts the plan into words. The
+proofs are about the plan. Reading is only tested, so if your start, a turn or a name is misread, a
+visitor can still be sent along a closed street. Use `trace` to see what was read. The words are
+tested, and partly checked on every run. No proof rules out a crash.
 
-The proofs stop before any of that is put into words, and they don't rule out a crash. Nor do they
-say that a route which is found gets printed, since it still has to pass the check below.
+Proved of the plan:
+- The route goes from the walk's start to its finish with no jumps, and uses no closed block. A block
+  is the stretch of street between two neighboring corners.
+- A closure that's just a street's name closes all of that street's blocks.
+- A route is found whenever an open way leads from the start to the finish. That isn't proved for a
+  circular walk. And a route that's found can still be refused by the checks below.
+- The legs cover the route exactly, in order. Each leg's turn is on the side where its street really
+  lies as the walker arrives.
+- A block's length is the distance between its corners, to the nearest metre. A leg's distance is the
+  sum of its blocks, or else it's your own figure, within a fifth or 15 m of that sum.
+- With `--round`, that sum goes to the nearest multiple, unless the leg is marked to stay exact. A
+  half goes up, and no leg becomes 0 m.
+- The total is the sum of the legs.
+- These rules for legs and the total also hold for a leaflet with its slip.
+- The sights that are kept are on the route, in your order.
+- A sight is kept if your walk comes to it, or leaves it, by an open block that can still be reached
+  from the start. A sight where your walk turns back or ends is kept if it can be reached at all.
+- A sight is listed as missed exactly when your route passes it and the new one doesn't. One that the
+  new route passes only out of its turn is listed as passed at another point.
 
-Checked on every run: the finished text is read and traced again. It has to give exactly that route,
-with turns that fit and distances that add up to a total that it states, and each detour has to have
-a notice that names the sights on its lists. With `--round`, a figure also fits any length that
-rounds to it. It's proved that `revise` prints no walk but the text that passed. This check uses the
-same reader as the first tracing, so it can't see a word that the reader skips.
+Checked on every run of `revise` or `slip`. It's proved that nothing is printed unless these checks
+pass, and that the walk which `revise` prints is the text that was checked. That each check catches
+what it should is only tested, except for the last.
+- Your walk has no direction that isn't understood, and no lettered or indented step number. `trace`
+  checks this too.
+- Every closure is understood, and none could mean two ways.
+- The revised walk is read and traced again. It has to give exactly the planned route, with distances
+  that add up to a total that it states. With `--round`, a figure fits any length that rounds to it.
+  Each detour needs a notice that names its missed sights, and no step number may be lettered or
+  indented. This is the same reader as before, so it misses whatever that one skips or misreads. The
+  slip's own text isn't traced again.
+- For a slip, no two steps share a number.
 
-Also checked on every run: the author's walk is searched for a direction that isn't understood. It's
-proved that no walk or slip is printed unless that search found none. That the search follows the
-rule above is only tested.
+Only tested:
+- Reading the three files, including which blocks "between" closes, and that the traced walk starts
+  and goes where you meant.
+- That the route stays as it was away from the closures, and that detours are short.
+- That a leg keeps to one street, and the choice of "bear" or "sharp".
+- Which legs keep your figure or stay exact, and that rounding changes neither the route nor the
+  steps to skip.
+- That no story is lost, reworded or reordered, and the flags on stories.
+- Which figures are the total, and that a distance in two units gives the same walk as in one.
+- Which steps a slip skips, that its sections join up with the leaflet, and all of its words.
+- The numbering and the report.
 
-The author's walk is searched for a lettered or indented step number on every run, and so is the
-text that `revise` is about to print. It's proved that no walk is printed if either search found one.
-That the search follows the rule above is only tested.
-
-It's proved that `revise` prints no walk unless the file of closures was accepted. That an unclear
-closure makes it refuse the file is only tested, against a list of every way along made-up streets.
-
-It's proved that no slip is printed unless the closures were accepted, the text that `revise` would
-print passed its check, and the search for a repeated step number found none. That search is proved
-to find one whenever two steps share a number, and not otherwise. The slip's own text isn't traced
-again. Which steps it skips, that its sections fit between the leaflet's other steps, its words, its
-sights, its notices and its title are only tested.
-
-Only tested: reading the three files, that the traced route is the one the author meant, that
-detours are short, that a leg keeps to one street, "bear" and "sharp", the flags on stories, that no
-story is lost, reworded or reordered, which figures are the total, that a distance in two units
-gives the same walk as in one, that rounding changes neither the route nor the steps to skip, the
-numbering and the report.
+[REVIEWS.md](REVIEWS.md) has the cases where some of these are known to go wrong.
 
 Two kinds of test make up walks and closures, and follow the result with a visitor who has none of
 the program's reader. One paces it out by its turns and distances alone, with the step numbers in
