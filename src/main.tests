@@ -1994,3 +1994,11 @@ test "round figures that add up to another route aren't printed" with scenarios 
     )
   })
 }
+
+test "a total's two units are one distance just before a parenthesis" with scenarios {
+  with_tool(() => {
+    write_file("walk", example_walk.utf8_lossy().replace("1.15 km", "1 km and 150 m (20 minutes)"))
+    expect run_command("revise walk map closures").stdout
+      == example_revised.utf8_lossy().replace("1.144 km", "1.144 km (20 minutes)")
+  })
+}
