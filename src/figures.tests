@@ -114,3 +114,19 @@ test "joined figures in a direction are two distances, whatever comes before the
   step = "1. From Market Cross, follow High Street, total distance 1 km{each(" and", ",")} 60 m."
   expect guide.read(town.map(), step).legs[0].direction.distance?.metres == 1000
 }
+
+test "a remark in parentheses never changes what becomes of a labeled total" (
+  whole: u8,
+  part: u16,
+) {
+  (big, small) = (Int(whole) % 3 + 1, Int(part) % 1000)
+  joint = each(" ", " and ", ", ")
+  total = each("{big} km{joint}{small} m", "{big} miles{joint}{small} yd")
+  (opening, remark) = each(
+    ("Total distance: ", " (20 minutes)"),
+    ("Length is about ", "(flat) in all"),
+    ("Distance: **", "**\n(with a 5 m climb)"),
+    ("A walk (total distance ", ") for all"),
+  )
+  expect retotaled("{opening}{total}{remark}.") == retotaled(opening + total) + "{remark}."
+}
