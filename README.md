@@ -104,8 +104,9 @@ and says that it wasn't updated.
 In a total or a leg, whole kilometres and then metres are one distance if only white space parts
 them, as in "1 km 60 m", and so are whole miles and then yards. One that's still right stays as
 written, and one that changes becomes one figure in its first unit, such as "1.054 km". "1 km, 60 m"
-and "1 km and 60 m" are one distance too where they end the sentence of a labeled total, and likewise
-in miles and yards. Elsewhere they're two, so only the "1 km" would be updated.
+and "1 km and 60 m" are one distance too in a labeled total, where they end its sentence or come just
+before a parenthesis, and likewise in miles and yards. Elsewhere they're two, so only the "1 km"
+would be updated.
 
 A compass point needn't come first. "Follow Mill Lane south", "Walk 90 m south along Mill Lane" and
 "Take Mill Lane, heading south" all mean "Head south along Mill Lane". One that comes with a turn, as

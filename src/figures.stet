@@ -49,21 +49,25 @@ fn joint_after(tokens: [Token]) -> (Span, Int)? {
   if next.word == "and" and unicode.trim(gaps).is_empty() { (next.span, 2) } else { none }
 }
 
-// Reads "1 km and 60 m" or "1 km, 60 m" as one token, if it ends its sentence. Returns how many
-// tokens it replaces. A heading has no full stop, so a new line with a capital ends it too.
+// Whether a total is over before this token, at a parenthesis. A heading has no full stop, so a new
+// line with a capital ends it too.
+fn ends_total(text: Str, next: Token) -> Bool {
+  next.gap.has('(') or next.gap.has(')') or (next.gap.has('\n') and next.is_capitalized(text))
+}
+
+// Reads "1 km and 60 m" or "1 km, 60 m" as one token, if no more of the total follows. Returns how
+// many tokens it replaces.
 fn joined_figure(text: Str, tokens: [Token]) -> (Token, Int)? {
   first = try tokens[0].distance()
   (joint, at) = try joint_after(tokens)
-  if tokens.get(at + 1) is some(next) and not (next.gap.has('\n') and next.is_capitalized(text)) {
-    return none
-  }
+  if tokens.get(at + 1) is some(next) and not ends_total(text, next) { return none }
 
   span = Span { ..tokens[0].span, end: tokens[at].span.end }
   whole = try first.joined(text, joint, try tokens[at].distance(), span.end)
   (Token { ..tokens[0], span, meaning: :distance(whole) }, at + 1)
 }
 
-// A story's tokens, with one distance for a labeled total that ends it with two figures.
+// A story's tokens, with one distance for a labeled total that ends with two figures.
 pub fn with_joined_totals(text: Str, tokens: [Token]) -> List<Token> {
   var found = List<Token>(), at = 0
   while at < tokens.size {
