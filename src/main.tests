@@ -2002,3 +2002,35 @@ test "a total's two units are one distance just before a parenthesis" with scena
       == example_revised.utf8_lossy().replace("1.144 km", "1.144 km (20 minutes)")
   })
 }
+
+const by_dyers_row = """
+  1. Head east along High Street for 180 m.
+  2. Turn left into Mill Lane and follow it for 180 m.
+  3. Turn right into Dyers Row and walk
+  """
+
+test "a second figure isn't taken for the length in 'walk 260 m'" with scenarios {
+  with_tool(() => {
+    opening = "Total distance: 620 m. Start at Market Cross.\n\n"
+    write_file("walk", "{opening}{by_dyers_row} 260 m, uphill for 130 m.\n")
+    write_file("closures", by_the_quay)
+    expect run_command("revise walk map closures").stdout == """
+      Total distance: 1,012 m. Start at Market Cross.
+
+      1. Head east along High Street for 180 m.
+      2. Turn left into Mill Lane and follow it for 180 m.
+      3. Turn right into Dyers Row and follow it for 136 m to Fish Street.
+         [Before the detour, this read: Turn right into Dyers Row and walk 260 m, uphill for 130 m.]
+      4. [Detour: the way along Dyers Row is closed.]
+         Turn right into Fish Street and follow it for 186 m to High Street.
+      5. Turn left into High Street and follow it for 120 m to Wall Walk.
+      6. Turn left into Wall Walk and follow it for 210 m to the Town Quay.
+
+      """
+  })
+}
+
+test "'walk 250 m (275 yards)' stays as it was typed" with scenarios {
+  steps = "{by_dyers_row} 250 m (275 yards) to the Town Quay.\n\nTotal distance: 610 m."
+  expect_revised(steps, "", steps)
+}
