@@ -124,3 +124,24 @@ expect says("Follow Mill Lane, reaching the Old Mill after 50 m.") == "onward Mi
 
 expect says("Turn left into Mill Lane{each(", and", ";", " and")} after 50 m you will see a mill.")
   == "left Mill Lane 50"
+
+test "an order's own figure is the leg's length, with or without 'for'" (far: u8, other: u8) {
+  set_time_limit(120s)
+  order = each(
+    "Walk",
+    "Turn left into Mill Lane and walk",
+    "Turn left and go",
+    "Turn left and climb",
+    "Turn left and follow it",
+    "Turn left 20 m past the pump and continue",
+    "Head north-east",
+    "Go straight on",
+    "Walk back",
+    "Walk up Mill Lane",
+    "Follow Mill Lane north",
+  )
+  (metres, hedge) = (Int(far) + 1, ["", "about ", "roughly ", "a further "][Int(other) % 4])
+  tail = each("", ", uphill for {other} m", " ({other} yards)", " ({other} m of it cobbled)")
+  said = says("{order} {hedge}{metres} m{tail}.")
+  expect said.ends_with(" {metres}") and said == says("{order} for {hedge}{metres} m{tail}.")
+}
