@@ -1,8 +1,7 @@
 # Notes
 
 ## Open questions
-- What should `--round` do with a leg whose round figure would be 0 m, or would lead to another corner? "Follow it for 100 m" can't stand for 140 m if the same turn can be made at 90 m. The ticket makes no exception, but rules 1, 2 and 16 would be broken. So that leg keeps its exact metres, and the report says so. The alternative is to refuse the walk.
-- Is the author's "182 m" rounded where it's measured afresh and the map says 182 m too? Without the option it reads as it did, but only because the two agree. It's taken for a measured leg, so `--round 10` makes it "180 m". The alternative is to leave it as typed.
+None.
 
 ## Rules that must always hold
 1. I can follow the revised steps from the same start to the same finish, with no jumps.
@@ -24,11 +23,13 @@
 17. The slip's total is the sum of the legs that I follow, and it tells of every sight that I miss.
 18. Without `--round`, no figure is rounded, and `--round 1` gives the very same answer.
 19. Rounding never changes which way a detour goes, or which steps a slip skips.
+20. "Walk 260 m" and "walk for 260 m" give the same route and total.
 
 ## Other rules
 - A detour is the shortest open way from one end of the blocked stretch to the other. It leaves earlier or rejoins later only where that shortens the walk and costs no sight. So the author's route comes first, and the result isn't always the shortest walk from start to finish.
 - If the start or the finish is cut off, the command refuses, since only the author can choose a new one.
 - An author's distance may be out by a fifth, or by 15 m. It stays as written unless the leg is cut or comes just before a change, where it's measured from the map. The total adds up the printed figures, so it can differ a little from the map's.
+- The author's "182 m" is rounded where it's measured afresh, even if the map says 182 m too.
 - With `--round`, a figure may be out by more than an author's may, so `trace` may not accept a walk that was rounded to more than 30 m.
 - A leg with no distance in whole metres, such as one in yards, gets one in parentheses. A walk with no metric total gets a line at its end. Both happen even if nothing is closed.
 - The total is a figure before the steps or after the last direction that's labeled as the distance, or that's within a quarter of the walk's length and worded as that, as in "this 2 km walk" or "you have walked 2 km". "The station is a 2 km walk from here" isn't. Walking times and distances so far aren't updated.

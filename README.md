@@ -91,6 +91,11 @@ one sequence. A number that only ends a sentence from the line before stays pros
 with no directions, and anything in square brackets. A number in the middle of a line, or one like
 `3.1` or `3(a)`, is prose too, and is never renumbered.
 
+"Walk 260 m" means "walk for 260 m", and likewise after "go", "climb", "follow it" and the other
+orders. Of several figures that follow an order or "for", or are in parentheses, the leg's length is
+the first that's in whole metres, or else the first. So "walk 260 m, uphill for 130 m" is 260 m, but
+"walk 285 yards, uphill for 130 m" is taken for 130 m.
+
 "Turn left after 180 m", like "After 180 m, turn left", gives the length of the leg before the turn.
 A description, such as "which leads to the Town Quay" or "cobbled for 50 m", says where a leg ends
 only if the rest of its direction doesn't. "Passing the Old Mill after 90 m" and "80 m long" never

@@ -7,7 +7,8 @@ import ./sentences { Token }
 
 // These can follow a way to walk, unlike the nouns in "north side" and "north door", or "north of".
 const sequels = "{cues.street_prepositions} for to until till as and then past passing towards "
-  + "toward over across under back again about another from uphill downhill beside by via with"
+  + "toward over across under back again a another from uphill downhill beside by via with "
+  + cues.hedges
 
 fn stands_alone(after: [Token]) -> Bool {
   next = after.first() else return true

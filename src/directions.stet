@@ -168,16 +168,32 @@ fn token_before(tokens: [Token], at: Int) -> read Token { tokens[max(at - 1, 0)]
 // Finds the leg's length, and not the height of a tower that it passes.
 pub fn leg_distance(tokens: [Token]) -> Distance? { distance_among(tokens, _ => true) }
 
+// Whether the figure at `at` is worded as how far to go, as in "for 90 m", "(90 m)", "walk 90 m"
+// or "follow Mill Lane north about 90 m".
+fn is_announced(tokens: [Token], at: Int) -> Bool {
+  if tokens[at].gap.has('(') or governor(tokens, at) is "for" | "after" { return true }
+  for before in reverse 0..at {
+    if tokens[before + 1].opens_phrase() { break }
+    token = tokens[before]
+    if token.is_one_of("for follow climb descend return {cues.moving_verbs}") { return true }
+    is_way = token.name() is some(:street(_))
+      or token.is_one_of("it the along up down on straight ahead back due uphill downhill")
+      or cues.compass_at(tokens, before) is not none
+    if not is_way and not token.is_one_of("{cues.hedges} another a further") { break }
+  }
+
+  false
+}
+
 fn distance_among(tokens: [Token], counts: fn(Int) -> Bool) -> Distance? {
   var found = List<(Bool, Distance)>()
   for at, token in tokens {
     distance = token.distance() else continue
     if asides.is_size(tokens, at) or not counts(at) { continue }
-    is_announced = token.gap.has('(') or governor(tokens, at) is "for" | "after"
-    found.push((is_announced, distance))
+    found.push((is_announced(tokens, at), distance))
   }
 
-  found.min_by(((is_announced, distance)) => (not is_announced, not distance.is_exact))?.1
+  found.min_by(((is_sure, distance)) => (not is_sure, not distance.is_exact))?.1
 }
 
 // The capitalized words after "into" or the like, if they aren't a name on the map.
