@@ -101,3 +101,49 @@ expect read(
   town.map(),
   "A walk\n1. Start at Market Cross. Head east for 100 m.\n1. Go on for 100 m.",
 ).legs.size == 2
+
+table Prose | text: Str {
+  title     | "Meet the Merchants of PLACE\n\n"
+  coffee    | "Start your day with coffee at PLACE. "
+  begin     | "Begin at PLACE if you like. "
+  tours     | "Tours start at PLACE. "
+  hour      | "Start at ten, when PLACE opens. "
+  corner    | "Meet us where Fish Street crosses North Road. "
+  note      | "[Start at PLACE.] "
+}
+
+fn prose(parts: [(Prose, u8)]) -> Text {
+  places = town.map().places
+  parts.first_items(3)
+    .map(((kind, place)) => kind.text.replace("PLACE", places[Int(place) % places.size].name))
+    .join("")
+}
+
+test "no other words move the start that 'Start at' gives" (
+  before: List<(Prose, u8)>,
+  after: List<(Prose, u8)>,
+) {
+  set_time_limit(120s)
+  (start, label) = each(
+    ("Start at the Quay", "q"),
+    ("Leave Castle behind, and start at the Quay", "q"),
+    ("Start at the corner of Mill Lane and Middle Row, near the Old Mill", "f"),
+    ("START AT THE JUNCTION OF MILL LANE WITH HIGH STREET", "b"),
+  )
+  (earlier, later) = (prose(before), prose(after))
+  walk = each(
+    "{earlier}{start}. {later}Start at Castle if you're late.\n1. Head west for 100 m.",
+    "1. {earlier}{start}. {later}From Castle, head west for 100 m.",
+    "{earlier}\n1. {start} and head west for 100 m. {later}",
+  )
+  expect start_of(walk) == label
+}
+
+test "other wordings give the start where there's no 'Start at'" {
+  opening = each(
+    "Meet us by the Quay.",
+    "Start at ten from the Quay.",
+    "Meet the Lords of Castle\n\nWe start at the Quay.",
+  )
+  expect start_of("{opening}\n1. Head west for 100 m. Start at Castle next time.") == "q"
+}
