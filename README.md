@@ -82,6 +82,11 @@ If a direction opens with "At" or "From" and a place on the map, and its leg in 
 begin there, the report names the place and gives the line, whatever is closed. It isn't refused,
 since a landmark can be seen from along the road.
 
+The first "Start at" that has a place or a corner straight after it gives the start. An order comes
+ahead of "tours start at" or "we start at". Other wordings, such as "Meet at", "The walk begins at"
+or a first direction's "From", count only where there's no "Start at" of either kind. Then a title
+such as "Meet the Merchants of the Corn Exchange" can still be taken for the start.
+
 The steps are numbered in one sequence. Another numbered list, such as tips or notes, stays as it is.
 
 After the first step, a line is refused if its number has a letter, as in `3a.`, `3a)` or `Step 3a:`,
@@ -216,9 +221,10 @@ worded and measured as a detour is. It starts "From there" at a corner that has 
 no "From" if there's nothing to walk. Each sight is named once in a section, under the direction that
 reaches it, with the first of the section's steps that names it.
 
-The title is the leaflet's first line, if a blank line follows it and it has no start, step number or
-distance. The total adds the slip's figures to the legs that aren't skipped, counted as `revise`
-counts them with nothing closed. So it can differ a little from the revised walk's.
+The title is the leaflet's first line, if a blank line follows it, it doesn't give the walk's start,
+and it has no step number or distance. The total adds the slip's figures to the legs that aren't
+skipped, counted as `revise` counts them with nothing closed. So it can differ a little from the
+revised walk's.
 
 `slip` refuses whatever `revise` does. After that, it exits with 2 if two steps share a number. It
 exits with 1 if its plain words for one of your legs would fit two arms of a street, which only your

@@ -6,7 +6,8 @@ import ./problem { Problem }
 import ./rounding { Rounding }
 import ./sentences { Sentence, Token }
 import ./side_trips { Order }
-import ./streets { CornerId, Named, StreetMap }
+import ./starts { Start }
+import ./streets { Named, StreetMap }
 import ./words { Span }
 
 // A sentence, or one clause of a sentence that holds several directions.
@@ -27,9 +28,6 @@ pub data Step { gap: Text, marker: Marker, line: Int, passages: List<Passage> }
 // One stretch of one street. It takes `parts` passages, which `direction` sums up.
 pub data Leg { line: Int, step: Int, direction: Direction, parts: Int = 0 }
 
-// `in_direction` is how the first direction names the start, if no other sentence does.
-pub data Start { corner: CornerId, in_direction: Text? }
-
 pub data Guide {
   opening: List<Passage>,
   steps: List<Step>,
@@ -41,6 +39,9 @@ pub data Guide {
 
 pub fn Passage.names(self) -> List<Named> { @tokens.filter_map(token => token.name()) }
 pub fn Passage.is_clause(self) -> Bool { not @gap.is_blank() }
+
+// A later passage of the walk has a greater position.
+pub fn Passage.position(self) -> (Int, Int) { (@line, @offset) }
 
 pub fn Guide.passages(self) -> List<Passage> {
   @opening + @steps.flat_map(step => step.passages) + @closing
@@ -152,37 +153,6 @@ fn gather_legs(map: StreetMap, edit steps: List<Step>) -> List<Leg> {
   legs
 }
 
-// The corner that a place or two streets stand for, and the words for it.
-fn named_corner(map: StreetMap, names: [Named]) -> (CornerId, Text)? {
-  if names is [:place(place), ..] { return (map.places[place].corner, map.places[place].name) }
-  [:street(street), :street(other), ..] = names else return none
-  shared_corners = map.streets[street].corners.filter(corner => map.is_at(corner, :street(other)))
-  [corner] = shared_corners[..] else return none
-  (corner, "the corner of {map.streets[street].name} and {map.streets[other].name}")
-}
-
-// `passages` end with the first direction. "Start at X" is the surest sign, then "the walk begins
-// at X", and then "From X, head north".
-pub fn find_start(map: StreetMap, passages: [Passage]) -> Start? {
-  var found = List<(Int, Start)>()
-  for passage in passages {
-    cue = passage.tokens.find_where(token => token.is_one_of("start starts begin begins meet"))
-    names = if passage.direction is some(direction) {
-      direction.landmarks
-    } else {
-      passage.tokens[(cue else continue)..].filter_map(token => token.name())
-    }
-
-    (corner, name) = named_corner(map, names) else continue
-    in_direction = passage.direction.map(_ => name)
-    found.push(
-      (if cue == 0 { 0 } else if cue is not none { 1 } else { 2 }, Start { corner, in_direction })
-    )
-  }
-
-  found.min_by(((rank, _)) => rank)?.1
-}
-
 // The closing words begin with an unindented paragraph after the last step's directions.
 fn split_closing(edit last: Step) -> List<Passage> {
   after = (last.passages.find_last_where(passage => passage.direction is not none) else 0) + 1
@@ -226,7 +196,7 @@ fn assemble(map: StreetMap, all: [Section]) -> Guide {
     message: "no step gives a direction, such as Turn left into Mill Lane",
   }
 
-  start = find_start(map, passages[..first + 1]) else {
+  start = starts.find(map, passages[..first + 1]) else {
     message = "before this, say where to start, as in Start at PLACE or Start at the corner of STREET and STREET"
     fail Problem { line: passages[first].line, message }
   }

@@ -180,7 +180,12 @@ fn Layout.add_story(edit self, revision: Revision, story: Passage, last_source: 
   bounds = revision.trace.bounds
   first = bounds[max(@next_source - 1, 0)]
   if notices.for_story(revision, about, first, bounds[last_source + 1]) is some(placing) {
-    @advance_to(revision, placing.due)
+    // No leg comes before the words that say where to start.
+    start = revision.guide.start
+    if story.position() > start.position or start.in_direction is not none {
+      @advance_to(revision, placing.due)
+    }
+
     @flag = placing.flag
   }
 

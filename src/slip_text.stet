@@ -23,7 +23,8 @@ fn title(map: StreetMap, walk: Guide) -> Text? {
 
   passages = walk.opening.filter(passage => passage.line == 1)
   has_total = has_distance(map, line) or passages.any(passage => figures.has_label(passage))
-  if has_total or guide.find_start(map, passages) is not none { none } else { line }
+  has_start = passages.any(passage => passage.position() == walk.start.position)
+  if has_total or has_start { none } else { line }
 }
 
 fn section_lines(revision: Revision, slip: Slip, section: Section) -> List<Text> {
