@@ -2077,3 +2077,22 @@ test "a story that comes before the start doesn't bring a detour ahead of it" wi
     expect run_command("revise walk map closures").stdout.starts_with("{opening}   [Detour: ")
   })
 }
+
+test "three returns in a row keep their side trip" with scenarios {
+  expect_traced(
+    """
+      1. Head east along High Street to Fish Street.
+      2. Return along High Street.
+      3. Return along High Street.
+      4. Return along High Street for 120 m to Mill Lane.
+      """,
+    """
+      From Market Cross, 662 m on the map:
+      Step  Street       Metres  To
+         1  High Street     302  the corner of High Street and Fish Street
+         2  High Street     120  the corner of High Street and Mill Lane
+         3  High Street     120  the corner of High Street and Fish Street
+         4  High Street     120  the corner of High Street and Mill Lane
+      """,
+  )
+}
