@@ -75,3 +75,25 @@ test "each side trip is judged by itself, and a later fault is reported at its o
   expect route(trips) == "b m, m b, b c, c g, g c"
   expect route("{trips}\n3. Turn left for 900 m.").starts_with("can't follow step 3")
 }
+
+test "ways back in a row are traced as 'turn back' is, however each is worded" {
+  set_time_limit(120s)
+  count = each(2..5)
+  out = "Continue along High Street to East Street"
+  goal = if count % 2 == 1 { "Fish Street" } else { "East Street" }
+  (pause, ending) =
+    each((". Now ", " for 100 m"), (". Now ", " for 100 m to {goal}"), (", then ", " to {goal}"))
+  var worded = ""
+  for _ in 0..count {
+    worded.add("{pause}{each("return", "walk back", "turn back")} along High Street")
+  }
+
+  wanted = route(out + "{pause}turn back along High Street".repeat(count) + ending)
+  expect wanted.count(",") == count and route(out + worded + ending) == wanted
+}
+
+test "the last of several ways back may be worded as a compass point or a destination behind" {
+  last = each("Walk west along High Street for 100 m to", "Follow High Street back to")
+  returns = "Return along High Street. ".repeat(2)
+  expect route("Continue to East Street. {returns}{last} Fish Street.") == "b c d, d c, c d, d c"
+}
