@@ -146,7 +146,9 @@ true:
 But if its destination lies ahead on that street, or turning round doesn't fit the map, it's read like
 any other direction. So, coming from Dyers Row, "Turn left into West Street. Walk back to Market
 Cross." is one leg. Step numbers and stories between the two directions make no difference. With no
-distance out, the walker turns at the nearest corner from which the remaining directions fit.
+distance out, the walker turns at the nearest corner from which the remaining directions fit. In a
+row of orders such as "Return along High Street", each is judged by its own destination, so each
+can turn the walker round.
 
 A story is placed and flagged by the sights that it names. If none of the stories between two
 directions names a place, the program guesses what they're about from the first direction:

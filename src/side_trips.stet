@@ -22,13 +22,19 @@ fn Order.joins(self, map: StreetMap, leg: Direction) -> Bool {
   }
 }
 
-// The first of these directions, with what the next ones add to it.
-fn in_full(map: StreetMap, orders: [Order]) -> Direction {
+// The first of these directions, with what the next ones add to it. Another order to go back may
+// begin a leg, so its destination says nothing of this one. Nor does that of any words that may
+// turn the walker round, if the leg `before` is a way back itself.
+fn in_full(map: StreetMap, before: Direction, orders: [Order]) -> Direction {
   var whole = copy orders[0].direction
+  is_to_and_fro = before.meant_cue() == :side(:behind) and not before.has_end()
   for order in orders[1..] {
     if order.is_tentative { continue }
-    if not order.joins(map, whole) { break }
-    whole.add(order.direction)
+    later = order.direction
+    may_begin_leg =
+      whole.may_turn_round() and later.may_turn_round() and (later.cue == :back or is_to_and_fro)
+    if may_begin_leg or not order.joins(map, whole) { break }
+    whole.add(later)
   }
 
   whole
@@ -103,7 +109,7 @@ fn choices(
     }
   }
 
-  var next = in_full(map, orders[at + 1..]), usual = copy leg
+  var next = in_full(map, leg, orders[at + 1..]), usual = copy leg
   joins = orders[at + 1].is_tentative or orders[at + 1].joins(map, leg)
   if joins { usual.add(next) }
   usual_ways = tracing.ways(map, usual, if joins { none } else { next }, start, stretch.arrival)
