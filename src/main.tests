@@ -2096,3 +2096,56 @@ test "three returns in a row keep their side trip" with scenarios {
       """,
   )
 }
+
+test "a turn comes beyond the street that's passed first" with scenarios {
+  walk = """
+    Total distance: 620 m. Start at Market Cross.
+
+    1. Head east along High Street.
+    2. Pass Mill Lane and take the next left. Follow it to Dyers Row.
+    3. Turn right into Dyers Row and walk to the Town Quay.
+    """
+
+  wanted = """
+    Detour: the way along Fish Street is closed. Missed: St Anne's Church.
+    Skip the directions in steps 1 to 3.
+    From Market Cross:
+    - Head east along High Street for 182 m to Mill Lane.
+      See the Corn Exchange.
+    - Turn left into Mill Lane and follow it for 180 m to Dyers Row.
+      See the Old Mill.
+    - Turn right into Dyers Row and follow it for 262 m to the Town Quay.
+      See the Town Quay (step 3).
+    That's the end of the walk.
+
+    Total distance: 624 m.
+    """
+
+  with_tool(() => { _ = expect_slip(walk, "Fish Street", wanted) })
+}
+
+test "a turn at the end of a street comes where it goes no further" with scenarios {
+  walk = """
+    Start at Market Cross.
+
+    1. Head east along High Street.
+    2. At the end of High Street, turn left and walk to Dyers Row.
+    """
+
+  wanted = """
+    Detour: the way along Wall Walk is closed.
+    Skip the directions in steps 1 to 2.
+    From Market Cross:
+    - Head east along High Street for 302 m to Fish Street.
+      See the Corn Exchange.
+    - Turn left into Fish Street and follow it for 186 m to Dyers Row.
+      See St Anne's Church.
+    - Turn right into Dyers Row and follow it for 126 m to the Town Quay.
+      See the Town Quay.
+    That's the end of the walk.
+
+    Total distance: 614 m.
+    """
+
+  with_tool(() => { _ = expect_slip(walk, "Wall Walk", wanted) })
+}
