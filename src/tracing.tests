@@ -194,3 +194,58 @@ test "a slight bend in the street is no chance to turn, unless there's no other"
   expect route_on(map, "{out}.") == "a b c, c d"
   expect route_on(map, "{out}. Turn left into Cut for 100 m.") == "a b, b c, c d"
 }
+
+// The tooth of a comb that these words turn into, or none if they're refused.
+fn tooth_taken(map: StreetMap, words: Str) -> Int? {
+  found = route_on(map, "Start at Home.\n1. {words} Walk 100 m.")
+  found.cut_last('n').1?.to_int()
+}
+
+table Passing | text: Str {
+  pass        | ". Pass TOOTH and TURN"
+  go_past     | ". Go past Home and TOOTH, then TURN"
+  cross       | ".\n2. Cross busy TOOTH, then TURN"
+  having      | ". Having passed the turning into TOOTH on your left, TURN"
+  ignore      | ". Ignore TOOTH and TURN"
+  after_first | ". Just after TOOTH, TURN"
+  after       | ". Now TURN after TOOTH"
+  once        | ". Now TURN once you have crossed TOOTH"
+  just_past   | ". Now TURN just past TOOTH"
+  same_leg    | " past TOOTH and TURN"
+  own_clause  | ", cross TOOTH, then TURN"
+}
+
+test "a turn that names no street is the one beyond the street that's passed, or is refused" {
+  set_time_limit(120s)
+  map = comb([100; 4], [100; 4], [false; 4])
+  passed = each(1..=4)
+  (turn, count) = each(("turn left", 1), ("take the next left", 1), ("take the second left", 2))
+  words = each(Passing.all).text.replace("TOOTH", "Tooth {passed}").replace("TURN", turn)
+  wanted = passed + count
+  expect tooth_taken(map, "Head east along Long Lane{words}.")
+    == if wanted <= 4 { some(wanted) } else { none }
+}
+
+test "a turn at the end is where the street goes no further, unless other words settle it" (
+  blocks: [AboutHundred; 4],
+  settled: u8,
+) {
+  set_time_limit(120s)
+  map = comb(blocks, [100; 4], [false; 4])
+  words = each(
+    "Follow Long Lane[FAR]. At the end of Long Lane, turn left[INTO].",
+    "Follow Long Lane[FAR].\n2. Turn left at the end of Long Lane[INTO].",
+    "Follow Long Lane[FAR], at its east end turn left[INTO].",
+    "Follow Long Lane[FAR]. When you reach the end of the road, turn left[INTO].",
+    "Follow Long Lane to the end[FAR]. Turn left[INTO].",
+    "Follow Long Lane. Follow it right to the very end[FAR] and turn left[INTO].",
+  )
+  tooth = Int(settled) % 4 + 1
+  (far, into, wanted) = each(
+    ("", "", 4),
+    (" for {blocks[..tooth].sum(metres => metres)} m", "", tooth),
+    (" as far as Tooth {tooth}", "", tooth),
+    ("", " into Tooth {tooth}", tooth),
+  )
+  expect tooth_taken(map, words.replace("[FAR]", far).replace("[INTO]", into)) == wanted
+}
