@@ -40,6 +40,8 @@ None.
 - A name doesn't run across the end of a sentence, or across a comma before an order, unless the map has that punctuation or it follows a short form such as "St". So "the wall. Walk on" isn't Wall Walk.
 - Up to about 22 degrees is "straight on", up to 45 is "bear", and over 135 is "sharp". The author's own "left" is accepted for any turn to that side.
 - With no distance to go by, the walker takes the first chance to do what the next direction says. That's the nearest corner from which the remaining directions fit, even if a farther one fits a figure more closely. A corner is passed over for a better one if it makes a landmark or a count of turnings wrong, or strains a turn, as when "left" would be a slight bend in the street.
+- In "Turn left past Mill Lane", the turn comes beyond that street only if the leg before meets it. A slight bend in the walker's own street is no turn beyond a street.
+- The next street's name doesn't override "the end" if that street can be taken at the end too, or is the walker's own. On a slip, "to the end" counts as neither distance nor destination.
 - Turning round "fits the map" if all of the remaining directions then fit, no worse than they do otherwise.
 - For a walker who has already turned round in a street, "the way the walker entered the street" is the way they set off from there.
 - A bare "Go back" or "Head south", and "Return south", "Return via Mill Lane" and the like, are directions only where they turn the walker round. Otherwise they're stories.

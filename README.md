@@ -74,9 +74,9 @@ is an order to the reader, such as:
     After 140 m, bear left up Castle Hill and climb to Wexcombe Castle.
 
 A leg ends at one of the map's corners, which is found from its distance, its destination or the
-next street. The last leg needs one of the first two. Every other sentence is a story, and so is
-anything in [square brackets]. Directions that don't fit the map, or that could go either of two
-ways, are refused with their line number.
+next street. The last leg needs one of the first two, or "to the end". Every other sentence is a
+story, and so is anything in [square brackets]. Directions that don't fit the map, or that could go
+either of two ways, are refused with their line number.
 
 If a direction opens with "At" or "From" and a place on the map, and its leg in your walk doesn't
 begin there, the report names the place and gives the line, whatever is closed. It isn't refused,
@@ -159,6 +159,26 @@ directions names a place, the program guesses what they're about from the first 
 
 The stories are then treated as if the first of them named it. If the guess is wrong, name the right
 place in the story.
+
+## Which turning is meant
+
+A turn that names no street comes beyond any street that its sentence says to pass or cross first,
+as in "Pass Mill Lane and take the next left" or "Go straight on at Mill Lane, then head north", or
+names as in "the first left after Mill Lane". Any count begins there.
+
+"At the end of High Street", "at the end" and "to the end" mean where the street goes no further,
+unless the leg's distance or destination, or the next street's name, settles the corner.
+
+The walk is refused if there's no such turn. These rules have limits:
+- The street has to be passed in the turn's own sentence. In "Pass Mill Lane. Turn left", the first
+  sentence is a story. Passing a sight, as in "Pass the Corn Exchange", doesn't move a turn.
+- The leg before has to reach the turn. "Walk to Mill Lane. Cross Mill Lane and take the next left"
+  is refused, and so is "Cross Dyers Row and turn left" for a turn into Dyers Row itself. Name the
+  street that you turn into.
+- Only "end" is known, and not "top", "bottom" or "until it ends". The end of another street, or of
+  something like "the wall", says nothing of the walker's. A ring has no end, and a street that
+  forks is followed along its straightest arm.
+- After a direction that has its distance or destination, "Continue to the end" is a further leg.
 
 ## Directions that aren't understood
 

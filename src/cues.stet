@@ -25,7 +25,7 @@ fn has(tokens: [Token], at: Int, choices: Str) -> Bool {
 }
 
 // The position of the first token from `at` on that isn't one of these words.
-fn skip(tokens: [Token], at: Int, choices: Str) -> Int {
+pub fn skip(tokens: [Token], at: Int, choices: Str) -> Int {
   var next = at
   while has(tokens, next, choices) { next += 1 }
   next

@@ -6,7 +6,14 @@ import ./distances { Distance }
 import ./geometry { Compass, Side }
 import ./sentences { Sentence, Token }
 import ./streets { Named, StreetId, StreetMap }
+import ./turnings
 import ./words { Span }
+
+// A street that's passed on the way to a turn. One that isn't sure may come after the turn instead.
+pub data Passed { street: StreetId, is_sure: Bool = true }
+
+// "At the end of High Street" names the street, and "at the end" doesn't.
+pub data StreetEnd { street: StreetId? }
 
 pub data Direction {
   cue: Cue,
@@ -21,6 +28,10 @@ pub data Direction {
   street_side: Side? = none,   // A turn that comes after the name, as in "Follow Dyers Row left".
   distance: Distance? = none,
   destination: Named? = none,
+  to_end: Bool = false,             // It says "to the end" of its own street.
+  at_end: StreetEnd? = none,        // It begins "at the end" of the street before.
+  beyond: List<Passed> = [],        // "Pass Mill Lane and turn left" begins beyond that street.
+  passes: List<Passed> = [],        // "Walk past Mill Lane", if the sentence goes on to a turn.
   infers_end: Bool = false,         // Any distance or destination comes from a description.
   landmarks: List<Named> = [],      // "At the Old Mill, turn left off High Street" has two.
   opens_with_spot: Bool = false,    // Such as "At the pump", which needn't be on the map.
@@ -41,16 +52,29 @@ pub data Clause { span: Span, direction: Direction }
 
 pub fn Direction.has_end(self) -> Bool { @distance is not none or @destination is not none }
 
+// Whether a walker can tell where to stop without the next direction.
+pub fn Direction.can_stop(self) -> Bool { @has_end() or @to_end }
+
+// Whether it leaves the walker to find which turning it means.
+pub fn Direction.is_unnamed_turn(self) -> Bool {
+  @street is none and (@cue.is_turn() or @cue is :compass(_))
+}
+
 // A leg's length can be given by the leg itself, or by the next, as in "After 50 m, turn left".
 pub fn Direction.distance_before(self, next: Direction?) -> Distance? {
   @distance else next?.approach
 }
 
 // Whether it names anything that can be traced.
-pub fn Direction.has_way(self) -> Bool { @street is not none or @has_end() }
+pub fn Direction.has_way(self) -> Bool { @street is not none or @can_stop() }
 
 // Whether it says enough to be a whole leg.
-pub fn Direction.can_be_traced(self) -> Bool { @has_way() or not @landmarks.is_empty() }
+pub fn Direction.can_be_traced(self) -> Bool { @has_way() or @names_its_start() }
+
+// Whether it says where it begins by something on the map.
+fn Direction.names_its_start(self) -> Bool {
+  not @landmarks.is_empty() or not @beyond.is_empty() or @at_end is not none
+}
 
 // Whether it takes the map to tell if it means "turn back".
 pub fn Direction.may_turn_round(self) -> Bool {
@@ -72,6 +96,7 @@ pub fn Direction.needs_its_arrival(self) -> Bool {
     or @street_side is not none
     or @opens_with_order
     or @repeats_turn
+    or @at_end is not none
     or @landmarks.any(named => named is :street(_))
 }
 
@@ -80,14 +105,17 @@ pub fn Direction.turns_by_cue_alone(self) -> Bool { @cue != :onward and not @des
 
 // Whether it names its own start. A spot that isn't on the map only matters to a distance.
 pub fn Direction.says_where_it_begins(self) -> Bool {
-  not @landmarks.is_empty() or (@opens_with_spot and @distance is not none)
+  @names_its_start() or (@opens_with_spot and @distance is not none)
 }
 
 // Whether `later` only says more about this leg, as "follow it for 50 m" does after a turn.
 pub fn Direction.is_continued_by(self, map: StreetMap, later: Direction) -> Bool {
   if later.meant_cue().is_turn() or later.approach is not none { return false }
   same_street = @street is none or later.street is none or @street == later.street
-  not later.has_way() or (same_street and not @has_end() and not @is_left_by(map, later))
+
+  // After "to the end", only words that are about the same street can still describe it.
+  is_over = @has_end() or (@to_end and later.street is none and not later.keeps_street)
+  not later.has_way() or (same_street and not is_over and not @is_left_by(map, later))
 }
 
 // "Head north" leaves a street that nowhere runs that way.
@@ -108,6 +136,8 @@ pub fn Direction.add(edit self, later: Direction) {
   @street = @street else later.street
   @distance = @distance else later.distance
   @destination = @destination else later.destination
+  @to_end = @to_end or later.to_end
+  @passes.extend(later.passes)
   if later.cue == :back or later.describes_return { @describes_return = true }
 }
 
@@ -128,6 +158,13 @@ fn is_order(tokens: [Token], at: Int, phrase: Phrase) -> Bool {
   (before, gap) = (tokens[at - 1], tokens[at].gap)
   if phrase.size == 1 and phrase.cue.is_turn() { return before.is_one_of(connectives) }
   if [":", ";", "—", "–"].any(mark => gap.contains(mark)) { return true }
+
+  // As in "Passing Mill Lane, turn left".
+  opens_by_passing = tokens[0].is_one_of("past passing crossing beyond ignore ignoring having keep")
+    and not turnings.passed(tokens[..at]).is_empty()
+  if opens_by_passing and phrase.cue.is_turn() and (gap.has(',') or before.is_one_of(connectives)) {
+    return true
+  }
 
   is_addressed = tokens[0].is_one_of(lead_words) or cues.phrase(tokens) is not none
   if not is_addressed or tokens[..at].any(token => token.is_one_of("would could they")) {
@@ -322,12 +359,58 @@ fn late_approach(tokens: [Token], at: Int, phrase: Phrase) -> Int? {
   if comes_before_street or not has_break { figure } else { none }
 }
 
-// Whether the street at `at` is only passed or crossed.
-fn is_passed(tokens: [Token], at: Int, role: Role, cue: Cue) -> Bool {
+// Whether the street at `at` is only passed or crossed. The cue stops at `cue_end`.
+fn is_passed(tokens: [Token], at: Int, role: Role, cue: Cue, cue_end: Int) -> Bool {
   word = governor(tokens, at)
-  role == :beside
-    or word is "past" | "passing" | "towards" | "toward" | "crossing"
-    or (not cue.is_turn() and (role == :passing or word is "across" | "over"))
+  if role == :beside or word is "past" | "passing" | "towards" | "toward" | "crossing" {
+    return true
+  }
+
+  if word is "across" | "over" { return not cue.is_turn() }
+  (not cue.is_turn() and role == :passing)
+    or turnings.passed(tokens[cue_end..]).has(at - cue_end)
+    or turnings.passed_before(tokens, cue_end).0.has(at)
+}
+
+fn streets_at(tokens: [Token], positions: [Int], is_sure: Bool = true) -> List<Passed> {
+  positions.map(at => {
+    some(:street(street)) = tokens[at].name() else panic("only streets are found as passed")
+    Passed { street, is_sure }
+  })
+}
+
+// The end of a street where the direction with its cue at `at` begins.
+fn opening_end(tokens: [Token], at: Int, phrase: Phrase) -> turnings.End? {
+  turnings.ends(tokens, "at reach reaching from").first_where(end => {
+    end.last < at or (end.link == at + phrase.size and tokens[end.link].word == "at")
+  })
+}
+
+// Adds what says which turning is meant, for the cue at `at`.
+fn Direction.find_turning(edit self, tokens: [Token], at: Int, phrase: Phrase) {
+  @at_end = opening_end(tokens, at, phrase).map(end => StreetEnd { street: end.street })
+  @beyond = streets_at(tokens, turnings.passed(tokens[..at]))
+  if phrase.cue.is_turn() {
+    (positions, is_sure) = turnings.passed_before(tokens, at + phrase.size)
+    @beyond.extend(streets_at(tokens, positions, is_sure or @count is not none))
+  }
+
+  if @is_unnamed_turn() {
+    @landmarks =
+      @landmarks.filter(named => not @beyond.any(passed => named == :street(passed.street)))
+  }
+}
+
+// The streets that the leg with its cue at `at` passes once it has begun. A view isn't passed.
+fn passed_on_leg(tokens: [Token], at: Int, phrase: Phrase) -> List<Passed> {
+  cue_end = at + phrase.size
+  (before, roles) = (turnings.passed_before(tokens, cue_end).0, asides.roles(tokens, at))
+  positions = turnings.passed(tokens[cue_end..]).map(offset => cue_end + offset).filter(street => {
+    is_view = roles[street].describes() and governor(tokens, street) is "across" | "over"
+    not is_view and not (phrase.cue.is_turn() and before.has(street))
+  })
+
+  streets_at(tokens, positions)
 }
 
 // `tokens` run from the cue to the street's name. With no word to link them, this is the place for
@@ -373,12 +456,13 @@ fn Direction.with_way(
     // "Turn left on to Mill Lane" takes the street, but "walk on to Mill Lane" stops there.
     is_turned_to = is_linked and phrase.cue is :side(:left | :right)
 
-    if word is "at" | "off" | "from" and direction.street is none {
+    is_landmark = word is "at" | "off" | "from" or opening_end(tokens, at, phrase)?.last == position
+    if is_landmark and direction.street is none {
       direction.landmarks.push(named)
     } else if named is :street(street)
         and direction.street is none
         and (heeds_descriptions or roles[position] == :order)
-        and not is_passed(tokens, position, roles[position], phrase.cue)
+        and not is_passed(tokens, position, roles[position], phrase.cue, at + phrase.size)
         and (not is_goal or is_turned_to) {
       direction.street = street
       if phrase.cue is not :side(_) { direction.street_side = street_side(tokens[position + 1..]) }
@@ -390,6 +474,12 @@ fn Direction.with_way(
       direction.destination_words = destination_words(tokens, position)
     }
   }
+
+  direction.to_end = turnings.ends(tokens, "to until till as reach").any(end => {
+    end.link > at
+      and roles[end.link] == :order
+      and (end.street is none or end.street == direction.street)
+  })
 
   direction
 }
@@ -419,7 +509,7 @@ fn read(text: Str, tokens: [Token], at: Int, phrase: Phrase, is_run_on: Bool) ->
     (direction.street, direction.street_side) = (described.street, described.street_side)
   }
 
-  if not direction.has_end() {
+  if not direction.can_stop() {
     (direction.distance, direction.destination) = (described.distance, described.destination)
     (direction.destination_words, direction.infers_end) = (described.destination_words, true)
   }
@@ -439,8 +529,14 @@ fn read(text: Str, tokens: [Token], at: Int, phrase: Phrase, is_run_on: Bool) ->
     direction.cue = :compass(compass)
   }
 
+  direction.find_turning(tokens, at, phrase)
   direction.find_ties(tokens)
   direction
+}
+
+// Whether these words only say which turning is meant, as "at the end" does.
+fn says_which_turning(tokens: [Token]) -> Bool {
+  turnings.ends(tokens, "at").any(end => end.link == 0 and end.last == tokens.size - 1)
 }
 
 // Where the clause with its cue at `at` begins: at "after" in "and after 50 m turn left", or else
@@ -448,7 +544,9 @@ fn read(text: Str, tokens: [Token], at: Int, phrase: Phrase, is_run_on: Bool) ->
 fn boundary(tokens: [Token], earliest: Int, at: Int) -> (Int, Int) {
   var start = at
   for first in earliest + 1..at {
-    is_joined = tokens[first - 1].is_one_of(connectives) or tokens[first].gap.has(';')
+    is_joined = tokens[first - 1].is_one_of(connectives)
+      or tokens[first].gap.has(';')
+      or (tokens[first].gap.has(',') and says_which_turning(tokens[first..at]))
     if is_joined and tokens[first].is_one_of("at after when once just opposite") { start = first }
   }
 
@@ -565,6 +663,11 @@ pub fn clauses(
 
     var direction = draft.read(text, tokens)
     if text[start..end].has('[') { direction.is_plain = false }
+    if index + 1 < kept.size {
+      direction.passes =
+        passed_on_leg(tokens[draft.first..draft.end], draft.at - draft.first, draft.phrase)
+    }
+
     Clause { span: Span { start, end }, direction }
   })
 }

@@ -75,7 +75,7 @@ fn Stretch.is_turned_by(self, map: StreetMap, leg: Direction, way: Way, next: Di
   if leg.meant_cue() == :side(:behind) and not leg.has_way() { return false }
 
   if next.destination is some(goal) {
-    has_walked = leg.has_end() or next.approach is not none or next.says_where_it_begins()
+    has_walked = leg.can_stop() or next.approach is not none or next.says_where_it_begins()
     ahead: Move? = if has_walked { map.onward(way.last) } else { way.first }
     if ahead is some(first) and tracing.follow(map, first).any(move => map.is_at(move.to, goal)) {
       return false
@@ -102,7 +102,7 @@ fn choices(
   }
 
   if at + 1 == orders.size {
-    return if leg.has_end() {
+    return if leg.can_stop() {
       stretch.legs_after(at, tracing.ways(map, leg, none, start, stretch.arrival))
     } else {
       []

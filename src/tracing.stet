@@ -2,7 +2,7 @@
 // every reading is carried forward with a penalty for how badly it fits, and the best one wins.
 // But a leg with no distance ends at its first chance, however well a later one fits the figures.
 import unicode
-import ./directions { Direction }
+import ./directions { Direction, Passed }
 import ./distances { Distance }
 import ./guide { Guide }
 import ./outlook { Fork }
@@ -85,6 +85,8 @@ fn turn_penalty(map: StreetMap, direction: Direction, arrival: Move?, exit: Move
     return if direction.says_back { 0 } else { none }
   }
 
+  if direction.to_end and direction.keeps_street and exit.street != arriving.street { return none }
+
   if is_onward {
     return if direction.says_back { 1 } else { 0 }
   }
@@ -118,6 +120,13 @@ fn departures(
 ) -> List<(Move, Int)> {
   claim every departure in result { is_block(map, departure.0) }
 
+  // With no leg before it, nothing would lead past a street that's further on.
+  if arrival is none and direction.is_unnamed_turn() and direction.beyond.any(passed => {
+    passed.is_sure and not map.is_at(corner, :street(passed.street))
+  }) {
+    return []
+  }
+
   misplaced = landmark_penalty(map, direction, corner)
   map.corners[corner].exits.filter_map(exit => {
     (exit, try turn_penalty(map, direction, arrival, exit) + misplaced)
@@ -150,20 +159,83 @@ fn is_counted(map: StreetMap, next: Direction, arrival: Move) -> Bool {
   })
 }
 
+// The streets that a leg along `moves` has to pass before the next direction's turn.
+fn streets_to_pass(
+  map: StreetMap,
+  leg: Direction,
+  next: Direction?,
+  moves: [Move],
+) -> List<Passed> {
+  turn = next else return []
+  if not turn.is_unnamed_turn() { return [] }
+  (leg.passes + turn.beyond).filter(passed => {
+    passed.street != moves[0].street
+      and (passed.is_sure or blocks_to(map, passed, moves) is some(1..))
+  })
+}
+
+// How many of `moves` it takes to come to a street. It may only be where they begin.
+fn blocks_to(map: StreetMap, passed: Passed, moves: [Move]) -> Int? {
+  if moves.find_where(move => map.is_at(move.to, :street(passed.street))) is some(at) {
+    return at + 1
+  }
+
+  if map.is_at(moves[0].from, :street(passed.street)) { 0 } else { none }
+}
+
+// Whether there's a turning for `next` after this block, and not just a slight bend. At the very
+// street that's passed, only a way straight across it is beyond it.
+fn has_turning(map: StreetMap, next: Direction, last: Move, is_crossing: Bool) -> Bool {
+  departures(map, next, last.to, last).any(((exit, _)) => {
+    not is_strained(map, next, last, exit)
+      and (not is_crossing or (not next.cue.is_turn() and map.turn(last, exit).side == :ahead))
+  })
+}
+
+// Whether a leg along `moves` is said to go to the end of its street, and nothing else settles its
+// corner. The next street's name doesn't, if that street can be taken at the end too.
+fn runs_to_end(map: StreetMap, leg: Direction, next: Direction?, moves: [Move]) -> Bool {
+  last = moves[moves.size - 1]
+  is_said =
+    leg.to_end or (next?.at_end is some(end) and (end.street else last.street) == last.street)
+  if not is_said or leg.destination is not none or leg.distance_before(next) is not none {
+    return false
+  }
+
+  (next?.street else last.street) == last.street or onward_penalty(map, next, last) is not none
+}
+
 // Each way that a leg could end, after beginning with `first`.
 fn endings(map: StreetMap, leg: Direction, next: Direction?, first: Move) -> List<Reading> {
   claim every ending in result { ending.first == first }
 
   var found = List<Reading>(), walked = 0, chances_passed = 0, turnings = 0
   var unmet = leg.further_bearings()
-  for at, last in follow(map, first) {
+  moves = follow(map, first)
+  (to_pass, must_end) = (streets_to_pass(map, leg, next, moves), runs_to_end(map, leg, next, moves))
+
+  // Turnings only count once this many blocks have been walked.
+  var passed_by = 0
+  for passed in to_pass {
+    passed_by = max(passed_by, blocks_to(map, passed, moves) else return [])
+  }
+
+  for at, last in moves {
     walked += last.metres
-    if next is some(direction) and is_counted(map, direction, last) { turnings += 1 }
+    if at >= passed_by and next is some(direction) and is_counted(map, direction, last) {
+      turnings += 1
+    }
 
     // A street may wind, so it's enough that the leg goes each of those ways somewhere.
     unmet.retain(compass => not compass.fits(map.heading(last)))
     if not unmet.is_empty() { continue }
     if leg.destination is some(named) and not map.is_at(last.to, named) { continue }
+    if must_end and map.onward(last) is not none { continue }
+    if not to_pass.is_empty() and next is some(turn) {
+      if at + 1 < passed_by or not has_turning(map, turn, last, at < passed_by) { continue }
+      is_settled = leg.destination is not none or leg.distance_before(next) is not none
+      if not is_settled and (turn.count else 1) > max(turnings, 1) { continue }
+    }
 
     // With no distance to go by, a walker takes the first chance to go on.
     var penalty = chances_passed
@@ -400,6 +472,17 @@ fn explain(map: StreetMap, guide: Guide, layers: [List<Reading>]) -> Text {
     way = "from {map.describe(corner)}, {map.streets[first.street].name}"
     moves = follow(map, first)
     next = guide.legs.get(layers.size + 1)?.direction
+    if streets_to_pass(map, direction, next, moves).last() is some(passed) {
+      loose = next.map(turn => Direction { ..turn, beyond: [] })
+      if not endings(map, Direction { ..direction, passes: [] }, loose, first).is_empty() {
+        return "{way} has no turn beyond {map.streets[passed.street].name} that fits"
+      }
+    }
+
+    if runs_to_end(map, direction, next, moves) and map.onward(moves[moves.size - 1]) is not none {
+      return "{way} goes round, and has no end"
+    }
+
     size = endings(map, Direction { ..direction, bearings: [] }, next, first).last()?.size
       else moves.size
     for compass in direction.further_bearings() {
@@ -460,7 +543,7 @@ pub fn trace(map: StreetMap, guide: Guide) -> Trace {
     layers.push(layer)
   }
 
-  if not guide.legs[last_leg].direction.has_end() {
+  if not guide.legs[last_leg].direction.can_stop() {
     fail problem(guide, last_leg, "the last direction needs a distance, or a place to stop at")
   }
 

@@ -211,6 +211,9 @@ table Passing | text: Str {
   after       | ". Now TURN after TOOTH"
   once        | ". Now TURN once you have crossed TOOTH"
   just_past   | ". Now TURN just past TOOTH"
+  straight_at | ". Go straight on at TOOTH and TURN"
+  at_straight | ". At TOOTH, keep straight on, then TURN"
+  keep_going  | ". Keep going past TOOTH and TURN"
   same_leg    | " past TOOTH and TURN"
   own_clause  | ", cross TOOTH, then TURN"
 }
@@ -248,4 +251,48 @@ test "a turn at the end is where the street goes no further, unless other words 
     ("", " into Tooth {tooth}", tooth),
   )
   expect tooth_taken(map, words.replace("[FAR]", far).replace("[INTO]", into)) == wanted
+}
+
+test "a turn that isn't beyond the street that's passed is refused" {
+  (steps, reason) = each(
+    ("Head east for 100 m. Pass Mill Lane and turn left", "no turn beyond Mill Lane that fits"),
+    ("Follow High Street. Pass Mill Lane and turn right", "no turn beyond Mill Lane that fits"),
+    ("Follow High Street. Pass North Road and turn left", "no turn beyond North Road that fits"),
+    ("Pass Mill Lane and turn left", "there's no such way on from Market Cross"),
+    ("Follow High Street. At the end, turn left", "there's no such way on from the Quay"),
+  )
+  expect route("{steps} for 100 m.").ends_with(reason)
+}
+
+test "a compass point leads beyond the street that's crossed, or straight across it" {
+  out = "Follow High Street. Cross Mill Lane and head"
+  expect route("{out} north for 100 m.") == "a b c, c g"
+  expect route("{out} east for 100 m.") == "a b, b c"
+}
+
+test "a street that isn't passed first doesn't move the turn" {
+  turn = each(
+    "Follow High Street. Just before crossing Mill Lane, turn left and walk 200 m.",
+    "Follow High Street. Cross High Street and turn left for 200 m.",
+    "Follow High Street. Pass the pump and, at Mill Lane, turn left for 200 m.",
+    "Follow High Street. Turn left past Middle Row to North Road.",
+    "Follow High Street. Turn left, cross Middle Row and walk 200 m.",
+    "Follow High Street, with a view across Fish Street, and turn left for 200 m.",
+    "Follow High Street. Cross Mill Lane and turn left into Mill Lane for 200 m.",
+    "Follow High Street. At the end of {each("Mill Lane", "the wall")}, turn left for 200 m.",
+  )
+  expect route(turn) == "a b, b m f j"
+}
+
+test "'to the end' can end a walk or a side trip, but not a ring" {
+  expect route("Follow High Street to the end.") == "a b c d q"
+  expect route("Head east for 100 m. Continue to the end of the street.") == "a b, b c d q"
+  back =
+    each("Turn back along High Street for 100 m", "Walk west for 100 m", "Go back to East Street")
+  expect route("Follow High Street to the end. {back}.") == "a b c d q, q d"
+
+  ring = map_file.read(
+    "corner a 0 0\ncorner b 100 0\ncorner c 0 100\nstreet Ring: a b c a\nplace Home: a"
+  )
+  expect route_on(ring, "Start at Home.\n1. Head east along Ring to the end.").ends_with("no end")
 }
