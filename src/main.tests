@@ -2149,3 +2149,54 @@ test "a turn at the end of a street comes where it goes no further" with scenari
 
   with_tool(() => { _ = expect_slip(walk, "Wall Walk", wanted) })
 }
+
+const up_fish_street = "3. Turn right into Dyers Row and walk 130 m to the Town Quay."
+const before_mill_lane = "High Street between the Corn Exchange and Mill Lane"
+
+test "a slip that ends at the very corner skips 'At the second junction'" with scenarios {
+  walk = """
+    Start at Market Cross.
+
+    1. Head east along High Street for 300 m.
+    2. At the second junction, turn left and walk 190 m.
+    {up_fish_street}
+    """
+
+  wanted = """
+    Detour: the way along High Street is closed.
+    Skip the directions in steps 1 to 2.
+    From Market Cross:
+    - Head east along High Street for 91 m to the Corn Exchange.
+      See the Corn Exchange.
+    - Turn back along High Street and follow it for 91 m to West Street.
+    - Turn right into West Street and follow it for 190 m to Dyers Row.
+    - Turn right into Dyers Row and follow it for 180 m to Mill Lane.
+    - Turn right into Mill Lane and follow it for 180 m to High Street.
+      See the Old Mill.
+    - Turn left into High Street and follow it for 120 m to Fish Street.
+    - Turn left into Fish Street and follow it for 186 m to Dyers Row.
+      See St Anne's Church.
+    Then go on from step 3.
+
+    Total distance: 1,168 m.
+    """
+
+  with_tool(() => { _ = expect_slip(walk, before_mill_lane, wanted) })
+}
+
+test "a count or a street to pass isn't left after a detour" with scenarios {
+  (turn, wanted) = each(
+    ("Turn left into the second street and walk 190 m.", "Turn left and walk 190 m."),
+    (
+      "Pass Mill Lane and take the next left for 190 m.",
+      "Turn left into Fish Street and follow it for 186 m to Dyers Row.\n"
+        + "   [Before the detour, this read: Pass Mill Lane and take the next left for 190 m.]",
+    ),
+  )
+
+  with_tool(() => {
+    write_walk("1. Head east along High Street.\n2. {turn}\n{up_fish_street}", before_mill_lane)
+    expect run_command("revise walk map closures").stdout
+      .contains("120 m to Fish Street.\n7. {wanted}\n8. Turn right")
+  })
+}
