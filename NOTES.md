@@ -25,6 +25,7 @@ None.
 19. Rounding never changes which way a detour goes, or which steps a slip skips.
 20. "Walk 260 m" and "walk for 260 m" give the same route and total.
 21. No other words move the start that "Start at" gives.
+22. I'm never left to follow a count of turnings, or a street to pass, that a detour has made untrue.
 
 ## Other rules
 - A detour is the shortest open way from one end of the blocked stretch to the other. It leaves earlier or rejoins later only where that shortens the walk and costs no sight. So the author's route comes first, and the result isn't always the shortest walk from start to finish.

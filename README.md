@@ -169,7 +169,7 @@ names as in "the first left after Mill Lane". Any count begins there.
 "At the end of High Street", "at the end" and "to the end" mean where the street goes no further,
 unless the leg's distance or destination, or the next street's name, settles the corner.
 
-The walk is refused if there's no such turn. These rules have limits:
+The walk is refused if there's no such turn. These two rules have limits:
 - The street has to be passed in the turn's own sentence. In "Pass Mill Lane. Turn left", the first
   sentence is a story. Passing a sight, as in "Pass the Corn Exchange", doesn't move a turn.
 - The leg before has to reach the turn. "Walk to Mill Lane. Cross Mill Lane and take the next left"
@@ -179,6 +179,16 @@ The walk is refused if there's no such turn. These rules have limits:
   something like "the wall", says nothing of the walker's. A ring has no end, and a street that
   forks is followed along its straightest arm.
 - After a direction that has its distance or destination, "Continue to the end" is a further leg.
+
+"Take the second left" and "Turn left into the second street" count the turnings on that side, from
+where the leg before begins. "At the second junction, turn left" and "Turn left at the second
+junction" count the corners with a turning on either side, and so do "crossroads" and "corner". Any
+count will do, such as "fifth" or "21st". Only the map's streets are counted, so if no turning fits
+the count, the nearest to it is taken. "After two turnings" and "Follow it to the second junction"
+aren't counted when the walk is traced.
+
+If a detour changes the way to a turn, its count is taken out. Where that can't be done cleanly, or
+it says "Pass Mill Lane" or "After two turnings", the whole direction is replaced.
 
 ## Directions that aren't understood
 
@@ -234,8 +244,8 @@ the same route, as in [examples/slip.txt](examples/slip.txt):
 A step is skipped if it directs a leg that's partly or wholly lost, or is now reached another way. A
 step and the next with a direction are skipped together if the first's last leg has neither distance
 nor destination, or is still described in the second, as in "Follow it for 180 m" or "After 140 m". A
-step that opens with "Take the second left" or the like is also skipped if the one before it is,
-since the slip ends at that very turning.
+step that opens with "Take the second left", "At the second junction", "Pass Mill Lane" or the like
+is also skipped if the one before it is, since the slip ends at that very turning.
 
 Skipped steps in a row, with any stories between them, make one section, which uses the leaflet's
 numbers. It has the notice of each of its detours, without repeats, and its whole route is divided,

@@ -8,9 +8,10 @@ pub type Cue = side(Side) | compass(Compass) | back | onward
 
 pub data Phrase {
   cue: Cue,
-  size: Int,                   // In tokens.
-  count: Int? = none,          // This is 2 for "the second left".
-  is_tentative: Bool = false,  // It's only taken for a direction if it turns the walker round.
+  size: Int,                       // In tokens.
+  count: Int? = none,              // This is 2 for "the second left".
+  counts_junctions: Bool = false,  // The turnings on either side count.
+  is_tentative: Bool = false,      // It's only taken for a direction if it turns the walker round.
 }
 
 // Whether the walker is told to leave the way that they were going.
@@ -49,12 +50,51 @@ pub fn side_at(tokens: [Token], at: Int) -> Side? {
   if has(tokens, at, "left") { :left } else if has(tokens, at, "right") { :right } else { none }
 }
 
-table count_of(word: Str) -> Int? {
-  "first" or "next" => 1
-  "second"          => 2
-  "third"           => 3
-  "fourth"          => 4
-  else              => none
+const ordinals = "first second third fourth fifth sixth seventh eighth ninth tenth eleventh "
+  + "twelfth thirteenth fourteenth fifteenth sixteenth seventeenth eighteenth nineteenth"
+
+const tens = "twent thirt fort fift sixt sevent eight ninet"
+
+// The number in "next", "second", "twenty-first" or "21st", and the position after it.
+pub fn ordinal_at(tokens: [Token], at: Int) -> (Int, Int)? {
+  word = (try tokens.get(at)).word
+  if word == "next" { return (1, at + 1) }
+  if ordinals.words().list().find(word) is some(index) { return (index + 1, at + 1) }
+  if has(tokens, at + 1, "st nd rd th") { return (Int(try u32.of(try word.to_int())), at + 2) }
+
+  stem = try (word.strip_suffix("ieth") else word.strip_suffix("y"))
+  round = 20 + 10 * try tens.words().list().find(stem)
+  if word.ends_with("ieth") { return (round, at + 1) }
+  (round + 1 + try ordinals.words().list().find((try tokens.get(at + 1)).word), at + 2)
+}
+
+pub const junctions = "junction crossroads intersection corner"
+pub const side_streets = "turning turn street road lane left right"
+
+// "The second junction" or "the next street on the left", which stops at `end`. Unless it stands
+// alone, the words after it would make no sense without it.
+pub data Count { number: Int, is_of_junctions: Bool, end: Int, stands_alone: Bool }
+
+// The count whose "the" is at `at`. "The second junction with Mill Lane" counts something else.
+pub fn count_at(tokens: [Token], at: Int) -> Count? {
+  if not has(tokens, at, "the") { return none }
+  (number, noun) = try ordinal_at(tokens, at + 1)
+  if not has(tokens, noun, "{junctions} {side_streets}") or has(tokens, noun + 1, "with of") {
+    return none
+  }
+
+  has_side = has(tokens, noun + 1, "on to") and side_at(tokens, noun + 3) is not none
+  end = if has_side { skip(tokens, noun + 4, "hand side") } else { noun + 1 }
+  stands_alone = tokens.get(end).map(next => {
+    next.follows_pause() or next.is_one_of("and then for as until {street_prepositions}")
+  }) else true
+
+  Count {
+    number,
+    is_of_junctions: has(tokens, noun, junctions) and not has_side,
+    end,
+    stands_alone,
+  }
 }
 
 // "turn sharp left", "take the second street on the right", or just "left into Mill Lane".
@@ -68,7 +108,7 @@ fn left_or_right(tokens: [Token]) -> Phrase? {
   // The "turn" of "(a sharp turn), on your right" is no order.
   if tokens.get(1)?.gap.has(')') == true { return none }
 
-  degrees = "sharp sharply slight slightly half hard immediately first second third fourth next"
+  degrees = "sharp sharply slight slightly half hard immediately"
   fillers = match tokens[0].word {
     "turn" | "bear" | "veer" => "{degrees} to the your"
     "take" | "make" => "{degrees} a the your turn turning street road lane on to"
@@ -76,15 +116,29 @@ fn left_or_right(tokens: [Token]) -> Phrase? {
     else => return none
   }
 
-  at = skip(tokens, 1, fillers)
-  Phrase {
-    cue: :side(try side_at(tokens, at)),
-    size: min(
-      skip(tokens, at + 1, "hand fork turn turning road street lane again"),
-      first_pause(tokens, at + 1),
-    ),
-    count: tokens[..at].filter_map(token => count_of(token.word)).first(),
+  var at = skip(tokens, 1, fillers), count: Int? = none
+  while ordinal_at(tokens, at) is some((number, end)) {
+    (count, at) = (count else number, skip(tokens, end, fillers))
   }
+
+  cue = Cue.side(try side_at(tokens, at))
+  pause = first_pause(tokens, at + 1)
+  size = min(skip(tokens, at + 1, "hand fork turn turning road street lane again"), pause)
+
+  // "Turn left at the second junction" is all one cue, as "take the second left" is.
+  if size < pause
+      and has(tokens, size, "at {street_prepositions}")
+      and count_at(tokens, size + 1) is some(late)
+      and late.stands_alone {
+    return Phrase {
+      cue,
+      size: late.end,
+      count: late.number,
+      counts_junctions: late.is_of_junctions,
+    }
+  }
+
+  Phrase { cue, size, count }
 }
 
 // The first token from `at` on that comes after a comma.

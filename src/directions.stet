@@ -20,6 +20,11 @@ pub data Direction {
   phrase: Span,        // The words of the cue.
   link: Span? = none,  // The "into" or the like, if no other words part the cue from the street.
   count: Int?,
+  counts_junctions: Bool = false,  // The turnings on either side count.
+  count_words: Span? = none,       // The "At the second junction, ", if it can be cut out cleanly.
+  keeps_count: Bool = false,       // Its count is in neither those words nor its cue.
+  // It has other words about the way there, as "after two turnings".
+  describes_approach: Bool = false,
   says_back: Bool,  // "Walk back along" may mean turning round, but "continue along" never does.
   turns_round: Bool = false,  // It was found to mean "turn back". See side_trips.stet.
   bearings: List<Compass> = [],  // Each compass point that says which way the leg goes.
@@ -323,7 +328,8 @@ fn Direction.find_ties(edit self, tokens: [Token]) {
   on_the_way = "past passing over across through under whole length"
   at_start = "at by off from opposite after before beside {on_the_way}"
   at_end = "to until till far reach end finish arrive {on_the_way}"
-  corrected = [some(@phrase), @approach_words, @destination_words].filter_map(span => span)
+  corrected =
+    [some(@phrase), @approach_words, @count_words, @destination_words].filter_map(span => span)
   @describes_start = @cue is :compass(_)
   for at, token in tokens {
     if corrected.any(span => span.has(token.span)) { continue }
@@ -331,7 +337,9 @@ fn Direction.find_ties(edit self, tokens: [Token]) {
     is_place = token.name() is some(:place(_))
     if is_lead or is_place or token.is_one_of(at_start) { @describes_start = true }
     if not is_lead and (is_place or token.is_one_of(at_end)) { @describes_end = true }
-    if token.distance() is some(figure) and @distance != figure and @approach != figure {
+    is_spare_figure =
+      token.distance() is some(figure) and @distance != figure and @approach != figure
+    if is_spare_figure or (not is_lead and turnings.is_counting(tokens, at)) {
       (@describes_start, @describes_end) = (true, true)
     }
 
@@ -399,6 +407,26 @@ fn Direction.find_turning(edit self, tokens: [Token], at: Int, phrase: Phrase) {
     @landmarks =
       @landmarks.filter(named => not @beyond.any(passed => named == :street(passed.street)))
   }
+}
+
+// Adds a count that isn't part of the cue at `at`, and notes any other that comes before the cue.
+fn Direction.find_count(edit self, text: Str, tokens: [Token], at: Int, phrase: Phrase) {
+  found = if @count is none { turnings.count(tokens, at, at + phrase.size) } else { none }
+  for word in 0..at {
+    is_found = found is some((link, count)) and link <= word < count.end
+    if not is_found and turnings.is_counting(tokens, word) { @describes_approach = true }
+  }
+
+  (link, count) = found else return
+  (@count, @counts_junctions) = (count.number, count.is_of_junctions)
+  (start, end, is_whole) = if link < at {
+    (tokens[link].span.start, @phrase.start, tokens[link].word == "at" and count.end == at)
+  } else {
+    (tokens[link - 1].span.end, tokens[count.end - 1].span.end, count.stands_alone)
+  }
+
+  @keeps_count = not is_whole or text[start..end].find_in(ascii_set("[]()*_")) is not none
+  if not @keeps_count { @count_words = Span { start, end } }
 }
 
 // The streets that the leg with its cue at `at` passes once it has begun. A view isn't passed.
@@ -484,19 +512,30 @@ fn Direction.with_way(
   direction
 }
 
+// Whether nothing is lost with this word. A count is stock however it's worded.
+fn Direction.is_stock(self, token: Token) -> Bool {
+  token.meaning is not :word
+    or token.is_one_of(stock_words)
+    or (@count is not none and (@count_words else @phrase).has(token.span))
+}
+
 // Reads one clause, whose cue is at `at`. One that runs on from another has no cue of its own.
 fn read(text: Str, tokens: [Token], at: Int, phrase: Phrase, is_run_on: Bool) -> Direction {
   var direction = Direction {
     cue: phrase.cue,
     phrase: Span { start: tokens[at].span.start, end: tokens[at + phrase.size - 1].span.end },
     count: phrase.count,
+    counts_junctions: phrase.counts_junctions,
     says_back: tokens[at..].any(token => token.is_one_of("back return")),
     landmarks: tokens[..at].filter_map(token => token.name()),
     opens_with_spot: opens_with_spot(tokens[..at]),
     opens_with_order: opens_with_order(tokens[..at]),
     approach: leg_distance(tokens[..at]),
-    is_plain: tokens.all(token => token.meaning is not :word or token.is_one_of(stock_words)),
+    is_plain: false,
   }
+
+  direction.find_count(text, tokens, at, phrase)
+  direction.is_plain = tokens.all(token => direction.is_stock(token))
 
   if at > 0 and tokens[0].word == "after" and tokens[at - 1].distance() is not none {
     direction.approach_words = Span { start: tokens[0].span.start, end: direction.phrase.start }
@@ -531,12 +570,17 @@ fn read(text: Str, tokens: [Token], at: Int, phrase: Phrase, is_run_on: Bool) ->
 
   direction.find_turning(tokens, at, phrase)
   direction.find_ties(tokens)
+  if not passed_on_leg(tokens, at, phrase).is_empty() {
+    (direction.describes_start, direction.describes_end) = (true, true)
+  }
+
   direction
 }
 
-// Whether these words only say which turning is meant, as "at the end" does.
+// Whether these words only say which turning is meant, as "at the end" and "at the next corner" do.
 fn says_which_turning(tokens: [Token]) -> Bool {
   turnings.ends(tokens, "at").any(end => end.link == 0 and end.last == tokens.size - 1)
+    or (tokens[0].word == "at" and cues.count_at(tokens, 1)?.end == tokens.size)
 }
 
 // Where the clause with its cue at `at` begins: at "after" in "and after 50 m turn left", or else

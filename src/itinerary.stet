@@ -172,7 +172,10 @@ fn can_keep_words(
 
   has_same_approach = not leg.arrives_anew
     and (earlier.last().map(before => before.is_whole and before.keeps_words) else true)
-  has_same_approach or direction.approach is none or direction.approach_words is not none
+  if has_same_approach { return true }
+  (direction.approach is none or direction.approach_words is not none)
+    and not direction.keeps_count
+    and not trace.looks_back(map, guide, source)
 }
 
 // Only the cue can be corrected, so any other "back" would still turn the walker round.

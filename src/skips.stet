@@ -44,9 +44,11 @@ fn disturbed_legs(revision: Revision) -> List<Bool> {
   disturbed
 }
 
-// A slip leaves the visitor at the very turning, so "take the second left" would lead past it.
-fn counts_past_its_turn(guide: Guide, run: Run) -> Bool {
-  guide.legs[run.first_leg].direction.count is some(count) and count > 1
+// A slip leaves the visitor at the very turning, so "take the second left" would lead past it, and
+// so would "pass Mill Lane and turn left".
+fn leads_past_its_turn(revision: Revision, run: Run) -> Bool {
+  (revision.guide.legs[run.first_leg].direction.count else 1) > 1
+    or revision.trace.looks_back(revision.map, revision.guide, run.first_leg)
 }
 
 // The steps to skip. Those that come in a row make one run, with any stories between them.
@@ -57,7 +59,7 @@ pub fn find(revision: Revision) -> List<Run> {
     is_disturbed = disturbed[run.first_leg..run.end_leg].has(true)
     if skipped.last()?.end_leg != run.first_leg {
       if is_disturbed { skipped.push(run) }
-    } else if is_disturbed or counts_past_its_turn(revision.guide, run) {
+    } else if is_disturbed or leads_past_its_turn(revision, run) {
       skipped[skipped.size - 1].take_in(run)
     }
   }

@@ -8,7 +8,7 @@ import ./guide { Guide }
 import ./outlook { Fork }
 import ./problem { Problem }
 import ./rounding { Rounding, round_off }
-import ./streets { CornerId, Move, StreetMap, is_block, is_on_map }
+import ./streets { CornerId, Move, Named, StreetMap, is_block, is_on_map }
 
 // Leg k is moves[bounds[k]..bounds[k + 1]].
 pub data Trace { moves: List<Move>, bounds: List<Int> }
@@ -18,6 +18,18 @@ pub fn Trace.leg(self, leg: Int) -> [Move] { @moves[@bounds[leg]..@bounds[leg + 
 // Whether the walker turns round to begin this leg.
 pub fn Trace.turns_round(self, leg: Int) -> Bool {
   leg > 0 and @moves[@bounds[leg]].undoes(@moves[@bounds[leg] - 1])
+}
+
+// Whether this leg's direction tells of the way to its start, in words that can't be corrected.
+// Crossing a street at the very corner is no part of that way.
+pub fn Trace.looks_back(self, map: StreetMap, guide: Guide, leg: Int) -> Bool {
+  direction = guide.legs[leg].direction
+  leg > 0
+    and (direction.describes_approach or direction.beyond.any(passed => {
+      street = Named.street(passed.street)
+      not map.is_at(@leg(leg)[0].from, street)
+        and @leg(leg - 1).any(move => map.is_at(move.from, street))
+    }))
 }
 
 // Penalties are on the scale of a metre's error in a distance.
@@ -152,10 +164,14 @@ fn figure_penalty(figure: Int, rounding: Rounding, walked: Int) -> Int? {
   }
 }
 
-// Whether there's a turning here on the side that "take the second left" counts.
+// Whether there's a turning here that the next direction counts. "Take the second left" only counts
+// those on that side.
 fn is_counted(map: StreetMap, next: Direction, arrival: Move) -> Bool {
+  counts_both = next.counts_junctions or next.cue is not :side(:left | :right)
   map.corners[arrival.to].exits.any(exit => {
-    map.onward(arrival) != exit and next.cue == :side(map.turn(arrival, exit).side)
+    if map.onward(arrival) == exit { return false }
+    side = map.turn(arrival, exit).side
+    if counts_both { side is :left | :right } else { next.cue == :side(side) }
   })
 }
 
@@ -222,7 +238,10 @@ fn endings(map: StreetMap, leg: Direction, next: Direction?, first: Move) -> Lis
 
   for at, last in moves {
     walked += last.metres
-    if at >= passed_by and next is some(direction) and is_counted(map, direction, last) {
+    if at >= passed_by
+        and next is some(direction)
+        and direction.count is not none
+        and is_counted(map, direction, last) {
       turnings += 1
     }
 

@@ -1,6 +1,6 @@
-// The words that tell which turning is meant without naming it, as in "pass Mill Lane" and "at the
-// end of High Street".
-import ./cues
+// The words that tell which turning is meant without naming it, as in "pass Mill Lane", "at the
+// end of High Street" and "at the second junction".
+import ./cues { Count }
 import ./sentences { Token }
 import ./streets { StreetId }
 
@@ -81,7 +81,8 @@ fn place_of_turn(tokens: [Token], cue_end: Int) -> Int {
 // For a turn whose cue stops at `cue_end`, the positions of the streets in "after Mill Lane" or the
 // like. In a plain "turn left past Mill Lane", it isn't sure that they come before the turn.
 pub fn passed_before(tokens: [Token], cue_end: Int) -> (List<Int>, Bool) {
-  first = place_of_turn(tokens, cue_end)
+  place = place_of_turn(tokens, cue_end)
+  first = cues.count_at(tokens, place + 1)?.end else place
   at = cues.skip(tokens, first, "just immediately directly shortly soon once when you have ve")
   link = tokens.get(at) else return ([], false)
   is_link = link.is_one_of("after beyond past") or (at > first and link.is_one_of(passing_words))
@@ -120,4 +121,30 @@ pub fn ends(tokens: [Token], after: Str) -> List<End> {
     .filled_by(tokens.size, at => end_at(tokens, at))
     .filter_map(end => end)
     .filter(end => tokens[end.link].is_one_of(after))
+}
+
+// A count outside the cue at `at..cue_end` that says where its leg begins, and the position of its
+// "at" or the like.
+pub fn count(tokens: [Token], at: Int, cue_end: Int) -> (Int, Count)? {
+  for link in 0..at {
+    if tokens[link].is_one_of("at to reach")
+        and cues.count_at(tokens[..at], link + 1) is some(found) {
+      return (link, found)
+    }
+  }
+
+  link = place_of_turn(tokens, cue_end)
+  word = try tokens.get(link)
+  is_link = word.word == "at" or (link == cue_end and word.is_one_of(cues.street_prepositions))
+  if is_link { (link, try cues.count_at(tokens, link + 1)) } else { none }
+}
+
+// Whether the word at `at` counts turnings in any way, as in "two turnings" or "the second left".
+pub fn is_counting(tokens: [Token], at: Int) -> Bool {
+  is_number = tokens[at].is_one_of("one two three four five six seven eight nine ten")
+    or tokens[at].word.to_int() is not none
+  noun = cues.ordinal_at(tokens, at)?.1 else if is_number { at + 1 } else { return false }
+  thing = tokens.get(cues.skip(tokens, noun, "side more")) else return false
+  nouns = "{cues.junctions} {cues.side_streets}"
+  thing.is_one_of(nouns) or nouns.words().has(thing.word.trim_suffix("s"))
 }

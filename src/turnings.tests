@@ -64,6 +64,17 @@ test "a count leads to that turning, and junctions are counted on either side" (
   }
 }
 
+test "a count begins at the street that's passed" {
+  counting = each(Counting.all).text.replace("NTH", "second")
+  turn = each("Pass Left 1, then {counting.lower_ascii()}", "{counting} after Left 1")
+  expect turning_point(lane([true; 4], [false; 4]), turn) == "c3"
+}
+
+expect turning_point(
+  lane([true; 4], [false; 4]),
+  "Turn left at the second junction to Round Way, then turn right",
+) == "c2"
+
 test "a count can be of any size" {
   (ordinal, count) = each(("twelfth", 12), ("twentieth", 20), ("twenty-first", 21), ("22nd", 22))
   turn = each(Counting.all).text.replace("NTH", ordinal)

@@ -107,7 +107,10 @@ fn opening_edits(
   if index == 0 or follows_on(legs, index) { return [] }
 
   var edits = List<Edit>()
-  if direction.approach_words is some(span) { edits.push(Edit { span, text: "" }) }
+  for span in [direction.approach_words, direction.count_words].filter_map(span => span) {
+    edits.push(Edit { span, text: "" })
+  }
+
   if legs[index].arrives_anew or direction.count is not none {
     edits.append(turn_edits(revision, index, passage, direction))
   }
