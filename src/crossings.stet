@@ -1,0 +1,1 @@
+// Ties each bare "go straight on" to a leg.
