@@ -25,7 +25,7 @@ None.
 19. Rounding never changes which way a detour goes, or which steps a slip skips.
 20. "Walk 260 m" and "walk for 260 m" give the same route and total.
 21. No other words move the start that "Start at" gives.
-22. I'm never left to follow a count of turnings, or a street to pass, that a detour has made untrue.
+22. I'm never left to follow a "straight on", a count of turnings, or a street to pass, that a detour has made untrue.
 
 ## Other rules
 - A detour is the shortest open way from one end of the blocked stretch to the other. It leaves earlier or rejoins later only where that shortens the walk and costs no sight. So the author's route comes first, and the result isn't always the shortest walk from start to finish.
@@ -55,6 +55,8 @@ None.
 - "Follow it south" stays on the walker's street. A last bare order, as in "for 90 m, then head south", isn't about the leg before it.
 - "Right" after a street's name is no turn in "right to the end" and the like. A left or right there is also ignored where the walker only carries on along the same street.
 - Where a detour arrives by another way, a direction that gives its turn in further words, as in "Follow Dyers Row right" or "Go straight on and follow Bridge Street", is replaced as a whole. Any other "left" or "right" in it counts, except as in "the inn on your left" and "right by the wall".
+- Where a detour arrives by another way, a bare "go straight on" takes the new turn if its leg's direction comes next, and it says no more than "at the crossroads" or the like. Otherwise the whole leg is replaced. `trace` lists a leg under the step of any such words that come before it.
+- Bare words before the first direction belong to the first leg. A story between bare words and the leg after them still goes with the leg before.
 - A leg that's cut short gets a new direction if the old one has a second figure, as in "260 m (285 yards)".
 - A street that's named after "over" or "across" is crossed and not followed, unless the order is a turn. One in "with a view down Mill Lane" is never the leg's.
 - "Take", "join" and "enter" make a direction with up to one word before the street's name, as in "Take leafy Mill Lane".

@@ -190,6 +190,18 @@ aren't counted when the walk is traced.
 If a detour changes the way to a turn, its count is taken out. Where that can't be done cleanly, or
 it says "Pass Mill Lane" or "After two turnings", the whole direction is replaced.
 
+## "Go straight on"
+
+"Go straight on at the crossroads", with no street to follow, distance or destination, belongs to
+the next leg if that goes straight on, by the map and by its words. Otherwise it belongs to the leg
+before. It can be a sentence, or come at the end of a direction. Where it no longer holds, it's
+corrected, dropped or quoted like that leg's other directions, and a slip skips it with that leg.
+
+It never begins a leg or decides where one ends, so the program can't tell which crossroads you
+meant. It has to be an order, such as "keep straight ahead" or "straight on at the lights". "Carry
+on at the crossroads" and "the path goes straight on" are stories, and so is anything before the
+first step or in a closing paragraph.
+
 ## Directions that aren't understood
 
 "Make your way along Dyers Row for 260 m" isn't an order that the program knows, and it can't always

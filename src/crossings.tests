@@ -7,6 +7,8 @@ import ./printing
 import ./proofreading
 import ./revision { Revision }
 import ./routes { Blocks }
+import ./sentences
+import ./skips
 import ./slip_text
 import ./slips
 import ./streets { Move, StreetMap }
@@ -114,3 +116,54 @@ test "each way to say 'straight on' can be followed, whichever block is closed" 
   joint = each(Joint.all)
   for move in route { expect_followed(route, [joint; 9], [move]) }
 }
+
+// The revised steps, and the first and last of those that a slip skips.
+fn revised(steps: Str, closures: Str) -> (Text, List<(Int, Int)>) {
+  found = town.revised(steps, closures)
+  text = printing.text(found, layout.lay_out(found))
+  expect proofreading.is_faithful(found, text)
+  (text, skips.find(found).map(run => (run.first_step + 1, run.end_step)))
+}
+
+const first_step = "Start at Market Cross.\n1. Head east along leafy High Street for"
+
+test "words before a turn belong to the leg before, and go if any of it does" {
+  bare = "straight on at the crossroads"
+  (joint, last_skipped) =
+    each((".\n2. Go {bare}. Now", 2), (" and go {bare}.\n2. Now", 1), (".\n2. Go {bare}, then", 2))
+  steps = "{first_step} 300 m{joint} turn left into East Street for 100 m."
+  expect revised(steps, "").0.starts_with(steps)
+
+  block = each("a and b", "b and c", "c and d")
+  (text, skipped) = revised(steps, "High Street between {block}")
+  expect text.contains(bare) and not sentences.without_notes(text).contains(bare)
+
+  // The detour round the last block reaches step 2 by another way.
+  expect skipped == [(1, if block == "c and d" { 2 } else { last_skipped })]
+}
+
+test "words that still hold are kept" {
+  steps = "{first_step} 200 m.\n2. Go straight on at the pump.\n3. Follow High Street for 100 m."
+  (text, skipped) = revised(steps, "High Street between a and b")
+  expect text.contains(". Go straight on at the pump.\n") and skipped == [(1, 1)]
+}
+
+test "words that can't take another turn are replaced with their leg" {
+  bare = each(". Go straight over Middle Row", ", cross Middle Row and go straight on")
+  steps = "{first_step} 100 m. Turn left for 100 m{bare}. Follow Mill Lane for 100 m."
+  text = sentences.without_notes(revised(steps, "Mill Lane between m and f").0)
+  expect text.contains("into Mill Lane and follow it for 100 m.\n")
+  expect not text.contains("over Middle Row") and not text.contains("cross Middle Row")
+}
+
+test "a story after the words still belongs with the leg before" {
+  steps = "{first_step} 100 m.\n2. Turn left for 100 m and go straight on. The Old Mill is tall.\n"
+    + "3. Follow Mill Lane for 100 m."
+  expect revised(steps, "Mill Lane between b and f").0
+    .contains("[Missed: the Old Mill.] The Old Mill is tall.\n2. Turn right")
+}
+
+expect revised(
+  "1. Start at Market Cross and go straight ahead.\n2. Follow High Street for 100 m.",
+  "High Street between a and b",
+).0.contains("Start at Market Cross and head north")

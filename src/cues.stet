@@ -156,6 +156,13 @@ fn turning_back(tokens: [Token]) -> Phrase? {
 }
 
 fn straight_on(tokens: [Token]) -> Phrase? {
+  // With no verb, as in "Straight on at the lights", it never begins a leg.
+  if has(tokens, 0, "straight")
+      and has(tokens, 1, "on")
+      and (tokens.size == 2 or has(tokens, 2, "at")) {
+    return Phrase { cue: :side(:ahead), size: 2, is_tentative: true }
+  }
+
   at = skip(tokens, 1, "on going")
   if not has(tokens, 0, moving_verbs) or not has(tokens, at, "straight ahead") { return none }
   Phrase { cue: :side(:ahead), size: skip(tokens, at + 1, "on ahead") }

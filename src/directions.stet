@@ -49,7 +49,7 @@ pub data Direction {
   describes_start: Bool = false,    // It has other words that may only be true of where it starts.
   describes_end: Bool = false,      // And likewise of where it ends.
   describes_return: Bool = false,   // And likewise of coming back, as in "follow it back".
-  is_plain: Bool,                   // It has only stock words, so nothing is lost if it's replaced.
+  is_plain: Bool = false,           // It has only stock words, so nothing is lost if it's replaced.
 }
 
 // "Turn left into Mill Lane, then right into Middle Row" has two clauses.
@@ -176,8 +176,11 @@ fn is_order(tokens: [Token], at: Int, phrase: Phrase) -> Bool {
     return false
   }
 
+  follows_spot =
+    tokens[..at] is [.., link, article, _] and link.word == "at" and article.word == "the"
   gap.has(',')
     or before.is_one_of("{connectives} here")
+    or (phrase.cue == :side(:ahead) and follows_spot)
     or before.meaning is not :word
     or (phrase.cue.is_turn() and not before.is_one_of("to not never t who that which can may"))
 }
@@ -339,7 +342,8 @@ fn Direction.find_ties(edit self, tokens: [Token]) {
     if not is_lead and (is_place or token.is_one_of(at_end)) { @describes_end = true }
     is_spare_figure =
       token.distance() is some(figure) and @distance != figure and @approach != figure
-    if is_spare_figure or (not is_lead and turnings.is_counting(tokens, at)) {
+    is_about_way = turnings.is_counting(tokens, at) or turnings.is_bare_straight_on(tokens, at)
+    if is_spare_figure or (not is_lead and is_about_way) {
       (@describes_start, @describes_end) = (true, true)
     }
 
@@ -485,7 +489,8 @@ fn Direction.with_way(
     is_turned_to = is_linked and phrase.cue is :side(:left | :right)
 
     is_landmark = word is "at" | "off" | "from" or opening_end(tokens, at, phrase)?.last == position
-    if is_landmark and direction.street is none {
+    is_crossed = turnings.passed(tokens[at + phrase.size..]).has(position - at - phrase.size)
+    if is_landmark and not is_crossed and direction.street is none {
       direction.landmarks.push(named)
     } else if named is :street(street)
         and direction.street is none
@@ -512,11 +517,16 @@ fn Direction.with_way(
   direction
 }
 
-// Whether nothing is lost with this word. A count is stock however it's worded.
-fn Direction.is_stock(self, token: Token) -> Bool {
-  token.meaning is not :word
-    or token.is_one_of(stock_words)
-    or (@count is not none and (@count_words else @phrase).has(token.span))
+// The clause that takes up this span, and so any of these tokens that are in it.
+fn Clause.of(text: Str, tokens: [Token], span: Span, direction: Direction) -> Clause {
+  // A count is stock however it's worded.
+  count = direction.count.map(_ => direction.count_words else direction.phrase)
+  is_plain = not span.of(text).has('[')
+    and tokens.filter(token => span.has(token.span)).all(token => {
+      token.meaning is not :word or token.is_one_of(stock_words) or count?.has(token.span) == true
+    })
+
+  Clause { span, direction: Direction { ..direction, is_plain } }
 }
 
 // Reads one clause, whose cue is at `at`. One that runs on from another has no cue of its own.
@@ -531,11 +541,9 @@ fn read(text: Str, tokens: [Token], at: Int, phrase: Phrase, is_run_on: Bool) ->
     opens_with_spot: opens_with_spot(tokens[..at]),
     opens_with_order: opens_with_order(tokens[..at]),
     approach: leg_distance(tokens[..at]),
-    is_plain: false,
   }
 
   direction.find_count(text, tokens, at, phrase)
-  direction.is_plain = tokens.all(token => direction.is_stock(token))
 
   if at > 0 and tokens[0].word == "after" and tokens[at - 1].distance() is not none {
     direction.approach_words = Span { start: tokens[0].span.start, end: direction.phrase.start }
@@ -706,14 +714,48 @@ pub fn clauses(
     }
 
     var direction = draft.read(text, tokens)
-    if text[start..end].has('[') { direction.is_plain = false }
     if index + 1 < kept.size {
       direction.passes =
         passed_on_leg(tokens[draft.first..draft.end], draft.at - draft.first, draft.phrase)
     }
 
-    Clause { span: Span { start, end }, direction }
+    Clause.of(text, tokens, Span { start, end }, direction)
   })
+}
+
+// Reads "Go straight on at the crossroads", in a sentence that has no other direction.
+pub fn read_bare(text: Str, tokens: [Token], span: Span) -> Direction? {
+  draft = try drafts(tokens).first_where(draft => draft.phrase.cue == :side(:ahead))
+  direction = Draft { ..draft, first: 0, end: tokens.size }.read(text, tokens)
+  if direction.has_way() { none } else { Clause.of(text, tokens, span, direction).direction }
+}
+
+// Makes a clause of its own of a last "and go straight on". `tokens` are those of the whole clause.
+pub fn part_bare_end(text: Str, tokens: [Token], whole: Clause) -> (Clause, Clause)? {
+  all = drafts(tokens)
+  for index in 1..all.size {
+    if all[index].phrase.cue != :side(:ahead) { continue }
+
+    // "Cross Mill Lane and go straight on" belongs together.
+    first = if index > 1 and tokens[all[index - 1].at].word == "cross" { index - 1 } else { index }
+    (before, draft) =
+      (all[first - 1], Draft { ..all[index], first: all[first].first, end: tokens.size })
+    if tokens[draft.first].span.start <= whole.direction.phrase.start
+        or tokens[draft.first..].any(token => token.distance() is not none or token.word == "to") {
+      continue
+    }
+
+    bare = draft.read(text, tokens)
+    if bare.has_way() { continue }
+    start = tokens[draft.first].span.start
+    end = after_brackets(text, tokens[before.end - 1].span.end, start)
+    return (
+      Clause.of(text, tokens, Span { ..whole.span, end }, whole.direction),
+      Clause.of(text, tokens, Span { ..whole.span, start }, bare),
+    )
+  }
+
+  none
 }
 
 // Brackets that close between two clauses belong to the first.

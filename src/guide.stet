@@ -1,4 +1,5 @@
 // Reads a walk: its numbered steps, the legs that they describe, and all of the text around them.
+import ./crossings { Crossing }
 import ./directions { Direction }
 import ./figures
 import ./numbering { Item, Marker }
@@ -18,15 +19,23 @@ pub data Passage {
   opens_sentence: Bool,
   offset: Int,  // The spans in `tokens` and `direction` have this where `text` has 0.
   tokens: List<Token>,
-  direction: Direction?,  // This is none for a story.
-  leg: Int = 0,           // For a direction, its index in Guide.legs.
-  leg_part: Int = 0,      // How many of that leg's passages come before it.
+  direction: Direction?,       // This is none for a story.
+  crossing: Crossing? = none,  // It's a bare "go straight on", which has no `direction`.
+  leg: Int = 0,                // For a direction or a crossing, its index in Guide.legs.
+  leg_part: Int = 0,           // How many of that leg's passages come before it.
 }
 
 pub data Step { gap: Text, marker: Marker, line: Int, passages: List<Passage> }
 
 // One stretch of one street. It takes `parts` passages, which `direction` sums up.
-pub data Leg { line: Int, step: Int, direction: Direction, parts: Int = 0 }
+pub data Leg {
+  line: Int,
+  step: Int,
+  direction: Direction,
+  parts: Int = 0,
+  turns_in_crossing: Bool = false,  // Any new turn goes in the bare "go straight on" that opens it.
+  shares_words: Bool = false,       // It opens with a "go straight on" that's about the leg before.
+}
 
 pub data Guide {
   opening: List<Passage>,
@@ -39,6 +48,10 @@ pub data Guide {
 
 pub fn Passage.names(self) -> List<Named> { @tokens.filter_map(token => token.name()) }
 pub fn Passage.is_clause(self) -> Bool { not @gap.is_blank() }
+pub fn Passage.span(self) -> Span { Span { start: @offset, end: @offset + @text.size } }
+
+// What it tells the walker to do, even if that's only to go straight on.
+pub fn Passage.order(self) -> Direction? { @direction else @crossing?.direction }
 
 // A later passage of the walk has a greater position.
 pub fn Passage.position(self) -> (Int, Int) { (@line, @offset) }
@@ -212,16 +225,17 @@ pub fn read(map: StreetMap, text: Str, rounding: Rounding = 1) -> Guide {
 // Reads a walk whose steps begin at these items.
 pub fn read_steps(map: StreetMap, text: Str, steps: [Item], rounding: Rounding = 1) -> Guide {
   var all = sections(map, text, steps, rounding)
-  guide = assemble(map, all)
+  var guide = assemble(map, all)
 
   // The ways back from side trips can only be found once the start is known, and each begins a leg.
   ways_back = side_trips.ways_back(map, guide.start.corner, orders(map, all))
-  if ways_back.is_empty() { return guide }
   for order in ways_back {
     all[order.section].ways_back.add(order.direction.phrase.start)
   }
 
-  assemble(map, all)
+  if not ways_back.is_empty() { guide = assemble(map, all) }
+  crossings.tie(map, all[1..].map(section => section.text[..]), edit guide)
+  guide
 }
 
 // The passages of a walk that can't be followed. The map can't say which words turn the walker

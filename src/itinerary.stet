@@ -170,12 +170,15 @@ fn can_keep_words(
     return false
   }
 
+  // "Turn back at the crossroads" wouldn't be read as a direction.
+  if guide.legs[source].turns_in_crossing and leg.course.turn == :back { return false }
+
   has_same_approach = not leg.arrives_anew
     and (earlier.last().map(before => before.is_whole and before.keeps_words) else true)
   if has_same_approach { return true }
   (direction.approach is none or direction.approach_words is not none)
     and not direction.keeps_count
-    and not trace.looks_back(map, guide, source)
+    and not trace.looks_back(map, direction, source)
 }
 
 // Only the cue can be corrected, so any other "back" would still turn the walker round.

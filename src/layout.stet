@@ -1,5 +1,6 @@
 // Lays the revised legs and the author's passages out as numbered steps. It goes through the
 // passages in order, and slips each new leg in when the text needs the walker to have got past it.
+import ./crossings { Crossing }
 import ./directions { Direction }
 import ./figures
 import ./guide { Passage, Step }
@@ -91,7 +92,7 @@ fn Layout.add_passage(edit self, revision: Revision, passage: Passage, text: Str
 
   @is_verbatim = true
   if @flag.is_empty() {
-    source = max(@next_source - 1, 0)
+    source = if passage.crossing is none { max(@next_source - 1, 0) } else { passage.leg }
     for doubt in report.doubts(revision, passage, source) { @checks.add((@number(), doubt)) }
   }
 }
@@ -138,6 +139,22 @@ fn Layout.retire(edit self, revision: Revision, passage: Passage, direction: Dir
   @checks.add((@number(), :quoted))
 }
 
+// Writes the author's words for the revised leg at `index`.
+fn Layout.add_own_words(
+  edit self,
+  revision: Revision,
+  index: Int,
+  passage: Passage,
+  text: Str,
+  is_unfinished: Bool,
+) {
+  if @room == :stories_only { @open_step(revision) }
+  if not @shown_flag.is_empty() { @interrupt() }
+  @announce(revision, revision.itinerary.legs[index].course.first)
+  @add_passage(revision, passage, text)
+  (@room, @is_mid_sentence) = (:authors_directions, is_unfinished)
+}
+
 fn Layout.add_direction(
   edit self,
   revision: Revision,
@@ -163,14 +180,41 @@ fn Layout.add_direction(
 
   @is_mid_leg = passage.leg_part + 1 < revision.guide.legs[passage.leg].parts
   if part is some(index) and legs[index].keeps_words {
-    if @room == :stories_only { @open_step(revision) }
-    if not @shown_flag.is_empty() { @interrupt() }
-    @announce(revision, legs[index].course.first)
-    @add_passage(revision, passage, wording.corrected(revision, index, passage, direction))
-    (@next_leg, @room, @is_mid_sentence) = (index + 1, :authors_directions, is_unfinished)
+    text = if passage.crossing is none {
+      wording.corrected(revision, index, passage, direction)
+    } else {
+      wording.corrected_crossing(revision, index, passage, direction)
+    }
+
+    @add_own_words(revision, index, passage, text, is_unfinished)
+    @next_leg = index + 1
   } else {
     if part == @next_leg and passage.leg_part == 0 { @add_fresh_leg(revision) }
     @retire(revision, passage, direction)
+  }
+}
+
+// Bare words that don't open their leg leave the stories around them where they were. Those within
+// a leg only hold while the walker is on the whole of it.
+fn Layout.add_crossing(
+  edit self,
+  revision: Revision,
+  passage: Passage,
+  crossing: Crossing,
+  is_unfinished: Bool,
+) {
+  if crossing.spot == :opens_leg {
+    return @add_direction(revision, passage, crossing.direction, is_unfinished)
+  }
+
+  legs = revision.itinerary.legs
+  if revision.first_part(passage.leg) is some(index)
+      and legs[index].keeps_words
+      and (crossing.spot == :before_leg or (legs[index].is_whole and @next_leg == index + 1)) {
+    @advance_to(revision, legs[index].course.first)
+    @add_own_words(revision, index, passage, passage.text, is_unfinished)
+  } else {
+    @retire(revision, passage, crossing.direction)
   }
 }
 
@@ -205,7 +249,8 @@ fn Layout.add_step(edit self, revision: Revision, step: Step, later: [Step]) {
   (@next_gap, @marker, @room) = (step.gap, step.marker, :stories_only)
 
   // A step that opens with a story is told where the last leg ends, or with that leg if it goes on.
-  if step.passages.first()?.direction is none {
+  opening = step.passages.first_where(passage => passage.crossing is none)
+  if opening.map(passage => passage.direction is none) else step.passages.is_empty() {
     if @is_mid_leg {
       @flag = if revision.first_part(@next_source - 1) is none { notices.off_route } else { "" }
     } else {
@@ -227,10 +272,13 @@ fn Layout.add_step(edit self, revision: Revision, step: Step, later: [Step]) {
   // A reference to this step leads to its first story, or else to its first direction.
   var story_number: Int? = none, direction_number: Int? = none
   for at, passage in step.passages {
+    is_unfinished = step.passages.get(at + 1) is some(next) and next.is_clause()
     if passage.direction is some(direction) {
-      is_unfinished = step.passages.get(at + 1) is some(next) and next.is_clause()
       @add_direction(revision, passage, direction, is_unfinished)
       @subject = subjects.implied(revision, step, at, later)
+    } else if passage.crossing is some(crossing) {
+      @add_crossing(revision, passage, crossing, is_unfinished)
+      @subject = subjects.implied(revision, step, at, later) else @subject
     } else {
       @add_story(revision, passage, last_source)
       story_number = story_number else @number()

@@ -28,7 +28,7 @@ pub table Doubt | advice: Str {
 // Whether it says something like "on your left", apart from a direction's own turn.
 fn has_sides(passage: Passage) -> Bool {
   for at, token in passage.tokens {
-    if passage.direction?.phrase is some(cue) and cue.has(token.span) { continue }
+    if passage.order()?.phrase is some(cue) and cue.has(token.span) { continue }
 
     is_noun = at > 0 and passage.tokens[at - 1].is_one_of("your the look")
     if token.is_one_of("ahead behind") or (is_noun and token.is_one_of("left right")) {
@@ -82,7 +82,7 @@ pub fn has_unread_figure(passage: Passage) -> Bool {
 fn misreadings(revision: Revision, passage: Passage) -> List<Doubt> {
   var found = List<Doubt>()
   if has_unread_figure(passage) { found.push(:unread_figure) }
-  if passage.direction is some(direction) {
+  if passage.order() is some(direction) {
     if has_unread_way(revision, passage, direction) { found.push(:unread_way) }
     return found
   }

@@ -1,5 +1,5 @@
 // Decides which of a printed leaflet's steps a slip tells the visitor to skip.
-import ./guide { Guide, Passage }
+import ./guide { Guide }
 import ./revision { Revision }
 
 // Guide.steps[first_step..end_step], which begin and end with a step that has a direction. They
@@ -8,21 +8,23 @@ pub data Run { first_step: Int, end_step: Int, first_leg: Int, end_leg: Int }
 
 fn Run.take_in(edit self, later: Run) { (@end_step, @end_leg) = (later.end_step, later.end_leg) }
 
-// Whether the step that has this as its first direction can't be parted from the step before.
-fn is_tied(guide: Guide, opening: Passage) -> Bool {
-  opening.leg_part > 0
-    or opening.direction?.approach is not none
-    or not guide.legs[opening.leg - 1].direction.has_end()
+// Whether a step can't be parted from the steps `before` it.
+fn is_tied(guide: Guide, before: Run, step: Run) -> Bool {
+  opening = guide.legs[step.first_leg]
+  step.first_leg < before.end_leg
+    or opening.shares_words
+    or opening.direction.approach is not none
+    or not guide.legs[step.first_leg - 1].direction.has_end()
 }
 
 // The runs of steps that can only be skipped together.
 fn tied_runs(guide: Guide) -> List<Run> {
   var runs = List<Run>()
   for at, step in guide.steps {
-    first = step.passages.first_where(passage => passage.direction is not none) else continue
-    last = step.passages.last_where(passage => passage.direction is not none) else first
+    first = step.passages.first_where(passage => passage.order() is not none) else continue
+    last = step.passages.last_where(passage => passage.order() is not none) else first
     run = Run { first_step: at, end_step: at + 1, first_leg: first.leg, end_leg: last.leg + 1 }
-    if not runs.is_empty() and is_tied(guide, first) {
+    if runs.last() is some(before) and is_tied(guide, before, run) {
       runs[runs.size - 1].take_in(run)
     } else {
       runs.push(run)
@@ -47,8 +49,8 @@ fn disturbed_legs(revision: Revision) -> List<Bool> {
 // A slip leaves the visitor at the very turning, so "take the second left" would lead past it, and
 // so would "pass Mill Lane and turn left".
 fn leads_past_its_turn(revision: Revision, run: Run) -> Bool {
-  (revision.guide.legs[run.first_leg].direction.count else 1) > 1
-    or revision.trace.looks_back(revision.map, revision.guide, run.first_leg)
+  direction = revision.guide.legs[run.first_leg].direction
+  (direction.count else 1) > 1 or revision.trace.looks_back(revision.map, direction, run.first_leg)
 }
 
 // The steps to skip. Those that come in a row make one run, with any stories between them.

@@ -44,7 +44,7 @@ fn last_sight(revision: Revision, passage: Passage, direction: Direction) -> Nam
 // What the stories between the direction at `at` and the next one are taken to be about. They may
 // run on into the `later` steps.
 pub fn implied(revision: Revision, step: Step, at: Int, later: [Step]) -> Named? {
-  direction = try step.passages[at].direction
+  direction = try step.passages[at].order()
   rest = step.passages[at + 1..]
   stories = leading_stories(rest)
   if names_a_place(stories) { return none }

@@ -20,10 +20,9 @@ pub fn Trace.turns_round(self, leg: Int) -> Bool {
   leg > 0 and @moves[@bounds[leg]].undoes(@moves[@bounds[leg] - 1])
 }
 
-// Whether this leg's direction tells of the way to its start, in words that can't be corrected.
+// Whether a direction tells of the way to this leg's start, in words that can't be corrected.
 // Crossing a street at the very corner is no part of that way.
-pub fn Trace.looks_back(self, map: StreetMap, guide: Guide, leg: Int) -> Bool {
-  direction = guide.legs[leg].direction
+pub fn Trace.looks_back(self, map: StreetMap, direction: Direction, leg: Int) -> Bool {
   leg > 0
     and (direction.describes_approach or direction.beyond.any(passed => {
       street = Named.street(passed.street)

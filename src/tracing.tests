@@ -296,3 +296,7 @@ test "'to the end' can end a walk or a side trip, but not a ring" {
   )
   expect route_on(ring, "Start at Home.\n1. Head east along Ring to the end.").ends_with("no end")
 }
+
+expect route(
+  "Take High Street. Follow it for 200 m, go straight on at Mill Lane and turn left. Walk 100 m."
+) == "a b c, c g"

@@ -148,3 +148,11 @@ pub fn is_counting(tokens: [Token], at: Int) -> Bool {
   nouns = "{cues.junctions} {cues.side_streets}"
   thing.is_one_of(nouns) or nouns.words().has(thing.word.trim_suffix("s"))
 }
+
+// Whether the word at `at` is the "straight" of "straight on at the lights", and not that of
+// "straight on for 90 m".
+pub fn is_bare_straight_on(tokens: [Token], at: Int) -> Bool {
+  if tokens[at].word != "straight" { return false }
+  next = tokens.get(cues.skip(tokens, at + 1, "on ahead")) else return true
+  next.follows_pause() or next.is_one_of("at through and then {passing_words}")
+}

@@ -111,7 +111,8 @@ fn opening_edits(
     edits.push(Edit { span, text: "" })
   }
 
-  if legs[index].arrives_anew or direction.count is not none {
+  is_turned_already = revision.guide.legs[passage.leg].turns_in_crossing
+  if (legs[index].arrives_anew and not is_turned_already) or direction.count is not none {
     edits.append(turn_edits(revision, index, passage, direction))
   }
 
@@ -175,4 +176,15 @@ pub fn corrected(revision: Revision, index: Int, passage: Passage, direction: Di
   if destination_edit(revision, index, direction) is some(change) { edits.push(change) }
   edits.sort_by(change => change.span.start)
   cased_like(passage.text, apply(passage.text, edits, passage.offset))
+}
+
+// A bare "go straight on" that opens the leg at `index`, with any turn that the walker now makes.
+pub fn corrected_crossing(
+  revision: Revision,
+  index: Int,
+  passage: Passage,
+  bare: Direction,
+) -> Text {
+  if not revision.itinerary.legs[index].arrives_anew { return passage.text }
+  apply(passage.text, turn_edits(revision, index, passage, bare), passage.offset)
 }
