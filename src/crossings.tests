@@ -167,3 +167,8 @@ expect revised(
   "1. Start at Market Cross and go straight ahead.\n2. Follow High Street for 100 m.",
   "High Street between a and b",
 ).0.contains("Start at Market Cross and head north")
+
+expect revised(
+  "{first_step} 100 m and go straight on to see the view.\n2. Follow High Street for 100 m.",
+  "High Street between b and c",
+).0.contains("leafy High Street for 100 m.\n")

@@ -326,13 +326,19 @@ fn Direction.may_give_turn(self, tokens: [Token], at: Int) -> Bool {
     or next?.is_one_of("to by at beside next past through across under") != true
 }
 
+// The words that can be corrected in place.
+fn Direction.correctable(self) -> List<Span> {
+  [some(@phrase), @approach_words, @count_words, @destination_words, @distance?.number].filter_map(
+    span => span
+  )
+}
+
 // Looks for words that tie a direction to its ends, besides those that can be corrected.
 fn Direction.find_ties(edit self, tokens: [Token]) {
   on_the_way = "past passing over across through under whole length"
   at_start = "at by off from opposite after before beside {on_the_way}"
   at_end = "to until till far reach end finish arrive {on_the_way}"
-  corrected =
-    [some(@phrase), @approach_words, @count_words, @destination_words].filter_map(span => span)
+  corrected = @correctable()
   @describes_start = @cue is :compass(_)
   for at, token in tokens {
     if corrected.any(span => span.has(token.span)) { continue }
@@ -371,17 +377,15 @@ fn late_approach(tokens: [Token], at: Int, phrase: Phrase) -> Int? {
   if comes_before_street or not has_break { figure } else { none }
 }
 
-// Whether the street at `at` is only passed or crossed. The cue stops at `cue_end`.
-fn is_passed(tokens: [Token], at: Int, role: Role, cue: Cue, cue_end: Int) -> Bool {
+// Whether the street at `at` is only passed or crossed. `passed` has those that are said to be.
+fn is_passed(tokens: [Token], at: Int, role: Role, cue: Cue, passed: [Int]) -> Bool {
   word = governor(tokens, at)
   if role == :beside or word is "past" | "passing" | "towards" | "toward" | "crossing" {
     return true
   }
 
   if word is "across" | "over" { return not cue.is_turn() }
-  (not cue.is_turn() and role == :passing)
-    or turnings.passed(tokens[cue_end..]).has(at - cue_end)
-    or turnings.passed_before(tokens, cue_end).0.has(at)
+  (not cue.is_turn() and role == :passing) or passed.has(at)
 }
 
 fn streets_at(tokens: [Token], positions: [Int], is_sure: Bool = true) -> List<Passed> {
@@ -437,7 +441,7 @@ fn Direction.find_count(edit self, text: Str, tokens: [Token], at: Int, phrase: 
 fn passed_on_leg(tokens: [Token], at: Int, phrase: Phrase) -> List<Passed> {
   cue_end = at + phrase.size
   (before, roles) = (turnings.passed_before(tokens, cue_end).0, asides.roles(tokens, at))
-  positions = turnings.passed(tokens[cue_end..]).map(offset => cue_end + offset).filter(street => {
+  positions = turnings.passed(tokens, cue_end).filter(street => {
     is_view = roles[street].describes() and governor(tokens, street) is "across" | "over"
     not is_view and not (phrase.cue.is_turn() and before.has(street))
   })
@@ -477,30 +481,31 @@ fn Direction.with_way(
       and not (roles[position] == :passing and governor(tokens, position) == "after")
   })
 
+  cue_end = at + phrase.size
+  passed = turnings.passed(tokens, cue_end) + turnings.passed_before(tokens, cue_end).0
   for position in at..tokens.size {
     named = tokens[position].name() else continue
     if roles[position].describes() and not heeds_descriptions { continue }
     word = governor(tokens, position)
     is_goal = word is "to" | "until" | "till" | "as" | "reach" | "meet" | "meets"
-    link = tokens[at + phrase.size..position]
+    link = tokens[cue_end..position]
     is_linked = link.all(token => token.is_one_of("on in to into onto the"))
 
     // "Turn left on to Mill Lane" takes the street, but "walk on to Mill Lane" stops there.
     is_turned_to = is_linked and phrase.cue is :side(:left | :right)
 
     is_landmark = word is "at" | "off" | "from" or opening_end(tokens, at, phrase)?.last == position
-    is_crossed = turnings.passed(tokens[at + phrase.size..]).has(position - at - phrase.size)
-    if is_landmark and not is_crossed and direction.street is none {
+    if is_landmark and not passed.has(position) and direction.street is none {
       direction.landmarks.push(named)
     } else if named is :street(street)
         and direction.street is none
         and (heeds_descriptions or roles[position] == :order)
-        and not is_passed(tokens, position, roles[position], phrase.cue, at + phrase.size)
+        and not is_passed(tokens, position, roles[position], phrase.cue, passed)
         and (not is_goal or is_turned_to) {
       direction.street = street
       if phrase.cue is not :side(_) { direction.street_side = street_side(tokens[position + 1..]) }
       if is_linked {
-        direction.link = link_span(tokens[at + phrase.size..=position], @phrase)
+        direction.link = link_span(tokens[cue_end..=position], @phrase)
       }
     } else if is_goal {
       direction.destination = named
@@ -740,14 +745,8 @@ pub fn part_bare_end(text: Str, tokens: [Token], whole: Clause) -> (Clause, Clau
     first = if index > 1 and tokens[all[index - 1].at].word == "cross" { index - 1 } else { index }
     (before, draft) =
       (all[first - 1], Draft { ..all[index], first: all[first].first, end: tokens.size })
-    if tokens[draft.first].span.start <= whole.direction.phrase.start
-        or tokens[draft.first..].any(token => token.distance() is not none or token.word == "to") {
-      continue
-    }
-
-    bare = draft.read(text, tokens)
-    if bare.has_way() { continue }
-    start = tokens[draft.first].span.start
+    (start, bare) = (tokens[draft.first].span.start, draft.read(text, tokens))
+    if bare.has_way() or whole.direction.correctable().any(span => span.end > start) { continue }
     end = after_brackets(text, tokens[before.end - 1].span.end, start)
     return (
       Clause.of(text, tokens, Span { ..whole.span, end }, whole.direction),

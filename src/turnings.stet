@@ -59,8 +59,9 @@ fn crossed_at(tokens: [Token], link: Int) -> List<Int> {
   if is_straight { found } else { [] }
 }
 
-// The positions of the streets that these words say to pass or cross.
-pub fn passed(tokens: [Token]) -> List<Int> {
+// The positions of the streets that the words from `first` on say to pass or cross.
+pub fn passed(all: [Token], first: Int = 0) -> List<Int> {
+  tokens = all[first..]
   var found = List<Int>()
   for at, token in tokens {
     if word_before(tokens, at) is "the" | "a" | "before" | "without" | "not" | "t" { continue }
@@ -69,7 +70,7 @@ pub fn passed(tokens: [Token]) -> List<Int> {
     if token.word == "at" { found.extend(crossed_at(tokens, at)) }
   }
 
-  found
+  found.map(at => first + at)
 }
 
 // The words after a turn that may say where it is, once any "into Fish Street" has been skipped.

@@ -79,6 +79,28 @@ awk 'BEGIN {
 "$PROGRAM" revise walk map closures > out 2> err || { cat err; exit 1; }
 test "$(tail -n 1 out)" = "Total distance: 151,665 m."
 
+# 2,000 steps round one block, whose turns are found by counts, by passed streets and by ends.
+awk 'BEGIN {
+  print "Start at Home.\n"
+  for (n = 0; n < 250; n++) {
+    print ++step ". " (n ? "At the end, turn left into" : "Head east along") " Row 0 for 100 m."
+    print ++step ". Go straight on at the crossroads."
+    print ++step ". Follow Row 0."
+    print ++step ". Pass Avenue 3 and take the next left. Walk 100 m."
+    print ++step ". At the second junction, turn left. Follow it to the end."
+    print ++step ". Turn left for 50 m and go straight on."
+    print ++step ". Follow Avenue 0 for 50 m."
+    print ++step ". It is a story."
+  }
+}' > walk
+
+echo 'Row 0 between 2_0 and 3_0' > closures
+"$PROGRAM" revise walk map closures > out 2> err || { cat err; exit 1; }
+test "$(grep -c '^Closed: ' err)" = 250
+test "$(sed 's/\[[^]]*\]//g' out | grep -c 'crossroads\|Pass Avenue')" = 0
+"$PROGRAM" slip walk map closures > slip 2> err || { cat err; exit 1; }
+test "$(grep -c '^Skip the directions' slip)" = 250
+
 # 5,000 stories that only give the total, and then a direction that isn't understood.
 awk 'BEGIN {
   print "Total distance: 100 m. Start at Home.\n1. Head east along Row 0 for 100 m."
