@@ -1,7 +1,8 @@
 # Notes
 
 ## Open questions
-None.
+- Should "Walk to Mill Lane. Cross Mill Lane and take the next left" be traced on to Fish Street? The leg before stops at Mill Lane, and no direction covers the block beyond it, so the walk is refused as having no such turn. The alternative is to add a leg that the author didn't write.
+- In a row of "Return along High Street", should the last turn the walker round even if its destination lies ahead? README.md's rule says that it doesn't, so there it differs from "Turn back". The alternative is to let the row outweigh the destination.
 
 ## Rules that must always hold
 1. I can follow the revised steps from the same start to the same finish, with no jumps.

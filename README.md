@@ -339,6 +339,7 @@ what it should is only tested, except for the last.
 Only tested:
 - Reading the three files, including which blocks "between" closes, and that the traced walk starts
   and goes where you meant.
+- That no "straight on", count of turnings or street to pass is left where a detour makes it untrue.
 - That the route stays as it was away from the closures, and that detours are short.
 - That a leg keeps to one street, and the choice of "bear" or "sharp".
 - Which legs keep your figure or stay exact, and that rounding changes neither the route nor the
@@ -360,4 +361,6 @@ that a story fares the same whether it or its direction names the sight, that a 
 same route and total however its way back is worded, that no "back" is left to turn a visitor round
 after a detour, and that a leg with no distance ends at its first chance. One mixes plain orders
 with wordings that the program doesn't know, and checks that the walk is printed with every leg or
-not at all.
+not at all. One follows a visitor who obeys every bare "go straight on". Others check which turning
+each count, passed street and street's end leads to, that no title or story moves the start, and
+that "walk 260 m" is read as "walk for 260 m".

@@ -1,5 +1,8 @@
 # Reviews
 
+Since these reviews, bugs 1 and 3 of the first have been fixed, and so have bugs 1, 2 and 4 of the
+second. The others are still open.
+
 ## 2027-01-07, after the ticket for round figures
 
 Tried: about 120 hand-written cases, aimed at starts, turns, names, totals, slips and bad values of
