@@ -1,8 +1,9 @@
 // Ties each bare "go straight on", which has no street, distance or destination, to a leg. That's
 // the next leg if it goes straight on, and otherwise the one before. Such words never change the
 // route, so this is done once the route is known.
+import ./clauses { Clause }
 import ./cues
-import ./directions { Clause, Direction, connectives }
+import ./directions { Direction }
 import ./geometry { Side }
 import ./guide { Guide, Leg, Passage }
 import ./streets { StreetMap }
@@ -39,7 +40,7 @@ fn goes_straight(map: StreetMap, walk: Guide, trace: Trace, leg: Int) -> Bool {
 // Cuts "and go straight on" off the end of a direction. `text` is that of its step.
 fn parted(text: Str, passage: Passage) -> (Passage, Passage, Direction)? {
   span = passage.span()
-  (head, tail) = try directions.part_bare_end(text, passage.tokens, Clause {
+  (head, tail) = try clauses.part_bare_end(text, passage.tokens, Clause {
     span,
     direction: try passage.direction,
   })
@@ -68,7 +69,7 @@ fn parted(text: Str, passage: Passage) -> (Passage, Passage, Direction)? {
 // crossroads, go straight on" would, and the leg's own direction could come after that turn.
 fn can_take_turn(passage: Passage, bare: Direction, own: Direction) -> Bool {
   rest = passage.tokens.filter(
-    token => not bare.phrase.has(token.span) and not token.is_one_of("{connectives} here")
+    token => not bare.phrase.has(token.span) and not token.is_one_of("{cues.connectives} here")
   )
   is_spot = rest.is_empty() or (rest[0].word == "at" and rest.size <= 4)
   is_spot
@@ -101,7 +102,7 @@ fn tie_all(map: StreetMap, texts: [Str], trace: Trace, edit walk: Guide) {
       var passage = next, bare: Direction? = none
       has_mention = not mentions(passage).is_empty()
       if has_mention and passage.direction is none {
-        bare = directions.read_bare(texts[index], passage.tokens, passage.span())
+        bare = clauses.read_bare(texts[index], passage.tokens, passage.span())
       } else if has_mention
           and spot != :within_leg
           and parted(texts[index], passage) is some(parts) {

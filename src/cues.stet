@@ -19,6 +19,7 @@ pub fn Cue.is_turn(self) -> Bool { self is :side(:left | :right | :behind) }
 
 pub const moving_verbs = "go continue keep carry walk head proceed stroll"
 pub const street_prepositions = "into onto along down up on through"
+pub const connectives = "and then now finally"
 pub const hedges = "about roughly around approximately some"
 
 fn has(tokens: [Token], at: Int, choices: Str) -> Bool {

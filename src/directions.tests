@@ -1,3 +1,4 @@
+import ./clauses { Clause }
 import ./streets { StreetMap }
 import ./town
 
@@ -21,7 +22,7 @@ fn Direction.summary(self, map: StreetMap) -> Text {
 }
 
 fn clauses_of(text: Str) -> List<Clause> {
-  clauses(town.map(), text, sentences.split(town.map(), text)[0], _ => false)
+  clauses.split(town.map(), text, sentences.split(town.map(), text)[0], _ => false)
 }
 
 fn says(text: Str) -> Text {

@@ -1,4 +1,5 @@
 // Reads a walk: its numbered steps, the legs that they describe, and all of the text around them.
+import ./clauses
 import ./crossings { Crossing }
 import ./directions { Direction }
 import ./figures
@@ -89,10 +90,10 @@ fn orders(map: StreetMap, all: [Section]) -> List<Order> {
   var found = List<Order>()
   for section in 1..all.size {
     for sentence in all[section].sentences {
-      clauses = directions.clauses(map, all[section].text, sentence, said => said.may_turn_round())
-      is_tentative = clauses.any(clause => clause.direction.turns_round)
-        and directions.clauses(map, all[section].text, sentence, _ => false).is_empty()
-      for at, clause in clauses {
+      cut = clauses.split(map, all[section].text, sentence, said => said.may_turn_round())
+      is_tentative = cut.any(clause => clause.direction.turns_round)
+        and clauses.split(map, all[section].text, sentence, _ => false).is_empty()
+      for at, clause in cut {
         direction = Direction { ..clause.direction, turns_round: false }
         found.push(Order { direction, section, is_mid_sentence: at > 0, is_tentative })
       }
@@ -108,8 +109,8 @@ fn passages(map: StreetMap, section: Section, turns_round: fn(Direction) -> Bool
   for sentence in section.sentences {
     var parts = List<(Span, Direction?)>()
     if section.marker is not none {
-      clauses = directions.clauses(map, text, sentence, turns_round)
-      for clause in clauses { parts.push((clause.span, clause.direction)) }
+      cut = clauses.split(map, text, sentence, turns_round)
+      for clause in cut { parts.push((clause.span, clause.direction)) }
     }
 
     if parts.is_empty() { parts.push((sentence.span, none)) }

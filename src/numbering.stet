@@ -1,5 +1,6 @@
 // Finds the lines that begin a walk's steps. Others begin with a number too: a line that wraps
 // before a year, say, or a list of tips.
+import ./clauses
 import ./directions { Direction }
 import ./distances
 import ./sentences
@@ -77,7 +78,7 @@ pub fn items(text: Str, allows_letters: Bool = false) -> List<Item> {
   found
 }
 
-// Which of its sentences is its first direction. `turns_round` is as for directions.clauses.
+// Which of its sentences is its first direction. `turns_round` is as for clauses.split.
 pub fn Item.first_direction(
   self,
   map: StreetMap,
@@ -87,7 +88,7 @@ pub fn Item.first_direction(
   body = text[@body..@end]
   sentences.split(map, body)
     .filter(sentence => not sentence.tokens.is_empty())
-    .find_where(sentence => not directions.clauses(map, body, sentence, turns_round).is_empty())
+    .find_where(sentence => not clauses.split(map, body, sentence, turns_round).is_empty())
 }
 
 // The steps so far. The last `doubtful` of them may only be the end of another list, which has

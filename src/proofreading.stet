@@ -1,6 +1,6 @@
 // The author's sentences are edited in place, and English has many ways for that to go wrong. So
 // the finished text is read and traced again from scratch, as a visitor would, before it's printed.
-import ./directions
+import ./clauses
 import ./guide
 import ./itinerary { Leg }
 import ./notices { Losses }
@@ -68,7 +68,7 @@ fn has_twin(revision: Revision, leg: Leg) -> Bool {
   if twins.is_empty() { return false }
   text = wording.fresh(revision, leg)
   sentences.split(map, text, revision.rounding)
-    .flat_map(sentence => directions.clauses(map, text, sentence, _ => false))
+    .flat_map(sentence => clauses.split(map, text, sentence, _ => false))
     .flat_map(clause => tracing.ways(map, clause.direction, none, own.from, arrival))
     .any(way => twins.has(way.first))
 }

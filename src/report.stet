@@ -2,7 +2,7 @@
 import ./asides
 import ./bearings
 import ./cues
-import ./directions { Direction, connectives }
+import ./directions { Direction }
 import ./distances { show }
 import ./figures
 import ./guide { Passage }
@@ -146,7 +146,7 @@ fn total_doubts(revision: Revision) -> List<Text> {
 
 // The place in "At the Old Mill, turn left" or "Then from the Quay, head west".
 fn opening_place(passage: Passage) -> PlaceId? {
-  said = passage.tokens.filter(token => not token.is_one_of("{connectives} the"))
+  said = passage.tokens.filter(token => not token.is_one_of("{cues.connectives} the"))
   [link, name, ..] = said[..] else return none
   if link.is_one_of("at from") and name.name() is some(:place(place)) { place } else { none }
 }

@@ -1,8 +1,8 @@
 // Finds where a walk starts. README.md gives the rule.
-import ./directions { connectives }
 import ./guide { Passage }
 import ./sentences { Token }
 import ./streets { CornerId, Named, StreetMap }
+import ./cues
 
 // `position` is that of the passage that gives the start. `in_direction` is how the first direction
 // names it, if that's the passage.
@@ -39,7 +39,8 @@ fn mentions(passage: Passage) -> List<(Wording, List<Named>)> {
   for at, token in tokens {
     if passage.direction is some(direction) and token.span.start >= direction.phrase.start { break }
     if token.word != "start" or tokens.get(at + 1)?.word != "at" { continue }
-    is_order = at == 0 or token.follows_pause() or tokens[at - 1].is_one_of("{connectives} please")
+    is_order =
+      at == 0 or token.follows_pause() or tokens[at - 1].is_one_of("{cues.connectives} please")
     found.push(
       (if is_order { :start_at } else { :others_start_at }, leading_names(tokens[at + 2..]))
     )
