@@ -78,7 +78,8 @@ fn is_bearing(direction: Direction, before: [Token], after: [Token]) -> Bool {
     is_way(direction, token) or (token.name() is some(named) and direction.destination == named)
   })
 
-  runs_on = link.word == "and" and last.word != "turn" and not direction.has_end()
+  runs_on =
+    link.word == "and" and last.word != "turn" and not direction.has_distance_or_destination()
   is_order and (has_more or runs_on)
 }
 

@@ -100,7 +100,7 @@ fn joined_drafts(
     var before = kept.last()?.read(text, tokens)
 
     // "Into Mill Lane, cobbled for 50 m, and walk 100 m" is one leg.
-    if edit before is some(leg) and leg.infers_end and tokens[draft.at - 1].word == "and" {
+    if edit before is some(leg) and leg.is_stop_inferred and tokens[draft.at - 1].word == "and" {
       (leg.distance, leg.destination) = (none, none)
     }
 

@@ -74,7 +74,7 @@ fn can_take_turn(passage: Passage, bare: Direction, own: Direction) -> Bool {
   is_spot = rest.is_empty() or (rest[0].word == "at" and rest.size <= 4)
   is_spot
     and not bare.repeats_turn
-    and bare.at_end is none
+    and bare.begins_at_street_end is none
     and not rest.any(token => token.name() is some(:street(_)))
     and own.cue is not :side(_)
     and own.approach is none

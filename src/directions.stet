@@ -29,33 +29,38 @@ pub data Direction {
   turns_round: Bool = false,  // It was found to mean "turn back". See side_trips.stet.
   bearings: List<Compass> = [],  // Each compass point that says which way the leg goes.
   street: StreetId? = none,
-  keeps_street: Bool = false,  // It calls the walker's street "it", as in "Follow it south".
-  street_side: Side? = none,   // A turn that comes after the name, as in "Follow Dyers Row left".
+  calls_street_it: Bool = false,  // As in "Follow it south", which stays on the walker's street.
+  street_side: Side? = none,  // A turn that comes after the name, as in "Follow Dyers Row left".
   distance: Distance? = none,
   destination: Named? = none,
-  to_end: Bool = false,             // It says "to the end" of its own street.
-  at_end: StreetEnd? = none,        // It begins "at the end" of the street before.
-  beyond: List<Passed> = [],        // "Pass Mill Lane and turn left" begins beyond that street.
-  passes: List<Passed> = [],        // "Walk past Mill Lane", if the sentence goes on to a turn.
-  infers_end: Bool = false,         // Any distance or destination comes from a description.
-  landmarks: List<Named> = [],      // "At the Old Mill, turn left off High Street" has two.
-  opens_with_spot: Bool = false,    // Such as "At the pump", which needn't be on the map.
-  repeats_turn: Bool = false,       // Such as ", turning right,", which can't be corrected.
-  opens_with_order: Bool = false,   // Such as "Go straight on and", which can't be corrected.
-  approach: Distance? = none,       // "After 50 m, turn left" gives the length of the leg before.
-  approach_words: Span? = none,     // The "After 50 m, ", if it can be cut out cleanly.
-  unknown_street: Text? = none,     // This looks like a street's name, but isn't on the map.
+  goes_to_street_end: Bool = false,  // It says "to the end" of its own street.
+  begins_at_street_end: StreetEnd? = none,  // It begins "at the end" of the street before.
+  beyond: List<Passed> = [],  // "Pass Mill Lane and turn left" begins beyond that street.
+  passes: List<Passed> = [],  // "Walk past Mill Lane", if the sentence goes on to a turn.
+  is_stop_inferred: Bool = false,  // Any distance or destination comes from a description.
+  landmarks: List<Named> = [],  // "At the Old Mill, turn left off High Street" has two.
+  opens_with_spot: Bool = false,  // Such as "At the pump", which needn't be on the map.
+  repeats_turn: Bool = false,  // Such as ", turning right,", which can't be corrected.
+  opens_with_order: Bool = false,  // Such as "Go straight on and", which can't be corrected.
+  approach: Distance? = none,  // "After 50 m, turn left" gives the length of the leg before.
+  approach_words: Span? = none,  // The "After 50 m, ", if it can be cut out cleanly.
+  unknown_street: Text? = none,  // This looks like a street's name, but isn't on the map.
   destination_words: Span? = none,  // The "to the Quay", if it follows a space.
-  describes_start: Bool = false,    // It has other words that may only be true of where it starts.
-  describes_end: Bool = false,      // And likewise of where it ends.
-  describes_return: Bool = false,   // And likewise of coming back, as in "follow it back".
-  is_plain: Bool = false,           // It has only stock words, so nothing is lost if it's replaced.
+  describes_start: Bool = false,  // It has other words that may only be true of where it starts.
+  describes_end: Bool = false,  // And likewise of where it ends.
+  describes_return: Bool = false,  // And likewise of coming back, as in "follow it back".
+  is_plain: Bool = false,  // It has only stock words, so nothing is lost if it's replaced.
 }
 
-pub fn Direction.has_end(self) -> Bool { @distance is not none or @destination is not none }
+pub fn Direction.has_distance_or_destination(self) -> Bool {
+  @distance is not none or @destination is not none
+}
 
-// Whether a walker can tell where to stop without the next direction.
-pub fn Direction.can_stop(self) -> Bool { @has_end() or @to_end }
+// Whether a walker can tell where to stop without the next direction. "To the end" is enough for
+// that, though more words about the same leg may still follow it.
+pub fn Direction.says_where_to_stop(self) -> Bool {
+  @has_distance_or_destination() or @goes_to_street_end
+}
 
 // Whether it leaves the walker to find which turning it means.
 pub fn Direction.is_unnamed_turn(self) -> Bool {
@@ -68,14 +73,14 @@ pub fn Direction.distance_before(self, next: Direction?) -> Distance? {
 }
 
 // Whether it names anything that can be traced.
-pub fn Direction.has_way(self) -> Bool { @street is not none or @can_stop() }
+pub fn Direction.has_way(self) -> Bool { @street is not none or @says_where_to_stop() }
 
 // Whether it says enough to be a whole leg.
 pub fn Direction.can_be_traced(self) -> Bool { @has_way() or @names_its_start() }
 
 // Whether it says where it begins by something on the map.
 fn Direction.names_its_start(self) -> Bool {
-  not @landmarks.is_empty() or not @beyond.is_empty() or @at_end is not none
+  not @landmarks.is_empty() or not @beyond.is_empty() or @begins_at_street_end is not none
 }
 
 // Whether it takes the map to tell if it means "turn back".
@@ -98,7 +103,7 @@ pub fn Direction.needs_its_arrival(self) -> Bool {
     or @street_side is not none
     or @opens_with_order
     or @repeats_turn
-    or @at_end is not none
+    or @begins_at_street_end is not none
     or @landmarks.any(named => named is :street(_))
 }
 
@@ -116,14 +121,15 @@ pub fn Direction.is_continued_by(self, map: StreetMap, later: Direction) -> Bool
   same_street = @street is none or later.street is none or @street == later.street
 
   // After "to the end", only words that are about the same street can still describe it.
-  is_over = @has_end() or (@to_end and later.street is none and not later.keeps_street)
+  is_over = @has_distance_or_destination()
+    or (@goes_to_street_end and later.street is none and not later.calls_street_it)
   not later.has_way() or (same_street and not is_over and not @is_left_by(map, later))
 }
 
 // "Head north" leaves a street that nowhere runs that way.
 fn Direction.is_left_by(self, map: StreetMap, later: Direction) -> Bool {
   (some(street), none, :compass(compass)) = (@street, later.street, later.cue) else return false
-  not later.keeps_street
+  not later.calls_street_it
     and not map.blocks_of(street).any(move => compass.is_near(map.heading(move)))
 }
 
@@ -138,7 +144,7 @@ pub fn Direction.add(edit self, later: Direction) {
   @street = @street else later.street
   @distance = @distance else later.distance
   @destination = @destination else later.destination
-  @to_end = @to_end or later.to_end
+  @goes_to_street_end = @goes_to_street_end or later.goes_to_street_end
   @passes.extend(later.passes)
   if later.cue == :back or later.describes_return { @describes_return = true }
 }
@@ -362,7 +368,8 @@ fn opening_end(tokens: [Token], at: Int, phrase: Phrase) -> turnings.End? {
 
 // Adds what says which turning is meant, for the cue at `at`.
 fn Direction.find_turning(edit self, tokens: [Token], at: Int, phrase: Phrase) {
-  @at_end = opening_end(tokens, at, phrase).map(end => StreetEnd { street: end.street })
+  @begins_at_street_end =
+    opening_end(tokens, at, phrase).map(end => StreetEnd { street: end.street })
   @beyond = streets_at(tokens, turnings.passed(tokens[..at]))
   if phrase.cue.is_turn() {
     (positions, is_sure) = turnings.passed_before(tokens, at + phrase.size)
@@ -471,7 +478,7 @@ fn Direction.with_way(
     }
   }
 
-  direction.to_end = turnings.ends(tokens, "to until till as reach").any(end => {
+  direction.goes_to_street_end = turnings.ends(tokens, "to until till as reach").any(end => {
     end.link > at
       and roles[end.link] == :order
       and (end.street is none or end.street == direction.street)
@@ -507,15 +514,15 @@ pub fn read(text: Str, tokens: [Token], at: Int, phrase: Phrase, is_run_on: Bool
     (direction.street, direction.street_side) = (described.street, described.street_side)
   }
 
-  if not direction.can_stop() {
+  if not direction.says_where_to_stop() {
     (direction.distance, direction.destination) = (described.distance, described.destination)
-    (direction.destination_words, direction.infers_end) = (described.destination_words, true)
+    (direction.destination_words, direction.is_stop_inferred) = (described.destination_words, true)
   }
 
   if direction.street is none {
     direction.unknown_street = unknown_street(text, tokens[at..])
     object = tokens[at + phrase.size..].first_where(token => token.word != "along")
-    direction.keeps_street = object?.word == "it"
+    direction.calls_street_it = object?.word == "it"
   }
 
   direction.bearings = bearings.mentions(direction, tokens)

@@ -40,7 +40,7 @@ pub fn is_order(tokens: [Token], at: Int, phrase: Phrase) -> Bool {
 // always counts, even if it can't be traced, so that it's never silently skipped. `tokens` run from
 // the cue to the end of its clause.
 pub fn moves_walker(direction: Direction, tokens: [Token], phrase: Phrase) -> Bool {
-  if tokens[0].word == "cross" { return direction.has_end() }
+  if tokens[0].word == "cross" { return direction.has_distance_or_destination() }
   if phrase.is_tentative and not direction.turns_round { return false }
   direction.has_way()
     or direction.cue is :side(:left | :right)

@@ -27,7 +27,7 @@ fn Order.joins(self, map: StreetMap, leg: Direction) -> Bool {
 // turn the walker round, if the leg `before` is a way back itself.
 fn in_full(map: StreetMap, before: Direction, orders: [Order]) -> Direction {
   var whole = copy orders[0].direction
-  is_to_and_fro = before.meant_cue() == :side(:behind) and not before.has_end()
+  is_to_and_fro = before.meant_cue() == :side(:behind) and not before.has_distance_or_destination()
   for order in orders[1..] {
     if order.is_tentative { continue }
     later = order.direction
@@ -75,7 +75,8 @@ fn Stretch.is_turned_by(self, map: StreetMap, leg: Direction, way: Way, next: Di
   if leg.meant_cue() == :side(:behind) and not leg.has_way() { return false }
 
   if next.destination is some(goal) {
-    has_walked = leg.can_stop() or next.approach is not none or next.says_where_it_begins()
+    has_walked =
+      leg.says_where_to_stop() or next.approach is not none or next.says_where_it_begins()
     ahead: Move? = if has_walked { map.onward(way.last) } else { way.first }
     if ahead is some(first) and tracing.follow(map, first).any(move => map.is_at(move.to, goal)) {
       return false
@@ -85,7 +86,7 @@ fn Stretch.is_turned_by(self, map: StreetMap, leg: Direction, way: Way, next: Di
   }
 
   :compass(compass) = next.cue else return next.cue == :back
-  not leg.has_end() and compass.is_near(map.heading(@entry_by(way).reversed()))
+  not leg.has_distance_or_destination() and compass.is_near(map.heading(@entry_by(way).reversed()))
 }
 
 // How the walk can go on after the order at `at`, and how badly each choice fits.
@@ -102,7 +103,7 @@ fn choices(
   }
 
   if at + 1 == orders.size {
-    return if leg.can_stop() {
+    return if leg.says_where_to_stop() {
       stretch.legs_after(at, tracing.ways(map, leg, none, start, stretch.arrival))
     } else {
       []
@@ -141,7 +142,8 @@ pub fn ways_back(map: StreetMap, start: CornerId, orders: [Order]) -> List<Order
   var found = List<Order>()
   is_in_question = List.filled_by(orders.size - 1, at => {
     next = orders[at + 1].direction
-    next.may_turn_round() and (next.says_back or not orders[at].direction.has_end())
+    next.may_turn_round()
+      and (next.says_back or not orders[at].direction.has_distance_or_destination())
   })
 
   if not is_in_question.has(true) { return found }

@@ -14,7 +14,7 @@ fn is_tied(guide: Guide, before: Run, step: Run) -> Bool {
   step.first_leg < before.end_leg
     or opening.shares_words
     or opening.direction.approach is not none
-    or not guide.legs[step.first_leg - 1].direction.has_end()
+    or not guide.legs[step.first_leg - 1].direction.has_distance_or_destination()
 }
 
 // The runs of steps that can only be skipped together.

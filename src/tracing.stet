@@ -75,7 +75,7 @@ fn turn_penalty(map: StreetMap, direction: Direction, arrival: Move?, exit: Move
   cue = direction.meant_cue()
   if cue is :compass(compass) {
     if not compass.fits(heading) { return none }
-    if direction.keeps_street and arrival is some(last) and last.street != exit.street {
+    if direction.calls_street_it and arrival is some(last) and last.street != exit.street {
       return none
     }
 
@@ -96,7 +96,9 @@ fn turn_penalty(map: StreetMap, direction: Direction, arrival: Move?, exit: Move
     return if direction.says_back { 0 } else { none }
   }
 
-  if direction.to_end and direction.keeps_street and exit.street != arriving.street { return none }
+  if direction.goes_to_street_end and direction.calls_street_it and exit.street != arriving.street {
+    return none
+  }
 
   if is_onward {
     return if direction.says_back { 1 } else { 0 }
@@ -211,8 +213,8 @@ fn has_turning(map: StreetMap, next: Direction, last: Move, is_crossing: Bool) -
 // corner. The next street's name doesn't, if that street can be taken at the end too.
 fn runs_to_end(map: StreetMap, leg: Direction, next: Direction?, moves: [Move]) -> Bool {
   last = moves[moves.size - 1]
-  is_said =
-    leg.to_end or (next?.at_end is some(end) and (end.street else last.street) == last.street)
+  is_said = leg.goes_to_street_end
+    or (next?.begins_at_street_end is some(end) and (end.street else last.street) == last.street)
   if not is_said or leg.destination is not none or leg.distance_before(next) is not none {
     return false
   }
@@ -561,7 +563,7 @@ pub fn trace(map: StreetMap, guide: Guide) -> Trace {
     layers.push(layer)
   }
 
-  if not guide.legs[last_leg].direction.can_stop() {
+  if not guide.legs[last_leg].direction.says_where_to_stop() {
     fail problem(guide, last_leg, "the last direction needs a distance, or a place to stop at")
   }
 

@@ -56,7 +56,7 @@ fn Walk.is_total(self, at: Int, figure: Distance) -> Bool {
 fn Walk.goes_on_to(self, at: Int, corner: CornerId) -> Bool {
   if at < @last { return false }
   if @finish is some(finish) { return corner != finish }
-  at == @last or @passages[@last].direction?.has_end() == false
+  at == @last or @passages[@last].direction?.has_distance_or_destination() == false
 }
 
 // Whether a sign in the passage at `at` says how far to go, or where to stop.
