@@ -6,12 +6,14 @@ import ./sentences { Token }
 // which may mean turning round, or only going homeward.
 pub type Cue = side(Side) | compass(Compass) | back | onward
 
+// Which turning to take, such as 2 for "the second left". Junctions are counted on either side.
+pub data Count { number: Int, is_of_junctions: Bool = false }
+
 pub data Phrase {
   cue: Cue,
-  size: Int,                       // In tokens.
-  count: Int? = none,              // This is 2 for "the second left".
-  counts_junctions: Bool = false,  // The turnings on either side count.
-  is_tentative: Bool = false,      // It's only taken for a direction if it turns the walker round.
+  size: Int,  // In tokens.
+  count: Count? = none,
+  is_tentative: Bool = false,  // It's only taken for a direction if it turns the walker round.
 }
 
 // Whether the walker is told to leave the way that they were going.
@@ -74,10 +76,10 @@ pub const side_streets = "turning turn street road lane left right"
 
 // "The second junction" or "the next street on the left", which stops at `end`. Unless it stands
 // alone, the words after it would make no sense without it.
-pub data Count { number: Int, is_of_junctions: Bool, end: Int, stands_alone: Bool }
+pub data CountWords { count: Count, end: Int, stands_alone: Bool }
 
 // The count whose "the" is at `at`. "The second junction with Mill Lane" counts something else.
-pub fn count_at(tokens: [Token], at: Int) -> Count? {
+pub fn count_at(tokens: [Token], at: Int) -> CountWords? {
   if not has(tokens, at, "the") { return none }
   (number, noun) = try ordinal_at(tokens, at + 1)
   if not has(tokens, noun, "{junctions} {side_streets}") or has(tokens, noun + 1, "with of") {
@@ -90,12 +92,8 @@ pub fn count_at(tokens: [Token], at: Int) -> Count? {
     next.follows_pause() or next.is_one_of("and then for as until {street_prepositions}")
   }) else true
 
-  Count {
-    number,
-    is_of_junctions: has(tokens, noun, junctions) and not has_side,
-    end,
-    stands_alone,
-  }
+  count = Count { number, is_of_junctions: has(tokens, noun, junctions) and not has_side }
+  CountWords { count, end, stands_alone }
 }
 
 // "turn sharp left", "take the second street on the right", or just "left into Mill Lane".
@@ -117,9 +115,9 @@ fn left_or_right(tokens: [Token]) -> Phrase? {
     else => return none
   }
 
-  var at = skip(tokens, 1, fillers), count: Int? = none
+  var at = skip(tokens, 1, fillers), count: Count? = none
   while ordinal_at(tokens, at) is some((number, end)) {
-    (count, at) = (count else number, skip(tokens, end, fillers))
+    (count, at) = (count else Count { number }, skip(tokens, end, fillers))
   }
 
   cue = Cue.side(try side_at(tokens, at))
@@ -131,12 +129,7 @@ fn left_or_right(tokens: [Token]) -> Phrase? {
       and has(tokens, size, "at {street_prepositions}")
       and count_at(tokens, size + 1) is some(late)
       and late.stands_alone {
-    return Phrase {
-      cue,
-      size: late.end,
-      count: late.number,
-      counts_junctions: late.is_of_junctions,
-    }
+    return Phrase { cue, size: late.end, count: late.count }
   }
 
   Phrase { cue, size, count }

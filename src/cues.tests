@@ -6,7 +6,7 @@ expect read("Turn left at the church") == Phrase { cue: :side(:left), size: 2 }
 expect read("Bear slightly to your right") == Phrase { cue: :side(:right), size: 5 }
 
 expect read("Take the second turning on the left")
-  == Phrase { cue: :side(:left), size: 7, count: 2 }
+  == Phrase { cue: :side(:left), size: 7, count: Count { number: 2 } }
 
 expect read("Take the right-hand fork") == Phrase { cue: :side(:right), size: 5 }
 expect read("Turn left, again uphill") == Phrase { cue: :side(:left), size: 2 }

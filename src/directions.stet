@@ -1,7 +1,7 @@
 // Reads what a direction says.
 import ./asides { Role }
 import ./bearings
-import ./cues { Cue, Phrase }
+import ./cues { Count, Cue, Phrase }
 import ./distances { Distance }
 import ./geometry { Compass, Side }
 import ./sentences { Token }
@@ -19,10 +19,9 @@ pub data Direction {
   cue: Cue,
   phrase: Span,        // The words of the cue.
   link: Span? = none,  // The "into" or the like, if no other words part the cue from the street.
-  count: Int?,
-  counts_junctions: Bool = false,  // The turnings on either side count.
-  count_words: Span? = none,       // The "At the second junction, ", if it can be cut out cleanly.
-  keeps_count: Bool = false,       // Its count is in neither those words nor its cue.
+  count: Count?,
+  count_words: Span? = none,  // The "At the second junction, ", if it can be cut out cleanly.
+  keeps_count: Bool = false,  // Its count is in neither those words nor its cue.
   // It has other words about the way there, as "after two turnings".
   describes_approach: Bool = false,
   says_back: Bool,  // "Walk back along" may mean turning round, but "continue along" never does.
@@ -386,16 +385,16 @@ fn Direction.find_turning(edit self, tokens: [Token], at: Int, phrase: Phrase) {
 fn Direction.find_count(edit self, text: Str, tokens: [Token], at: Int, phrase: Phrase) {
   found = if @count is none { turnings.count(tokens, at, at + phrase.size) } else { none }
   for word in 0..at {
-    is_found = found is some((link, count)) and link <= word < count.end
+    is_found = found is some((link, said)) and link <= word < said.end
     if not is_found and turnings.is_counting(tokens, word) { @describes_approach = true }
   }
 
-  (link, count) = found else return
-  (@count, @counts_junctions) = (count.number, count.is_of_junctions)
+  (link, said) = found else return
+  @count = said.count
   (start, end, is_whole) = if link < at {
-    (tokens[link].span.start, @phrase.start, tokens[link].word == "at" and count.end == at)
+    (tokens[link].span.start, @phrase.start, tokens[link].word == "at" and said.end == at)
   } else {
-    (tokens[link - 1].span.end, tokens[count.end - 1].span.end, count.stands_alone)
+    (tokens[link - 1].span.end, tokens[said.end - 1].span.end, said.stands_alone)
   }
 
   @keeps_count = not is_whole or text[start..end].find_in(ascii_set("[]()*_")) is not none
@@ -493,7 +492,6 @@ pub fn read(text: Str, tokens: [Token], at: Int, phrase: Phrase, is_run_on: Bool
     cue: phrase.cue,
     phrase: Span { start: tokens[at].span.start, end: tokens[at + phrase.size - 1].span.end },
     count: phrase.count,
-    counts_junctions: phrase.counts_junctions,
     says_back: tokens[at..].any(token => token.is_one_of("back return")),
     landmarks: tokens[..at].filter_map(token => token.name()),
     opens_with_spot: opens_with_spot(tokens[..at]),

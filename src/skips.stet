@@ -50,7 +50,8 @@ fn disturbed_legs(revision: Revision) -> List<Bool> {
 // so would "pass Mill Lane and turn left".
 fn leads_past_its_turn(revision: Revision, run: Run) -> Bool {
   direction = revision.guide.legs[run.first_leg].direction
-  (direction.count else 1) > 1 or revision.trace.looks_back(revision.map, direction, run.first_leg)
+  (direction.count?.number else 1) > 1
+    or revision.trace.looks_back(revision.map, direction, run.first_leg)
 }
 
 // The steps to skip. Those that come in a row make one run, with any stories between them.

@@ -168,7 +168,7 @@ fn figure_penalty(figure: Int, rounding: Rounding, walked: Int) -> Int? {
 // Whether there's a turning here that the next direction counts. "Take the second left" only counts
 // those on that side.
 fn is_counted(map: StreetMap, next: Direction, arrival: Move) -> Bool {
-  counts_both = next.counts_junctions or next.cue is not :side(:left | :right)
+  counts_both = next.count?.is_of_junctions == true or next.cue is not :side(:left | :right)
   map.corners[arrival.to].exits.any(exit => {
     if map.onward(arrival) == exit { return false }
     side = map.turn(arrival, exit).side
@@ -254,7 +254,7 @@ fn endings(map: StreetMap, leg: Direction, next: Direction?, first: Move) -> Lis
     if not to_pass.is_empty() and next is some(turn) {
       if at + 1 < passed_by or not has_turning(map, turn, last, at < passed_by) { continue }
       is_settled = leg.destination is not none or leg.distance_before(next) is not none
-      if not is_settled and (turn.count else 1) > max(turnings, 1) { continue }
+      if not is_settled and (turn.count?.number else 1) > max(turnings, 1) { continue }
     }
 
     // With no distance to go by, a walker takes the first chance to go on.
@@ -263,7 +263,7 @@ fn endings(map: StreetMap, leg: Direction, next: Direction?, first: Move) -> Lis
       penalty = figure_penalty(stated.metres, stated.rounding, walked) else continue
     }
 
-    count_penalty = next?.count.map(count => (turnings - count).abs() * wrong_count) else 0
+    count_penalty = next?.count.map(count => (turnings - count.number).abs() * wrong_count) else 0
     penalty += count_penalty
     found.push(Reading { earlier: none, first, last, size: at + 1, penalty, count_penalty })
     can_go_on = next.map(direction => not departures(map, direction, last.to, last).is_empty())

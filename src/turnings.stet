@@ -1,6 +1,6 @@
 // The words that tell which turning is meant without naming it, as in "pass Mill Lane", "at the
 // end of High Street" and "at the second junction".
-import ./cues { Count }
+import ./cues { CountWords }
 import ./sentences { Token }
 import ./streets { StreetId }
 
@@ -126,7 +126,7 @@ pub fn ends(tokens: [Token], after: Str) -> List<End> {
 
 // A count outside the cue at `at..cue_end` that says where its leg begins, and the position of its
 // "at" or the like.
-pub fn count(tokens: [Token], at: Int, cue_end: Int) -> (Int, Count)? {
+pub fn count(tokens: [Token], at: Int, cue_end: Int) -> (Int, CountWords)? {
   for link in 0..at {
     if tokens[link].is_one_of("at to reach")
         and cues.count_at(tokens[..at], link + 1) is some(found) {
