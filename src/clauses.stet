@@ -159,10 +159,10 @@ pub fn split(
 }
 
 // Reads "Go straight on at the crossroads", in a sentence that has no other direction.
-pub fn read_bare(text: Str, tokens: [Token], span: Span) -> Direction? {
+pub fn read_bare(text: Str, tokens: [Token], span: Span) -> Clause? {
   draft = try drafts(tokens).first_where(draft => draft.phrase.cue == :side(:ahead))
   direction = Draft { ..draft, first: 0, end: tokens.size }.read(text, tokens)
-  if direction.has_way() { none } else { Clause.of(text, tokens, span, direction).direction }
+  if direction.has_way() { none } else { Clause.of(text, tokens, span, direction) }
 }
 
 // Makes a clause of its own of a last "and go straight on". `tokens` are those of the whole clause.

@@ -15,13 +15,11 @@ pub type Spot =
   | before_leg  // It comes later, after a story or more bare words.
   | within_leg  // It came earlier.
 
-pub data Crossing { direction: Direction, spot: Spot }
-
 // Where a passage says "go straight on" or the like, apart from its own cue.
 fn mentions(passage: Passage) -> List<Span> {
   var found = List<Span>()
   for at, token in passage.tokens {
-    is_own = passage.direction?.phrase.has(token.span) == true
+    is_own = passage.direction()?.direction.phrase.has(token.span) == true
     if not is_own and cues.phrase(passage.tokens[at..])?.cue == :side(:ahead) {
       found.push(token.span)
     }
@@ -38,19 +36,16 @@ fn goes_straight(map: StreetMap, walk: Guide, trace: Trace, leg: Int) -> Bool {
 }
 
 // Cuts "and go straight on" off the end of a direction. `text` is that of its step.
-fn parted(text: Str, passage: Passage) -> (Passage, Passage, Direction)? {
+fn parted(text: Str, passage: Passage) -> (Passage, Passage, Clause)? {
   span = passage.span()
-  (head, tail) = try clauses.part_bare_end(text, passage.tokens, Clause {
-    span,
-    direction: try passage.direction,
-  })
+  (head, tail) = try clauses.part_bare_end(text, passage.tokens, try passage.direction())
 
   (
     Passage {
       ..passage,
       text: head.span.of(text),
       tokens: passage.tokens.filter(token => head.span.has(token.span)),
-      direction: head.direction,
+      kind: :direction(head),
     },
     Passage {
       gap: text[head.span.end..tail.span.start],
@@ -59,9 +54,9 @@ fn parted(text: Str, passage: Passage) -> (Passage, Passage, Direction)? {
       opens_sentence: false,
       offset: tail.span.start,
       tokens: passage.tokens.filter(token => tail.span.has(token.span)),
-      direction: none,
+      kind: :story,
     },
-    tail.direction,
+    tail,
   )
 }
 
@@ -83,10 +78,10 @@ fn can_take_turn(passage: Passage, bare: Direction, own: Direction) -> Bool {
 }
 
 // Takes in the bare words that come before the leg's own.
-fn open_with(edit leg: Leg, passage: Passage, crossing: Crossing, looks_back: Bool) {
+fn open_with(edit leg: Leg, passage: Passage, bare: Direction, spot: Spot, looks_back: Bool) {
   leg.direction.describes_start = true
   if looks_back { leg.direction.describes_approach = true }
-  if crossing.spot == :opens_leg and can_take_turn(passage, crossing.direction, leg.direction) {
+  if spot == :opens_leg and can_take_turn(passage, bare, leg.direction) {
     leg.turns_in_crossing = true
   } else {
     leg.direction.opens_with_order = true
@@ -99,9 +94,9 @@ fn tie_all(map: StreetMap, texts: [Str], trace: Trace, edit walk: Guide) {
   for index in reverse 0..walk.steps.size {
     var done = List<Passage>(), waiting = replace(edit walk.steps[index].passages, [])
     while waiting.pop() is some(next) {
-      var passage = next, bare: Direction? = none
+      var passage = next, bare: Clause? = none
       has_mention = not mentions(passage).is_empty()
-      if has_mention and passage.direction is none {
+      if has_mention and not passage.is_direction() {
         bare = clauses.read_bare(texts[index], passage.tokens, passage.span())
       } else if has_mention
           and spot != :within_leg
@@ -110,19 +105,19 @@ fn tie_all(map: StreetMap, texts: [Str], trace: Trace, edit walk: Guide) {
         (passage, bare) = (parts.1, parts.2)
       }
 
-      if bare is some(direction) {
-        crossing = Crossing { direction, spot }
-        (passage.crossing, passage.leg) = (crossing, leg)
+      if bare is some(clause) {
+        direction = clause.direction
+        (passage.kind, passage.leg) = (:straight_on(clause, spot), leg)
         if spot != :within_leg {
           looks_back = direction.approach is not none
             or direction.count is not none
             or trace.looks_back(map, direction, leg)
-          open_with(edit walk.legs[leg], passage, crossing, looks_back)
+          open_with(edit walk.legs[leg], passage, direction, spot, looks_back)
           walk.legs[leg].step = walk.steps[index].marker.number
         }
       }
 
-      if passage.direction is none {
+      if not passage.is_direction() {
         if spot == :opens_leg { spot = :before_leg }
       } else if passage.leg_part > 0 {
         (leg, spot) = (passage.leg, :within_leg)
@@ -132,7 +127,8 @@ fn tie_all(map: StreetMap, texts: [Str], trace: Trace, edit walk: Guide) {
         (leg, spot) = (passage.leg - 1, :within_leg)
 
         // "Go straight on, then turn left" is one direction, but it opens with the leg before.
-        if mentions(passage).any(span => span.start < (passage.direction?.phrase.start else 0)) {
+        if mentions(passage)
+            .any(span => span.start < (passage.direction()?.direction.phrase.start else 0)) {
           walk.legs[passage.leg].direction.describes_approach = true
           walk.legs[passage.leg].shares_words = true
         }
@@ -152,7 +148,8 @@ pub fn tie(map: StreetMap, texts: [Str], edit walk: Guide) {
   tie_all(map, texts, trace, edit walk)
 
   // Bare words may have to go, as any direction may, so a new direction has to give their start.
-  gives_start = walk.passages()
-    .any(passage => passage.position() == walk.start.position and passage.crossing is not none)
+  gives_start = walk.passages().any(
+    passage => passage.position() == walk.start.position and passage.kind is :straight_on(_, _)
+  )
   if gives_start { walk.start.in_direction = map.describe(walk.start.corner) }
 }

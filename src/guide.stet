@@ -1,6 +1,6 @@
 // Reads a walk: its numbered steps, the legs that they describe, and all of the text around them.
-import ./clauses
-import ./crossings { Crossing }
+import ./clauses { Clause }
+import ./crossings { Spot }
 import ./directions { Direction }
 import ./figures
 import ./numbering { Item, Marker }
@@ -12,18 +12,25 @@ import ./starts { Start }
 import ./streets { Named, StreetMap }
 import ./words { Span }
 
+pub type Kind =
+  | story
+  // The route is traced from these, and from nothing else.
+  | direction(Clause)
+  // A bare "go straight on". The walker obeys it, so it's corrected or skipped with its leg, but it
+  // adds nothing to the route. Where the walk is read or traced, it therefore counts as a story.
+  | straight_on(Clause, Spot)
+
 // A sentence, or one clause of a sentence that holds several directions.
 pub data Passage {
   gap: Text,  // What comes before it: white space, or connectives such as ", then ".
   text: Text,
   line: Int,
   opens_sentence: Bool,
-  offset: Int,  // The spans in `tokens` and `direction` have this where `text` has 0.
+  offset: Int,  // The spans in `tokens` and `kind` have this where `text` has 0.
   tokens: List<Token>,
-  direction: Direction?,       // This is none for a story.
-  crossing: Crossing? = none,  // It's a bare "go straight on", which has no `direction`.
-  leg: Int = 0,                // For a direction or a crossing, its index in Guide.legs.
-  leg_part: Int = 0,           // How many of that leg's passages come before it.
+  kind: Kind,
+  leg: Int = 0,       // Unless it's a story, the index of its leg in Guide.legs.
+  leg_part: Int = 0,  // How many of that leg's directions come before a direction.
 }
 
 pub data Step { gap: Text, marker: Marker, line: Int, passages: List<Passage> }
@@ -48,11 +55,24 @@ pub data Guide {
 }
 
 pub fn Passage.names(self) -> List<Named> { @tokens.filter_map(token => token.name()) }
-pub fn Passage.is_clause(self) -> Bool { not @gap.is_blank() }
+pub fn Passage.follows_connective(self) -> Bool { not @gap.is_blank() }
 pub fn Passage.span(self) -> Span { Span { start: @offset, end: @offset + @text.size } }
 
-// What it tells the walker to do, even if that's only to go straight on.
-pub fn Passage.order(self) -> Direction? { @direction else @crossing?.direction }
+pub fn Passage.is_story(self) -> Bool { @kind is :story }
+pub fn Passage.is_direction(self) -> Bool { @kind is :direction(_) }
+
+// What it adds to the route.
+pub fn Passage.direction(self) -> read Clause? {
+  if @kind is :direction(clause) { clause } else { none }
+}
+
+// What it tells the walker to do, whether or not that adds to the route.
+pub fn Passage.instruction(self) -> read Clause? {
+  match @kind {
+    :direction(clause) | :straight_on(clause, _) => clause
+    :story => none
+  }
+}
 
 // A later passage of the walk has a greater position.
 pub fn Passage.position(self) -> (Int, Int) { (@line, @offset) }
@@ -107,14 +127,14 @@ fn passages(map: StreetMap, section: Section, turns_round: fn(Direction) -> Bool
   text = section.text
   var found = List<Passage>(), end = 0, line = section.line
   for sentence in section.sentences {
-    var parts = List<(Span, Direction?)>()
+    var parts = List<(Span, Kind)>()
     if section.marker is not none {
       cut = clauses.split(map, text, sentence, turns_round)
-      for clause in cut { parts.push((clause.span, clause.direction)) }
+      for clause in cut { parts.push((clause.span, :direction(clause))) }
     }
 
-    if parts.is_empty() { parts.push((sentence.span, none)) }
-    for at, (span, direction) in parts {
+    if parts.is_empty() { parts.push((sentence.span, :story)) }
+    for at, (span, kind) in parts {
       gap = text[end..span.start]
       line += gap.count("\n")
       tokens = sentence.tokens.filter(token => span.start <= token.span.start < span.end)
@@ -124,8 +144,8 @@ fn passages(map: StreetMap, section: Section, turns_round: fn(Direction) -> Bool
         line,
         opens_sentence: at == 0,
         offset: span.start,
-        tokens: if direction is none { figures.with_joined_totals(text, tokens) } else { tokens },
-        direction,
+        tokens: if kind is :story { figures.with_joined_totals(text, tokens) } else { tokens },
+        kind,
       })
 
       line += span.of(text).count("\n")
@@ -141,7 +161,7 @@ fn gather_legs(map: StreetMap, edit steps: List<Step>) -> List<Leg> {
   var legs = List<Leg>()
   for edit step in steps {
     for edit passage in step.passages {
-      direction = passage.direction else continue
+      direction = (passage.direction() else continue).direction
       if direction.unknown_street is some(name) {
         fail Problem { line: passage.line, message: "{name} isn't a street on the map" }
       }
@@ -169,7 +189,7 @@ fn gather_legs(map: StreetMap, edit steps: List<Step>) -> List<Leg> {
 
 // The closing words begin with an unindented paragraph after the last step's directions.
 fn split_closing(edit last: Step) -> List<Passage> {
-  after = (last.passages.find_last_where(passage => passage.direction is not none) else 0) + 1
+  after = (last.passages.find_last_where(passage => passage.is_direction()) else 0) + 1
   for at in after..last.passages.size {
     gap = last.passages[at].gap
     if sentences.has_blank_line(gap) and gap.ends_with("\n") { return last.passages.split_off(at) }
@@ -205,7 +225,7 @@ fn assemble(map: StreetMap, all: [Section]) -> Guide {
   closing = split_closing(edit steps[steps.size - 1])
 
   passages = opening + steps.flat_map(step => step.passages)
-  first = passages.find_where(passage => passage.direction is not none) else fail Problem {
+  first = passages.find_where(passage => passage.is_direction()) else fail Problem {
     line: none,
     message: "no step gives a direction, such as Turn left into Mill Lane",
   }

@@ -84,7 +84,7 @@ test "other numbered lines never change which lines are the steps" (size: u8, at
 
   guide = read(town.map(), text)
   expect guide.steps.map(step => step.marker.number) == List.filled_by(steps, index => index + 1)
-  expect guide.steps.all(step => step.passages[0].direction is not none)
+  expect guide.steps.all(step => step.passages[0].is_direction())
   expect guide.legs.size == steps
 }
 

@@ -1,7 +1,7 @@
 // Lays the revised legs and the author's passages out as numbered steps. It goes through the
 // passages in order, and slips each new leg in when the text needs the walker to have got past it.
-import ./crossings { Crossing }
-import ./directions { Direction }
+import ./clauses { Clause }
+import ./crossings { Spot }
 import ./figures
 import ./guide { Passage, Step }
 import ./notices
@@ -84,7 +84,7 @@ fn Layout.add_line(edit self, revision: Revision, text: Str, gap: Str = "") {
 fn Layout.add_passage(edit self, revision: Revision, passage: Passage, text: Str) {
   if @is_verbatim {
     @append(passage.gap + text)
-  } else if passage.is_clause() {
+  } else if passage.follows_connective() {
     @add_line(revision, wording.capitalized(text))
   } else {
     @add_line(revision, text, passage.gap)
@@ -92,7 +92,8 @@ fn Layout.add_passage(edit self, revision: Revision, passage: Passage, text: Str
 
   @is_verbatim = true
   if @flag.is_empty() {
-    source = if passage.crossing is none { max(@next_source - 1, 0) } else { passage.leg }
+    // A bare "go straight on" may come before its leg has begun.
+    source = if passage.kind is :straight_on(_, _) { passage.leg } else { max(@next_source - 1, 0) }
     for doubt in report.doubts(revision, passage, source) { @checks.add((@number(), doubt)) }
   }
 }
@@ -131,9 +132,9 @@ fn Layout.advance_to(edit self, revision: Revision, position: Int) {
 }
 
 // A direction that no longer holds is dropped, unless the author put something of their own in it.
-fn Layout.retire(edit self, revision: Revision, passage: Passage, direction: Direction) {
+fn Layout.retire(edit self, revision: Revision, passage: Passage, clause: Clause) {
   @interrupt()
-  if direction.is_plain and not report.has_unread_figure(passage) { return }
+  if clause.direction.is_plain and not report.has_unread_figure(passage) { return }
   quoted = passage.text.replace("[", "(").replace("]", ")")
   @add_line(revision, "[Before the detour, this read: {quoted}]")
   @checks.add((@number(), :quoted))
@@ -159,7 +160,7 @@ fn Layout.add_direction(
   edit self,
   revision: Revision,
   passage: Passage,
-  direction: Direction,
+  clause: Clause,
   is_unfinished: Bool,
 ) {
   legs = revision.itinerary.legs
@@ -180,41 +181,42 @@ fn Layout.add_direction(
 
   @is_mid_leg = passage.leg_part + 1 < revision.guide.legs[passage.leg].parts
   if part is some(index) and legs[index].keeps_words {
-    text = if passage.crossing is none {
-      wording.corrected(revision, index, passage, direction)
+    text = if passage.is_direction() {
+      wording.corrected(revision, index, passage, clause.direction)
     } else {
-      wording.corrected_crossing(revision, index, passage, direction)
+      wording.corrected_straight_on(revision, index, passage, clause.direction)
     }
 
     @add_own_words(revision, index, passage, text, is_unfinished)
     @next_leg = index + 1
   } else {
     if part == @next_leg and passage.leg_part == 0 { @add_fresh_leg(revision) }
-    @retire(revision, passage, direction)
+    @retire(revision, passage, clause)
   }
 }
 
 // Bare words that don't open their leg leave the stories around them where they were. Those within
 // a leg only hold while the walker is on the whole of it.
-fn Layout.add_crossing(
+fn Layout.add_straight_on(
   edit self,
   revision: Revision,
   passage: Passage,
-  crossing: Crossing,
+  clause: Clause,
+  spot: Spot,
   is_unfinished: Bool,
 ) {
-  if crossing.spot == :opens_leg {
-    return @add_direction(revision, passage, crossing.direction, is_unfinished)
+  if spot == :opens_leg {
+    return @add_direction(revision, passage, clause, is_unfinished)
   }
 
   legs = revision.itinerary.legs
   if revision.first_part(passage.leg) is some(index)
       and legs[index].keeps_words
-      and (crossing.spot == :before_leg or (legs[index].is_whole and @next_leg == index + 1)) {
+      and (spot == :before_leg or (legs[index].is_whole and @next_leg == index + 1)) {
     @advance_to(revision, legs[index].course.first)
     @add_own_words(revision, index, passage, passage.text, is_unfinished)
   } else {
-    @retire(revision, passage, crossing.direction)
+    @retire(revision, passage, clause)
   }
 }
 
@@ -249,8 +251,9 @@ fn Layout.add_step(edit self, revision: Revision, step: Step, later: [Step]) {
   (@next_gap, @marker, @room) = (step.gap, step.marker, :stories_only)
 
   // A step that opens with a story is told where the last leg ends, or with that leg if it goes on.
-  opening = step.passages.first_where(passage => passage.crossing is none)
-  if opening.map(passage => passage.direction is none) else step.passages.is_empty() {
+  // A bare "go straight on" is placed by its own leg, so it doesn't decide this.
+  opening = step.passages.first_where(passage => passage.kind is not :straight_on(_, _))
+  if opening.map(passage => passage.is_story()) else step.passages.is_empty() {
     if @is_mid_leg {
       @flag = if revision.first_part(@next_source - 1) is none { notices.off_route } else { "" }
     } else {
@@ -262,7 +265,7 @@ fn Layout.add_step(edit self, revision: Revision, step: Step, later: [Step]) {
     @open_step(revision)
   }
 
-  last_source = step.passages.last_where(passage => passage.direction is not none)?.leg
+  last_source = step.passages.last_where(passage => passage.is_direction())?.leg
     else if @is_mid_leg {
       @next_source - 1
     } else {
@@ -272,16 +275,20 @@ fn Layout.add_step(edit self, revision: Revision, step: Step, later: [Step]) {
   // A reference to this step leads to its first story, or else to its first direction.
   var story_number: Int? = none, direction_number: Int? = none
   for at, passage in step.passages {
-    is_unfinished = step.passages.get(at + 1) is some(next) and next.is_clause()
-    if passage.direction is some(direction) {
-      @add_direction(revision, passage, direction, is_unfinished)
-      @subject = subjects.implied(revision, step, at, later)
-    } else if passage.crossing is some(crossing) {
-      @add_crossing(revision, passage, crossing, is_unfinished)
-      @subject = subjects.implied(revision, step, at, later) else @subject
-    } else {
-      @add_story(revision, passage, last_source)
-      story_number = story_number else @number()
+    is_unfinished = step.passages.get(at + 1) is some(next) and next.follows_connective()
+    match passage.kind {
+      :direction(clause) => {
+        @add_direction(revision, passage, clause, is_unfinished)
+        @subject = subjects.implied(revision, step, at, later)
+      }
+      :straight_on(clause, spot) => {
+        @add_straight_on(revision, passage, clause, spot, is_unfinished)
+        @subject = subjects.implied(revision, step, at, later) else @subject
+      }
+      :story => {
+        @add_story(revision, passage, last_source)
+        story_number = story_number else @number()
+      }
     }
 
     direction_number = direction_number else @number()

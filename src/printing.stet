@@ -10,8 +10,7 @@ import ./streets
 // figures are never touched.
 pub fn outside_legs(guide: Guide) -> List<Passage> {
   passages = guide.steps.flat_map(step => step.passages)
-  last = passages.find_last_where(passage => passage.direction is not none)
-    else panic("a guide has legs")
+  last = passages.find_last_where(passage => passage.is_direction()) else panic("a guide has legs")
   guide.opening + passages[last + 1..] + guide.closing
 }
 

@@ -28,7 +28,7 @@ pub table Doubt | advice: Str {
 // Whether it says something like "on your left", apart from a direction's own turn.
 fn has_sides(passage: Passage) -> Bool {
   for at, token in passage.tokens {
-    if passage.order()?.phrase is some(cue) and cue.has(token.span) { continue }
+    if passage.instruction()?.direction.phrase is some(cue) and cue.has(token.span) { continue }
 
     is_noun = at > 0 and passage.tokens[at - 1].is_one_of("your the look")
     if token.is_one_of("ahead behind") or (is_noun and token.is_one_of("left right")) {
@@ -62,15 +62,15 @@ fn has_unread_way(revision: Revision, passage: Passage, direction: Direction) ->
 }
 
 // Whether it has a distance to walk that no leg uses, as in "then another 90 m" or "wander along it
-// for 90 m".
+// for 90 m". Only a direction's figures are used, and not those of a bare "go straight on".
 pub fn has_unread_figure(passage: Passage) -> Bool {
-  tokens = passage.tokens
-  cue = tokens.find_where(token => passage.direction?.phrase.has(token.span) == true)
+  (tokens, own) = (passage.tokens, passage.direction())
+  cue = tokens.find_where(token => own?.direction.phrase.has(token.span) == true)
   for at, token in tokens {
     figure = token.distance() else continue
     link = tokens[..at].last_where(word => not word.is_one_of("about roughly around some"))
     is_led = link?.is_one_of("for another further then") == true
-    is_used = passage.direction?.distance == figure or passage.direction?.approach == figure
+    is_used = own?.direction.distance == figure or own?.direction.approach == figure
     if is_used or not is_led or asides.is_size(tokens, at) { continue }
     if asides.roles(tokens, cue else 0)[at] == :order { return true }
   }
@@ -82,8 +82,8 @@ pub fn has_unread_figure(passage: Passage) -> Bool {
 fn misreadings(revision: Revision, passage: Passage) -> List<Doubt> {
   var found = List<Doubt>()
   if has_unread_figure(passage) { found.push(:unread_figure) }
-  if passage.order() is some(direction) {
-    if has_unread_way(revision, passage, direction) { found.push(:unread_way) }
+  if passage.instruction() is some(clause) {
+    if has_unread_way(revision, passage, clause.direction) { found.push(:unread_way) }
     return found
   }
 
@@ -156,7 +156,8 @@ fn place_doubts(revision: Revision) -> List<Text> {
   var lines = List<Text>()
   for step in revision.guide.steps {
     for passage in step.passages {
-      if passage.direction is none { continue }
+      // A bare "go straight on" may be anywhere along its leg.
+      if not passage.is_direction() { continue }
       place = revision.map.places[opening_place(passage) else continue]
       start = revision.trace.leg(passage.leg)[0].from
       if start == place.corner { continue }

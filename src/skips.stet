@@ -21,8 +21,9 @@ fn is_tied(guide: Guide, before: Run, step: Run) -> Bool {
 fn tied_runs(guide: Guide) -> List<Run> {
   var runs = List<Run>()
   for at, step in guide.steps {
-    first = step.passages.first_where(passage => passage.order() is not none) else continue
-    last = step.passages.last_where(passage => passage.order() is not none) else first
+    // A bare "go straight on" is skipped with its leg, so it ties steps as a direction does.
+    first = step.passages.first_where(passage => not passage.is_story()) else continue
+    last = step.passages.last_where(passage => not passage.is_story()) else first
     run = Run { first_step: at, end_step: at + 1, first_leg: first.leg, end_leg: last.leg + 1 }
     if runs.last() is some(before) and is_tied(guide, before, run) {
       runs[runs.size - 1].take_in(run)

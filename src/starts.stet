@@ -37,7 +37,10 @@ fn mentions(passage: Passage) -> List<(Wording, List<Named>)> {
   tokens = passage.tokens
   var found = List<(Wording, List<Named>)>()
   for at, token in tokens {
-    if passage.direction is some(direction) and token.span.start >= direction.phrase.start { break }
+    if passage.direction() is some(clause) and token.span.start >= clause.direction.phrase.start {
+      break
+    }
+
     if token.word != "start" or tokens.get(at + 1)?.word != "at" { continue }
     is_order =
       at == 0 or token.follows_pause() or tokens[at - 1].is_one_of("{cues.connectives} please")
@@ -47,8 +50,8 @@ fn mentions(passage: Passage) -> List<(Wording, List<Named>)> {
   }
 
   verb = tokens.find_where(token => token.is_one_of("start starts begin begins meet"))
-  names = if passage.direction is some(direction) {
-    direction.landmarks
+  names = if passage.direction() is some(clause) {
+    clause.direction.landmarks
   } else {
     tokens[(verb else return found)..].filter_map(token => token.name())
   }
@@ -71,7 +74,7 @@ pub fn find(map: StreetMap, passages: [Passage]) -> Start? {
   for passage in passages {
     for (wording, names) in mentions(passage) {
       (corner, name) = named_corner(map, names) else continue
-      in_direction = passage.direction.map(_ => name)
+      in_direction = passage.direction().map(_ => name)
       found.push((wording, Start { corner, position: passage.position(), in_direction }))
     }
   }

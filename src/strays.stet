@@ -58,7 +58,7 @@ fn first_way_back(map: StreetMap, text: Str, steps: [Item], suspects: [Item]) ->
   walk = guide.read_steps(map, text, lined_up) catch _ { return none }
   suspects.first_where(suspect => {
     passages = walk.steps[all.partition_point(item => item.start < suspect.start)].passages
-    passages.first_where(passage => not passage.tokens.is_empty())?.direction is not none
+    passages.first_where(passage => not passage.tokens.is_empty())?.is_direction() == true
   })
 }
 

@@ -4,8 +4,9 @@ import ./guide { Passage, Step }
 import ./revision { Revision }
 import ./streets { Named }
 
+// A bare "go straight on" leads nowhere new, so the stories carry on past it.
 fn leading_stories(passages: [Passage]) -> [Passage] {
-  passages[..passages.find_where(passage => passage.direction is not none) else passages.size]
+  passages[..passages.find_where(passage => passage.is_direction()) else passages.size]
 }
 
 fn names_a_place(stories: [Passage]) -> Bool {
@@ -44,7 +45,7 @@ fn last_sight(revision: Revision, passage: Passage, direction: Direction) -> Nam
 // What the stories between the direction at `at` and the next one are taken to be about. They may
 // run on into the `later` steps.
 pub fn implied(revision: Revision, step: Step, at: Int, later: [Step]) -> Named? {
-  direction = try step.passages[at].order()
+  direction = (try step.passages[at].instruction()).direction
   rest = step.passages[at + 1..]
   stories = leading_stories(rest)
   if names_a_place(stories) { return none }

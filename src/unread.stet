@@ -22,8 +22,8 @@ type Walk {
 
 // Returns none if there's no direction.
 fn Walk.of(passages: [Passage], route: [Move]?) -> Walk? {
-  first = try passages.find_where(passage => passage.direction is not none)
-  last = try passages.find_last_where(passage => passage.direction is not none)
+  first = try passages.find_where(passage => passage.is_direction())
+  last = try passages.find_last_where(passage => passage.is_direction())
   metres = route.map(moves => streets.length(moves))
   outside = passages[..first] + passages[last + 1..]
   totals = outside.flat_map(passage => figures.totals(passage, metres))
@@ -41,9 +41,7 @@ fn Walk.of(passages: [Passage], route: [Move]?) -> Walk? {
 // Whether a figure in the passage at `at` is the whole walk's length.
 fn Walk.is_total(self, at: Int, figure: Distance) -> Bool {
   passage = @passages[at]
-  if passage.direction is not none or not figures.totals(passage, @metres).has(figure) {
-    return false
-  }
+  if passage.is_direction() or not figures.totals(passage, @metres).has(figure) { return false }
 
   if at < @last { return @totals.has(figure.metres) }
 
@@ -56,7 +54,7 @@ fn Walk.is_total(self, at: Int, figure: Distance) -> Bool {
 fn Walk.goes_on_to(self, at: Int, corner: CornerId) -> Bool {
   if at < @last { return false }
   if @finish is some(finish) { return corner != finish }
-  at == @last or @passages[@last].direction?.has_distance_or_destination() == false
+  at == @last or @passages[@last].direction()?.direction.has_distance_or_destination() == false
 }
 
 // Whether a sign in the passage at `at` says how far to go, or where to stop.
@@ -83,14 +81,16 @@ pub fn find(map: StreetMap, passages: [Passage], route: [Move]?) -> Problem? {
   var opening = walk.first, signs = List<(Int, Sign)>(), leg: Direction? = none
   for at in walk.first..passages.size {
     passage = passages[at]
-    if passage.direction is some(direction) {
+    if passage.direction() is some(clause) {
+      direction = clause.direction
       signs.extend(loose_ends.in_direction(direction, passage.tokens, leg).map(sign => (at, sign)))
       if edit leg is some(open) and open.goes_on_with(map, direction) {
         open.add(direction)
       } else {
-        leg = direction
+        leg = copy direction
       }
     } else {
+      // No leg is traced from a bare "go straight on", so its words are as unused as a story's.
       signs.extend(loose_ends.in_story(passage.tokens).map(sign => (at, sign)))
     }
 

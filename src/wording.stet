@@ -179,7 +179,7 @@ pub fn corrected(revision: Revision, index: Int, passage: Passage, direction: Di
 }
 
 // A bare "go straight on" that opens the leg at `index`, with any turn that the walker now makes.
-pub fn corrected_crossing(
+pub fn corrected_straight_on(
   revision: Revision,
   index: Int,
   passage: Passage,
