@@ -1,6 +1,6 @@
 // Reads a walk: its numbered steps, the legs that they describe, and all of the text around them.
 import ./clauses { Clause }
-import ./crossings { Spot }
+import ./straight_on { Spot }
 import ./directions { Direction }
 import ./figures
 import ./numbering { Item, Marker }
@@ -255,7 +255,7 @@ pub fn read_steps(map: StreetMap, text: Str, steps: [Item], rounding: Rounding =
   }
 
   if not ways_back.is_empty() { guide = assemble(map, all) }
-  crossings.tie(map, all[1..].map(section => section.text[..]), edit guide)
+  straight_on.tie(map, all[1..].map(section => section.text[..]), edit guide)
   guide
 }
 

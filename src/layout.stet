@@ -1,7 +1,7 @@
 // Lays the revised legs and the author's passages out as numbered steps. It goes through the
 // passages in order, and slips each new leg in when the text needs the walker to have got past it.
 import ./clauses { Clause }
-import ./crossings { Spot }
+import ./straight_on { Spot }
 import ./figures
 import ./guide { Passage, Step }
 import ./notices
