@@ -1,6 +1,5 @@
 // Reads a walk: its numbered steps, the legs that they describe, and all of the text around them.
 import ./clauses { Clause }
-import ./straight_on { Spot }
 import ./directions { Direction }
 import ./figures
 import ./numbering { Item, Marker }
@@ -9,6 +8,7 @@ import ./rounding { Rounding }
 import ./sentences { Sentence, Token }
 import ./side_trips { Order }
 import ./starts { Start }
+import ./straight_on { LeadIn, Spot }
 import ./streets { Named, StreetMap }
 import ./words { Span }
 
@@ -41,8 +41,8 @@ pub data Leg {
   step: Int,
   direction: Direction,
   parts: Int = 0,
-  turns_in_crossing: Bool = false,  // Any new turn goes in the bare "go straight on" that opens it.
-  shares_words: Bool = false,       // It opens with a "go straight on" that's about the leg before.
+  lead_in: LeadIn? = none,     // It has a bare "go straight on" before its own direction.
+  shares_words: Bool = false,  // It opens with a "go straight on" that's about the leg before.
 }
 
 pub data Guide {
@@ -76,6 +76,22 @@ pub fn Passage.instruction(self) -> read Clause? {
 
 // A later passage of the walk has a greater position.
 pub fn Passage.position(self) -> (Int, Int) { (@line, @offset) }
+
+// Whether any new turn goes in the bare "go straight on" that opens the leg.
+pub fn Leg.turns_in_lead_in(self) -> Bool { @lead_in?.takes_turn == true }
+
+// Whether it has words that may only be true of where it starts.
+pub fn Leg.describes_start(self) -> Bool { @direction.describes_start or @lead_in is not none }
+
+// Whether it has words about the way to its start, besides those that can be cut out.
+pub fn Leg.describes_approach(self) -> Bool {
+  @direction.describes_approach or @lead_in?.looks_back == true or @shares_words
+}
+
+// Whether changing its turn isn't enough for a walker who arrives along another street.
+pub fn Leg.needs_its_arrival(self) -> Bool {
+  @direction.needs_its_arrival() or @lead_in?.fixes_turn == true
+}
 
 pub fn Guide.passages(self) -> List<Passage> {
   @opening + @steps.flat_map(step => step.passages) + @closing

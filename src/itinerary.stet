@@ -145,7 +145,7 @@ fn can_shorten(
 
   headings = trace.moves[from..to].map(move => map.heading(move))
   direction.further_bearings().all(compass => headings.any(heading => compass.is_near(heading)))
-    and (from == trace.bounds[source] or not direction.describes_start)
+    and (from == trace.bounds[source] or not guide.legs[source].describes_start())
     and (to == trace.bounds[source + 1] or not direction.describes_end)
 }
 
@@ -166,19 +166,20 @@ fn can_keep_words(
     if not is_first_part or not can_shorten(map, guide, trace, source, from, to) { return false }
   }
 
-  if leg.arrives_anew and (direction.needs_its_arrival() or earlier.is_empty() or source == 0) {
+  if leg.arrives_anew
+      and (guide.legs[source].needs_its_arrival() or earlier.is_empty() or source == 0) {
     return false
   }
 
   // "Turn back at the crossroads" wouldn't be read as a direction.
-  if guide.legs[source].turns_in_crossing and leg.course.turn == :back { return false }
+  if guide.legs[source].turns_in_lead_in() and leg.course.turn == :back { return false }
 
   has_same_approach = not leg.arrives_anew
     and (earlier.last().map(before => before.is_whole and before.keeps_words) else true)
   if has_same_approach { return true }
   (direction.approach is none or direction.approach_words is not none)
     and not direction.keeps_count
-    and not trace.looks_back(map, direction, source)
+    and not trace.looks_back(map, guide, source)
 }
 
 // Only the cue can be corrected, so any other "back" would still turn the walker round.

@@ -52,7 +52,7 @@ fn disturbed_legs(revision: Revision) -> List<Bool> {
 fn leads_past_its_turn(revision: Revision, run: Run) -> Bool {
   direction = revision.guide.legs[run.first_leg].direction
   (direction.count?.number else 1) > 1
-    or revision.trace.looks_back(revision.map, direction, run.first_leg)
+    or revision.trace.looks_back(revision.map, revision.guide, run.first_leg)
 }
 
 // The steps to skip. Those that come in a row make one run, with any stories between them.

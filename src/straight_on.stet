@@ -15,6 +15,13 @@ pub type Spot =
   | before_leg  // It comes later, after a story or more bare words.
   | within_leg  // It came earlier.
 
+// What the bare words before a leg's own direction mean for that leg.
+pub data LeadIn {
+  takes_turn: Bool = false,  // Any new turn goes in the last of them, and not in the direction.
+  fixes_turn: Bool = false,  // Some can't be corrected for a walker who arrives by another way.
+  looks_back: Bool = false,  // Some tell of the way there, as "At the second junction" does.
+}
+
 // Where a passage says "go straight on" or the like, apart from its own cue.
 fn mentions(passage: Passage) -> List<Span> {
   var found = List<Span>()
@@ -35,41 +42,94 @@ fn goes_straight(map: StreetMap, walk: Guide, trace: Trace, leg: Int) -> Bool {
     and (map.onward(arrival) == first or Side.ahead.fits(map.heading(arrival), map.heading(first)))
 }
 
-// Cuts "and go straight on" off the end of a direction. `text` is that of its step.
-fn parted(text: Str, passage: Passage) -> (Passage, Passage, Clause)? {
-  span = passage.span()
-  (head, tail) = try clauses.part_bare_end(text, passage.tokens, try passage.direction())
+// The leg of any bare words that come after this direction, and before the next. `is_straight` says
+// which legs go straight on.
+fn leg_after(legs: [Leg], is_straight: [Bool], direction: Passage) -> (Int, Spot) {
+  (leg, is_last_part) = (direction.leg, direction.leg_part + 1 == legs[direction.leg].parts)
+  if is_last_part and is_straight.get(leg + 1) == true {
+    (leg + 1, :before_leg)
+  } else {
+    (leg, :within_leg)
+  }
+}
 
-  (
-    Passage {
-      ..passage,
-      text: head.span.of(text),
-      tokens: passage.tokens.filter(token => head.span.has(token.span)),
-      kind: :direction(head),
-    },
-    Passage {
-      gap: text[head.span.end..tail.span.start],
-      text: tail.span.of(text),
-      line: passage.line + text[span.start..tail.span.start].count("\n"),
-      opens_sentence: false,
-      offset: tail.span.start,
-      tokens: passage.tokens.filter(token => tail.span.has(token.span)),
-      kind: :story,
-    },
-    tail,
-  )
+// Cuts "and go straight on" off the end of a direction, and gives it to the next leg. `text` is
+// that of its step.
+fn cut_ending(text: Str, edit passage: Passage) -> Passage? {
+  if mentions(passage).is_empty() { return none }
+  (head, tail) = try clauses.part_bare_end(text, passage.tokens, try passage.direction())
+  ending = Passage {
+    gap: text[head.span.end..tail.span.start],
+    text: tail.span.of(text),
+    line: passage.line + text[passage.offset..tail.span.start].count("\n"),
+    opens_sentence: false,
+    offset: tail.span.start,
+    tokens: passage.tokens.filter(token => tail.span.has(token.span)),
+    kind: :straight_on(tail, :before_leg),
+    leg: passage.leg + 1,
+  }
+
+  passage.text = head.span.of(text)
+  passage.tokens.retain(token => head.span.has(token.span))
+  passage.kind = :direction(head)
+  ending
+}
+
+// Makes a passage of each bare ending that's about the next leg. Any other stays in its direction.
+fn cut_endings(texts: [Str], is_straight: [Bool], edit walk: Guide) {
+  for index, edit step in walk.steps {
+    for whole in replace(edit step.passages, []) {
+      var passage = whole, endings = List<Passage>()
+      if passage.is_direction() and leg_after(walk.legs, is_straight, passage).1 == :before_leg {
+        while cut_ending(texts[index], edit passage) is some(ending) { endings.insert(0, ending) }
+      }
+
+      step.passages.push(passage)
+      step.passages.append(endings)
+    }
+  }
+}
+
+// Picks out the sentences that were taken for stories, but are bare words.
+fn find_sentences(texts: [Str], is_straight: [Bool], edit walk: Guide) {
+  var leg = 0, spot = Spot.before_leg
+  for index, edit step in walk.steps {
+    for edit passage in step.passages {
+      if passage.is_direction() { (leg, spot) = leg_after(walk.legs, is_straight, passage) }
+      if not passage.is_story() or mentions(passage).is_empty() { continue }
+      bare = clauses.read_bare(texts[index], passage.tokens, passage.span()) else continue
+      (passage.kind, passage.leg) = (:straight_on(bare, spot), leg)
+    }
+  }
+}
+
+// Marks the bare words that come just before their leg's direction, in whichever step.
+fn find_openings(edit walk: Guide) {
+  var is_before_direction = false
+  for edit step in reverse walk.steps {
+    for edit passage in reverse step.passages {
+      if is_before_direction
+          and edit passage.kind is :straight_on(_, spot)
+          and spot == :before_leg {
+        spot = :opens_leg
+      }
+
+      is_before_direction = passage.is_direction()
+    }
+  }
 }
 
 // Whether these bare words would make as much sense with another turn in them, as "At the
 // crossroads, go straight on" would, and the leg's own direction could come after that turn.
-fn can_take_turn(passage: Passage, bare: Direction, own: Direction) -> Bool {
+fn can_take_turn(passage: Passage, bare: Clause, own: Direction) -> Bool {
   rest = passage.tokens.filter(
-    token => not bare.phrase.has(token.span) and not token.is_one_of("{cues.connectives} here")
+    token => not bare.direction.phrase.has(token.span)
+      and not token.is_one_of("{cues.connectives} here")
   )
   is_spot = rest.is_empty() or (rest[0].word == "at" and rest.size <= 4)
   is_spot
-    and not bare.repeats_turn
-    and bare.begins_at_street_end is none
+    and not bare.direction.repeats_turn
+    and bare.direction.begins_at_street_end is none
     and not rest.any(token => token.name() is some(:street(_)))
     and own.cue is not :side(_)
     and own.approach is none
@@ -77,67 +137,46 @@ fn can_take_turn(passage: Passage, bare: Direction, own: Direction) -> Bool {
     and not own.says_where_it_begins()
 }
 
-// Takes in the bare words that come before the leg's own.
-fn open_with(edit leg: Leg, passage: Passage, bare: Direction, spot: Spot, looks_back: Bool) {
-  leg.direction.describes_start = true
-  if looks_back { leg.direction.describes_approach = true }
-  if spot == :opens_leg and can_take_turn(passage, bare, leg.direction) {
-    leg.turns_in_crossing = true
-  } else {
-    leg.direction.opens_with_order = true
+// Whether bare words tell of the way to this leg's start. Unlike a direction, they never have a
+// distance or a count cut out of them.
+fn tells_of_approach(map: StreetMap, trace: Trace, bare: Clause, leg: Int) -> Bool {
+  bare.direction.approach is not none
+    or bare.direction.count is not none
+    or bare.direction.describes_approach
+    or trace.passes_on_approach(map, bare.direction, leg)
+}
+
+// Tells each leg of the bare words that come before it. It's listed under the step of the first.
+fn add_lead_ins(map: StreetMap, trace: Trace, edit walk: Guide) {
+  for step in walk.steps {
+    for passage in step.passages {
+      :straight_on(clause, spot) = passage.kind else continue
+      if spot == :within_leg { continue }
+
+      edit leg = walk.legs[passage.leg]
+      if leg.lead_in is none { leg.step = step.marker.number }
+      var lead_in = leg.lead_in else LeadIn {}
+      if spot == :opens_leg and can_take_turn(passage, clause, leg.direction) {
+        lead_in.takes_turn = true
+      } else {
+        lead_in.fixes_turn = true
+      }
+
+      if tells_of_approach(map, trace, clause, passage.leg) { lead_in.looks_back = true }
+      leg.lead_in = lead_in
+    }
   }
 }
 
-// Goes backwards through the walk, so that it knows which direction comes next.
-fn tie_all(map: StreetMap, texts: [Str], trace: Trace, edit walk: Guide) {
-  var leg = walk.legs.size - 1, spot = Spot.within_leg
-  for index in reverse 0..walk.steps.size {
-    var done = List<Passage>(), waiting = replace(edit walk.steps[index].passages, [])
-    while waiting.pop() is some(next) {
-      var passage = next, bare: Clause? = none
-      has_mention = not mentions(passage).is_empty()
-      if has_mention and not passage.is_direction() {
-        bare = clauses.read_bare(texts[index], passage.tokens, passage.span())
-      } else if has_mention
-          and spot != :within_leg
-          and parted(texts[index], passage) is some(parts) {
-        waiting.push(parts.0)
-        (passage, bare) = (parts.1, parts.2)
-      }
-
-      if bare is some(clause) {
-        direction = clause.direction
-        (passage.kind, passage.leg) = (:straight_on(clause, spot), leg)
-        if spot != :within_leg {
-          looks_back = direction.approach is not none
-            or direction.count is not none
-            or trace.looks_back(map, direction, leg)
-          open_with(edit walk.legs[leg], passage, direction, spot, looks_back)
-          walk.legs[leg].step = walk.steps[index].marker.number
-        }
-      }
-
-      if not passage.is_direction() {
-        if spot == :opens_leg { spot = :before_leg }
-      } else if passage.leg_part > 0 {
-        (leg, spot) = (passage.leg, :within_leg)
-      } else if goes_straight(map, walk, trace, passage.leg) {
-        (leg, spot) = (passage.leg, :opens_leg)
-      } else {
-        (leg, spot) = (passage.leg - 1, :within_leg)
-
-        // "Go straight on, then turn left" is one direction, but it opens with the leg before.
-        if mentions(passage)
-            .any(span => span.start < (passage.direction()?.direction.phrase.start else 0)) {
-          walk.legs[passage.leg].direction.describes_approach = true
-          walk.legs[passage.leg].shares_words = true
-        }
-      }
-
-      done.push(passage)
+// "Go straight on, then turn left" is one direction, but it opens with the leg before.
+fn find_shared_words(is_straight: [Bool], edit walk: Guide) {
+  for step in walk.steps {
+    for passage in step.passages {
+      clause = passage.direction() else continue
+      if passage.leg_part > 0 or is_straight[passage.leg] { continue }
+      walk.legs[passage.leg].shares_words =
+        mentions(passage).any(span => span.start < clause.direction.phrase.start)
     }
-
-    walk.steps[index].passages = done.reversed()
   }
 }
 
@@ -145,7 +184,12 @@ fn tie_all(map: StreetMap, texts: [Str], trace: Trace, edit walk: Guide) {
 pub fn tie(map: StreetMap, texts: [Str], edit walk: Guide) {
   if walk.steps.all(step => step.passages.all(passage => mentions(passage).is_empty())) { return }
   trace = tracing.trace(map, walk) catch _ { return }
-  tie_all(map, texts, trace, edit walk)
+  is_straight = List.filled_by(walk.legs.size, leg => goes_straight(map, walk, trace, leg))
+  cut_endings(texts, is_straight, edit walk)
+  find_sentences(texts, is_straight, edit walk)
+  find_openings(edit walk)
+  add_lead_ins(map, trace, edit walk)
+  find_shared_words(is_straight, edit walk)
 
   // Bare words may have to go, as any direction may, so a new direction has to give their start.
   gives_start = walk.passages().any(

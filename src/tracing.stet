@@ -20,15 +20,20 @@ pub fn Trace.turns_round(self, leg: Int) -> Bool {
   leg > 0 and @moves[@bounds[leg]].undoes(@moves[@bounds[leg] - 1])
 }
 
-// Whether a direction tells of the way to this leg's start, in words that can't be corrected.
-// Crossing a street at the very corner is no part of that way.
-pub fn Trace.looks_back(self, map: StreetMap, direction: Direction, leg: Int) -> Bool {
-  leg > 0
-    and (direction.describes_approach or direction.beyond.any(passed => {
-      street = Named.street(passed.street)
-      not map.is_at(@leg(leg)[0].from, street)
-        and @leg(leg - 1).any(move => map.is_at(move.from, street))
-    }))
+// Whether a direction names a street to pass on the way to this leg's start. Crossing one at the
+// very corner is no part of that way.
+pub fn Trace.passes_on_approach(self, map: StreetMap, direction: Direction, leg: Int) -> Bool {
+  leg > 0 and direction.beyond.any(passed => {
+    street = Named.street(passed.street)
+    not map.is_at(@leg(leg)[0].from, street)
+      and @leg(leg - 1).any(move => map.is_at(move.from, street))
+  })
+}
+
+// Whether this leg's words tell of the way to its start, and can't be corrected if that changes.
+pub fn Trace.looks_back(self, map: StreetMap, guide: Guide, leg: Int) -> Bool {
+  (leg > 0 and guide.legs[leg].describes_approach())
+    or @passes_on_approach(map, guide.legs[leg].direction, leg)
 }
 
 // Penalties are on the scale of a metre's error in a distance.
@@ -202,10 +207,11 @@ fn blocks_to(map: StreetMap, passed: Passed, moves: [Move]) -> Int? {
 
 // Whether there's a turning for `next` after this block, and not just a slight bend. At the very
 // street that's passed, only a way straight across it is beyond it.
-fn has_turning(map: StreetMap, next: Direction, last: Move, is_crossing: Bool) -> Bool {
+fn has_turning(map: StreetMap, next: Direction, last: Move, is_at_passed_street: Bool) -> Bool {
   departures(map, next, last.to, last).any(((exit, _)) => {
     not is_strained(map, next, last, exit)
-      and (not is_crossing or (not next.cue.is_turn() and map.turn(last, exit).side == :ahead))
+      and (not is_at_passed_street
+        or (not next.cue.is_turn() and map.turn(last, exit).side == :ahead))
   })
 }
 

@@ -111,7 +111,7 @@ fn opening_edits(
     edits.push(Edit { span, text: "" })
   }
 
-  is_turned_already = revision.guide.legs[passage.leg].turns_in_crossing
+  is_turned_already = revision.guide.legs[passage.leg].turns_in_lead_in()
   if (legs[index].arrives_anew and not is_turned_already) or direction.count is not none {
     edits.append(turn_edits(revision, index, passage, direction))
   }
