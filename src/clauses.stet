@@ -4,27 +4,17 @@ import ./directions { Direction }
 import ./orders
 import ./sentences { Sentence, Token }
 import ./streets { StreetMap }
+import ./ties { Ties }
 import ./turnings
 import ./words { Span }
 
 // "Turn left into Mill Lane, then right into Middle Row" has two clauses.
-pub data Clause { span: Span, direction: Direction }
+pub data Clause { span: Span, direction: Direction, ties: Ties }
 
-const stock_words = "turn bear veer go keep head take follow continue walk carry on straight ahead "
-  + "left right sharp slightly back north south east west along into onto down up it for about "
-  + "another a further to until you reach as far the junction corner with of and then at after "
-  + "from off first second third next turning start finish"
-
-// The clause that takes up this span, and so any of these tokens that are in it.
-fn Clause.of(text: Str, tokens: [Token], span: Span, direction: Direction) -> Clause {
-  // A count is stock however it's worded.
-  count = direction.count.map(_ => direction.count_words else direction.phrase)
-  is_plain = not span.of(text).has('[')
-    and tokens.filter(token => span.has(token.span)).all(token => {
-      token.meaning is not :word or token.is_one_of(stock_words) or count?.has(token.span) == true
-    })
-
-  Clause { span, direction: Direction { ..direction, is_plain } }
+// The same clause, over just this span. `tokens` include all of those in it.
+fn Clause.within(take self, text: Str, tokens: [Token], span: Span) -> Clause {
+  is_plain = ties.is_plain(@direction, text, tokens, span)
+  Clause { span, direction: @direction, ties: Ties { ..@ties, is_plain } }
 }
 
 // Whether these words only say which turning is meant, as "at the end" and "at the next corner" do.
@@ -63,6 +53,12 @@ type Draft {
 fn Draft.read(self, text: Str, tokens: [Token]) -> Direction {
   direction = directions.read(text, tokens[@first..@end], @at - @first, @phrase, @is_run_on)
   Direction { ..direction, turns_round: @turns_round }
+}
+
+fn Draft.clause(self, text: Str, tokens: [Token], span: Span) -> Clause {
+  direction = @read(text, tokens)
+  found = ties.find(direction, tokens[@first..@end], @at - @first, @phrase)
+  Clause { span, direction, ties: found }.within(text, tokens, span)
 }
 
 // Whether only "and" parts its cue from a street's name, as in "into West Street and walk back".
@@ -145,24 +141,24 @@ pub fn split(
       sentence.span.end
     }
 
-    var direction = draft.read(text, tokens)
+    var clause = draft.clause(text, tokens, Span { start, end })
     if index + 1 < kept.size {
-      direction.passes = directions.passed_on_leg(
+      clause.direction.passes = directions.passed_on_leg(
         tokens[draft.first..draft.end],
         draft.at - draft.first,
         draft.phrase,
       )
     }
 
-    Clause.of(text, tokens, Span { start, end }, direction)
+    clause
   })
 }
 
 // Reads "Go straight on at the crossroads", in a sentence that has no other direction.
 pub fn read_bare(text: Str, tokens: [Token], span: Span) -> Clause? {
   draft = try drafts(tokens).first_where(draft => draft.phrase.cue == :side(:ahead))
-  direction = Draft { ..draft, first: 0, end: tokens.size }.read(text, tokens)
-  if direction.has_way() { none } else { Clause.of(text, tokens, span, direction) }
+  bare = Draft { ..draft, first: 0, end: tokens.size }.clause(text, tokens, span)
+  if bare.direction.has_way() { none } else { bare }
 }
 
 // Makes a clause of its own of a last "and go straight on". `tokens` are those of the whole clause.
@@ -175,13 +171,14 @@ pub fn part_bare_end(text: Str, tokens: [Token], whole: Clause) -> (Clause, Clau
     first = if index > 1 and tokens[all[index - 1].at].word == "cross" { index - 1 } else { index }
     (before, draft) =
       (all[first - 1], Draft { ..all[index], first: all[first].first, end: tokens.size })
-    (start, bare) = (tokens[draft.first].span.start, draft.read(text, tokens))
-    if bare.has_way() or whole.direction.correctable().any(span => span.end > start) { continue }
+    start = tokens[draft.first].span.start
+    bare = draft.clause(text, tokens, Span { ..whole.span, start })
+    if bare.direction.has_way() or whole.direction.correctable().any(span => span.end > start) {
+      continue
+    }
+
     end = after_brackets(text, tokens[before.end - 1].span.end, start)
-    return (
-      Clause.of(text, tokens, Span { ..whole.span, end }, whole.direction),
-      Clause.of(text, tokens, Span { ..whole.span, start }, bare),
-    )
+    return (whole.within(text, tokens, Span { ..whole.span, end }), bare)
   }
 
   none

@@ -4,7 +4,7 @@ import ./bearings
 import ./cues { Count, Cue, Phrase }
 import ./distances { Distance }
 import ./geometry { Compass, Side }
-import ./sentences { Token }
+import ./sentences { Token, token_before }
 import ./streets { Named, StreetId, StreetMap }
 import ./turnings
 import ./words { Span }
@@ -21,9 +21,6 @@ pub data Direction {
   link: Span? = none,  // The "into" or the like, if no other words part the cue from the street.
   count: Count?,
   count_words: Span? = none,  // The "At the second junction, ", if it can be cut out cleanly.
-  keeps_count: Bool = false,  // Its count is in neither those words nor its cue.
-  // It has other words about the way there, as "after two turnings".
-  describes_approach: Bool = false,
   says_back: Bool,  // "Walk back along" may mean turning round, but "continue along" never does.
   turns_round: Bool = false,  // It was found to mean "turn back". See side_trips.stet.
   bearings: List<Compass> = [],  // Each compass point that says which way the leg goes.
@@ -39,16 +36,10 @@ pub data Direction {
   is_stop_inferred: Bool = false,  // Any distance or destination comes from a description.
   landmarks: List<Named> = [],  // "At the Old Mill, turn left off High Street" has two.
   opens_with_spot: Bool = false,  // Such as "At the pump", which needn't be on the map.
-  repeats_turn: Bool = false,  // Such as ", turning right,", which can't be corrected.
-  opens_with_order: Bool = false,  // Such as "Go straight on and", which can't be corrected.
   approach: Distance? = none,  // "After 50 m, turn left" gives the length of the leg before.
   approach_words: Span? = none,  // The "After 50 m, ", if it can be cut out cleanly.
   unknown_street: Text? = none,  // This looks like a street's name, but isn't on the map.
   destination_words: Span? = none,  // The "to the Quay", if it follows a space.
-  describes_start: Bool = false,  // It has other words that may only be true of where it starts.
-  describes_end: Bool = false,  // And likewise of where it ends.
-  describes_return: Bool = false,  // And likewise of coming back, as in "follow it back".
-  is_plain: Bool = false,  // It has only stock words, so nothing is lost if it's replaced.
 }
 
 pub fn Direction.has_distance_or_destination(self) -> Bool {
@@ -96,19 +87,6 @@ pub fn Direction.further_bearings(self) -> List<Compass> {
   @bearings.filter(compass => @cue != :compass(compass))
 }
 
-// Whether changing its turn isn't enough for a walker who arrives along another street.
-pub fn Direction.needs_its_arrival(self) -> Bool {
-  @street is none
-    or @street_side is not none
-    or @opens_with_order
-    or @repeats_turn
-    or @begins_at_street_end is not none
-    or @landmarks.any(named => named is :street(_))
-}
-
-// For a direction that turned the walker round, whether it did so by its cue and no other words.
-pub fn Direction.turns_by_cue_alone(self) -> Bool { @cue != :onward and not @describes_return }
-
 // Whether it names its own start. A spot that isn't on the map only matters to a distance.
 pub fn Direction.says_where_it_begins(self) -> Bool {
   @names_its_start() or (@opens_with_spot and @distance is not none)
@@ -145,7 +123,6 @@ pub fn Direction.add(edit self, later: Direction) {
   @destination = @destination else later.destination
   @goes_to_street_end = @goes_to_street_end or later.goes_to_street_end
   @passes.extend(later.passes)
-  if later.cue == :back or later.describes_return { @describes_return = true }
 }
 
 // The word that governs the token at `at`, such as "to" in "to the junction with Mill Lane".
@@ -170,8 +147,6 @@ pub fn Direction.is_from(self, tokens: [Token], at: Int) -> Bool {
   tokens[at].span.start < @phrase.start
     or "at by off from opposite outside after beside leaving".words().has(governor(tokens, at))
 }
-
-fn token_before(tokens: [Token], at: Int) -> read Token { tokens[max(at - 1, 0)] }
 
 // Finds the leg's length, and not the height of a tower that it passes.
 pub fn leg_distance(tokens: [Token]) -> Distance? { distance_among(tokens, _ => true) }
@@ -232,15 +207,6 @@ fn opens_with_spot(lead: [Token]) -> Bool {
     and not noun.is_one_of("turn turning")
 }
 
-// Whether the words before the cue already say which way to go.
-fn opens_with_order(lead: [Token]) -> Bool {
-  for at in 0..lead.size {
-    if cues.phrase(lead[at..]) is some(phrase) and phrase.cue != :onward { return true }
-  }
-
-  false
-}
-
 // Reads "left" or "on your right" after a street's name, but not "right to the end".
 fn street_side(after: [Token]) -> Side? {
   at = if after is [link, article, ..]
@@ -261,64 +227,11 @@ fn street_side(after: [Token]) -> Side? {
   if is_turn { side } else { none }
 }
 
-// Whether the word at `at` tells the walker to go back, unlike that in "the back of the inn".
-fn speaks_of_return(tokens: [Token], at: Int) -> Bool {
-  before = token_before(tokens, at)
-  if tokens[at].word == "came" { return before.word == "you" }
-  tokens[at].is_one_of("back return returning retrace retracing")
-    and not before.is_one_of("the a its your set date dates dating")
-}
-
-// Whether the word at `at` may say which way to turn. Any "left" or "right" may, except as in "the
-// inn on your left" and "right by the wall".
-fn Direction.may_give_turn(self, tokens: [Token], at: Int) -> Bool {
-  (token, next) = (tokens[at], tokens.get(at + 1))
-  if token.word == "ahead" or (token.word == "straight" and next?.word == "on") {
-    return not @cue.is_turn()
-  }
-
-  if cues.side_at(tokens, at) is none { return false }
-  if tokens[..at] is [.., thing, link, article]
-      and link.is_one_of("on to")
-      and article.is_one_of("the your") {
-    return link.opens_phrase() or (thing.name() is some(:street(street)) and @street == street)
-  }
-
-  token.word == "left"
-    or token_before(tokens, at).is_one_of("a turning bearing veering forking going heading")
-    or next?.is_one_of("to by at beside next past through across under") != true
-}
-
 // The words that can be corrected in place.
 pub fn Direction.correctable(self) -> List<Span> {
   [some(@phrase), @approach_words, @count_words, @destination_words, @distance?.number].filter_map(
     span => span
   )
-}
-
-// Looks for words that tie a direction to its ends, besides those that can be corrected.
-fn Direction.find_ties(edit self, tokens: [Token]) {
-  on_the_way = "past passing over across through under whole length"
-  at_start = "at by off from opposite after before beside {on_the_way}"
-  at_end = "to until till far reach end finish arrive {on_the_way}"
-  corrected = @correctable()
-  @describes_start = @cue is :compass(_)
-  for at, token in tokens {
-    if corrected.any(span => span.has(token.span)) { continue }
-    is_lead = token.span.start < @phrase.start
-    is_place = token.name() is some(:place(_))
-    if is_lead or is_place or token.is_one_of(at_start) { @describes_start = true }
-    if not is_lead and (is_place or token.is_one_of(at_end)) { @describes_end = true }
-    is_spare_figure =
-      token.distance() is some(figure) and @distance != figure and @approach != figure
-    is_about_way = turnings.is_counting(tokens, at) or turnings.is_bare_straight_on(tokens, at)
-    if is_spare_figure or (not is_lead and is_about_way) {
-      (@describes_start, @describes_end) = (true, true)
-    }
-
-    if speaks_of_return(tokens, at) { @describes_return = true }
-    if @may_give_turn(tokens, at) { @repeats_turn = true }
-  }
 }
 
 // Where the figure is in "turn left after 50 m" or "turn left into Mill Lane after 50 m". In "turn
@@ -381,15 +294,9 @@ fn Direction.find_turning(edit self, tokens: [Token], at: Int, phrase: Phrase) {
   }
 }
 
-// Adds a count that isn't part of the cue at `at`, and notes any other that comes before the cue.
+// Adds a count that isn't part of the cue at `at`.
 fn Direction.find_count(edit self, text: Str, tokens: [Token], at: Int, phrase: Phrase) {
-  found = if @count is none { turnings.count(tokens, at, at + phrase.size) } else { none }
-  for word in 0..at {
-    is_found = found is some((link, said)) and link <= word < said.end
-    if not is_found and turnings.is_counting(tokens, word) { @describes_approach = true }
-  }
-
-  (link, said) = found else return
+  (link, said) = turnings.count(tokens, at, phrase) else return
   @count = said.count
   (start, end, is_whole) = if link < at {
     (tokens[link].span.start, @phrase.start, tokens[link].word == "at" and said.end == at)
@@ -397,8 +304,9 @@ fn Direction.find_count(edit self, text: Str, tokens: [Token], at: Int, phrase: 
     (tokens[link - 1].span.end, tokens[said.end - 1].span.end, said.stands_alone)
   }
 
-  @keeps_count = not is_whole or text[start..end].find_in(ascii_set("[]()*_")) is not none
-  if not @keeps_count { @count_words = Span { start, end } }
+  if is_whole and text[start..end].find_in(ascii_set("[]()*_")) is none {
+    @count_words = Span { start, end }
+  }
 }
 
 // The streets that the leg with its cue at `at` passes once it has begun. A view isn't passed.
@@ -495,7 +403,6 @@ pub fn read(text: Str, tokens: [Token], at: Int, phrase: Phrase, is_run_on: Bool
     says_back: tokens[at..].any(token => token.is_one_of("back return")),
     landmarks: tokens[..at].filter_map(token => token.name()),
     opens_with_spot: opens_with_spot(tokens[..at]),
-    opens_with_order: opens_with_order(tokens[..at]),
     approach: leg_distance(tokens[..at]),
   }
 
@@ -533,10 +440,5 @@ pub fn read(text: Str, tokens: [Token], at: Int, phrase: Phrase, is_run_on: Bool
   }
 
   direction.find_turning(tokens, at, phrase)
-  direction.find_ties(tokens)
-  if not passed_on_leg(tokens, at, phrase).is_empty() {
-    (direction.describes_start, direction.describes_end) = (true, true)
-  }
-
   direction
 }

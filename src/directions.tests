@@ -78,8 +78,8 @@ test "a story is no direction, even if it names a street" {
 
 expect says("Turn left into Mil Lane for 50 m.") == "left Mil Lane? 50"
 expect says("Continue along the Hihg Street.") == "onward Hihg Street?"
-expect clauses_of("Turn left into Mill Lane and follow it for 50 m.")[0].direction.is_plain
-expect not clauses_of("Turn left into {each("leafy", "[sic]")} Mill Lane.")[0].direction.is_plain
+expect clauses_of("Turn left into Mill Lane and follow it for 50 m.")[0].ties.is_plain
+expect not clauses_of("Turn left into {each("leafy", "[sic]")} Mill Lane.")[0].ties.is_plain
 
 table Description | text: Str {
   passing         | "passing the Old Mill after 50 m"

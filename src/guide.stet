@@ -10,6 +10,7 @@ import ./side_trips { Order }
 import ./starts { Start }
 import ./straight_on { LeadIn, Spot }
 import ./streets { Named, StreetMap }
+import ./ties { Ties }
 import ./words { Span }
 
 pub type Kind =
@@ -35,11 +36,12 @@ pub data Passage {
 
 pub data Step { gap: Text, marker: Marker, line: Int, passages: List<Passage> }
 
-// One stretch of one street. It takes `parts` passages, which `direction` sums up.
+// One stretch of one street. It takes `parts` passages, which `direction` and `ties` sum up.
 pub data Leg {
   line: Int,
   step: Int,
   direction: Direction,
+  ties: Ties,
   parts: Int = 0,
   lead_in: LeadIn? = none,     // It has a bare "go straight on" before its own direction.
   shares_words: Bool = false,  // It opens with a "go straight on" that's about the leg before.
@@ -81,16 +83,16 @@ pub fn Passage.position(self) -> (Int, Int) { (@line, @offset) }
 pub fn Leg.turns_in_lead_in(self) -> Bool { @lead_in?.takes_turn == true }
 
 // Whether it has words that may only be true of where it starts.
-pub fn Leg.describes_start(self) -> Bool { @direction.describes_start or @lead_in is not none }
+pub fn Leg.describes_start(self) -> Bool { @ties.describes_start or @lead_in is not none }
 
 // Whether it has words about the way to its start, besides those that can be cut out.
 pub fn Leg.describes_approach(self) -> Bool {
-  @direction.describes_approach or @lead_in?.looks_back == true or @shares_words
+  @ties.describes_approach or @lead_in?.looks_back == true or @shares_words
 }
 
 // Whether changing its turn isn't enough for a walker who arrives along another street.
 pub fn Leg.needs_its_arrival(self) -> Bool {
-  @direction.needs_its_arrival() or @lead_in?.fixes_turn == true
+  @ties.needs_arrival(@direction) or @lead_in?.fixes_turn == true
 }
 
 pub fn Guide.passages(self) -> List<Passage> {
@@ -177,15 +179,22 @@ fn gather_legs(map: StreetMap, edit steps: List<Step>) -> List<Leg> {
   var legs = List<Leg>()
   for edit step in steps {
     for edit passage in step.passages {
-      direction = (passage.direction() else continue).direction
+      clause = passage.direction() else continue
+      direction = clause.direction
       if direction.unknown_street is some(name) {
         fail Problem { line: passage.line, message: "{name} isn't a street on the map" }
       }
 
       if legs.last() is some(last) and last.direction.goes_on_with(map, direction) {
         legs[legs.size - 1].direction.add(direction)
+        legs[legs.size - 1].ties.add(clause.ties, direction)
       } else {
-        legs.push(Leg { line: passage.line, step: step.marker.number, direction })
+        legs.push(Leg {
+          line: passage.line,
+          step: step.marker.number,
+          direction,
+          ties: clause.ties,
+        })
       }
 
       passage.leg = legs.size - 1

@@ -138,15 +138,15 @@ fn can_shorten(
   from: Int,
   to: Int,
 ) -> Bool {
-  direction = guide.legs[source].direction
-  if direction.is_plain or guide.legs[source].parts > 1 or direction.distance?.is_exact == false {
+  own = guide.legs[source]
+  if own.ties.is_plain or own.parts > 1 or own.direction.distance?.is_exact == false {
     return false
   }
 
   headings = trace.moves[from..to].map(move => map.heading(move))
-  direction.further_bearings().all(compass => headings.any(heading => compass.is_near(heading)))
-    and (from == trace.bounds[source] or not guide.legs[source].describes_start())
-    and (to == trace.bounds[source + 1] or not direction.describes_end)
+  own.direction.further_bearings().all(compass => headings.any(heading => compass.is_near(heading)))
+    and (from == trace.bounds[source] or not own.describes_start())
+    and (to == trace.bounds[source + 1] or not own.ties.describes_end)
 }
 
 // `earlier` has the revised legs before this one.
@@ -159,35 +159,30 @@ fn can_keep_words(
   leg: Leg,
 ) -> Bool {
   (some(source), some(from)) = (leg.source, spliced.originals[leg.course.first]) else return false
-  direction = guide.legs[source].direction
+  own = guide.legs[source]
   if not leg.is_whole {
     is_first_part = earlier.last_where(other => other.source is not none)?.source != source
     to = from + leg.course.end - leg.course.first
     if not is_first_part or not can_shorten(map, guide, trace, source, from, to) { return false }
   }
 
-  if leg.arrives_anew
-      and (guide.legs[source].needs_its_arrival() or earlier.is_empty() or source == 0) {
+  if leg.arrives_anew and (own.needs_its_arrival() or earlier.is_empty() or source == 0) {
     return false
   }
 
   // "Turn back at the crossroads" wouldn't be read as a direction.
-  if guide.legs[source].turns_in_lead_in() and leg.course.turn == :back { return false }
+  if own.turns_in_lead_in() and leg.course.turn == :back { return false }
 
   has_same_approach = not leg.arrives_anew
     and (earlier.last().map(before => before.is_whole and before.keeps_words) else true)
-  if has_same_approach { return true }
-  (direction.approach is none or direction.approach_words is not none)
-    and not direction.keeps_count
-    and not trace.looks_back(map, guide, source)
+  has_same_approach or not (own.ties.measures_approach or trace.looks_back(map, guide, source))
 }
 
 // Only the cue can be corrected, so any other "back" would still turn the walker round.
 fn turns_round_wrongly(guide: Guide, trace: Trace, leg: Leg) -> Bool {
   source = leg.source else return false
-  leg.arrives_anew
-    and trace.turns_round(source)
-    and not guide.legs[source].direction.turns_by_cue_alone()
+  own = guide.legs[source]
+  leg.arrives_anew and trace.turns_round(source) and not own.ties.turns_by_cue_alone(own.direction)
 }
 
 // What "back" means depends on how the walker arrives. And a compass point no longer means turning
@@ -236,7 +231,6 @@ fn as_told(map: StreetMap, guide: Guide, moves: [Move], leg: Leg) -> Direction {
     says_back: false,
     street: first.street,
     destination: destination(map, moves, leg.course),
-    is_plain: true,
   }
 
   (some(source), true) = (leg.source, leg.keeps_words) else return fresh

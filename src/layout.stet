@@ -134,7 +134,7 @@ fn Layout.advance_to(edit self, revision: Revision, position: Int) {
 // A direction that no longer holds is dropped, unless the author put something of their own in it.
 fn Layout.retire(edit self, revision: Revision, passage: Passage, clause: Clause) {
   @interrupt()
-  if clause.direction.is_plain and not report.has_unread_figure(passage) { return }
+  if clause.ties.is_plain and not report.has_unread_figure(passage) { return }
   quoted = passage.text.replace("[", "(").replace("]", ")")
   @add_line(revision, "[Before the detour, this read: {quoted}]")
   @checks.add((@number(), :quoted))

@@ -33,6 +33,9 @@ pub fn Token.distance(self) -> Distance? {
 
 pub fn Token.is_capitalized(self, text: Str) -> Bool { words.is_capitalized(@span.of(text)) }
 
+// The first token stands in for the one before it.
+pub fn token_before(tokens: [Token], at: Int) -> read Token { tokens[max(at - 1, 0)] }
+
 pub fn has_blank_line(gap: Str) -> Bool {
   lines = gap.split('\n').list()
   lines.size > 2 and lines[1..lines.size - 1].any(line => line.is_blank())

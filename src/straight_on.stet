@@ -128,7 +128,7 @@ fn can_take_turn(passage: Passage, bare: Clause, own: Direction) -> Bool {
   )
   is_spot = rest.is_empty() or (rest[0].word == "at" and rest.size <= 4)
   is_spot
-    and not bare.direction.repeats_turn
+    and not bare.ties.repeats_turn
     and bare.direction.begins_at_street_end is none
     and not rest.any(token => token.name() is some(:street(_)))
     and own.cue is not :side(_)
@@ -142,7 +142,7 @@ fn can_take_turn(passage: Passage, bare: Clause, own: Direction) -> Bool {
 fn tells_of_approach(map: StreetMap, trace: Trace, bare: Clause, leg: Int) -> Bool {
   bare.direction.approach is not none
     or bare.direction.count is not none
-    or bare.direction.describes_approach
+    or bare.ties.describes_approach
     or trace.passes_on_approach(map, bare.direction, leg)
 }
 

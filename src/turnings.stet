@@ -1,6 +1,6 @@
 // The words that tell which turning is meant without naming it, as in "pass Mill Lane", "at the
 // end of High Street" and "at the second junction".
-import ./cues { CountWords }
+import ./cues { CountWords, Phrase }
 import ./sentences { Token }
 import ./streets { StreetId }
 
@@ -124,9 +124,10 @@ pub fn ends(tokens: [Token], after: Str) -> List<End> {
     .filter(end => tokens[end.link].is_one_of(after))
 }
 
-// A count outside the cue at `at..cue_end` that says where its leg begins, and the position of its
-// "at" or the like.
-pub fn count(tokens: [Token], at: Int, cue_end: Int) -> (Int, CountWords)? {
+// A count outside the cue at `at` that says where its leg begins, and the position of its "at" or
+// the like. The cue's own count comes first.
+pub fn count(tokens: [Token], at: Int, phrase: Phrase) -> (Int, CountWords)? {
+  if phrase.count is not none { return none }
   for link in 0..at {
     if tokens[link].is_one_of("at to reach")
         and cues.count_at(tokens[..at], link + 1) is some(found) {
@@ -134,6 +135,7 @@ pub fn count(tokens: [Token], at: Int, cue_end: Int) -> (Int, CountWords)? {
     }
   }
 
+  cue_end = at + phrase.size
   link = place_of_turn(tokens, cue_end)
   word = try tokens.get(link)
   is_link = word.word == "at" or (link == cue_end and word.is_one_of(cues.street_prepositions))
