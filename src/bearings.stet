@@ -4,6 +4,7 @@ import ./cues
 import ./directions { Direction }
 import ./geometry { Compass }
 import ./sentences { Token }
+import ./words { Span }
 
 // These can follow a way to walk, unlike the nouns in "north side" and "north door", or "north of".
 const sequels = "{cues.street_prepositions} for to until till as and then past passing towards "
@@ -38,9 +39,9 @@ fn is_way(direction: Direction, token: Token) -> Bool {
 }
 
 // Whether these words end with the cue or the way, so that a compass point can come straight after.
-fn ends_with_way(direction: Direction, before: [Token]) -> Bool {
+fn ends_with_way(direction: Direction, cue: Span, before: [Token]) -> Bool {
   last = before.last() else return false
-  if is_way(direction, last) or direction.phrase.has(last.span) { return true }
+  if is_way(direction, last) or cue.has(last.span) { return true }
 
   verb = before[..before.size - 1].last_where(token => not token.is_one_of("the this"))
   last.is_one_of("it street road lane path")
@@ -49,25 +50,25 @@ fn ends_with_way(direction: Direction, before: [Token]) -> Bool {
 
 // For a compass point before the cue, as in "Turn south and follow Mill Lane". In "Head south, then
 // take High Street", it's about the leg before.
-fn leads_into_cue(direction: Direction, before: [Token], after: [Token]) -> Bool {
-  (some(verb), some(cue)) =
+fn leads_into_cue(direction: Direction, cue: Span, before: [Token], after: [Token]) -> Bool {
+  (some(verb), some(next)) =
     (before.last(), after.first_where(token => token.word != "and")) else return false
-  if cue.span.start != direction.phrase.start or direction.cue.is_turn() { return false }
+  if next.span.start != cue.start or direction.cue.is_turn() { return false }
   verb.is_one_of("turn face facing heading")
-    or (verb.is_one_of(cues.moving_verbs) and not cue.is_one_of("take join enter cross"))
+    or (verb.is_one_of(cues.moving_verbs) and not next.is_one_of("take join enter cross"))
 }
 
 // Whether a compass point between these words says which way the leg goes.
-fn is_bearing(direction: Direction, before: [Token], after: [Token]) -> Bool {
+fn is_bearing(direction: Direction, cue: Span, before: [Token], after: [Token]) -> Bool {
   last = before.last() else return false
   if not stands_alone(after) { return false }
-  if last.span.start < direction.phrase.start { return leads_into_cue(direction, before, after) }
-  if ends_with_way(direction, before) { return true }
+  if last.span.start < cue.start { return leads_into_cue(direction, cue, before, after) }
+  if ends_with_way(direction, cue, before) { return true }
 
   // "Follow Mill Lane, heading south" has a bearing, but "past barges heading south" doesn't.
   earlier = before[..before.size - 1]
   if last.is_one_of("heading going walking continuing") {
-    return not last.gap.is_blank() or ends_with_way(direction, earlier)
+    return not last.gap.is_blank() or ends_with_way(direction, cue, earlier)
   }
 
   // An order that comes after all is said, as in "for 90 m, then head south", is for the next leg.
@@ -87,12 +88,12 @@ fn is_bearing(direction: Direction, before: [Token], after: [Token]) -> Bool {
 pub data Mention { compass: Compass, is_bearing: Bool }
 
 // `tokens` are the words that the direction was read from.
-pub fn mentions(direction: Direction, tokens: [Token]) -> List<Mention> {
+pub fn mentions(direction: Direction, cue: Span, tokens: [Token]) -> List<Mention> {
   var found = List<Mention>(), at = 0
   while at < tokens.size {
     if cues.compass_at(tokens, at) is some((compass, end)) {
       before = without_fillers(tokens[..at])
-      found.push(Mention { compass, is_bearing: is_bearing(direction, before, tokens[end..]) })
+      found.push(Mention { compass, is_bearing: is_bearing(direction, cue, before, tokens[end..]) })
       at = end
     } else {
       at += 1

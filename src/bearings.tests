@@ -3,7 +3,8 @@ import ./town
 
 fn bearings_in(text: Str) -> Text {
   passage = guide.read(town.map(), "Start at Market Cross.\n1. {text}").steps[0].passages[0]
-  found = mentions((passage.direction() else panic("it's a direction")).direction, passage.tokens)
+  clause = passage.direction() else panic("it's a direction")
+  found = mentions(clause.direction, clause.spans.cue, passage.tokens)
   found.filter(mention => mention.is_bearing).map(mention => mention.compass.word).join(" ")
 }
 

@@ -2,6 +2,7 @@
 import ./cues { Phrase, connectives }
 import ./directions { Direction }
 import ./orders
+import ./reader { Spans }
 import ./sentences { Sentence, Token }
 import ./streets { StreetMap }
 import ./ties { Ties }
@@ -9,12 +10,12 @@ import ./turnings
 import ./words { Span }
 
 // "Turn left into Mill Lane, then right into Middle Row" has two clauses.
-pub data Clause { span: Span, direction: Direction, ties: Ties }
+pub data Clause { span: Span, direction: Direction, spans: Spans, ties: Ties }
 
 // The same clause, over just this span. `tokens` include all of those in it.
 fn Clause.within(take self, text: Str, tokens: [Token], span: Span) -> Clause {
-  is_plain = ties.is_plain(@direction, text, tokens, span)
-  Clause { span, direction: @direction, ties: Ties { ..@ties, is_plain } }
+  is_plain = ties.is_plain(@direction, @spans, text, tokens, span)
+  Clause { ..self, span, ties: Ties { ..@ties, is_plain } }
 }
 
 // Whether these words only say which turning is meant, as "at the end" and "at the next corner" do.
@@ -50,15 +51,27 @@ type Draft {
   turns_round: Bool = false,
 }
 
-fn Draft.read(self, text: Str, tokens: [Token]) -> Direction {
-  direction = directions.read(text, tokens[@first..@end], @at - @first, @phrase, @is_run_on)
-  Direction { ..direction, turns_round: @turns_round }
+fn Draft.read(self, text: Str, tokens: [Token]) -> (Direction, Spans) {
+  (direction, spans) = reader.read(text, tokens[@first..@end], @at - @first, @phrase, @is_run_on)
+  (Direction { ..direction, turns_round: @turns_round }, spans)
+}
+
+fn Draft.direction(self, text: Str, tokens: [Token]) -> Direction { @read(text, tokens).0 }
+
+fn Draft.is_way_back(
+  self,
+  text: Str,
+  tokens: [Token],
+  turns_round: fn(Direction, Span) -> Bool,
+) -> Bool {
+  (direction, spans) = @read(text, tokens)
+  turns_round(direction, spans.cue)
 }
 
 fn Draft.clause(self, text: Str, tokens: [Token], span: Span) -> Clause {
-  direction = @read(text, tokens)
-  found = ties.find(direction, tokens[@first..@end], @at - @first, @phrase)
-  Clause { span, direction, ties: found }.within(text, tokens, span)
+  (direction, spans) = @read(text, tokens)
+  found = ties.find(direction, spans, tokens[@first..@end], @at - @first, @phrase)
+  Clause { span, direction, spans, ties: found }.within(text, tokens, span)
 }
 
 // Whether only "and" parts its cue from a street's name, as in "into West Street and walk back".
@@ -88,12 +101,12 @@ fn joined_drafts(
   map: StreetMap,
   text: Str,
   tokens: [Token],
-  turns_round: fn(Direction) -> Bool,
+  turns_round: fn(Direction, Span) -> Bool,
 ) -> List<Draft> {
   var kept = List<Draft>()
   for cut in drafts(tokens) {
     var draft = cut
-    var before = kept.last()?.read(text, tokens)
+    var before = kept.last()?.direction(text, tokens)
 
     // "Into Mill Lane, cobbled for 50 m, and walk 100 m" is one leg.
     if edit before is some(leg) and leg.is_stop_inferred and tokens[draft.at - 1].word == "and" {
@@ -102,20 +115,20 @@ fn joined_drafts(
 
     // "Turn left into West Street and walk back" is one order, which only says "back" elsewhere.
     runs_on =
-      draft.runs_on(tokens) and before?.is_continued_by(map, draft.read(text, tokens)) == true
+      draft.runs_on(tokens) and before?.is_continued_by(map, draft.direction(text, tokens)) == true
     if runs_on { (draft.phrase.cue, draft.is_run_on) = (:onward, true) }
     if not runs_on or before?.cue.is_turn() == true {
-      draft.turns_round = turns_round(draft.read(text, tokens))
+      draft.turns_round = draft.is_way_back(text, tokens, turns_round)
     }
 
-    direction = draft.read(text, tokens)
+    direction = draft.direction(text, tokens)
     is_move = orders.moves_walker(direction, tokens[draft.at..draft.end], draft.phrase)
     if is_move and before?.is_continued_by(map, direction) != true {
       kept.push(if kept.is_empty() { Draft { ..draft, first: 0 } } else { draft })
     } else if not kept.is_empty() {
       edit last = kept[kept.size - 1]
       last.end = draft.end
-      last.turns_round = turns_round(last.read(text, tokens))
+      last.turns_round = last.is_way_back(text, tokens, turns_round)
     }
   }
 
@@ -123,12 +136,13 @@ fn joined_drafts(
 }
 
 // The clauses of a direction, or none for a story. Only connectives lie between them.
-// `turns_round` picks out those that mean "turn back" in other words.
+// `turns_round` picks out those that mean "turn back" in other words, by what they say and where
+// their cues are.
 pub fn split(
   map: StreetMap,
   text: Str,
   sentence: Sentence,
-  turns_round: fn(Direction) -> Bool,
+  turns_round: fn(Direction, Span) -> Bool,
 ) -> List<Clause> {
   tokens = sentence.tokens
   kept = joined_drafts(map, text, tokens, turns_round)
@@ -143,11 +157,8 @@ pub fn split(
 
     var clause = draft.clause(text, tokens, Span { start, end })
     if index + 1 < kept.size {
-      clause.direction.passes = directions.passed_on_leg(
-        tokens[draft.first..draft.end],
-        draft.at - draft.first,
-        draft.phrase,
-      )
+      clause.direction.passes =
+        reader.passed_on_leg(tokens[draft.first..draft.end], draft.at - draft.first, draft.phrase)
     }
 
     clause
@@ -173,7 +184,8 @@ pub fn part_bare_end(text: Str, tokens: [Token], whole: Clause) -> (Clause, Clau
       (all[first - 1], Draft { ..all[index], first: all[first].first, end: tokens.size })
     start = tokens[draft.first].span.start
     bare = draft.clause(text, tokens, Span { ..whole.span, start })
-    if bare.direction.has_way() or whole.direction.correctable().any(span => span.end > start) {
+    if bare.direction.has_way()
+        or ties.correctable(whole.direction, whole.spans).any(span => span.end > start) {
       continue
     }
 

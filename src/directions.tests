@@ -1,6 +1,7 @@
 import ./clauses { Clause }
 import ./streets { StreetMap }
 import ./town
+import ./sentences
 
 fn Direction.summary(self, map: StreetMap) -> Text {
   var parts: List<Text> = [
@@ -22,7 +23,7 @@ fn Direction.summary(self, map: StreetMap) -> Text {
 }
 
 fn clauses_of(text: Str) -> List<Clause> {
-  clauses.split(town.map(), text, sentences.split(town.map(), text)[0], _ => false)
+  clauses.split(town.map(), text, sentences.split(town.map(), text)[0], (_, _) => false)
 }
 
 fn says(text: Str) -> Text {

@@ -128,12 +128,18 @@ fn orders(map: StreetMap, all: [Section]) -> List<Order> {
   var found = List<Order>()
   for section in 1..all.size {
     for sentence in all[section].sentences {
-      cut = clauses.split(map, all[section].text, sentence, said => said.may_turn_round())
+      cut = clauses.split(map, all[section].text, sentence, (said, _) => said.may_turn_round())
       is_tentative = cut.any(clause => clause.direction.turns_round)
-        and clauses.split(map, all[section].text, sentence, _ => false).is_empty()
+        and clauses.split(map, all[section].text, sentence, (_, _) => false).is_empty()
       for at, clause in cut {
         direction = Direction { ..clause.direction, turns_round: false }
-        found.push(Order { direction, section, is_mid_sentence: at > 0, is_tentative })
+        found.push(Order {
+          direction,
+          section,
+          cue_start: clause.spans.cue.start,
+          is_mid_sentence: at > 0,
+          is_tentative,
+        })
       }
     }
   }
@@ -141,7 +147,11 @@ fn orders(map: StreetMap, all: [Section]) -> List<Order> {
   found
 }
 
-fn passages(map: StreetMap, section: Section, turns_round: fn(Direction) -> Bool) -> List<Passage> {
+fn passages(
+  map: StreetMap,
+  section: Section,
+  turns_round: fn(Direction, Span) -> Bool,
+) -> List<Passage> {
   text = section.text
   var found = List<Passage>(), end = 0, line = section.line
   for sentence in section.sentences {
@@ -226,7 +236,7 @@ fn split_closing(edit last: Step) -> List<Passage> {
 fn assemble(map: StreetMap, all: [Section]) -> Guide {
   var opening = List<Passage>(), steps = List<Step>(), gap = ""
   for section in all {
-    found = passages(map, section, said => section.ways_back.has(said.phrase.start))
+    found = passages(map, section, (_, cue) => section.ways_back.has(cue.start))
     end = found.last().map(last => last.offset + last.text.size) else 0
     if section.marker is some(marker) {
       if steps.last()?.marker.number is some(last) and marker.number < last {
@@ -275,9 +285,7 @@ pub fn read_steps(map: StreetMap, text: Str, steps: [Item], rounding: Rounding =
 
   // The ways back from side trips can only be found once the start is known, and each begins a leg.
   ways_back = side_trips.ways_back(map, guide.start.corner, orders(map, all))
-  for order in ways_back {
-    all[order.section].ways_back.add(order.direction.phrase.start)
-  }
+  for order in ways_back { all[order.section].ways_back.add(order.cue_start) }
 
   if not ways_back.is_empty() { guide = assemble(map, all) }
   straight_on.tie(map, all[1..].map(section => section.text[..]), edit guide)
@@ -288,5 +296,5 @@ pub fn read_steps(map: StreetMap, text: Str, steps: [Item], rounding: Rounding =
 // round, so all that might are taken for directions.
 pub fn skim(map: StreetMap, text: Str) -> List<Passage> {
   sections(map, text, numbering.steps(map, text))
-    .flat_map(section => passages(map, section, said => said.may_turn_round()))
+    .flat_map(section => passages(map, section, (said, _) => said.may_turn_round()))
 }

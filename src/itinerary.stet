@@ -6,7 +6,6 @@ import ./rounding { Rounding, is_rounded, round_off }
 import ./splice { Spliced }
 import ./streets { Move, Named, PlaceId, StreetMap, heading_of }
 import ./tracing { Trace }
-import ./words { Span }
 
 // A leg walks moves[first..end]. Only the first has no turn.
 pub data Course { first: Int, end: Int, turn: Turn? }
@@ -226,9 +225,6 @@ fn as_told(map: StreetMap, guide: Guide, moves: [Move], leg: Leg) -> Direction {
     } else {
       :compass(map.heading(first).compass())
     },
-    phrase: Span { start: 0, end: 0 },
-    count: none,
-    says_back: false,
     street: first.street,
     destination: destination(map, moves, leg.course),
   }

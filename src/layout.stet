@@ -182,9 +182,9 @@ fn Layout.add_direction(
   @is_mid_leg = passage.leg_part + 1 < revision.guide.legs[passage.leg].parts
   if part is some(index) and legs[index].keeps_words {
     text = if passage.is_direction() {
-      wording.corrected(revision, index, passage, clause.direction)
+      wording.corrected(revision, index, passage, clause)
     } else {
-      wording.corrected_straight_on(revision, index, passage, clause.direction)
+      wording.corrected_straight_on(revision, index, passage, clause)
     }
 
     @add_own_words(revision, index, passage, text, is_unfinished)

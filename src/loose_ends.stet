@@ -1,6 +1,8 @@
 // Finds the words of a way to go that no leg uses, in a story or at either end of a direction.
+import ./clauses { Clause }
 import ./directions { Direction }
 import ./distances { Distance }
+import ./reader
 import ./sentences { Token }
 import ./streets { PlaceId, StreetId }
 import ./tracing
@@ -86,8 +88,9 @@ fn in_lead(direction: Direction, lead: [Token], before: Direction?) -> List<Sign
 }
 
 // `tokens` are the words that the direction was read from, and `before` is the leg before it.
-pub fn in_direction(direction: Direction, tokens: [Token], before: Direction?) -> List<Sign> {
-  cue = tokens.find_where(token => direction.phrase.has(token.span)) else panic("it has a cue")
+pub fn in_direction(clause: Clause, tokens: [Token], before: Direction?) -> List<Sign> {
+  direction = clause.direction
+  cue = tokens.find_where(token => clause.spans.cue.has(token.span)) else panic("it has a cue")
   var found = in_lead(direction, tokens[..cue + 1], before), has_street = false, has_end = false
   for phrase in phrases(tokens[cue..]) {
     // The reader may give the leg the figure in "then north along Mill Lane for 90 m", but that's
@@ -114,7 +117,7 @@ pub fn in_direction(direction: Direction, tokens: [Token], before: Direction?) -
       if direction.destination == named { has_end = true }
     }
 
-    if directions.leg_distance(phrase) is some(figure) and direction.approach != figure {
+    if reader.leg_distance(phrase) is some(figure) and direction.approach != figure {
       has_end = true
     }
   }

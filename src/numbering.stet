@@ -5,7 +5,7 @@ import ./directions { Direction }
 import ./distances
 import ./sentences
 import ./streets { StreetMap }
-import ./words
+import ./words { Span }
 
 // The text around a step's number, as in "Step 3: ".
 pub data Marker { prefix: Text, number: Int, suffix: Text }
@@ -83,7 +83,7 @@ pub fn Item.first_direction(
   self,
   map: StreetMap,
   text: Str,
-  turns_round: fn(Direction) -> Bool,
+  turns_round: fn(Direction, Span) -> Bool,
 ) -> Int? {
   body = text[@body..@end]
   sentences.split(map, body)
@@ -102,7 +102,7 @@ type Reader {
 }
 
 fn Reader.first_direction(self, item: Item) -> Int? {
-  item.first_direction(@map, @text, _ => false)
+  item.first_direction(@map, @text, (_, _) => false)
 }
 
 fn Reader.close_list(edit self) {

@@ -68,7 +68,7 @@ fn has_twin(revision: Revision, leg: Leg) -> Bool {
   if twins.is_empty() { return false }
   text = wording.fresh(revision, leg)
   sentences.split(map, text, revision.rounding)
-    .flat_map(sentence => clauses.split(map, text, sentence, _ => false))
+    .flat_map(sentence => clauses.split(map, text, sentence, (_, _) => false))
     .flat_map(clause => tracing.ways(map, clause.direction, none, own.from, arrival))
     .any(way => twins.has(way.first))
 }

@@ -1,8 +1,8 @@
 // Tells the author what changed, and which steps to read over.
 import ./asides
 import ./bearings
+import ./clauses { Clause }
 import ./cues
-import ./directions { Direction }
 import ./distances { show }
 import ./figures
 import ./guide { Passage }
@@ -28,7 +28,7 @@ pub table Doubt | advice: Str {
 // Whether it says something like "on your left", apart from a direction's own turn.
 fn has_sides(passage: Passage) -> Bool {
   for at, token in passage.tokens {
-    if passage.instruction()?.direction.phrase is some(cue) and cue.has(token.span) { continue }
+    if passage.instruction()?.spans.cue is some(cue) and cue.has(token.span) { continue }
 
     is_noun = at > 0 and passage.tokens[at - 1].is_one_of("your the look")
     if token.is_one_of("ahead behind") or (is_noun and token.is_one_of("left right")) {
@@ -47,16 +47,16 @@ fn is_closed(revision: Revision, named: Named) -> Bool {
 
 // The proofreading skips the same words as the first reading did. So this looks for any that could
 // send a visitor off the leg: another street to go along, or a compass point that it doesn't take.
-fn has_unread_way(revision: Revision, passage: Passage, direction: Direction) -> Bool {
+fn has_unread_way(revision: Revision, passage: Passage, clause: Clause) -> Bool {
   first = revision.trace.leg(passage.leg)[0]
   for at, token in passage.tokens {
     some(:street(street)) = token.name() else continue
-    if street == first.street or token.span.start < direction.phrase.start { continue }
+    if street == first.street or token.span.start < clause.spans.cue.start { continue }
     link = passage.tokens[..at].last_where(before => before.word != "the")
     if link?.is_one_of("into onto along down up via") == true { return true }
   }
 
-  bearings.mentions(direction, passage.tokens).any(mention => {
+  bearings.mentions(clause.direction, clause.spans.cue, passage.tokens).any(mention => {
     not mention.is_bearing and not mention.compass.fits(revision.map.heading(first))
   })
 }
@@ -65,7 +65,7 @@ fn has_unread_way(revision: Revision, passage: Passage, direction: Direction) ->
 // for 90 m". Only a direction's figures are used, and not those of a bare "go straight on".
 pub fn has_unread_figure(passage: Passage) -> Bool {
   (tokens, own) = (passage.tokens, passage.direction())
-  cue = tokens.find_where(token => own?.direction.phrase.has(token.span) == true)
+  cue = tokens.find_where(token => own?.spans.cue.has(token.span) == true)
   for at, token in tokens {
     figure = token.distance() else continue
     link = tokens[..at].last_where(word => not word.is_one_of("about roughly around some"))
@@ -83,7 +83,7 @@ fn misreadings(revision: Revision, passage: Passage) -> List<Doubt> {
   var found = List<Doubt>()
   if has_unread_figure(passage) { found.push(:unread_figure) }
   if passage.instruction() is some(clause) {
-    if has_unread_way(revision, passage, clause.direction) { found.push(:unread_way) }
+    if has_unread_way(revision, passage, clause) { found.push(:unread_way) }
     return found
   }
 

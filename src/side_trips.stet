@@ -9,6 +9,7 @@ import ./tracing { Way }
 pub data Order {
   direction: Direction,
   section: Int,
+  cue_start: Int,  // In that section's text.
   is_mid_sentence: Bool,
   is_tentative: Bool,  // Its sentence is a story, unless it turns the walker round.
 }

@@ -37,9 +37,7 @@ fn mentions(passage: Passage) -> List<(Wording, List<Named>)> {
   tokens = passage.tokens
   var found = List<(Wording, List<Named>)>()
   for at, token in tokens {
-    if passage.direction() is some(clause) and token.span.start >= clause.direction.phrase.start {
-      break
-    }
+    if passage.direction() is some(clause) and token.span.start >= clause.spans.cue.start { break }
 
     if token.word != "start" or tokens.get(at + 1)?.word != "at" { continue }
     is_order =

@@ -26,7 +26,7 @@ pub data LeadIn {
 fn mentions(passage: Passage) -> List<Span> {
   var found = List<Span>()
   for at, token in passage.tokens {
-    is_own = passage.direction()?.direction.phrase.has(token.span) == true
+    is_own = passage.direction()?.spans.cue.has(token.span) == true
     if not is_own and cues.phrase(passage.tokens[at..])?.cue == :side(:ahead) {
       found.push(token.span)
     }
@@ -123,8 +123,7 @@ fn find_openings(edit walk: Guide) {
 // crossroads, go straight on" would, and the leg's own direction could come after that turn.
 fn can_take_turn(passage: Passage, bare: Clause, own: Direction) -> Bool {
   rest = passage.tokens.filter(
-    token => not bare.direction.phrase.has(token.span)
-      and not token.is_one_of("{cues.connectives} here")
+    token => not bare.spans.cue.has(token.span) and not token.is_one_of("{cues.connectives} here")
   )
   is_spot = rest.is_empty() or (rest[0].word == "at" and rest.size <= 4)
   is_spot
@@ -175,7 +174,7 @@ fn find_shared_words(is_straight: [Bool], edit walk: Guide) {
       clause = passage.direction() else continue
       if passage.leg_part > 0 or is_straight[passage.leg] { continue }
       walk.legs[passage.leg].shares_words =
-        mentions(passage).any(span => span.start < clause.direction.phrase.start)
+        mentions(passage).any(span => span.start < clause.spans.cue.start)
     }
   }
 }

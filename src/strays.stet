@@ -70,13 +70,13 @@ pub fn find(map: StreetMap, text: Str) -> Problem? {
   for at, item in all {
     if item.start > first.start
         and is_out_of_line(item.marker, first.marker)
-        and item.first_direction(map, text, said => said.may_turn_round()) == 0
+        and item.first_direction(map, text, (said, _) => said.may_turn_round()) == 0
         and not ends_sentence(map, text, all[at - 1], item, steps) {
       suspects.push(item)
     }
   }
 
-  plain: Item? = suspects.first_where(item => item.first_direction(map, text, _ => false) == 0)
+  plain: Item? = suspects.first_where(item => item.first_direction(map, text, (_, _) => false) == 0)
   stray = try (plain else first_way_back(map, text, steps, suspects))
   Problem {
     line: stray.line,

@@ -1,8 +1,9 @@
 // Guesses what stories are about when they name no place, as in "It was paid for by a brewer".
-import ./directions { Direction }
 import ./guide { Passage, Step }
+import ./reader
 import ./revision { Revision }
 import ./streets { Named }
+import ./words { Span }
 
 // A bare "go straight on" leads nowhere new, so the stories carry on past it.
 fn leading_stories(passages: [Passage]) -> [Passage] {
@@ -25,13 +26,13 @@ fn opens_with_place(steps: [Step]) -> Bool {
 }
 
 // The last sight that the direction names on its leg, unless that only says where the leg begins.
-fn last_sight(revision: Revision, passage: Passage, direction: Direction) -> Named? {
+fn last_sight(revision: Revision, passage: Passage, cue: Span) -> Named? {
   moves = revision.trace.leg(passage.leg)
   for at, token in reverse passage.tokens {
     some(:place(id)) = token.name() else continue
     place = revision.map.places[id]
     counts = if place.corner == moves[0].from {
-      not direction.is_from(passage.tokens, at)
+      not reader.is_origin(passage.tokens, at, cue)
     } else {
       moves.any(move => move.to == place.corner)
     }
@@ -45,16 +46,17 @@ fn last_sight(revision: Revision, passage: Passage, direction: Direction) -> Nam
 // What the stories between the direction at `at` and the next one are taken to be about. They may
 // run on into the `later` steps.
 pub fn implied(revision: Revision, step: Step, at: Int, later: [Step]) -> Named? {
-  direction = (try step.passages[at].instruction()).direction
+  clause = try step.passages[at].instruction()
+  destination = clause.direction.destination
   rest = step.passages[at + 1..]
   stories = leading_stories(rest)
   if names_a_place(stories) { return none }
 
   is_named_later = stories.size == rest.size and opens_with_place(later)
-  if direction.destination is some(:place(_)) {
+  if destination is some(:place(_)) {
     // The stories in its own step are about the destination, whatever a later step goes on to.
-    return if stories.is_empty() and is_named_later { none } else { direction.destination }
+    return if stories.is_empty() and is_named_later { none } else { destination }
   }
 
-  if is_named_later { none } else { last_sight(revision, step.passages[at], direction) }
+  if is_named_later { none } else { last_sight(revision, step.passages[at], clause.spans.cue) }
 }

@@ -2,6 +2,7 @@
 // corrected in place, but any other word may tie it to the walk as it was.
 import ./cues { Phrase }
 import ./directions { Direction }
+import ./reader { Spans }
 import ./sentences { Token, token_before }
 import ./turnings
 import ./words { Span }
@@ -39,6 +40,17 @@ pub fn Ties.turns_by_cue_alone(self, direction: Direction) -> Bool {
   direction.cue != :onward and not @describes_return
 }
 
+// The words that can be corrected in place.
+pub fn correctable(direction: Direction, spans: Spans) -> List<Span> {
+  [
+    some(spans.cue),
+    spans.approach,
+    spans.count,
+    spans.destination,
+    direction.distance?.number,
+  ].filter_map(span => span)
+}
+
 const stock_words = "turn bear veer go keep head take follow continue walk carry on straight ahead "
   + "left right sharp slightly back north south east west along into onto down up it for about "
   + "another a further to until you reach as far the junction corner with of and then at after "
@@ -46,8 +58,14 @@ const stock_words = "turn bear veer go keep head take follow continue walk carry
 
 // Whether the clause that takes up this span has only stock words. A count is stock however it's
 // worded.
-pub fn is_plain(direction: Direction, text: Str, tokens: [Token], span: Span) -> Bool {
-  count = direction.count.map(_ => direction.count_words else direction.phrase)
+pub fn is_plain(
+  direction: Direction,
+  spans: Spans,
+  text: Str,
+  tokens: [Token],
+  span: Span,
+) -> Bool {
+  count = direction.count.map(_ => spans.count else spans.cue)
   not span.of(text).has('[') and tokens.filter(token => span.has(token.span)).all(token => {
     token.meaning is not :word or token.is_one_of(stock_words) or count?.has(token.span) == true
   })
@@ -104,9 +122,9 @@ fn has_unread_count(tokens: [Token], at: Int, phrase: Phrase) -> Bool {
 
 // A count in the cue goes when the cue is corrected. Any other has to be cut out, as a distance
 // has.
-fn measures_approach(direction: Direction, phrase: Phrase) -> Bool {
-  (direction.approach is not none and direction.approach_words is none)
-    or (direction.count is not none and phrase.count is none and direction.count_words is none)
+fn measures_approach(direction: Direction, spans: Spans, phrase: Phrase) -> Bool {
+  (direction.approach is not none and spans.approach is none)
+    or (direction.count is not none and phrase.count is none and spans.count is none)
 }
 
 const on_the_way = "past passing over across through under whole length"
@@ -114,9 +132,9 @@ const start_words = "at by off from opposite after before beside {on_the_way}"
 const end_words = "to until till far reach end finish arrive {on_the_way}"
 
 // Takes in the word at `at`, which is none of those that can be corrected.
-fn Ties.add_word(edit self, direction: Direction, tokens: [Token], at: Int) {
+fn Ties.add_word(edit self, direction: Direction, cue: Span, tokens: [Token], at: Int) {
   token = tokens[at]
-  is_lead = token.span.start < direction.phrase.start
+  is_lead = token.span.start < cue.start
   is_place = token.name() is some(:place(_))
   if is_lead or is_place or token.is_one_of(start_words) { @describes_start = true }
   if not is_lead and (is_place or token.is_one_of(end_words)) { @describes_end = true }
@@ -133,20 +151,20 @@ fn Ties.add_word(edit self, direction: Direction, tokens: [Token], at: Int) {
 }
 
 // `tokens` are the words that the direction was read from, and its cue is at `at`.
-pub fn find(direction: Direction, tokens: [Token], at: Int, phrase: Phrase) -> Ties {
-  passes_street = not directions.passed_on_leg(tokens, at, phrase).is_empty()
+pub fn find(direction: Direction, spans: Spans, tokens: [Token], at: Int, phrase: Phrase) -> Ties {
+  passes_street = not reader.passed_on_leg(tokens, at, phrase).is_empty()
   var found = Ties {
     describes_start: passes_street or direction.cue is :compass(_),
     describes_end: passes_street,
     describes_approach: has_unread_count(tokens, at, phrase),
-    measures_approach: measures_approach(direction, phrase),
+    measures_approach: measures_approach(direction, spans, phrase),
     opens_with_order: opens_with_order(tokens[..at]),
   }
 
-  correctable = direction.correctable()
+  corrected = correctable(direction, spans)
   for position, token in tokens {
-    if not correctable.any(span => span.has(token.span)) {
-      found.add_word(direction, tokens, position)
+    if not corrected.any(span => span.has(token.span)) {
+      found.add_word(direction, spans.cue, tokens, position)
     }
   }
 

@@ -83,7 +83,7 @@ pub fn find(map: StreetMap, passages: [Passage], route: [Move]?) -> Problem? {
     passage = passages[at]
     if passage.direction() is some(clause) {
       direction = clause.direction
-      signs.extend(loose_ends.in_direction(direction, passage.tokens, leg).map(sign => (at, sign)))
+      signs.extend(loose_ends.in_direction(clause, passage.tokens, leg).map(sign => (at, sign)))
       if edit leg is some(open) and open.goes_on_with(map, direction) {
         open.add(direction)
       } else {

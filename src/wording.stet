@@ -1,6 +1,6 @@
 // Words for the revised legs: new sentences, and corrections to the author's.
 import unicode
-import ./directions { Direction }
+import ./clauses { Clause }
 import ./distances { Distance }
 import ./guide { Passage }
 import ./itinerary { Leg, follows_on }
@@ -73,23 +73,18 @@ pub fn fresh(revision: Revision, leg: Leg) -> Text {
 }
 
 // Replaces the author's turn, or puts one before "follow" or "head north".
-fn turn_edits(
-  revision: Revision,
-  index: Int,
-  passage: Passage,
-  direction: Direction,
-) -> List<Edit> {
+fn turn_edits(revision: Revision, index: Int, passage: Passage, clause: Clause) -> List<Edit> {
   turn = revision.itinerary.legs[index].course.turn else return []
-  said =
-    passage.text[direction.phrase.start - passage.offset..direction.phrase.end - passage.offset]
-  is_turn = direction.cue is :side(_)
-    or (direction.cue == :back and revision.trace.turns_round(passage.leg))
+  cue = clause.spans.cue
+  said = passage.text[cue.start - passage.offset..cue.end - passage.offset]
+  is_turn = clause.direction.cue is :side(_)
+    or (clause.direction.cue == :back and revision.trace.turns_round(passage.leg))
   if not is_turn and turn == :straight { return [] }
 
   order: Text = if is_turn { turn.phrase } else { "{turn.phrase} and {said.lower_ascii()}" }
-  var edits: List<Edit> = [Edit { span: direction.phrase, text: cased_like(said, order) }]
-  if is_turn and direction.link is some(span) {
-    space = if span.start == direction.phrase.end { " " } else { "" }
+  var edits: List<Edit> = [Edit { span: cue, text: cased_like(said, order) }]
+  if is_turn and clause.spans.link is some(span) {
+    space = if span.start == cue.end { " " } else { "" }
     edits.push(Edit { span, text: space + link(revision, revision.itinerary.legs[index]) })
   }
 
@@ -97,23 +92,18 @@ fn turn_edits(
 }
 
 // Corrects how the leg begins, if the walker now comes to it by another way.
-fn opening_edits(
-  revision: Revision,
-  index: Int,
-  passage: Passage,
-  direction: Direction,
-) -> List<Edit> {
+fn opening_edits(revision: Revision, index: Int, passage: Passage, clause: Clause) -> List<Edit> {
   legs = revision.itinerary.legs
   if index == 0 or follows_on(legs, index) { return [] }
 
   var edits = List<Edit>()
-  for span in [direction.approach_words, direction.count_words].filter_map(span => span) {
+  for span in [clause.spans.approach, clause.spans.count].filter_map(span => span) {
     edits.push(Edit { span, text: "" })
   }
 
   is_turned_already = revision.guide.legs[passage.leg].turns_in_lead_in()
-  if (legs[index].arrives_anew and not is_turned_already) or direction.count is not none {
-    edits.append(turn_edits(revision, index, passage, direction))
+  if (legs[index].arrives_anew and not is_turned_already) or clause.direction.count is not none {
+    edits.append(turn_edits(revision, index, passage, clause))
   }
 
   edits
@@ -134,19 +124,14 @@ fn before_stop(text: Str) -> Int {
 }
 
 // Every leg shows its length in whole metres, so that a reader can add them up.
-fn distance_edits(
-  revision: Revision,
-  index: Int,
-  passage: Passage,
-  direction: Direction,
-) -> List<Edit> {
+fn distance_edits(revision: Revision, index: Int, passage: Passage, clause: Clause) -> List<Edit> {
   leg = revision.itinerary.legs[index]
-  if direction.distance is some(stated) and stated.is_exact {
+  if clause.direction.distance is some(stated) and stated.is_exact {
     if stated.metres == leg.metres { return [] }
     return restated(passage, stated, leg.metres)
   }
 
-  is_given_by_next = direction.distance is none
+  is_given_by_next = clause.direction.distance is none
     and follows_on(revision.itinerary.legs, index + 1)
     and tracing.stated_distance(revision.guide, passage.leg)?.is_exact == true
 
@@ -156,24 +141,24 @@ fn distance_edits(
 }
 
 // Replaces the destination if the leg now stops short of it.
-fn destination_edit(revision: Revision, index: Int, direction: Direction) -> Edit? {
-  span = try direction.destination_words
+fn destination_edit(revision: Revision, index: Int, clause: Clause) -> Edit? {
+  span = try clause.spans.destination
   leg = revision.itinerary.legs[index]
   moves = revision.moves_of(leg)
-  if revision.map.is_at(moves[moves.size - 1].to, try direction.destination) { return none }
+  if revision.map.is_at(moves[moves.size - 1].to, try clause.direction.destination) { return none }
   if destination(revision, leg) is some(name) { return Edit { span, text: "to {name}" } }
   Edit { span: Span { ..span, start: span.start - 1 }, text: "" }
 }
 
 // One of the author's passages for the leg at `index`, with its turn, distance and end corrected.
-pub fn corrected(revision: Revision, index: Int, passage: Passage, direction: Direction) -> Text {
+pub fn corrected(revision: Revision, index: Int, passage: Passage, clause: Clause) -> Text {
   var edits = List<Edit>()
-  if passage.leg_part == 0 { edits = opening_edits(revision, index, passage, direction) }
+  if passage.leg_part == 0 { edits = opening_edits(revision, index, passage, clause) }
   if passage.leg_part == revision.guide.legs[passage.leg].parts - 1 {
-    edits.append(distance_edits(revision, index, passage, direction))
+    edits.append(distance_edits(revision, index, passage, clause))
   }
 
-  if destination_edit(revision, index, direction) is some(change) { edits.push(change) }
+  if destination_edit(revision, index, clause) is some(change) { edits.push(change) }
   edits.sort_by(change => change.span.start)
   cased_like(passage.text, apply(passage.text, edits, passage.offset))
 }
@@ -183,7 +168,7 @@ pub fn corrected_straight_on(
   revision: Revision,
   index: Int,
   passage: Passage,
-  bare: Direction,
+  bare: Clause,
 ) -> Text {
   if not revision.itinerary.legs[index].arrives_anew { return passage.text }
   apply(passage.text, turn_edits(revision, index, passage, bare), passage.offset)

@@ -9,9 +9,7 @@ fn legs_of(steps: Str, closures: Str) -> List<Text> {
     leg = found.itinerary.legs[index]
     if not leg.keeps_words { return fresh(found, leg) }
     own = passages.filter(passage => leg.source == passage.leg)
-    own
-      .filter_map(passage => corrected(found, index, passage, (try passage.direction()).direction))
-      .join(" ")
+    own.filter_map(passage => corrected(found, index, passage, try passage.direction())).join(" ")
   })
 }
 
