@@ -2,6 +2,7 @@
 import ./directions { Direction }
 import ./geometry { Turn, points_to }
 import ./guide { Guide }
+import ./penalties
 import ./rounding { Rounding, is_rounded, round_off }
 import ./splice { Spliced }
 import ./streets { Move, Named, PlaceId, StreetMap, heading_of }
@@ -202,7 +203,7 @@ fn authors_figure(guide: Guide, moves: [Move], leg: Leg) -> Int? {
 
   stated = try tracing.stated_distance(guide, try leg.source)
   measured = streets.length(moves[leg.course.first..leg.course.end])
-  is_near = tracing.distance_penalty(stated.metres, measured) is not none
+  is_near = penalties.for_distance(stated.metres, measured) is not none
   if stated.is_exact and is_near { Int(stated.metres) } else { none }
 }
 

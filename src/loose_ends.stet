@@ -2,10 +2,10 @@
 import ./clauses { Clause }
 import ./directions { Direction }
 import ./distances { Distance }
+import ./penalties
 import ./reader
 import ./sentences { Token }
 import ./streets { PlaceId, StreetId }
-import ./tracing
 
 // "Along Mill Lane", "90 m" or "to the Old Mill".
 pub type Sign = along(StreetId) | figure(Distance) | goal(PlaceId)
@@ -46,7 +46,7 @@ fn signs(phrase: [Token]) -> List<Sign> {
 pub fn in_story(tokens: [Token]) -> List<Sign> { phrases(tokens).flat_map(phrase => signs(phrase)) }
 
 fn is_near(figure: Distance, other: Distance) -> Bool {
-  tracing.distance_penalty(figure.metres, other.metres) is not none
+  penalties.for_distance(figure.metres, other.metres) is not none
 }
 
 // Whether a figure is the one that was read, or repeats it as in "180 m (200 yards)".

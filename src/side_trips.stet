@@ -79,7 +79,7 @@ fn Stretch.is_turned_by(self, map: StreetMap, leg: Direction, way: Way, next: Di
     has_walked =
       leg.says_where_to_stop() or next.approach is not none or next.says_where_it_begins()
     ahead: Move? = if has_walked { map.onward(way.last) } else { way.first }
-    if ahead is some(first) and tracing.follow(map, first).any(move => map.is_at(move.to, goal)) {
+    if ahead is some(first) and streets.follow(map, first).any(move => map.is_at(move.to, goal)) {
       return false
     }
 

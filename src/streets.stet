@@ -134,6 +134,19 @@ pub fn StreetMap.onward(self, move: Move) -> Move? {
   exits.min_by(exit => @heading(move).angle_to(@heading(exit)))
 }
 
+// The blocks that someone walks who follows a street, until it ends or starts another lap.
+pub fn follow(map: StreetMap, first: Move) -> List<Move> {
+  claim if is_block(map, first) { is_on_map(map, result) }
+
+  var moves = Set.of([first]), last = first
+  while map.onward(last) is some(next) and not moves.has(next) {
+    moves.add(next)
+    last = next
+  }
+
+  moves.keys()
+}
+
 // Names a corner as a visitor would know it. Returns none if it has only a label.
 pub fn StreetMap.corner_name(self, corner: CornerId) -> Text? {
   if @places.first_where(place => place.corner == corner) is some(place) { return place.name }

@@ -2,10 +2,12 @@
 // every reading is carried forward with a penalty for how badly it fits, and the best one wins.
 // But a leg with no distance ends at its first chance, however well a later one fits the figures.
 import unicode
+import ./departures
 import ./directions { Direction, Passed }
 import ./distances { Distance }
 import ./guide { Guide }
 import ./outlook { Fork }
+import ./penalties
 import ./problem { Problem }
 import ./rounding { Rounding, round_off }
 import ./streets { CornerId, Move, Named, StreetMap, is_block, is_on_map }
@@ -36,11 +38,6 @@ pub fn Trace.looks_back(self, map: StreetMap, guide: Guide, leg: Int) -> Bool {
     or @passes_on_approach(map, guide.legs[leg].direction, leg)
 }
 
-// Penalties are on the scale of a metre's error in a distance.
-const wrong_landmark = 1000
-const wrong_count = 5
-const loose_turn = 2
-
 // A leg's words allowed several ways out of a corner, and a reading took this one.
 type Guess { leg: Int, exit: Move }
 
@@ -60,114 +57,8 @@ spec fn begin_on_map(map: StreetMap, readings: [Reading]) -> Bool {
   every reading in readings { is_block(map, reading.first) }
 }
 
-// The blocks that someone walks who follows a street, until it ends or starts another lap.
-pub fn follow(map: StreetMap, first: Move) -> List<Move> {
-  claim if is_block(map, first) { is_on_map(map, result) }
-
-  var moves = Set.of([first]), last = first
-  while map.onward(last) is some(next) and not moves.has(next) {
-    moves.add(next)
-    last = next
-  }
-
-  moves.keys()
-}
-
-// The penalty for leaving by `exit`, or none if the direction rules that out.
-fn turn_penalty(map: StreetMap, direction: Direction, arrival: Move?, exit: Move) -> Int? {
-  if direction.street is some(street) and exit.street != street { return none }
-  heading = map.heading(exit)
-  cue = direction.meant_cue()
-  if cue is :compass(compass) {
-    if not compass.fits(heading) { return none }
-    if direction.calls_street_it and arrival is some(last) and last.street != exit.street {
-      return none
-    }
-
-    return if heading.compass() == compass { 0 } else { loose_turn }
-  }
-
-  // At the start, nothing says which way the walker faces.
-  arriving = arrival else return 0
-  is_onward = map.onward(arriving) == exit
-  side = map.turn(arriving, exit).side
-  if cue is :side(said) {
-    if side == said { return 0 }
-    fits = said.fits(map.heading(arriving), heading) or (said == :ahead and is_onward)
-    return if fits { loose_turn } else { none }
-  }
-
-  if exit.undoes(arriving) {
-    return if direction.says_back { 0 } else { none }
-  }
-
-  if direction.goes_to_street_end and direction.calls_street_it and exit.street != arriving.street {
-    return none
-  }
-
-  if is_onward {
-    return if direction.says_back { 1 } else { 0 }
-  }
-
-  if direction.street_side is some(said) and not said.fits(map.heading(arriving), heading) {
-    return none
-  }
-
-  if side == :ahead { 1 } else if direction.street is not none { 2 } else { none }
-}
-
-fn landmark_penalty(map: StreetMap, direction: Direction, corner: CornerId) -> Int {
-  direction.landmarks.count(named => not map.is_at(corner, named)) * wrong_landmark
-}
-
-// Whether the cue allows `exit`, though nobody who was looking out for it would stop there.
-fn is_strained(map: StreetMap, direction: Direction, arrival: Move, exit: Move) -> Bool {
-  match direction.meant_cue() {
-    :compass(compass) => not compass.is_near(map.heading(exit))
-    :side(:left | :right) => map.turn(arrival, exit) == :straight and map.onward(arrival) == exit
-    :side(:behind) => not exit.undoes(arrival)
-    :side(:ahead) | :back | :onward => false
-  }
-}
-
-fn departures(
-  map: StreetMap,
-  direction: Direction,
-  corner: CornerId,
-  arrival: Move?,
-) -> List<(Move, Int)> {
-  claim every departure in result { is_block(map, departure.0) }
-
-  // With no leg before it, nothing would lead past a street that's further on.
-  if arrival is none and direction.is_unnamed_turn() and direction.beyond.any(passed => {
-    passed.is_sure and not map.is_at(corner, :street(passed.street))
-  }) {
-    return []
-  }
-
-  misplaced = landmark_penalty(map, direction, corner)
-  map.corners[corner].exits.filter_map(exit => {
-    (exit, try turn_penalty(map, direction, arrival, exit) + misplaced)
-  })
-}
-
 pub fn stated_distance(guide: Guide, leg: Int) -> Distance? {
   guide.legs[leg].direction.distance_before(guide.legs.get(leg + 1)?.direction)
-}
-
-// An author may be out by a fifth, or by 15 m.
-pub fn distance_penalty(stated: Int, walked: Int) -> Int? {
-  error = (stated - walked).abs()
-  if error <= 15 or 5 * error <= walked { error } else { none }
-}
-
-// A figure that was rounded may be further out, if it's what the length rounds to.
-fn figure_penalty(figure: Int, rounding: Rounding, walked: Int) -> Int? {
-  if round_off(walked, rounding) == figure {
-    (figure - walked).abs()
-  } else {
-    distance_penalty(figure, walked)
-  }
 }
 
 // Whether there's a turning here that the next direction counts. "Take the second left" only counts
@@ -208,8 +99,8 @@ fn blocks_to(map: StreetMap, passed: Passed, moves: [Move]) -> Int? {
 // Whether there's a turning for `next` after this block, and not just a slight bend. At the very
 // street that's passed, only a way straight across it is beyond it.
 fn has_turning(map: StreetMap, next: Direction, last: Move, is_at_passed_street: Bool) -> Bool {
-  departures(map, next, last.to, last).any(((exit, _)) => {
-    not is_strained(map, next, last, exit)
+  departures.find(map, next, last.to, last).any(((exit, _)) => {
+    not departures.is_strained(map, next, last, exit)
       and (not is_at_passed_street
         or (not next.cue.is_turn() and map.turn(last, exit).side == :ahead))
   })
@@ -225,7 +116,8 @@ fn runs_to_end(map: StreetMap, leg: Direction, next: Direction?, moves: [Move]) 
     return false
   }
 
-  (next?.street else last.street) == last.street or onward_penalty(map, next, last) is not none
+  (next?.street else last.street) == last.street
+    or departures.onward_penalty(map, next, last) is not none
 }
 
 // Each way that a leg could end, after beginning with `first`.
@@ -234,7 +126,7 @@ fn endings(map: StreetMap, leg: Direction, next: Direction?, first: Move) -> Lis
 
   var found = List<Reading>(), walked = 0, chances_passed = 0, turnings = 0
   var unmet = leg.further_bearings()
-  moves = follow(map, first)
+  moves = streets.follow(map, first)
   (to_pass, must_end) = (streets_to_pass(map, leg, next, moves), runs_to_end(map, leg, next, moves))
 
   // Turnings only count once this many blocks have been walked.
@@ -266,13 +158,14 @@ fn endings(map: StreetMap, leg: Direction, next: Direction?, first: Move) -> Lis
     // With no distance to go by, a walker takes the first chance to go on.
     var penalty = chances_passed
     if leg.distance_before(next) is some(stated) {
-      penalty = figure_penalty(stated.metres, stated.rounding, walked) else continue
+      penalty = penalties.for_figure(stated.metres, stated.rounding, walked) else continue
     }
 
-    count_penalty = next?.count.map(count => (turnings - count.number).abs() * wrong_count) else 0
+    count_penalty =
+      next?.count.map(count => (turnings - count.number).abs() * penalties.wrong_count) else 0
     penalty += count_penalty
     found.push(Reading { earlier: none, first, last, size: at + 1, penalty, count_penalty })
-    can_go_on = next.map(direction => not departures(map, direction, last.to, last).is_empty())
+    can_go_on = next.map(direction => not departures.find(map, direction, last.to, last).is_empty())
     if can_go_on else true { chances_passed += 1 }
   }
 
@@ -292,17 +185,15 @@ pub fn ways(
   arrival: Move?,
 ) -> List<Way> {
   corner = arrival?.to else start
-  departures(map, leg, corner, arrival).flat_map(((first, _)) => {
-    var misfit = landmark_penalty(map, leg, corner)
-    if arrival is some(move) and is_strained(map, leg, move, first) { misfit += loose_turn }
+  departures.find(map, leg, corner, arrival).flat_map(((first, _)) => {
+    var misfit = departures.landmark_penalty(map, leg, corner)
+    if arrival is some(move) and departures.is_strained(map, leg, move, first) {
+      misfit += penalties.loose_turn
+    }
+
     endings(map, leg, next, first)
       .map(ending => Way { first, last: ending.last, misfit: misfit + ending.count_penalty })
   })
-}
-
-// The penalty for setting out on the next leg after this block, or none if that can't be done.
-fn onward_penalty(map: StreetMap, next: Direction?, last: Move) -> Int? {
-  departures(map, next else return 0, last.to, last).map(((_, penalty)) => penalty).min()
 }
 
 // Whether rounding the leg along `moves` could lead a walker to another corner, from which
@@ -319,26 +210,26 @@ pub fn could_mislead(
   (own_first, own_last) = (moves[0], moves[moves.size - 1])
   figure = round_off(streets.length(moves), rounding)
   error = (figure - streets.length(moves)).abs()
-  exits = departures(map, leg, own_first.from, arrival)
+  exits = departures.find(map, leg, own_first.from, arrival)
   (_, own_penalty) = exits.first_where(((exit, _)) => exit == own_first) else return true
-  own_onward = onward_penalty(map, next, own_last) else return true
+  own_onward = departures.onward_penalty(map, next, own_last) else return true
   for (first, penalty) in exits {
     if penalty > own_penalty { continue }
     var walked = 0
-    for last in follow(map, first) {
+    for last in streets.follow(map, first) {
       walked += last.metres
       is_rival = if first == own_first {
         last != own_last and (figure - walked).abs() <= error
       } else {
-        figure_penalty(figure, rounding, walked) is not none
+        penalties.for_figure(figure, rounding, walked) is not none
       }
 
       if not is_rival or (leg.destination is some(named) and not map.is_at(last.to, named)) {
         continue
       }
 
-      onward = onward_penalty(map, next, last) else continue
-      if onward - own_onward < wrong_landmark / 2 { return true }
+      onward = departures.onward_penalty(map, next, last) else continue
+      if onward - own_onward < penalties.landmark_gap { return true }
     }
   }
 
@@ -361,7 +252,7 @@ fn first_chance(take found: List<Reading>, prospects: Prospects) -> List<Reading
 fn Reading.moves(self, map: StreetMap) -> List<Move> {
   claim if is_block(map, @first) { is_on_map(map, result) }
 
-  follow(map, @first)[..@size]
+  streets.follow(map, @first)[..@size]
 }
 
 // `layers` has the readings of each leg before this reading's last.
@@ -399,9 +290,9 @@ fn Reading.has_same_route(self, other: Reading, map: StreetMap, layers: [List<Re
 }
 
 // The leg at which two readings part because its words don't say which way to go. A few metres in
-// a rounded distance are no reason to prefer either.
+// a rounded distance are no reason to prefer either, but a landmark is.
 fn Reading.parts_by_guess(self, other: Reading) -> Int? {
-  if (@penalty - other.penalty).abs() >= wrong_landmark / 2 { return none }
+  if (@penalty - other.penalty).abs() >= penalties.landmark_gap { return none }
   for at, mine in @guesses {
     theirs = try other.guesses.get(at)
     if mine == theirs { continue }
@@ -457,7 +348,7 @@ fn next_layer(
   for index, (corner, before) in positions(guide, layers) {
     invariant every _, reading in best { is_block(map, reading.first) }
 
-    exits = departures(map, direction, corner, before?.last)
+    exits = departures.find(map, direction, corner, before?.last)
     for (first, penalty) in exits {
       var guesses: List<Guess> = before?.guesses else []
       if exits.count(((_, other)) => other == penalty) > 1 {
@@ -493,10 +384,11 @@ fn explain(map: StreetMap, guide: Guide, layers: [List<Reading>]) -> Text {
   direction = guide.legs[layers.size].direction
   places = positions(guide, layers)
   for (corner, before) in places {
-    (first, _) = departures(map, direction, corner, before?.last).min_by(((_, penalty)) => penalty)
+    (first, _) = departures.find(map, direction, corner, before?.last)
+        .min_by(((_, penalty)) => penalty)
       else continue
     way = "from {map.describe(corner)}, {map.streets[first.street].name}"
-    moves = follow(map, first)
+    moves = streets.follow(map, first)
     next = guide.legs.get(layers.size + 1)?.direction
     if streets_to_pass(map, direction, next, moves).last() is some(passed) {
       loose = next.map(turn => Direction { ..turn, beyond: [] })
