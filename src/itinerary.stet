@@ -2,6 +2,7 @@
 import ./directions { Direction }
 import ./geometry { Turn, points_to }
 import ./guide { Guide }
+import ./misleading
 import ./penalties
 import ./rounding { Rounding, is_rounded, round_off }
 import ./splice { Spliced }
@@ -266,7 +267,7 @@ fn misleads(
   rounding: Rounding,
 ) -> Bool {
   course = legs[index].course
-  tracing.could_mislead(
+  misleading.could_mislead(
     map,
     as_told(map, guide, moves, legs[index]),
     legs.get(index + 1).map(next => as_told(map, guide, moves, next)),
@@ -284,7 +285,7 @@ fn misleads_as_written(
   source: Int,
   rounding: Rounding,
 ) -> Bool {
-  tracing.could_mislead(
+  misleading.could_mislead(
     map,
     guide.legs[source].direction,
     guide.legs.get(source + 1)?.direction,

@@ -16,6 +16,7 @@ import ./slip_text
 import ./slips
 import ./strays
 import ./streets { StreetMap }
+import ./trace_text
 import ./tracing { Trace }
 import ./unread
 
@@ -107,7 +108,7 @@ fn load(walk: Source, streets: Source) -> (StreetMap, Guide, Trace) {
 
 fn trace(walk: Source, streets: Source) {
   (map, written, found) = load(walk, streets)
-  write(found.table(map, written))
+  write(trace_text.text(map, written, found))
 }
 
 fn plan(walk: Source, streets: Source, closures: Source, rounding: Rounding) -> Revision {

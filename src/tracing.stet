@@ -1,7 +1,6 @@
 // Follows a guide's directions on the map. People round their distances and leave things out, so
 // every reading is carried forward with a penalty for how badly it fits, and the best one wins.
 // But a leg with no distance ends at its first chance, however well a later one fits the figures.
-import unicode
 import ./departures
 import ./directions { Direction, Passed }
 import ./distances { Distance }
@@ -9,7 +8,6 @@ import ./guide { Guide }
 import ./outlook { Fork }
 import ./penalties
 import ./problem { Problem }
-import ./rounding { Rounding, round_off }
 import ./streets { CornerId, Move, Named, StreetMap, is_block, is_on_map }
 
 // Leg k is moves[bounds[k]..bounds[k + 1]].
@@ -194,46 +192,6 @@ pub fn ways(
     endings(map, leg, next, first)
       .map(ending => Way { first, last: ending.last, misfit: misfit + ending.count_penalty })
   })
-}
-
-// Whether rounding the leg along `moves` could lead a walker to another corner, from which
-// the next direction can be followed too. That's one as near to the figure, or one that fits it on
-// another arm of the street. The walker can't look further ahead than that.
-pub fn could_mislead(
-  map: StreetMap,
-  leg: Direction,
-  next: Direction?,
-  arrival: Move?,
-  moves: [Move],
-  rounding: Rounding,
-) -> Bool {
-  (own_first, own_last) = (moves[0], moves[moves.size - 1])
-  figure = round_off(streets.length(moves), rounding)
-  error = (figure - streets.length(moves)).abs()
-  exits = departures.find(map, leg, own_first.from, arrival)
-  (_, own_penalty) = exits.first_where(((exit, _)) => exit == own_first) else return true
-  own_onward = departures.onward_penalty(map, next, own_last) else return true
-  for (first, penalty) in exits {
-    if penalty > own_penalty { continue }
-    var walked = 0
-    for last in streets.follow(map, first) {
-      walked += last.metres
-      is_rival = if first == own_first {
-        last != own_last and (figure - walked).abs() <= error
-      } else {
-        penalties.for_figure(figure, rounding, walked) is not none
-      }
-
-      if not is_rival or (leg.destination is some(named) and not map.is_at(last.to, named)) {
-        continue
-      }
-
-      onward = departures.onward_penalty(map, next, last) else continue
-      if onward - own_onward < penalties.landmark_gap { return true }
-    }
-  }
-
-  false
 }
 
 // How the rest of the walk would go, for each block by which the walker may arrive.
@@ -476,18 +434,4 @@ pub fn trace(map: StreetMap, guide: Guide) -> Trace {
   }
 
   best.trace(map, layers[..last_leg])
-}
-
-// Shows the author how their directions were read, with a line for each leg.
-pub fn Trace.table(self, map: StreetMap, guide: Guide) -> Text {
-  var rows: List<List<Text>> = [["Step", "Street", "Metres", "To"]]
-  for index, leg in guide.legs {
-    moves = @leg(index)
-    street = map.streets[moves[0].street].name
-    end = map.describe(moves[moves.size - 1].to)
-    rows.push(["{leg.step}", street, "{streets.length(moves)}", end])
-  }
-
-  "From {map.describe(guide.start.corner)}, {distances.show(streets.length(@moves))} on the map:\n"
-    + unicode.format_table(rows, [:right, :left, :right, :left])
 }
