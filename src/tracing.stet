@@ -2,8 +2,9 @@
 // every reading is carried forward with a penalty for how badly it fits, and the best one wins.
 // But a leg with no distance ends at its first chance, however well a later one fits the figures.
 import ./departures
-import ./directions { Direction, Passed }
+import ./directions { Direction }
 import ./distances { Distance }
+import ./endings { Ending }
 import ./guide { Guide }
 import ./outlook { Fork }
 import ./penalties
@@ -46,9 +47,8 @@ type Reading {
   last: Move,
   size: Int,
   penalty: Int,
-  count_penalty: Int,  // The part of that for the turnings counted along its last leg.
-  guesses: List<Guess> = [],
-  ambiguous_leg: Int? = none,  // Another route fitted just as well up to the end of this leg.
+  guesses: List<Guess>,
+  ambiguous_leg: Int?,  // Another route fitted just as well up to the end of this leg.
 }
 
 spec fn begin_on_map(map: StreetMap, readings: [Reading]) -> Bool {
@@ -57,117 +57,6 @@ spec fn begin_on_map(map: StreetMap, readings: [Reading]) -> Bool {
 
 pub fn stated_distance(guide: Guide, leg: Int) -> Distance? {
   guide.legs[leg].direction.distance_before(guide.legs.get(leg + 1)?.direction)
-}
-
-// Whether there's a turning here that the next direction counts. "Take the second left" only counts
-// those on that side.
-fn is_counted(map: StreetMap, next: Direction, arrival: Move) -> Bool {
-  counts_both = next.count?.is_of_junctions == true or next.cue is not :side(:left | :right)
-  map.corners[arrival.to].exits.any(exit => {
-    if map.onward(arrival) == exit { return false }
-    side = map.turn(arrival, exit).side
-    if counts_both { side is :left | :right } else { next.cue == :side(side) }
-  })
-}
-
-// The streets that a leg along `moves` has to pass before the next direction's turn.
-fn streets_to_pass(
-  map: StreetMap,
-  leg: Direction,
-  next: Direction?,
-  moves: [Move],
-) -> List<Passed> {
-  turn = next else return []
-  if not turn.is_unnamed_turn() { return [] }
-  (leg.passes + turn.beyond).filter(passed => {
-    passed.street != moves[0].street
-      and (passed.is_sure or blocks_to(map, passed, moves) is some(1..))
-  })
-}
-
-// How many of `moves` it takes to come to a street. It may only be where they begin.
-fn blocks_to(map: StreetMap, passed: Passed, moves: [Move]) -> Int? {
-  if moves.find_where(move => map.is_at(move.to, :street(passed.street))) is some(at) {
-    return at + 1
-  }
-
-  if map.is_at(moves[0].from, :street(passed.street)) { 0 } else { none }
-}
-
-// Whether there's a turning for `next` after this block, and not just a slight bend. At the very
-// street that's passed, only a way straight across it is beyond it.
-fn has_turning(map: StreetMap, next: Direction, last: Move, is_at_passed_street: Bool) -> Bool {
-  departures.find(map, next, last.to, last).any(((exit, _)) => {
-    not departures.is_strained(map, next, last, exit)
-      and (not is_at_passed_street
-        or (not next.cue.is_turn() and map.turn(last, exit).side == :ahead))
-  })
-}
-
-// Whether a leg along `moves` is said to go to the end of its street, and nothing else settles its
-// corner. The next street's name doesn't, if that street can be taken at the end too.
-fn runs_to_end(map: StreetMap, leg: Direction, next: Direction?, moves: [Move]) -> Bool {
-  last = moves[moves.size - 1]
-  is_said = leg.goes_to_street_end
-    or (next?.begins_at_street_end is some(end) and (end.street else last.street) == last.street)
-  if not is_said or leg.destination is not none or leg.distance_before(next) is not none {
-    return false
-  }
-
-  (next?.street else last.street) == last.street
-    or departures.onward_penalty(map, next, last) is not none
-}
-
-// Each way that a leg could end, after beginning with `first`.
-fn endings(map: StreetMap, leg: Direction, next: Direction?, first: Move) -> List<Reading> {
-  claim every ending in result { ending.first == first }
-
-  var found = List<Reading>(), walked = 0, chances_passed = 0, turnings = 0
-  var unmet = leg.further_bearings()
-  moves = streets.follow(map, first)
-  (to_pass, must_end) = (streets_to_pass(map, leg, next, moves), runs_to_end(map, leg, next, moves))
-
-  // Turnings only count once this many blocks have been walked.
-  var passed_by = 0
-  for passed in to_pass {
-    passed_by = max(passed_by, blocks_to(map, passed, moves) else return [])
-  }
-
-  for at, last in moves {
-    walked += last.metres
-    if at >= passed_by
-        and next is some(direction)
-        and direction.count is not none
-        and is_counted(map, direction, last) {
-      turnings += 1
-    }
-
-    // A street may wind, so it's enough that the leg goes each of those ways somewhere.
-    unmet.retain(compass => not compass.fits(map.heading(last)))
-    if not unmet.is_empty() { continue }
-    if leg.destination is some(named) and not map.is_at(last.to, named) { continue }
-    if must_end and map.onward(last) is not none { continue }
-    if not to_pass.is_empty() and next is some(turn) {
-      if at + 1 < passed_by or not has_turning(map, turn, last, at < passed_by) { continue }
-      is_settled = leg.destination is not none or leg.distance_before(next) is not none
-      if not is_settled and (turn.count?.number else 1) > max(turnings, 1) { continue }
-    }
-
-    // With no distance to go by, a walker takes the first chance to go on.
-    var penalty = chances_passed
-    if leg.distance_before(next) is some(stated) {
-      penalty = penalties.for_figure(stated.metres, stated.rounding, walked) else continue
-    }
-
-    count_penalty =
-      next?.count.map(count => (turnings - count.number).abs() * penalties.wrong_count) else 0
-    penalty += count_penalty
-    found.push(Reading { earlier: none, first, last, size: at + 1, penalty, count_penalty })
-    can_go_on = next.map(direction => not departures.find(map, direction, last.to, last).is_empty())
-    if can_go_on else true { chances_passed += 1 }
-  }
-
-  found
 }
 
 // A leg's first and last blocks, with a penalty for words that only fit at a pinch. Any distance
@@ -189,7 +78,7 @@ pub fn ways(
       misfit += penalties.loose_turn
     }
 
-    endings(map, leg, next, first)
+    endings.find(map, leg, next, first)
       .map(ending => Way { first, last: ending.last, misfit: misfit + ending.count_penalty })
   })
 }
@@ -199,7 +88,7 @@ type Prospects = Map<Move?, Fork<Move?>>
 
 // The nearest of a leg's endings from which the rest of the walk fits. If it fits from none, they
 // all stay, to explain why.
-fn first_chance(take found: List<Reading>, prospects: Prospects) -> List<Reading> {
+fn first_chance(take found: List<Ending>, prospects: Prospects) -> List<Ending> {
   claim every ending in result { (old found).has(ending) }
 
   outlooks = found.map(ending => prospects[some(ending.last)].outlook.after(ending.count_penalty))
@@ -279,7 +168,7 @@ fn Reading.compete(edit self, other: Reading, map: StreetMap, layers: [List<Read
 }
 
 // Whether the walk is known to fit, but not by this reading, so that it isn't worth carrying on.
-fn is_blind_alley(prospects: [Prospects], leg: Int, ending: Reading) -> Bool {
+fn is_blind_alley(prospects: [Prospects], leg: Int, ending: Ending) -> Bool {
   not prospects.is_empty()
     and prospects[0][none].outlook.unreached == 0
     and prospects[leg + 1][some(ending.last)].outlook.unreached > 0
@@ -313,13 +202,15 @@ fn next_layer(
         guesses.push(Guess { leg, exit: first })
       }
 
-      var found = endings(map, direction, next, first)
+      var found = endings.find(map, direction, next, first)
       if stated_distance(guide, leg) is none { found = first_chance(found, prospects[leg + 1]) }
       for ending in found {
         if is_blind_alley(prospects, leg, ending) { continue }
         reading = Reading {
-          ..ending,
           earlier: before.map(_ => index),
+          first: ending.first,
+          last: ending.last,
+          size: ending.size,
           penalty: ending.penalty + penalty + (before?.penalty else 0),
           guesses,
           ambiguous_leg: before?.ambiguous_leg,
@@ -345,36 +236,8 @@ fn explain(map: StreetMap, guide: Guide, layers: [List<Reading>]) -> Text {
     (first, _) = departures.find(map, direction, corner, before?.last)
         .min_by(((_, penalty)) => penalty)
       else continue
-    way = "from {map.describe(corner)}, {map.streets[first.street].name}"
-    moves = streets.follow(map, first)
-    next = guide.legs.get(layers.size + 1)?.direction
-    if streets_to_pass(map, direction, next, moves).last() is some(passed) {
-      loose = next.map(turn => Direction { ..turn, beyond: [] })
-      if not endings(map, Direction { ..direction, passes: [] }, loose, first).is_empty() {
-        return "{way} has no turn beyond {map.streets[passed.street].name} that fits"
-      }
-    }
-
-    if runs_to_end(map, direction, next, moves) and map.onward(moves[moves.size - 1]) is not none {
-      return "{way} goes round, and has no end"
-    }
-
-    size = endings(map, Direction { ..direction, bearings: [] }, next, first).last()?.size
-      else moves.size
-    for compass in direction.further_bearings() {
-      if not moves[..size].any(move => compass.fits(map.heading(move))) {
-        return "{way} doesn't run {compass.word} that way"
-      }
-    }
-
-    if direction.destination is some(named) {
-      at = moves.find_where(move => map.is_at(move.to, named))
-        else return "{way} doesn't lead to {map.name_of(named)} that way"
-
-      return "{way} reaches {map.name_of(named)} after {distances.show(streets.length(moves[..at + 1]))}"
-    }
-
-    return "{way} has no corner at about that distance"
+    reason = endings.explain(map, direction, guide.legs.get(layers.size + 1)?.direction, first)
+    return "from {map.describe(corner)}, {map.streets[first.street].name} {reason}"
   }
 
   for (corner, before) in places {
