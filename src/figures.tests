@@ -16,16 +16,6 @@ expect retotaled("*A 1.2 km stroll.*") == "*A 1.234 km stroll.*"
 expect retotaled("This 1 km walk climbs 40 m.") == "This 1.234 km walk climbs 40 m."
 expect retotaled("The wall has a length of 300 m. It's 1 km away.").count("234") == 0
 
-fn renumbered(text: Str) -> Text {
-  with_references(text, Map.of_pairs([(2, 5), (3, 6), (4, 10)]))
-}
-
-expect renumbered("See Step 2, 3 times (step\n 4).") == "See Step 5, 3 times (step\n 10)."
-expect renumbered("steps 2, 3 and 4 or steps 2–4") == "steps 5, 6 and 10 or steps 5–10"
-
-expect renumbered("Climb the steps, 2 by 2, step 3 m back, and skip step 9 and steps to 4 doors.")
-  == "Climb the steps, 2 by 2, step 3 m back, and skip step 9 and steps to 4 doors."
-
 test "the length of anything else stays, however near it is to the walk's" (metres: u16) {
   story = each(
     "The station is a FAR walk from here.",
@@ -64,17 +54,6 @@ test "the walk's own length is updated, however it's given" {
   )
   expect retotaled(words.replace("FAR", "900 m")) == words.replace("FAR", "1,234 m")
 }
-
-expect renumbered("See step 2 or 3.") == "See step 5 or 6."
-
-test "every number of a reference is renumbered, however they're joined" {
-  label = each("step ", "steps ", "Steps #", "step no. ", "steps **")
-  link = each(" or ", " and ", " to ", " through ", ", and ", "-", "–", "—", " & ", "/", "** or **")
-  ending = each("", ".", ") on", " above", " for more")
-  expect renumbered("See {label}2{link}3{ending}") == "See {label}5{link}6{ending}"
-}
-
-expect renumbered("See step 2 and 3 other mills.") == "See step 5 and 3 other mills."
 
 test "a labeled total that ends its sentence with two joined figures is replaced as a whole" {
   words = each(

@@ -3,6 +3,7 @@ import ./distances
 import ./figures
 import ./guide { Guide, Passage }
 import ./layout { Layout }
+import ./references
 import ./revision { Revision }
 import ./streets
 
@@ -27,12 +28,12 @@ fn prose(revision: Revision, passages: [Passage]) -> Text {
 
 pub fn text(revision: Revision, laid_out: Layout) -> Text {
   (walk, numbers) = (revision.guide, laid_out.numbers)
-  var printed = figures.with_references(prose(revision, walk.opening), numbers)
+  var printed = references.renumbered(prose(revision, walk.opening), numbers)
   for step in laid_out.steps {
-    printed.add(step.gap + step.marker.text() + figures.with_references(step.text, numbers))
+    printed.add(step.gap + step.marker.text() + references.renumbered(step.text, numbers))
   }
 
-  printed.add(figures.with_references(prose(revision, walk.closing), numbers))
+  printed.add(references.renumbered(prose(revision, walk.closing), numbers))
   totals = stated_totals(walk, streets.length(revision.trace.moves))
   if not totals.any(total => total.unit.is_metric()) {
     printed.add("\n\nTotal distance: {distances.show(revision.itinerary.total)}.")
