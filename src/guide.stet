@@ -1,7 +1,6 @@
 // Reads a walk: its numbered steps, the legs that they describe, and all of the text around them.
 import ./clauses { Clause }
 import ./directions { Direction }
-import ./figures
 import ./numbering { Item, Marker }
 import ./problem { Problem }
 import ./rounding { Rounding }
@@ -11,6 +10,7 @@ import ./starts { Start }
 import ./straight_on { LeadIn, Spot }
 import ./streets { Named, StreetMap }
 import ./ties { Ties }
+import ./totals
 import ./words { Span }
 
 pub type Kind =
@@ -172,7 +172,7 @@ fn passages(
         line,
         opens_sentence: at == 0,
         offset: span.start,
-        tokens: if kind is :story { figures.with_joined_totals(text, tokens) } else { tokens },
+        tokens: if kind is :story { totals.with_units_joined(text, tokens) } else { tokens },
         kind,
       })
 

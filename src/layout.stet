@@ -1,15 +1,15 @@
 // Lays the revised legs and the author's passages out as numbered steps. It goes through the
 // passages in order, and slips each new leg in when the text needs the walker to have got past it.
 import ./clauses { Clause }
-import ./straight_on { Spot }
-import ./figures
 import ./guide { Passage, Step }
 import ./notices
 import ./numbering { Marker }
 import ./report { Doubt }
 import ./revision { Revision }
+import ./straight_on { Spot }
 import ./streets { Named }
 import ./subjects
+import ./totals
 import ./wording
 
 pub data NewStep { gap: Text, marker: Marker, text: Text }
@@ -43,6 +43,8 @@ pub type Layout {
   shown_flag: Text = "",
   // What the next story is about, if only the direction before it says.
   subject: Named? = none,
+  // The positions of the passages in which the total may stand.
+  total_places: Set<(Int, Int)>,
 }
 
 fn Layout.append(edit self, text: Str) { @steps[@steps.size - 1].text.add(text) }
@@ -237,10 +239,10 @@ fn Layout.add_story(edit self, revision: Revision, story: Passage, last_source: 
 
   if @flag != @shown_flag { @interrupt() }
   needs_flag = @flag != @shown_flag
-  text = if @is_mid_leg or @next_source < revision.guide.legs.size {
-    story.text
+  text = if @total_places.has(story.position()) {
+    totals.updated(story, streets.length(revision.trace.moves), revision.itinerary.total)
   } else {
-    figures.with_total(story, streets.length(revision.trace.moves), revision.itinerary.total)
+    story.text
   }
 
   @add_passage(revision, story, if needs_flag { "{@flag} {text}" } else { text })
@@ -304,6 +306,7 @@ pub fn lay_out(revision: Revision) -> Layout {
     next_gap: first.gap,
     marker: first.marker,
     first_number: first.marker.number,
+    total_places: Set.of(totals.places(revision.guide).map(passage => passage.position())),
   }
 
   for at, step in steps { layout.add_step(revision, step, steps[at + 1..]) }

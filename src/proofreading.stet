@@ -4,12 +4,12 @@ import ./clauses
 import ./guide
 import ./itinerary { Leg }
 import ./notices { Losses }
-import ./printing
 import ./revision { Revision }
 import ./sentences
 import ./slips { Slip }
 import ./strays
 import ./streets { Move }
+import ./totals
 import ./tracing
 import ./wording
 
@@ -43,15 +43,15 @@ pub fn is_faithful(revision: Revision, text: Str) -> Bool {
   trace = tracing.trace(revision.map, reread) catch _ { return false }
   var sum = 0
   for leg in 0..reread.legs.size {
-    stated = tracing.stated_distance(reread, leg) else return false
-    if not stated.is_exact { return false }
-    sum += stated.metres
+    figure = tracing.stated_distance(reread, leg) else return false
+    if not figure.is_exact { return false }
+    sum += figure.metres
   }
 
-  totals = printing.stated_totals(reread, sum)
+  stated = totals.stated(reread, sum)
   trace.moves == revision.spliced.moves
     and sum == revision.itinerary.total
-    and totals.any(total => total.is_exact and total.metres == sum)
+    and stated.any(total => total.is_exact and total.metres == sum)
     and has_notices(revision, text)
 }
 

@@ -2,6 +2,7 @@
 // paces the result out on the town's grid, by its turns and distances alone.
 import ./layout
 import ./leaflet
+import ./printing
 import ./routes { Blocks }
 import ./slip_text
 import ./streets { Move, StreetMap }

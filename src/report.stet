@@ -4,15 +4,14 @@ import ./bearings
 import ./clauses { Clause }
 import ./cues
 import ./distances { show }
-import ./figures
 import ./guide { Passage }
 import ./itinerary { Leg }
 import ./notices
-import ./printing
 import ./revision { Revision }
 import ./rounding
 import ./slips { Slip }
 import ./streets { Named, PlaceId }
+import ./totals
 
 // Prose that the program can't judge, and so leaves as it is.
 pub table Doubt | advice: Str {
@@ -111,8 +110,8 @@ fn quoted(passage: Passage) -> Text { "\"{passage.text.words().list().join(" ")}
 
 // Points to a labeled total that's far from the traced length, which is `metres`.
 fn missing_leg(passage: Passage, metres: Int) -> Text? {
-  totals = figures.labeled_totals(passage)
-  if totals.all(total => 10 * (total.metres - metres).abs() <= metres) { return none }
+  labeled = totals.labeled_in(passage)
+  if labeled.all(total => 10 * (total.metres - metres).abs() <= metres) { return none }
   "Check for a missing leg: {quoted(passage)} is far from the {show(metres)} that was traced."
 }
 
@@ -121,22 +120,22 @@ fn missing_leg(passage: Passage, metres: Int) -> Text? {
 fn total_doubts(revision: Revision) -> List<Text> {
   metres = streets.length(revision.trace.moves)
   var lines = List<Text>()
-  for passage in printing.outside_legs(revision.guide) {
-    (totals, labeled) = (figures.totals(passage, metres), figures.labeled_totals(passage))
+  for passage in totals.places(revision.guide) {
+    (stated, labeled) = (totals.stated_in(passage, metres), totals.labeled_in(passage))
     quote = quoted(passage)
     if missing_leg(passage, metres) is some(line) { lines.push(line) }
 
     is_guessed = labeled.is_empty()
-      and figures.with_total(passage, metres, revision.itinerary.total) != passage.text
+      and totals.updated(passage, metres, revision.itinerary.total) != passage.text
     if is_guessed {
       lines.push("Check {quote}: it was taken for the walk's length, and changed.")
     }
 
-    if revision.changes.is_empty() or not totals.is_empty() { continue }
+    if revision.changes.is_empty() or not stated.is_empty() { continue }
     others = passage.tokens.filter_map(token => token.distance())
-    if others.any(figure => figures.is_about(figure, metres)) {
+    if others.any(figure => totals.is_about(figure, metres)) {
       lines.push("Check {quote}: it wasn't taken for the walk's length, so it stays.")
-    } else if figures.has_label(passage) {
+    } else if totals.has_label(passage) {
       lines.push("Check {quote}: no total was read in it, so it wasn't updated.")
     }
   }
@@ -222,7 +221,7 @@ pub fn for_slip(revision: Revision, slip: Slip) -> Text {
 
   metres = streets.length(revision.trace.moves)
   var lines = findings(revision, checks)
-    + printing.outside_legs(revision.guide).filter_map(passage => missing_leg(passage, metres))
+    + totals.places(revision.guide).filter_map(passage => missing_leg(passage, metres))
   lines.append(exact_legs(revision, slip.itinerary.legs.filter(leg => leg.source is none)))
   lines.push("Total: {show(slip.itinerary.total)}.")
   lines.join("\n")

@@ -1,12 +1,12 @@
 // Words the slip that's handed out with an unchanged leaflet.
 import ./distances
-import ./figures
 import ./guide { Guide }
 import ./notices
 import ./revision { Revision }
 import ./sentences
 import ./slips { Section, Slip }
 import ./streets { StreetMap }
+import ./totals
 import ./wording
 
 // Even one in square brackets would be out of date.
@@ -22,7 +22,7 @@ fn title(map: StreetMap, walk: Guide) -> Text? {
   if line.is_blank() or not next.is_blank() { return none }
 
   passages = walk.opening.filter(passage => passage.line == 1)
-  has_total = has_distance(map, line) or passages.any(passage => figures.has_label(passage))
+  has_total = has_distance(map, line) or passages.any(passage => totals.has_label(passage))
   has_start = passages.any(passage => passage.position() == walk.start.position)
   if has_total or has_start { none } else { line }
 }

@@ -2,11 +2,11 @@
 // It's only for the author's own text: a detour can move a harmless story after the last direction.
 import ./directions { Direction }
 import ./distances { Distance }
-import ./figures
 import ./guide { Passage }
 import ./loose_ends { Sign }
 import ./problem { Problem }
 import ./streets { CornerId, Move, StreetMap }
+import ./totals
 
 // What a sentence is judged by. `first` and `last` are the positions of those directions.
 // `metres` and `finish` are none if the walk couldn't be traced.
@@ -16,7 +16,7 @@ type Walk {
   last: Int,
   metres: Int?,
   finish: CornerId?,
-  totals: Set<u32>,  // The totals that are stated before or after the directions, in metres.
+  stated_totals: Set<u32>,  // Those before or after the directions, in metres.
   labeled_total: Distance?,
 }
 
@@ -25,28 +25,28 @@ fn Walk.of(passages: [Passage], route: [Move]?) -> Walk? {
   first = try passages.find_where(passage => passage.is_direction())
   last = try passages.find_last_where(passage => passage.is_direction())
   metres = route.map(moves => streets.length(moves))
-  outside = passages[..first] + passages[last + 1..]
-  totals = outside.flat_map(passage => figures.totals(passage, metres))
+  outside = totals.outside_directions(passages)
+  stated = outside.flat_map(passage => totals.stated_in(passage, metres))
   Walk {
     passages,
     first,
     last,
     metres,
     finish: route?.last()?.to,
-    totals: Set.of(totals.map(total => total.metres)),
-    labeled_total: outside.flat_map(passage => figures.labeled_totals(passage)).first(),
+    stated_totals: Set.of(stated.map(total => total.metres)),
+    labeled_total: outside.flat_map(passage => totals.labeled_in(passage)).first(),
   }
 }
 
 // Whether a figure in the passage at `at` is the whole walk's length.
 fn Walk.is_total(self, at: Int, figure: Distance) -> Bool {
   passage = @passages[at]
-  if passage.is_direction() or not figures.totals(passage, @metres).has(figure) { return false }
+  if passage.is_direction() or not totals.stated_in(passage, @metres).has(figure) { return false }
 
-  if at < @last { return @totals.has(figure.metres) }
+  if at < @last { return @stated_totals.has(figure.metres) }
 
   // A last leg that wasn't read can be as long as the rest, so a labeled total has the last word.
-  @labeled_total.map(total => figures.is_about(figure, total.metres)) else true
+  @labeled_total.map(total => totals.is_about(figure, total.metres)) else true
 }
 
 // Whether a place that the passage at `at` leads to lies beyond the legs. With no trace to go by, a

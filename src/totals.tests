@@ -3,7 +3,7 @@ import ./town
 // A walk of 1,000 m has grown to 1,234 m.
 fn retotaled(opening: Str) -> Text {
   walk = guide.read(town.map(), "{opening}\n1. From Market Cross, follow High Street.")
-  walk.opening.map(passage => passage.gap + with_total(passage, 1000, 1234)).join("")
+  walk.opening.map(passage => passage.gap + updated(passage, 1000, 1234)).join("")
 }
 
 expect retotaled("A Walk\nTotal distance: 3km (0.6 miles)")

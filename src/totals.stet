@@ -1,7 +1,7 @@
 // The walk's total: where it may stand in the author's prose, which figure it is, and its update.
 import unicode
 import ./distances { Distance, Unit }
-import ./guide { Passage }
+import ./guide { Guide, Passage }
 import ./sentences { Token }
 import ./wording
 import ./words { Span }
@@ -11,6 +11,29 @@ const measures = "total distance length"
 
 const fillers = "of is or covers measures totals about roughly approx approximately around just "
   + "only over under nearly almost some"
+
+fn after_directions(passages: [Passage]) -> [Passage] {
+  last =
+    passages.find_last_where(passage => passage.is_direction()) else panic("there's a direction")
+  passages[last + 1..]
+}
+
+// Where the total may stand: before the steps, or after the last direction. Elsewhere, a story's
+// figures are never touched. A bare "go straight on" after the last direction is among these, so a
+// total in it is found, but only a story's is updated.
+pub fn places(walk: Guide) -> List<Passage> {
+  last = walk.steps.find_last_where(step => step.passages.any(passage => passage.is_direction()))
+    else panic("a guide has legs")
+  walk.opening + after_directions(walk.steps[last..].flat_map(step => step.passages)) + walk.closing
+}
+
+// Where it's looked for to tell it from a leg that wasn't understood. Besides its `places`, that
+// takes in any steps' stories before the first direction, though a total there isn't updated.
+// `passages` are all of a walk's, which may be too faulty to make a Guide.
+pub fn outside_directions(passages: [Passage]) -> List<Passage> {
+  first = passages.find_where(passage => passage.is_direction()) else panic("there's a direction")
+  passages[..first] + after_directions(passages)
+}
 
 // Drops the "is about" of "the walk is about", and the like.
 fn without_fillers(before: [Token]) -> [Token] {
@@ -68,7 +91,7 @@ fn joined_figure(text: Str, tokens: [Token]) -> (Token, Int)? {
 }
 
 // A story's tokens, with one distance for a labeled total that ends with two figures.
-pub fn with_joined_totals(text: Str, tokens: [Token]) -> List<Token> {
+pub fn with_units_joined(text: Str, tokens: [Token]) -> List<Token> {
   var found = List<Token>(), at = 0
   while at < tokens.size {
     if joined_figure(text, tokens[at..]) is some((token, size)) and is_labeled(found) {
@@ -123,7 +146,7 @@ fn measures_walk(tokens: [Token], at: Int) -> Bool {
   not has_other_subject and not leads_elsewhere(tokens, noun + 1)
 }
 
-pub fn labeled_totals(passage: Passage) -> List<Distance> {
+pub fn labeled_in(passage: Passage) -> List<Distance> {
   var found = List<Distance>()
   for at, token in passage.tokens {
     if token.distance() is some(distance) and is_labeled(passage.tokens[..at]) {
@@ -172,7 +195,7 @@ pub fn is_about(distance: Distance, metres: Int) -> Bool {
 // The figures in a passage that give the whole walk's length, which is about `metres`. Without a
 // label, the words have to say so, and the figure has to be within a quarter of that, if it's
 // known.
-pub fn totals(passage: Passage, metres: Int?) -> List<Distance> {
+pub fn stated_in(passage: Passage, metres: Int?) -> List<Distance> {
   tokens = passage.tokens
   var found = List<Distance>()
   for at, token in tokens {
@@ -190,12 +213,15 @@ pub fn totals(passage: Passage, metres: Int?) -> List<Distance> {
   found
 }
 
-pub fn with_total(passage: Passage, old_metres: Int, new_metres: Int) -> Text {
-  edits = totals(passage, old_metres)
-    .filter(
-      stated => stated.metres != new_metres or (stated.unit.is_metric() and not stated.is_exact)
-    )
-    .flat_map(stated => wording.restated(passage, stated, new_metres))
+// The same for the whole walk.
+pub fn stated(walk: Guide, metres: Int) -> List<Distance> {
+  places(walk).flat_map(passage => stated_in(passage, metres))
+}
+
+pub fn updated(passage: Passage, old_metres: Int, new_metres: Int) -> Text {
+  edits = stated_in(passage, old_metres)
+    .filter(total => total.metres != new_metres or (total.unit.is_metric() and not total.is_exact))
+    .flat_map(total => wording.restated(passage, total, new_metres))
 
   wording.apply(passage.text, edits, passage.offset)
 }
