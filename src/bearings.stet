@@ -3,13 +3,14 @@
 import ./cues
 import ./directions { Direction }
 import ./geometry { Compass }
+import ./hedges
 import ./sentences { Token }
 import ./words { Span }
 
 // These can follow a way to walk, unlike the nouns in "north side" and "north door", or "north of".
 const sequels = "{cues.street_prepositions} for to until till as and then past passing towards "
   + "toward over across under back again a another from uphill downhill beside by via with "
-  + cues.hedges
+  + hedges.after_order
 
 fn stands_alone(after: [Token]) -> Bool {
   next = after.first() else return true

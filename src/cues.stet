@@ -1,5 +1,6 @@
 // The phrases that set a walker moving: "turn left", "head north", "follow" and so on.
 import ./geometry { Compass, Side }
+import ./hedges
 import ./sentences { Token }
 
 // `onward` doesn't say which way, as in "follow High Street". `back` is "walk back" or "return",
@@ -22,7 +23,6 @@ pub fn Cue.is_turn(self) -> Bool { self is :side(:left | :right | :behind) }
 pub const moving_verbs = "go continue keep carry walk head proceed stroll"
 pub const street_prepositions = "into onto along down up on through"
 pub const connectives = "and then now finally"
-pub const hedges = "about roughly around approximately some"
 
 fn has(tokens: [Token], at: Int, choices: Str) -> Bool {
   tokens.get(at) is some(token) and token.is_one_of(choices)
@@ -191,7 +191,7 @@ fn by_compass(tokens: [Token], verbs: Str) -> Phrase? {
 fn onward(tokens: [Token]) -> Phrase? {
   links = "{street_prepositions} it this the for to until as past back across over about another a"
   has_link = has(tokens, 1, "{links} uphill downhill")
-    or tokens.get(skip(tokens, 1, hedges))?.distance() is not none
+    or tokens.get(skip(tokens, 1, hedges.after_order))?.distance() is not none
   goes_on = has_link and has(tokens, 0, "return stay {moving_verbs}")
   takes_street = takes_described_street(tokens)
     or (is_street(tokens, 1) and has(tokens, 0, "take join enter cross {moving_verbs}"))

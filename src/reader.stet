@@ -5,6 +5,7 @@ import ./cues { Cue, Phrase }
 import ./directions { Direction, Passed, StreetEnd }
 import ./distances { Distance }
 import ./geometry { Side }
+import ./hedges
 import ./sentences { Token, token_before }
 import ./streets { Named, StreetId }
 import ./turnings
@@ -19,10 +20,12 @@ pub data Spans {
   destination: Span?,  // The "to the Quay", if it follows a space.
 }
 
+const fillers = "the junction corner with of {hedges.after_preposition}"
+
 // The word that governs the token at `at`, such as "to" in "to the junction with Mill Lane".
 fn governor(tokens: [Token], at: Int) -> Str {
   for before in reverse 0..at {
-    if tokens[before].is_one_of("the junction corner with of about roughly around") { continue }
+    if tokens[before].is_one_of(fillers) { continue }
     follows = token_before(tokens, before)
     if tokens[before].word == "to" and follows.is_one_of("home next close dedicated parallel") {
       return ""
@@ -56,7 +59,7 @@ fn is_announced(tokens: [Token], at: Int) -> Bool {
     is_way = token.name() is some(:street(_))
       or token.is_one_of("it the along up down on straight ahead back due uphill downhill")
       or cues.compass_at(tokens, before) is not none
-    if not is_way and not token.is_one_of("{cues.hedges} another a further") { break }
+    if not is_way and not token.is_one_of("{hedges.after_order} another a further") { break }
   }
 
   false

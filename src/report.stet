@@ -5,6 +5,7 @@ import ./clauses { Clause }
 import ./cues
 import ./distances { show }
 import ./guide { Passage }
+import ./hedges
 import ./itinerary { Leg }
 import ./notices
 import ./revision { Revision }
@@ -67,7 +68,7 @@ pub fn has_unread_figure(passage: Passage) -> Bool {
   cue = tokens.find_where(token => own?.spans.cue.has(token.span) == true)
   for at, token in tokens {
     figure = token.distance() else continue
-    link = tokens[..at].last_where(word => not word.is_one_of("about roughly around some"))
+    link = tokens[..at].last_where(word => not word.is_one_of(hedges.in_unread_figure))
     is_led = link?.is_one_of("for another further then") == true
     is_used = own?.direction.distance == figure or own?.direction.approach == figure
     if is_used or not is_led or asides.is_size(tokens, at) { continue }

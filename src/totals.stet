@@ -2,6 +2,7 @@
 import unicode
 import ./distances { Distance, Unit }
 import ./guide { Guide, Passage }
+import ./hedges
 import ./sentences { Token }
 import ./wording
 import ./words { Span }
@@ -9,8 +10,7 @@ import ./words { Span }
 const walks = "walk stroll ramble hike route tour trail circuit loop"
 const measures = "total distance length"
 
-const fillers = "of is or covers measures totals about roughly approx approximately around just "
-  + "only over under nearly almost some"
+const fillers = "of is or covers measures totals {hedges.in_total}"
 
 fn after_directions(passages: [Passage]) -> [Passage] {
   last =
