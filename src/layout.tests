@@ -1,13 +1,12 @@
-import ./printing
 import ./map_file
+import ./revisions
 import ./routes { Blocks }
 import ./streets { Move, StreetMap }
 import ./town
-import ./tracing
 
-fn revised(steps: Str, closures: Str) -> Text {
-  found = town.revised("Start at Market Cross.\n{steps}", closures)
-  printed = printing.text(found, lay_out(found)).trim_prefix("Start at Market Cross.\n")
+fn new_steps(steps: Str, closures: Str) -> Text {
+  found = revisions.in_town("Start at Market Cross.\n{steps}", closures)
+  printed = revisions.printed(found).trim_prefix("Start at Market Cross.\n")
   printed.cut_text("\n\nTotal distance").0
 }
 
@@ -22,7 +21,7 @@ test "with no closure on the route, the steps are as they were" {
     Step 3: Look up. Turn right into Middle Row for 100 m
     """
 
-  expect revised(steps, "North Road") == steps
+  expect new_steps(steps, "North Road") == steps
 }
 
 test "a leg that's cut gives way to its parts, and the later steps are renumbered" {
@@ -32,7 +31,7 @@ test "a leg that's cut gives way to its parts, and the later steps are renumbere
     2) Turn back along High Street for 100 m.
     """
 
-  expect revised(steps, "High Street between b and c") == """
+  expect new_steps(steps, "High Street between b and c") == """
     1) Head east along High Street for 100 m to Mill Lane.
        [Before the detour, this read: Follow High Street for 400 m, past the bank.]
        It has shops.
@@ -53,7 +52,7 @@ test "a leg that's cut gives way to its parts, and the later steps are renumbere
 test "a sentence whose middle clause goes is closed and begun again" {
   steps =
     "1. Follow High Street, then left into Mill Lane, and turn left into Middle Row for 100 m."
-  expect revised(steps, "Mill Lane\nWest Street") == """
+  expect new_steps(steps, "Mill Lane\nWest Street") == """
     1. Follow High Street (100 m).
     2. [Detour: the way along Mill Lane is closed. Missed: the Old Mill.]
        Go straight on along High Street and follow it for 100 m to Fish Street.
@@ -71,7 +70,7 @@ test "each story goes where its sight now comes, and is flagged if that's missed
     4. Rest here.
     """
 
-  expect revised(steps, "Mill Lane\nWest Street") == """
+  expect new_steps(steps, "Mill Lane\nWest Street") == """
     1. Follow High Street for 100 m.
     2. [Detour: the way along Mill Lane is closed. Missed: the Old Mill.]
        Go straight on along High Street and follow it for 100 m to Fish Street.
@@ -86,7 +85,7 @@ test "each story goes where its sight now comes, and is flagged if that's missed
 
 test "a story moves to the far side of a closure with its sight" {
   steps = "1. Follow West Street for 200 m.\n2. Turn right into North Road for 300 m. Flat. Castle!"
-  expect revised(steps, "North Road between j and k").ends_with("""
+  expect new_steps(steps, "North Road between j and k").ends_with("""
        Flat.
     3. [Detour: the way along North Road is closed.]
        Turn right into Mill Lane and follow it for 100 m to Middle Row.
@@ -104,7 +103,7 @@ test "a sight is flagged though no story names it, and no new leg is needed" {
     3. Turn back along Mill Lane for 50 m.
     """
 
-  expect revised(steps, "Mill Lane") == """
+  expect new_steps(steps, "Mill Lane") == """
     1. Follow High Street for 100 m.
        [Detour: the way along Mill Lane is closed. Missed: the Old Mill.]
     """
@@ -112,12 +111,12 @@ test "a sight is flagged though no story names it, and no new leg is needed" {
 
 test "a story that names no sight goes with its direction's destination" {
   steps = "1. Follow West Street.\n2. Turn right into North Road to Castle. It has a moat."
-  expect revised(steps, "North Road between j and k").ends_with("to Castle.\n   It has a moat.")
+  expect new_steps(steps, "North Road between j and k").ends_with("to Castle.\n   It has a moat.")
 }
 
 test "a reference follows the step's story" {
   steps = "1. Follow West Street. See step 2.\n2. Turn right into North Road to Castle. A moat!"
-  printed = revised(steps, "North Road between j and k")
+  printed = new_steps(steps, "North Road between j and k")
   expect printed.contains("See step 6.") and printed.contains("6. Turn right into North Road")
 }
 
@@ -130,7 +129,7 @@ test "a story step in the middle of a leg that's gone is flagged under its detou
     5. Turn left into Middle Row for 100 m. Turn back along Middle Row for 300 m.
     """
 
-  expect revised(steps, "Mill Lane\nWest Street").contains("""
+  expect new_steps(steps, "Mill Lane\nWest Street").contains("""
        Go straight on along High Street and follow it for 100 m to Fish Street.
     3. [No longer on the route.] It was a cart track.
     4. Turn left into Fish Street
@@ -144,7 +143,7 @@ test "a story about a later sight doesn't bring a detour into the middle of a le
        Turn left into Fish Street for 100 m. Turn right into North Road for 100 m.
     """
 
-  expect revised(steps, "Middle Row\nFish Street").starts_with("""
+  expect new_steps(steps, "Middle Row\nFish Street").starts_with("""
     1. Follow High Street for 100 m. Turn left into Mill Lane.
     2. Castle is our goal. Follow it for 100 m.
     3. [Detour: the way along Middle Row and Fish Street is closed.
@@ -153,7 +152,7 @@ test "a story about a later sight doesn't bring a detour into the middle of a le
 
 test "a figure in the middle of the last leg isn't taken for the total" {
   steps = "1. Follow High Street. The old walk was 350 m.{each(" ", "\n2. ")}Follow it for 400 m."
-  expect revised(steps, "") == steps
+  expect new_steps(steps, "") == steps
 }
 
 // How a made-up leg is written.
@@ -206,15 +205,6 @@ fn without_names(text: Str) -> Text {
   text.split_text(" \{").map(part => part.cut('}').1 else part).join("")
 }
 
-fn revised_around(map: StreetMap, text: Str, closed: [Move]) -> Text? {
-  walk = guide.read(map, text)
-  trace = tracing.trace(map, walk)
-
-  // See sights.tests.
-  found = Revision(map, walk, trace, Blocks.of(closed)) catch _ { return none }
-  printing.text(found, lay_out(found))
-}
-
 test "stories are placed and flagged alike whether they or their direction name the sight" (
   turns: List<u8>,
   telling: Telling,
@@ -226,6 +216,7 @@ test "stories are placed and flagged alike whether they or their direction name 
   route = town.wander(map, turns)
   closed = town.some_blocks(map, route, shut)
   text = tell(map, route, [telling] + more)
-  named = revised_around(map, text, closed) else return
-  expect revised_around(map, without_names(text), closed) == without_names(named)
+  named = revisions.traced(map, text).revised_if_open(closed) else return
+  unnamed = revisions.traced(map, without_names(text)).revised(Blocks.of(closed))
+  expect revisions.printed(unnamed) == without_names(revisions.printed(named))
 }

@@ -1,13 +1,11 @@
-import ./closure_file
 import ./map_file
-import ./proofreading
+import ./revisions
 import ./sentences
-import ./tracing
 import ./town
 
-fn revised(walk: Str) -> Text {
-  found = town.revised(walk, "High Street between a and b")
-  text(found, layout.lay_out(found))
+// The walk as it's printed, with its first block closed.
+fn after_detour(walk: Str) -> Text {
+  revisions.printed(revisions.in_town(walk, "High Street between a and b"))
 }
 
 const steps = """
@@ -16,25 +14,26 @@ const steps = """
   """
 
 test "the total and the references are updated wherever the author put them" {
-  printed =
-    revised("A 0.2 km walk, ending at step 2.\n{steps} You have walked 200 m.\n\nStep 2 ends it.\n")
+  printed = after_detour(
+    "A 0.2 km walk, ending at step 2.\n{steps} You have walked 200 m.\n\nStep 2 ends it.\n"
+  )
   expect printed.starts_with("A 0.4 km walk, ending at step 4.\n")
   expect printed.contains("The route of the wall ran 200 m.")
   expect printed.ends_with("for 100 m. You have walked 400 m.\n\nStep 4 ends it.\n")
 }
 
 test "a total in metres is added if there's none" {
-  expect revised("{each("", "Distance: 220 yards\n")}{steps}\n")
+  expect after_detour("{each("", "Distance: 220 yards\n")}{steps}\n")
     .ends_with("m.\n\nTotal distance: 400 m.\n")
 }
 
 test "a total with a fraction or a space in it is replaced as a whole" {
   (written, wanted) =
     each(("1½ miles", "0.25 miles"), ("1/8 mile", "0.25 mile"), ("1 060 m", "400 m"))
-  expect revised("Distance: {written}.\n{steps}").starts_with("Distance: {wanted}.\n")
+  expect after_detour("Distance: {written}.\n{steps}").starts_with("Distance: {wanted}.\n")
 }
 
-expect revised("Distance: 350-450 m.\n{steps}").starts_with("Distance: 400 m.\n")
+expect after_detour("Distance: 350-450 m.\n{steps}").starts_with("Distance: 400 m.\n")
 
 // A walk along two blocks of a long road, the first of which is `metres` long. There's a way round
 // the second, which is 100 m long, and 200 m the long way.
@@ -44,14 +43,7 @@ fn long_walk(metres: Int, walk: Str, closures: Str) -> Revision {
       + "corner x {metres + 50} 0\ncorner y {metres + 50} 100\ncorner early {metres - 60} 0\n"
       + "street Long Road: a early b x\nstreet Hill: b c\nstreet Back Lane: x y\nstreet Top: y c"
   )
-  written = guide.read(map, "Start at Home.\n{walk}")
-  Revision(map, written, tracing.trace(map, written), closure_file.read(map, closures))
-}
-
-fn printed(found: Revision) -> Text {
-  revised = text(found, layout.lay_out(found))
-  expect proofreading.is_faithful(found, revised)
-  revised
+  revisions.on_map(map, "Start at Home.\n{walk}", closures)
 }
 
 fn figures_in(walk: Str) -> List<u32> {
@@ -102,9 +94,9 @@ test "a leg in two units has the same route and length as it has in one" (
   expect found.trace == plain.trace and found.itinerary.legs == plain.itinerary.legs
 
   // The figure stays as it is, or no part of it does.
-  revised = printed(found)
-  expect revised.contains(two) == printed(plain).contains(one)
-  expect figures_in(revised) == figures_in(printed(plain))
+  revised = revisions.proofread(found)
+  expect revised.contains(two) == revisions.proofread(plain).contains(one)
+  expect figures_in(revised) == figures_in(revisions.proofread(plain))
 }
 
 test "a total in two units stays while it's right, and is otherwise one figure in the first" (
@@ -126,12 +118,13 @@ test "a total in two units stays while it's right, and is otherwise one figure i
   )
   written = words.replace("FAR", spacing.of(big, "{unit}{joint}", small, small_unit))
   walk = "{written}\n1. Head east to Hill.\n2. Turn left to Inn."
-  expect printed(long_walk(metres - 100, walk, "")).contains("\n{written}\n1. ")
+  expect revisions.proofread(long_walk(metres - 100, walk, "")).contains("\n{written}\n1. ")
 
   number = (F64(metres + 100) / size).to_fixed(if unit == "km" { 3 } else { 2 })
   figure = "{number.without_trailing_zeros()}{if spacing == :close { "" } else { " " }}{unit}"
-  expect printed(long_walk(metres - 100, walk, "Hill"))
+  expect revisions.proofread(long_walk(metres - 100, walk, "Hill"))
     .contains("\n{words.replace("FAR", figure)}\n1. ")
 }
 
-expect revised("Distance: 1 km [or so] 60 m.\n{steps}").starts_with("Distance: 0.4 km [or so].\n")
+expect after_detour("Distance: 1 km [or so] 60 m.\n{steps}")
+  .starts_with("Distance: 0.4 km [or so].\n")

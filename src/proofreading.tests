@@ -1,37 +1,31 @@
 // Walks are made up in many styles, and revised. A visitor who shares no code with the program then
 // paces the result out on the town's grid, by its turns and distances alone.
-import ./layout
 import ./leaflet
-import ./printing
-import ./routes { Blocks }
-import ./slip_text
+import ./revisions
 import ./streets { Move, StreetMap }
 import ./town
 
 test "a text with a wrong turn, distance or total isn't faithful" {
-  found = town.revised(
+  found = revisions.in_town(
     "1. From Market Cross, follow High Street for 200 m.",
     "High Street between a and b",
   )
-  text = printing.text(found, layout.lay_out(found))
-  expect is_faithful(found, text)
+  text = revisions.proofread(found)
   (right, wrong) =
     each(("right", "left"), ("100 m to Middle", "99 m to Middle"), ("400", "401"), ("1.", ""))
   expect text.contains(right) and not is_faithful(found, text.replace_first(right, wrong))
 }
 
 test "a text isn't faithful unless each leg is in whole metres" {
-  found = town.revised("1. From Market Cross, follow High Street to Mill Lane.", "")
+  found = revisions.in_town("1. From Market Cross, follow High Street to Mill Lane.", "")
   text = "Total distance: 100 m.\n1. From Market Cross, follow High Street to Mill Lane"
   expect is_faithful(found, "{text} (100 m).")
   expect not is_faithful(found, "{text}{each("", " (109 yards)")}.")
 }
 
 test "a rounded text is only faithful if each figure is what its leg rounds to" {
-  map = town.map()
   steps = "1. From Market Cross, head east to Mill Lane (A m). Turn left for B m."
-  walk = guide.read(map, steps.replace(" (A m)", "").replace("B m", "109 yards"))
-  found = Revision(map, walk, tracing.trace(map, walk), Blocks.of([]), 65)
+  found = revisions.in_town(steps.replace(" (A m)", "").replace("B m", "109 yards"), "", 65)
   text = "Total distance: 260 m.\n{steps}"
   expect is_faithful(found, text.replace("A", "130").replace("B", "130"))
   (first, second) = each(("135", "125"), ("65", "195"))
@@ -39,20 +33,19 @@ test "a rounded text is only faithful if each figure is what its leg rounds to" 
 }
 
 test "a text with a stray step number isn't faithful" {
-  found = town.revised("1. From Market Cross, head east for 100 m. Turn left for 50 m.", "")
+  found = revisions.in_town("1. From Market Cross, head east for 100 m. Turn left for 50 m.", "")
   text = "Total distance: 150 m.\n1. From Market Cross, head east for 100 m.\nN Turn left for 50 m."
   expect is_faithful(found, text.replace("N", "2."))
   expect not is_faithful(found, text.replace("N", each(" 2.", "1a.")))
 }
 
 test "a text that doesn't tell of a detour or a lost sight isn't faithful" {
-  found = town.revised(
+  found = revisions.in_town(
     "1. From Market Cross, head east for 100 m. Turn left for 100 m. Turn right for 200 m. "
       + "Turn left to Castle. Turn left for 100 m. Turn left for 100 m.",
     "Mill Lane between b and f\nMiddle Row between f and h",
   )
-  text = printing.text(found, layout.lay_out(found))
-  expect is_faithful(found, text)
+  text = revisions.proofread(found)
   (right, wrong) = each(
     ("[Detour:", "[Note:"),
     ("Missed:", "See:"),
@@ -217,16 +210,12 @@ fn expect_good_revision(
   stories: [Text],
   shut: [u8],
 ) -> Text? {
-  walk = guide.read(map, source)
-  trace = tracing.trace(map, walk)
-  expect trace.moves == route
+  walk = revisions.traced(map, source)
+  expect walk.trace.moves == route
 
   closed = town.some_blocks(map, route, shut)
-
-  // See sights.tests.
-  found = Revision(map, walk, trace, Blocks.of(closed)) catch _ { return none }
-  text = printing.text(found, layout.lay_out(found))
-  expect is_faithful(found, text)
+  found = try walk.revised_if_open(closed)
+  text = revisions.proofread(found)
 
   points = pace_out(text)
   finish = map.corners[route[route.size - 1].to].point
@@ -241,7 +230,7 @@ fn expect_good_revision(
   expect total.map(km => (km * 1000.0).round()) == F64(50 * (points.size - 1))
 
   // The old leaflet and a slip lead the same way.
-  slip = slip_text.text(found, slips.plan(found))
+  slip = revisions.slip(found)
   expect pace_out(leaflet.read_with(source, slip)) == points
   expect slip.ends_with("Total distance: {(50 * (points.size - 1)).with_commas()} m.\n")
 
@@ -348,15 +337,12 @@ test "a walk is the same whether 'after 100 m' comes before its turn or follows 
     text.add(worded.replace("SIDE", turn.side.name).replace("FAR", far).replace("STREET", street))
   }
 
-  walk = guide.read(map, "{text} and walk {route[route.size - 1].metres} m.")
-  trace = tracing.trace(map, walk)
-  expect trace.moves == route
+  walk = revisions.traced(map, "{text} and walk {route[route.size - 1].metres} m.")
+  expect walk.trace.moves == route
   for leg, move in route {
-    expect tracing.stated_distance(walk, leg)?.metres == move.metres
+    expect tracing.stated_distance(walk.guide, leg)?.metres == move.metres
   }
 
-  // See sights.tests.
-  closed = Blocks.of(town.some_blocks(map, route, shut))
-  found = Revision(map, walk, trace, closed) catch _ { return }
-  expect is_faithful(found, printing.text(found, layout.lay_out(found)))
+  found = walk.revised_if_open(town.some_blocks(map, route, shut)) else return
+  expect is_faithful(found, revisions.printed(found))
 }

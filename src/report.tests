@@ -1,10 +1,9 @@
 import ./layout
-import ./routes { Blocks }
+import ./revisions
 import ./town
-import ./tracing
 
 fn report_on(steps: Str, closures: Str) -> Text {
-  found = town.revised("Start at Market Cross.\n{steps}", closures)
+  found = revisions.in_town("Start at Market Cross.\n{steps}", closures)
   text(found, layout.lay_out(found).checks)
 }
 
@@ -159,13 +158,10 @@ test "a direction's opening place is reported exactly when its leg begins elsewh
     }
   }
 
-  walk = guide.read(map, "Start at Market Cross.\n{steps}.")
-  trace = tracing.trace(map, walk)
-  expect trace.moves == route
+  walk = revisions.traced(map, "Start at Market Cross.\n{steps}.")
+  expect walk.trace.moves == route
 
-  // See sights.tests.
-  closed = Blocks.of(town.some_blocks(map, route, shut))
-  found = Revision(map, walk, trace, closed) catch _ { return }
+  found = walk.revised_if_open(town.some_blocks(map, route, shut)) else return
   lines = text(found, layout.lay_out(found).checks).lines()
   expect lines.filter(line => line.starts_with("Check line")).map(line => copy line.cut(',').0)
     == wanted
@@ -187,7 +183,7 @@ expect report_on("Tours start at Market Cross.\n1. From the Quay, head east for 
   )
 
 fn slip_report_on(steps: Str, closures: Str) -> Text {
-  found = town.revised("Start at Market Cross.\n{steps}", closures)
+  found = revisions.in_town("Start at Market Cross.\n{steps}", closures)
   for_slip(found, slips.plan(found))
 }
 

@@ -1,8 +1,5 @@
-import ./closure_file
-import ./guide
 import ./map_file
-import ./revision { Revision }
-import ./tracing
+import ./revisions
 
 // The crescent leaves High Street twice, 14 m apart, and the Pump is between its ends.
 const crescent = """
@@ -23,9 +20,8 @@ const crescent = """
 
 // Each leg's figure, with a mark if it had to stay exact.
 fn figures(steps: Str, rounding: Rounding, map_text: Str = crescent, closures: Str = "") -> Text {
-  map = map_file.read(map_text)
-  walk = guide.read(map, "Start at Market Cross.\n1. {steps}")
-  found = Revision(map, walk, tracing.trace(map, walk), closure_file.read(map, closures), rounding)
+  walk = "Start at Market Cross.\n1. {steps}"
+  found = revisions.on_map(map_file.read(map_text), walk, closures, rounding)
   found.itinerary.legs.map(leg => "{leg.metres}{if leg.stays_exact { "!" } else { "" }}").join(" ")
 }
 

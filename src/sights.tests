@@ -1,3 +1,4 @@
+import ./revisions
 import ./routes { Blocks }
 import ./town
 
@@ -33,11 +34,7 @@ fn expect_sights_kept(turns: [u8], shut: [u8]) {
   seen = Set.of(along(map, route).keys())
   reachable = routes.reachable(map, closed, route[0].from)
   spliced = splice.splice(map, closed, route, seen) catch reason {
-    match reason {
-      :finish_cut_off => expect not reachable.has(route[route.size - 1].to)
-      :nothing_left => expect route.all(move => closed.has(move) or not reachable.has(move.to))
-    }
-
+    revisions.expect_rightly_refused(map, route, closed, reason)
     return
   }
 

@@ -1,13 +1,13 @@
+import ./revisions
 import ./rounding { Rounding }
 import ./routes { Blocks }
 import ./slips
-import ./town
-import ./tracing
 import ./streets
+import ./town
 
 // The first and last number of each run of skipped steps.
 fn skipped(steps: Str, closures: Str) -> Text {
-  found = town.revised("Start at Market Cross.\n{steps}", closures)
+  found = revisions.in_town("Start at Market Cross.\n{steps}", closures)
   numbers = found.guide.steps.map(step => step.marker.number)
   find(found).map(run => "{numbers[run.first_step]}-{numbers[run.end_step - 1]}").join(" ")
 }
@@ -164,19 +164,17 @@ test "just the steps that the rule names are skipped, in as few runs as can be" 
   map = town.map()
   route = town.wander(map, turns)
   draft = Draft.of(map, route, styles)
-  walk = guide.read(map, draft.text)
-  trace = tracing.trace(map, walk)
-  expect trace.moves == route and walk.legs.size == route.size
+  walk = revisions.traced(map, draft.text)
+  expect walk.trace.moves == route and walk.guide.legs.size == route.size
 
-  // See sights.tests.
-  closed = Blocks.of(town.some_blocks(map, route, shut))
-  found = Revision(map, walk, trace, closed) catch _ { return }
+  closed = town.some_blocks(map, route, shut)
+  found = walk.revised_if_open(closed) else return
   wanted = draft.skipped(found.spliced.originals)
   directed = Set.of(draft.steps_of.flat_map(own => own)).keys()
   runs = directed.split_where(step => not wanted.has(step)).filter(run => not run.is_empty())
   expect find(found).map(run => (run.first_step + 1, run.end_step))
     == runs.map(run => (run[0], run[run.size - 1]))
-  expect find(Revision(map, walk, trace, closed, rounding)) == find(found)
+  expect find(walk.revised(Blocks.of(closed), rounding)) == find(found)
 }
 
 test "a slip counts the legs that aren't skipped as the walk does with nothing closed" (
@@ -191,13 +189,9 @@ test "a slip counts the legs that aren't skipped as the walk does with nothing c
 
   // Legs in yards are measured, even if they're not skipped.
   text = Draft.of(map, route, styles).text.replace("for 100 m", "for 110 yards")
-  walk = guide.read(map, text)
-  trace = tracing.trace(map, walk)
-  open = Revision(map, walk, trace, Blocks.of([]), rounding)
-
-  // See sights.tests.
-  closed = Blocks.of(town.some_blocks(map, route, shut))
-  found = Revision(map, walk, trace, closed, rounding) catch _ { return }
+  walk = revisions.traced(map, text)
+  open = walk.revised(Blocks.of([]), rounding)
+  found = walk.revised_if_open(town.some_blocks(map, route, shut), rounding) else return
   for leg in slips.plan(found).itinerary.legs {
     expect leg.metres == open.itinerary.legs[leg.source else continue].metres
   }

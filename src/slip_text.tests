@@ -1,14 +1,9 @@
-import ./closure_file
-import ./guide
 import ./map_file
+import ./revisions
 import ./town
-import ./tracing
 
 fn slip_on(map_text: Str, walk: Str, closures: Str) -> Text {
-  map = map_file.read(map_text)
-  written = guide.read(map, walk)
-  found = Revision(map, written, tracing.trace(map, written), closure_file.read(map, closures))
-  text(found, slips.plan(found))
+  revisions.slip(revisions.on_map(map_file.read(map_text), walk, closures))
 }
 
 // The test town has no sights here.

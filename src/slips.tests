@@ -1,9 +1,10 @@
+import ./revisions
 import ./rounding { Rounding }
 import ./town
 
 // Each leg's corners and metres. Those on the slip are in brackets, a section at a time.
 fn walked(steps: Str, closures: Str, rounding: Rounding = 1) -> Text {
-  found = town.revised("Start at Market Cross.\n{steps}", closures, rounding)
+  found = revisions.in_town("Start at Market Cross.\n{steps}", closures, rounding)
   slip = plan(found)
   var legs =
     slip.itinerary.legs.map(leg => { "{town.labels(found.map, found.moves_of(leg))} {leg.metres}" })
@@ -32,7 +33,7 @@ test "a leg that isn't skipped keeps the author's figure, even just before a det
 }
 
 test "with nothing closed, the total is that of the revised walk" {
-  found = town.revised("Start at Market Cross.\n{rounded}", "")
+  found = revisions.in_town("Start at Market Cross.\n{rounded}", "")
   expect plan(found).sections.is_empty() and plan(found).itinerary.total == found.itinerary.total
 }
 
@@ -41,7 +42,7 @@ test "each section has its own legs and changes" {
   expect walked(rounded, closures)
     == "a b 95, [b c 100, c g 100, g h 100], h l 100, l k 100, [k g 100, g f 100, f j 100] = 895"
 
-  found = town.revised("Start at Market Cross.\n{rounded}", closures)
+  found = revisions.in_town("Start at Market Cross.\n{rounded}", closures)
   expect plan(found).sections.map(section => section.changes)
     == found.changes.map(change => List.filled(1, change))
 }
@@ -69,7 +70,8 @@ test "a leg that isn't skipped is rounded as it is with nothing closed" {
     3. Continue for 100 m.
     """
 
-  expect town.revised("Start at Market Cross.\n{steps}", "", 70).itinerary.legs[1].metres == 100
+  expect revisions.in_town("Start at Market Cross.\n{steps}", "", 70).itinerary.legs[1].metres
+    == 100
   expect walked(steps, "Mill Lane between f and j\nWest Street", 70)
     == "a b 100, b m f 100, [f g 70, g k 70, k j 70] = 410"
 }

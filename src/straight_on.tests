@@ -1,19 +1,11 @@
 // Made-up walks say "go straight on" at some corners, with no street, distance or destination. A
 // visitor who obeys every turn, and has none of the program's reader, follows what's printed.
-import ./guide
-import ./layout
 import ./leaflet
-import ./printing
-import ./proofreading
-import ./revision { Revision }
-import ./routes { Blocks }
+import ./revisions
 import ./sentences
 import ./skips
-import ./slip_text
-import ./slips
 import ./streets { Move, StreetMap }
 import ./town
-import ./tracing
 
 // What comes between one leg's distance and the "follow" of the next, which goes straight on.
 // "#" begins a step.
@@ -81,14 +73,11 @@ fn pace_out(text: Str) -> List<(Int, Int)> {
 fn expect_followed(route: [Move], joints: [Joint], closed: [Move]) {
   map = town.map()
   source = compose(map, route, joints)
-  walk = guide.read(map, source)
-  trace = tracing.trace(map, walk)
-  expect trace.moves == route
+  walk = revisions.traced(map, source)
+  expect walk.trace.moves == route
 
-  // See sights.tests.
-  found = Revision(map, walk, trace, Blocks.of(closed)) catch _ { return }
-  text = printing.text(found, layout.lay_out(found))
-  expect proofreading.is_faithful(found, text)
+  found = walk.revised_if_open(closed) else return
+  text = revisions.proofread(found)
   expect text.count("A tale") == source.count("A tale")
   if found.changes.is_empty() { expect text.starts_with(source) }
 
@@ -96,7 +85,7 @@ fn expect_followed(route: [Move], joints: [Joint], closed: [Move]) {
   corners = found.spliced.moves.map(move => map.corners[move.to].point)
   expect points.size == 1 + streets.length(found.spliced.moves) / 50
   expect corners.all(point => points.has((point.east, point.north)))
-  expect pace_out(leaflet.read_with(source, slip_text.text(found, slips.plan(found)))) == points
+  expect pace_out(leaflet.read_with(source, revisions.slip(found))) == points
 }
 
 test "a visitor is never told to go straight on where the revised walk turns" (
@@ -118,10 +107,9 @@ test "each way to say 'straight on' can be followed, whichever block is closed" 
 }
 
 // The revised steps, and the first and last of those that a slip skips.
-fn revised(steps: Str, closures: Str) -> (Text, List<(Int, Int)>) {
-  found = town.revised(steps, closures)
-  text = printing.text(found, layout.lay_out(found))
-  expect proofreading.is_faithful(found, text)
+fn text_and_skips(steps: Str, closures: Str) -> (Text, List<(Int, Int)>) {
+  found = revisions.in_town(steps, closures)
+  text = revisions.proofread(found)
   (text, skips.find(found).map(run => (run.first_step + 1, run.end_step)))
 }
 
@@ -132,10 +120,10 @@ test "words before a turn belong to the leg before, and go if any of it does" {
   (joint, last_skipped) =
     each((".\n2. Go {bare}. Now", 2), (" and go {bare}.\n2. Now", 1), (".\n2. Go {bare}, then", 2))
   steps = "{first_step} 300 m{joint} turn left into East Street for 100 m."
-  expect revised(steps, "").0.starts_with(steps)
+  expect text_and_skips(steps, "").0.starts_with(steps)
 
   block = each("a and b", "b and c", "c and d")
-  (text, skipped) = revised(steps, "High Street between {block}")
+  (text, skipped) = text_and_skips(steps, "High Street between {block}")
   expect text.contains(bare) and not sentences.without_notes(text).contains(bare)
 
   // The detour round the last block reaches step 2 by another way.
@@ -144,14 +132,14 @@ test "words before a turn belong to the leg before, and go if any of it does" {
 
 test "words that still hold are kept" {
   steps = "{first_step} 200 m.\n2. Go straight on at the pump.\n3. Follow High Street for 100 m."
-  (text, skipped) = revised(steps, "High Street between a and b")
+  (text, skipped) = text_and_skips(steps, "High Street between a and b")
   expect text.contains(". Go straight on at the pump.\n") and skipped == [(1, 1)]
 }
 
 test "words that can't take another turn are replaced with their leg" {
   bare = each(". Go straight over Middle Row", ", cross Middle Row and go straight on")
   steps = "{first_step} 100 m. Turn left for 100 m{bare}. Follow Mill Lane for 100 m."
-  text = sentences.without_notes(revised(steps, "Mill Lane between m and f").0)
+  text = sentences.without_notes(text_and_skips(steps, "Mill Lane between m and f").0)
   expect text.contains("into Mill Lane and follow it for 100 m.\n")
   expect not text.contains("over Middle Row") and not text.contains("cross Middle Row")
 }
@@ -159,16 +147,16 @@ test "words that can't take another turn are replaced with their leg" {
 test "a story after the words still belongs with the leg before" {
   steps = "{first_step} 100 m.\n2. Turn left for 100 m and go straight on. The Old Mill is tall.\n"
     + "3. Follow Mill Lane for 100 m."
-  expect revised(steps, "Mill Lane between b and f").0
+  expect text_and_skips(steps, "Mill Lane between b and f").0
     .contains("[Missed: the Old Mill.] The Old Mill is tall.\n2. Turn right")
 }
 
-expect revised(
+expect text_and_skips(
   "1. Start at Market Cross and go straight ahead.\n2. Follow High Street for 100 m.",
   "High Street between a and b",
 ).0.contains("Start at Market Cross and head north")
 
-expect revised(
+expect text_and_skips(
   "{first_step} 100 m and go straight on to see the view.\n2. Follow High Street for 100 m.",
   "High Street between b and c",
 ).0.contains("leafy High Street for 100 m.\n")

@@ -1,8 +1,9 @@
-import ./town
+import ./revisions
 
 // What the stories after the direction at `at` in step 2 are about. Step 1 ends at Mill Lane.
 fn subject(text: Str, at: Int = 0) -> Text {
-  found = town.revised("Start at Market Cross.\n1. Follow High Street for 100 m.\n2. {text}", "")
+  found =
+    revisions.in_town("Start at Market Cross.\n1. Follow High Street for 100 m.\n2. {text}", "")
   steps = found.guide.steps
   implied(found, steps[1], at, steps[2..]).map(named => found.map.name_of(named)) else ""
 }

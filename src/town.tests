@@ -7,13 +7,8 @@
 //   a --- b --- c --- d --- q    High Street
 //
 // From the west, the others are West Street, Mill Lane, Fish Street and East Street.
-import ./closure_file
-import ./guide
 import ./map_file
-import ./revision { Revision }
-import ./rounding { Rounding }
 import ./streets { CornerId, Move, StreetMap }
-import ./tracing
 
 pub const map_text = """
   corner a 0 0
@@ -83,10 +78,4 @@ pub fn some_blocks(map: StreetMap, route: [Move], choices: [u8]) -> List<Move> {
   choices.first_items(5).map(choice => {
     if choice % 3 == 2 { all[Int(choice) % all.size] } else { route[Int(choice) % route.size] }
   })
-}
-
-pub fn revised(text: Str, closures: Str, rounding: Rounding = 1) -> Revision {
-  town = map()
-  walk = guide.read(town, text)
-  Revision(town, walk, tracing.trace(town, walk), closure_file.read(town, closures), rounding)
 }

@@ -1,16 +1,10 @@
-import ./guide
-import ./layout
 import ./map_file
-import ./printing
-import ./proofreading
 import ./revision { Revision }
+import ./revisions
 import ./routes { Blocks }
 import ./skips
-import ./slip_text
-import ./slips
 import ./streets { StreetMap }
 import ./town
-import ./tracing
 
 // Long Lane runs east from Home through c1, c2 and so on, 100 m apart. Each corner has a street to
 // the north if `lefts` says so, and one to the south if `rights` does. Round Way is a way round
@@ -36,7 +30,7 @@ fn walk_with(turn: Str, far: Str = "") -> Text {
 
 // The label of the corner where the walker turns.
 fn turning_point(map: StreetMap, turn: Str) -> Text {
-  map.corners[tracing.trace(map, guide.read(map, walk_with(turn))).leg(1)[0].from].label
+  map.corners[revisions.traced(map, walk_with(turn)).trace.leg(1)[0].from].label
 }
 
 table Counting  | text: Str                                  | is_of_junctions: Bool {
@@ -82,25 +76,21 @@ test "a count can be of any size" {
 }
 
 // The walk goes along Long Lane to its third turning, with one block of that closed.
-fn revised(turn: Str, far: Str, block: Int) -> (Revision, Text) {
-  map = lane([true; 4], [false; 4])
-  walk = guide.read(map, walk_with(turn, far))
-  trace = tracing.trace(map, walk)
-  expect town.labels(map, trace.moves) == "c0 c1 c2 c3 n3"
-  found = Revision(map, walk, trace, Blocks.of([trace.moves[block]]))
-  text = printing.text(found, layout.lay_out(found))
-  expect proofreading.is_faithful(found, text)
-  (found, text)
+fn round_block(turn: Str, far: Str, block: Int) -> (Revision, Text) {
+  walk = revisions.traced(lane([true; 4], [false; 4]), walk_with(turn, far))
+  expect town.labels(walk.map, walk.trace.moves) == "c0 c1 c2 c3 n3"
+  found = walk.revised(Blocks.of([walk.trace.moves[block]]))
+  (found, revisions.proofread(found))
 }
 
 test "each way to count gives the same walk and slip as 'Take the third left'" {
   set_time_limit(120s)
   turn = each(Counting.all).text.replace("NTH", "third")
   (far, block) = (each("", " for 300 m"), each(0..4))
-  (found, text) = revised(turn, far, block)
-  (plain, wanted) = revised("Take the third left", far, block)
+  (found, text) = round_block(turn, far, block)
+  (plain, wanted) = round_block("Take the third left", far, block)
   expect text == wanted
-  expect slip_text.text(found, slips.plan(found)) == slip_text.text(plain, slips.plan(plain))
+  expect revisions.slip(found) == revisions.slip(plain)
 }
 
 test "no words about the turnings on the way are left once that way has changed" {
@@ -118,7 +108,7 @@ test "no words about the turnings on the way are left once that way has changed"
     ("Take the second left after Left 1", "after"),
     ("Turn left into Left 3 after Left 2", "after"),
   )
-  (found, text) = revised(turn, " for 300 m", each(0..3))
+  (found, text) = round_block(turn, " for 300 m", each(0..3))
   expect not sentences.without_notes(text).contains(telltale)
   expect skips.find(found).map(run => (run.first_step, run.end_step)) == [(0, 2)]
 }
@@ -126,8 +116,7 @@ test "no words about the turnings on the way are left once that way has changed"
 test "a leg that's cut short keeps no words about the turnings on it" {
   map = lane([true; 4], [false; 4])
   words = each(", pass Left 2", ", crossing Left 2", " and ignore two turnings")
-  walk = guide.read(map, "Start at Home.\n1. Follow leafy Long Lane for 300 m{words}.")
-  trace = tracing.trace(map, walk)
-  found = Revision(map, walk, trace, Blocks.of([trace.moves[each(0, 2)]]))
-  expect not sentences.without_notes(printing.text(found, layout.lay_out(found))).contains(words)
+  walk = revisions.traced(map, "Start at Home.\n1. Follow leafy Long Lane for 300 m{words}.")
+  found = walk.revised(Blocks.of([walk.trace.moves[each(0, 2)]]))
+  expect not sentences.without_notes(revisions.printed(found)).contains(words)
 }

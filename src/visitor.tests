@@ -2,12 +2,11 @@
 // visitor who has none of the program's reader or geometry then follows them. The visitor heeds
 // every turn and compass point, so a word that the program skips can't get past.
 import ./guide
-import ./layout
 import ./leaflet
 import ./map_file
-import ./printing
 import ./proofreading
 import ./revision { Revision }
+import ./revisions
 import ./rounding { Rounding }
 import ./routes { Blocks }
 import ./slip_text
@@ -261,14 +260,11 @@ fn expect_slip_followed(found: Revision, source: Str, route: [Move], revised: [M
 
 fn expect_followed(map: StreetMap, route: [Move], styles: [Style], closed: [Move]) {
   source = compose(map, route, styles)
-  written = guide.read(map, source)
-  trace = tracing.trace(map, written)
-  expect trace.moves == route
+  written = revisions.traced(map, source)
+  expect written.trace.moves == route
 
-  // See sights.tests.
-  found = Revision(map, written, trace, Blocks.of(closed)) catch _ { return }
-  text = printing.text(found, layout.lay_out(found))
-  expect proofreading.is_faithful(found, text)
+  found = written.revised_if_open(closed) else return
+  text = revisions.proofread(found)
 
   (steps, total) = text.cut_text("Total distance: ")
   walked = walk(map, steps)
@@ -311,13 +307,10 @@ test "round figures lead along the same route, and a slip skips the same steps" 
   map = crooked_town(shifts)
   route = town.wander(map, turns)
   source = compose(map, route, styles)
-  written = guide.read(map, source)
-  (trace, closed) = (tracing.trace(map, written), Blocks.of(town.some_blocks(map, route, shut)))
-
-  // See sights.tests.
-  exact = Revision(map, written, trace, closed) catch _ { return }
-  found = Revision(map, written, trace, closed, rounding)
-  text = printing.text(found, layout.lay_out(found))
+  (written, closed) = (revisions.traced(map, source), town.some_blocks(map, route, shut))
+  exact = written.revised_if_open(closed) else return
+  found = written.revised(Blocks.of(closed), rounding)
+  text = revisions.printed(found)
   (steps, some(total)) = text.cut_text("Total distance: ") else panic("it has a total")
   expect_followed_roughly(map, steps, rounding, exact.spliced.moves, total)
 

@@ -1,9 +1,10 @@
+import ./revisions
 import ./sentences
 import ./town
 
 // The words for each revised leg.
 fn legs_of(steps: Str, closures: Str) -> List<Text> {
-  found = town.revised("1. {steps}", closures)
+  found = revisions.in_town("1. {steps}", closures)
   passages = found.guide.steps.flat_map(step => step.passages)
   List.filled_by(found.itinerary.legs.size, index => {
     leg = found.itinerary.legs[index]
