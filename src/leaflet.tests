@@ -1,4 +1,4 @@
-// A visitor who has a leaflet and a slip, and goes by nothing but their text.
+// How a visitor reads a leaflet, a slip or a revised walk, by nothing but its text.
 
 // The numbers of the first and last steps that a section says to skip.
 fn skipped(section: Str) -> (Int, Int)? {
@@ -31,7 +31,14 @@ pub fn read_with(leaflet: Str, slip: Str) -> Text {
   lines.join("\n")
 }
 
-// All that the slip says is missed.
-pub fn missed(slip: Str) -> Text {
-  slip.lines().filter_map(line => line.cut_text("Missed: ").1?.cut_text("Passed at").0).join(" ")
+// All that a slip or a revised walk says is missed. A notice ends with its line or its bracket.
+pub fn missed(text: Str) -> Text {
+  text.split_text("Missed: ")[1..]
+    .map(rest => rest.cut('\n').0.cut(']').0.cut_text("Passed at").0)
+    .join(" ")
+}
+
+// The text without what's in square brackets. The program has its own way to find that.
+pub fn outside_notes(text: Str) -> Text {
+  text.split('[').map(part => part.cut(']').1 else part).join(" ")
 }

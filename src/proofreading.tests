@@ -1,6 +1,7 @@
 // Walks are made up in many styles, and revised. A visitor who shares no code with the program then
 // paces the result out on the town's grid, by its turns and distances alone.
 import ./leaflet
+import ./pacing { pace_out, turned }
 import ./revisions
 import ./streets { Move, StreetMap }
 import ./town
@@ -58,19 +59,6 @@ test "a text that doesn't tell of a detour or a lost sight isn't faithful" {
 fn stride(map: StreetMap, move: Move) -> (Int, Int) {
   (from, to) = (map.corners[move.from].point, map.corners[move.to].point)
   ((to.east - from.east).sign(), (to.north - from.north).sign())
-}
-
-fn turned(facing: (Int, Int), word: Str) -> (Int, Int) {
-  match word {
-    "left" => (-facing.1, facing.0)
-    "right" => (facing.1, -facing.0)
-    "back" | "return" | "Return" => (-facing.0, -facing.1)
-    "north" => (0, 1)
-    "south" => (0, -1)
-    "east" => (1, 0)
-    "west" => (-1, 0)
-    else => facing
-  }
 }
 
 // Returns the text of a walk along the route, and the stories in it. `back` is its order for
@@ -176,24 +164,6 @@ fn renumbered(source: Str, joins: [Bool]) -> Text {
   text + "\n"
 }
 
-// Returns each point that the visitor comes to, 50 m apart.
-fn pace_out(text: Str) -> List<(Int, Int)> {
-  outside_notes = text.split('[').map(part => part.cut(']').1 else part).join(" ")
-  words = outside_notes.cut_text("Market Cross.").1.map(rest => rest.split_in(ascii_set(" \n(),.")))
-    else panic("a start")
-  var points: List<(Int, Int)> = [(0, 0)], facing = (0, 0)
-  for at, word in words {
-    facing = turned(facing, word)
-    if word is not "m" | "metres" { continue }
-    for _ in 0..(words[at - 1].to_int() else panic("a distance")) / 50 {
-      last = points[points.size - 1]
-      points.push((last.0 + 50 * facing.0, last.1 + 50 * facing.1))
-    }
-  }
-
-  points
-}
-
 // The block that the point lies inside. The grid's blocks only meet at their ends.
 fn block_at(map: StreetMap, east: Int, north: Int) -> Move? {
   map.corners.flat_map(corner => corner.exits).first_where(move => {
@@ -241,8 +211,7 @@ fn expect_good_revision(
   expect places.is_sorted() and text.count("Tale") == stories.size
   expect text.count("lovely") == source.count("lovely")
 
-  flagged =
-    text.split_text("Missed: ")[1..].map(rest => rest.cut(']').0.cut_text("Passed at").0).join(" ")
+  flagged = leaflet.missed(text)
   for sight in map.places.filter(place => place.is_sight) {
     point = map.corners[sight.corner].point
     is_missed =

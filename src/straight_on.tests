@@ -1,6 +1,7 @@
 // Made-up walks say "go straight on" at some corners, with no street, distance or destination. A
 // visitor who obeys every turn, and has none of the program's reader, follows what's printed.
 import ./leaflet
+import ./pacing { pace_out }
 import ./revisions
 import ./sentences
 import ./skips
@@ -34,42 +35,6 @@ fn compose(map: StreetMap, route: [Move], joints: [Joint]) -> Text {
   "{text}."
 }
 
-// The points that the visitor comes to. After "straight", they won't turn until they've walked.
-fn pace_out(text: Str) -> List<(Int, Int)> {
-  outside_notes = text.split('[').map(part => part.cut(']').1 else part).join(" ")
-  words = outside_notes.cut_text("Total").0
-    .lower_ascii()
-    .split_in(ascii_set(" \n,."))
-    .map(word => copy word)
-  var points: List<(Int, Int)> = [(0, 0)], facing = (0, 0), is_told_straight = false
-  for at, word in words {
-    before = facing
-    match word {
-      "left" => facing = (-facing.1, facing.0)
-      "right" => facing = (facing.1, -facing.0)
-      "back" => facing = (-facing.0, -facing.1)
-      "east" if words[at - 1] == "head" => facing = (1, 0)
-      "north" if words[at - 1] == "head" => facing = (0, 1)
-      "straight" => is_told_straight = true
-      "m" => {
-        for _ in 0..(words[at - 1].to_int() else panic("a distance")) / 50 {
-          last = points[points.size - 1]
-          points.push((last.0 + 50 * facing.0, last.1 + 50 * facing.1))
-        }
-
-        is_told_straight = false
-      }
-      else => {}
-    }
-
-    if is_told_straight and facing != before {
-      panic("told to go straight on, and to turn: {text}")
-    }
-  }
-
-  points
-}
-
 fn expect_followed(route: [Move], joints: [Joint], closed: [Move]) {
   map = town.map()
   source = compose(map, route, joints)
@@ -81,7 +46,7 @@ fn expect_followed(route: [Move], joints: [Joint], closed: [Move]) {
   expect text.count("A tale") == source.count("A tale")
   if found.changes.is_empty() { expect text.starts_with(source) }
 
-  points = pace_out(text)
+  points = pace_out(text.cut_text("Total").0)
   corners = found.spliced.moves.map(move => map.corners[move.to].point)
   expect points.size == 1 + streets.length(found.spliced.moves) / 50
   expect corners.all(point => points.has((point.east, point.north)))

@@ -164,9 +164,8 @@ fn street_ahead(map: StreetMap, arrival: Move?, leg: Str) -> List<Move> {
 }
 
 fn legs_of(steps: Str) -> List<Text> {
-  outside_notes = steps.split('[').map(part => part.cut(']').1 else part).join(" ")
   var legs = List<Text>(), leg = ""
-  for sentence in outside_notes.split('.') {
+  for sentence in leaflet.outside_notes(steps).split('.') {
     leg.add(sentence)
     if sentence.split_in(ascii_set(" ),")).has("m") { legs.push(replace(edit leg, "")) }
   }
@@ -223,8 +222,7 @@ fn walk_roughly(map: StreetMap, steps: Str, rounding: Int) -> List<Move> {
 
 // Each sight that's missed is said to be. Those that no notice names come in the author's order.
 fn expect_sights_told(map: StreetMap, route: [Move], walked: [Move], text: Str) {
-  missed =
-    text.split_text("Missed: ")[1..].map(rest => rest.cut(']').0.cut_text("Passed at").0).join(" ")
+  missed = leaflet.missed(text)
   var position = 0
   for move in route {
     for sight in map.places.filter(place => place.is_sight and place.corner == move.to) {
