@@ -100,17 +100,59 @@ test "a walk with nothing in reach is refused" with scenarios {
   })
 }
 
+// The steps begin on line 3.
+fn from_market_cross(steps: Str) -> Text { "Start at Market Cross.\n\n{steps}\n" }
+
 // Writes a walk from Market Cross, and what's closed.
 fn write_walk(steps: Str, closures: Str = "") {
-  write_file("walk", "Start at Market Cross.\n\n{steps}\n")
+  write_file("walk", from_market_cross(steps))
   write_file("closures", closures)
 }
 
-fn expect_revised(steps: Str, closures: Str, revised: Str) {
+// Runs "revise" or "slip", which has to print these lines. Returns its report.
+fn expect_printed(
+  command: Str,
+  walk: Str,
+  closures: Str,
+  wanted: Str,
+  map: [u8] = example_map,
+  round: Int? = none,
+) -> Text {
+  var report_text = ""
+  option = round.map(metres => " --round {metres}") else ""
   with_tool(() => {
-    write_walk(steps, closures)
-    outcome = run_command("revise walk map closures")
-    expect (outcome.exit_code, outcome.stdout) == (0, "Start at Market Cross.\n\n{revised}\n")
+    write_file("walk", walk)
+    write_file("map", map)
+    write_file("closures", closures)
+    outcome = run_command("{command} walk map closures{option}")
+    expect (outcome.exit_code, outcome.stdout) == (0, "{wanted}\n")
+    report_text = outcome.stderr
+  })
+
+  report_text
+}
+
+// The same for "revise" and the steps of a walk from Market Cross.
+fn expect_revised(steps: Str, closures: Str, revised: Str) {
+  _ = expect_printed(
+    "revise",
+    from_market_cross(steps),
+    closures,
+    "Start at Market Cross.\n\n{revised}",
+  )
+}
+
+// All three commands refuse a walk from Market Cross, whatever is closed. `opening` begins its
+// first line.
+fn expect_refused(steps: Str, wanted: CommandResult, opening: Str = "") {
+  with_tool(() => {
+    write_file("walk", opening + from_market_cross(steps))
+    expect run_command("trace walk map") == wanted
+    for closures in ["", "Ford Lane", "Mill Lane", "Dyers Row"] {
+      write_file("closures", closures)
+      expect run_command("revise walk map closures") == wanted
+      expect run_command("slip walk map closures") == wanted
+    }
   })
 }
 
@@ -703,42 +745,35 @@ fn not_understood(line: Int, sentence: Str) -> CommandResult {
   refusal(1, "walk:{line}: \"{sentence}\" looks like a direction, but wasn't understood; {advice}")
 }
 
-// Both commands refuse the walk, whatever is closed. Its steps begin on line 3.
-fn expect_not_understood(steps: Str, line: Int, sentence: Str, total: Str = "") {
-  with_tool(() => {
-    write_file("walk", "{total}Start at Market Cross.\n\n{steps}\n")
-    expect run_command("trace walk map") == not_understood(line, sentence)
-    for closures in ["Ford Lane", "Mill Lane", "Dyers Row"] {
-      write_file("closures", closures)
-      expect run_command("revise walk map closures") == not_understood(line, sentence)
-    }
-  })
-}
-
 test "a last direction that isn't understood stops the walk" with scenarios {
   last = each(
     "Make your way along Dyers Row for 260 m to the Town Quay.",
     "Turning right, follow Dyers Row for 260 m to the Town Quay.",
     "Wander along Dyers Row to the Town Quay.",
   )
-  expect_not_understood("{to_dyers_row}\n3. {last}", 5, last, "Total distance: 620 m. ")
+  expect_refused(
+    "{to_dyers_row}\n3. {last}",
+    not_understood(5, last),
+    opening: "Total distance: 620 m. ",
+  )
 }
 
 test "the unread end of a direction stops the walk" with scenarios {
-  expect_not_understood(
+  expect_refused(
     "1. Head east along High Street for 180 m,\n   then north along Mill Lane for 180 m.",
-    3,
-    "Head east along High Street for 180 m, then north along Mill Lane for 180 m.",
+    not_understood(
+      3,
+      "Head east along High Street for 180 m, then north along Mill Lane for 180 m.",
+    ),
   )
 }
 
 test "a side trip that isn't understood stops the walk" with scenarios {
   trip = "Wander up Mill Lane for 90 m to the Old Mill, and come back the same way."
-  expect_not_understood(
+  expect_refused(
     "1. Head east along High Street for 180 m.\n2. {trip}\n3. Continue along High Street for 120 m.",
-    4,
-    trip,
-    "Total distance: 480 m. ",
+    not_understood(4, trip),
+    opening: "Total distance: 480 m. ",
   )
 }
 
@@ -912,7 +947,7 @@ test "a direction that isn't understood is blamed for the steps that then don't 
     ("", "Turn left into Mill Lane for 180 m, then along Dyers Row to the Town Quay.", "Have tea."),
   )
   steps = "1. Head east along High Street for 180 m.\n2. {before}{sentence}\n3. {after}"
-  expect_not_understood(steps, 4, sentence)
+  expect_refused(steps, not_understood(4, sentence))
 }
 
 test "a walk with another fault is still refused for that fault" with scenarios {
@@ -1043,7 +1078,7 @@ test "a story's figure isn't changed to the walk's total" with scenarios {
 
 test "a last leg that's told as a story isn't taken for the total" with scenarios {
   last = "The route goes up Mill Lane for 180 m."
-  expect_not_understood("1. Head east along High Street for 180 m.\n2. {last}", 4, last)
+  expect_refused("1. Head east along High Street for 180 m.\n2. {last}", not_understood(4, last))
 }
 
 test "a number that begins a line of a story isn't renumbered" with scenarios {
@@ -1115,13 +1150,6 @@ const round_the_circus = """
 
   """
 
-fn revise_at_circus(walk: Str, closures: Str) -> CommandResult {
-  write_file("map", circus_map)
-  write_file("walk", walk)
-  write_file("closures", closures)
-  run_command("revise walk map closures")
-}
-
 test "a closure that could mean either side of a ring is refused, wherever the walk goes"
     with scenarios {
   with_tool(() => {
@@ -1130,29 +1158,29 @@ test "a closure that could mean either side of a ring is refused, wherever the w
       round_the_circus.replace("right", "left"),
       "1. From the Station, head east for 100 m.",
     )
-    expect revise_at_circus(walk, "# Gas main.\nThe Circus between West Road and East Road")
-      == refusal(
-        2,
-        "closures:2: The Circus has two ways between West Road and East Road; "
-          + "close it in parts, by naming a corner on the side that you mean",
-      )
+    write_file("map", circus_map)
+    write_file("walk", walk)
+    write_file("closures", "# Gas main.\nThe Circus between West Road and East Road")
+    expect run_command("revise walk map closures") == refusal(
+      2,
+      "closures:2: The Circus has two ways between West Road and East Road; "
+        + "close it in parts, by naming a corner on the side that you mean",
+    )
   })
 }
 
 test "a corner on one side of a ring says which side is closed" with scenarios {
-  with_tool(() => {
-    outcome = revise_at_circus(round_the_circus, "The Circus between West Road and the Statue")
-    expect outcome.exit_code == 0
-    expect outcome.stdout == """
-      Total distance: 600 m. Start at the Station.
+  wanted = """
+    Total distance: 600 m. Start at the Station.
 
-      1. Head east along West Road for 100 m.
-      2. [Detour: the way along The Circus is closed.]
-         Turn left into The Circus and follow it for 400 m to East Road.
-      3. Turn left into East Road and follow it for 100 m to the Museum.
+    1. Head east along West Road for 100 m.
+    2. [Detour: the way along The Circus is closed.]
+       Turn left into The Circus and follow it for 400 m to East Road.
+    3. Turn left into East Road and follow it for 100 m to the Museum.
+    """
 
-      """
-  })
+  closures = "The Circus between West Road and the Statue"
+  _ = expect_printed("revise", round_the_circus, closures, wanted, circus_map)
 }
 
 fn stray_number(line: Int, number: Str) -> CommandResult {
@@ -1160,28 +1188,16 @@ fn stray_number(line: Int, number: Str) -> CommandResult {
   refusal(2, "walk:{line}: the direction numbered \"{number}\" isn't one of the steps; {advice}")
 }
 
-// Both commands refuse the walk, whatever is closed. Its steps begin on line 3.
-fn expect_stray_number(steps: Str, line: Int, number: Str) {
-  with_tool(() => {
-    for closures in ["", "Ford Lane", "Mill Lane"] {
-      write_walk(steps, closures)
-      expect run_command("revise walk map closures") == stray_number(line, number)
-    }
-
-    expect run_command("trace walk map") == stray_number(line, number)
-  })
-}
-
 test "a direction whose number has a letter is refused" with scenarios {
   number = each("3a.", "3a)", "Step 3a:")
   onward = each("Continue for 125 m to the Town Quay.", "Walk along Dyers Row for 125 m.")
   steps = "{to_dyers_row}\n3. Turn right into Dyers Row and walk 135 m to Fish Street."
-  expect_stray_number("{steps}\n{number} {onward}", 6, number)
+  expect_refused("{steps}\n{number} {onward}", stray_number(6, number))
 }
 
 test "a direction whose number is indented is refused" with scenarios {
   steps = "{to_dyers_row}\n 3. Turn right into Dyers Row and walk 260 m to the Town Quay."
-  expect_stray_number(steps, 5, "3.")
+  expect_refused(steps, stray_number(5, "3."))
 }
 
 // Steps up and down High Street, numbered like "N.". `extra` comes at the end of step `place`.
@@ -1203,18 +1219,18 @@ table Numbering | style: Str {
 }
 
 // Ways to put a number out of line. STYLE is how the steps have theirs.
-table Slip | style: Str    | letter: Str {
-  small    | "STYLE"       | "a"
-  capital  | "STYLE"       | "B"
-  space    | " STYLE"      | ""
-  tab      | "\tSTYLE"     | ""
-  no_break | "\u{a0}STYLE" | ""
-  nested   | "   N)"       | ""
-  both     | "   STYLE"    | "c"
-  heading  | "### Step N:" | ""
+table Misalignment | style: Str    | letter: Str {
+  small            | "STYLE"       | "a"
+  capital          | "STYLE"       | "B"
+  space            | " STYLE"      | ""
+  tab              | "\tSTYLE"     | ""
+  no_break         | "\u{a0}STYLE" | ""
+  nested           | "   N)"       | ""
+  both             | "   STYLE"    | "c"
+  heading          | "### Step N:" | ""
 }
 
-fn Slip.of(self, numbering: Numbering, number: Int) -> Text {
+fn Misalignment.of(self, numbering: Numbering, number: Int) -> Text {
   @style.replace("STYLE", numbering.style).replace("N", "{number}{@letter}")
 }
 
@@ -1222,7 +1238,7 @@ test "no direction is printed with a number that's out of line" (
   size: u8,
   at: u8,
   numbering: Numbering,
-  slip: Slip,
+  misalignment: Misalignment,
   seed: u64,
 ) with scenarios {
   set_time_limit(120s)
@@ -1232,12 +1248,11 @@ test "no direction is printed with a number that's out of line" (
   stop = ["", "."][rng.below(2)]
   lead = ["", "\n", " [Steep.]", " It is a fine street.", " Do this:"][rng.below(5)]
   order = ["Turn back for 90 m", "Now turn left", "[Steep.] Climb Mill Lane"][rng.below(3)]
-  number = slip.of(numbering, if lead.ends_with(":") { 1 } else { rng.below(13) })
+  number = misalignment.of(numbering, if lead.ends_with(":") { 1 } else { rng.below(13) })
   extra = "{if stop.is_empty() and lead.size > 9 { "." } else { "" }}{lead}\n{number} {order}{stop}"
-  expect_stray_number(
+  expect_refused(
     to_and_fro(steps, numbering.style, stop, place, extra),
-    2 + place + extra.count("\n"),
-    number.replace("\u{a0}", " ").trim(),
+    stray_number(2 + place + extra.count("\n"), number.replace("\u{a0}", " ").trim()),
   )
 }
 
@@ -1245,17 +1260,20 @@ test "a number that's due is no part of a heading, or of a story with no full st
   before = each(" It is a fine street", " (It is steep)", "\n\n## The harbour", " See Broad St.")
   (number, after) = each((" 3.", ""), (" 3.", "\n4. Rest."), ("2a.", "\n3. Rest."), ("3a)", ""))
   steps = "{to_dyers_row}{before}\n{number} Turn right into Dyers Row for 260 m.{after}"
-  expect_stray_number(steps, 5 + before.count("\n"), number.trim())
+  expect_refused(steps, stray_number(5 + before.count("\n"), number.trim()))
 }
 
 test "a direction in an indented list with no full stops is refused" with scenarios {
   list = "Look for:\n   1. A crane\n   2. Turn right into Dyers Row for 260 m"
-  expect_stray_number("{to_dyers_row} {list}", 6, "2.")
+  expect_refused("{to_dyers_row} {list}", stray_number(6, "2."))
 }
 
 test "a way back with a stray number is refused only if it turns the walker round" with scenarios {
   number = each("2a)", "   1.")
-  expect_stray_number("{to_dyers_row}\n{number} Return via Mill Lane for 90 m.", 5, number.trim())
+  expect_refused(
+    "{to_dyers_row}\n{number} Return via Mill Lane for 90 m.",
+    stray_number(5, number.trim()),
+  )
 
   steps = "{to_dyers_row}\n\nTo get home:\n{number} Return via West Street."
   expect_revised(steps, "", "{steps}\n\nTotal distance: 360 m.")
@@ -1425,15 +1443,6 @@ test "slip prints a note for the old leaflet, and reports to the author" with sc
   })
 }
 
-// Returns the report.
-fn expect_slip(walk: Str, closures: Str, wanted: Str) -> Text {
-  write_file("walk", walk)
-  write_file("closures", closures)
-  outcome = run_command("slip walk map closures")
-  expect (outcome.exit_code, outcome.stdout) == (0, "{wanted}\n")
-  outcome.stderr
-}
-
 test "one section of a slip can hold two detours and a side trip" with scenarios {
   wanted = """
     A Walk Through Old Wexcombe
@@ -1462,13 +1471,12 @@ test "one section of a slip can hold two detours and a side trip" with scenarios
     Total distance: 1,670 m.
     """
 
-  with_tool(() => {
-    _ = expect_slip(
-      example_walk.utf8_lossy(),
-      "Dyers Row between Mill Lane and Fish Street",
-      wanted,
-    )
-  })
+  _ = expect_printed(
+    "slip",
+    example_walk.utf8_lossy(),
+    "Dyers Row between Mill Lane and Fish Street",
+    wanted,
+  )
 }
 
 const colleges_map = """
@@ -1579,15 +1587,14 @@ test "a slip has a section for each run of skipped steps" with scenarios {
     Total distance: 2,223 m.
     """
 
-  with_tool(() => {
-    write_file("map", colleges_map)
-    report_text = expect_slip(
-      walk,
-      "Cornmarket Street between Carfax Tower and Market Street\nMerton Street",
-      wanted,
-    )
-    expect report_text.contains("missing leg")
-  })
+  report_text = expect_printed(
+    "slip",
+    walk,
+    "Cornmarket Street between Carfax Tower and Market Street\nMerton Street",
+    wanted,
+    colleges_map,
+  )
+  expect report_text.contains("missing leg")
 }
 
 test "a slip skips a step that leans on a skipped one, and goes on from a story" with scenarios {
@@ -1616,7 +1623,7 @@ test "a slip skips a step that leans on a skipped one, and goes on from a story"
     Total distance: 614 m.
     """
 
-  with_tool(() => { _ = expect_slip(walk, "Mill Lane", wanted) })
+  _ = expect_printed("slip", walk, "Mill Lane", wanted)
 }
 
 test "a slip can leave nothing to walk" with scenarios {
@@ -1640,7 +1647,7 @@ test "a slip can leave nothing to walk" with scenarios {
     Total distance: 180 m.
     """
 
-  with_tool(() => { _ = expect_slip(walk, "Mill Lane", wanted) })
+  _ = expect_printed("slip", walk, "Mill Lane", wanted)
 }
 
 test "no slip is printed if no closure is on the route" with scenarios {
@@ -1741,15 +1748,6 @@ const to_the_quay = """
 
 const by_the_quay = "Dyers Row between Fish Street and the Town Quay"
 
-// Returns the report.
-fn expect_rounded(command: Str, metres: Int, walk: Str, closures: Str, wanted: Str) -> Text {
-  write_file("walk", "{walk}\n")
-  write_file("closures", closures)
-  outcome = run_command("{command} walk map closures --round {metres}")
-  expect (outcome.exit_code, outcome.stdout) == (0, "{wanted}\n")
-  outcome.stderr
-}
-
 test "a detour's figures are rounded, but not the report's lengths" with scenarios {
   wanted = """
     To the Quay
@@ -1764,14 +1762,12 @@ test "a detour's figures are rounded, but not the report's lengths" with scenari
     4. Go straight on along Dyers Row and walk 130 m to the Town Quay.
     """
 
-  with_tool(() => {
-    expect expect_rounded("revise", 10, to_the_quay, "Fish Street", wanted) == """
-      Closed: Fish Street. A detour of 316 m replaces 306 m.
-      Missed: St Anne's Church.
-      Total: 630 m.
+  expect expect_printed("revise", "{to_the_quay}\n", "Fish Street", wanted, round: 10) == """
+    Closed: Fish Street. A detour of 316 m replaces 306 m.
+    Missed: St Anne's Church.
+    Total: 630 m.
 
-      """
-  })
+    """
 }
 
 test "a leg that's cut short is rounded, and so is the way back from it" with scenarios {
@@ -1789,10 +1785,8 @@ test "a leg that's cut short is rounded, and so is the way back from it" with sc
     5. Turn left into Wall Walk and follow it for 210 m to the Town Quay.
     """
 
-  with_tool(() => {
-    expect expect_rounded("revise", 10, to_the_quay, by_the_quay, wanted)
-      .ends_with("Total: 810 m.\n")
-  })
+  expect expect_printed("revise", "{to_the_quay}\n", by_the_quay, wanted, round: 10)
+    .ends_with("Total: 810 m.\n")
 }
 
 test "the metres in parentheses are rounded, and the author's own figures aren't" with scenarios {
@@ -1806,9 +1800,7 @@ test "the metres in parentheses are rounded, and the author's own figures aren't
     """
 
   wanted = walk.replace("yards", "yards (180 m)").replace("Quay", "Quay (260 m)")
-  with_tool(() => {
-    _ = expect_rounded("revise", 10, walk, "", "{wanted}\n\nTotal distance: 740 m.")
-  })
+  _ = expect_printed("revise", "{walk}\n", "", "{wanted}\n\nTotal distance: 740 m.", round: 10)
 }
 
 test "figures can be rounded to an odd number of metres" with scenarios {
@@ -1820,9 +1812,7 @@ test "figures can be rounded to an odd number of metres" with scenarios {
     """
 
   wanted = walk.replace("Lane.", "Lane (175 m).").replace("Row.", "Row (175 m).")
-  with_tool(() => {
-    _ = expect_rounded("revise", 25, walk, "", "{wanted}\n\nTotal distance: 350 m.")
-  })
+  _ = expect_printed("revise", "{walk}\n", "", "{wanted}\n\nTotal distance: 350 m.", round: 25)
 }
 
 test "a leg of 190 m goes up to 200 m" with scenarios {
@@ -1843,9 +1833,7 @@ test "a leg of 190 m goes up to 200 m" with scenarios {
     3. Turn left and continue along Bridge Street for 140 m.
     """
 
-  with_tool(() => {
-    _ = expect_rounded("revise", 20, walk, "High Street\nMill Lane", wanted)
-  })
+  _ = expect_printed("revise", "{walk}\n", "High Street\nMill Lane", wanted, round: 20)
 }
 
 test "a figure that's measured afresh reads as it did, if it rounds to the same" with scenarios {
@@ -1887,19 +1875,21 @@ test "a leg that would be rounded to the wrong corner stays exact, and is report
     """
 
   wanted = walk.replace("Lane.", "Lane (175 m).").replace("yards", "yards (180 m)")
-  with_tool(() => {
-    write_file(
-      "map",
-      example_map.utf8_lossy().replace("mill mill-foot", "mill gate mill-foot")
-        + "corner gate 170 193\n",
-    )
-    expect expect_rounded("revise", 25, walk, "", "{wanted}\n\nTotal distance: 355 m.") == """
-      No closure is on the route.
-      Not rounded: the 180 m along Mill Lane from the corner of High Street and Mill Lane, since 175 m could send a visitor wrong.
-      Total: 355 m.
+  map = example_map.utf8_lossy().replace("mill mill-foot", "mill gate mill-foot")
+    + "corner gate 170 193\n"
+  expect expect_printed(
+    "revise",
+    "{walk}\n",
+    "",
+    "{wanted}\n\nTotal distance: 355 m.",
+    map,
+    round: 25,
+  ) == """
+    No closure is on the route.
+    Not rounded: the 180 m along Mill Lane from the corner of High Street and Mill Lane, since 175 m could send a visitor wrong.
+    Total: 355 m.
 
-      """
-  })
+    """
 }
 
 test "a round figure may be further out than an author's may" with scenarios {
@@ -1924,11 +1914,12 @@ test "a round figure may be further out than an author's may" with scenarios {
     Total distance: 600 m.
     """
 
-  with_tool(() => {
-    _ = expect_rounded("revise", 100, walk, "", wanted)
+  _ = expect_printed("revise", "{walk}\n", "", wanted, round: 100)
 
-    // The option gives the author's own figures no more room.
+  // The option gives the author's own figures no more room.
+  with_tool(() => {
     write_file("walk", wanted)
+    write_file("closures", "")
     outcome = run_command("revise walk map closures --round 100")
     expect outcome.exit_code == 1 and outcome == run_command("revise walk map closures")
   })
@@ -1952,10 +1943,8 @@ test "a slip's figures are rounded, but not its report's lengths" with scenarios
     Total distance: 810 m.
     """
 
-  with_tool(() => {
-    report_text = expect_rounded("slip", 10, to_the_quay, by_the_quay, wanted)
-    expect report_text.contains("A detour of 421 m") and report_text.ends_with("Total: 810 m.\n")
-  })
+  report_text = expect_printed("slip", "{to_the_quay}\n", by_the_quay, wanted, round: 10)
+  expect report_text.contains("A detour of 421 m") and report_text.ends_with("Total: 810 m.\n")
 }
 
 test "a slip's leg that would be rounded to nothing stays exact, and is reported" with scenarios {
@@ -2064,7 +2053,7 @@ test "a title doesn't move the start" with scenarios {
     Total distance: 1,172 m.
     """
 
-  with_tool(() => { _ = expect_slip(walk, first_block, wanted) })
+  _ = expect_printed("slip", walk, first_block, wanted)
 }
 
 const first_block = "High Street between Market Cross and the Corn Exchange"
@@ -2121,7 +2110,7 @@ test "a turn comes beyond the street that's passed first" with scenarios {
     Total distance: 624 m.
     """
 
-  with_tool(() => { _ = expect_slip(walk, "Fish Street", wanted) })
+  _ = expect_printed("slip", walk, "Fish Street", wanted)
 }
 
 test "a turn at the end of a street comes where it goes no further" with scenarios {
@@ -2147,7 +2136,7 @@ test "a turn at the end of a street comes where it goes no further" with scenari
     Total distance: 614 m.
     """
 
-  with_tool(() => { _ = expect_slip(walk, "Wall Walk", wanted) })
+  _ = expect_printed("slip", walk, "Wall Walk", wanted)
 }
 
 const up_fish_street = "3. Turn right into Dyers Row and walk 130 m to the Town Quay."
@@ -2181,7 +2170,7 @@ test "a slip that ends at the very corner skips 'At the second junction'" with s
     Total distance: 1,168 m.
     """
 
-  with_tool(() => { _ = expect_slip(walk, before_mill_lane, wanted) })
+  _ = expect_printed("slip", walk, before_mill_lane, wanted)
 }
 
 test "a count or a street to pass isn't left after a detour" with scenarios {
