@@ -137,6 +137,41 @@ test "a fault in a file is reported with the file's name and line" with scenario
   })
 }
 
+test "a map can give its corners in degrees" with scenarios {
+  map = """
+    corner a 51.7520N 1.2577W
+    corner b 51.7520N 1.2548W
+    corner c 51.7529N 1.2548W
+    corner d 51.7529N 1.2577W
+    street Long Street: a b
+    street Church Lane: b c
+    street Back Lane: d c
+    street Well Lane: a d
+    place the Clock Tower: a
+    sight the Abbey: c
+    """
+
+  walk = """
+    Start at the Clock Tower.
+
+    1. Head east along Long Street for 200 m.
+    2. Turn left into Church Lane and walk 100 m to the Abbey. Its bells are old.
+    """
+
+  wanted = """
+    Start at the Clock Tower.
+
+    1. [Detour: the way along Long Street is closed.]
+       Head north along Well Lane for 100 m to Back Lane.
+    2. Turn right into Back Lane and follow it for 200 m to the Abbey.
+       Its bells are old.
+
+    Total distance: 300 m.
+    """
+
+  _ = expect_printed("revise", "{walk}\n", "Long Street", wanted, map)
+}
+
 table Fragment | text: Str {
   turn_left    | " Turn left "
   then_right   | ", then right into "

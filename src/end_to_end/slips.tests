@@ -311,3 +311,16 @@ test "a slip isn't printed if it would lose the words that tell two turnings apa
     }
   })
 }
+
+test "no slip is printed if the finish is cut off" with scenarios {
+  steps = """
+    1. Head east along High Street for 420 m.
+    2. Turn left into Wall Walk and walk 210 m to the Town Quay.
+    """
+
+  with_tool(() => {
+    write_walk(steps, "Wall Walk\nDyers Row between Fish Street and the Town Quay")
+    expect run_command("slip walk map closures")
+      == refusal(1, "no open way leads from Market Cross to the finish at the Town Quay")
+  })
+}

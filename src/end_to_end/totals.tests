@@ -1,6 +1,6 @@
 // Which figure is the total, and how it is updated.
 import server/scenarios { CommandResult, run_command, write_file }
-import ../main { expect_revised, with_tool }
+import ../main { expect_printed, expect_revised, with_tool }
 import ./wexcombe { example_revised, example_walk, to_dyers_row }
 
 test "a story's figure isn't changed to the walk's total" with scenarios {
@@ -103,4 +103,32 @@ test "a total in words is left as it is, and the report says so" with scenarios 
         """,
     }
   })
+}
+
+test "a total in miles is updated with the references, and one in metres is added" with scenarios {
+  walk = """
+    Total distance: 0.4 miles. Start at Market Cross. The quay is in step 3.
+
+    Step 1: Head east along High Street for 180 m.
+    Step 2: Turn left into Mill Lane and follow it for 180 m.
+    Step 3: Turn right into Dyers Row and walk 260 m to the Town Quay.
+
+    Steps 1 and 3 are cobbled.
+    """
+
+  wanted = """
+    Total distance: 0.38 miles. Start at Market Cross. The quay is in step 4.
+
+    Step 1: Head east along High Street for 182 m.
+    Step 2: [Detour: the way along Mill Lane is closed. Missed: the Old Mill.]
+            Go straight on along High Street and follow it for 120 m to Fish Street.
+    Step 3: Turn left into Fish Street and follow it for 186 m to Dyers Row.
+    Step 4: Turn right into Dyers Row and follow it for 126 m to the Town Quay.
+
+    Steps 1 and 4 are cobbled.
+
+    Total distance: 614 m.
+    """
+
+  _ = expect_printed("revise", "{walk}\n", "Mill Lane", wanted)
 }

@@ -1,6 +1,6 @@
 // Which turning is meant by a count, a street to pass or a street's end.
 import server/scenarios { run_command }
-import ../main { expect_printed, with_tool, write_walk }
+import ../main { expect_printed, expect_refused, expect_revised, refusal, with_tool, write_walk }
 
 test "a turn comes beyond the street that's passed first" with scenarios {
   walk = """
@@ -105,4 +105,38 @@ test "a count or a street to pass isn't left after a detour" with scenarios {
     expect run_command("revise walk map closures").stdout
       .contains("120 m to Fish Street.\n7. {wanted}\n8. Turn right")
   })
+}
+
+test "'At the second junction' is cut out after a detour" with scenarios {
+  steps = """
+    1. Head east along High Street for 300 m.
+    2. At the second junction, turn left and walk 190 m.
+    3. Turn right into Dyers Row and walk 130 m to the Town Quay.
+    """
+
+  revised = """
+    1. Head east along High Street for 91 m to the Corn Exchange.
+    2. [Detour: the way along High Street is closed.]
+       Turn back along High Street and follow it for 91 m to West Street.
+    3. Turn right into West Street and follow it for 190 m to Dyers Row.
+    4. Turn right into Dyers Row and follow it for 180 m to Mill Lane.
+    5. Turn right into Mill Lane and follow it for 180 m to High Street.
+    6. Turn left into High Street and follow it for 120 m to Fish Street.
+    7. Turn left and walk 190 m.
+    8. Turn right into Dyers Row and walk 130 m to the Town Quay.
+
+    Total distance: 1,172 m.
+    """
+
+  expect_revised(steps, before_mill_lane, revised)
+}
+
+test "a turn beyond the street where the leg before stops is refused" with scenarios {
+  steps = """
+    1. Head east along High Street to Mill Lane.
+    2. Cross Mill Lane and take the next left. Follow it to Dyers Row.
+    """
+
+  reason = "from Market Cross, High Street has no turn beyond Mill Lane that fits"
+  expect_refused(steps, refusal(1, "walk:3: can't follow step 1: {reason}"))
 }

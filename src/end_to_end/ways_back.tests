@@ -119,6 +119,23 @@ test "three returns in a row keep their side trip" with scenarios {
   )
 }
 
+test "the last of several returns doesn't turn round if its destination lies ahead" with scenarios {
+  steps = """
+    1. Head east along High Street to Fish Street.
+    2. Return along High Street.
+    3. Return along High Street to Market Cross.
+    """
+
+  legs = """
+    From Market Cross, 604 m on the map:
+    Step  Street       Metres  To
+       1  High Street     302  the corner of High Street and Fish Street
+       2  High Street     302  Market Cross
+    """
+
+  expect_traced(steps, legs)
+}
+
 test "a rounded distance back doesn't move the turning point" with scenarios {
   expect_traced(
     """
