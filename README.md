@@ -1,13 +1,21 @@
 # detour
 
-Splices detours into hand-written walking directions when streets close. It traces the walk on a
-map, replaces each blocked stretch, works out left and right at both joins, and updates the
-distances, the total and the step numbers. The author's prose stays, and missed sights are flagged.
+This command is for the author of a printed walk, whose numbered steps mix directions with stories
+about the sights. When a street closes, it rewrites the walk to go round the closure. It works out
+left and right where the detour leaves and rejoins, and updates the distances, the total and the step
+numbers. It keeps your stories, and flags the sights that are now missed.
+
+## Revising a walk
+
+You give it three text files: [your walk](examples/walk.txt), [a street map](examples/old-town.map)
+and [a list of closures](examples/closures.txt). To try it on these examples, in which Mill Lane is
+closed, run this in the project's folder:
 
     stet build
     tmp/main revise examples/walk.txt examples/old-town.map examples/closures.txt
 
-The revised walk goes to standard output, as in [examples/revised.txt](examples/revised.txt):
+It prints the [whole revised walk](examples/revised.txt). Step 2 used to turn left into Mill Lane,
+and these steps now take its place:
 
     2. [Detour: the way along Mill Lane is closed. Missed: the Old Mill.]
        Go straight on along High Street and follow it for 120 m to Fish Street.
@@ -16,26 +24,133 @@ The revised walk goes to standard output, as in [examples/revised.txt](examples/
 
     3. Turn left into Fish Street and follow it for 186 m to Dyers Row.
 
-A report goes to standard error. It lists the detours, the missed sights, and the steps to read over
-before printing, such as one whose "on your left" was written for another way of arriving. The
-command never writes a file, so keep the original walk, and revise that each time.
+It also prints a report to standard error, which lists the steps to read over before you print them:
 
-If the leaflets are already printed, make a [slip](#a-slip-for-printed-leaflets) to hand out with
-them:
+    Closed: Mill Lane. A detour of 306 m replaces 316 m.
+    Missed: the Old Mill.
+    Check step 4: its words were written for a stretch that's now only partly walked.
+    Total: 1,144 m.
+
+The command never writes a file. Keep your original walk, and revise that each time.
+
+The program can misread English, so check a new walk with `trace`. It lists the legs that it found,
+each of which is one stretch of one street:
+
+    tmp/main trace examples/walk.txt examples/old-town.map
+
+If the leaflets are already printed, `slip` makes a note to hand out with them. Both `slip` and
+`revise` can round their figures, with an option such as `--round 10`.
 
     tmp/main slip examples/walk.txt examples/old-town.map examples/closures.txt
 
-Either command can give [round figures](#round-figures), with an option such as `--round 10`.
+## What's proved, and what's only tested
 
-To see how a new walk is understood, leg by leg:
+The program reads your files, plans a route, and puts the plan into words. The proofs are about the
+plan. Reading is only tested, so if your start, a turn or a name is misread, a visitor can still be
+sent along a closed street. No proof rules out a crash.
 
-    tmp/main trace examples/walk.txt examples/old-town.map
+These things are **proved** of the plan:
+- The route goes from the walk's start to its finish with no jumps, and uses no closed block. A block
+  is the stretch of street between two neighboring corners. A closure that's just a street's name
+  closes all of that street's blocks.
+- A route is found whenever an open way leads from the start to the finish. That isn't proved for a
+  circular walk, and a route that's found can still be refused by the checks below.
+- The legs cover the route exactly, in order. Each leg's turn is on the side where its street really
+  lies as the walker arrives.
+- A block's length is the distance between its corners, to the nearest metre. A leg's distance is the
+  sum of its blocks, or else it's your own figure, within a fifth or 15 m of that sum. With
+  `--round`, that sum goes to the nearest multiple, unless the leg is marked to stay exact. A half
+  goes up, and no leg becomes 0 m.
+- The total is the sum of the legs. These rules for legs and the total also hold for a leaflet with
+  its slip.
+- The sights that are kept are on the route, in your order. A sight is kept if your walk comes to it,
+  or leaves it, by an open block that can still be reached from the start. A sight where your walk
+  turns back or ends is kept if it can be reached at all.
+- A sight is listed as missed exactly when your route passes it and the new one doesn't. One that the
+  new route passes only out of its turn is listed as passed at another point.
+
+These things are **checked on every run** of `revise` or `slip`. It's proved that nothing is printed
+unless the checks pass, and that the walk which `revise` prints is the text that was checked. That
+each check catches what it should is only tested, except for the last.
+- Your walk has no direction that isn't understood, and no lettered or indented step number. `trace`
+  checks this too.
+- Every closure is understood, and none could mean two ways.
+- The revised walk is read and traced again. It has to give exactly the planned route, with distances
+  that add up to its total, a notice of each detour and its missed sights, and no lettered or
+  indented step number. With `--round`, a figure fits any length that rounds to it. The same reader
+  does this, so it misses whatever it misread before. A slip's own text isn't traced again.
+- For a slip, no two steps share a number.
+
+Everything else is **only tested**, with written cases and with made-up walks that a simulated
+visitor follows. The tests cover:
+- how the three files are read, including which blocks "between" closes, where the walk goes, and
+  which figures are its total;
+- that the route stays as it was away from the closures, and that detours are short;
+- that a leg keeps to one street, the choice of "bear" or "sharp", and which legs keep your figure or
+  stay exact;
+- that no "straight on", way back, count of turnings or street to pass is left where a detour makes
+  it untrue;
+- that no story is lost, reworded or reordered, and the flags on stories;
+- which steps a slip skips, that it joins up with the leaflet, and all of its words;
+- that rounding changes neither the route nor the steps to skip;
+- the numbering and the report.
+
+## Known limits
+
+**These can hide a closure,** often with no warning, so that the report says "No closure is on the
+route". For the wordings, `trace` shows what was read.
+- On a street that forks, "Go straight on and follow Church Street" can be traced along a side arm.
+  Write "Go straight on along Church Street".
+- "Head east to Fish Street and follow it" carries on along the first street, and so does "Follow
+  this street" there. Give the turn into Fish Street.
+- A last step such as "Make your way to the Town Quay", "Wander along it for 120 m" or "Retrace your
+  steps to the start" is taken for a story. Its leg is neither checked nor counted in the total.
+- "At Fish St", "towards St Anne's Church", "passing St Anne's Church" and "for three hundred metres"
+  don't say which turning is meant, so the first is taken. Name the street as the map does.
+- "Walk 285 yards, uphill for 130 m" is taken for 130 m.
+- A sight's name can swallow a street's, as the Old Mill does in "Follow old Mill Lane".
+- An apostrophe makes another name. "Dyer's Row" in a walk or a closure is refused if the map has
+  "Dyers Row", and a story about "St Annes Church" isn't flagged as St Anne's. If the map has both
+  spellings, they're two streets, and closing one leaves the other open.
+- Where a street ends in a T of its own, the order of its line in the map decides which arm your
+  direction takes. A detour can leave out the turn there, even if the other arm is closed.
+- If one side of a ring is more than twice as long as the other, "between" closes only the short one.
+- A file of closures whose lines end with CR alone is ignored if it opens with a comment.
+
+**These can print something wrong:**
+- Closing advice, such as "Getting home: follow Wall Walk to High Street", becomes part of the walk.
+  Put it in [square brackets].
+- Any number after "step" can be renumbered, as in "take the steps 3 at a time" or
+  `photos/step3.jpg`, and the report doesn't say so. "See step three" and "stop 3" never are.
+- Any labeled length before or after the steps is overwritten with the total, even another walk's
+  "Distance: 8 km", and even if nothing is closed.
+- A second figure can go out of date, as in "210 m (230 yards)" or "620 m one way, 1,240 m return".
+  So can a total in step 1.
+- In "Turn left into Mill Lane after 180 m (200 m)", the added 200 m is Mill Lane's length, though it
+  seems to belong to the leg before.
+- A story such as "Go straight to the ticket desk" is taken for a bare "go straight on", so a detour
+  may quote it in brackets.
+- Steps that are Markdown headings, such as "## Step 3: The Town Quay", come out garbled.
+- Revising a revised walk keeps its old notices, with no warning.
+
+**These can get a good walk refused:**
+- "You have walked 420 m", straight after a last direction that a detour cuts, can get the walk
+  refused.
+- A few other open routes are refused because they "could be read as another route".
+
+## The exact rules
+
+These are for when a walk isn't read as you meant. [NOTES.md](NOTES.md) has the finer points.
+
+### The commands
+
+`revise` and `slip` take a walk, a map and a file of closures. `trace` takes only the first two.
 
 The exit code is 1 if a direction isn't understood, the directions don't fit the map or no open walk
 can be given, 2 if a file or the command line can't be read or a slip's walk uses a step number
 twice, and 3 if the output couldn't be written.
 
-## The map
+### The map
 
     corner market 0 0              # a label, then metres east and north
     corner exchange 90 10          # bends and sights need corners too
@@ -45,9 +160,11 @@ twice, and 3 if the output couldn't be written.
     sight the Corn Exchange: exchange
 
 A map can give all its corners in degrees instead, as in `corner market 51.7520N 1.2577W`. A street
-that forks or has a gap takes several lines. Names match whatever their case and punctuation.
+that forks or has a gap takes several lines. Names match whatever their case, and whatever
+punctuation comes between their words. But an apostrophe parts a word, so "Dyer's Row" isn't "Dyers
+Row".
 
-## The closures
+### The closures
 
     Mill Lane
     Dyers Row between Fish Street and the Town Quay
@@ -62,39 +179,73 @@ the walk goes. Close it in parts, by naming a corner on the side that you mean:
     The Circus between West Road and the Statue
     The Circus between the Statue and East Road
 
-## The walk
+### Directions and stories
 
-It's English text, with steps numbered like `1.`, `1)` or `Step 1:`. Before the first direction, it
-has to say "Start at Market Cross" or "Start at the corner of High Street and Mill Lane". A direction
-is an order to the reader, such as:
+The walk is English text. A direction is an order to the reader, such as:
 
     Head east along High Street for 180 m.
     At the pump, take the second left into Mill Lane. Follow it as far as the Old Mill.
     Turn back along Dyers Row, then turn right into Bridge Street.
     After 140 m, bear left up Castle Hill and climb to Wexcombe Castle.
 
-A leg ends at one of the map's corners, which is found from its distance, its destination or the
-next street. The last leg needs one of the first two, or "to the end". Every other sentence is a
-story, and so is anything in [square brackets]. Directions that don't fit the map, or that could go
-either of two ways, are refused with their line number.
+Every other sentence is a story, and so is anything in [square brackets]. Directions that don't fit
+the map are refused with their line number. So are those that could go either of two ways, except
+at some forks in a street (see the known limits).
 
-If a direction opens with "At" or "From" and a place on the map, and its leg in your walk doesn't
-begin there, the report names the place and gives the line, whatever is closed. It isn't refused,
-since a landmark can be seen from along the road.
+A story is placed and flagged by the sights that it names. If none of the stories between two
+directions names a place, the program guesses what they're about from the first direction:
+- It's the direction's destination, if that's a place.
+- Otherwise it's the last sight that the direction names on its leg, as in "passing the Corn
+  Exchange". A sight that only says where the leg begins, as in "At the Old Mill, turn back", doesn't
+  count.
+
+The stories are then treated as if the first of them named it. If the guess is wrong, name the right
+place in the story.
+
+### The start
+
+Before the first direction, the walk has to say "Start at Market Cross" or "Start at the corner of
+High Street and Mill Lane".
 
 The first "Start at" that has a place or a corner straight after it gives the start. An order comes
 ahead of "tours start at" or "we start at". Other wordings, such as "Meet at", "The walk begins at"
 or a first direction's "From", count only where there's no "Start at" of either kind. Then a title
 such as "Meet the Merchants of the Corn Exchange" can still be taken for the start.
 
-The steps are numbered in one sequence. Another numbered list, such as tips or notes, stays as it is.
+### Step numbers
+
+Steps are numbered like `1.`, `1)` or `Step 1:`, in one sequence. Another numbered list, such as tips
+or notes, stays as it is.
 
 After the first step, a line is refused if its number has a letter, as in `3a.`, `3a)` or `Step 3a:`,
 or is indented further than the first step's, and the first sentence after that number is a
 direction. Every command then exits with 2, whatever is closed. Line the steps up, and number them in
 one sequence. A number that only ends a sentence from the line before stays prose, and so do lists
 with no directions, and anything in square brackets. A number in the middle of a line, or one like
-`3.1` or `3(a)`, is prose too, and is never renumbered.
+`3.1` or `3(a)`, is prose too, and is only renumbered if it follows the word "step".
+
+### Where a leg begins and ends
+
+A leg is one stretch of one street. It ends at one of the map's corners, which is found from its
+distance, its destination or the next street. The last leg needs one of the first two, or "to the
+end". A distance may be out by a fifth, or by 15 m.
+
+If a direction has neither a distance nor a destination, and the next only carries on along the same
+street, the two are one leg, even with a step number or a story between them. The distance is counted
+from the turn, so this is 180 m of Mill Lane in all, and `trace` lists it under step 2:
+
+    2. Turn left into Mill Lane. It was once a cart track.
+    3. Follow it for 180 m.
+
+To have a distance counted from somewhere else, start a new sentence that says where, as in "At the
+Old Mill, continue for 90 m" or "After 90 m, continue for 90 m". That begins a leg of its own. Or
+give the first direction its own distance or destination.
+
+If a direction opens with "At" or "From" and a place on the map, and its leg in your walk doesn't
+begin there, the report names the place and gives the line, whatever is closed. It isn't refused,
+since a landmark can be seen from along the road.
+
+### Distances and the total
 
 "Walk 260 m" means "walk for 260 m", and likewise after "go", "climb", "follow it" and the other
 orders. Of several figures that follow an order or "for", or are in parentheses, the leg's length is
@@ -118,21 +269,12 @@ and "1 km and 60 m" are one distance too in a labeled total, where they end its 
 before a parenthesis, and likewise in miles and yards. Elsewhere they're two, so only the "1 km"
 would be updated.
 
+### Compass points and turning round
+
 A compass point needn't come first. "Follow Mill Lane south", "Walk 90 m south along Mill Lane" and
 "Take Mill Lane, heading south" all mean "Head south along Mill Lane". One that comes with a turn, as
 in "Turn left and follow Mill Lane north", has to fit the leg too, and so does the side in "Follow
 Dyers Row left". One that describes something else, as in "on the south side", is only prose.
-
-If a direction has neither a distance nor a destination, and the next only carries on along the same
-street, the two are one leg, even with a step number or a story between them. The distance is counted
-from the turn, so this is 180 m of Mill Lane in all, and `trace` lists it under step 2:
-
-    2. Turn left into Mill Lane. It was once a cart track.
-    3. Follow it for 180 m.
-
-To have a distance counted from somewhere else, start a new sentence that says where, as in "At the
-Old Mill, continue for 90 m" or "After 90 m, continue for 90 m". That begins a leg of its own. Or
-give the first direction its own distance or destination.
 
 "Back" can mean turning round, or only homeward. A direction along the street that the walker is on,
 named or not, turns the walker round and begins a leg, just as "Turn back" does, if any of these is
@@ -148,19 +290,9 @@ any other direction. So, coming from Dyers Row, "Turn left into West Street. Wal
 Cross." is one leg. Step numbers and stories between the two directions make no difference. With no
 distance out, the walker turns at the nearest corner from which the remaining directions fit. In a
 row of orders such as "Return along High Street", each is judged by its own destination, so each
-can turn the walker round.
+can turn the walker round, but the last doesn't if its destination lies ahead.
 
-A story is placed and flagged by the sights that it names. If none of the stories between two
-directions names a place, the program guesses what they're about from the first direction:
-- It's the direction's destination, if that's a place.
-- Otherwise it's the last sight that the direction names on its leg, as in "passing the Corn
-  Exchange". A sight that only says where the leg begins, as in "At the Old Mill, turn back", doesn't
-  count.
-
-The stories are then treated as if the first of them named it. If the guess is wrong, name the right
-place in the story.
-
-## Which turning is meant
+### Which turning is meant
 
 A turn that names no street comes beyond any street that its sentence says to pass or cross first,
 as in "Pass Mill Lane and take the next left" or "Go straight on at Mill Lane, then head north", or
@@ -190,7 +322,7 @@ aren't counted when the walk is traced.
 If a detour changes the way to a turn, its count is taken out. Where that can't be done cleanly, or
 it says "Pass Mill Lane" or "After two turnings", the whole direction is replaced.
 
-## "Go straight on"
+### "Go straight on"
 
 "Go straight on at the crossroads", with no street to follow, distance or destination, belongs to
 the next leg if that goes straight on, by the map and by its words. Otherwise it belongs to the leg
@@ -200,9 +332,10 @@ corrected, dropped or quoted like that leg's other directions, and a slip skips 
 It never begins a leg or decides where one ends, so the program can't tell which crossroads you
 meant. It has to be an order, such as "keep straight ahead" or "straight on at the lights". "Carry
 on at the crossroads" and "the path goes straight on" are stories, and so is anything before the
-first step or in a closing paragraph.
+first step or in a closing paragraph. But a story that opens as an order does, such as "Go straight
+to the ticket desk", is taken for one.
 
-## Directions that aren't understood
+### Directions that aren't understood
 
 "Make your way along Dyers Row for 260 m" isn't an order that the program knows, and it can't always
 tell such words from a story. So from the first direction on, outside square brackets, it refuses a
@@ -238,7 +371,7 @@ some, but not all. It also warns if a labeled total is more than a tenth away fr
 length, which often means that a leg was missed. So read the report, and check with `trace` that
 every leg is there.
 
-## A slip for printed leaflets
+### A slip for printed leaflets
 
 `slip` takes the same files as `revise`. Its note leads a visitor who has the unchanged leaflet along
 the same route, as in [examples/slip.txt](examples/slip.txt):
@@ -276,9 +409,9 @@ own words told apart. Otherwise, if no closure is on the route, it prints nothin
 Its report lists the detours and the missed sights, and warns of what may have been misread, by the
 leaflet's numbers.
 
-## Round figures
+### Round figures
 
-    tmp/main revise examples/walk.txt examples/old-town.map examples/closures.txt --round 10
+tmp/main revise examples/walk.txt examples/old-town.map examples/closures.txt --round 10
 
 `revise` and `slip` take whole metres from 1 to 100, and exit with 2 for anything else. Each leg
 that's measured from the map is rounded as a whole, to the nearest multiple, and a half goes up.
@@ -296,71 +429,17 @@ street. If several round figures together could still be read as another route, 
 with 1, and suggests a smaller number. Both are rare unless the number is large for the town's
 blocks.
 
-## What's proved, and what's tested
+## Finding your way in the code
 
-The program reads your three files, plans a route and its legs, and puts the plan into words. The
-proofs are about the plan. Reading is only tested, so if your start, a turn or a name is misread, a
-visitor can still be sent along a closed street. Use `trace` to see what was read. The words are
-tested, and partly checked on every run. No proof rules out a crash.
+src/main.stet reads the files, and takes a walk through these stages. The other modules use no ports.
 
-Proved of the plan:
-- The route goes from the walk's start to its finish with no jumps, and uses no closed block. A block
-  is the stretch of street between two neighboring corners.
-- A closure that's just a street's name closes all of that street's blocks.
-- A route is found whenever an open way leads from the start to the finish. That isn't proved for a
-  circular walk. And a route that's found can still be refused by the checks below.
-- The legs cover the route exactly, in order. Each leg's turn is on the side where its street really
-  lies as the walker arrives.
-- A block's length is the distance between its corners, to the nearest metre. A leg's distance is the
-  sum of its blocks, or else it's your own figure, within a fifth or 15 m of that sum.
-- With `--round`, that sum goes to the nearest multiple, unless the leg is marked to stay exact. A
-  half goes up, and no leg becomes 0 m.
-- The total is the sum of the legs.
-- These rules for legs and the total also hold for a leaflet with its slip.
-- The sights that are kept are on the route, in your order.
-- A sight is kept if your walk comes to it, or leaves it, by an open block that can still be reached
-  from the start. A sight where your walk turns back or ends is kept if it can be reached at all.
-- A sight is listed as missed exactly when your route passes it and the new one doesn't. One that the
-  new route passes only out of its turn is listed as passed at another point.
+| Stage | Modules in src/ |
+|-|-|
+| Reading the walk | `guide` puts it together. `orders` tells orders from stories, `clauses` cuts sentences, `reader` reads each clause into one of `directions`, and `ties` judges which of its words survive a detour. |
+| Tracing it on the map | `tracing` chooses among the `departures` and `endings` of each leg, by their `penalties`. |
+| Planning | `revision` holds the plan, which comes from `splice`, `sights` and `itinerary`. A slip's comes from `skips` and `slips`. |
+| Wording | `layout`, `wording`, `totals`, `references` and `printing` make the text, and `proofreading` checks it. `slip_text`, `trace_text` and `report` make the rest. |
 
-Checked on every run of `revise` or `slip`. It's proved that nothing is printed unless these checks
-pass, and that the walk which `revise` prints is the text that was checked. That each check catches
-what it should is only tested, except for the last.
-- Your walk has no direction that isn't understood, and no lettered or indented step number. `trace`
-  checks this too.
-- Every closure is understood, and none could mean two ways.
-- The revised walk is read and traced again. It has to give exactly the planned route, with distances
-  that add up to a total that it states. With `--round`, a figure fits any length that rounds to it.
-  Each detour needs a notice that names its missed sights, and no step number may be lettered or
-  indented. This is the same reader as before, so it misses whatever that one skips or misreads. The
-  slip's own text isn't traced again.
-- For a slip, no two steps share a number.
-
-Only tested:
-- Reading the three files, including which blocks "between" closes, and that the traced walk starts
-  and goes where you meant.
-- That no "straight on", count of turnings or street to pass is left where a detour makes it untrue.
-- That the route stays as it was away from the closures, and that detours are short.
-- That a leg keeps to one street, and the choice of "bear" or "sharp".
-- Which legs keep your figure or stay exact, and that rounding changes neither the route nor the
-  steps to skip.
-- That no story is lost, reworded or reordered, and the flags on stories.
-- Which figures are the total, and that a distance in two units gives the same walk as in one.
-- Which steps a slip skips, that its sections join up with the leaflet, and all of its words.
-- The numbering and the report.
-
-[REVIEWS.md](REVIEWS.md) has the cases where some of these are known to go wrong.
-
-Two kinds of test make up walks and closures, and follow the result with a visitor who has none of
-the program's reader. One paces it out by its turns and distances alone, with the step numbers in
-any place. The other heeds every turn and compass point, in 21 wordings, in a town whose corners are
-out of true. Both also follow the old walk with its slip, and check the route, the total and the
-missed sights. The second also follows walks and slips by their round figures, looking no further
-than the next direction. The steps to skip are compared with a plain model of the rule. Others check
-that a story fares the same whether it or its direction names the sight, that a side trip has the
-same route and total however its way back is worded, that no "back" is left to turn a visitor round
-after a detour, and that a leg with no distance ends at its first chance. One mixes plain orders
-with wordings that the program doesn't know, and checks that the walk is printed with every leg or
-not at all. One follows a visitor who obeys every bare "go straight on". Others check which turning
-each count, passed street and street's end leads to, that no title or story moves the start, and
-that "walk 260 m" is read as "walk for 260 m".
+A module's tests are beside it. Those that run the whole command are in src/end_to_end/, by subject,
+with their helpers in src/main.tests. `stet prove` proves the claims, and `stet test --scripts` runs
+the tests.

@@ -1,4 +1,5 @@
-// Splits text into words, so that names match whatever their case and punctuation.
+// Splits text into words, so that names match whatever their case and the punctuation between their
+// words. An apostrophe parts a word too, so "Dyer's" doesn't match "Dyers".
 import unicode
 
 // A range of bytes in a text.
